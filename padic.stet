@@ -5,7 +5,11 @@
 
 pub module
 
+import ./src/fraction
 import ./src/prime
 
 pub type Prime = prime.Prime
 pub type NotPrime = prime.NotPrime
+
+pub type Fraction = fraction.Fraction
+pub type ZeroDenominator = fraction.ZeroDenominator

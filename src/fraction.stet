@@ -1,0 +1,41 @@
+// The ordinary fractions that go into a calculation, and are recovered from its result.
+
+import big { Integer }
+import ./integers { divide }
+
+// A fraction in lowest terms, whose denominator is positive. So `==` compares values.
+pub type Fraction { pub readonly numerator: Integer, pub readonly denominator: Integer }
+  where denominator.sign() > 0
+
+pub Fraction is Equal
+
+pub Fraction is Shown {
+  fn text(self) -> Text {
+    if @denominator.to_int() == 1 { "{@numerator}" } else { "{@numerator}/{@denominator}" }
+  }
+}
+
+pub data ZeroDenominator {}
+
+pub ZeroDenominator is Shown {
+  fn text(self) -> Text { "a fraction's denominator can't be zero" }
+}
+
+// Returns numerator/denominator in lowest terms.
+pub fn Fraction.new(numerator: Int, denominator: Int) -> Fraction fails ZeroDenominator {
+  Fraction.from_integers(Integer.from_int(numerator), Integer.from_int(denominator))
+}
+
+// The same as `new`, for numbers of any size.
+pub fn Fraction.from_integers(numerator: Integer, denominator: Integer) -> Fraction
+    fails ZeroDenominator {
+  claim fails == (denominator.value() == 0)
+
+  if denominator.is_zero() { fail ZeroDenominator {} }
+  gcd = numerator.magnitude.gcd(denominator.magnitude)
+  common = Integer.from_sign_and_magnitude(denominator.negative, gcd)
+  Fraction {
+    numerator: divide(numerator, common).quotient,
+    denominator: divide(denominator, common).quotient,
+  }
+}
