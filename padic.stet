@@ -6,6 +6,7 @@
 pub module
 
 import ./src/fraction
+import ./src/number
 import ./src/prime
 
 pub type Prime = prime.Prime
@@ -13,3 +14,6 @@ pub type NotPrime = prime.NotPrime
 
 pub type Fraction = fraction.Fraction
 pub type ZeroDenominator = fraction.ZeroDenominator
+
+pub type Number = number.Number
+pub type Place = number.Place

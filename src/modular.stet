@@ -69,3 +69,9 @@ internal fn to_digits(n: Integer, prime: Prime, count: Size) -> List<Int> {
   halves = divide(n, prime_power(prime, half))
   to_digits(halves.remainder, prime, half) + to_digits(halves.quotient, prime, count - half)
 }
+
+// Returns the digit of `n` that counts p^place.
+internal fn digit_at(n: Integer, prime: Prime, place: Size) -> Int {
+  high = divide(n, prime_power(prime, place)).quotient
+  low_digits(high, prime, 1).to_int() else panic("a digit is less than the prime")
+}

@@ -1,5 +1,8 @@
-// Inputs that the tests share.
+// Inputs that the tests share, and a slow model of p-adic digits that uses only exact fractions.
 
+import big { Integer }
+import ./fraction { Fraction }
+import ./number { Number }
 import ./prime { Prime }
 
 const primes = [2, 3, 5, 7, 101, 9_223_372_036_854_775_783]
@@ -7,3 +10,59 @@ const primes = [2, 3, 5, 7, 101, 9_223_372_036_854_775_783]
 pub type PrimeChoice = Int where 0 <= it < 6
 
 pub fn chosen_prime(choice: PrimeChoice) -> Prime { Prime(primes[choice]) }
+
+pub type SmallPlace = Int where -6 <= it <= 14
+
+// The fraction numerator/denominator * p^exponent, and a precision to know it to.
+pub data Sample { numerator: i16, denominator: i16, exponent: SmallPlace, precision: SmallPlace }
+  where denominator != 0
+
+pub fn Sample.exact(self, prime: Prime) -> Fraction {
+  base = Integer.from_int(prime.value)
+  top = base.pow(max(@exponent, 0)).mul_int(@numerator)
+  Fraction.from_integers(top, base.pow(max(-@exponent, 0)).mul_int(@denominator))
+}
+
+pub fn Sample.number(self, prime: Prime) -> Number {
+  Number.from_fraction(@exact(prime), prime, @precision)
+}
+
+pub fn exact_sum(a: Fraction, b: Fraction) -> Fraction {
+  top = a.numerator.mul(b.denominator).add(b.numerator.mul(a.denominator))
+  Fraction.from_integers(top, a.denominator.mul(b.denominator))
+}
+
+// Returns multiple * p^exponent.
+pub fn exact_term(multiple: Int, prime: Prime, exponent: Int) -> Fraction {
+  base = Integer.from_int(prime.value)
+  Fraction.from_integers(base.pow(max(exponent, 0)).mul_int(multiple), base.pow(max(-exponent, 0)))
+}
+
+// Returns the power of the prime in a fraction, or none for zero.
+pub fn exact_valuation(fraction: Fraction, prime: Prime) -> Int? {
+  if fraction.numerator.is_zero() { return none }
+  times_divisible(fraction.numerator, prime) - times_divisible(fraction.denominator, prime)
+}
+
+fn times_divisible(n: Integer, prime: Prime) -> Int {
+  base = Integer.from_int(prime.value)
+  var rest = copy n, count = 0
+  while rest.div_rem_floor(base) is some(step) and step.remainder.is_zero() {
+    rest = step.quotient
+    count += 1
+  }
+
+  count
+}
+
+// The digits are right if taking them away from the exact value leaves a multiple of p^precision.
+pub fn has_digits_of(number: Number, exact: Fraction) -> Bool {
+  var rest = copy exact
+  for index, digit in number.digits() {
+    if not (0 <= digit < number.prime.value) { return false }
+    rest = exact_sum(rest, exact_term(-digit, number.prime, number.start + index))
+  }
+
+  valuation = exact_valuation(rest, number.prime) else return true
+  valuation >= number.precision
+}

@@ -1,0 +1,120 @@
+// A p-adic number, how to make one, and how to read its digits.
+
+import big { Integer }
+import ./fraction { Fraction }
+import ./modular { digit_at, factor_out, inverse, low_digits, prime_power, to_digits }
+import ./prime { Prime }
+
+// This is far more digits than memory holds, and leaves room to add a few places in a Size.
+pub const max_place = 10_000_000_000_000_000
+
+// The position of a digit. The digit at place n counts p^n, so the units are at place 0.
+pub type Place = Int where -max_place <= it <= max_place
+
+// The number unit * p^start + O(p^precision). It stands for every p-adic number that has the same
+// digits below `precision`.
+pub type Number {
+  pub readonly prime: Prime,
+  // The digits from `start` up to `precision`, as one integer.
+  pub readonly unit: Integer,
+  // The lowest place whose digit isn't known to be zero.
+  pub readonly start: Place,
+  // The lowest place whose digit is unknown.
+  pub readonly precision: Place,
+} where start <= precision
+
+// Two Numbers are == if they know the same digits. The exact values behind them may still differ.
+pub Number is Equal
+
+// Writes a series such as "2*5^-1 + 3 + 5^2 + O(5^4)", which leaves out the digits that are zero.
+pub Number is Shown {
+  fn text(self) -> Text {
+    var series = ""
+    for index, digit in @digits() {
+      if digit != 0 { series.add("{term_text(digit, @prime, @start + index)} + ") }
+    }
+
+    series + "O({@prime.value}^{@precision})"
+  }
+}
+
+fn term_text(digit: Int, prime: Prime, place: Int) -> Text {
+  if place == 0 { return "{digit}" }
+  weight = if place == 1 { "{prime.value}" } else { "{prime.value}^{place}" }
+  if digit == 1 { weight } else { "{digit}*{weight}" }
+}
+
+// Returns `value`, known modulo p^precision.
+pub fn Number.from_int(value: Int, prime: Prime, precision: Place) -> Number {
+  Number.from_integer(Integer.from_int(value), prime, precision)
+}
+
+// The same as `from_int`, for an integer of any size.
+pub fn Number.from_integer(value: Integer, prime: Prime, precision: Place) -> Number {
+  Number.from_scaled(value, 0, prime, precision)
+}
+
+// Returns `value`, known modulo p^precision. The prime may divide its denominator.
+pub fn Number.from_fraction(value: Fraction, prime: Prime, precision: Place) -> Number {
+  top = factor_out(value.numerator, prime) else return Number.zeros(prime, precision)
+  bottom = factor_out(value.denominator, prime) else panic("a denominator isn't zero")
+  start = top.count - bottom.count
+  if start >= precision { return Number.zeros(prime, precision) }
+
+  scaled = top.rest.mul(inverse(bottom.rest, prime, precision - start))
+  Number.from_scaled(scaled, start, prime, precision)
+}
+
+// Returns scaled * p^exponent, known modulo p^precision.
+internal fn Number.from_scaled(
+  scaled: Integer,
+  exponent: Place,
+  prime: Prime,
+  precision: Place,
+) -> Number {
+  factored = factor_out(scaled, prime) else return Number.zeros(prime, precision)
+  start = exponent + factored.count
+  if start >= precision { return Number.zeros(prime, precision) }
+
+  unit = low_digits(factored.rest, prime, precision - start)
+  Number { prime, unit, start, precision }
+}
+
+fn Number.zeros(prime: Prime, precision: Place) -> Number {
+  Number { prime, unit: Integer.from_int(0), start: precision, precision }
+}
+
+// Returns true if every known digit is zero, so that the number can't be told from zero.
+pub fn Number.may_be_zero(self) -> Bool { @start == @precision }
+
+// Returns the power of the prime in the number, which is negative if it's in the denominator.
+// Returns none if the number may be zero, since the power is then unknown.
+pub fn Number.valuation(self) -> Int? {
+  if @may_be_zero() { none } else { @start }
+}
+
+// Returns the known digits, lowest first, from `start` up to `precision`.
+pub fn Number.digits(self) -> List<Int> { to_digits(@unit, @prime, @precision - @start) }
+
+// Returns the digit that counts p^place, or none if it's unknown. To read many, use `digits`.
+pub fn Number.digit(self, place: Int) -> Int? {
+  claim (result is none) == (place >= @precision)
+
+  if place >= @precision { return none }
+  if place < @start { return 0 }
+  digit_at(@unit, @prime, place - @start)
+}
+
+// Returns the number modulo p^precision, as an integer from 0 to p^precision - 1. Returns none
+// unless all the digits at negative places are known to be zero.
+pub fn Number.residue(self) -> Integer? {
+  if @start < 0 { return none }
+  if @may_be_zero() { return @unit }
+  @unit.mul(prime_power(@prime, @start))
+}
+
+// Forgets the digits from place `precision` on. It never adds any, so the result keeps this
+// number's precision if that's lower.
+pub fn Number.truncate(self, precision: Place) -> Number {
+  Number.from_scaled(@unit, @start, @prime, min(precision, @precision))
+}
