@@ -17,3 +17,4 @@ pub type ZeroDenominator = fraction.ZeroDenominator
 
 pub type Number = number.Number
 pub type Place = number.Place
+pub type ArithmeticError = number.ArithmeticError

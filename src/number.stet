@@ -1,5 +1,7 @@
 // A p-adic number, how to make one, and how to read its digits.
 
+part arithmetic
+
 import big { Integer }
 import ./fraction { Fraction }
 import ./modular { digit_at, factor_out, inverse, low_digits, prime_power, to_digits }
@@ -93,8 +95,11 @@ pub fn Number.valuation(self) -> Int? {
   if @may_be_zero() { none } else { @start }
 }
 
+// Returns how many significant digits are known, from `start` up to `precision`.
+pub fn Number.digit_count(self) -> Size { @precision - @start }
+
 // Returns the known digits, lowest first, from `start` up to `precision`.
-pub fn Number.digits(self) -> List<Int> { to_digits(@unit, @prime, @precision - @start) }
+pub fn Number.digits(self) -> List<Int> { to_digits(@unit, @prime, @digit_count()) }
 
 // Returns the digit that counts p^place, or none if it's unknown. To read many, use `digits`.
 pub fn Number.digit(self, place: Int) -> Int? {

@@ -1,7 +1,5 @@
-import ./samples { PrimeChoice, Sample, SmallPlace, chosen_prime, exact_valuation, has_digits_of }
-
-fn five_adic(numerator: Int, denominator: Int, precision: Place) -> Number {
-  Number.from_fraction(Fraction(numerator, denominator), Prime(5), precision)
+import ./samples {
+  PrimeChoice, Sample, SmallPlace, chosen_prime, exact_valuation, five_adic, has_digits_of,
 }
 
 expect five_adic(1, 3, 6).digits() == [2, 3, 1, 3, 1, 3]

@@ -11,6 +11,10 @@ pub type PrimeChoice = Int where 0 <= it < 6
 
 pub fn chosen_prime(choice: PrimeChoice) -> Prime { Prime(primes[choice]) }
 
+pub fn five_adic(numerator: Int, denominator: Int, precision: Int) -> Number {
+  Number.from_fraction(Fraction(numerator, denominator), Prime(5), precision)
+}
+
 pub type SmallPlace = Int where -6 <= it <= 14
 
 // The fraction numerator/denominator * p^exponent, and a precision to know it to.
@@ -23,6 +27,11 @@ pub fn Sample.exact(self, prime: Prime) -> Fraction {
   Fraction.from_integers(top, base.pow(max(-@exponent, 0)).mul_int(@denominator))
 }
 
+// Returns another value that the sample's known digits could have come from.
+pub fn Sample.with_unknown(self, prime: Prime, unknown: Int) -> Fraction {
+  exact_sum(@exact(prime), exact_term(unknown, prime, @precision))
+}
+
 pub fn Sample.number(self, prime: Prime) -> Number {
   Number.from_fraction(@exact(prime), prime, @precision)
 }
@@ -30,6 +39,10 @@ pub fn Sample.number(self, prime: Prime) -> Number {
 pub fn exact_sum(a: Fraction, b: Fraction) -> Fraction {
   top = a.numerator.mul(b.denominator).add(b.numerator.mul(a.denominator))
   Fraction.from_integers(top, a.denominator.mul(b.denominator))
+}
+
+pub fn exact_product(a: Fraction, b: Fraction) -> Fraction {
+  Fraction.from_integers(a.numerator.mul(b.numerator), a.denominator.mul(b.denominator))
 }
 
 // Returns multiple * p^exponent.
