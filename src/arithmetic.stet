@@ -2,12 +2,13 @@
 
 part of number
 
-pub type ArithmeticError = different_primes | out_of_range
+pub type ArithmeticError = different_primes | divisor_may_be_zero | out_of_range
 
 pub ArithmeticError is Shown {
   fn text(self) -> Text {
     match self {
       :different_primes => "the numbers have different primes"
+      :divisor_may_be_zero => "the divisor may be zero, since all of its known digits are"
       :out_of_range => "a digit would be more than {max_place.with_commas()} places from the units"
     }
   }
@@ -44,4 +45,35 @@ pub fn Number.mul(self, other: Number) -> Number fails ArithmeticError {
   start = Place.of(@start + other.start) else fail :out_of_range
   precision = Place.of(start + min(@digit_count(), other.digit_count())) else fail :out_of_range
   Number.from_scaled(@unit.mul(other.unit), start, @prime, precision)
+}
+
+// Returns 1 divided by this number, with as many digits as this number has.
+pub fn Number.reciprocal(self) -> Number fails ArithmeticError {
+  if @may_be_zero() { fail :divisor_may_be_zero }
+  precision = Place.of(@digit_count() - @start) else fail :out_of_range
+  Number.from_scaled(inverse(@unit, @prime, @digit_count()), -@start, @prime, precision)
+}
+
+// Returns the quotient, which has as many digits as the operand with fewer.
+pub fn Number.div(self, divisor: Number) -> Number fails ArithmeticError {
+  if @prime != divisor.prime { fail :different_primes }
+  @mul(divisor.reciprocal())
+}
+
+// Returns this number to a power, which may be negative, with as many digits as this number has.
+// Anything to the power 0 is 1, with at least one digit.
+pub fn Number.pow(self, exponent: Int) -> Number fails ArithmeticError {
+  if exponent > 0 { return @positive_pow(exponent) }
+  if exponent < 0 { return @reciprocal().positive_pow(-i128(exponent)) }
+  precision = Place.of(max(@digit_count(), 1)) else fail :out_of_range
+  Number.from_int(1, @prime, precision)
+}
+
+fn Number.positive_pow(self, exponent: i128) -> Number fails ArithmeticError {
+  require exponent >= 1
+
+  if exponent == 1 { return self }
+  if exponent % 2 == 1 { return @positive_pow(exponent - 1).mul(self) }
+  root = @positive_pow(exponent / 2)
+  root.mul(root)
 }

@@ -63,3 +63,57 @@ test "a product beyond the furthest place is refused" {
   expect five_adic(0, 1, max_place).mul(five_adic(5, 1, 3)) fails :out_of_range
   expect five_adic(0, 1, -max_place).mul(five_adic(1, 5, 3)) fails :out_of_range
 }
+
+fn exact_quotient(a: Fraction, b: Fraction) -> Fraction {
+  exact_product(a, Fraction.from_integers(b.denominator, b.numerator))
+}
+
+test "a quotient has just the known digits, unless the divisor may be zero" (
+  choice: PrimeChoice,
+  a: Sample,
+  b: Sample,
+) {
+  prime = chosen_prime(choice)
+  if has_digits_of(b.number(prime), Fraction(0, 1)) {
+    expect a.number(prime).div(b.number(prime)) fails :divisor_may_be_zero
+  } else {
+    expect_just_the_known_digits(a.number(prime).div(b.number(prime)), a, b, exact_quotient)
+  }
+}
+
+test "nothing divides by a difference whose known digits all canceled" {
+  difference = five_adic(626, 1, 4).sub(five_adic(1, 1, 4))
+  expect five_adic(1, 1, 4).div(difference) fails :divisor_may_be_zero
+  expect difference.div(difference) fails :divisor_may_be_zero
+  expect difference.reciprocal() fails :divisor_may_be_zero
+  expect difference.pow(-2) fails :divisor_may_be_zero
+}
+
+expect five_adic(1, 1, 4).div(Number.from_int(1, Prime(7), 4)) fails :different_primes
+
+test "a power's digits are right" (choice: PrimeChoice, sample: Sample, unknown: i16) {
+  prime = chosen_prime(choice)
+  number = sample.number(prime)
+  var exact = Fraction(1, 1)
+  for exponent in 1..=6 {
+    exact = exact_product(exact, sample.with_unknown(prime, unknown))
+    expect has_digits_of(number.pow(exponent), exact)
+    expect number.pow(exponent).digit_count() == number.digit_count()
+    if not number.may_be_zero() {
+      expect has_digits_of(number.pow(-exponent), exact_quotient(Fraction(1, 1), exact))
+    }
+  }
+}
+
+expect "{five_adic(10, 1, 4).pow(0)}" == "1 + O(5^3)"
+expect "{five_adic(0, 1, 4).pow(0)}" == "1 + O(5^1)"
+expect five_adic(-1, 1, 4).pow(Int.min_value()) == five_adic(1, 1, 4)
+expect five_adic(5, 1, 4).pow(Int.max_value()) fails :out_of_range
+
+test "digits far from the units cost no more than near ones" {
+  tiny = five_adic(5, 1, 4).pow(1_000_000_000_000_000)
+  expect "{tiny}" == "5^1000000000000000 + O(5^1000000000000003)"
+  expect five_adic(1, 3, 4).add(tiny) == five_adic(1, 3, 4)
+  expect five_adic(1, 3, 4).add(tiny.reciprocal()) == tiny.reciprocal()
+  expect tiny.div(tiny) == five_adic(1, 1, 3)
+}
