@@ -5,6 +5,7 @@
 
 pub module
 
+import ./src/bounds
 import ./src/fraction
 import ./src/number
 import ./src/prime
@@ -18,3 +19,7 @@ pub type ZeroDenominator = fraction.ZeroDenominator
 pub type Number = number.Number
 pub type Place = number.Place
 pub type ArithmeticError = number.ArithmeticError
+
+pub type Bounds = bounds.Bounds
+pub type InvalidBounds = bounds.InvalidBounds
+pub type RecoveryError = number.RecoveryError

@@ -32,10 +32,15 @@ pub fn Fraction.from_integers(numerator: Integer, denominator: Integer) -> Fract
   claim fails == (denominator.value() == 0)
 
   if denominator.is_zero() { fail ZeroDenominator {} }
-  gcd = numerator.magnitude.gcd(denominator.magnitude)
-  common = Integer.from_sign_and_magnitude(denominator.negative, gcd)
-  Fraction {
-    numerator: divide(numerator, common).quotient,
-    denominator: divide(denominator, common).quotient,
+  common = numerator.magnitude.gcd(denominator.magnitude).to_integer()
+  Fraction.from_coprime(divide(numerator, common).quotient, divide(denominator, common).quotient)
+}
+
+// For parts that are known to have no common factor, and a denominator that isn't zero.
+internal fn Fraction.from_coprime(take numerator: Integer, take denominator: Integer) -> Fraction {
+  if denominator.negative {
+    return Fraction { numerator: numerator.neg(), denominator: denominator.neg() }
   }
+
+  Fraction { numerator, denominator }
 }

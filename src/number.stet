@@ -1,9 +1,12 @@
 // A p-adic number, how to make one, and how to read its digits.
 
-part arithmetic
+part arithmetic, recovery
 
 import big { Integer }
+import ./bounds { Bounds }
+import ./euclid { first_small_multiple }
 import ./fraction { Fraction }
+import ./integers { divide }
 import ./modular { digit_at, factor_out, inverse, low_digits, prime_power, to_digits }
 import ./prime { Prime }
 

@@ -1,0 +1,52 @@
+// Recovers the fraction behind a p-adic number.
+
+part of number
+
+pub type RecoveryError =
+  // The digits may not tell all the fractions within the bounds apart. Holds how many more would.
+  | too_few_digits(Int)
+  // There are enough digits, and no fraction within the bounds has them.
+  | no_fraction
+
+pub RecoveryError is Shown {
+  fn text(self) -> Text {
+    match self {
+      :too_few_digits(missing) =>
+        "these bounds need {missing.with_noun("more digit", "more digits")}"
+      :no_fraction => "no fraction within the bounds has these digits"
+    }
+  }
+}
+
+// Returns the only fraction within `bounds` that has this number's known digits. That's the exact
+// value behind the number, provided that the exact value is a fraction within those bounds.
+pub fn Number.recover(self, bounds: Bounds) -> Fraction fails RecoveryError {
+  needed = bounds.digits_needed(@prime)
+  missing = @digits_short_of(needed)
+  if missing > 0 { fail :too_few_digits(missing) }
+  if @may_be_zero() { return Fraction.from_coprime(@unit, Integer.from_int(1)) }
+
+  // The power of the prime alone would break a bound, and may be too large to work out.
+  if @start.abs() >= needed { fail :no_fraction }
+  @find_fraction(bounds) else fail :no_fraction
+}
+
+// If a/b and c/d both match this number, then p^n divides a*d - b*c, where n counts the significant
+// digits and the factors of p that both numerators, or both denominators, are known to have.
+fn Number.digits_short_of(self, needed: Int) -> Int {
+  if @may_be_zero() { needed - @precision } else { needed - @digit_count() - @start.abs() }
+}
+
+// Finds the fraction behind the unit, and then puts the power of the prime back.
+fn Number.find_fraction(self, bounds: Bounds) -> Fraction? {
+  top_power = prime_power(@prime, max(@start, 0))
+  bottom_power = prime_power(@prime, max(-@start, 0))
+  limit = divide(bounds.numerator, top_power).quotient
+  found = first_small_multiple(@unit, prime_power(@prime, @digit_count()), limit)
+
+  // Only the prime can divide both parts. If it does, canceling it leaves too few matching digits.
+  if low_digits(found.factor, @prime, 1).is_zero() { return none }
+  fraction = Fraction.from_coprime(found.remainder.mul(top_power), found.factor.mul(bottom_power))
+  if fraction.denominator.compare(bounds.denominator) > 0 { return none }
+  fraction
+}
