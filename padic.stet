@@ -8,6 +8,7 @@ pub module
 import ./src/bounds
 import ./src/fraction
 import ./src/number
+import ./src/polynomial
 import ./src/prime
 
 pub type Prime = prime.Prime
@@ -23,3 +24,6 @@ pub type ArithmeticError = number.ArithmeticError
 pub type Bounds = bounds.Bounds
 pub type InvalidBounds = bounds.InvalidBounds
 pub type RecoveryError = number.RecoveryError
+
+pub type Polynomial = polynomial.Polynomial
+pub type LiftError = polynomial.LiftError

@@ -1,0 +1,104 @@
+// Lifts the first digits of a polynomial's root to as many as the caller wants.
+
+part of polynomial
+
+pub type LiftError =
+  // No root begins with the seed's digits.
+  | no_root
+  // The seed's digits fit a repeated root, or several roots, which may lie in an extension of the
+  // p-adic numbers. Unless the root is repeated, a longer seed settles it.
+  | not_isolated
+
+pub LiftError is Shown {
+  fn text(self) -> Text {
+    match self {
+      :no_root => "no root of the polynomial begins with these digits"
+      :not_isolated => "these digits don't single out one simple root of the polynomial"
+    }
+  }
+}
+
+// The lowest `known` digits of a p-adic integer.
+type Approximation { value: Integer, prime: Prime, known: Size }
+
+// The term of a polynomial whose coefficient has the fewest factors of the prime.
+type DominantTerm { degree: Int, valuation: Int }
+
+// Returns the only root that begins with the seed's known digits, modulo p^precision.
+pub fn Polynomial.lift_root(self, seed: Number, precision: Place) -> Number fails LiftError {
+  // A root with digits at negative places is moved up until it's a p-adic integer.
+  prime = seed.prime
+  shift = max(-seed.start, 0)
+  shifted = @with_roots_times(prime_power(prime, shift))
+  value = seed.unit.mul(prime_power(prime, seed.start + shift))
+  rough = Approximation { value, prime, known: seed.precision + shift }
+
+  root = shifted.lift_integer_root(rough, max(precision + shift, rough.known))
+  Number.from_scaled(root, -shift, prime, precision)
+}
+
+// Returns the lowest `count` digits of the root, by Newton's method.
+fn Polynomial.lift_integer_root(self, seed: Approximation, count: Size) -> Integer fails LiftError {
+  prime = seed.prime
+  slope_zeros = @slope_valuation(seed)
+  slope_power = prime_power(prime, slope_zeros)
+  derivative = @derivative()
+  var root = copy seed.value, known = seed.known
+  while known < count {
+    // A step doubles the digits, less the slope's zeros. Since the root is isolated, it also
+    // doubles those beyond the seed's and adds one, which is better if the slope has many zeros.
+    next = min(2 * known - min(slope_zeros, seed.known - 1), count)
+    error = @value_mod(root, prime_power(prime, next + slope_zeros))
+    slope = derivative.value_mod(root, prime_power(prime, next - known + slope_zeros))
+    per_slope = inverse(divide(slope, slope_power).quotient, prime, next - known)
+    root = low_digits(root.sub(divide(error, slope_power).quotient.mul(per_slope)), prime, next)
+    known = next
+  }
+
+  // Among the numbers that begin with the seed, just those with `count` right digits pass this.
+  is_root = @value_mod(root, prime_power(prime, count + slope_zeros)).is_zero()
+  keeps_seed = low_digits(root.sub(seed.value), prime, seed.known).is_zero()
+  if not (is_root and keeps_seed) { panic("Newton's method converges on an isolated root") }
+  root
+}
+
+// Checks that exactly one root begins with the seed, and returns the derivative's valuation there.
+//
+// Such roots are the p-adic integers y for which f(seed + p^known * y) = 0. The degree of that
+// polynomial's dominant term counts them, along with repeats and those in extension fields.
+fn Polynomial.slope_valuation(self, seed: Approximation) -> Size fails LiftError {
+  if @coefficients.is_empty() { fail :not_isolated }
+
+  var width = seed.known + 1
+  loop {
+    if @dominant_term(seed, width) is some(term) {
+      if term.degree == 0 { fail :no_root }
+      if term.degree > 1 { fail :not_isolated }
+      return term.valuation - seed.known
+    }
+
+    width *= 2
+  }
+}
+
+// Returns the dominant term of f(seed + p^known * y), or the highest if there's a tie. The exact
+// coefficients could be huge, so this works modulo p^width, and returns none if they all vanish.
+fn Polynomial.dominant_term(self, seed: Approximation, width: Size) -> DominantTerm? {
+  modulus = prime_power(seed.prime, width)
+  var taylor = copy @coefficients, dominant: DominantTerm? = none
+  for degree in 0..@coefficients.size {
+    to_match = dominant?.valuation else (width - 1)
+    if degree * seed.known > to_match { break }
+
+    // Each division by x - seed leaves one more coefficient of the Taylor series.
+    for at in reverse degree..taylor.size - 1 {
+      taylor[at] = divide(taylor[at + 1].mul(seed.value).add(taylor[at]), modulus).remainder
+    }
+
+    factored = factor_out(taylor[degree], seed.prime) else continue
+    valuation = factored.count + degree * seed.known
+    if valuation <= to_match { dominant = DominantTerm { degree, valuation } }
+  }
+
+  dominant
+}

@@ -1,0 +1,47 @@
+// Polynomials with exact integer coefficients.
+
+part lifting
+
+import big { Integer }
+import ./integers { divide }
+import ./modular { factor_out, inverse, low_digits, prime_power }
+import ./number { Number, Place }
+import ./prime { Prime }
+
+// The coefficient at index n multiplies x^n. The last one isn't zero.
+pub type Polynomial { pub readonly coefficients: List<Integer> }
+
+pub Polynomial is Equal
+
+// Takes the coefficients with the constant first, so x^2 - 2 is [-2, 0, 1].
+pub fn Polynomial.new(coefficients: [Int]) -> Polynomial {
+  Polynomial.from_integers(coefficients.map(n => Integer.from_int(n)))
+}
+
+// The same as `new`, for numbers of any size.
+pub fn Polynomial.from_integers(take coefficients: List<Integer>) -> Polynomial {
+  while coefficients.last() is some(last) and last.is_zero() { _ = coefficients.pop() }
+  Polynomial { coefficients }
+}
+
+fn Polynomial.value_mod(self, x: Integer, modulus: Integer) -> Integer {
+  var value = Integer.from_int(0)
+  for coefficient in reverse @coefficients {
+    value = divide(value.mul(x).add(coefficient), modulus).remainder
+  }
+
+  value
+}
+
+fn Polynomial.derivative(self) -> Polynomial {
+  var coefficients = List<Integer>()
+  for degree in 1..@coefficients.size { coefficients.push(@coefficients[degree].mul_int(degree)) }
+  Polynomial { coefficients }
+}
+
+// Returns a polynomial whose roots are `factor` times this one's.
+fn Polynomial.with_roots_times(self, factor: Integer) -> Polynomial {
+  degree = @coefficients.size - 1
+  coefficients = List.filled_by(degree + 1, at => @coefficients[at].mul(factor.pow(degree - at)))
+  Polynomial { coefficients }
+}
