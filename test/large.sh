@@ -3,4 +3,4 @@ set -e
 
 # The benchmark checks each answer that it times.
 stet build bench/main.stet -o tmp/bench
-tmp/bench 100000
+tmp/bench 1000000
