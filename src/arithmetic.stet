@@ -72,7 +72,9 @@ pub fn Number.pow(self, exponent: Int) -> Number fails ArithmeticError {
 fn Number.positive_pow(self, exponent: i128) -> Number fails ArithmeticError {
   require exponent >= 1
 
-  if exponent == 1 { return self }
+  if exponent == 1 { return copy self }
+
+  // allow(may-not-terminate): the exponent is halved at least every other time.
   if exponent % 2 == 1 { return @positive_pow(exponent - 1).mul(self) }
   root = @positive_pow(exponent / 2)
   root.mul(root)

@@ -1,11 +1,29 @@
 // Helpers for big integers.
 
 import big { Division, Integer }
+import ./divisibility { divides }
 
 // Divides by a number that is known not to be zero, and rounds down.
 internal fn divide(n: Integer, divisor: Integer) -> Division {
   claim n.value() == result.quotient.value() * divisor.value() + result.remainder.value()
   claim if divisor.value() > 0 { 0 <= result.remainder.value() < divisor.value() }
+  claim if divisor.value() > 0 {
+    divides(divisor.value(), n.value() - result.remainder.value())
+  }
 
-  n.div_rem_floor(divisor) else panic("the divisor is never zero")
+  claim if divisor.value() > 0 {
+    divides(divisor.value(), n.value()) == (result.remainder.value() == 0)
+  }
+
+  division = n.div_rem_floor(divisor) else panic("the divisor is never zero")
+  proof if divisor.value() > 0 {
+    divisibility.divides_by_remainder(
+      divisor.value(),
+      n.value(),
+      division.quotient.value(),
+      division.remainder.value(),
+    )
+  }
+
+  division
 }

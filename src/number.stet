@@ -2,8 +2,9 @@
 
 part arithmetic, recovery
 
-import big { Integer }
+import big { Integer, power }
 import ./bounds { Bounds }
+import ./divisibility { divides }
 import ./euclid { first_small_multiple }
 import ./fraction { Fraction }
 import ./integers { divide }
@@ -27,6 +28,8 @@ pub type Number {
   // The lowest place whose digit is unknown.
   pub readonly precision: Place,
 } where start <= precision
+  claim 0 <= @unit.value() < power(@prime.value, @precision - @start)
+  claim @start == @precision or not divides(@prime.value, @unit.value())
 
 // Two Numbers are == if they know the same digits. The exact values behind them may still differ.
 pub Number is Equal
@@ -82,6 +85,12 @@ internal fn Number.from_scaled(
   if start >= precision { return Number.zeros(prime, precision) }
 
   unit = low_digits(factored.rest, prime, precision - start)
+  proof divisibility.congruent_unit(
+    prime.value,
+    precision - start,
+    factored.rest.value(),
+    unit.value(),
+  )
   Number { prime, unit, start, precision }
 }
 
@@ -102,11 +111,25 @@ pub fn Number.valuation(self) -> Int? {
 pub fn Number.digit_count(self) -> Size { @precision - @start }
 
 // Returns the known digits, lowest first, from `start` up to `precision`.
-pub fn Number.digits(self) -> List<Int> { to_digits(@unit, @prime, @digit_count()) }
+pub fn Number.digits(self) -> List<Int> {
+  claim result.size == @precision - @start
+  claim every digit in result { 0 <= digit < @prime.value }
+  claim modular.digits_value(result, @prime.value) == @unit.value()
+
+  to_digits(@unit, @prime, @digit_count())
+}
 
 // Returns the digit that counts p^place, or none if it's unknown. To read many, use `digits`.
 pub fn Number.digit(self, place: Int) -> Int? {
   claim (result is none) == (place >= @precision)
+  claim if result is some(digit) {
+    digit
+      == if place < @start {
+        0
+      } else {
+        @unit.value() / power(@prime.value, place - @start) % @prime.value
+      }
+  }
 
   if place >= @precision { return none }
   if place < @start { return 0 }
