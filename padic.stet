@@ -10,6 +10,7 @@ import ./src/fraction
 import ./src/number
 import ./src/polynomial
 import ./src/prime
+import ./src/ratio
 
 pub type Prime = prime.Prime
 pub type NotPrime = prime.NotPrime
@@ -27,3 +28,6 @@ pub type RecoveryError = number.RecoveryError
 
 pub type Polynomial = polynomial.Polynomial
 pub type LiftError = polynomial.LiftError
+
+// An exact fraction, which only claims use.
+pub type Ratio = ratio.Ratio

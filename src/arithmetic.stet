@@ -15,20 +15,62 @@ pub ArithmeticError is Shown {
 }
 
 // Returns minus this number, with the same precision.
-pub fn Number.neg(self) -> Number { Number.from_scaled(@unit.neg(), @start, @prime, @precision) }
+pub fn Number.neg(self) -> Number {
+  claim result.prime == @prime and result.precision == @precision
+  claim every a: Ratio {
+    if @matches(a) { result.matches(a.negated()) }
+  } by {
+    ratio.negations_agree(a, @known(), @prime.value, @precision)
+    prove @known().negated() == scaled(-@unit.value(), @prime.value, @start)
+    matches_through(result, a.negated(), @known().negated())
+  }
+
+  Number.from_scaled(@unit.neg(), @start, @prime, @precision)
+}
 
 // Returns the sum, which has the lower of the two precisions.
 pub fn Number.add(self, other: Number) -> Number fails ArithmeticError {
+  claim fails == (@prime != other.prime)
+  claim if succeeds {
+    result.prime == @prime and result.precision == min(@precision, other.precision)
+  }
+
+  claim every a: Ratio, b: Ratio {
+    if succeeds and @matches(a) and other.matches(b) { result.matches(a.plus(b)) }
+  }
+
   if @prime != other.prime { fail :different_primes }
   start = min(@start, other.start)
   precision = min(@precision, other.precision)
-  sum = @aligned(start, precision).add(other.aligned(start, precision))
-  Number.from_scaled(sum, start, @prime, precision)
+  left = @aligned(start, precision)
+  right = other.aligned(start, precision)
+  sum = Number.from_scaled(left.add(right), start, @prime, precision)
+  prove every a: Ratio, b: Ratio {
+    if @matches(a) and other.matches(b) { sum.matches(a.plus(b)) }
+  } by {
+    sum_matches(a, self, left.value(), b, other, right.value(), start, sum)
+  }
+
+  sum
 }
 
 // Returns this number as a multiple of p^start, with the right digits below `precision`.
 fn Number.aligned(self, start: Place, precision: Place) -> Integer {
   require start <= @start
+
+  spec p = @prime.value
+
+  claim if is_prime(p) {
+    agree(@known(), scaled(result.value(), p, start), p, precision)
+  } by {
+    if @start >= precision {
+      ratio.start_of_scaled(@unit.value(), p, @start)
+      ratio.zeros_agree(@known(), scaled(0, p, start), p, precision)
+    } else {
+      ratio.rescaling_agrees(@unit.value(), p, start, @start, precision)
+      ratio.agreement_weakens(scaled(result.value(), p, start), @known(), p, precision, precision)
+    }
+  }
 
   // Such a term changes no known digit, and may be too far away to write out.
   if @start >= precision { return Integer.from_int(0) }
@@ -37,10 +79,32 @@ fn Number.aligned(self, start: Place, precision: Place) -> Integer {
 
 // Returns the difference, which has the lower of the two precisions. If the low digits cancel, it
 // has fewer digits than the operands.
-pub fn Number.sub(self, other: Number) -> Number fails ArithmeticError { @add(other.neg()) }
+pub fn Number.sub(self, other: Number) -> Number fails ArithmeticError {
+  claim fails == (@prime != other.prime)
+  claim if succeeds {
+    result.prime == @prime and result.precision == min(@precision, other.precision)
+  }
+
+  claim every a: Ratio, b: Ratio {
+    if succeeds and @matches(a) and other.matches(b) { result.matches(a.plus(b.negated())) }
+  }
+
+  @add(other.neg())
+}
 
 // Returns the product, which has as many digits as the operand with fewer.
 pub fn Number.mul(self, other: Number) -> Number fails ArithmeticError {
+  spec known_to = min(@precision + other.start, other.precision + @start)
+
+  claim fails
+    == (@prime != other.prime or @start + other.start < -max_place or known_to > max_place)
+  claim if succeeds { result.prime == @prime and result.precision == known_to }
+  claim every a: Ratio, b: Ratio {
+    if succeeds and @matches(a) and other.matches(b) { result.matches(a.times(b)) }
+  } by {
+    product_matches(a, self, b, other, result)
+  }
+
   if @prime != other.prime { fail :different_primes }
   start = Place.of(@start + other.start) else fail :out_of_range
   precision = Place.of(start + min(@digit_count(), other.digit_count())) else fail :out_of_range
@@ -49,13 +113,50 @@ pub fn Number.mul(self, other: Number) -> Number fails ArithmeticError {
 
 // Returns 1 divided by this number, with as many digits as this number has.
 pub fn Number.reciprocal(self) -> Number fails ArithmeticError {
+  claim fails == (@may_be_zero() or @precision - 2 * @start > max_place)
+  claim if succeeds {
+    result.prime == @prime and result.precision == @precision - 2 * @start
+  }
+
+  claim if succeeds { result.start == -@start }
+  claim every a: Ratio {
+    if succeeds and @matches(a) { result.matches(a.inverted()) }
+  }
+
   if @may_be_zero() { fail :divisor_may_be_zero }
   precision = Place.of(@digit_count() - @start) else fail :out_of_range
-  Number.from_scaled(inverse(@unit, @prime, @digit_count()), -@start, @prime, precision)
+  unit = inverse(@unit, @prime, @digit_count())
+  proof divisibility.inverse_is_unit(@prime.value, @precision - @start, @unit.value(), unit.value())
+  reciprocal = Number.from_scaled(unit, -@start, @prime, precision)
+  prove every a: Ratio {
+    if @matches(a) { reciprocal.matches(a.inverted()) }
+  } by {
+    reciprocal_matches(a, self, unit.value(), reciprocal)
+  }
+
+  reciprocal
 }
 
 // Returns the quotient, which has as many digits as the operand with fewer.
 pub fn Number.div(self, divisor: Number) -> Number fails ArithmeticError {
+  spec start = @start - divisor.start
+  spec known_to = start + min(@digit_count(), divisor.digit_count())
+  spec in_range =
+    start >= -max_place and max(known_to, divisor.precision - 2 * divisor.start) <= max_place
+
+  claim fails == (@prime != divisor.prime or divisor.may_be_zero() or not in_range)
+  claim if succeeds { result.prime == @prime and result.precision == known_to }
+  claim every a: Ratio, b: Ratio {
+    if succeeds and @matches(a) and divisor.matches(b) { result.matches(a.times(b.inverted())) }
+  }
+
+  // Whatever the divisor's unknown digits are, nothing is ever divided by zero.
+  claim every b: Ratio {
+    if succeeds and divisor.matches(b) { b.top != 0 }
+  } by {
+    start_is_exact(b, divisor)
+  }
+
   if @prime != divisor.prime { fail :different_primes }
   @mul(divisor.reciprocal())
 }
@@ -63,6 +164,14 @@ pub fn Number.div(self, divisor: Number) -> Number fails ArithmeticError {
 // Returns this number to a power, which may be negative, with as many digits as this number has.
 // Anything to the power 0 is 1, with at least one digit.
 pub fn Number.pow(self, exponent: Int) -> Number fails ArithmeticError {
+  claim if exponent < 0 and @may_be_zero() { fails }
+  claim if succeeds { result.prime == @prime }
+  claim every a: Ratio {
+    if succeeds and @matches(a) {
+      result.matches(if exponent < 0 { a.inverted().raised(-exponent) } else { a.raised(exponent) })
+    }
+  }
+
   if exponent > 0 { return @positive_pow(exponent) }
   if exponent < 0 { return @reciprocal().positive_pow(-i128(exponent)) }
   precision = Place.of(max(@digit_count(), 1)) else fail :out_of_range
@@ -71,6 +180,15 @@ pub fn Number.pow(self, exponent: Int) -> Number fails ArithmeticError {
 
 fn Number.positive_pow(self, exponent: i128) -> Number fails ArithmeticError {
   require exponent >= 1
+
+  claim if succeeds { result.prime == @prime }
+  claim every a: Ratio {
+    if succeeds and @matches(a) { result.matches(a.raised(exponent)) }
+  } by {
+    prove a.raised(1) == a
+    ratio.raised_exponents_add(a, exponent - 1, 1)
+    ratio.raised_exponents_add(a, exponent / 2, exponent / 2)
+  }
 
   if exponent == 1 { return copy self }
 

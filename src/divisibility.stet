@@ -70,6 +70,18 @@ internal proof fn congruent_unit(p: Int, count: Int, unit: Int, reduced: Int) {
   if divides(p, reduced) { divides_sum(p, unit - reduced, reduced) }
 }
 
+internal proof fn inverse_is_unit(p: Int, count: Int, unit: Int, inverse: Int) {
+  require p >= 2, count >= 1, divides(power(p, count), unit * inverse - 1)
+  claim not divides(p, inverse)
+
+  lower_power_divides(p, 1, count, unit * inverse - 1)
+  small_multiple_is_zero(p, 1)
+  if divides(p, inverse) {
+    divides_product(p, inverse, unit)
+    divides_sum(p, inverse * unit, unit * inverse - 1)
+  }
+}
+
 // An inverse is still one if either number is replaced by a congruent one.
 internal proof fn congruent_inverse(modulus: Int, a: Int, b: Int, new_a: Int, new_b: Int) {
   require divides(modulus, a * b - 1), divides(modulus, new_a - a), divides(modulus, b - new_b)

@@ -2,10 +2,16 @@
 
 import big { Integer }
 import ./integers { divide }
+import ./ratio { Ratio }
 
 // A fraction in lowest terms, whose denominator is positive. So `==` compares values.
 pub type Fraction { pub readonly numerator: Integer, pub readonly denominator: Integer }
   where denominator.sign() > 0
+
+// The fraction's value, for claims.
+pub spec fn Fraction.value(self) -> Ratio {
+  Ratio { top: @numerator.value(), bottom: @denominator.value() }
+}
 
 pub Fraction is Equal
 

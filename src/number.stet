@@ -1,6 +1,6 @@
 // A p-adic number, how to make one, and how to read its digits.
 
-part arithmetic, recovery
+part arithmetic, recovery, soundness
 
 import big { Integer, power }
 import ./bounds { Bounds }
@@ -10,6 +10,8 @@ import ./fraction { Fraction }
 import ./integers { divide }
 import ./modular { digit_at, factor_out, inverse, low_digits, prime_power, to_digits }
 import ./prime { Prime }
+import ./ratio { Ratio, agree, cross, scaled }
+import ./valuation { is_prime }
 
 // This is far more digits than memory holds, and leaves room to add a few places in a Size.
 pub const max_place = 10_000_000_000_000_000
@@ -30,6 +32,14 @@ pub type Number {
 } where start <= precision
   claim 0 <= @unit.value() < power(@prime.value, @precision - @start)
   claim @start == @precision or not divides(@prime.value, @unit.value())
+
+// The value of the known digits alone.
+pub spec fn Number.known(self) -> Ratio { scaled(@unit.value(), @prime.value, @start) }
+
+// Whether every known digit is a digit of `exact`.
+pub spec fn Number.matches(self, exact: Ratio) -> Bool {
+  agree(exact, @known(), @prime.value, @precision)
+}
 
 // Two Numbers are == if they know the same digits. The exact values behind them may still differ.
 pub Number is Equal
@@ -54,34 +64,73 @@ fn term_text(digit: Int, prime: Prime, place: Int) -> Text {
 
 // Returns `value`, known modulo p^precision.
 pub fn Number.from_int(value: Int, prime: Prime, precision: Place) -> Number {
+  claim result.prime == prime and result.precision == precision
+  claim if is_prime(prime.value) { result.matches(Ratio { top: value, bottom: 1 }) }
+
   Number.from_integer(Integer.from_int(value), prime, precision)
 }
 
 // The same as `from_int`, for an integer of any size.
 pub fn Number.from_integer(value: Integer, prime: Prime, precision: Place) -> Number {
+  claim result.prime == prime and result.precision == precision
+  claim if is_prime(prime.value) { result.matches(Ratio { top: value.value(), bottom: 1 }) }
+
   Number.from_scaled(value, 0, prime, precision)
 }
 
 // Returns `value`, known modulo p^precision. The prime may divide its denominator.
 pub fn Number.from_fraction(value: Fraction, prime: Prime, precision: Place) -> Number {
+  claim result.prime == prime and result.precision == precision
+  claim if is_prime(prime.value) { result.matches(value.value()) }
+
+  spec p = prime.value
   top = factor_out(value.numerator, prime) else return Number.zeros(prime, precision)
   bottom = factor_out(value.denominator, prime) else panic("a denominator isn't zero")
   start = top.count - bottom.count
+  proof valuation.order_of_split(p, value.numerator.value(), top.count, top.rest.value())
+  proof valuation.order_of_split(p, value.denominator.value(), bottom.count, bottom.rest.value())
   if start >= precision { return Number.zeros(prime, precision) }
 
-  scaled = top.rest.mul(inverse(bottom.rest, prime, precision - start))
-  Number.from_scaled(scaled, start, prime, precision)
+  per_bottom = inverse(bottom.rest, prime, precision - start)
+  unit = top.rest.mul(per_bottom)
+  number = Number.from_scaled(unit, start, prime, precision)
+  proof if is_prime(p) {
+    error = bottom.rest.value() * per_bottom.value() - 1
+    divisibility.divides_product(power(p, precision - start), error, -top.rest.value())
+    fraction_agrees(
+      value.value(),
+      p,
+      top.rest.value(),
+      top.count,
+      bottom.rest.value(),
+      bottom.count,
+      unit.value(),
+      precision,
+    )
+    matches_through(number, value.value(), scaled(unit.value(), p, start))
+  }
+
+  number
 }
 
-// Returns scaled * p^exponent, known modulo p^precision.
+// Returns n * p^exponent, known modulo p^precision.
 internal fn Number.from_scaled(
-  scaled: Integer,
+  n: Integer,
   exponent: Place,
   prime: Prime,
   precision: Place,
 ) -> Number {
-  factored = factor_out(scaled, prime) else return Number.zeros(prime, precision)
+  spec p = prime.value
+
+  claim result.prime == prime and result.precision == precision
+  claim if not divides(p, n.value()) { result.start == min(exponent, precision) }
+  claim if is_prime(p) { result.matches(scaled(n.value(), p, exponent)) }
+
+  proof if n.value() == 0 { divisibility.divides_multiple(p, 0, 0) }
+  factored = factor_out(n, prime) else return Number.zeros(prime, precision)
   start = exponent + factored.count
+  proof valuation.order_of_split(p, n.value(), factored.count, factored.rest.value())
+  proof if is_prime(p) { ratio.start_of_scaled(n.value(), p, exponent) }
   if start >= precision { return Number.zeros(prime, precision) }
 
   unit = low_digits(factored.rest, prime, precision - start)
@@ -91,19 +140,48 @@ internal fn Number.from_scaled(
     factored.rest.value(),
     unit.value(),
   )
-  Number { prime, unit, start, precision }
+  number = Number { prime, unit, start, precision }
+  proof if is_prime(p) {
+    normal_form_matches(n.value(), exponent, factored.count, factored.rest.value(), number)
+  }
+
+  number
 }
 
 fn Number.zeros(prime: Prime, precision: Place) -> Number {
+  spec p = prime.value
+
+  claim every exact: Ratio {
+    if is_prime(p) and exact.is_zero_below(p, precision) { result.matches(exact) }
+  } by {
+    zeros_match(exact, p, precision)
+  }
+
   Number { prime, unit: Integer.from_int(0), start: precision, precision }
 }
 
 // Returns true if every known digit is zero, so that the number can't be told from zero.
-pub fn Number.may_be_zero(self) -> Bool { @start == @precision }
+pub fn Number.may_be_zero(self) -> Bool {
+  spec zero = Ratio { top: 0, bottom: 1 }
+
+  claim if is_prime(@prime.value) { result == @matches(zero) } by {
+    zeros_match(zero, @prime.value, @precision)
+    if @matches(zero) and not result { start_is_exact(zero, self) }
+  }
+
+  @start == @precision
+}
 
 // Returns the power of the prime in the number, which is negative if it's in the denominator.
 // Returns none if the number may be zero, since the power is then unknown.
 pub fn Number.valuation(self) -> Int? {
+  claim (result is none) == @may_be_zero()
+  claim every exact: Ratio {
+    if @matches(exact) and result is some(place) { exact.starts_at(@prime.value, place) }
+  } by {
+    start_is_exact(exact, self)
+  }
+
   if @may_be_zero() { none } else { @start }
 }
 
@@ -147,5 +225,13 @@ pub fn Number.residue(self) -> Integer? {
 // Forgets the digits from place `precision` on. It never adds any, so the result keeps this
 // number's precision if that's lower.
 pub fn Number.truncate(self, precision: Place) -> Number {
+  claim result.prime == @prime and result.precision == min(precision, @precision)
+  claim every exact: Ratio {
+    if @matches(exact) { result.matches(exact) }
+  } by {
+    ratio.agreement_weakens(exact, @known(), @prime.value, @precision, result.precision)
+    matches_through(result, exact, @known())
+  }
+
   Number.from_scaled(@unit, @start, @prime, min(precision, @precision))
 }

@@ -20,6 +20,11 @@ pub spec fn Ratio.times(self, other: Ratio) -> Ratio {
   Ratio { top: @top * other.top, bottom: @bottom * other.bottom }
 }
 
+// The exponent mustn't be negative.
+pub spec fn Ratio.raised(self, exponent: Int) -> Ratio {
+  Ratio { top: power(@top, exponent), bottom: power(@bottom, exponent) }
+}
+
 // The fraction n * p^exponent. A `power` is 1 if its exponent is negative.
 pub spec fn scaled(n: Int, p: Int, exponent: Int) -> Ratio {
   Ratio { top: n * power(p, exponent), bottom: power(p, -exponent) }
@@ -43,7 +48,7 @@ internal spec fn Ratio.is_zero_below(self, p: Int, place: Int) -> Bool {
 }
 
 // Whether the lowest digit that isn't zero is at `place`.
-internal spec fn Ratio.starts_at(self, p: Int, place: Int) -> Bool {
+pub spec fn Ratio.starts_at(self, p: Int, place: Int) -> Bool {
   @bottom != 0 and @top != 0 and order(p, @top) - order(p, @bottom) == place
 }
 
@@ -140,9 +145,17 @@ internal proof fn inverses_agree(a: Ratio, x: Ratio, p: Int, precision: Int, sta
   order_of_sum(p, cross(a.inverted(), x.inverted()), cross(a, x), -1, 0, 0, order(p, cross(a, x)))
 }
 
+internal proof fn raised_exponents_add(a: Ratio, m: Int, n: Int) {
+  require m >= 0, n >= 0
+  claim a.raised(m).times(a.raised(n)) == a.raised(m + n)
+
+  big.exponents_add(a.top, m, n)
+  big.exponents_add(a.bottom, m, n)
+}
+
 internal proof fn start_of_scaled(n: Int, p: Int, exponent: Int) {
   require is_prime(p)
-  claim scaled(n, p, exponent).is_zero_below(p, exponent)
+  claim scaled(n, p, exponent).is_zero_below(p, exponent + order(p, n))
   claim divides(p, n) or scaled(n, p, exponent).starts_at(p, exponent)
 
   order_of_power(p, exponent)

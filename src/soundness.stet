@@ -1,0 +1,158 @@
+// Why each conversion and operation gives the digits of the exact answer. Nothing here runs.
+
+part of number
+
+proof fn zeros_match(exact: Ratio, p: Int, precision: Int) {
+  require is_prime(p), exact.is_zero_below(p, precision)
+  claim agree(exact, scaled(0, p, precision), p, precision)
+
+  ratio.zeros_agree(exact, scaled(0, p, precision), p, precision)
+}
+
+// Moving the factors of p into the exponent, and dropping the unknown digits, changes no known one.
+proof fn normal_form_matches(n: Int, exponent: Int, count: Int, rest: Int, number: Number) {
+  spec p = number.prime.value
+
+  require is_prime(p), count >= 0, n == power(p, count) * rest
+  require number.start == exponent + count
+  require divides(power(p, number.precision - number.start), rest - number.unit.value())
+
+  claim number.matches(scaled(n, p, exponent))
+  ratio.rescaling_agrees(rest, p, exponent, number.start, number.precision)
+  ratio.congruent_scaled_agree(rest, number.unit.value(), p, number.start, number.precision)
+  matches_through(number, scaled(n, p, exponent), scaled(rest, p, number.start))
+}
+
+proof fn matches_through(number: Number, exact: Ratio, middle: Ratio) {
+  require agree(exact, middle, number.prime.value, number.precision), number.matches(middle)
+  claim number.matches(exact)
+
+  ratio.agreement_chains(exact, middle, number.known(), number.prime.value, number.precision)
+}
+
+// `exact` is p^start * top/bottom, and top/bottom is congruent to `unit`.
+proof fn fraction_agrees(
+  exact: Ratio,
+  p: Int,
+  top: Int,
+  top_zeros: Int,
+  bottom: Int,
+  bottom_zeros: Int,
+  unit: Int,
+  precision: Int,
+) {
+  spec start = top_zeros - bottom_zeros
+
+  require is_prime(p), top_zeros >= 0, bottom_zeros >= 0, not divides(p, bottom)
+  require exact.top == power(p, top_zeros) * top, exact.bottom == power(p, bottom_zeros) * bottom
+  require divides(power(p, precision - start), top - bottom * unit)
+
+  claim agree(exact, scaled(unit, p, start), p, precision)
+  zeros = top_zeros + max(-start, 0)
+  big.exponents_add(p, top_zeros, max(-start, 0))
+  big.exponents_add(p, bottom_zeros, max(start, 0))
+  prove power(p, zeros) == power(p, top_zeros) * power(p, -start)
+  prove power(p, zeros) == power(p, bottom_zeros) * power(p, start)
+  valuation.order_of_power(p, zeros)
+  valuation.order_of_power(p, -start)
+  valuation.order_of_split(p, exact.bottom, bottom_zeros, bottom)
+  valuation.power_divides_by_order(p, top - bottom * unit, precision - start)
+  gap = cross(exact, scaled(unit, p, start))
+  valuation.order_of_sum(
+    p,
+    gap,
+    top - bottom * unit,
+    power(p, zeros),
+    0,
+    0,
+    precision - start + zeros,
+  )
+}
+
+proof fn sum_matches(
+  a: Ratio,
+  x: Number,
+  aligned_x: Int,
+  b: Ratio,
+  y: Number,
+  aligned_y: Int,
+  start: Int,
+  sum: Number,
+) {
+  spec p = sum.prime.value
+
+  require x.prime == sum.prime, y.prime == sum.prime, sum.precision == min(x.precision, y.precision)
+  require x.matches(a), agree(x.known(), scaled(aligned_x, p, start), p, sum.precision)
+  require y.matches(b), agree(y.known(), scaled(aligned_y, p, start), p, sum.precision)
+  require sum.matches(scaled(aligned_x + aligned_y, p, start))
+
+  claim sum.matches(a.plus(b))
+  left = scaled(aligned_x, p, start)
+  right = scaled(aligned_y, p, start)
+  ratio.agreement_weakens(a, x.known(), p, x.precision, sum.precision)
+  ratio.agreement_weakens(b, y.known(), p, y.precision, sum.precision)
+  ratio.agreement_chains(a, x.known(), left, p, sum.precision)
+  ratio.agreement_chains(b, y.known(), right, p, sum.precision)
+  ratio.sums_agree(a, left, b, right, p, sum.precision)
+  ratio.sum_of_scaled(aligned_x, aligned_y, p, start, sum.precision)
+  matches_through(sum, left.plus(right), scaled(aligned_x + aligned_y, p, start))
+  matches_through(sum, a.plus(b), left.plus(right))
+}
+
+proof fn product_matches(a: Ratio, x: Number, b: Ratio, y: Number, product: Number) {
+  spec p = product.prime.value
+  spec of_units = scaled(x.unit.value() * y.unit.value(), p, x.start + y.start)
+
+  require x.prime == product.prime, y.prime == product.prime, x.matches(a), y.matches(b)
+  require product.precision == min(x.precision + y.start, y.precision + x.start)
+  require product.matches(of_units)
+
+  claim product.matches(a.times(b))
+  ratio.start_of_scaled(x.unit.value(), p, x.start)
+  ratio.start_of_scaled(y.unit.value(), p, y.start)
+  ratio.agreement_keeps_zeros(b, y.known(), p, y.precision, y.start)
+  ratio.product_of_scaled(x.unit.value(), x.start, y.unit.value(), y.start, p, product.precision)
+  matches_through(product, x.known().times(y.known()), of_units)
+
+  // Replace the known factors with the exact ones, one at a time.
+  half_exact = b.times(x.known())
+  prove y.known().times(x.known()) == x.known().times(y.known())
+  ratio.products_agree(b, y.known(), x.known(), p, y.precision, x.start)
+  ratio.agreement_weakens(
+    half_exact,
+    x.known().times(y.known()),
+    p,
+    y.precision + x.start,
+    product.precision,
+  )
+  matches_through(product, half_exact, x.known().times(y.known()))
+  prove x.known().times(b) == half_exact
+  ratio.products_agree(a, x.known(), b, p, x.precision, y.start)
+  ratio.agreement_weakens(a.times(b), half_exact, p, x.precision + y.start, product.precision)
+  matches_through(product, a.times(b), half_exact)
+}
+
+proof fn reciprocal_matches(a: Ratio, x: Number, inverted_unit: Int, reciprocal: Number) {
+  spec p = x.prime.value
+
+  require x.matches(a), x.start < x.precision
+  require reciprocal.prime == x.prime, reciprocal.precision == x.precision - 2 * x.start
+  require divides(power(p, x.precision - x.start), x.unit.value() * inverted_unit - 1)
+  require reciprocal.matches(scaled(inverted_unit, p, -x.start))
+
+  claim reciprocal.matches(a.inverted())
+  ratio.start_of_scaled(x.unit.value(), p, x.start)
+  ratio.inverses_agree(a, x.known(), p, x.precision, x.start)
+  ratio.inverse_of_scaled(x.unit.value(), inverted_unit, p, x.start, x.precision - x.start)
+  matches_through(reciprocal, x.known().inverted(), scaled(inverted_unit, p, -x.start))
+  matches_through(reciprocal, a.inverted(), x.known().inverted())
+}
+
+proof fn start_is_exact(exact: Ratio, number: Number) {
+  require number.matches(exact), number.start < number.precision
+  claim exact.starts_at(number.prime.value, number.start)
+
+  p = number.prime.value
+  ratio.start_of_scaled(number.unit.value(), p, number.start)
+  ratio.agreement_keeps_start(exact, number.known(), p, number.precision, number.start)
+}
