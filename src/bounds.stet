@@ -1,12 +1,19 @@
 // The limits on a fraction that's to be recovered.
 
-import big { Integer }
+import big { Integer, power }
+import ./fraction { Fraction }
 import ./modular { prime_power }
 import ./prime { Prime }
+import ./ratio { Ratio }
 
 // The fractions a/b with -numerator <= a <= numerator and 1 <= b <= denominator.
 pub type Bounds { pub readonly numerator: Integer, pub readonly denominator: Integer }
   claim @numerator.value() >= 1 and @denominator.value() >= 1
+
+pub spec fn Bounds.allow(self, exact: Ratio) -> Bool {
+  -@numerator.value() <= exact.top <= @numerator.value()
+    and 1 <= exact.bottom <= @denominator.value()
+}
 
 pub data InvalidBounds {}
 
@@ -18,6 +25,10 @@ pub InvalidBounds is Shown {
 
 // Takes the largest numerator, ignoring its sign, and the largest denominator.
 pub fn Bounds.new(numerator: Int, denominator: Int) -> Bounds fails InvalidBounds {
+  claim if succeeds {
+    result.numerator.value() == numerator and result.denominator.value() == denominator
+  }
+
   Bounds.from_integers(Integer.from_int(numerator), Integer.from_int(denominator))
 }
 
@@ -28,17 +39,33 @@ pub fn Bounds.from_integers(take numerator: Integer, take denominator: Integer) 
   Bounds { numerator, denominator }
 }
 
+// Returns true if the fraction is within these bounds.
+pub fn Bounds.has(self, fraction: Fraction) -> Bool {
+  claim result == @allow(fraction.value())
+
+  fraction.numerator.abs().compare(@numerator) <= 0
+    and fraction.denominator.compare(@denominator) <= 0
+}
+
 // Returns the least n for which p^n > 2 * numerator * denominator. A result whose precision or
 // digit count is at least n has enough digits to recover a fraction within these bounds.
 pub fn Bounds.digits_needed(self, prime: Prime) -> Int {
+  spec p = prime.value
+
+  claim power(p, result - 1) <= 2 * @numerator.value() * @denominator.value() < power(p, result)
+
   spread = @numerator.mul(@denominator).mul_int(2)
   var too_few = 0, enough = 1
   while prime_power(prime, enough).compare(spread) <= 0 {
+    invariant 0 <= too_few < enough and power(p, too_few) <= spread.value()
+
     too_few = enough
     enough *= 2
   }
 
   while enough - too_few > 1 {
+    invariant 0 <= too_few < enough and power(p, too_few) <= spread.value() < power(p, enough)
+
     middle = (too_few + enough) / 2
     if prime_power(prime, middle).compare(spread) > 0 { enough = middle } else { too_few = middle }
   }

@@ -2,7 +2,7 @@
 
 import big { Integer }
 import ./integers { divide }
-import ./ratio { Ratio }
+import ./ratio { Ratio, cross }
 
 // A fraction in lowest terms, whose denominator is positive. So `==` compares values.
 pub type Fraction { pub readonly numerator: Integer, pub readonly denominator: Integer }
@@ -44,6 +44,12 @@ pub fn Fraction.from_integers(numerator: Integer, denominator: Integer) -> Fract
 
 // For parts that are known to have no common factor, and a denominator that isn't zero.
 internal fn Fraction.from_coprime(take numerator: Integer, take denominator: Integer) -> Fraction {
+  claim result.denominator.value() >= 1
+  claim cross(result.value(), Ratio {
+    top: (old numerator).value(),
+    bottom: (old denominator).value(),
+  }) == 0
+
   if denominator.negative {
     return Fraction { numerator: numerator.neg(), denominator: denominator.neg() }
   }

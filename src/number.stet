@@ -5,7 +5,7 @@ part arithmetic, recovery, soundness
 import big { Integer, power }
 import ./bounds { Bounds }
 import ./divisibility { divides }
-import ./euclid { first_small_multiple }
+import ./euclid { Multiple, first_small_multiple }
 import ./fraction { Fraction }
 import ./integers { divide }
 import ./modular { digit_at, factor_out, inverse, low_digits, prime_power, to_digits }

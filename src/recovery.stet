@@ -21,6 +21,14 @@ pub RecoveryError is Shown {
 // Returns the only fraction within `bounds` that has this number's known digits. That's the exact
 // value behind the number, provided that the exact value is a fraction within those bounds.
 pub fn Number.recover(self, bounds: Bounds) -> Fraction fails RecoveryError {
+  claim if succeeds { bounds.allow(result.value()) }
+  claim if succeeds and is_prime(@prime.value) { @matches(result.value()) }
+  claim every exact: Ratio {
+    if succeeds and @matches(exact) and bounds.allow(exact) { cross(exact, result.value()) == 0 }
+  } by {
+    matching_fractions_are_equal(exact, result.value(), self, bounds, bounds.digits_needed(@prime))
+  }
+
   needed = bounds.digits_needed(@prime)
   missing = @digits_short_of(needed)
   if missing > 0 { fail :too_few_digits(missing) }
@@ -39,14 +47,17 @@ fn Number.digits_short_of(self, needed: Int) -> Int {
 
 // Finds the fraction behind the unit, and then puts the power of the prime back.
 fn Number.find_fraction(self, bounds: Bounds) -> Fraction? {
+  claim if result is some(fraction) { bounds.allow(fraction.value()) }
+  claim if result is some(fraction) and is_prime(@prime.value) { @matches(fraction.value()) }
+
   top_power = prime_power(@prime, max(@start, 0))
   bottom_power = prime_power(@prime, max(-@start, 0))
   limit = divide(bounds.numerator, top_power).quotient
   found = first_small_multiple(@unit, prime_power(@prime, @digit_count()), limit)
 
   // Only the prime can divide both parts. If it does, canceling it leaves too few matching digits.
-  if low_digits(found.factor, @prime, 1).is_zero() { return none }
+  if divide(found.factor, Integer.from_int(@prime.value)).remainder.is_zero() { return none }
   fraction = Fraction.from_coprime(found.remainder.mul(top_power), found.factor.mul(bottom_power))
-  if fraction.denominator.compare(bounds.denominator) > 0 { return none }
-  fraction
+  proof if is_prime(@prime.value) { multiple_matches(self, found, fraction.value()) }
+  if bounds.has(fraction) { fraction } else { none }
 }

@@ -156,3 +156,61 @@ proof fn start_is_exact(exact: Ratio, number: Number) {
   ratio.start_of_scaled(number.unit.value(), p, number.start)
   ratio.agreement_keeps_start(exact, number.known(), p, number.precision, number.start)
 }
+
+// Two fractions that match differ by a multiple of p^needed, which the bounds leave no room for.
+proof fn matching_fractions_are_equal(
+  a: Ratio,
+  b: Ratio,
+  number: Number,
+  bounds: Bounds,
+  needed: Int,
+) {
+  spec p = number.prime.value
+  spec product = bounds.numerator.value() * bounds.denominator.value()
+
+  require number.matches(a), number.matches(b), bounds.allow(a), bounds.allow(b)
+  require power(p, needed) > 2 * product
+  require needed <= number.precision
+    or (number.start < number.precision and needed <= number.precision - 2 * number.start)
+
+  claim cross(a, b) == 0
+  ratio.agreement_weakens(b, number.known(), p, number.precision, number.precision)
+  ratio.agreement_chains(a, number.known(), b, p, number.precision)
+  if number.start < number.precision {
+    start_is_exact(a, number)
+    start_is_exact(b, number)
+  }
+
+  valuation.power_divides_by_order(p, cross(a, b), needed)
+  product_grows(max(a.top, -a.top), b.bottom, bounds.numerator.value(), bounds.denominator.value())
+  product_grows(max(b.top, -b.top), a.bottom, bounds.numerator.value(), bounds.denominator.value())
+  divisibility.small_multiple_is_zero(power(p, needed), cross(a, b))
+}
+
+proof fn multiple_matches(number: Number, found: Multiple, exact: Ratio) {
+  spec p = number.prime.value
+  spec modulus = power(p, number.precision - number.start)
+  spec top = found.remainder.value()
+  spec bottom = found.factor.value()
+  spec built = Ratio {
+    top: top * power(p, max(number.start, 0)),
+    bottom: bottom * power(p, max(-number.start, 0)),
+  }
+
+  require is_prime(p), found.is_of(number.unit.value(), modulus), not divides(p, bottom)
+  require exact.bottom != 0, cross(exact, built) == 0
+
+  claim number.matches(exact)
+  divisibility.divides_multiple(modulus, top - bottom * number.unit.value(), found.wraps.value())
+  fraction_agrees(
+    built,
+    p,
+    top,
+    max(number.start, 0),
+    bottom,
+    max(-number.start, 0),
+    number.unit.value(),
+    number.precision,
+  )
+  matches_through(number, exact, built)
+}
