@@ -35,6 +35,11 @@ pub fn Bounds.new(numerator: Int, denominator: Int) -> Bounds fails InvalidBound
 // The same as `new`, for numbers of any size.
 pub fn Bounds.from_integers(take numerator: Integer, take denominator: Integer) -> Bounds
     fails InvalidBounds {
+  claim fails == ((old numerator).value() < 1 or (old denominator).value() < 1)
+  claim if succeeds {
+    result.numerator == old numerator and result.denominator == old denominator
+  }
+
   if numerator.sign() <= 0 or denominator.sign() <= 0 { fail InvalidBounds {} }
   Bounds { numerator, denominator }
 }
