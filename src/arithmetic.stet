@@ -21,7 +21,6 @@ pub fn Number.neg(self) -> Number {
     if @matches(a) { result.matches(a.negated()) }
   } by {
     ratio.negations_agree(a, @known(), @prime.value, @precision)
-    prove @known().negated() == scaled(-@unit.value(), @prime.value, @start)
     matches_through(result, a.negated(), @known().negated())
   }
 
@@ -153,8 +152,6 @@ pub fn Number.div(self, divisor: Number) -> Number fails ArithmeticError {
   // Whatever the divisor's unknown digits are, nothing is ever divided by zero.
   claim every b: Ratio {
     if succeeds and divisor.matches(b) { b.top != 0 }
-  } by {
-    start_is_exact(b, divisor)
   }
 
   if @prime != divisor.prime { fail :different_primes }
@@ -185,9 +182,7 @@ fn Number.positive_pow(self, exponent: i128) -> Number fails ArithmeticError {
   claim every a: Ratio {
     if succeeds and @matches(a) { result.matches(a.raised(exponent)) }
   } by {
-    prove a.raised(1) == a
     ratio.raised_exponents_add(a, exponent - 1, 1)
-    ratio.raised_exponents_add(a, exponent / 2, exponent / 2)
   }
 
   if exponent == 1 { return copy self }

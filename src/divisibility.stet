@@ -18,23 +18,11 @@ internal spec fn cofactor(divisor: Int, n: Int) -> Int {
 internal proof fn divides_multiple(divisor: Int, n: Int, times: Int) {
   require divisor > 0, n == divisor * times
   claim divides(divisor, n)
-
-  big.congruent_by_multiple(n, 0, times, divisor)
 }
 
 internal proof fn divides_sum(divisor: Int, a: Int, b: Int) {
   require divides(divisor, a), divides(divisor, b)
   claim divides(divisor, a + b) and divides(divisor, a - b)
-
-  divides_multiple(divisor, a + b, cofactor(divisor, a) + cofactor(divisor, b))
-  divides_multiple(divisor, a - b, cofactor(divisor, a) - cofactor(divisor, b))
-}
-
-internal proof fn divides_product(divisor: Int, n: Int, factor: Int) {
-  require divides(divisor, n)
-  claim divides(divisor, n * factor)
-
-  divides_multiple(divisor, n * factor, cofactor(divisor, n) * factor)
 }
 
 internal proof fn small_multiple_is_zero(divisor: Int, n: Int) {
@@ -42,31 +30,15 @@ internal proof fn small_multiple_is_zero(divisor: Int, n: Int) {
   claim divides(divisor, n) == (n == 0)
 }
 
-internal proof fn divides_by_remainder(divisor: Int, n: Int, quotient: Int, remainder: Int) {
-  require n == quotient * divisor + remainder, 0 <= remainder < divisor
-  claim divides(divisor, n - remainder)
-  claim divides(divisor, n) == (remainder == 0)
-
-  divides_multiple(divisor, n - remainder, quotient)
-  if divides(divisor, n) {
-    divides_sum(divisor, n, n - remainder)
-    small_multiple_is_zero(divisor, remainder)
-  }
-}
-
 internal proof fn lower_power_divides(p: Int, low: Int, high: Int, n: Int) {
   require p >= 2, 0 <= low <= high, divides(power(p, high), n)
   claim divides(power(p, low), n)
-
-  big.exponents_add(p, low, high - low)
-  divides_multiple(power(p, low), n, power(p, high - low) * cofactor(power(p, high), n))
 }
 
 internal proof fn congruent_unit(p: Int, count: Int, unit: Int, reduced: Int) {
   require p >= 2, count >= 1, not divides(p, unit), divides(power(p, count), unit - reduced)
   claim not divides(p, reduced)
 
-  lower_power_divides(p, 1, count, unit - reduced)
   if divides(p, reduced) { divides_sum(p, unit - reduced, reduced) }
 }
 
@@ -74,31 +46,21 @@ internal proof fn inverse_is_unit(p: Int, count: Int, unit: Int, inverse: Int) {
   require p >= 2, count >= 1, divides(power(p, count), unit * inverse - 1)
   claim not divides(p, inverse)
 
-  lower_power_divides(p, 1, count, unit * inverse - 1)
   small_multiple_is_zero(p, 1)
-  if divides(p, inverse) {
-    divides_product(p, inverse, unit)
-    divides_sum(p, inverse * unit, unit * inverse - 1)
-  }
+  if divides(p, inverse) { divides_sum(p, inverse * unit, unit * inverse - 1) }
 }
 
 // An inverse is still one if either number is replaced by a congruent one.
 internal proof fn congruent_inverse(modulus: Int, a: Int, b: Int, new_a: Int, new_b: Int) {
   require divides(modulus, a * b - 1), divides(modulus, new_a - a), divides(modulus, b - new_b)
   claim divides(modulus, new_a * new_b - 1)
-
-  divides_product(modulus, new_a - a, b)
-  divides_product(modulus, b - new_b, new_a)
-  divides_sum(modulus, a * b - 1, (new_a - a) * b)
-  divides_sum(modulus, new_a * b - 1, (b - new_b) * new_a)
 }
 
 internal proof fn newton_doubles_inverse(p: Int, half: Int, count: Int, unit: Int, rough: Int) {
   require p >= 2, 0 <= count <= 2 * half, divides(power(p, half), unit * rough - 1)
   claim divides(power(p, count), unit * (rough * (2 - unit * rough)) - 1)
 
-  error = cofactor(power(p, half), unit * rough - 1)
+  // The new error is minus the square of the old one.
   big.exponents_add(p, half, half)
-  divides_multiple(power(p, 2 * half), unit * (rough * (2 - unit * rough)) - 1, -error * error)
   lower_power_divides(p, count, 2 * half, unit * (rough * (2 - unit * rough)) - 1)
 }

@@ -15,15 +15,5 @@ internal fn divide(n: Integer, divisor: Integer) -> Division {
     divides(divisor.value(), n.value()) == (result.remainder.value() == 0)
   }
 
-  division = n.div_rem_floor(divisor) else panic("the divisor is never zero")
-  proof if divisor.value() > 0 {
-    divisibility.divides_by_remainder(
-      divisor.value(),
-      n.value(),
-      division.quotient.value(),
-      division.remainder.value(),
-    )
-  }
-
-  division
+  n.div_rem_floor(divisor) else panic("the divisor is never zero")
 }

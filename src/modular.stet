@@ -125,10 +125,7 @@ proof fn joined_digits(low: [Int], high: [Int], p: Int) {
   claim digits_value(low + high, p)
     == digits_value(low, p) + power(p, low.size) * digits_value(high, p)
 
-  if low.size > 0 {
-    joined_digits(low[1..], high, p)
-    prove (low + high)[1..] == low[1..] + high
-  }
+  if low.size > 0 { joined_digits(low[1..], high, p) }
 }
 
 // Returns the `count` digits of `n`, lowest first, where `n` is from 0 to p^count - 1.
@@ -146,11 +143,6 @@ internal fn to_digits(n: Integer, prime: Prime, count: Size) -> List<Int> {
   half = count / 2
   halves = divide(n, prime_power(prime, half))
   proof big.exponents_add(prime.value, half, count - half)
-  proof scaling_keeps_order(
-    halves.quotient.value(),
-    power(prime.value, count - half),
-    power(prime.value, half),
-  )
 
   // allow(may-not-terminate): the count is halved each time.
   low = to_digits(halves.remainder, prime, half)

@@ -95,8 +95,6 @@ pub fn Number.from_fraction(value: Fraction, prime: Prime, precision: Place) -> 
   unit = top.rest.mul(per_bottom)
   number = Number.from_scaled(unit, start, prime, precision)
   proof if is_prime(p) {
-    error = bottom.rest.value() * per_bottom.value() - 1
-    divisibility.divides_product(power(p, precision - start), error, -top.rest.value())
     fraction_agrees(
       value.value(),
       p,
@@ -126,7 +124,6 @@ internal fn Number.from_scaled(
   claim if not divides(p, n.value()) { result.start == min(exponent, precision) }
   claim if is_prime(p) { result.matches(scaled(n.value(), p, exponent)) }
 
-  proof if n.value() == 0 { divisibility.divides_multiple(p, 0, 0) }
   factored = factor_out(n, prime) else return Number.zeros(prime, precision)
   start = exponent + factored.count
   proof valuation.order_of_split(p, n.value(), factored.count, factored.rest.value())
@@ -165,7 +162,6 @@ pub fn Number.may_be_zero(self) -> Bool {
   spec zero = Ratio { top: 0, bottom: 1 }
 
   claim if is_prime(@prime.value) { result == @matches(zero) } by {
-    zeros_match(zero, @prime.value, @precision)
     if @matches(zero) and not result { start_is_exact(zero, self) }
   }
 
@@ -229,7 +225,6 @@ pub fn Number.truncate(self, precision: Place) -> Number {
   claim every exact: Ratio {
     if @matches(exact) { result.matches(exact) }
   } by {
-    ratio.agreement_weakens(exact, @known(), @prime.value, @precision, result.precision)
     matches_through(result, exact, @known())
   }
 

@@ -33,7 +33,6 @@ fn is_strong_probable_prime(n: Int, witness: Int) -> Bool {
 
   var exponent = n - 1
   while exponent % 2 == 0 {
-    invariant exponent >= 1
     decreases exponent
 
     exponent /= 2

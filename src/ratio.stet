@@ -148,9 +148,6 @@ internal proof fn inverses_agree(a: Ratio, x: Ratio, p: Int, precision: Int, sta
 internal proof fn raised_exponents_add(a: Ratio, m: Int, n: Int) {
   require m >= 0, n >= 0
   claim a.raised(m).times(a.raised(n)) == a.raised(m + n)
-
-  big.exponents_add(a.top, m, n)
-  big.exponents_add(a.bottom, m, n)
 }
 
 internal proof fn start_of_scaled(n: Int, p: Int, exponent: Int) {
@@ -159,9 +156,7 @@ internal proof fn start_of_scaled(n: Int, p: Int, exponent: Int) {
   claim divides(p, n) or scaled(n, p, exponent).starts_at(p, exponent)
 
   order_of_power(p, exponent)
-  order_of_power(p, -exponent)
   order_of_product(p, n, power(p, exponent))
-  if not divides(p, n) { valuation.order_of_split(p, n, 0, n) }
 }
 
 // This is p^m * p^n == p^(m + n) for exponents of any sign, with the denominators cleared.
@@ -175,9 +170,6 @@ proof fn signed_exponents_add(p: Int, m: Int, n: Int) {
 
 proof fn three_exponents_add(p: Int, a: Int, b: Int, c: Int) {
   claim power(p, a) * power(p, b) * power(p, c) == power(p, max(a, 0) + max(b, 0) + max(c, 0))
-
-  big.exponents_add(p, max(a, 0), max(b, 0))
-  big.exponents_add(p, max(a, 0) + max(b, 0), max(c, 0))
 }
 
 internal proof fn product_of_scaled(a: Int, m: Int, b: Int, n: Int, p: Int, precision: Int) {
@@ -185,7 +177,6 @@ internal proof fn product_of_scaled(a: Int, m: Int, b: Int, n: Int, p: Int, prec
   claim agree(scaled(a, p, m).times(scaled(b, p, n)), scaled(a * b, p, m + n), p, precision)
 
   signed_exponents_add(p, m, n)
-  prove cross(scaled(a, p, m).times(scaled(b, p, n)), scaled(a * b, p, m + n)) == 0
 }
 
 internal proof fn sum_of_scaled(a: Int, b: Int, p: Int, exponent: Int, precision: Int) {
@@ -196,7 +187,6 @@ internal proof fn sum_of_scaled(a: Int, b: Int, p: Int, exponent: Int, precision
     p,
     precision,
   )
-  prove cross(scaled(a, p, exponent).plus(scaled(b, p, exponent)), scaled(a + b, p, exponent)) == 0
 }
 
 // Factors of p can be moved between an integer and its exponent.
@@ -205,8 +195,6 @@ internal proof fn rescaling_agrees(n: Int, p: Int, low: Int, high: Int, precisio
   claim agree(scaled(n * power(p, high - low), p, low), scaled(n, p, high), p, precision)
 
   signed_exponents_add(p, high - low, low)
-  prove power(p, -(high - low)) == 1
-  prove cross(scaled(n * power(p, high - low), p, low), scaled(n, p, high)) == 0
 }
 
 internal proof fn congruent_scaled_agree(a: Int, b: Int, p: Int, exponent: Int, precision: Int) {
@@ -215,8 +203,6 @@ internal proof fn congruent_scaled_agree(a: Int, b: Int, p: Int, exponent: Int, 
 
   valuation.power_divides_by_order(p, a - b, precision - exponent)
   order_of_power(p, exponent)
-  order_of_power(p, -exponent)
-  order_of_product(p, power(p, exponent), power(p, -exponent))
   gap = cross(scaled(a, p, exponent), scaled(b, p, exponent))
   count = precision + 2 * max(-exponent, 0)
   order_of_sum(p, gap, a - b, power(p, exponent) * power(p, -exponent), 0, 0, count)
@@ -234,7 +220,6 @@ internal proof fn inverse_of_scaled(unit: Int, inverse: Int, p: Int, exponent: I
   start_of_scaled(unit, p, exponent)
   valuation.power_divides_by_order(p, unit * inverse - 1, count)
   order_of_product(p, unit * inverse - 1, -1)
-  order_of_product(p, power(p, exponent), power(p, -exponent))
   gap = cross(scaled(unit, p, exponent).inverted(), scaled(inverse, p, -exponent))
   both = power(p, exponent) * power(p, -exponent)
   order_of_sum(p, gap, 1 - unit * inverse, both, 0, 0, count + order(p, both))

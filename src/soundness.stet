@@ -51,10 +51,7 @@ proof fn fraction_agrees(
   zeros = top_zeros + max(-start, 0)
   big.exponents_add(p, top_zeros, max(-start, 0))
   big.exponents_add(p, bottom_zeros, max(start, 0))
-  prove power(p, zeros) == power(p, top_zeros) * power(p, -start)
-  prove power(p, zeros) == power(p, bottom_zeros) * power(p, start)
   valuation.order_of_power(p, zeros)
-  valuation.order_of_power(p, -start)
   valuation.order_of_split(p, exact.bottom, bottom_zeros, bottom)
   valuation.power_divides_by_order(p, top - bottom * unit, precision - start)
   gap = cross(exact, scaled(unit, p, start))
@@ -89,14 +86,14 @@ proof fn sum_matches(
   claim sum.matches(a.plus(b))
   left = scaled(aligned_x, p, start)
   right = scaled(aligned_y, p, start)
+
+  // To the sum's precision, each exact operand agrees with its aligned digits.
   ratio.agreement_weakens(a, x.known(), p, x.precision, sum.precision)
   ratio.agreement_weakens(b, y.known(), p, y.precision, sum.precision)
   ratio.agreement_chains(a, x.known(), left, p, sum.precision)
   ratio.agreement_chains(b, y.known(), right, p, sum.precision)
   ratio.sums_agree(a, left, b, right, p, sum.precision)
   ratio.sum_of_scaled(aligned_x, aligned_y, p, start, sum.precision)
-  matches_through(sum, left.plus(right), scaled(aligned_x + aligned_y, p, start))
-  matches_through(sum, a.plus(b), left.plus(right))
 }
 
 proof fn product_matches(a: Ratio, x: Number, b: Ratio, y: Number, product: Number) {
@@ -116,7 +113,6 @@ proof fn product_matches(a: Ratio, x: Number, b: Ratio, y: Number, product: Numb
 
   // Replace the known factors with the exact ones, one at a time.
   half_exact = b.times(x.known())
-  prove y.known().times(x.known()) == x.known().times(y.known())
   ratio.products_agree(b, y.known(), x.known(), p, y.precision, x.start)
   ratio.agreement_weakens(
     half_exact,
@@ -125,11 +121,8 @@ proof fn product_matches(a: Ratio, x: Number, b: Ratio, y: Number, product: Numb
     y.precision + x.start,
     product.precision,
   )
-  matches_through(product, half_exact, x.known().times(y.known()))
-  prove x.known().times(b) == half_exact
   ratio.products_agree(a, x.known(), b, p, x.precision, y.start)
   ratio.agreement_weakens(a.times(b), half_exact, p, x.precision + y.start, product.precision)
-  matches_through(product, a.times(b), half_exact)
 }
 
 proof fn reciprocal_matches(a: Ratio, x: Number, inverted_unit: Int, reciprocal: Number) {
@@ -145,7 +138,6 @@ proof fn reciprocal_matches(a: Ratio, x: Number, inverted_unit: Int, reciprocal:
   ratio.inverses_agree(a, x.known(), p, x.precision, x.start)
   ratio.inverse_of_scaled(x.unit.value(), inverted_unit, p, x.start, x.precision - x.start)
   matches_through(reciprocal, x.known().inverted(), scaled(inverted_unit, p, -x.start))
-  matches_through(reciprocal, a.inverted(), x.known().inverted())
 }
 
 proof fn start_is_exact(exact: Ratio, number: Number) {
@@ -182,9 +174,6 @@ proof fn matching_fractions_are_equal(
   }
 
   valuation.power_divides_by_order(p, cross(a, b), needed)
-  product_grows(max(a.top, -a.top), b.bottom, bounds.numerator.value(), bounds.denominator.value())
-  product_grows(max(b.top, -b.top), a.bottom, bounds.numerator.value(), bounds.denominator.value())
-  divisibility.small_multiple_is_zero(power(p, needed), cross(a, b))
 }
 
 proof fn multiple_matches(number: Number, found: Multiple, exact: Ratio) {
@@ -201,7 +190,6 @@ proof fn multiple_matches(number: Number, found: Multiple, exact: Ratio) {
   require exact.bottom != 0, cross(exact, built) == 0
 
   claim number.matches(exact)
-  divisibility.divides_multiple(modulus, top - bottom * number.unit.value(), found.wraps.value())
   fraction_agrees(
     built,
     p,

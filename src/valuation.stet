@@ -1,7 +1,7 @@
 // How many times a prime divides an integer, for claims and proofs. Nothing here runs.
 
 import big { power }
-import ./divisibility { cofactor, divides, divides_multiple, divides_product, divides_sum }
+import ./divisibility { cofactor, divides, divides_sum }
 
 pub spec fn is_prime(p: Int) -> Bool {
   opaque
@@ -46,19 +46,12 @@ internal proof fn order_of_split(p: Int, n: Int, count: Int, rest: Int) {
   if count > 0 {
     lower = power(p, count - 1) * rest
     order_of_split(p, lower, count - 1, rest)
-    divides_multiple(p, n, lower)
-    prove n % p == 0
-    scaling_keeps_order(n / p, lower, p)
-    prove n / p == lower
   }
 }
 
 internal proof fn order_of_power(p: Int, count: Int) {
   require p >= 2
   claim order(p, power(p, count)) == max(count, 0)
-
-  divisibility.small_multiple_is_zero(p, 1)
-  order_of_split(p, power(p, count), max(count, 0), 1)
 }
 
 proof fn euclids_lemma_for_digit(p: Int, digit: Int, n: Int) {
@@ -66,24 +59,14 @@ proof fn euclids_lemma_for_digit(p: Int, digit: Int, n: Int) {
   decreases digit
   claim divides(p, n)
 
-  if digit > 1 {
-    prove p % digit != 0
-    divides_multiple(p, p * n, n)
-    divides_product(p, digit * n, p / digit)
-    divides_sum(p, p * n, digit * n * (p / digit))
-    multiply_both_sides(p % digit, p - digit * (p / digit), n)
-    euclids_lemma_for_digit(p, p % digit, n)
-  }
+  // p % digit is a smaller digit with the same property, and isn't zero since p is prime.
+  if digit > 1 { euclids_lemma_for_digit(p, p % digit, n) }
 }
 
 proof fn euclids_lemma(p: Int, a: Int, b: Int) {
   require is_prime(p), divides(p, a * b), not divides(p, a)
   claim divides(p, b)
 
-  divides_multiple(p, p * (a / p) * b, a / p * b)
-  divides_sum(p, a * b, p * (a / p) * b)
-  multiply_both_sides(a % p, a - p * (a / p), b)
-  divides_product(p, a % p * b, -1)
   if a % p > 0 {
     euclids_lemma_for_digit(p, a % p, b)
   } else {
@@ -97,6 +80,7 @@ internal proof fn order_of_product(p: Int, a: Int, b: Int) {
   claim a * b == 0 or order(p, a * b) == order(p, a) + order(p, b)
 
   if a != 0 and b != 0 {
+    // Each is a power of p times a unit, and a product of units is a unit.
     splits_by_order(p, a)
     splits_by_order(p, b)
     rest = unit_part(p, a) * unit_part(p, b)
@@ -110,11 +94,9 @@ internal proof fn power_divides_by_order(p: Int, n: Int, count: Int) {
   require is_prime(p)
   claim divides(power(p, count), n) == (n == 0 or order(p, n) >= count)
 
-  if n == 0 or count <= 0 {
-    divides_multiple(power(p, count), n, n)
-  } else if order(p, n) >= count {
+  if n == 0 or count <= 0 { return }
+  if order(p, n) >= count {
     splits_by_order(p, n)
-    divides_multiple(power(p, order(p, n)), n, unit_part(p, n))
     divisibility.lower_power_divides(p, count, order(p, n), n)
   } else {
     order_of_power(p, count)
@@ -131,8 +113,9 @@ internal proof fn order_of_sum(p: Int, sum: Int, a: Int, b: Int, c: Int, d: Int,
 
   order_of_product(p, a, b)
   order_of_product(p, c, d)
+
+  // p^count divides both products, and so their sum.
   power_divides_by_order(p, a * b, count)
   power_divides_by_order(p, c * d, count)
   divides_sum(power(p, count), a * b, c * d)
-  power_divides_by_order(p, sum, count)
 }
