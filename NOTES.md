@@ -2,7 +2,7 @@
 
 ## Open questions about the spec
 - **What does a precision count?** Here a number of precision n is known modulo p^n, as in the usual O(p^n). It doesn't count from the first digit that isn't zero, since zero has no such digit.
-- **How many digits are "enough" to recover a fraction?** Here it's the usual test, p^n > 2 × the numerator's bound × the denominator's bound, which a caller can plan for. With fewer, recovery is refused even if just one fraction happens to match.
+- **How many digits are "enough" to recover a fraction?** Here it's the usual test, p^n > 2 × the numerator's bound × the denominator's bound, which a caller can plan for. n is the precision, or if p is in the denominator, the count of digits plus its power there. With fewer, recovery is refused even if just one fraction happens to match.
 - **How large may the prime be?** Here it's any prime that fits an Int. For those, a quick test of primality is exact. Numerators, denominators and coefficients may be of any size.
 - **Which polynomials and roots?** Here the coefficients are exact integers, and the caller gives the root's first digits. A repeated root is refused.
 
