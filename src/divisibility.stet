@@ -25,6 +25,22 @@ internal proof fn divides_sum(divisor: Int, a: Int, b: Int) {
   claim divides(divisor, a + b) and divides(divisor, a - b)
 }
 
+internal proof fn divides_product(divisor: Int, n: Int, factor: Int) {
+  require divides(divisor, n)
+  claim divides(divisor, n * factor)
+
+  divides_multiple(divisor, n * factor, cofactor(divisor, n) * factor)
+}
+
+internal proof fn congruent_products(modulus: Int, a: Int, new_a: Int, b: Int, new_b: Int) {
+  require divides(modulus, a - new_a), divides(modulus, b - new_b)
+  claim divides(modulus, a * b - new_a * new_b)
+
+  divides_product(modulus, a - new_a, b)
+  divides_product(modulus, b - new_b, new_a)
+  divides_sum(modulus, (a - new_a) * b, (b - new_b) * new_a)
+}
+
 internal proof fn small_multiple_is_zero(divisor: Int, n: Int) {
   require -divisor < n < divisor
   claim divides(divisor, n) == (n == 0)

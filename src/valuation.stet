@@ -63,7 +63,7 @@ proof fn euclids_lemma_for_digit(p: Int, digit: Int, n: Int) {
   if digit > 1 { euclids_lemma_for_digit(p, p % digit, n) }
 }
 
-proof fn euclids_lemma(p: Int, a: Int, b: Int) {
+internal proof fn euclids_lemma(p: Int, a: Int, b: Int) {
   require is_prime(p), divides(p, a * b), not divides(p, a)
   claim divides(p, b)
 
