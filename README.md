@@ -60,7 +60,8 @@ Arithmetic can fail with `:different_primes`, with `:divisor_may_be_zero`, or wi
 `f.lift_root(seed, precision)` returns the one root that begins with the seed's known digits. The derivative may be zero modulo p, as for a 2-adic square root, and the root may have p in its denominator. It fails with `:no_root` if no root begins that way. It fails with `:not_isolated` if the seed is too short to settle that or to choose among roots, or if the root is repeated.
 
 ## What's proved, and what's tested
-These are proved for every call that returns. They suppose that the base is prime, and the check in `Prime` is only tested.
+These are proved for every call that returns.
+- `Prime(p)` accepts p exactly if it is prime.
 - Converting a value gives its own digits, to the precision that you asked for.
 - Whatever exact fractions lie behind the operands, the result of `neg`, `add`, `sub`, `mul`, `div`, `reciprocal`, `pow` or `truncate` has the digits of the exact answer. So a digit that depends on an unknown one is never reported.
 - `digits`, `digit` and `valuation` report those digits rightly, and `digit` is none exactly from the precision on.

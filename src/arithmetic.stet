@@ -59,9 +59,7 @@ fn Number.aligned(self, start: Place, precision: Place) -> Integer {
 
   spec p = @prime.value
 
-  claim if is_prime(p) {
-    agree(@known(), scaled(result.value(), p, start), p, precision)
-  } by {
+  claim agree(@known(), scaled(result.value(), p, start), p, precision) by {
     if @start >= precision {
       ratio.start_of_scaled(@unit.value(), p, @start)
       ratio.zeros_agree(@known(), scaled(0, p, start), p, precision)

@@ -65,7 +65,7 @@ fn term_text(digit: Int, prime: Prime, place: Int) -> Text {
 // Returns `value`, known modulo p^precision.
 pub fn Number.from_int(value: Int, prime: Prime, precision: Place) -> Number {
   claim result.prime == prime and result.precision == precision
-  claim if is_prime(prime.value) { result.matches(Ratio { top: value, bottom: 1 }) }
+  claim result.matches(Ratio { top: value, bottom: 1 })
 
   Number.from_integer(Integer.from_int(value), prime, precision)
 }
@@ -73,7 +73,7 @@ pub fn Number.from_int(value: Int, prime: Prime, precision: Place) -> Number {
 // The same as `from_int`, for an integer of any size.
 pub fn Number.from_integer(value: Integer, prime: Prime, precision: Place) -> Number {
   claim result.prime == prime and result.precision == precision
-  claim if is_prime(prime.value) { result.matches(Ratio { top: value.value(), bottom: 1 }) }
+  claim result.matches(Ratio { top: value.value(), bottom: 1 })
 
   Number.from_scaled(value, 0, prime, precision)
 }
@@ -81,7 +81,7 @@ pub fn Number.from_integer(value: Integer, prime: Prime, precision: Place) -> Nu
 // Returns `value`, known modulo p^precision. The prime may divide its denominator.
 pub fn Number.from_fraction(value: Fraction, prime: Prime, precision: Place) -> Number {
   claim result.prime == prime and result.precision == precision
-  claim if is_prime(prime.value) { result.matches(value.value()) }
+  claim result.matches(value.value())
 
   spec p = prime.value
   top = factor_out(value.numerator, prime) else return Number.zeros(prime, precision)
@@ -94,19 +94,17 @@ pub fn Number.from_fraction(value: Fraction, prime: Prime, precision: Place) -> 
   per_bottom = inverse(bottom.rest, prime, precision - start)
   unit = top.rest.mul(per_bottom)
   number = Number.from_scaled(unit, start, prime, precision)
-  proof if is_prime(p) {
-    fraction_agrees(
-      value.value(),
-      p,
-      top.rest.value(),
-      top.count,
-      bottom.rest.value(),
-      bottom.count,
-      unit.value(),
-      precision,
-    )
-    matches_through(number, value.value(), scaled(unit.value(), p, start))
-  }
+  proof fraction_agrees(
+    value.value(),
+    p,
+    top.rest.value(),
+    top.count,
+    bottom.rest.value(),
+    bottom.count,
+    unit.value(),
+    precision,
+  )
+  proof matches_through(number, value.value(), scaled(unit.value(), p, start))
 
   number
 }
@@ -122,12 +120,12 @@ internal fn Number.from_scaled(
 
   claim result.prime == prime and result.precision == precision
   claim if not divides(p, n.value()) { result.start == min(exponent, precision) }
-  claim if is_prime(p) { result.matches(scaled(n.value(), p, exponent)) }
+  claim result.matches(scaled(n.value(), p, exponent))
 
   factored = factor_out(n, prime) else return Number.zeros(prime, precision)
   start = exponent + factored.count
   proof valuation.order_of_split(p, n.value(), factored.count, factored.rest.value())
-  proof if is_prime(p) { ratio.start_of_scaled(n.value(), p, exponent) }
+  proof ratio.start_of_scaled(n.value(), p, exponent)
   if start >= precision { return Number.zeros(prime, precision) }
 
   unit = low_digits(factored.rest, prime, precision - start)
@@ -138,9 +136,7 @@ internal fn Number.from_scaled(
     unit.value(),
   )
   number = Number { prime, unit, start, precision }
-  proof if is_prime(p) {
-    normal_form_matches(n.value(), exponent, factored.count, factored.rest.value(), number)
-  }
+  proof normal_form_matches(n.value(), exponent, factored.count, factored.rest.value(), number)
 
   number
 }
@@ -149,7 +145,7 @@ fn Number.zeros(prime: Prime, precision: Place) -> Number {
   spec p = prime.value
 
   claim every exact: Ratio {
-    if is_prime(p) and exact.is_zero_below(p, precision) { result.matches(exact) }
+    if exact.is_zero_below(p, precision) { result.matches(exact) }
   } by {
     zeros_match(exact, p, precision)
   }
@@ -161,7 +157,7 @@ fn Number.zeros(prime: Prime, precision: Place) -> Number {
 pub fn Number.may_be_zero(self) -> Bool {
   spec zero = Ratio { top: 0, bottom: 1 }
 
-  claim if is_prime(@prime.value) { result == @matches(zero) } by {
+  claim result == @matches(zero) by {
     if @matches(zero) and not result { start_is_exact(zero, self) }
   }
 

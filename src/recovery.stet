@@ -22,7 +22,7 @@ pub RecoveryError is Shown {
 // value behind the number, provided that the exact value is a fraction within those bounds.
 pub fn Number.recover(self, bounds: Bounds) -> Fraction fails RecoveryError {
   claim if succeeds { bounds.allow(result.value()) }
-  claim if succeeds and is_prime(@prime.value) { @matches(result.value()) }
+  claim if succeeds { @matches(result.value()) }
   claim every exact: Ratio {
     if succeeds and @matches(exact) and bounds.allow(exact) { cross(exact, result.value()) == 0 }
   } by {
@@ -48,7 +48,7 @@ fn Number.digits_short_of(self, needed: Int) -> Int {
 // Finds the fraction behind the unit, and then puts the power of the prime back.
 fn Number.find_fraction(self, bounds: Bounds) -> Fraction? {
   claim if result is some(fraction) { bounds.allow(fraction.value()) }
-  claim if result is some(fraction) and is_prime(@prime.value) { @matches(fraction.value()) }
+  claim if result is some(fraction) { @matches(fraction.value()) }
 
   top_power = prime_power(@prime, max(@start, 0))
   bottom_power = prime_power(@prime, max(-@start, 0))
@@ -58,6 +58,6 @@ fn Number.find_fraction(self, bounds: Bounds) -> Fraction? {
   // Only the prime can divide both parts. If it does, canceling it leaves too few matching digits.
   if divide(found.factor, Integer.from_int(@prime.value)).remainder.is_zero() { return none }
   fraction = Fraction.from_coprime(found.remainder.mul(top_power), found.factor.mul(bottom_power))
-  proof if is_prime(@prime.value) { multiple_matches(self, found, fraction.value()) }
+  proof multiple_matches(self, found, fraction.value())
   if bounds.has(fraction) { fraction } else { none }
 }
