@@ -96,6 +96,11 @@ pub fn Number.mul(self, other: Number) -> Number fails ArithmeticError {
   claim fails
     == (@prime != other.prime or @start + other.start < -max_place or known_to > max_place)
   claim if succeeds { result.prime == @prime and result.precision == known_to }
+  claim if succeeds { result.start == @start + other.start }
+  claim if fails {
+    if @prime != other.prime { fails :different_primes } else { fails :out_of_range }
+  }
+
   claim every a: Ratio, b: Ratio {
     if succeeds and @matches(a) and other.matches(b) { result.matches(a.times(b)) }
   } by {
@@ -105,12 +110,17 @@ pub fn Number.mul(self, other: Number) -> Number fails ArithmeticError {
   if @prime != other.prime { fail :different_primes }
   start = Place.of(@start + other.start) else fail :out_of_range
   precision = Place.of(start + min(@digit_count(), other.digit_count())) else fail :out_of_range
+  proof valuation.product_of_units(@prime.value, @unit.value(), other.unit.value())
   Number.from_scaled(@unit.mul(other.unit), start, @prime, precision)
 }
 
 // Returns 1 divided by this number, with as many digits as this number has.
 pub fn Number.reciprocal(self) -> Number fails ArithmeticError {
   claim fails == (@may_be_zero() or @precision - 2 * @start > max_place)
+  claim if fails {
+    if @may_be_zero() { fails :divisor_may_be_zero } else { fails :out_of_range }
+  }
+
   claim if succeeds {
     result.prime == @prime and result.precision == @precision - 2 * @start
   }
@@ -142,6 +152,10 @@ pub fn Number.div(self, divisor: Number) -> Number fails ArithmeticError {
     start >= -max_place and max(known_to, divisor.precision - 2 * divisor.start) <= max_place
 
   claim fails == (@prime != divisor.prime or divisor.may_be_zero() or not in_range)
+  claim if fails and @prime == divisor.prime {
+    if divisor.may_be_zero() { fails :divisor_may_be_zero } else { fails :out_of_range }
+  }
+
   claim if succeeds { result.prime == @prime and result.precision == known_to }
   claim every a: Ratio, b: Ratio {
     if succeeds and @matches(a) and divisor.matches(b) { result.matches(a.times(b.inverted())) }
@@ -159,8 +173,19 @@ pub fn Number.div(self, divisor: Number) -> Number fails ArithmeticError {
 // Returns this number to a power, which may be negative, with as many digits as this number has.
 // Anything to the power 0 is 1, with at least one digit.
 pub fn Number.pow(self, exponent: Int) -> Number fails ArithmeticError {
-  claim if exponent < 0 and @may_be_zero() { fails }
-  claim if succeeds { result.prime == @prime }
+  spec start = exponent * @start
+  spec known_to = start + if exponent == 0 { max(@digit_count(), 1) } else { @digit_count() }
+  spec divides_by_zero = exponent < 0 and @may_be_zero()
+
+  claim fails == (divides_by_zero or start < -max_place or known_to > max_place)
+  claim if fails {
+    if divides_by_zero { fails :divisor_may_be_zero } else { fails :out_of_range }
+  }
+
+  claim if succeeds {
+    result.prime == @prime and result.start == start and result.precision == known_to
+  }
+
   claim every a: Ratio {
     if succeeds and @matches(a) {
       result.matches(if exponent < 0 { a.inverted().raised(-exponent) } else { a.raised(exponent) })
@@ -176,7 +201,15 @@ pub fn Number.pow(self, exponent: Int) -> Number fails ArithmeticError {
 fn Number.positive_pow(self, exponent: i128) -> Number fails ArithmeticError {
   require exponent >= 1
 
-  claim if succeeds { result.prime == @prime }
+  spec start = exponent * @start
+  spec known_to = start + @digit_count()
+
+  claim fails == (start < -max_place or known_to > max_place)
+  claim if fails { fails :out_of_range }
+  claim if succeeds {
+    result.prime == @prime and result.start == start and result.precision == known_to
+  }
+
   claim every a: Ratio {
     if succeeds and @matches(a) { result.matches(a.raised(exponent)) }
   } by {

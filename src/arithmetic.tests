@@ -99,7 +99,9 @@ test "a power's digits are right" (choice: PrimeChoice, sample: Sample, unknown:
     exact = exact_product(exact, sample.with_unknown(prime, unknown))
     expect has_digits_of(number.pow(exponent), exact)
     expect number.pow(exponent).digit_count() == number.digit_count()
+    expect number.pow(exponent).start == exponent * number.start
     if not number.may_be_zero() {
+      expect number.pow(-exponent).digit_count() == number.digit_count()
       expect has_digits_of(number.pow(-exponent), exact_quotient(Fraction(1, 1), exact))
     }
   }
@@ -109,6 +111,14 @@ expect "{five_adic(10, 1, 4).pow(0)}" == "1 + O(5^3)"
 expect "{five_adic(0, 1, 4).pow(0)}" == "1 + O(5^1)"
 expect five_adic(-1, 1, 4).pow(Int.min_value()) == five_adic(1, 1, 4)
 expect five_adic(5, 1, 4).pow(Int.max_value()) fails :out_of_range
+
+test "a power is refused just beyond the furthest place" {
+  five = five_adic(5, 1, 4)
+  expect five.pow(max_place - 3).precision == max_place
+  expect five.pow(max_place - 2) fails :out_of_range
+  expect five.pow(-max_place).start == -max_place
+  expect five.pow(-max_place - 1) fails :out_of_range
+}
 
 test "digits far from the units cost no more than near ones" {
   tiny = five_adic(5, 1, 4).pow(1_000_000_000_000_000)

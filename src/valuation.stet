@@ -74,6 +74,13 @@ internal proof fn euclids_lemma(p: Int, a: Int, b: Int) {
   }
 }
 
+internal proof fn product_of_units(p: Int, a: Int, b: Int) {
+  require is_prime(p)
+  claim divides(p, a) or divides(p, b) or not divides(p, a * b)
+
+  if divides(p, a * b) and not divides(p, a) { euclids_lemma(p, a, b) }
+}
+
 internal proof fn order_of_product(p: Int, a: Int, b: Int) {
   require is_prime(p)
   claim (a * b == 0) == (a == 0 or b == 0)
