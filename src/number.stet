@@ -47,8 +47,14 @@ pub Number is Equal
 // Writes a series such as "2*5^-1 + 3 + 5^2 + O(5^4)", which leaves out the digits that are zero.
 pub Number is Shown {
   fn text(self) -> Text {
+    claim result
+      == written_terms(@digits(), @prime.value, @start) + written_tail(@prime.value, @precision)
+
     var series = ""
-    for index, digit in @digits() {
+    digits = @digits()
+    for index, digit in digits {
+      invariant series == written_terms(digits[..index], @prime.value, @start)
+
       if digit != 0 { series.add("{term_text(digit, @prime, @start + index)} + ") }
     }
 
@@ -56,7 +62,31 @@ pub Number is Shown {
   }
 }
 
+// A term for each digit that isn't zero, where the first digit is at place `start`.
+pub spec fn written_terms(digits: [Int], p: Int, start: Int) -> [u8] {
+  last = digits.last() else return []
+  lower = written_terms(digits[..digits.size - 1], p, start)
+  if last == 0 {
+    lower
+  } else {
+    lower + written_term(last, p, start + digits.size - 1) + " + "
+  }
+}
+
+pub spec fn written_term(digit: Int, p: Int, place: Int) -> [u8] {
+  if place == 0 { return signed_decimal(digit) }
+  multiple: [u8] = if digit == 1 { [] } else { signed_decimal(digit) + "*" }
+  exponent: [u8] = if place == 1 { [] } else { "^" + signed_decimal(place) }
+  multiple + signed_decimal(p) + exponent
+}
+
+pub spec fn written_tail(p: Int, precision: Int) -> [u8] {
+  "O(" + signed_decimal(p) + "^" + signed_decimal(precision) + ")"
+}
+
 fn term_text(digit: Int, prime: Prime, place: Int) -> Text {
+  claim result == written_term(digit, prime.value, place)
+
   if place == 0 { return "{digit}" }
   weight = if place == 1 { "{prime.value}" } else { "{prime.value}^{place}" }
   if digit == 1 { weight } else { "{digit}*{weight}" }
@@ -209,8 +239,15 @@ pub fn Number.digit(self, place: Int) -> Int? {
 // Returns the number modulo p^precision, as an integer from 0 to p^precision - 1. Returns none
 // unless all the digits at negative places are known to be zero.
 pub fn Number.residue(self) -> Integer? {
+  spec p = @prime.value
+
+  claim (result is none) == (@start < 0)
+  claim if result is some(residue) { 0 <= residue.value() < power(p, @precision) }
+  claim if result is some(residue) { @matches(Ratio { top: residue.value(), bottom: 1 }) }
+
   if @start < 0 { return none }
   if @may_be_zero() { return @unit }
+  proof big.exponents_add(p, @precision - @start, @start)
   @unit.mul(prime_power(@prime, @start))
 }
 
