@@ -1,6 +1,8 @@
 // The part of Euclid's algorithm that turns a residue into a fraction.
 
-import big { Integer }
+part steps
+
+import big { Integer, power }
 import ./integers { divide }
 
 // Below this many bits, plain steps cost less than working on the leading bits.
@@ -25,11 +27,14 @@ spec fn Pair.is_of(self, residue: Int, modulus: Int) -> Bool {
 // By Wang's theorem, if the residue is congruent to a/b, where |a| <= limit and
 // 2 * limit * b < modulus, then a/b is the result's remainder divided by its factor.
 internal fn first_small_multiple(residue: Integer, modulus: Integer, limit: Integer) -> Multiple {
+  proved require 0 <= residue.value() <= modulus.value() and limit.value() >= 0
   claim result.is_of(residue.value(), modulus.value())
+  claim 0 <= result.remainder.value() <= limit.value()
 
   var pair = approach(residue, modulus, bits(limit))
   while pair.current.remainder.compare(limit) > 0 {
-    invariant pair.is_of(residue.value(), modulus.value())
+    invariant pair.is_step_of(residue.value(), modulus.value())
+    invariant pair.previous.remainder.value() > limit.value() or modulus.value() <= limit.value()
 
     pair.push(pair.next())
   }
@@ -41,7 +46,9 @@ internal fn first_small_multiple(residue: Integer, modulus: Integer, limit: Inte
 // `floor` bits. This is the "half GCD", which finds most steps from the leading bits alone, and so
 // avoids quadratic time.
 fn approach(residue: Integer, modulus: Integer, floor: Size) -> Pair {
-  claim result.is_of(residue.value(), modulus.value())
+  proved require 0 <= residue.value() <= modulus.value()
+  claim result.is_step_of(residue.value(), modulus.value())
+  claim result.is_start() or result.stays_above(power(2, floor))
 
   zero = Integer.from_int(0)
   one = Integer.from_int(1)
@@ -51,7 +58,8 @@ fn approach(residue: Integer, modulus: Integer, floor: Size) -> Pair {
   }
 
   while bits(pair.current.remainder) > floor {
-    invariant pair.is_of(residue.value(), modulus.value())
+    invariant pair.is_step_of(residue.value(), modulus.value())
+    invariant pair.is_start() or pair.stays_above(power(2, floor))
 
     size = bits(pair.previous.remainder)
     leading = min(min(2 * (size - floor), size), bits(modulus) / 2)
@@ -59,19 +67,31 @@ fn approach(residue: Integer, modulus: Integer, floor: Size) -> Pair {
       // Stopping just short of half of the leading bits keeps the factors so small that the
       // dropped bits can't change a quotient.
       dropped = size - leading
+      high = pair.previous.remainder.shr(dropped)
+      low = pair.current.remainder.shr(dropped)
 
       // allow(may-not-terminate): each call has at most half as many bits as its caller.
-      steps = approach(
-        pair.current.remainder.shr(dropped),
-        pair.previous.remainder.shr(dropped),
-        leading / 2 + 2,
-      )
+      steps = approach(low, high, leading / 2 + 2)
+      spec before = pair
       pair = Pair { previous: pair.combine(steps.previous), current: pair.combine(steps.current) }
+      proof repeating_alternates(before, steps, pair)
+      proof if steps.is_start() {
+        prove pair.previous.remainder.value() == before.previous.remainder.value()
+        prove pair.current.remainder.value() == before.current.remainder.value()
+      } else {
+        leading_steps_hold(before, high.value(), low.value(), dropped, leading, steps, pair)
+        big.power_of_two_is_monotonic(floor, dropped + leading / 2 + 1)
+      }
+
+      // Stating this here keeps the search short.
+      prove pair.is_step_of(residue.value(), modulus.value())
     }
 
     next = pair.next()
     gap = pair.current.remainder.sub(next.remainder)
     if bits(next.remainder) <= floor or bits(gap) <= floor { break }
+    proof big.power_of_two_is_monotonic(floor, bits(next.remainder) - 1)
+    proof big.power_of_two_is_monotonic(floor, bits(gap) - 1)
     pair.push(next)
   }
 
@@ -83,6 +103,14 @@ fn bits(n: Integer) -> Size { n.magnitude.bit_length() }
 fn Pair.next(self) -> Multiple {
   claim every residue: Integer, modulus: Integer {
     if @is_of(residue.value(), modulus.value()) { result.is_of(residue.value(), modulus.value()) }
+  }
+
+  claim if @current.remainder.value() > 0 {
+    0 <= result.remainder.value() < @current.remainder.value()
+  }
+
+  claim if @alternates() and 0 < @current.remainder.value() <= @previous.remainder.value() {
+    Pair { previous: @current, current: result }.alternates()
   }
 
   step = divide(@previous.remainder, @current.remainder)
@@ -97,6 +125,7 @@ fn Pair.push(edit self, take next: Multiple) { @previous = replace(edit @current
 
 // Repeats on this pair the steps that led another pair to `weights`.
 fn Pair.combine(self, weights: Multiple) -> Multiple {
+  claim result.combines(self, weights.wraps.value(), weights.factor.value())
   claim every residue: Integer, modulus: Integer {
     if @is_of(residue.value(), modulus.value()) { result.is_of(residue.value(), modulus.value()) }
   }
