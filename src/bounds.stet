@@ -15,6 +15,11 @@ pub spec fn Bounds.allow(self, exact: Ratio) -> Bool {
     and 1 <= exact.bottom <= @denominator.value()
 }
 
+// Whether this many digits in base p are enough to tell apart the fractions within the bounds.
+pub spec fn Bounds.are_told_apart(self, p: Int, digits: Int) -> Bool {
+  power(p, digits) > 2 * @numerator.value() * @denominator.value()
+}
+
 pub data InvalidBounds {}
 
 pub InvalidBounds is Shown {

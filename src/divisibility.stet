@@ -46,6 +46,13 @@ internal proof fn small_multiple_is_zero(divisor: Int, n: Int) {
   claim divides(divisor, n) == (n == 0)
 }
 
+internal proof fn powers_grow(p: Int, low: Int, high: Int) {
+  require p >= 2
+  claim low > high or power(p, low) <= power(p, high)
+
+  if 0 <= low <= high { big.exponents_add(p, low, high - low) }
+}
+
 internal proof fn lower_power_divides(p: Int, low: Int, high: Int, n: Int) {
   require p >= 2, 0 <= low <= high, divides(power(p, high), n)
   claim divides(power(p, low), n)

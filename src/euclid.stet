@@ -3,7 +3,9 @@
 part steps
 
 import big { Integer, power }
+import ./divisibility { divides }
 import ./integers { divide }
+import ./ratio { Ratio }
 
 // Below this many bits, plain steps cost less than working on the leading bits.
 const min_leading_bits = 64
@@ -13,6 +15,27 @@ internal data Multiple { wraps: Integer, factor: Integer, remainder: Integer }
 
 internal spec fn Multiple.is_of(self, residue: Int, modulus: Int) -> Bool {
   @remainder.value() == @wraps.value() * modulus + @factor.value() * residue
+}
+
+// Whether `exact` is remainder/factor, with both parts multiplied by the same integer.
+internal spec fn Multiple.reduces(self, exact: Ratio) -> Bool {
+  factor = @factor.value()
+  factor != 0
+    and exact.bottom % factor == 0
+    and exact.top == exact.bottom / factor * @remainder.value()
+}
+
+// Whether Wang's theorem applies to this fraction.
+internal spec fn is_small_fraction_of(
+  exact: Ratio,
+  residue: Int,
+  modulus: Int,
+  limit: Int,
+) -> Bool {
+  -limit <= exact.top <= limit
+    and exact.bottom >= 1
+    and 2 * limit * exact.bottom < modulus
+    and divides(modulus, exact.top - exact.bottom * residue)
 }
 
 // Two remainders in a row.
@@ -30,6 +53,11 @@ internal fn first_small_multiple(residue: Integer, modulus: Integer, limit: Inte
   proved require 0 <= residue.value() <= modulus.value() and limit.value() >= 0
   claim result.is_of(residue.value(), modulus.value())
   claim 0 <= result.remainder.value() <= limit.value()
+  claim every exact: Ratio {
+    if is_small_fraction_of(exact, residue.value(), modulus.value(), limit.value()) {
+      result.reduces(exact)
+    }
+  }
 
   var pair = approach(residue, modulus, bits(limit))
   while pair.current.remainder.compare(limit) > 0 {
@@ -37,6 +65,14 @@ internal fn first_small_multiple(residue: Integer, modulus: Integer, limit: Inte
     invariant pair.previous.remainder.value() > limit.value() or modulus.value() <= limit.value()
 
     pair.push(pair.next())
+  }
+
+  prove every exact: Ratio {
+    if is_small_fraction_of(exact, residue.value(), modulus.value(), limit.value()) {
+      pair.current.reduces(exact)
+    }
+  } by {
+    wangs_theorem(pair, exact, residue.value(), modulus.value(), limit.value())
   }
 
   pair.current

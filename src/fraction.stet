@@ -44,11 +44,11 @@ pub fn Fraction.from_integers(numerator: Integer, denominator: Integer) -> Fract
 
 // For parts that are known to have no common factor, and a denominator that isn't zero.
 internal fn Fraction.from_coprime(take numerator: Integer, take denominator: Integer) -> Fraction {
+  spec sign = if (old denominator).value() < 0 { -1 } else { 1 }
+
   claim result.denominator.value() >= 1
-  claim cross(result.value(), Ratio {
-    top: (old numerator).value(),
-    bottom: (old denominator).value(),
-  }) == 0
+  claim result.value()
+    == Ratio { top: sign * numerator.value(), bottom: sign * denominator.value() }
 
   if denominator.negative {
     return Fraction { numerator: numerator.neg(), denominator: denominator.neg() }

@@ -1,17 +1,17 @@
 // A p-adic number, how to make one, and how to read its digits.
 
-part arithmetic, recovery, soundness
+part arithmetic, completeness, recovery, soundness
 
 import big { Integer, power }
 import ./bounds { Bounds }
 import ./divisibility { divides }
-import ./euclid { Multiple, first_small_multiple }
+import ./euclid { Multiple, first_small_multiple, is_small_fraction_of }
 import ./fraction { Fraction }
 import ./integers { divide }
 import ./modular { digit_at, factor_out, inverse, low_digits, prime_power, to_digits }
 import ./prime { Prime }
 import ./ratio { Ratio, agree, cross, scaled }
-import ./valuation { is_prime }
+import ./valuation { is_prime, order, splits_by_order, unit_part }
 
 // This is far more digits than memory holds, and leaves room to add a few places in a Size.
 pub const max_place = 10_000_000_000_000_000

@@ -18,9 +18,29 @@ pub RecoveryError is Shown {
   }
 }
 
+// How many digits count toward recovery: the precision, or if p is in the denominator, the count of
+// digits plus its power there.
+pub spec fn Number.telling_digits(self) -> Int {
+  if @start < min(@precision, 0) { (@precision - @start) - @start } else { @precision }
+}
+
 // Returns the only fraction within `bounds` that has this number's known digits. That's the exact
 // value behind the number, provided that the exact value is a fraction within those bounds.
 pub fn Number.recover(self, bounds: Bounds) -> Fraction fails RecoveryError {
+  claim (fails :too_few_digits(_)) == not bounds.are_told_apart(@prime.value, @telling_digits())
+  claim if fails :too_few_digits(missing) {
+    bounds.are_told_apart(@prime.value, @telling_digits() + missing)
+      and not bounds.are_told_apart(@prime.value, @telling_digits() + missing - 1)
+  }
+
+  claim every exact: Ratio {
+    if fails :no_fraction { not (@matches(exact) and bounds.allow(exact)) }
+  } by {
+    if @matches(exact) and bounds.allow(exact) {
+      start_is_bounded(exact, self, bounds, bounds.digits_needed(@prime))
+    }
+  }
+
   claim if succeeds { bounds.allow(result.value()) }
   claim if succeeds { @matches(result.value()) }
   claim every exact: Ratio {
@@ -31,6 +51,8 @@ pub fn Number.recover(self, bounds: Bounds) -> Fraction fails RecoveryError {
 
   needed = bounds.digits_needed(@prime)
   missing = @digits_short_of(needed)
+  proof divisibility.powers_grow(@prime.value, needed, @telling_digits())
+  proof divisibility.powers_grow(@prime.value, @telling_digits(), needed - 1)
   if missing > 0 { fail :too_few_digits(missing) }
   if @may_be_zero() { return Fraction.from_coprime(@unit, Integer.from_int(1)) }
 
@@ -47,6 +69,11 @@ fn Number.digits_short_of(self, needed: Int) -> Int {
 
 // Finds the fraction behind the unit, and then puts the power of the prime back.
 fn Number.find_fraction(self, bounds: Bounds) -> Fraction? {
+  proved require @start < @precision and bounds.are_told_apart(@prime.value, @telling_digits())
+  claim every exact: Ratio {
+    if @matches(exact) and bounds.allow(exact) { result is not none }
+  }
+
   claim if result is some(fraction) { bounds.allow(fraction.value()) }
   claim if result is some(fraction) { @matches(fraction.value()) }
 
@@ -54,6 +81,13 @@ fn Number.find_fraction(self, bounds: Bounds) -> Fraction? {
   bottom_power = prime_power(@prime, max(-@start, 0))
   limit = divide(bounds.numerator, top_power).quotient
   found = first_small_multiple(@unit, prime_power(@prime, @digit_count()), limit)
+  prove every exact: Ratio {
+    if @matches(exact) and bounds.allow(exact) { is_bounded_match(found, self, bounds) }
+  } by {
+    small = unit_fraction(exact, @prime.value)
+    unit_fraction_is_small(exact, self, bounds, limit.value())
+    reduced_fraction_is_bounded(found, small, self, bounds)
+  }
 
   // Only the prime can divide both parts. If it does, canceling it leaves too few matching digits.
   if divide(found.factor, Integer.from_int(@prime.value)).remainder.is_zero() { return none }

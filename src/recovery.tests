@@ -1,4 +1,4 @@
-import ./samples { PrimeChoice, chosen_prime, five_adic }
+import ./samples { PrimeChoice, Sample, chosen_prime, five_adic }
 
 expect five_adic(-22, 7, 4).recover(Bounds(22, 7)) == Fraction(-22, 7)
 expect five_adic(-22, 7, 3).recover(Bounds(22, 7)) fails :too_few_digits(1)
@@ -74,4 +74,33 @@ test "every short number recovers what a search of all fractions finds" {
       expect matching == [fraction]
     }
   }
+}
+
+test "the count of missing digits is the fewest that would do" (
+  choice: PrimeChoice,
+  sample: Sample,
+  top: u32,
+  bottom: u32,
+) {
+  prime = chosen_prime(choice)
+  bounds = Bounds(Int(top) + 1, Int(bottom) + 1)
+  missing = digits_missing(sample.number(prime), bounds)
+  for extra in 0..=missing {
+    longer = Number.from_fraction(sample.exact(prime), prime, sample.precision + extra)
+
+    // A digit that turns up at a negative place counts for more, since it shows the denominator.
+    if sample.number(prime).may_be_zero() and longer.valuation() is some(place) and place < 0 {
+      expect digits_missing(longer, bounds) <= missing - extra
+    } else {
+      expect digits_missing(longer, bounds) == missing - extra
+    }
+  }
+}
+
+fn digits_missing(number: Number, bounds: Bounds) -> Int {
+  _ = number.recover(bounds) catch problem {
+    return if problem is :too_few_digits(missing) { missing } else { 0 }
+  }
+
+  0
 }

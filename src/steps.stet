@@ -1,4 +1,5 @@
-// Why working on the leading bits takes true steps of Euclid's algorithm. Nothing here runs.
+// Why working on the leading bits takes true steps of Euclid's algorithm, and why those steps find
+// any small fraction. Nothing here runs.
 
 part of euclid
 
@@ -163,4 +164,58 @@ proof fn leading_steps_hold(
     scale,
     most,
   )
+}
+
+// A small top needs x and y of opposite signs, and then the terms of the bottom can't cancel.
+proof fn factor_is_small(
+  exact: Ratio,
+  x: Int,
+  y: Int,
+  high: Int,
+  low: Int,
+  before: Int,
+  factor: Int,
+) {
+  require exact.top == x * high + y * low, size_of(exact.top) < high, low >= 0, x != 0
+  require exact.bottom == x * before + y * factor,
+    (before <= 0 <= factor) or (factor <= 0 <= before)
+  claim size_of(factor) <= size_of(exact.bottom)
+
+  prove (x > 0 and y < 0) or (x < 0 and y > 0)
+}
+
+proof fn cross_is_small(exact: Ratio, top: Int, bottom: Int, limit: Int) {
+  require size_of(exact.top) <= limit, 0 <= top <= limit, size_of(bottom) <= exact.bottom
+  claim size_of(exact.top * bottom - exact.bottom * top) <= 2 * limit * exact.bottom
+}
+
+// The fraction's parts are x times the previous multiple plus y times the current one. Unless x is
+// zero, they're too large.
+proof fn wangs_theorem(pair: Pair, exact: Ratio, residue: Int, modulus: Int, limit: Int) {
+  spec high = pair.previous.remainder.value()
+  spec low = pair.current.remainder.value()
+
+  require pair.is_step_of(residue, modulus), is_small_fraction_of(exact, residue, modulus, limit)
+  require low <= limit, high > limit or modulus <= limit
+
+  claim pair.current.reduces(exact)
+
+  (before, factor) = (pair.previous.factor.value(), pair.current.factor.value())
+  wraps = divisibility.cofactor(modulus, exact.top - exact.bottom * residue)
+  x = pair.sign() * (wraps * factor - exact.bottom * pair.current.wraps.value())
+  y = pair.sign() * (exact.bottom * pair.previous.wraps.value() - wraps * before)
+  prove high > limit
+  prove exact.bottom == x * before + y * factor
+  prove wraps == x * pair.previous.wraps.value() + y * pair.current.wraps.value()
+  prove exact.top == x * high + y * low
+  prove pair.sign() == 1 or pair.sign() == -1
+  prove exact.top * factor - exact.bottom * low == modulus * (pair.sign() * x)
+  if x != 0 {
+    factor_is_small(exact, x, y, high, low, before, factor)
+    cross_is_small(exact, low, factor, limit)
+    divisibility.divides_multiple(modulus, exact.top * factor - exact.bottom * low, pair.sign() * x)
+    divisibility.small_multiple_is_zero(modulus, exact.top * factor - exact.bottom * low)
+  }
+
+  prove x == 0
 }

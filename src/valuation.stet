@@ -22,7 +22,7 @@ pub spec fn order(p: Int, n: Int) -> Int {
 }
 
 // What's left of n without its factors of p.
-spec fn unit_part(p: Int, n: Int) -> Int {
+internal spec fn unit_part(p: Int, n: Int) -> Int {
   opaque
 
   decreases max(n, -n)
@@ -30,7 +30,7 @@ spec fn unit_part(p: Int, n: Int) -> Int {
   if p < 2 or n == 0 or n % p != 0 { n } else { unit_part(p, n / p) }
 }
 
-proof fn splits_by_order(p: Int, n: Int) {
+internal proof fn splits_by_order(p: Int, n: Int) {
   require p >= 2, n != 0
   decreases max(n, -n)
   claim n == power(p, order(p, n)) * unit_part(p, n) and not divides(p, unit_part(p, n))

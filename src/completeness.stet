@@ -1,0 +1,118 @@
+// Why recovery finds a fraction whenever there's one within the bounds. Nothing here runs.
+
+part of number
+
+// The fraction without the factors of p in either part.
+spec fn unit_fraction(exact: Ratio, p: Int) -> Ratio {
+  Ratio { top: unit_part(p, exact.top), bottom: unit_part(p, exact.bottom) }
+}
+
+// Whether top/bottom is within the bounds once the number's power of p is put back.
+spec fn fits_scaled(top: Int, bottom: Int, number: Number, bounds: Bounds) -> Bool {
+  p = number.prime.value
+  max(top, -top) * power(p, number.start) <= bounds.numerator.value()
+    and max(bottom, -bottom) * power(p, -number.start) <= bounds.denominator.value()
+    and not divides(p, bottom)
+}
+
+spec fn is_bounded_match(found: Multiple, number: Number, bounds: Bounds) -> Bool {
+  fits_scaled(found.remainder.value(), found.factor.value(), number, bounds)
+}
+
+proof fn unit_fraction_fits(exact: Ratio, number: Number, bounds: Bounds) {
+  spec p = number.prime.value
+  spec small = unit_fraction(exact, p)
+
+  require number.matches(exact), bounds.allow(exact), number.start < number.precision
+
+  claim small.top != 0
+    and small.bottom >= 1
+    and fits_scaled(small.top, small.bottom, number, bounds)
+
+  start_is_exact(exact, number)
+  splits_by_order(p, exact.top)
+  splits_by_order(p, exact.bottom)
+  divisibility.powers_grow(p, number.start, order(p, exact.top))
+  divisibility.powers_grow(p, -number.start, order(p, exact.bottom))
+}
+
+proof fn start_is_bounded(exact: Ratio, number: Number, bounds: Bounds, needed: Int) {
+  spec p = number.prime.value
+
+  require number.matches(exact), bounds.allow(exact), bounds.are_told_apart(p, needed)
+
+  claim number.start == number.precision or -needed < number.start < needed
+
+  if number.start == number.precision { return }
+  unit_fraction_fits(exact, number, bounds)
+  prove power(p, number.start) <= bounds.numerator.value()
+  prove power(p, -number.start) <= bounds.denominator.value()
+  divisibility.powers_grow(p, needed, max(number.start, -number.start))
+}
+
+// This is the converse of `fraction_agrees`.
+proof fn unit_fraction_is_congruent(exact: Ratio, number: Number) {
+  spec p = number.prime.value
+  spec small = unit_fraction(exact, p)
+  spec error = small.top - small.bottom * number.unit.value()
+
+  require number.matches(exact), number.start < number.precision
+
+  claim divides(power(p, number.precision - number.start), error)
+
+  start_is_exact(exact, number)
+  splits_by_order(p, exact.top)
+  splits_by_order(p, exact.bottom)
+  zeros = order(p, exact.top) + max(-number.start, 0)
+  big.exponents_add(p, order(p, exact.top), max(-number.start, 0))
+  big.exponents_add(p, order(p, exact.bottom), max(number.start, 0))
+  prove cross(exact, number.known()) == error * power(p, zeros)
+  valuation.order_of_power(p, zeros)
+  valuation.order_of_power(p, -number.start)
+  valuation.order_of_product(p, error, power(p, zeros))
+  valuation.power_divides_by_order(p, error, number.precision - number.start)
+}
+
+proof fn unit_fraction_is_small(exact: Ratio, number: Number, bounds: Bounds, limit: Int) {
+  spec p = number.prime.value
+  spec small = unit_fraction(exact, p)
+  spec modulus = power(p, number.precision - number.start)
+  spec top_power = power(p, number.start)
+
+  require number.matches(exact), bounds.allow(exact), number.start < number.precision
+  require bounds.are_told_apart(p, number.telling_digits())
+  require limit * top_power <= bounds.numerator.value() < (limit + 1) * top_power
+
+  claim is_small_fraction_of(small, number.unit.value(), modulus, limit)
+  claim fits_scaled(small.top, small.bottom, number, bounds)
+
+  unit_fraction_fits(exact, number, bounds)
+  unit_fraction_is_congruent(exact, number)
+  bottom_power = power(p, -number.start)
+  big.exponents_add(p, number.precision - number.start, max(number.start, -number.start))
+  prove -limit <= small.top <= limit
+  prove power(p, number.telling_digits()) == modulus * top_power * bottom_power
+  prove (limit * top_power) * (small.bottom * bottom_power)
+    <= bounds.numerator.value() * bounds.denominator.value()
+  prove (modulus - 2 * limit * small.bottom) * (top_power * bottom_power) > 0
+}
+
+proof fn reduced_fraction_is_bounded(
+  found: Multiple,
+  small: Ratio,
+  number: Number,
+  bounds: Bounds,
+) {
+  require found.reduces(small),
+    small.bottom >= 1,
+    fits_scaled(small.top, small.bottom, number, bounds)
+  claim is_bounded_match(found, number, bounds)
+
+  (top, bottom) = (found.remainder.value(), found.factor.value())
+  times = small.bottom / bottom
+  prove small.bottom == bottom * times and times != 0
+  prove max(top, -top) <= max(small.top, -small.top) and max(bottom, -bottom) <= small.bottom
+  if divides(number.prime.value, bottom) {
+    divisibility.divides_product(number.prime.value, bottom, times)
+  }
+}
