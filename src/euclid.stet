@@ -3,6 +3,7 @@
 part steps
 
 import big { Integer, power }
+import ./coprime { gcd }
 import ./divisibility { divides }
 import ./integers { divide }
 import ./ratio { Ratio }
@@ -50,9 +51,10 @@ spec fn Pair.is_of(self, residue: Int, modulus: Int) -> Bool {
 // By Wang's theorem, if the residue is congruent to a/b, where |a| <= limit and
 // 2 * limit * b < modulus, then a/b is the result's remainder divided by its factor.
 internal fn first_small_multiple(residue: Integer, modulus: Integer, limit: Integer) -> Multiple {
-  proved require 0 <= residue.value() <= modulus.value() and limit.value() >= 0
+  proved require 0 <= residue.value() < modulus.value() and limit.value() >= 0
   claim result.is_of(residue.value(), modulus.value())
   claim 0 <= result.remainder.value() <= limit.value()
+  claim divides(gcd(result.remainder.value(), result.factor.value()), modulus.value())
   claim every exact: Ratio {
     if is_small_fraction_of(exact, residue.value(), modulus.value(), limit.value()) {
       result.reduces(exact)
@@ -75,6 +77,7 @@ internal fn first_small_multiple(residue: Integer, modulus: Integer, limit: Inte
     wangs_theorem(pair, exact, residue.value(), modulus.value(), limit.value())
   }
 
+  proof common_factor_divides_modulus(pair, residue.value(), modulus.value())
   pair.current
 }
 

@@ -4,6 +4,7 @@ part arithmetic, completeness, recovery, soundness
 
 import big { Integer, power }
 import ./bounds { Bounds }
+import ./coprime { gcd, is_reduced }
 import ./divisibility { divides }
 import ./euclid { Multiple, first_small_multiple, is_small_fraction_of }
 import ./fraction { Fraction }

@@ -41,7 +41,7 @@ pub fn Number.recover(self, bounds: Bounds) -> Fraction fails RecoveryError {
     }
   }
 
-  claim if succeeds { bounds.allow(result.value()) }
+  claim if succeeds { bounds.allow(result.value()) and is_reduced(result.value()) }
   claim if succeeds { @matches(result.value()) }
   claim every exact: Ratio {
     if succeeds and @matches(exact) and bounds.allow(exact) { cross(exact, result.value()) == 0 }
@@ -54,6 +54,7 @@ pub fn Number.recover(self, bounds: Bounds) -> Fraction fails RecoveryError {
   proof divisibility.powers_grow(@prime.value, needed, @telling_digits())
   proof divisibility.powers_grow(@prime.value, @telling_digits(), needed - 1)
   if missing > 0 { fail :too_few_digits(missing) }
+  proof coprime.reduced_by_bezout(Ratio { top: @unit.value(), bottom: 1 }, 0, 1)
   if @may_be_zero() { return Fraction.from_coprime(@unit, Integer.from_int(1)) }
 
   // The power of the prime alone would break a bound, and may be too large to work out.
@@ -74,7 +75,10 @@ fn Number.find_fraction(self, bounds: Bounds) -> Fraction? {
     if @matches(exact) and bounds.allow(exact) { result is not none }
   }
 
-  claim if result is some(fraction) { bounds.allow(fraction.value()) }
+  claim if result is some(fraction) {
+    bounds.allow(fraction.value()) and is_reduced(fraction.value())
+  }
+
   claim if result is some(fraction) { @matches(fraction.value()) }
 
   top_power = prime_power(@prime, max(@start, 0))
@@ -91,6 +95,7 @@ fn Number.find_fraction(self, bounds: Bounds) -> Fraction? {
 
   // Only the prime can divide both parts. If it does, canceling it leaves too few matching digits.
   if divide(found.factor, Integer.from_int(@prime.value)).remainder.is_zero() { return none }
+  proof multiple_is_reduced(self, found)
   fraction = Fraction.from_coprime(found.remainder.mul(top_power), found.factor.mul(bottom_power))
   proof multiple_matches(self, found, fraction.value())
   if bounds.has(fraction) { fraction } else { none }

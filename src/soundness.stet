@@ -202,3 +202,37 @@ proof fn multiple_matches(number: Number, found: Multiple, exact: Ratio) {
   )
   matches_through(number, exact, built)
 }
+
+// A common factor of the multiple's parts divides a power of p, and p divides neither.
+proof fn multiple_is_reduced(number: Number, found: Multiple) {
+  spec p = number.prime.value
+  spec count = number.precision - number.start
+  spec top = found.remainder.value()
+  spec bottom = found.factor.value()
+  spec built = Ratio {
+    top: top * power(p, max(number.start, 0)),
+    bottom: bottom * power(p, max(-number.start, 0)),
+  }
+
+  require count >= 1, found.is_of(number.unit.value(), power(p, count)), not divides(p, bottom)
+  require divides(gcd(top, bottom), power(p, count))
+
+  claim is_reduced(built)
+  valuation.product_of_units(p, bottom, number.unit.value())
+  divisibility.divides_multiple(
+    power(p, count),
+    bottom * number.unit.value() - top,
+    -found.wraps.value(),
+  )
+  divisibility.congruent_unit(p, count, bottom * number.unit.value(), top)
+
+  times = divisibility.cofactor(gcd(top, bottom), power(p, count))
+  weights = coprime.bezout(top, bottom)
+  x = times * weights.x * power(p, max(-number.start, 0))
+  y = times * weights.y * power(p, max(number.start, 0))
+  zeros = max(number.start, -number.start)
+  big.exponents_add(p, count, zeros)
+  prove power(p, max(number.start, 0)) * power(p, max(-number.start, 0)) == power(p, zeros)
+  prove built.top * x + built.bottom * y == power(p, count + zeros)
+  coprime.reduced_by_power(built, x, y, p, count + zeros)
+}

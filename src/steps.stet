@@ -83,6 +83,26 @@ proof fn rebuilds_start(pair: Pair, residue: Int, modulus: Int) {
     == pair.previous.wraps.value() * low - pair.current.wraps.value() * high
 }
 
+proof fn common_factor_divides_modulus(pair: Pair, residue: Int, modulus: Int) {
+  spec low = pair.current.remainder.value()
+  spec factor = pair.current.factor.value()
+
+  require pair.is_step_of(residue, modulus), modulus >= 1
+
+  claim divides(gcd(low, factor), modulus)
+
+  rebuilds_start(pair, residue, modulus)
+  coprime.gcd_divides_both(low, factor)
+  high = if factor < 0 { -pair.previous.remainder.value() } else { pair.previous.remainder.value() }
+  divisibility.divides_product(gcd(low, factor), factor, high)
+  divisibility.divides_product(gcd(low, factor), low, size_of(pair.previous.factor.value()))
+  divisibility.divides_sum(
+    gcd(low, factor),
+    factor * high,
+    low * size_of(pair.previous.factor.value()),
+  )
+}
+
 // So while the remainders are large, the weights are small.
 proof fn weights_are_small(steps: Pair, residue: Int, modulus: Int, most: Int) {
   require steps.is_step_of(residue, modulus), steps.stays_above(4 * most), most >= 1
