@@ -1,5 +1,8 @@
 import ./fraction { Fraction }
-import ./samples { PrimeChoice, Sample, SmallPlace, chosen_prime, five_adic, has_digits_of }
+import ./samples {
+  PrimeChoice, Sample, SmallPlace, chosen_prime, exact_product, exact_sum, exact_term,
+  exact_valuation, five_adic, has_digits_of,
+}
 
 fn lifted(coefficients: [Int], base: Int, seed: Int, known: Place, precision: Place) -> Int? {
   root = Polynomial(coefficients).lift_root(Number.from_int(seed, Prime(base), known), precision)
@@ -94,3 +97,115 @@ test "every short seed is judged rightly among roots that are close together" {
 }
 
 expect Polynomial([-1, 3]).lift_root(five_adic(0, 1, 0), 9) == five_adic(1, 3, 9)
+
+// Returns the power of the prime in f(x), by exact arithmetic, or none if f(x) is zero.
+fn depth_at(f: Polynomial, x: Fraction, prime: Prime) -> Int? {
+  var value = Fraction(0, 1)
+  for coefficient in reverse f.coefficients {
+    value =
+      exact_sum(exact_product(value, x), Fraction.from_integers(coefficient, Integer.from_int(1)))
+  }
+
+  exact_valuation(value, prime)
+}
+
+fn known_value(number: Number) -> Fraction {
+  unit = Fraction.from_integers(number.unit, Integer.from_int(1))
+  exact_product(unit, exact_term(1, number.prime, number.start))
+}
+
+// Finds a simple root a digit at a time, by choosing the digit that brings f(x) closest to zero.
+fn searched_root(f: Polynomial, seed: Number, precision: Int) -> Fraction {
+  var root = known_value(seed)
+  for place in seed.precision..precision {
+    var best = copy root, deepest = Int.min_value()
+    for digit in 0..seed.prime.value {
+      candidate = exact_sum(root, exact_term(digit, seed.prime, place))
+      depth = depth_at(f, candidate, seed.prime) else Int.max_value()
+      if depth > deepest {
+        best = candidate
+        deepest = depth
+      }
+    }
+
+    root = best
+  }
+
+  root
+}
+
+test "a long irrational root has the digits that a search finds, wherever it starts" {
+  // Each root is that of x^degree - radicand, times p^start.
+  (degree, radicand, base, first, known) = each(
+    (2, 2, 7, 3, 1),
+    (2, -1, 5, 2, 1),
+    (2, -7, 2, 3, 2),
+    (3, 10, 3, 4, 2),
+    (8, 33, 2, 3, 2),
+    (5, 2, 13, 6, 1),
+  )
+  start = each(-3, -1, 0, 2)
+  prime = Prime(base)
+  scale = exact_term(radicand, prime, start * degree)
+  f = Polynomial.from_integers(
+    [scale.numerator.neg()] + List.filled(degree - 1, Integer.from_int(0)) + [scale.denominator]
+  )
+  seed = Number.from_fraction(exact_term(first, prime, start), prime, start + known)
+  expected = searched_root(f, seed, 70)
+  for precision in [-5, -1, 0, 1, 2, 3, 7, 8, 9, 31, 32, 33, 70] {
+    root = f.lift_root(seed, precision)
+    expect root.precision == precision and has_digits_of(root, expected)
+  }
+}
+
+expect "{Polynomial([-2, 0, 49]).lift_root(Number.from_fraction(Fraction(3, 7), Prime(7), 0), 3)}"
+  == "3*7^-1 + 1 + 2*7 + 6*7^2 + O(7^3)"
+
+test "an irrational square root is lifted in any base" (
+  choice: PrimeChoice,
+  offset: i16,
+  start: SmallPlace,
+  count: u8,
+) {
+  // 1 + 8pn has a square root that begins with 1, and the other root begins with -1.
+  prime = chosen_prime(choice)
+  square = exact_product(
+    exact_sum(Fraction(1, 1), exact_term(8 * Int(offset), prime, 1)),
+    exact_term(1, prime, 2 * start),
+  )
+  f = Polynomial.from_integers([square.numerator.neg(), Integer.from_int(0), square.denominator])
+  seed = Number.from_fraction(
+    exact_term(1, prime, start),
+    prime,
+    start + if prime.value == 2 { 2 } else { 1 },
+  )
+  root = f.lift_root(seed, seed.precision + count)
+  expect root.precision == seed.precision + count and root.truncate(seed.precision) == seed
+  expect f.lift_root(seed.neg(), root.precision) == root.neg()
+
+  // An error in a digit of the root would show this far up in its square.
+  shown_below = root.precision + start + if prime.value == 2 { 1 } else { 0 }
+  error = exact_sum(
+    exact_product(known_value(root), known_value(root)),
+    exact_product(Fraction(-1, 1), square),
+  )
+  expect (exact_valuation(error, prime) else shown_below) >= shown_below
+}
+
+test "a seed that fits two irrational roots is refused, and so is one between them" {
+  // The 7-adic square roots of 2 begin with 3 and 4, so these roots are 1/7 + 3*7 and 1/7 + 4*7.
+  f = Polynomial([1 - 2 * 7.pow(4), -14, 49])
+  seven = Prime(7)
+  expect f.lift_root(
+    Number.from_fraction(Fraction(1, 7), seven, each(-1, 0, 1)),
+    9,
+  ) fails :not_isolated
+  for digit in 0..7 {
+    seed = Number.from_fraction(Fraction(1 + 49 * digit, 7), seven, 2)
+    if digit == 3 or digit == 4 {
+      expect has_digits_of(f.lift_root(seed, 9), searched_root(f, seed, 9))
+    } else {
+      expect f.lift_root(seed, 9) fails :no_root
+    }
+  }
+}
