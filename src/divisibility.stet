@@ -58,6 +58,42 @@ internal proof fn lower_power_divides(p: Int, low: Int, high: Int, n: Int) {
   claim divides(power(p, low), n)
 }
 
+// The same, for exponents of any sign.
+internal proof fn fewer_factors(p: Int, high: Int, low: Int, n: Int) {
+  require p >= 2, low <= high, divides(power(p, high), n)
+  claim divides(power(p, low), n)
+
+  if low > 0 { lower_power_divides(p, low, high, n) }
+}
+
+internal proof fn congruent_divides(divisor: Int, a: Int, b: Int) {
+  require divides(divisor, a - b)
+  claim divides(divisor, a) == divides(divisor, b)
+
+  if divides(divisor, a) { divides_sum(divisor, a, a - b) }
+  if divides(divisor, b) { divides_sum(divisor, b, a - b) }
+}
+
+// A step of Horner's rule keeps a congruence.
+internal proof fn congruent_step(
+  modulus: Int,
+  x: Int,
+  high: Int,
+  new_high: Int,
+  low: Int,
+  new_low: Int,
+  reduced: Int,
+) {
+  require divides(modulus, high - new_high),
+    divides(modulus, low - new_low),
+    divides(modulus, new_high * x + new_low - reduced)
+  claim divides(modulus, low + x * high - reduced)
+
+  divides_product(modulus, high - new_high, x)
+  divides_sum(modulus, (high - new_high) * x, low - new_low)
+  divides_sum(modulus, (high - new_high) * x + low - new_low, new_high * x + new_low - reduced)
+}
+
 internal proof fn congruent_unit(p: Int, count: Int, unit: Int, reduced: Int) {
   require p >= 2, count >= 1, not divides(p, unit), divides(power(p, count), unit - reduced)
   claim not divides(p, reduced)

@@ -84,21 +84,81 @@ fn Polynomial.slope_valuation(self, seed: Approximation) -> Size fails LiftError
 // Returns the dominant term of f(seed + p^known * y), or the highest if there's a tie. The exact
 // coefficients could be huge, so this works modulo p^width, and returns none if they all vanish.
 fn Polynomial.dominant_term(self, seed: Approximation, width: Size) -> DominantTerm? {
+  spec disk = seed.disk()
+
+  claim if result is some(term) { @is_dominated_by(term, disk, @coefficients.size) }
+
   modulus = prime_power(seed.prime, width)
   var taylor = copy @coefficients, dominant: DominantTerm? = none
   for degree in 0..@coefficients.size {
-    to_match = dominant?.valuation else (width - 1)
-    if degree * seed.known > to_match { break }
-
-    // Each division by x - seed leaves one more coefficient of the Taylor series.
-    for at in reverse degree..taylor.size - 1 {
-      taylor[at] = divide(taylor[at + 1].mul(seed.value).add(taylor[at]), modulus).remainder
+    invariant @is_divided(taylor, disk.center, degree, modulus.value())
+    invariant if dominant is some(term) {
+      term.valuation < width and @is_dominated_by(term, disk, degree)
+    } else {
+      @terms_reach(disk, 0, degree, width - 1)
     }
 
+    to_match = dominant?.valuation else (width - 1)
+    if degree * seed.known > to_match {
+      proof later_terms_reach(self, disk, degree, to_match)
+      break
+    }
+
+    @divide_again(edit taylor, seed.value, degree, modulus)
+    spec reduced = taylor[degree].value()
+    proof reduced_term_reaches(self, disk, degree, reduced, width, to_match)
+    proof reduced_term_reaches(self, disk, degree, reduced, width, to_match + 1)
     factored = factor_out(taylor[degree], seed.prime) else continue
-    valuation = factored.count + degree * seed.known
-    if valuation <= to_match { dominant = DominantTerm { degree, valuation } }
+    proof valuation.order_of_split(disk.p, reduced, factored.count, factored.rest.value())
+    level = factored.count + degree * seed.known
+    if level <= to_match {
+      proof reduced_term_reaches(self, disk, degree, reduced, width, level)
+      proof reduced_term_reaches(self, disk, degree, reduced, width, level + 1)
+      proof terms_reach_lower(self, disk, degree, to_match, level)
+      dominant = DominantTerm { degree, valuation: level }
+    }
   }
 
   dominant
+}
+
+// Each division by x - seed leaves one more coefficient of the Taylor series, at index `degree`.
+fn Polynomial.divide_again(
+  self,
+  edit taylor: List<Integer>,
+  seed: Integer,
+  degree: Size,
+  modulus: Integer,
+) {
+  spec x = seed.value()
+
+  proved require modulus.value() >= 1
+    and degree < taylor.size
+    and @is_divided(taylor, x, degree, modulus.value())
+  claim @is_divided(taylor, x, degree + 1, modulus.value())
+  claim divides(modulus.value(), @taylor(x, degree, 0) - taylor[degree].value())
+
+  proof division_step(self, x, degree, taylor.size - 1)
+  for at in reverse degree..taylor.size - 1 {
+    invariant taylor.size == @coefficients.size
+    invariant every i in degree..taylor.size {
+      divides(
+        modulus.value(),
+        @divided(x, if i < at { degree } else { degree + 1 }, i) - taylor[i].value(),
+      )
+    }
+
+    next = divide(taylor[at + 1].mul(seed).add(taylor[at]), modulus).remainder
+    proof division_step(self, x, degree, at)
+    proof divisibility.congruent_step(
+      modulus.value(),
+      x,
+      @divided(x, degree + 1, at + 1),
+      taylor[at + 1].value(),
+      @divided(x, degree, at),
+      taylor[at].value(),
+      next.value(),
+    )
+    taylor[at] = next
+  }
 }

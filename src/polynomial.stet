@@ -1,26 +1,46 @@
 // Polynomials with exact integer coefficients.
 
-part lifting
+part lifting, taylor
 
-import big { Integer }
+import big { Integer, power }
+import ./divisibility { divides }
 import ./integers { divide }
 import ./modular { factor_out, inverse, low_digits, prime_power }
 import ./number { Number, Place }
 import ./prime { Prime }
+import ./valuation { is_prime, order }
 
 // The coefficient at index n multiplies x^n. The last one isn't zero.
 pub type Polynomial { pub readonly coefficients: List<Integer> }
 
 pub Polynomial is Equal
 
+pub spec fn Polynomial.coefficient(self, at: Int) -> Int {
+  if 0 <= at < @coefficients.size { @coefficients[at].value() } else { 0 }
+}
+
 // Takes the coefficients with the constant first, so x^2 - 2 is [-2, 0, 1].
 pub fn Polynomial.new(coefficients: [Int]) -> Polynomial {
+  claim result.coefficients.size <= coefficients.size
+  claim every at, given in coefficients { result.coefficient(at) == given }
+
   Polynomial.from_integers(coefficients.map(n => Integer.from_int(n)))
 }
 
 // The same as `new`, for numbers of any size.
 pub fn Polynomial.from_integers(take coefficients: List<Integer>) -> Polynomial {
-  while coefficients.last() is some(last) and last.is_zero() { _ = coefficients.pop() }
+  spec given = old coefficients
+
+  claim result.coefficients.size <= given.size
+  claim every at in 0..given.size { result.coefficient(at) == given[at].value() }
+
+  while coefficients.last() is some(last) and last.is_zero() {
+    invariant coefficients.size <= given.size and coefficients == given[..coefficients.size]
+    invariant every at in coefficients.size..given.size { given[at].value() == 0 }
+
+    _ = coefficients.pop()
+  }
+
   Polynomial { coefficients }
 }
 

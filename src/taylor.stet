@@ -1,0 +1,126 @@
+// A polynomial's Taylor series around a seed, for claims and proofs. Nothing here runs.
+
+part of polynomial
+
+// The coefficient of h^degree in f(x + h). So degree 0 is f(x), and degree 1 is its derivative.
+// Here f leaves out the coefficients below `from`, as in a step of Horner's rule.
+spec fn Polynomial.taylor(self, x: Int, degree: Int, from: Int) -> Int {
+  decreases max(@coefficients.size - from, 0)
+
+  if from >= @coefficients.size or degree < 0 { return 0 }
+  lower = if degree == 0 { @coefficient(from) } else { @taylor(x, degree - 1, from + 1) }
+  lower + x * @taylor(x, degree, from + 1)
+}
+
+proof fn high_terms_vanish(f: Polynomial, x: Int, degree: Int, from: Int) {
+  require degree + from >= f.coefficients.size
+  decreases max(f.coefficients.size - from, 0)
+  claim f.taylor(x, degree, from) == 0
+
+  if from < f.coefficients.size {
+    high_terms_vanish(f, x, degree - 1, from + 1)
+    high_terms_vanish(f, x, degree, from + 1)
+  }
+}
+
+// What a list of the coefficients holds at `at`, after this many divisions by x - seed.
+spec fn Polynomial.divided(self, seed: Int, divisions: Int, at: Int) -> Int {
+  if divisions == 0 { @coefficient(at) } else { @taylor(seed, divisions - 1, at - divisions + 1) }
+}
+
+spec fn Polynomial.is_divided(
+  self,
+  list: [Integer],
+  seed: Int,
+  divisions: Int,
+  modulus: Int,
+) -> Bool {
+  list.size == @coefficients.size and every at in max(divisions, 0)..list.size {
+    divides(modulus, @divided(seed, divisions, at) - list[at].value())
+  }
+}
+
+proof fn division_step(f: Polynomial, seed: Int, degree: Int, at: Int) {
+  require 0 <= degree <= at < f.coefficients.size
+  claim f.divided(seed, degree + 1, at)
+    == f.divided(seed, degree, at) + seed * f.divided(seed, degree + 1, at + 1)
+  claim f.divided(seed, degree + 1, f.coefficients.size) == 0
+
+  high_terms_vanish(f, seed, degree, f.coefficients.size - degree)
+}
+
+// The integers that have the same `known` lowest digits as `center`.
+spec data Disk { center: Int, p: Int, known: Int }
+
+spec fn Approximation.disk(self) -> Disk {
+  Disk { center: @value.value(), p: @prime.value, known: @known }
+}
+
+// Whether p^level divides the term of this degree in f(center + p^known * y).
+spec fn Polynomial.term_reaches(self, disk: Disk, degree: Int, level: Int) -> Bool {
+  opaque
+  divides(power(disk.p, level - degree * disk.known), @taylor(disk.center, degree, 0))
+}
+
+spec fn Polynomial.terms_reach(self, disk: Disk, from: Int, to: Int, level: Int) -> Bool {
+  every degree in from..to { @term_reaches(disk, degree, level) }
+}
+
+// Whether no term below degree `end` has fewer factors of p than this one, and no higher one as
+// few.
+spec fn Polynomial.is_dominated_by(self, term: DominantTerm, disk: Disk, end: Int) -> Bool {
+  0 <= term.degree < end
+    and @terms_reach(disk, 0, end, term.valuation)
+    and @terms_reach(disk, term.degree + 1, end, term.valuation + 1)
+    and not @term_reaches(disk, term.degree, term.valuation + 1)
+}
+
+proof fn terms_reach_lower(f: Polynomial, disk: Disk, end: Int, high: Int, low: Int) {
+  require disk.p >= 2, f.terms_reach(disk, 0, end, high), low <= high
+  claim f.terms_reach(disk, 0, end, low)
+
+  prove every degree in 0..end { f.term_reaches(disk, degree, low) } by {
+    prove f.term_reaches(disk, degree, high)
+    divisibility.fewer_factors(
+      disk.p,
+      high - degree * disk.known,
+      low - degree * disk.known,
+      f.taylor(disk.center, degree, 0),
+    )
+  }
+}
+
+// The power of p^known alone takes the later terms past the level.
+proof fn later_terms_reach(f: Polynomial, disk: Disk, from: Int, level: Int) {
+  require disk.known >= 0, from * disk.known > level
+  claim f.terms_reach(disk, from, f.coefficients.size, level)
+  claim f.terms_reach(disk, from, f.coefficients.size, level + 1)
+
+  prove every degree in from..f.coefficients.size {
+    f.term_reaches(disk, degree, level) and f.term_reaches(disk, degree, level + 1)
+  } by {
+    prove degree * disk.known >= from * disk.known
+  }
+}
+
+// A coefficient modulo p^width shows its factors of p, up to that many.
+proof fn reduced_term_reaches(
+  f: Polynomial,
+  disk: Disk,
+  degree: Int,
+  reduced: Int,
+  width: Int,
+  level: Int,
+) {
+  spec exact = f.taylor(disk.center, degree, 0)
+  spec count = level - degree * disk.known
+
+  require is_prime(disk.p), disk.known >= 0, degree >= 0, level <= width
+  require divides(power(disk.p, width), exact - reduced)
+
+  claim f.term_reaches(disk, degree, level) == (reduced == 0 or order(disk.p, reduced) >= count)
+
+  divisibility.fewer_factors(disk.p, width, count, exact - reduced)
+  divisibility.congruent_divides(power(disk.p, count), exact, reduced)
+  valuation.power_divides_by_order(disk.p, reduced, count)
+}
