@@ -2,6 +2,9 @@
 
 import big { power }
 
+// An integer of any size. In a claim, `every n: Int` covers only 64 bits.
+pub spec data Whole { value: Int }
+
 pub spec fn divides(divisor: Int, n: Int) -> Bool {
   opaque
   divisor > 0 and n % divisor == 0
@@ -64,6 +67,19 @@ internal proof fn fewer_factors(p: Int, high: Int, low: Int, n: Int) {
   claim divides(power(p, low), n)
 
   if low > 0 { lower_power_divides(p, low, high, n) }
+}
+
+internal proof fn factors_add(p: Int, m: Int, a: Int, n: Int, b: Int) {
+  require p >= 2, divides(power(p, m), a), divides(power(p, n), b)
+  claim divides(power(p, m + n), a * b)
+
+  big.exponents_add(p, max(m, 0), max(n, 0))
+  divides_multiple(
+    power(p, max(m, 0) + max(n, 0)),
+    a * b,
+    cofactor(power(p, m), a) * cofactor(power(p, n), b),
+  )
+  fewer_factors(p, max(m, 0) + max(n, 0), m + n, a * b)
 }
 
 internal proof fn congruent_divides(divisor: Int, a: Int, b: Int) {

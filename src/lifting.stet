@@ -67,11 +67,22 @@ fn Polynomial.lift_integer_root(self, seed: Approximation, count: Size) -> Integ
 // Such roots are the p-adic integers y for which f(seed + p^known * y) = 0. The degree of that
 // polynomial's dominant term counts them, along with repeats and those in extension fields.
 fn Polynomial.slope_valuation(self, seed: Approximation) -> Size fails LiftError {
+  spec disk = seed.disk()
+
+  claim if succeeds { @isolates(disk, result) }
+  claim if fails :no_root { @avoids_zero(disk) }
+  claim if fails :not_isolated {
+    divides(power(disk.p, disk.known), @taylor(disk.center, 1, 0))
+  }
+
   if @coefficients.is_empty() { fail :not_isolated }
 
   var width = seed.known + 1
   loop {
     if @dominant_term(seed, width) is some(term) {
+      proof if term.degree == 0 { constant_term_dominates(self, disk, term) }
+      proof if term.degree == 1 { linear_term_dominates(self, disk, term) }
+      proof if term.degree > 1 { higher_term_dominates(self, disk, term) }
       if term.degree == 0 { fail :no_root }
       if term.degree > 1 { fail :not_isolated }
       return term.valuation - seed.known

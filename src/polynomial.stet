@@ -1,9 +1,9 @@
 // Polynomials with exact integer coefficients.
 
-part lifting, taylor
+part hensel, lifting, taylor
 
 import big { Integer, power }
-import ./divisibility { divides }
+import ./divisibility { Whole, congruent_divides, divides, divides_sum }
 import ./integers { divide }
 import ./modular { factor_out, inverse, low_digits, prime_power }
 import ./number { Number, Place }

@@ -1,0 +1,230 @@
+// What a dominant term says about the integers that begin with a seed. Nothing here runs.
+
+part of polynomial
+
+// The divided difference of f at i copies of x and j copies of y. It leads from the Taylor series
+// around x, where j is 0, to the one around y, where i is 0.
+spec fn Polynomial.difference(self, x: Int, i: Int, y: Int, j: Int, from: Int) -> Int {
+  decreases max(@coefficients.size - from, 0)
+
+  if j <= 0 { return @taylor(x, i - 1, from) }
+  if from >= @coefficients.size { return 0 }
+  lower = if i + j == 1 { @coefficient(from) } else { @difference(x, i, y, j - 1, from + 1) }
+  lower + y * @difference(x, i, y, j, from + 1)
+}
+
+proof fn difference_is_taylor(f: Polynomial, x: Int, y: Int, j: Int, from: Int) {
+  decreases max(f.coefficients.size - from, 0)
+  claim f.difference(x, 0, y, j, from) == f.taylor(y, j - 1, from)
+
+  if from < f.coefficients.size {
+    difference_is_taylor(f, x, y, j - 1, from + 1)
+    difference_is_taylor(f, x, y, j, from + 1)
+  }
+}
+
+proof fn difference_step(f: Polynomial, x: Int, i: Int, y: Int, j: Int, from: Int) {
+  require i >= 0, j >= 0
+  decreases max(f.coefficients.size - from, 0)
+  claim f.difference(x, i, y, j + 1, from)
+    == f.difference(x, i + 1, y, j, from) + (y - x) * f.difference(x, i + 1, y, j + 1, from)
+
+  if from < f.coefficients.size {
+    difference_step(f, x, i, y, j, from + 1)
+    if j > 0 { difference_step(f, x, i, y, j - 1, from + 1) }
+  }
+}
+
+proof fn high_differences_vanish(f: Polynomial, x: Int, i: Int, y: Int, j: Int, from: Int) {
+  require i >= 0, j >= 0, i + j + from > f.coefficients.size
+  decreases max(f.coefficients.size - from, 0)
+  claim f.difference(x, i, y, j, from) == 0
+
+  if j == 0 {
+    high_terms_vanish(f, x, i - 1, from)
+  } else if from < f.coefficients.size {
+    high_differences_vanish(f, x, i, y, j - 1, from + 1)
+    high_differences_vanish(f, x, i, y, j, from + 1)
+  }
+}
+
+spec fn Disk.has(self, n: Int) -> Bool {
+  is_prime(@p) and @known >= 0 and divides(power(@p, @known), n - @center)
+}
+
+// What the Taylor terms from degree `first` on are divisible by carries over to the differences.
+proof fn difference_reaches(
+  f: Polynomial,
+  disk: Disk,
+  first: Int,
+  level: Int,
+  i: Int,
+  y: Int,
+  j: Int,
+) {
+  spec size = f.coefficients.size
+  spec count = level - (i + j - 1) * disk.known
+
+  require disk.has(y), f.terms_reach(disk, first, size, level), i >= 0, j >= 0, i + j - 1 >= first
+  decreases (j, max(size + 1 - i, 0))
+
+  claim divides(power(disk.p, count), f.difference(disk.center, i, y, j, 0))
+
+  x = disk.center
+  if i + j > size {
+    high_differences_vanish(f, x, i, y, j, 0)
+  } else if j == 0 {
+    prove f.term_reaches(disk, i - 1, level)
+  } else {
+    difference_step(f, x, i, y, j - 1, 0)
+    difference_reaches(f, disk, first, level, i + 1, y, j - 1)
+    difference_reaches(f, disk, first, level, i + 1, y, j)
+    higher = f.difference(x, i + 1, y, j, 0)
+    divisibility.factors_add(disk.p, disk.known, y - x, count - disk.known, higher)
+    divides_sum(power(disk.p, count), f.difference(x, i + 1, y, j - 1, 0), (y - x) * higher)
+  }
+}
+
+// If the higher terms are beyond a level, then a difference doesn't depend on y up to that level.
+proof fn difference_is_steady(f: Polynomial, disk: Disk, level: Int, i: Int, y: Int, j: Int) {
+  spec x = disk.center
+
+  require disk.has(y), f.terms_reach(disk, i + j + 1, f.coefficients.size, level), i >= 0, j >= 0
+
+  claim divides(
+    power(disk.p, level - (i + j) * disk.known),
+    f.difference(x, i, y, j + 1, 0) - f.difference(x, i + 1, y, j, 0),
+  )
+
+  difference_step(f, x, i, y, j, 0)
+  difference_reaches(f, disk, i + j + 1, level, i + 1, y, j + 1)
+  divisibility.factors_add(
+    disk.p,
+    disk.known,
+    y - x,
+    level - (i + j + 1) * disk.known,
+    f.difference(x, i + 1, y, j + 1, 0),
+  )
+}
+
+// Whether p^depth divides f(n).
+spec fn Polynomial.vanishes(self, n: Int, p: Int, depth: Int) -> Bool {
+  divides(power(p, depth), @taylor(n, 0, 0))
+}
+
+// Whether f stays clear of zero on the whole disk.
+spec fn Polynomial.avoids_zero(self, disk: Disk) -> Bool {
+  depth = order(disk.p, @taylor(disk.center, 0, 0)) + 1
+  every n: Whole {
+    not (disk.has(n.value) and @vanishes(n.value, disk.p, depth))
+  }
+}
+
+proof fn constant_term_dominates(f: Polynomial, disk: Disk, term: DominantTerm) {
+  require is_prime(disk.p), f.is_dominated_by(term, disk, f.coefficients.size), term.degree == 0
+  claim f.avoids_zero(disk)
+
+  constant = f.taylor(disk.center, 0, 0)
+  prove f.term_reaches(disk, 0, term.valuation)
+  valuation.power_divides_by_order(disk.p, constant, term.valuation)
+  valuation.power_divides_by_order(disk.p, constant, term.valuation + 1)
+  prove order(disk.p, constant) == term.valuation
+  prove every n: Whole {
+    not (disk.has(n.value) and f.vanishes(n.value, disk.p, term.valuation + 1))
+  } by {
+    if disk.has(n.value) {
+      difference_is_steady(f, disk, term.valuation + 1, 0, n.value, 0)
+      difference_is_taylor(f, disk.center, n.value, 1, 0)
+      congruent_divides(power(disk.p, term.valuation + 1), f.taylor(n.value, 0, 0), constant)
+    }
+  }
+}
+
+proof fn higher_term_dominates(f: Polynomial, disk: Disk, term: DominantTerm) {
+  require disk.p >= 2,
+    disk.known >= 0,
+    f.is_dominated_by(term, disk, f.coefficients.size),
+    term.degree >= 2
+  claim divides(power(disk.p, disk.known), f.taylor(disk.center, 1, 0))
+
+  prove term.valuation >= term.degree * disk.known
+  prove f.term_reaches(disk, 1, term.valuation)
+
+  divisibility.fewer_factors(
+    disk.p,
+    term.valuation - disk.known,
+    disk.known,
+    f.taylor(disk.center, 1, 0),
+  )
+}
+
+spec fn has_zeros(n: Int, p: Int, count: Int) -> Bool {
+  count >= 0 and divides(power(p, count), n) and not divides(power(p, count + 1), n)
+}
+
+// Whether the linear term dominates, with this many factors of p in the slope.
+spec fn Polynomial.isolates(self, disk: Disk, slope_zeros: Int) -> Bool {
+  is_prime(disk.p)
+    and disk.known >= 0
+    and @vanishes(disk.center, disk.p, disk.known + slope_zeros)
+    and has_zeros(@taylor(disk.center, 1, 0), disk.p, slope_zeros)
+    and @terms_reach(disk, 2, @coefficients.size, disk.known + slope_zeros + 1)
+}
+
+proof fn linear_term_dominates(f: Polynomial, disk: Disk, term: DominantTerm) {
+  require is_prime(disk.p),
+    disk.known >= 0,
+    f.is_dominated_by(term, disk, f.coefficients.size),
+    term.degree == 1
+  claim f.isolates(disk, term.valuation - disk.known)
+
+  prove f.term_reaches(disk, 0, term.valuation) and f.term_reaches(disk, 1, term.valuation)
+}
+
+// Between the center and any other point, f changes as a line with the center's slope would.
+proof fn secant_has_slope(f: Polynomial, disk: Disk, slope_zeros: Int, y: Int) {
+  spec secant = f.difference(disk.center, 1, y, 1, 0)
+
+  require f.isolates(disk, slope_zeros), disk.has(y)
+
+  claim f.taylor(y, 0, 0) - f.taylor(disk.center, 0, 0) == (y - disk.center) * secant
+  claim has_zeros(secant, disk.p, slope_zeros)
+
+  difference_step(f, disk.center, 0, y, 0, 0)
+  difference_is_taylor(f, disk.center, y, 1, 0)
+  difference_is_steady(f, disk, disk.known + slope_zeros + 1, 1, y, 0)
+  congruent_zeros(secant, f.taylor(disk.center, 1, 0), disk.p, slope_zeros)
+}
+
+proof fn congruent_zeros(a: Int, b: Int, p: Int, count: Int) {
+  require p >= 2, divides(power(p, count + 1), a - b), has_zeros(b, p, count)
+  claim has_zeros(a, p, count)
+
+  divisibility.fewer_factors(p, count + 1, count, a - b)
+  congruent_divides(power(p, count), a, b)
+  congruent_divides(power(p, count + 1), a, b)
+}
+
+// Any point of a disk can serve as its center.
+proof fn recenter(f: Polynomial, disk: Disk, slope_zeros: Int, y: Int) {
+  spec moved = Disk { ..disk, center: y }
+
+  require f.isolates(disk, slope_zeros), disk.has(y)
+
+  claim f.isolates(moved, slope_zeros)
+
+  (x, p, level) = (disk.center, disk.p, disk.known + slope_zeros)
+  secant = f.difference(x, 1, y, 1, 0)
+  secant_has_slope(f, disk, slope_zeros, y)
+  divisibility.factors_add(p, disk.known, y - x, slope_zeros, secant)
+  congruent_divides(power(p, level), f.taylor(y, 0, 0), f.taylor(x, 0, 0))
+
+  difference_is_steady(f, disk, level + 1, 0, y, 1)
+  difference_is_taylor(f, x, y, 2, 0)
+  congruent_zeros(f.taylor(y, 1, 0), secant, p, slope_zeros)
+
+  prove every degree in 2..f.coefficients.size { f.term_reaches(moved, degree, level + 1) } by {
+    difference_reaches(f, disk, 2, level + 1, 0, y, degree + 1)
+    difference_is_taylor(f, x, y, degree + 1, 0)
+  }
+}
