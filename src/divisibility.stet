@@ -82,6 +82,17 @@ internal proof fn factors_add(p: Int, m: Int, a: Int, n: Int, b: Int) {
   fewer_factors(p, max(m, 0) + max(n, 0), m + n, a * b)
 }
 
+internal proof fn cancel_factors(p: Int, count: Int, n: Int, canceled: Int) {
+  require p >= 2,
+    count >= 0,
+    canceled >= 0,
+    divides(power(p, count + canceled), n * power(p, canceled))
+  claim divides(power(p, count), n)
+
+  big.exponents_add(p, count, canceled)
+  divides_multiple(power(p, count), n, cofactor(power(p, count + canceled), n * power(p, canceled)))
+}
+
 internal proof fn congruent_divides(divisor: Int, a: Int, b: Int) {
   require divides(divisor, a - b)
   claim divides(divisor, a) == divides(divisor, b)

@@ -80,7 +80,7 @@ proof fn difference_reaches(
     difference_reaches(f, disk, first, level, i + 1, y, j - 1)
     difference_reaches(f, disk, first, level, i + 1, y, j)
     higher = f.difference(x, i + 1, y, j, 0)
-    divisibility.factors_add(disk.p, disk.known, y - x, count - disk.known, higher)
+    factors_add(disk.p, disk.known, y - x, count - disk.known, higher)
     divides_sum(power(disk.p, count), f.difference(x, i + 1, y, j - 1, 0), (y - x) * higher)
   }
 }
@@ -98,7 +98,7 @@ proof fn difference_is_steady(f: Polynomial, disk: Disk, level: Int, i: Int, y: 
 
   difference_step(f, x, i, y, j, 0)
   difference_reaches(f, disk, i + j + 1, level, i + 1, y, j + 1)
-  divisibility.factors_add(
+  factors_add(
     disk.p,
     disk.known,
     y - x,
@@ -150,12 +150,7 @@ proof fn higher_term_dominates(f: Polynomial, disk: Disk, term: DominantTerm) {
   prove term.valuation >= term.degree * disk.known
   prove f.term_reaches(disk, 1, term.valuation)
 
-  divisibility.fewer_factors(
-    disk.p,
-    term.valuation - disk.known,
-    disk.known,
-    f.taylor(disk.center, 1, 0),
-  )
+  fewer_factors(disk.p, term.valuation - disk.known, disk.known, f.taylor(disk.center, 1, 0))
 }
 
 spec fn has_zeros(n: Int, p: Int, count: Int) -> Bool {
@@ -200,7 +195,7 @@ proof fn congruent_zeros(a: Int, b: Int, p: Int, count: Int) {
   require p >= 2, divides(power(p, count + 1), a - b), has_zeros(b, p, count)
   claim has_zeros(a, p, count)
 
-  divisibility.fewer_factors(p, count + 1, count, a - b)
+  fewer_factors(p, count + 1, count, a - b)
   congruent_divides(power(p, count), a, b)
   congruent_divides(power(p, count + 1), a, b)
 }
@@ -216,7 +211,7 @@ proof fn recenter(f: Polynomial, disk: Disk, slope_zeros: Int, y: Int) {
   (x, p, level) = (disk.center, disk.p, disk.known + slope_zeros)
   secant = f.difference(x, 1, y, 1, 0)
   secant_has_slope(f, disk, slope_zeros, y)
-  divisibility.factors_add(p, disk.known, y - x, slope_zeros, secant)
+  factors_add(p, disk.known, y - x, slope_zeros, secant)
   congruent_divides(power(p, level), f.taylor(y, 0, 0), f.taylor(x, 0, 0))
 
   difference_is_steady(f, disk, level + 1, 0, y, 1)

@@ -39,26 +39,58 @@ pub fn Polynomial.lift_root(self, seed: Number, precision: Place) -> Number fail
 
 // Returns the lowest `count` digits of the root, by Newton's method.
 fn Polynomial.lift_integer_root(self, seed: Approximation, count: Size) -> Integer fails LiftError {
+  spec disk = seed.disk()
+  spec zeros = order(disk.p, @taylor(disk.center, 1, 0))
+
+  proved require count >= seed.known
+  claim if succeeds { @isolates(disk, zeros) }
+  claim if succeeds {
+    disk.has(result.value()) and @vanishes(result.value(), disk.p, count + zeros)
+  }
+
+  claim if fails :no_root { @avoids_zero(disk) }
+  claim if fails :not_isolated {
+    divides(power(disk.p, disk.known), @taylor(disk.center, 1, 0))
+  }
+
   prime = seed.prime
   slope_zeros = @slope_valuation(seed)
+  proof valuation.power_divides_by_order(disk.p, @taylor(disk.center, 1, 0), slope_zeros)
+  proof valuation.power_divides_by_order(disk.p, @taylor(disk.center, 1, 0), slope_zeros + 1)
   slope_power = prime_power(prime, slope_zeros)
   derivative = @derivative()
   var root = copy seed.value, known = seed.known
   while known < count {
+    invariant seed.known <= known <= count and disk.has(root.value())
+    invariant @vanishes(root.value(), disk.p, known + slope_zeros)
+
     // A step doubles the digits, less the slope's zeros. Since the root is isolated, it also
     // doubles those beyond the seed's and adds one, which is better if the slope has many zeros.
     next = min(2 * known - min(slope_zeros, seed.known - 1), count)
     error = @value_mod(root, prime_power(prime, next + slope_zeros))
     slope = derivative.value_mod(root, prime_power(prime, next - known + slope_zeros))
-    per_slope = inverse(divide(slope, slope_power).quotient, prime, next - known)
-    root = low_digits(root.sub(divide(error, slope_power).quotient.mul(per_slope)), prime, next)
+    unit_slope = divide(slope, slope_power).quotient
+    per_slope = inverse(unit_slope, prime, next - known)
+    scaled_error = divide(error, slope_power).quotient
+    better = low_digits(root.sub(scaled_error.mul(per_slope)), prime, next)
+
+    spec step = NewtonStep {
+      from: root.value(),
+      known,
+      to: better.value(),
+      next,
+      error: scaled_error.value(),
+      slope: unit_slope.value(),
+      per_slope: per_slope.value(),
+    }
+
+    proof derivative_is_linear_term(self, derivative, root.value(), 0)
+    proof divisions_are_exact(self, disk, slope_zeros, step, error.value(), slope.value())
+    proof step_gains_digits(self, disk, slope_zeros, step)
+    root = better
     known = next
   }
 
-  // Among the numbers that begin with the seed, just those with `count` right digits pass this.
-  is_root = @value_mod(root, prime_power(prime, count + slope_zeros)).is_zero()
-  keeps_seed = low_digits(root.sub(seed.value), prime, seed.known).is_zero()
-  if not (is_root and keeps_seed) { panic("Newton's method converges on an isolated root") }
   root
 }
 

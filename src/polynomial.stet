@@ -1,9 +1,9 @@
 // Polynomials with exact integer coefficients.
 
-part hensel, lifting, taylor
+part hensel, lifting, newton, taylor
 
 import big { Integer, power }
-import ./divisibility { Whole, congruent_divides, divides, divides_sum }
+import ./divisibility { Whole, congruent_divides, divides, divides_sum, factors_add, fewer_factors }
 import ./integers { divide }
 import ./modular { factor_out, inverse, low_digits, prime_power }
 import ./number { Number, Place }
@@ -45,17 +45,47 @@ pub fn Polynomial.from_integers(take coefficients: List<Integer>) -> Polynomial 
 }
 
 fn Polynomial.value_mod(self, x: Integer, modulus: Integer) -> Integer {
+  proved require modulus.value() >= 1
+  claim divides(modulus.value(), @taylor(x.value(), 0, 0) - result.value())
+
   var value = Integer.from_int(0)
-  for coefficient in reverse @coefficients {
+  for at, coefficient in reverse @coefficients {
+    invariant divides(modulus.value(), @taylor(x.value(), 0, at) - value.value())
+
+    spec high = value.value()
     value = divide(value.mul(x).add(coefficient), modulus).remainder
+    proof divisibility.congruent_step(
+      modulus.value(),
+      x.value(),
+      @taylor(x.value(), 0, at + 1),
+      high,
+      coefficient.value(),
+      coefficient.value(),
+      value.value(),
+    )
   }
 
   value
 }
 
+spec fn Polynomial.is_derivative_of(self, f: Polynomial) -> Bool {
+  @coefficients.size == max(f.coefficients.size - 1, 0)
+    and every at in 0..@coefficients.size { @coefficient(at) == (at + 1) * f.coefficient(at + 1) }
+}
+
 fn Polynomial.derivative(self) -> Polynomial {
+  claim result.is_derivative_of(self)
+
   var coefficients = List<Integer>()
-  for degree in 1..@coefficients.size { coefficients.push(@coefficients[degree].mul_int(degree)) }
+  for degree in 1..@coefficients.size {
+    invariant coefficients.size == degree - 1
+    invariant every at in 0..degree - 1 {
+      coefficients[at].value() == (at + 1) * @coefficient(at + 1)
+    }
+
+    coefficients.push(@coefficients[degree].mul_int(degree))
+  }
+
   Polynomial { coefficients }
 }
 

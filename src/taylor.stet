@@ -81,7 +81,7 @@ proof fn terms_reach_lower(f: Polynomial, disk: Disk, end: Int, high: Int, low: 
 
   prove every degree in 0..end { f.term_reaches(disk, degree, low) } by {
     prove f.term_reaches(disk, degree, high)
-    divisibility.fewer_factors(
+    fewer_factors(
       disk.p,
       high - degree * disk.known,
       low - degree * disk.known,
@@ -120,7 +120,7 @@ proof fn reduced_term_reaches(
 
   claim f.term_reaches(disk, degree, level) == (reduced == 0 or order(disk.p, reduced) >= count)
 
-  divisibility.fewer_factors(disk.p, width, count, exact - reduced)
-  divisibility.congruent_divides(power(disk.p, count), exact, reduced)
+  fewer_factors(disk.p, width, count, exact - reduced)
+  congruent_divides(power(disk.p, count), exact, reduced)
   valuation.power_divides_by_order(disk.p, reduced, count)
 }

@@ -1,0 +1,158 @@
+// Why Newton's method converges on an isolated root. Nothing here runs.
+
+part of polynomial
+
+// f(b) is what the tangent at a predicts, but for a multiple of (b - a)^2.
+proof fn tangent_is_close(
+  f: Polynomial,
+  disk: Disk,
+  slope_zeros: Int,
+  b: Int,
+  known: Int,
+  next: Int,
+) {
+  spec a = disk.center
+  spec p = disk.p
+
+  require f.isolates(disk, slope_zeros), known >= disk.known, divides(power(p, known), b - a)
+  require next <= 2 * known - min(slope_zeros, disk.known - 1)
+
+  claim divides(
+    power(p, next + slope_zeros),
+    f.taylor(b, 0, 0) - (f.taylor(a, 0, 0) + (b - a) * f.taylor(a, 1, 0)),
+  )
+
+  fewer_factors(p, known, disk.known, b - a)
+  secant_has_slope(f, disk, slope_zeros, b)
+  difference_step(f, a, 1, b, 0, 0)
+  difference_reaches(f, disk, 2, disk.known + slope_zeros + 1, 2, b, 1)
+  curve = f.difference(a, 2, b, 1, 0)
+  curve_zeros = max(slope_zeros + 1 - disk.known, 0)
+  factors_add(p, known, b - a, curve_zeros, curve)
+  factors_add(p, known, b - a, known + curve_zeros, (b - a) * curve)
+  fewer_factors(p, 2 * known + curve_zeros, next + slope_zeros, (b - a) * ((b - a) * curve))
+}
+
+// One step, from `known` digits at `from` to `next` digits at `to`. The error and the slope are
+// without the slope's factors of p.
+spec data NewtonStep {
+  from: Int,
+  known: Int,
+  to: Int,
+  next: Int,
+  error: Int,
+  slope: Int,
+  per_slope: Int,
+}
+
+spec fn NewtonStep.is_taken_on(self, f: Polynomial, p: Int, slope_zeros: Int) -> Bool {
+  scale = power(p, slope_zeros)
+  divides(power(p, @next + slope_zeros), f.taylor(@from, 0, 0) - @error * scale)
+    and divides(power(p, @next - @known + slope_zeros), f.taylor(@from, 1, 0) - @slope * scale)
+    and divides(power(p, @next - @known), @slope * @per_slope - 1)
+    and divides(power(p, @next), @from - @error * @per_slope - @to)
+}
+
+proof fn step_meets_tangent(f: Polynomial, p: Int, slope_zeros: Int, step: NewtonStep) {
+  spec value = f.taylor(step.from, 0, 0)
+  spec slope = f.taylor(step.from, 1, 0)
+  spec scale = power(p, slope_zeros)
+  spec modulus = power(p, step.next + slope_zeros)
+
+  require p >= 2,
+    slope_zeros >= 0,
+    0 <= step.known <= step.next,
+    step.is_taken_on(f, p, slope_zeros)
+  require f.vanishes(step.from, p, step.known + slope_zeros)
+
+  claim divides(power(p, step.known), step.to - step.from)
+  claim divides(modulus, value + (step.to - step.from) * slope)
+
+  // The error, and so the step, leaves the known digits alone.
+  fewer_factors(p, step.next + slope_zeros, step.known + slope_zeros, value - step.error * scale)
+  congruent_divides(power(p, step.known + slope_zeros), value, step.error * scale)
+  divisibility.cancel_factors(p, step.known, step.error, slope_zeros)
+  rounding = step.from - step.error * step.per_slope - step.to
+  fewer_factors(p, step.next, step.known, rounding)
+  divisibility.divides_product(power(p, step.known), step.error, -step.per_slope)
+  divides_sum(power(p, step.known), step.error * -step.per_slope, rounding)
+
+  // Each of the four approximations is off by a multiple of the modulus.
+  of_error = value - step.error * scale
+  of_slope = (step.to - step.from) * (slope - step.slope * scale)
+  of_inverse = step.error * (step.slope * step.per_slope - 1) * scale
+  of_rounding = rounding * (step.slope * scale)
+  factors_add(
+    p,
+    step.known,
+    step.to - step.from,
+    step.next - step.known + slope_zeros,
+    slope - step.slope * scale,
+  )
+  factors_add(p, step.known, step.error, step.next - step.known, step.slope * step.per_slope - 1)
+  factors_add(p, step.next, step.error * (step.slope * step.per_slope - 1), slope_zeros, scale)
+  factors_add(p, step.next, rounding, slope_zeros, step.slope * scale)
+  divides_sum(modulus, of_error, of_slope)
+  divides_sum(modulus, of_inverse, of_rounding)
+  divides_sum(modulus, of_error + of_slope, of_inverse + of_rounding)
+}
+
+proof fn step_gains_digits(f: Polynomial, disk: Disk, slope_zeros: Int, step: NewtonStep) {
+  spec p = disk.p
+
+  require f.isolates(disk, slope_zeros), disk.has(step.from), step.is_taken_on(f, p, slope_zeros)
+  require disk.known <= step.known <= step.next <= 2 * step.known - min(slope_zeros, disk.known - 1)
+  require f.vanishes(step.from, p, step.known + slope_zeros)
+
+  claim disk.has(step.to) and f.vanishes(step.to, p, step.next + slope_zeros)
+
+  recenter(f, disk, slope_zeros, step.from)
+  step_meets_tangent(f, p, slope_zeros, step)
+  tangent_is_close(
+    f,
+    Disk { ..disk, center: step.from },
+    slope_zeros,
+    step.to,
+    step.known,
+    step.next,
+  )
+  tangent = f.taylor(step.from, 0, 0) + (step.to - step.from) * f.taylor(step.from, 1, 0)
+  congruent_divides(power(p, step.next + slope_zeros), f.taylor(step.to, 0, 0), tangent)
+  fewer_factors(p, step.known, disk.known, step.to - step.from)
+  divides_sum(power(p, disk.known), step.to - step.from, step.from - disk.center)
+}
+
+// The slope's factors of p can be divided out of the error and the slope, even once they're
+// reduced.
+proof fn divisions_are_exact(
+  f: Polynomial,
+  disk: Disk,
+  slope_zeros: Int,
+  step: NewtonStep,
+  error: Int,
+  slope: Int,
+) {
+  spec p = disk.p
+
+  require f.isolates(disk, slope_zeros), disk.has(step.from), 0 <= step.known <= step.next
+  require divides(power(p, step.next + slope_zeros), f.taylor(step.from, 0, 0) - error)
+  require divides(power(p, step.next - step.known + slope_zeros), f.taylor(step.from, 1, 0) - slope)
+
+  claim divides(power(p, slope_zeros), error) and divides(power(p, slope_zeros), slope)
+
+  (value, derivative) = (f.taylor(step.from, 0, 0), f.taylor(step.from, 1, 0))
+  recenter(f, disk, slope_zeros, step.from)
+  fewer_factors(p, disk.known + slope_zeros, slope_zeros, value)
+  fewer_factors(p, step.next + slope_zeros, slope_zeros, value - error)
+  fewer_factors(p, step.next - step.known + slope_zeros, slope_zeros, derivative - slope)
+  congruent_divides(power(p, slope_zeros), value, error)
+  congruent_divides(power(p, slope_zeros), derivative, slope)
+}
+
+proof fn derivative_is_linear_term(f: Polynomial, derivative: Polynomial, x: Int, from: Int) {
+  require derivative.is_derivative_of(f), from >= 0
+  decreases max(f.coefficients.size - from, 0)
+  claim derivative.taylor(x, 0, from) == f.taylor(x, 1, from) + from * f.taylor(x, 0, from + 1)
+
+  if from < f.coefficients.size { derivative_is_linear_term(f, derivative, x, from + 1) }
+}
