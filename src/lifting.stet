@@ -26,12 +26,36 @@ type DominantTerm { degree: Int, valuation: Int }
 
 // Returns the only root that begins with the seed's known digits, modulo p^precision.
 pub fn Polynomial.lift_root(self, seed: Number, precision: Place) -> Number fails LiftError {
+  spec p = seed.prime.value
+
+  claim if fails :no_root { not @has_root_in(seed) }
+
+  // A seed is long enough once it goes past the slope's lowest digit, by a margin that's zero for a
+  // p-adic integer. So a long enough seed of a simple root is never refused.
+  claim every x: Ratio {
+    if fails :not_isolated and seed.matches(x) {
+      @slope_at(x, 0).is_zero_below(p, seed.precision - max(-seed.start, 0) * (@degree() - 2))
+    }
+  }
+
   // A root with digits at negative places is moved up until it's a p-adic integer.
   prime = seed.prime
   shift = max(-seed.start, 0)
-  shifted = @with_roots_times(prime_power(prime, shift))
+  shifted = @with_roots_shifted(prime, shift)
   value = seed.unit.mul(prime_power(prime, seed.start + shift))
   rough = Approximation { value, prime, known: seed.precision + shift }
+
+  spec problem = Problem { f: self, seed, shifted, shift, disk: rough.disk() }
+  prove problem.is_posed()
+  proof if shifted.avoids_zero(problem.disk) { no_root_begins(problem) }
+  prove every x: Ratio {
+    if seed.matches(x)
+        and divides(power(p, rough.known), shifted.taylor(problem.disk.center, 1, 0)) {
+      @slope_at(x, 0).is_zero_below(p, seed.precision - shift * (@degree() - 2))
+    }
+  } by {
+    slope_is_flat(problem, x)
+  }
 
   root = shifted.lift_integer_root(rough, max(precision + shift, rough.known))
   Number.from_scaled(root, -shift, prime, precision)

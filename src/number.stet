@@ -125,7 +125,7 @@ pub fn Number.from_fraction(value: Fraction, prime: Prime, precision: Place) -> 
   per_bottom = inverse(bottom.rest, prime, precision - start)
   unit = top.rest.mul(per_bottom)
   number = Number.from_scaled(unit, start, prime, precision)
-  proof fraction_agrees(
+  proof ratio.fraction_agrees(
     value.value(),
     p,
     top.rest.value(),

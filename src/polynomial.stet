@@ -1,6 +1,6 @@
 // Polynomials with exact integer coefficients.
 
-part hensel, lifting, newton, taylor
+part hensel, lifting, newton, roots, taylor
 
 import big { Integer, power }
 import ./divisibility { Whole, congruent_divides, divides, divides_sum, factors_add, fewer_factors }
@@ -8,7 +8,10 @@ import ./integers { divide }
 import ./modular { factor_out, inverse, low_digits, prime_power }
 import ./number { Number, Place }
 import ./prime { Prime }
+import ./ratio { Ratio, agree, scaled }
+import ./shifting { Window }
 import ./valuation { is_prime, order }
+import ./fermat
 
 // The coefficient at index n multiplies x^n. The last one isn't zero.
 pub type Polynomial { pub readonly coefficients: List<Integer> }
@@ -17,6 +20,42 @@ pub Polynomial is Equal
 
 pub spec fn Polynomial.coefficient(self, at: Int) -> Int {
   if 0 <= at < @coefficients.size { @coefficients[at].value() } else { 0 }
+}
+
+pub spec fn Polynomial.degree(self) -> Int { @coefficients.size - 1 }
+
+// f(x), by Horner's rule, without the coefficients below `from`.
+pub spec fn Polynomial.value_at(self, x: Ratio, from: Int) -> Ratio {
+  decreases max(@coefficients.size - from, 0)
+
+  if from >= @coefficients.size { return Ratio { top: 0, bottom: 1 } }
+  Ratio { top: @coefficient(from), bottom: 1 }.plus(x.times(@value_at(x, from + 1)))
+}
+
+// The derivative of that, by the product rule.
+pub spec fn Polynomial.slope_at(self, x: Ratio, from: Int) -> Ratio {
+  decreases max(@coefficients.size - from, 0)
+
+  if from >= @coefficients.size { return Ratio { top: 0, bottom: 1 } }
+  @value_at(x, from + 1).plus(x.times(@slope_at(x, from + 1)))
+}
+
+// Whether p^depth divides f(x). A root is seldom a fraction, so claims speak of the fractions that
+// come near one.
+pub spec fn Polynomial.is_near_root(self, x: Ratio, p: Int, depth: Int) -> Bool {
+  @value_at(x, 0).is_zero_below(p, depth)
+}
+
+pub spec fn Polynomial.nears_zero_in(self, number: Number, depth: Int) -> Bool {
+  any x: Ratio {
+    number.matches(x) and @is_near_root(x, number.prime.value, depth)
+  }
+}
+
+// Whether a p-adic root has the number's known digits. That's so exactly if the fractions that have
+// them come as near to a root as you like.
+pub spec fn Polynomial.has_root_in(self, number: Number) -> Bool {
+  every depth: Whole { @nears_zero_in(number, depth.value) }
 }
 
 // Takes the coefficients with the constant first, so x^2 - 2 is [-2, 0, 1].
@@ -89,9 +128,18 @@ fn Polynomial.derivative(self) -> Polynomial {
   Polynomial { coefficients }
 }
 
-// Returns a polynomial whose roots are `factor` times this one's.
-fn Polynomial.with_roots_times(self, factor: Integer) -> Polynomial {
+// Returns a polynomial whose roots are p^shift times this one's.
+fn Polynomial.with_roots_shifted(self, prime: Prime, shift: Size) -> Polynomial {
+  claim result.is_shifted(self, prime.value, shift)
+
+  factor = prime_power(prime, shift)
   degree = @coefficients.size - 1
   coefficients = List.filled_by(degree + 1, at => @coefficients[at].mul(factor.pow(degree - at)))
+  prove every at in 0..degree + 1 {
+    coefficients[at].value() == @coefficient(at) * power(prime.value, shift * (degree - at))
+  } by {
+    fermat.power_of_power(prime.value, shift, degree - at)
+  }
+
   Polynomial { coefficients }
 }

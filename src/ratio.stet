@@ -43,7 +43,7 @@ pub spec fn agree(a: Ratio, b: Ratio, p: Int, precision: Int) -> Bool {
 }
 
 // Whether every digit below `place` is zero.
-internal spec fn Ratio.is_zero_below(self, p: Int, place: Int) -> Bool {
+pub spec fn Ratio.is_zero_below(self, p: Int, place: Int) -> Bool {
   @bottom != 0 and (@top == 0 or order(p, @top) - order(p, @bottom) >= place)
 }
 
@@ -223,4 +223,32 @@ internal proof fn inverse_of_scaled(unit: Int, inverse: Int, p: Int, exponent: I
   gap = cross(scaled(unit, p, exponent).inverted(), scaled(inverse, p, -exponent))
   both = power(p, exponent) * power(p, -exponent)
   order_of_sum(p, gap, 1 - unit * inverse, both, 0, 0, count + order(p, both))
+}
+
+// `exact` is p^start * top/bottom, and top/bottom is congruent to `unit`.
+internal proof fn fraction_agrees(
+  exact: Ratio,
+  p: Int,
+  top: Int,
+  top_zeros: Int,
+  bottom: Int,
+  bottom_zeros: Int,
+  unit: Int,
+  precision: Int,
+) {
+  spec start = top_zeros - bottom_zeros
+
+  require is_prime(p), top_zeros >= 0, bottom_zeros >= 0, not divides(p, bottom)
+  require exact.top == power(p, top_zeros) * top, exact.bottom == power(p, bottom_zeros) * bottom
+  require divides(power(p, precision - start), top - bottom * unit)
+
+  claim agree(exact, scaled(unit, p, start), p, precision)
+  zeros = top_zeros + max(-start, 0)
+  big.exponents_add(p, top_zeros, max(-start, 0))
+  big.exponents_add(p, bottom_zeros, max(start, 0))
+  order_of_power(p, zeros)
+  valuation.order_of_split(p, exact.bottom, bottom_zeros, bottom)
+  valuation.power_divides_by_order(p, top - bottom * unit, precision - start)
+  gap = cross(exact, scaled(unit, p, start))
+  order_of_sum(p, gap, top - bottom * unit, power(p, zeros), 0, 0, precision - start + zeros)
 }

@@ -30,42 +30,6 @@ proof fn matches_through(number: Number, exact: Ratio, middle: Ratio) {
   ratio.agreement_chains(exact, middle, number.known(), number.prime.value, number.precision)
 }
 
-// `exact` is p^start * top/bottom, and top/bottom is congruent to `unit`.
-proof fn fraction_agrees(
-  exact: Ratio,
-  p: Int,
-  top: Int,
-  top_zeros: Int,
-  bottom: Int,
-  bottom_zeros: Int,
-  unit: Int,
-  precision: Int,
-) {
-  spec start = top_zeros - bottom_zeros
-
-  require is_prime(p), top_zeros >= 0, bottom_zeros >= 0, not divides(p, bottom)
-  require exact.top == power(p, top_zeros) * top, exact.bottom == power(p, bottom_zeros) * bottom
-  require divides(power(p, precision - start), top - bottom * unit)
-
-  claim agree(exact, scaled(unit, p, start), p, precision)
-  zeros = top_zeros + max(-start, 0)
-  big.exponents_add(p, top_zeros, max(-start, 0))
-  big.exponents_add(p, bottom_zeros, max(start, 0))
-  valuation.order_of_power(p, zeros)
-  valuation.order_of_split(p, exact.bottom, bottom_zeros, bottom)
-  valuation.power_divides_by_order(p, top - bottom * unit, precision - start)
-  gap = cross(exact, scaled(unit, p, start))
-  valuation.order_of_sum(
-    p,
-    gap,
-    top - bottom * unit,
-    power(p, zeros),
-    0,
-    0,
-    precision - start + zeros,
-  )
-}
-
 proof fn sum_matches(
   a: Ratio,
   x: Number,
@@ -190,7 +154,7 @@ proof fn multiple_matches(number: Number, found: Multiple, exact: Ratio) {
   require exact.bottom != 0, cross(exact, built) == 0
 
   claim number.matches(exact)
-  fraction_agrees(
+  ratio.fraction_agrees(
     built,
     p,
     top,

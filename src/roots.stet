@@ -1,0 +1,186 @@
+// Why the roots of a polynomial that's been shifted are those of the original. Nothing here runs.
+
+part of polynomial
+
+// The polynomial's roots are p^shift times those of f.
+spec fn Polynomial.is_shifted(self, f: Polynomial, p: Int, shift: Int) -> Bool {
+  shift >= 0 and @coefficients.size == f.coefficients.size and every at in 0..@coefficients.size {
+    @coefficient(at) == f.coefficient(at) * power(p, shift * (f.degree() - at))
+  }
+}
+
+proof fn values_are_shown(
+  f: Polynomial,
+  shifted: Polynomial,
+  window: Window,
+  x: Ratio,
+  n: Int,
+  from: Int,
+) {
+  spec lower = window.shift * (f.degree() - from - 1)
+  spec of_value = Window { ..window, shift: window.shift + lower }
+
+  require shifted.is_shifted(f, window.p, window.shift), window.shows(x, n), from >= 0
+  decreases max(f.coefficients.size - from, 0)
+
+  claim of_value.shows(f.value_at(x, from), shifted.taylor(n, 0, from))
+  claim Window { ..window, shift: lower }.shows(f.slope_at(x, from), shifted.taylor(n, 1, from))
+
+  shifting.nothing_below(window, x, n)
+  if from >= f.coefficients.size {
+    shifting.shows_zero(of_value)
+    shifting.shows_zero(Window { ..window, shift: lower })
+    return
+  }
+
+  values_are_shown(f, shifted, window, x, n, from + 1)
+  (value, shown_value) = (f.value_at(x, from + 1), shifted.taylor(n, 0, from + 1))
+  (slope, shown_slope) = (f.slope_at(x, from + 1), shifted.taylor(n, 1, from + 1))
+  prove window.shift * (f.degree() - (from + 1) - 1) == lower - window.shift
+  prove window.shift * (f.degree() - from) == of_value.shift
+  shifting.shows_product(window, x, n, lower, value, shown_value)
+  shifting.shows_integer(of_value, f.coefficient(from))
+  shifting.shows_sum(
+    of_value,
+    Ratio { top: f.coefficient(from), bottom: 1 },
+    shifted.coefficient(from),
+    x.times(value),
+    n * shown_value,
+  )
+  shifting.shows_product(window, x, n, lower - window.shift, slope, shown_slope)
+  shifting.shows_sum(
+    Window { ..window, shift: lower },
+    value,
+    shown_value,
+    x.times(slope),
+    n * shown_slope,
+  )
+}
+
+// A call of `lift_root`, and the problem about integers that it becomes.
+spec data Problem { f: Polynomial, seed: Number, shifted: Polynomial, shift: Int, disk: Disk }
+
+spec fn Problem.is_posed(self) -> Bool {
+  @shift == max(-@seed.start, 0)
+    and @shifted.is_shifted(@f, @disk.p, @shift)
+    and @disk == Disk {
+      center: @seed.unit.value() * power(@disk.p, @seed.start + @shift),
+      p: @seed.prime.value,
+      known: @seed.precision + @shift,
+    }
+}
+
+spec fn Problem.window(self, count: Int) -> Window { Window { p: @disk.p, shift: @shift, count } }
+
+// The shifted polynomial's values have this many more factors of p.
+spec fn Problem.gain(self) -> Int { @shift * @f.degree() }
+
+proof fn seed_is_shown(problem: Problem, x: Ratio) {
+  spec seed = problem.seed
+
+  require problem.is_posed()
+
+  claim seed.matches(x) == problem.window(problem.disk.known).shows(x, problem.disk.center)
+
+  p = problem.disk.p
+  center = scaled(problem.disk.center, p, -problem.shift)
+  ratio.rescaling_agrees(seed.unit.value(), p, -problem.shift, seed.start, seed.precision)
+  ratio.agreement_weakens(center, seed.known(), p, seed.precision, seed.precision)
+  if seed.matches(x) {
+    ratio.agreement_chains(x, seed.known(), center, p, seed.precision)
+  }
+
+  if agree(x, center, p, seed.precision) {
+    ratio.agreement_chains(x, center, seed.known(), p, seed.precision)
+  }
+}
+
+// A fraction, and an integer that shows enough of its digits, answer both questions alike.
+proof fn problems_correspond(problem: Problem, x: Ratio, n: Int, count: Int, depth: Int) {
+  spec p = problem.disk.p
+
+  require problem.is_posed(),
+    problem.window(count).shows(x, n),
+    count >= problem.disk.known,
+    0 <= depth <= count
+
+  claim problem.seed.matches(x) == problem.disk.has(n)
+  claim problem.f.is_near_root(x, p, depth - problem.gain())
+    == problem.shifted.vanishes(n, p, depth)
+
+  seed_is_shown(problem, x)
+  shifting.shows_fewer(problem.window(count), x, n, problem.disk.known)
+  shifting.shown_by_congruent(problem.window(problem.disk.known), x, n, problem.disk.center)
+
+  shifting.shows_fewer(problem.window(count), x, n, depth)
+  values_are_shown(problem.f, problem.shifted, problem.window(depth), x, n, 0)
+  prove problem.shift + problem.shift * (problem.f.degree() - 0 - 1) == problem.gain()
+  shifting.shown_as_zero(
+    Window { p, shift: problem.gain(), count: depth },
+    problem.f.value_at(x, 0),
+    problem.shifted.taylor(n, 0, 0),
+  )
+}
+
+spec fn Problem.integer_for(self, x: Ratio, depth: Int) -> Int {
+  @window(max(depth, @disk.known)).digits_of(x)
+}
+
+proof fn near_root_has_integer(problem: Problem, x: Ratio, depth: Int) {
+  spec n = problem.integer_for(x, depth)
+  spec count = max(depth, problem.disk.known)
+
+  require problem.is_posed(),
+    problem.seed.matches(x),
+    problem.f.is_near_root(x, problem.disk.p, depth - problem.gain())
+
+  claim problem.window(count).shows(x, n)
+  claim problem.disk.has(n) and problem.shifted.vanishes(n, problem.disk.p, depth)
+
+  seed_is_shown(problem, x)
+  shifting.nothing_below(problem.window(problem.disk.known), x, problem.disk.center)
+  shifting.digits_are_shown(problem.window(count), x)
+  problems_correspond(problem, x, n, count, max(depth, 0))
+}
+
+proof fn no_root_begins(problem: Problem) {
+  spec p = problem.disk.p
+
+  require problem.is_posed(), problem.shifted.avoids_zero(problem.disk)
+
+  claim not problem.f.has_root_in(problem.seed)
+
+  depth = order(p, problem.shifted.taylor(problem.disk.center, 0, 0)) + 1
+  shallow = Whole { value: depth - problem.gain() }
+  prove every x: Ratio {
+    not (problem.seed.matches(x) and problem.f.is_near_root(x, p, shallow.value))
+  } by {
+    if problem.seed.matches(x) and problem.f.is_near_root(x, p, shallow.value) {
+      near_root_has_integer(problem, x, depth)
+      n = Whole { value: problem.integer_for(x, depth) }
+      prove not (problem.disk.has(n.value) and problem.shifted.vanishes(n.value, p, depth))
+    }
+  }
+
+  prove not problem.f.nears_zero_in(problem.seed, shallow.value)
+}
+
+proof fn slope_is_flat(problem: Problem, x: Ratio) {
+  spec disk = problem.disk
+  spec slope = problem.shifted.taylor(disk.center, 1, 0)
+
+  require problem.is_posed(), problem.seed.matches(x), divides(power(disk.p, disk.known), slope)
+
+  claim problem.f.slope_at(x, 0)
+    .is_zero_below(disk.p, problem.seed.precision - problem.shift * (problem.f.degree() - 2))
+
+  seed_is_shown(problem, x)
+  values_are_shown(problem.f, problem.shifted, problem.window(disk.known), x, disk.center, 0)
+  window = Window {
+    p: disk.p,
+    shift: problem.shift * (problem.f.degree() - 0 - 1),
+    count: disk.known,
+  }
+
+  shifting.shown_as_zero(window, problem.f.slope_at(x, 0), slope)
+}
