@@ -223,3 +223,23 @@ proof fn recenter(f: Polynomial, disk: Disk, slope_zeros: Int, y: Int) {
     difference_is_taylor(f, x, y, degree + 1, 0)
   }
 }
+
+// Two points where f is as near to zero have the same digits, so a disk has one root at most.
+proof fn near_roots_agree(f: Polynomial, disk: Disk, slope_zeros: Int, a: Int, b: Int, count: Int) {
+  spec p = disk.p
+
+  require f.isolates(disk, slope_zeros), disk.has(a), disk.has(b)
+  require f.vanishes(a, p, count + slope_zeros), f.vanishes(b, p, count + slope_zeros)
+
+  claim divides(power(p, count), b - a)
+
+  recenter(f, disk, slope_zeros, a)
+  divides_sum(power(p, disk.known), b - disk.center, a - disk.center)
+  secant_has_slope(f, Disk { ..disk, center: a }, slope_zeros, b)
+  secant = f.difference(a, 1, b, 1, 0)
+  divides_sum(power(p, count + slope_zeros), f.taylor(b, 0, 0), f.taylor(a, 0, 0))
+  valuation.order_of_product(p, b - a, secant)
+  valuation.power_divides_by_order(p, secant, slope_zeros + 1)
+  valuation.power_divides_by_order(p, (b - a) * secant, count + slope_zeros)
+  valuation.power_divides_by_order(p, b - a, count)
+}

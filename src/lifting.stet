@@ -28,7 +28,19 @@ type DominantTerm { degree: Int, valuation: Int }
 pub fn Polynomial.lift_root(self, seed: Number, precision: Place) -> Number fails LiftError {
   spec p = seed.prime.value
 
+  claim if succeeds { result.prime == seed.prime and result.precision == precision }
+  claim if succeeds { @has_root_in(seed) and @has_one_root_at_most(seed) }
+  claim if succeeds { @roots_in_match(seed, result) }
   claim if fails :no_root { not @has_root_in(seed) }
+
+  // A fraction that's an exact root is never denied, and no other root is given in its place.
+  claim every x: Ratio {
+    if seed.matches(x) and @value_at(x, 0).top == 0 {
+      fails :not_isolated or (succeeds and result.matches(x))
+    }
+  } by {
+    value_has_bottom(self, x, 0)
+  }
 
   // A seed is long enough once it goes past the slope's lowest digit, by a margin that's zero for a
   // p-adic integer. So a long enough seed of a simple root is never refused.
@@ -57,8 +69,15 @@ pub fn Polynomial.lift_root(self, seed: Number, precision: Place) -> Number fail
     slope_is_flat(problem, x)
   }
 
-  root = shifted.lift_integer_root(rough, max(precision + shift, rough.known))
-  Number.from_scaled(root, -shift, prime, precision)
+  count = max(precision + shift, rough.known)
+  root = shifted.lift_integer_root(rough, count)
+  lifted = Number.from_scaled(root, -shift, prime, precision)
+
+  spec slope_zeros = order(p, shifted.taylor(problem.disk.center, 1, 0))
+  proof root_begins(problem, slope_zeros)
+  proof root_is_unique(problem, slope_zeros)
+  proof lifted_digits_are_right(problem, slope_zeros, root.value(), count, lifted)
+  lifted
 }
 
 // Returns the lowest `count` digits of the root, by Newton's method.

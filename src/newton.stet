@@ -149,6 +149,46 @@ proof fn divisions_are_exact(
   congruent_divides(power(p, slope_zeros), derivative, slope)
 }
 
+// A step that gains one digit, with nothing reduced.
+spec fn Polynomial.slow_step(self, p: Int, slope_zeros: Int, from: Int, known: Int) -> NewtonStep {
+  error = divisibility.cofactor(power(p, slope_zeros), @taylor(from, 0, 0))
+  slope = divisibility.cofactor(power(p, slope_zeros), @taylor(from, 1, 0))
+  per_slope = shifting.inverse_of(slope, p, 1)
+  NewtonStep { from, known, to: from - error * per_slope, next: known + 1, error, slope, per_slope }
+}
+
+// The root's lowest `count` digits, for a count that may be far more than code could work out.
+spec fn Polynomial.root_digits(self, disk: Disk, slope_zeros: Int, count: Int) -> Int {
+  opaque
+
+  decreases max(count - disk.known, 0)
+
+  if count <= disk.known { return disk.center }
+  @slow_step(disk.p, slope_zeros, @root_digits(disk, slope_zeros, count - 1), count - 1).to
+}
+
+proof fn hensels_lemma(f: Polynomial, disk: Disk, slope_zeros: Int, count: Int) {
+  spec p = disk.p
+  spec root = f.root_digits(disk, slope_zeros, count)
+
+  require f.isolates(disk, slope_zeros), count >= disk.known
+  decreases count - disk.known
+
+  claim disk.has(root) and f.vanishes(root, p, count + slope_zeros)
+
+  if count == disk.known { return }
+  hensels_lemma(f, disk, slope_zeros, count - 1)
+  step = f.slow_step(p, slope_zeros, f.root_digits(disk, slope_zeros, count - 1), count - 1)
+  recenter(f, disk, slope_zeros, step.from)
+  fewer_factors(p, disk.known + slope_zeros, slope_zeros, f.taylor(step.from, 0, 0))
+  if divides(p, step.slope) {
+    factors_add(p, slope_zeros, power(p, slope_zeros), 1, step.slope)
+  }
+
+  shifting.inverse_inverts(step.slope, p, 1)
+  step_gains_digits(f, disk, slope_zeros, step)
+}
+
 proof fn derivative_is_linear_term(f: Polynomial, derivative: Polynomial, x: Int, from: Int) {
   require derivative.is_derivative_of(f), from >= 0
   decreases max(f.coefficients.size - from, 0)

@@ -58,6 +58,35 @@ pub spec fn Polynomial.has_root_in(self, number: Number) -> Bool {
   every depth: Whole { @nears_zero_in(number, depth.value) }
 }
 
+pub spec fn Polynomial.near_roots_agree_in(self, seed: Number, loss: Int) -> Bool {
+  p = seed.prime.value
+  every a: Ratio, b: Ratio, depth: Whole {
+    if seed.matches(a)
+        and seed.matches(b)
+        and @is_near_root(a, p, depth.value)
+        and @is_near_root(b, p, depth.value) {
+      agree(a, b, p, depth.value - loss)
+    }
+  }
+}
+
+// Whether no two roots have the seed's digits, nor does a repeated one: the nearer that two
+// fractions come to a root, the more digits they share, digit for digit.
+pub spec fn Polynomial.has_one_root_at_most(self, seed: Number) -> Bool {
+  any loss: Whole { @near_roots_agree_in(seed, loss.value) }
+}
+
+pub spec fn Polynomial.near_roots_match(self, seed: Number, number: Number, depth: Int) -> Bool {
+  every x: Ratio {
+    if seed.matches(x) and @is_near_root(x, seed.prime.value, depth) { number.matches(x) }
+  }
+}
+
+// Whether each root that has the seed's digits has those of `number` too.
+pub spec fn Polynomial.roots_in_match(self, seed: Number, number: Number) -> Bool {
+  any depth: Whole { @near_roots_match(seed, number, depth.value) }
+}
+
 // Takes the coefficients with the constant first, so x^2 - 2 is [-2, 0, 1].
 pub fn Polynomial.new(coefficients: [Int]) -> Polynomial {
   claim result.coefficients.size <= coefficients.size

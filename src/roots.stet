@@ -184,3 +184,134 @@ proof fn slope_is_flat(problem: Problem, x: Ratio) {
 
   shifting.shown_as_zero(window, problem.f.slope_at(x, 0), slope)
 }
+
+proof fn root_begins(problem: Problem, slope_zeros: Int) {
+  spec p = problem.disk.p
+
+  require problem.is_posed(), problem.shifted.isolates(problem.disk, slope_zeros)
+
+  claim problem.f.has_root_in(problem.seed)
+
+  prove every depth: Whole { problem.f.nears_zero_in(problem.seed, depth.value) } by {
+    count = max(depth.value + problem.gain(), problem.disk.known)
+    n = problem.shifted.root_digits(problem.disk, slope_zeros, count)
+    hensels_lemma(problem.shifted, problem.disk, slope_zeros, count)
+    x = scaled(n, p, -problem.shift)
+    shifting.shows_itself(problem.window(count + slope_zeros), n)
+    problems_correspond(problem, x, n, count + slope_zeros, count + slope_zeros)
+    prove problem.seed.matches(x) and problem.f.is_near_root(x, p, depth.value)
+  }
+}
+
+// A fraction that's near enough to a root has the digits of an integer that's as near.
+proof fn near_root_is_shown(problem: Problem, slope_zeros: Int, x: Ratio, root: Int, count: Int) {
+  spec p = problem.disk.p
+
+  require problem.is_posed(), problem.shifted.isolates(problem.disk, slope_zeros), count >= 0
+  require problem.disk.has(root), problem.shifted.vanishes(root, p, count + slope_zeros)
+  require problem.seed.matches(x),
+    problem.f.is_near_root(x, p, count + slope_zeros - problem.gain())
+
+  claim problem.window(count).shows(x, root)
+
+  n = problem.integer_for(x, count + slope_zeros)
+  near_root_has_integer(problem, x, count + slope_zeros)
+  near_roots_agree(problem.shifted, problem.disk, slope_zeros, root, n, count)
+  shifting.shows_fewer(problem.window(max(count + slope_zeros, problem.disk.known)), x, n, count)
+  shifting.shown_by_congruent(problem.window(count), x, n, root)
+}
+
+proof fn root_is_unique(problem: Problem, slope_zeros: Int) {
+  spec p = problem.disk.p
+  spec seed = problem.seed
+
+  require problem.is_posed(), problem.shifted.isolates(problem.disk, slope_zeros)
+
+  claim problem.f.has_one_root_at_most(seed)
+
+  loss = Whole { value: slope_zeros - problem.gain() + problem.shift }
+  prove every a: Ratio, b: Ratio, depth: Whole {
+    if seed.matches(a)
+        and seed.matches(b)
+        and problem.f.is_near_root(a, p, depth.value)
+        and problem.f.is_near_root(b, p, depth.value) {
+      agree(a, b, p, depth.value - loss.value)
+    }
+  } by {
+    near_roots_share_digits(problem, slope_zeros, a, b, depth.value + problem.gain() - slope_zeros)
+  }
+
+  prove problem.f.near_roots_agree_in(seed, loss.value)
+}
+
+proof fn near_roots_share_digits(
+  problem: Problem,
+  slope_zeros: Int,
+  a: Ratio,
+  b: Ratio,
+  count: Int,
+) {
+  spec p = problem.disk.p
+  spec seed = problem.seed
+  spec depth = count + slope_zeros - problem.gain()
+
+  require problem.is_posed(), problem.shifted.isolates(problem.disk, slope_zeros)
+  require seed.matches(a),
+    problem.f.is_near_root(a, p, depth),
+    seed.matches(b),
+    problem.f.is_near_root(b, p, depth)
+
+  claim agree(a, b, p, count - problem.shift)
+
+  end = count - problem.shift
+  root = problem.shifted.root_digits(problem.disk, slope_zeros, count)
+  common = if count < problem.disk.known { seed.known() } else { scaled(root, p, -problem.shift) }
+  if count < problem.disk.known {
+    ratio.agreement_weakens(a, common, p, seed.precision, end)
+    ratio.agreement_weakens(b, common, p, seed.precision, end)
+  } else {
+    hensels_lemma(problem.shifted, problem.disk, slope_zeros, count)
+    near_root_is_shown(problem, slope_zeros, a, root, count)
+    near_root_is_shown(problem, slope_zeros, b, root, count)
+    ratio.agreement_weakens(b, common, p, end, end)
+  }
+
+  ratio.agreement_chains(a, common, b, p, end)
+}
+
+proof fn lifted_digits_are_right(
+  problem: Problem,
+  slope_zeros: Int,
+  root: Int,
+  count: Int,
+  lifted: Number,
+) {
+  spec p = problem.disk.p
+  spec shifted_back = scaled(root, p, -problem.shift)
+
+  require problem.is_posed(), problem.shifted.isolates(problem.disk, slope_zeros)
+  require problem.disk.has(root), problem.shifted.vanishes(root, p, count + slope_zeros)
+  require lifted.prime == problem.seed.prime,
+    lifted.matches(shifted_back),
+    count >= max(lifted.precision + problem.shift, 0)
+
+  claim problem.f.roots_in_match(problem.seed, lifted)
+
+  depth = Whole { value: count + slope_zeros - problem.gain() }
+  prove every x: Ratio {
+    if problem.seed.matches(x) and problem.f.is_near_root(x, p, depth.value) { lifted.matches(x) }
+  } by {
+    near_root_is_shown(problem, slope_zeros, x, root, count)
+    ratio.agreement_weakens(x, shifted_back, p, count - problem.shift, lifted.precision)
+    ratio.agreement_chains(x, shifted_back, lifted.known(), p, lifted.precision)
+  }
+
+  prove problem.f.near_roots_match(problem.seed, lifted, depth.value)
+}
+
+proof fn value_has_bottom(f: Polynomial, x: Ratio, from: Int) {
+  decreases max(f.coefficients.size - from, 0)
+  claim x.bottom == 0 or f.value_at(x, from).bottom != 0
+
+  if from < f.coefficients.size { value_has_bottom(f, x, from + 1) }
+}
