@@ -100,6 +100,7 @@ pub fn Polynomial.from_integers(take coefficients: List<Integer>) -> Polynomial 
   spec given = old coefficients
 
   claim result.coefficients.size <= given.size
+  claim result.degree() < 0 or result.coefficient(result.degree()) != 0
   claim every at in 0..given.size { result.coefficient(at) == given[at].value() }
 
   while coefficients.last() is some(last) and last.is_zero() {
