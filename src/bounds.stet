@@ -30,6 +30,7 @@ pub InvalidBounds is Shown {
 
 // Takes the largest numerator, ignoring its sign, and the largest denominator.
 pub fn Bounds.new(numerator: Int, denominator: Int) -> Bounds fails InvalidBounds {
+  claim fails == (numerator < 1 or denominator < 1)
   claim if succeeds {
     result.numerator.value() == numerator and result.denominator.value() == denominator
   }
