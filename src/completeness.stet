@@ -45,8 +45,6 @@ proof fn start_is_bounded(exact: Ratio, number: Number, bounds: Bounds, needed: 
 
   if number.start == number.precision { return }
   unit_fraction_fits(exact, number, bounds)
-  prove power(p, number.start) <= bounds.numerator.value()
-  prove power(p, -number.start) <= bounds.denominator.value()
   divisibility.powers_grow(p, needed, max(number.start, -number.start))
 }
 
@@ -68,7 +66,6 @@ proof fn unit_fraction_is_congruent(exact: Ratio, number: Number) {
   big.exponents_add(p, order(p, exact.bottom), max(number.start, 0))
   prove cross(exact, number.known()) == error * power(p, zeros)
   valuation.order_of_power(p, zeros)
-  valuation.order_of_power(p, -number.start)
   valuation.order_of_product(p, error, power(p, zeros))
   valuation.power_divides_by_order(p, error, number.precision - number.start)
 }
@@ -94,7 +91,6 @@ proof fn unit_fraction_is_small(exact: Ratio, number: Number, bounds: Bounds, li
   prove power(p, number.telling_digits()) == modulus * top_power * bottom_power
   prove (limit * top_power) * (small.bottom * bottom_power)
     <= bounds.numerator.value() * bounds.denominator.value()
-  prove (modulus - 2 * limit * small.bottom) * (top_power * bottom_power) > 0
 }
 
 proof fn reduced_fraction_is_bounded(
@@ -110,7 +106,6 @@ proof fn reduced_fraction_is_bounded(
 
   (top, bottom) = (found.remainder.value(), found.factor.value())
   times = small.bottom / bottom
-  prove small.bottom == bottom * times and times != 0
   prove max(top, -top) <= max(small.top, -small.top) and max(bottom, -bottom) <= small.bottom
   if divides(number.prime.value, bottom) {
     divisibility.divides_product(number.prime.value, bottom, times)

@@ -14,14 +14,6 @@ pub spec fn is_reduced(exact: Ratio) -> Bool {
   }
 }
 
-internal proof fn has_no_common_factor(exact: Ratio, divisor: Int) {
-  require is_reduced(exact), divides(divisor, exact.top), divides(divisor, exact.bottom)
-  claim divisor == 1
-
-  prove exact.bottom != 0 by { unfold is_reduced(exact) 1 }
-  prove divisor <= max(exact.bottom, -exact.bottom)
-}
-
 internal proof fn reduced_by_bezout(exact: Ratio, x: Int, y: Int) {
   require exact.bottom != 0, exact.top * x + exact.bottom * y == 1
   claim is_reduced(exact)
@@ -31,9 +23,7 @@ internal proof fn reduced_by_bezout(exact: Ratio, x: Int, y: Int) {
   } by {
     if divides(divisor, exact.top) and divides(divisor, exact.bottom) {
       divides_product(divisor, exact.top, x)
-      divides_product(divisor, exact.bottom, y)
       divides_sum(divisor, exact.top * x, exact.bottom * y)
-      divisibility.small_multiple_is_zero(divisor, 1)
     }
   }
 }
@@ -66,15 +56,9 @@ internal proof fn gcd_divides_both(a: Int, b: Int) {
   decreases max(b, -b)
   claim divides(gcd(a, b), a) and divides(gcd(a, b), b)
 
-  if b == 0 {
-    prove gcd(a, b) == max(a, -a)
-    return
-  }
+  if b == 0 { return }
 
   gcd_divides_both(b, a % b)
-  prove gcd(a, b) == gcd(b, a % b)
-  divides_product(gcd(a, b), b, a / b)
-  divides_sum(gcd(a, b), b * (a / b), a % b)
 }
 
 internal proof fn reduced_has_bezout(exact: Ratio) {
@@ -82,16 +66,11 @@ internal proof fn reduced_has_bezout(exact: Ratio) {
   claim exact.bottom != 0 and gcd(exact.top, exact.bottom) == 1
 
   gcd_divides_both(exact.top, exact.bottom)
-  has_no_common_factor(exact, gcd(exact.top, exact.bottom))
 }
 
 internal proof fn negating_keeps_reduced(exact: Ratio) {
   require is_reduced(exact)
   claim is_reduced(Ratio { top: -exact.top, bottom: -exact.bottom })
-
-  reduced_has_bezout(exact)
-  weights = bezout(exact.top, exact.bottom)
-  reduced_by_bezout(Ratio { top: -exact.top, bottom: -exact.bottom }, -weights.x, -weights.y)
 }
 
 // Dividing by the greatest common divisor leaves no common factor.
@@ -100,7 +79,6 @@ internal proof fn canceling_reduces(a: Int, b: Int, rest: Ratio) {
   claim is_reduced(rest)
 
   weights = bezout(a, b)
-  prove (rest.top * weights.x + rest.bottom * weights.y - 1) * gcd(a, b) == 0
   reduced_by_bezout(rest, weights.x, weights.y)
 }
 
@@ -144,8 +122,6 @@ internal proof fn reduced_by_power(exact: Ratio, x: Int, y: Int, p: Int, count: 
   common = gcd(exact.top, exact.bottom)
   gcd_divides_both(exact.top, exact.bottom)
   divides_product(common, exact.top, x)
-  divides_product(common, exact.bottom, y)
-  divides_sum(common, exact.top * x, exact.bottom * y)
   if divides(p, common) {
     divides_product(p, common, cofactor(common, exact.top))
     divides_product(p, common, cofactor(common, exact.bottom))

@@ -31,17 +31,11 @@ internal proof fn divides_sum(divisor: Int, a: Int, b: Int) {
 internal proof fn divides_product(divisor: Int, n: Int, factor: Int) {
   require divides(divisor, n)
   claim divides(divisor, n * factor)
-
-  divides_multiple(divisor, n * factor, cofactor(divisor, n) * factor)
 }
 
 internal proof fn congruent_products(modulus: Int, a: Int, new_a: Int, b: Int, new_b: Int) {
   require divides(modulus, a - new_a), divides(modulus, b - new_b)
   claim divides(modulus, a * b - new_a * new_b)
-
-  divides_product(modulus, a - new_a, b)
-  divides_product(modulus, b - new_b, new_a)
-  divides_sum(modulus, (a - new_a) * b, (b - new_b) * new_a)
 }
 
 internal proof fn small_multiple_is_zero(divisor: Int, n: Int) {
@@ -52,8 +46,6 @@ internal proof fn small_multiple_is_zero(divisor: Int, n: Int) {
 internal proof fn powers_grow(p: Int, low: Int, high: Int) {
   require p >= 2
   claim low > high or power(p, low) <= power(p, high)
-
-  if 0 <= low <= high { big.exponents_add(p, low, high - low) }
 }
 
 internal proof fn lower_power_divides(p: Int, low: Int, high: Int, n: Int) {
@@ -96,9 +88,6 @@ internal proof fn cancel_factors(p: Int, count: Int, n: Int, canceled: Int) {
 internal proof fn congruent_divides(divisor: Int, a: Int, b: Int) {
   require divides(divisor, a - b)
   claim divides(divisor, a) == divides(divisor, b)
-
-  if divides(divisor, a) { divides_sum(divisor, a, a - b) }
-  if divides(divisor, b) { divides_sum(divisor, b, a - b) }
 }
 
 // A step of Horner's rule keeps a congruence.
@@ -115,10 +104,6 @@ internal proof fn congruent_step(
     divides(modulus, low - new_low),
     divides(modulus, new_high * x + new_low - reduced)
   claim divides(modulus, low + x * high - reduced)
-
-  divides_product(modulus, high - new_high, x)
-  divides_sum(modulus, (high - new_high) * x, low - new_low)
-  divides_sum(modulus, (high - new_high) * x + low - new_low, new_high * x + new_low - reduced)
 }
 
 internal proof fn congruent_unit(p: Int, count: Int, unit: Int, reduced: Int) {

@@ -64,6 +64,8 @@ internal fn first_small_multiple(residue: Integer, modulus: Integer, limit: Inte
   var pair = approach(residue, modulus, bits(limit))
   while pair.current.remainder.compare(limit) > 0 {
     invariant pair.is_step_of(residue.value(), modulus.value())
+
+    // No remainder within the limit has been passed over.
     invariant pair.previous.remainder.value() > limit.value() or modulus.value() <= limit.value()
 
     pair.push(pair.next())

@@ -20,10 +20,7 @@ internal proof fn congruent_powers(modulus: Int, a: Int, b: Int, n: Int) {
   decreases max(n, 0)
   claim divides(modulus, power(a, n) - power(b, n))
 
-  if n > 0 {
-    congruent_powers(modulus, a, b, n - 1)
-    divisibility.congruent_products(modulus, a, b, power(a, n - 1), power(b, n - 1))
-  }
+  if n > 0 { congruent_powers(modulus, a, b, n - 1) }
 }
 
 // One step of raising to a power, from the exponent's lowest bit up.
@@ -40,8 +37,6 @@ internal proof fn square_and_multiply(product: Int, square: Int, rest: Int, modu
 
   factor = if rest % 2 == 1 { product * square } else { product }
   power_of_power(square, 2, rest / 2)
-  prove power(square, 2) == square * square
-  prove product * power(square, rest) == factor * power(square * square, rest / 2)
   congruent_powers(modulus, square * square, next_square, rest / 2)
   divisibility.congruent_products(
     modulus,
@@ -128,11 +123,7 @@ proof fn middle_terms_vanish(a: Int, p: Int, last: Int) {
   if last > 0 {
     middle_terms_vanish(a, p, last - 1)
     choose_absorbs(p, last)
-    divisibility.divides_multiple(p, last * choose(p, last), choose(p - 1, last - 1))
-    divisibility.small_multiple_is_zero(p, last)
     euclids_lemma(p, last, choose(p, last))
-    divides_product(p, choose(p, last), power(a, last))
-    divides_sum(p, binomial_sum(a, p, last - 1) - 1, choose(p, last) * power(a, last))
   }
 }
 
@@ -150,7 +141,6 @@ proof fn prime_power_keeps_digit(a: Int, p: Int) {
   binomial_theorem(b, p)
   edge_of_triangle(p)
   middle_terms_vanish(b, p, p - 1)
-  divides_sum(p, power(nearer, p) - nearer, binomial_sum(b, p, p - 1) - 1)
 }
 
 internal proof fn fermats_little_theorem(a: Int, p: Int) {

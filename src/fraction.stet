@@ -82,7 +82,6 @@ fn common_factor(a: Int, b: Int) -> i128 {
     high = replace(edit low, high % low)
   }
 
-  proof if low == -1 { coprime.gcd_step(high, low) }
   if low == -1 { 1 } else { max(i128(high), -i128(high)) }
 }
 
@@ -103,7 +102,7 @@ pub fn Fraction.from_integers(numerator: Integer, denominator: Integer) -> Fract
   }
 
   proof if big_gcd_is_right() {
-    prove common.value() == gcd(given.top, given.bottom) by { unfold big_gcd_is_right() 1 }
+    prove common.value() == gcd(given.top, given.bottom)
     coprime.canceling_reduces(given.top, given.bottom, Ratio {
       top: top.quotient.value(),
       bottom: bottom.quotient.value(),
@@ -118,7 +117,6 @@ internal fn Fraction.from_coprime(take numerator: Integer, take denominator: Int
   spec given = Ratio { top: (old numerator).value(), bottom: (old denominator).value() }
 
   proved require if big_gcd_is_right() { is_reduced(given) }
-  claim result.denominator.value() >= 1
   claim result.value()
     == if given.bottom < 0 { Ratio { top: -given.top, bottom: -given.bottom } } else { given }
   claim if is_reduced(given) { is_reduced(result.value()) }

@@ -81,7 +81,6 @@ proof fn difference_reaches(
     difference_reaches(f, disk, first, level, i + 1, y, j)
     higher = f.difference(x, i + 1, y, j, 0)
     factors_add(disk.p, disk.known, y - x, count - disk.known, higher)
-    divides_sum(power(disk.p, count), f.difference(x, i + 1, y, j - 1, 0), (y - x) * higher)
   }
 }
 
@@ -147,7 +146,6 @@ proof fn higher_term_dominates(f: Polynomial, disk: Disk, term: DominantTerm) {
     term.degree >= 2
   claim divides(power(disk.p, disk.known), f.taylor(disk.center, 1, 0))
 
-  prove term.valuation >= term.degree * disk.known
   prove f.term_reaches(disk, 1, term.valuation)
 
   fewer_factors(disk.p, term.valuation - disk.known, disk.known, f.taylor(disk.center, 1, 0))
@@ -194,10 +192,6 @@ proof fn secant_has_slope(f: Polynomial, disk: Disk, slope_zeros: Int, y: Int) {
 proof fn congruent_zeros(a: Int, b: Int, p: Int, count: Int) {
   require p >= 2, divides(power(p, count + 1), a - b), has_zeros(b, p, count)
   claim has_zeros(a, p, count)
-
-  fewer_factors(p, count + 1, count, a - b)
-  congruent_divides(power(p, count), a, b)
-  congruent_divides(power(p, count + 1), a, b)
 }
 
 // Any point of a disk can serve as its center.
@@ -234,12 +228,9 @@ proof fn near_roots_agree(f: Polynomial, disk: Disk, slope_zeros: Int, a: Int, b
   claim divides(power(p, count), b - a)
 
   recenter(f, disk, slope_zeros, a)
-  divides_sum(power(p, disk.known), b - disk.center, a - disk.center)
   secant_has_slope(f, Disk { ..disk, center: a }, slope_zeros, b)
   secant = f.difference(a, 1, b, 1, 0)
   divides_sum(power(p, count + slope_zeros), f.taylor(b, 0, 0), f.taylor(a, 0, 0))
   valuation.order_of_product(p, b - a, secant)
   valuation.power_divides_by_order(p, secant, slope_zeros + 1)
-  valuation.power_divides_by_order(p, (b - a) * secant, count + slope_zeros)
-  valuation.power_divides_by_order(p, b - a, count)
 }

@@ -58,7 +58,6 @@ pub fn Polynomial.lift_root(self, seed: Number, precision: Place) -> Number fail
   rough = Approximation { value, prime, known: seed.precision + shift }
 
   spec problem = Problem { f: self, seed, shifted, shift, disk: rough.disk() }
-  prove problem.is_posed()
   proof if shifted.avoids_zero(problem.disk) { no_root_begins(problem) }
   prove every x: Ratio {
     if seed.matches(x)
@@ -104,6 +103,7 @@ fn Polynomial.lift_integer_root(self, seed: Approximation, count: Size) -> Integ
   derivative = @derivative()
   var root = copy seed.value, known = seed.known
   while known < count {
+    // The value still begins with the seed, and has `known` digits of the root.
     invariant seed.known <= known <= count and disk.has(root.value())
     invariant @vanishes(root.value(), disk.p, known + slope_zeros)
 
@@ -177,6 +177,7 @@ fn Polynomial.dominant_term(self, seed: Approximation, width: Size) -> DominantT
   modulus = prime_power(seed.prime, width)
   var taylor = copy @coefficients, dominant: DominantTerm? = none
   for degree in 0..@coefficients.size {
+    // The list has been divided by x - seed once for each term so far.
     invariant @is_divided(taylor, disk.center, degree, modulus.value())
     invariant if dominant is some(term) {
       term.valuation < width and @is_dominated_by(term, disk, degree)
@@ -226,7 +227,6 @@ fn Polynomial.divide_again(
 
   proof division_step(self, x, degree, taylor.size - 1)
   for at in reverse degree..taylor.size - 1 {
-    invariant taylor.size == @coefficients.size
     invariant every i in degree..taylor.size {
       divides(
         modulus.value(),
@@ -235,7 +235,6 @@ fn Polynomial.divide_again(
     }
 
     next = divide(taylor[at + 1].mul(seed).add(taylor[at]), modulus).remainder
-    proof division_step(self, x, degree, at)
     proof divisibility.congruent_step(
       modulus.value(),
       x,

@@ -21,11 +21,6 @@ internal spec fn passes_lucas(base: Int, n: Int, factors: [Int]) -> Bool {
     and every q in factors { q >= 2 and not is_one_mod(base, (n - 1) / q, n) }
 }
 
-internal proof fn factors_of_prime(p: Int) {
-  require is_prime(p)
-  claim has_prime_factors([p], p)
-}
-
 internal proof fn factors_of_product(a: Int, of_a: [Int], b: Int, of_b: [Int]) {
   require a >= 1, b >= 1, has_prime_factors(of_a, a), has_prime_factors(of_b, b)
   claim has_prime_factors(of_a + of_b, a * b)
@@ -33,12 +28,7 @@ internal proof fn factors_of_product(a: Int, of_a: [Int], b: Int, of_b: [Int]) {
   prove every q in 2..=a * b {
     if is_prime(q) and divides(q, a * b) { (of_a + of_b).has(q) }
   } by {
-    if divides(q, a) {
-      prove q <= a
-    } else {
-      valuation.euclids_lemma(q, a, b)
-      prove q <= b
-    }
+    if not divides(q, a) { valuation.euclids_lemma(q, a, b) }
   }
 }
 
@@ -55,11 +45,6 @@ spec fn least_divisor(n: Int, from: Int) -> Int {
 proof fn least_divisor_is_prime(n: Int) {
   require n >= 2
   claim is_prime(least_divisor(n, 2))
-
-  least = least_divisor(n, 2)
-  prove every divisor in 2..least { least % divisor != 0 } by {
-    if least % divisor == 0 { divides_product(divisor, least, n / least) }
-  }
 }
 
 proof fn multiple_gives_one(base: Int, exponent: Int, times: Int, n: Int) {
@@ -79,7 +64,6 @@ proof fn remainder_gives_one(base: Int, high: Int, low: Int, n: Int) {
   multiple_gives_one(base, low, high / low, n)
   big.exponents_add(base, whole, high % low)
   divides_product(n, power(base, whole) - 1, power(base, high % low))
-  divides_sum(n, power(base, high) - 1, (power(base, whole) - 1) * power(base, high % low))
 }
 
 // An exponent that gave 1 would lead to one that divides n - 1, and then to one that was tested.
@@ -99,8 +83,6 @@ proof fn no_lower_power_is_one(base: Int, n: Int, factors: [Int], exponent: Int)
   q = least_divisor(times, 2)
   least_divisor_is_prime(times)
   divisibility.divides_multiple(q, n - 1, exponent * (times / q))
-  prove factors.has(q)
-  prove (n - 1) / q == exponent * (times / q)
   multiple_gives_one(base, exponent, times / q, n)
 }
 
@@ -114,12 +96,6 @@ proof fn powers_differ(base: Int, n: Int, factors: [Int], low: Int, high: Int) {
 
   if power(base, low) % n != power(base, high) % n { return }
   rest = n - 1 - high
-  divisibility.divides_multiple(
-    n,
-    power(base, high) - power(base, low),
-    power(base, high) / n - power(base, low) / n,
-  )
-  divides_product(n, power(base, high) - power(base, low), power(base, rest))
   big.exponents_add(base, high, rest)
   big.exponents_add(base, low, rest)
   divides_sum(n, power(base, n - 1) - 1, power(base, n - 1) - power(base, low + rest))
@@ -132,13 +108,10 @@ proof fn powers_are_coprime(base: Int, n: Int, exponent: Int, divisor: Int) {
 
   raised = power(base, exponent)
   if not divides(divisor, raised % n) { return }
-  divides_product(divisor, n, raised / n)
-  divides_sum(divisor, n * (raised / n), raised % n)
   divides_product(divisor, raised, power(base, n - 1 - exponent))
   big.exponents_add(base, exponent, n - 1 - exponent)
   divides_product(divisor, n, divisibility.cofactor(n, power(base, n - 1) - 1))
   divides_sum(divisor, power(base, n - 1), power(base, n - 1) - 1)
-  divisibility.small_multiple_is_zero(divisor, 1)
 }
 
 // The base has n - 1 different powers, so they take every value from 1 to n - 1. None of them has
@@ -154,7 +127,6 @@ internal proof fn lucas_theorem(base: Int, n: Int, factors: [Int]) {
   }
 
   divisor = least_divisor(n, 2)
-  least_divisor_is_prime(n)
   prove every exponent in 0..n - 1 {
     1 <= power_mod(base, exponent, n) < n and power_mod(base, exponent, n) != divisor
   } by {

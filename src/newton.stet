@@ -22,14 +22,12 @@ proof fn tangent_is_close(
     f.taylor(b, 0, 0) - (f.taylor(a, 0, 0) + (b - a) * f.taylor(a, 1, 0)),
   )
 
-  fewer_factors(p, known, disk.known, b - a)
   secant_has_slope(f, disk, slope_zeros, b)
   difference_step(f, a, 1, b, 0, 0)
   difference_reaches(f, disk, 2, disk.known + slope_zeros + 1, 2, b, 1)
   curve = f.difference(a, 2, b, 1, 0)
   curve_zeros = max(slope_zeros + 1 - disk.known, 0)
   factors_add(p, known, b - a, curve_zeros, curve)
-  factors_add(p, known, b - a, known + curve_zeros, (b - a) * curve)
   fewer_factors(p, 2 * known + curve_zeros, next + slope_zeros, (b - a) * ((b - a) * curve))
 }
 
@@ -70,12 +68,9 @@ proof fn step_meets_tangent(f: Polynomial, p: Int, slope_zeros: Int, step: Newto
 
   // The error, and so the step, leaves the known digits alone.
   fewer_factors(p, step.next + slope_zeros, step.known + slope_zeros, value - step.error * scale)
-  congruent_divides(power(p, step.known + slope_zeros), value, step.error * scale)
   divisibility.cancel_factors(p, step.known, step.error, slope_zeros)
   rounding = step.from - step.error * step.per_slope - step.to
   fewer_factors(p, step.next, step.known, rounding)
-  divisibility.divides_product(power(p, step.known), step.error, -step.per_slope)
-  divides_sum(power(p, step.known), step.error * -step.per_slope, rounding)
 
   // Each of the four approximations is off by a multiple of the modulus.
   of_error = value - step.error * scale
@@ -93,7 +88,6 @@ proof fn step_meets_tangent(f: Polynomial, p: Int, slope_zeros: Int, step: Newto
   factors_add(p, step.next, step.error * (step.slope * step.per_slope - 1), slope_zeros, scale)
   factors_add(p, step.next, rounding, slope_zeros, step.slope * scale)
   divides_sum(modulus, of_error, of_slope)
-  divides_sum(modulus, of_inverse, of_rounding)
   divides_sum(modulus, of_error + of_slope, of_inverse + of_rounding)
 }
 
@@ -116,8 +110,6 @@ proof fn step_gains_digits(f: Polynomial, disk: Disk, slope_zeros: Int, step: Ne
     step.known,
     step.next,
   )
-  tangent = f.taylor(step.from, 0, 0) + (step.to - step.from) * f.taylor(step.from, 1, 0)
-  congruent_divides(power(p, step.next + slope_zeros), f.taylor(step.to, 0, 0), tangent)
   fewer_factors(p, step.known, disk.known, step.to - step.from)
   divides_sum(power(p, disk.known), step.to - step.from, step.from - disk.center)
 }
@@ -146,7 +138,6 @@ proof fn divisions_are_exact(
   fewer_factors(p, step.next + slope_zeros, slope_zeros, value - error)
   fewer_factors(p, step.next - step.known + slope_zeros, slope_zeros, derivative - slope)
   congruent_divides(power(p, slope_zeros), value, error)
-  congruent_divides(power(p, slope_zeros), derivative, slope)
 }
 
 // A step that gains one digit, with nothing reduced.

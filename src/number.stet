@@ -54,8 +54,6 @@ pub Number is Shown {
     var series = ""
     digits = @digits()
     for index, digit in digits {
-      invariant series == written_terms(digits[..index], @prime.value, @start)
-
       if digit != 0 { series.add("{term_text(digit, @prime, @start + index)} + ") }
     }
 

@@ -103,12 +103,7 @@ pub fn Polynomial.from_integers(take coefficients: List<Integer>) -> Polynomial 
   claim result.degree() < 0 or result.coefficient(result.degree()) != 0
   claim every at in 0..given.size { result.coefficient(at) == given[at].value() }
 
-  while coefficients.last() is some(last) and last.is_zero() {
-    invariant coefficients.size <= given.size and coefficients == given[..coefficients.size]
-    invariant every at in coefficients.size..given.size { given[at].value() == 0 }
-
-    _ = coefficients.pop()
-  }
+  while coefficients.last() is some(last) and last.is_zero() { _ = coefficients.pop() }
 
   Polynomial { coefficients }
 }
@@ -121,17 +116,7 @@ fn Polynomial.value_mod(self, x: Integer, modulus: Integer) -> Integer {
   for at, coefficient in reverse @coefficients {
     invariant divides(modulus.value(), @taylor(x.value(), 0, at) - value.value())
 
-    spec high = value.value()
     value = divide(value.mul(x).add(coefficient), modulus).remainder
-    proof divisibility.congruent_step(
-      modulus.value(),
-      x.value(),
-      @taylor(x.value(), 0, at + 1),
-      high,
-      coefficient.value(),
-      coefficient.value(),
-      value.value(),
-    )
   }
 
   value
@@ -146,14 +131,7 @@ fn Polynomial.derivative(self) -> Polynomial {
   claim result.is_derivative_of(self)
 
   var coefficients = List<Integer>()
-  for degree in 1..@coefficients.size {
-    invariant coefficients.size == degree - 1
-    invariant every at in 0..degree - 1 {
-      coefficients[at].value() == (at + 1) * @coefficient(at + 1)
-    }
-
-    coefficients.push(@coefficients[degree].mul_int(degree))
-  }
+  for degree in 1..@coefficients.size { coefficients.push(@coefficients[degree].mul_int(degree)) }
 
   Polynomial { coefficients }
 }

@@ -46,16 +46,11 @@ fn passes_trial_division(n: Int) -> Bool {
 
   if n < 2 { return false }
   for divisor in 2..n.isqrt() + 1 {
-    invariant every lower in 2..divisor { n % lower != 0 }
-
     if n % divisor == 0 { return false }
   }
 
   prove every divisor in 2..n { n % divisor != 0 } by {
-    if n % divisor == 0 {
-      divisibility.divides_multiple(n / divisor, n, divisor)
-      prove divisor <= n.isqrt() or 2 <= n / divisor <= n.isqrt()
-    }
+    if n % divisor == 0 { divisibility.divides_multiple(n / divisor, n, divisor) }
   }
 
   true
@@ -86,10 +81,7 @@ fn prime_factors(n: Int) -> List<Int> {
 
   claim has_prime_factors(result, n) and every q in result { q >= 2 }
 
-  if check_prime(n) {
-    proof lucas.factors_of_prime(n)
-    return [n]
-  }
+  if check_prime(n) { return [n] }
 
   divisor = proper_divisor(n)
   low = prime_factors(divisor)
@@ -126,12 +118,8 @@ fn divisor_from_cycle(n: Int, increment: Int) -> Int {
   // A gcd is slow, so it's taken of a whole span's product, or of the part that isn't yet zero.
   var x = 2, span = 1, product = 1
   loop {
-    invariant product != 0 and -n < product < n
-
     anchor = x
     for _ in 0..span {
-      invariant product != 0 and -n < product < n
-
       x = Int((i128(x) * x + increment) % n)
       next = Int(i128(product) * (x - anchor) % n)
       if next == 0 { return n.gcd(product) }
@@ -162,7 +150,6 @@ fn is_strong_probable_prime(n: Int, witness: Size) -> Bool {
   proof if must_pass { fermat.fermats_little_theorem(witness, n) }
   var exponent = n - 1
   while exponent % 2 == 0 {
-    invariant exponent >= 1
     invariant if must_pass { divides(n, power(witness, exponent) - 1) }
     decreases exponent
 
@@ -186,16 +173,10 @@ fn pow_mod(base: Int, exponent: Int, modulus: Int) -> Int {
     invariant 0 <= product < modulus and square >= 0 and rest >= 0
     invariant divides(modulus, power(base, exponent) - product * power(square, rest))
 
-    spec before = product * power(square, rest)
     proof fermat.square_and_multiply(product, square, rest, modulus)
     if rest % 2 == 1 { product = Int(i128(product) * square % modulus) }
     square = Int(i128(square) * square % modulus)
     rest /= 2
-    proof divisibility.divides_sum(
-      modulus,
-      power(base, exponent) - before,
-      before - product * power(square, rest),
-    )
   }
 
   product

@@ -54,7 +54,6 @@ pub fn Number.recover(self, bounds: Bounds) -> Fraction fails RecoveryError {
   proof divisibility.powers_grow(@prime.value, needed, @telling_digits())
   proof divisibility.powers_grow(@prime.value, @telling_digits(), needed - 1)
   if missing > 0 { fail :too_few_digits(missing) }
-  proof coprime.reduced_by_bezout(Ratio { top: @unit.value(), bottom: 1 }, 0, 1)
   if @may_be_zero() { return Fraction.from_coprime(@unit, Integer.from_int(1)) }
 
   // The power of the prime alone would break a bound, and may be too large to work out.

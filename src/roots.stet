@@ -26,20 +26,12 @@ proof fn values_are_shown(
   claim of_value.shows(f.value_at(x, from), shifted.taylor(n, 0, from))
   claim Window { ..window, shift: lower }.shows(f.slope_at(x, from), shifted.taylor(n, 1, from))
 
-  shifting.nothing_below(window, x, n)
-  if from >= f.coefficients.size {
-    shifting.shows_zero(of_value)
-    shifting.shows_zero(Window { ..window, shift: lower })
-    return
-  }
+  if from >= f.coefficients.size { return }
 
   values_are_shown(f, shifted, window, x, n, from + 1)
   (value, shown_value) = (f.value_at(x, from + 1), shifted.taylor(n, 0, from + 1))
   (slope, shown_slope) = (f.slope_at(x, from + 1), shifted.taylor(n, 1, from + 1))
-  prove window.shift * (f.degree() - (from + 1) - 1) == lower - window.shift
-  prove window.shift * (f.degree() - from) == of_value.shift
   shifting.shows_product(window, x, n, lower, value, shown_value)
-  shifting.shows_integer(of_value, f.coefficient(from))
   shifting.shows_sum(
     of_value,
     Ratio { top: f.coefficient(from), bottom: 1 },
@@ -48,13 +40,6 @@ proof fn values_are_shown(
     n * shown_value,
   )
   shifting.shows_product(window, x, n, lower - window.shift, slope, shown_slope)
-  shifting.shows_sum(
-    Window { ..window, shift: lower },
-    value,
-    shown_value,
-    x.times(slope),
-    n * shown_slope,
-  )
 }
 
 // A call of `lift_root`, and the problem about integers that it becomes.
@@ -81,18 +66,6 @@ proof fn seed_is_shown(problem: Problem, x: Ratio) {
   require problem.is_posed()
 
   claim seed.matches(x) == problem.window(problem.disk.known).shows(x, problem.disk.center)
-
-  p = problem.disk.p
-  center = scaled(problem.disk.center, p, -problem.shift)
-  ratio.rescaling_agrees(seed.unit.value(), p, -problem.shift, seed.start, seed.precision)
-  ratio.agreement_weakens(center, seed.known(), p, seed.precision, seed.precision)
-  if seed.matches(x) {
-    ratio.agreement_chains(x, seed.known(), center, p, seed.precision)
-  }
-
-  if agree(x, center, p, seed.precision) {
-    ratio.agreement_chains(x, center, seed.known(), p, seed.precision)
-  }
 }
 
 // A fraction, and an integer that shows enough of its digits, answer both questions alike.
@@ -109,12 +82,9 @@ proof fn problems_correspond(problem: Problem, x: Ratio, n: Int, count: Int, dep
     == problem.shifted.vanishes(n, p, depth)
 
   seed_is_shown(problem, x)
-  shifting.shows_fewer(problem.window(count), x, n, problem.disk.known)
   shifting.shown_by_congruent(problem.window(problem.disk.known), x, n, problem.disk.center)
 
-  shifting.shows_fewer(problem.window(count), x, n, depth)
   values_are_shown(problem.f, problem.shifted, problem.window(depth), x, n, 0)
-  prove problem.shift + problem.shift * (problem.f.degree() - 0 - 1) == problem.gain()
   shifting.shown_as_zero(
     Window { p, shift: problem.gain(), count: depth },
     problem.f.value_at(x, 0),
@@ -137,7 +107,6 @@ proof fn near_root_has_integer(problem: Problem, x: Ratio, depth: Int) {
   claim problem.window(count).shows(x, n)
   claim problem.disk.has(n) and problem.shifted.vanishes(n, problem.disk.p, depth)
 
-  seed_is_shown(problem, x)
   shifting.nothing_below(problem.window(problem.disk.known), x, problem.disk.center)
   shifting.digits_are_shown(problem.window(count), x)
   problems_correspond(problem, x, n, count, max(depth, 0))
@@ -157,12 +126,8 @@ proof fn no_root_begins(problem: Problem) {
   } by {
     if problem.seed.matches(x) and problem.f.is_near_root(x, p, shallow.value) {
       near_root_has_integer(problem, x, depth)
-      n = Whole { value: problem.integer_for(x, depth) }
-      prove not (problem.disk.has(n.value) and problem.shifted.vanishes(n.value, p, depth))
     }
   }
-
-  prove not problem.f.nears_zero_in(problem.seed, shallow.value)
 }
 
 proof fn slope_is_flat(problem: Problem, x: Ratio) {
@@ -174,7 +139,6 @@ proof fn slope_is_flat(problem: Problem, x: Ratio) {
   claim problem.f.slope_at(x, 0)
     .is_zero_below(disk.p, problem.seed.precision - problem.shift * (problem.f.degree() - 2))
 
-  seed_is_shown(problem, x)
   values_are_shown(problem.f, problem.shifted, problem.window(disk.known), x, disk.center, 0)
   window = Window {
     p: disk.p,
@@ -197,9 +161,7 @@ proof fn root_begins(problem: Problem, slope_zeros: Int) {
     n = problem.shifted.root_digits(problem.disk, slope_zeros, count)
     hensels_lemma(problem.shifted, problem.disk, slope_zeros, count)
     x = scaled(n, p, -problem.shift)
-    shifting.shows_itself(problem.window(count + slope_zeros), n)
     problems_correspond(problem, x, n, count + slope_zeros, count + slope_zeros)
-    prove problem.seed.matches(x) and problem.f.is_near_root(x, p, depth.value)
   }
 }
 
@@ -217,7 +179,6 @@ proof fn near_root_is_shown(problem: Problem, slope_zeros: Int, x: Ratio, root: 
   n = problem.integer_for(x, count + slope_zeros)
   near_root_has_integer(problem, x, count + slope_zeros)
   near_roots_agree(problem.shifted, problem.disk, slope_zeros, root, n, count)
-  shifting.shows_fewer(problem.window(max(count + slope_zeros, problem.disk.known)), x, n, count)
   shifting.shown_by_congruent(problem.window(count), x, n, root)
 }
 
@@ -240,8 +201,6 @@ proof fn root_is_unique(problem: Problem, slope_zeros: Int) {
   } by {
     near_roots_share_digits(problem, slope_zeros, a, b, depth.value + problem.gain() - slope_zeros)
   }
-
-  prove problem.f.near_roots_agree_in(seed, loss.value)
 }
 
 proof fn near_roots_share_digits(
@@ -267,12 +226,10 @@ proof fn near_roots_share_digits(
   root = problem.shifted.root_digits(problem.disk, slope_zeros, count)
   common = if count < problem.disk.known { seed.known() } else { scaled(root, p, -problem.shift) }
   if count < problem.disk.known {
-    ratio.agreement_weakens(a, common, p, seed.precision, end)
     ratio.agreement_weakens(b, common, p, seed.precision, end)
   } else {
     hensels_lemma(problem.shifted, problem.disk, slope_zeros, count)
     near_root_is_shown(problem, slope_zeros, a, root, count)
-    near_root_is_shown(problem, slope_zeros, b, root, count)
     ratio.agreement_weakens(b, common, p, end, end)
   }
 
@@ -302,11 +259,8 @@ proof fn lifted_digits_are_right(
     if problem.seed.matches(x) and problem.f.is_near_root(x, p, depth.value) { lifted.matches(x) }
   } by {
     near_root_is_shown(problem, slope_zeros, x, root, count)
-    ratio.agreement_weakens(x, shifted_back, p, count - problem.shift, lifted.precision)
     ratio.agreement_chains(x, shifted_back, lifted.known(), p, lifted.precision)
   }
-
-  prove problem.f.near_roots_match(problem.seed, lifted, depth.value)
 }
 
 proof fn value_has_bottom(f: Polynomial, x: Ratio, from: Int) {

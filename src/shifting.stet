@@ -15,36 +15,6 @@ internal spec fn Window.shows(self, exact: Ratio, n: Int) -> Bool {
   @count >= 0 and agree(exact, scaled(n, @p, -@shift), @p, @count - @shift)
 }
 
-internal proof fn shows_itself(window: Window, n: Int) {
-  require is_prime(window.p), window.count >= 0
-  claim window.shows(scaled(n, window.p, -window.shift), n)
-
-  ratio.congruent_scaled_agree(n, n, window.p, -window.shift, window.count - window.shift)
-}
-
-internal proof fn shows_integer(window: Window, n: Int) {
-  require is_prime(window.p), window.count >= 0, window.shift >= 0
-  claim window.shows(Ratio { top: n, bottom: 1 }, n * power(window.p, window.shift))
-}
-
-internal proof fn shows_zero(window: Window) {
-  require is_prime(window.p), window.count >= 0
-  claim window.shows(Ratio { top: 0, bottom: 1 }, 0)
-}
-
-internal proof fn shows_fewer(window: Window, exact: Ratio, n: Int, count: Int) {
-  require window.shows(exact, n), 0 <= count <= window.count
-  claim Window { ..window, count }.shows(exact, n)
-
-  agreement_weakens(
-    exact,
-    scaled(n, window.p, -window.shift),
-    window.p,
-    window.count - window.shift,
-    count - window.shift,
-  )
-}
-
 internal proof fn nothing_below(window: Window, exact: Ratio, n: Int) {
   spec p = window.p
 
@@ -54,13 +24,6 @@ internal proof fn nothing_below(window: Window, exact: Ratio, n: Int) {
     and exact.is_zero_below(p, -window.shift)
     and scaled(n, p, -window.shift).is_zero_below(p, -window.shift)
 
-  agreement_weakens(
-    exact,
-    scaled(n, p, -window.shift),
-    p,
-    window.count - window.shift,
-    -window.shift,
-  )
   ratio.start_of_scaled(n, p, -window.shift)
   ratio.agreement_keeps_zeros(exact, scaled(n, p, -window.shift), p, -window.shift, -window.shift)
 }
@@ -70,9 +33,7 @@ internal proof fn shows_sum(window: Window, a: Ratio, m: Int, b: Ratio, n: Int) 
   claim window.shows(a.plus(b), m + n)
 
   (p, start, end) = (window.p, -window.shift, window.count - window.shift)
-  nothing_below(window, a, m)
   ratio.sums_agree(a, scaled(m, p, start), b, scaled(n, p, start), p, end)
-  ratio.sum_of_scaled(m, n, p, start, end)
   agreement_chains(
     a.plus(b),
     scaled(m, p, start).plus(scaled(n, p, start)),
@@ -89,13 +50,10 @@ internal proof fn shows_product(window: Window, a: Ratio, m: Int, shift: Int, b:
   (p, end) = (window.p, window.count - window.shift - shift)
   (x, y) = (scaled(m, p, -window.shift), scaled(n, p, -shift))
   nothing_below(window, a, m)
-  nothing_below(Window { ..window, shift }, b, n)
   ratio.products_agree(a, x, b, p, window.count - window.shift, -shift)
   ratio.products_agree(b, y, x, p, window.count - shift, -window.shift)
-  prove x.times(b) == b.times(x) and x.times(y) == y.times(x)
   agreement_chains(a.times(b), x.times(b), x.times(y), p, end)
   ratio.product_of_scaled(m, -window.shift, n, -shift, p, end)
-  agreement_chains(a.times(b), x.times(y), scaled(m * n, p, -window.shift - shift), p, end)
 }
 
 proof fn scaled_agree_if_congruent(window: Window, m: Int, n: Int) {
@@ -106,10 +64,7 @@ proof fn scaled_agree_if_congruent(window: Window, m: Int, n: Int) {
   claim window.shows(scaled(m, p, -window.shift), n) == divides(power(p, window.count), m - n)
 
   zeros = max(window.shift, -window.shift)
-  prove ratio.cross(scaled(m, p, -window.shift), scaled(n, p, -window.shift))
-    == (m - n) * power(p, zeros)
   valuation.order_of_power(p, zeros)
-  valuation.order_of_power(p, window.shift)
   valuation.order_of_product(p, m - n, power(p, zeros))
   valuation.power_divides_by_order(p, m - n, window.count)
 }
@@ -124,7 +79,6 @@ internal proof fn shown_by_congruent(window: Window, exact: Ratio, m: Int, n: In
   agreement_weakens(exact, x, p, end, end)
   scaled_agree_if_congruent(window, m, n)
   if agree(exact, y, p, end) { agreement_chains(x, exact, y, p, end) }
-  if agree(x, y, p, end) { agreement_chains(exact, x, y, p, end) }
 }
 
 internal proof fn shown_as_zero(window: Window, exact: Ratio, n: Int) {
@@ -134,7 +88,6 @@ internal proof fn shown_as_zero(window: Window, exact: Ratio, n: Int) {
 
   (p, end) = (window.p, window.count - window.shift)
   zero = scaled(0, p, -window.shift)
-  nothing_below(window, exact, n)
   shown_by_congruent(window, exact, n, 0)
   if exact.is_zero_below(p, end) { ratio.zeros_agree(exact, zero, p, end) }
   if agree(exact, zero, p, end) { ratio.agreement_keeps_zeros(exact, zero, p, end, end) }
@@ -160,7 +113,6 @@ internal proof fn inverse_inverts(unit: Int, p: Int, count: Int) {
     fermat.fermats_little_theorem(unit, p)
   } else {
     inverse_inverts(unit, p, count - 1)
-    divisibility.newton_doubles_inverse(p, count - 1, count, unit, inverse_of(unit, p, count - 1))
   }
 }
 
@@ -186,10 +138,8 @@ internal proof fn digits_are_shown(window: Window, exact: Ratio) {
   start = order(p, exact.top) - order(p, exact.bottom)
   (top, bottom) = (unit_part(p, exact.top), unit_part(p, exact.bottom))
   valuation.splits_by_order(p, exact.top)
-  valuation.splits_by_order(p, exact.bottom)
   per_bottom = inverse_of(bottom, p, end - start)
   inverse_inverts(bottom, p, end - start)
-  divisibility.divides_product(power(p, end - start), bottom * per_bottom - 1, -top)
   ratio.fraction_agrees(
     exact,
     p,
@@ -202,7 +152,6 @@ internal proof fn digits_are_shown(window: Window, exact: Ratio) {
   )
 
   shown = scaled(window.digits_of(exact), p, -window.shift)
-  prove window.digits_of(exact) == top * per_bottom * power(p, start + window.shift)
   ratio.rescaling_agrees(top * per_bottom, p, -window.shift, start, end)
   agreement_weakens(shown, scaled(top * per_bottom, p, start), p, end, end)
   agreement_chains(exact, scaled(top * per_bottom, p, start), shown, p, end)

@@ -55,7 +55,6 @@ proof fn sum_matches(
   ratio.agreement_weakens(a, x.known(), p, x.precision, sum.precision)
   ratio.agreement_weakens(b, y.known(), p, y.precision, sum.precision)
   ratio.agreement_chains(a, x.known(), left, p, sum.precision)
-  ratio.agreement_chains(b, y.known(), right, p, sum.precision)
   ratio.sums_agree(a, left, b, right, p, sum.precision)
   ratio.sum_of_scaled(aligned_x, aligned_y, p, start, sum.precision)
 }
@@ -182,12 +181,6 @@ proof fn multiple_is_reduced(number: Number, found: Multiple) {
   require divides(gcd(top, bottom), power(p, count))
 
   claim is_reduced(built)
-  valuation.product_of_units(p, bottom, number.unit.value())
-  divisibility.divides_multiple(
-    power(p, count),
-    bottom * number.unit.value() - top,
-    -found.wraps.value(),
-  )
   divisibility.congruent_unit(p, count, bottom * number.unit.value(), top)
 
   times = divisibility.cofactor(gcd(top, bottom), power(p, count))
@@ -197,6 +190,5 @@ proof fn multiple_is_reduced(number: Number, found: Multiple) {
   zeros = max(number.start, -number.start)
   big.exponents_add(p, count, zeros)
   prove power(p, max(number.start, 0)) * power(p, max(-number.start, 0)) == power(p, zeros)
-  prove built.top * x + built.bottom * y == power(p, count + zeros)
   coprime.reduced_by_power(built, x, y, p, count + zeros)
 }

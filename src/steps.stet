@@ -93,14 +93,6 @@ proof fn common_factor_divides_modulus(pair: Pair, residue: Int, modulus: Int) {
 
   rebuilds_start(pair, residue, modulus)
   coprime.gcd_divides_both(low, factor)
-  high = if factor < 0 { -pair.previous.remainder.value() } else { pair.previous.remainder.value() }
-  divisibility.divides_product(gcd(low, factor), factor, high)
-  divisibility.divides_product(gcd(low, factor), low, size_of(pair.previous.factor.value()))
-  divisibility.divides_sum(
-    gcd(low, factor),
-    factor * high,
-    low * size_of(pair.previous.factor.value()),
-  )
 }
 
 // So while the remainders are large, the weights are small.
@@ -111,9 +103,6 @@ proof fn weights_are_small(steps: Pair, residue: Int, modulus: Int, most: Int) {
   claim size_of(steps.previous.wraps.value()) + size_of(steps.current.wraps.value()) <= most
 
   rebuilds_start(steps, residue, modulus)
-  prove (size_of(steps.previous.factor.value()) + size_of(steps.current.factor.value()))
-      * (4 * most)
-    <= modulus
   prove (size_of(steps.previous.wraps.value()) + size_of(steps.current.wraps.value())) * (4 * most)
     <= residue
 }
@@ -135,10 +124,6 @@ proof fn dropped_bits_matter_little(
     size_of(factor) <= most,
     wraps * high_lead + factor * low_lead >= 4 * most
   claim wraps * high + factor * low >= 2 * most * scale
-
-  prove wraps * (high - high_lead * scale) >= -most * scale
-  prove factor * (low - low_lead * scale) >= -most * scale
-  prove (wraps * high_lead + factor * low_lead) * scale >= 4 * most * scale
 }
 
 // `high` and `low` are the leading bits of the pair's remainders, and `steps` was found from them.
@@ -167,9 +152,6 @@ proof fn leading_steps_hold(
   big.exponents_add(2, dropped, leading)
   big.exponents_add(2, dropped, leading / 2)
   big.exponents_add(2, leading / 2, leading / 2 + 2)
-  big.power_of_two_is_monotonic(leading, leading / 2 + leading / 2 + 2)
-  prove power(2, leading / 2 + 2) == 4 * most
-  prove low <= high < power(2, leading)
   weights_are_small(steps, low, high, most)
 
   (wraps, factor) = (steps.current.wraps.value(), steps.current.factor.value())
@@ -201,6 +183,7 @@ proof fn factor_is_small(
     (before <= 0 <= factor) or (factor <= 0 <= before)
   claim size_of(factor) <= size_of(exact.bottom)
 
+  // Otherwise the top would be at least `high`.
   prove (x > 0 and y < 0) or (x < 0 and y > 0)
 }
 
@@ -226,14 +209,12 @@ proof fn wangs_theorem(pair: Pair, exact: Ratio, residue: Int, modulus: Int, lim
   y = pair.sign() * (exact.bottom * pair.previous.wraps.value() - wraps * before)
   prove high > limit
   prove exact.bottom == x * before + y * factor
-  prove wraps == x * pair.previous.wraps.value() + y * pair.current.wraps.value()
   prove exact.top == x * high + y * low
   prove pair.sign() == 1 or pair.sign() == -1
   prove exact.top * factor - exact.bottom * low == modulus * (pair.sign() * x)
   if x != 0 {
     factor_is_small(exact, x, y, high, low, before, factor)
     cross_is_small(exact, low, factor, limit)
-    divisibility.divides_multiple(modulus, exact.top * factor - exact.bottom * low, pair.sign() * x)
     divisibility.small_multiple_is_zero(modulus, exact.top * factor - exact.bottom * low)
   }
 

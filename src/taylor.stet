@@ -80,7 +80,6 @@ proof fn terms_reach_lower(f: Polynomial, disk: Disk, end: Int, high: Int, low: 
   claim f.terms_reach(disk, 0, end, low)
 
   prove every degree in 0..end { f.term_reaches(disk, degree, low) } by {
-    prove f.term_reaches(disk, degree, high)
     fewer_factors(
       disk.p,
       high - degree * disk.known,
@@ -95,12 +94,6 @@ proof fn later_terms_reach(f: Polynomial, disk: Disk, from: Int, level: Int) {
   require disk.known >= 0, from * disk.known > level
   claim f.terms_reach(disk, from, f.coefficients.size, level)
   claim f.terms_reach(disk, from, f.coefficients.size, level + 1)
-
-  prove every degree in from..f.coefficients.size {
-    f.term_reaches(disk, degree, level) and f.term_reaches(disk, degree, level + 1)
-  } by {
-    prove degree * disk.known >= from * disk.known
-  }
 }
 
 // A coefficient modulo p^width shows its factors of p, up to that many.
@@ -120,7 +113,6 @@ proof fn reduced_term_reaches(
 
   claim f.term_reaches(disk, degree, level) == (reduced == 0 or order(disk.p, reduced) >= count)
 
-  fewer_factors(disk.p, width, count, exact - reduced)
   congruent_divides(power(disk.p, count), exact, reduced)
   valuation.power_divides_by_order(disk.p, reduced, count)
 }

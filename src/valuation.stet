@@ -104,7 +104,6 @@ internal proof fn power_divides_by_order(p: Int, n: Int, count: Int) {
   if n == 0 or count <= 0 { return }
   if order(p, n) >= count {
     splits_by_order(p, n)
-    divisibility.lower_power_divides(p, count, order(p, n), n)
   } else {
     order_of_power(p, count)
     order_of_product(p, power(p, count), cofactor(power(p, count), n))
