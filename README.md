@@ -60,23 +60,45 @@ Arithmetic can fail with `:different_primes`, with `:divisor_may_be_zero`, or wi
 `f.lift_root(seed, precision)` returns the one root that begins with the seed's known digits. The derivative may be zero modulo p, as for a 2-adic square root, and the root may have p in its denominator. It fails with `:no_root` if no root begins that way. It fails with `:not_isolated` if the seed is too short to settle that or to choose among roots, or if the root is repeated.
 
 ## What's proved, and what's tested
-These are proved for every call that returns.
-- `Prime(p)` accepts p exactly if it is prime.
+These are proved for every call that returns or fails. The proofs rely on the claims of Stet's `big` package.
+
+**Primes and fractions**
+- `Prime(p)` succeeds exactly if p is prime, and every `Prime` is.
+- `Fraction(a, b)` has the value a/b in lowest terms, and fails only if b is zero. A recovered fraction is in lowest terms too, and `==` on such fractions compares their values.
+
+**Digits and arithmetic**
 - Converting a value gives its own digits, to the precision that you asked for.
-- Whatever exact fractions lie behind the operands, the result of `neg`, `add`, `sub`, `mul`, `div`, `reciprocal`, `pow` or `truncate` has the digits of the exact answer. So a digit that depends on an unknown one is never reported.
-- `digits`, `digit` and `valuation` report those digits rightly, and `digit` is none exactly from the precision on.
-- A division is refused if the divisor can't be told from zero. Otherwise it's refused only for different primes or a place out of range.
+- Whatever exact fractions lie behind the operands, the result of `neg`, `add`, `sub`, `mul`, `div`, `reciprocal`, `pow` or `truncate` has the digits of the exact answer. So a digit that depends on an unknown one is never reported. Each has the precision that's given in the table above.
+- `digits`, `digit`, `valuation` and `residue` report those digits rightly. `digit` is none exactly from the precision on, and `residue` exactly if `start` is negative.
+- A number's text has a term for each known digit that isn't zero, and then its precision.
+- A division or a negative power is refused if the divisor can't be told from zero. Otherwise arithmetic is refused only for different primes or a place out of range.
+
+**Recovery**
 - A recovered fraction is within the bounds and has every known digit, and no other fraction within the bounds does.
+- `:too_few_digits` is given exactly if the digits fall short of the rule in NOTES.md, and holds by how many. `:no_fraction` is given only if no fraction within the bounds matches. So with enough digits, a matching one is always found.
+- `Fraction(a, b)` comes back unchanged from conversion and recovery, if it's within the bounds and the precision is at least `digits_needed` (proved.stet).
 
-These are checked on every call, which panics if the check fails: the lowest digit of an inverse, and that Newton's method ended at a value that solves the polynomial to the digits required and begins with the seed.
+**Roots**
+- A `Polynomial` keeps the coefficients that you gave.
+- If `lift_root` succeeds, exactly one root begins with the seed. The result has that root's digits, to the precision that you asked for. This covers irrational roots, and those with p in the denominator.
+- `:no_root` is given only if no root begins with the seed.
+- `:not_isolated` is given only if the derivative is small for every value that begins with the seed. If the seed's `start` isn't negative, that means zero modulo p^n, where n is the seed's precision. So a long enough seed of a simple root is always accepted.
 
-The rest is only tested, mostly against exact fractions and exhaustive searches:
-- that `recover` finds the fraction whenever there's one and the digits are enough
-- which seeds `lift_root` accepts, and the digits that it returns
+A claim can't name an irrational number, so those about roots speak of the fractions that come ever nearer to one. src/polynomial.stet defines their terms.
+
+**Where the proofs stop**
+- `Fraction.from_integers` uses the gcd of `big`, which is only tested. That it divides both parts, so that the value is kept, is checked on every call. That the result is in lowest terms is proved only on the supposition that this gcd is right.
+- The lowest digit of an inverse is checked on every call.
+- A check that fails panics. It isn't proved that no call panics, or that every call ends. That includes the search by which `Prime` confirms a large prime.
+
+These are only tested, mostly against exact fractions and exhaustive searches:
 - that `add`, `sub`, `mul` and `div` keep every digit that can be known
-- reducing a `Fraction` to lowest terms, `residue`, and a number's text
+- that a seed which is too short for the proof above is still accepted if it singles out a root, and gets `:no_root` if it's clear of them all
+- the text of a `Fraction`
 
 ## Speed
 bench/main.stet times each operation. With a million 7-adic digits, a product took 0.05 s, a quotient or a square root 0.2 s, and a recovery 0.5 s.
+
+Make a `Prime` once and keep it. Confirming a 63-bit one means factoring p - 1, which took about 0.06 ms, or about 1 ms if that has two large factors.
 
 Time and memory grow with the count of digits, and nothing limits that, so check a precision that comes from outside. For `residue` and `lift_root` they also grow with the digits' distance from the units. How long a call takes depends on its values, so don't use this for secrets.

@@ -127,3 +127,11 @@ test "digits far from the units cost no more than near ones" {
   expect five_adic(1, 3, 4).add(tiny.reciprocal()) == tiny.reciprocal()
   expect tiny.div(tiny) == five_adic(1, 1, 3)
 }
+
+test "a division is refused if the divisor's reciprocal is out of range" {
+  huge = five_adic(5, 1, 4).pow(-max_place + 3)
+  expect huge.div(huge) == five_adic(1, 1, 3)
+
+  beyond = five_adic(5, 1, 4).pow(-max_place + 2)
+  expect beyond.div(beyond) fails :out_of_range
+}
