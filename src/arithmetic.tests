@@ -128,10 +128,13 @@ test "digits far from the units cost no more than near ones" {
   expect tiny.div(tiny) == five_adic(1, 1, 3)
 }
 
-test "a division is refused if the divisor's reciprocal is out of range" {
+test "a quotient is given even if the divisor's reciprocal is out of range" {
   huge = five_adic(5, 1, 4).pow(-max_place + 3)
   expect huge.div(huge) == five_adic(1, 1, 3)
 
   beyond = five_adic(5, 1, 4).pow(-max_place + 2)
-  expect beyond.div(beyond) fails :out_of_range
+  expect beyond.reciprocal() fails :out_of_range
+  expect beyond.div(beyond) == five_adic(1, 1, 3)
+  expect five_adic(1, 1, 2).div(beyond).precision == max_place
+  expect five_adic(1, 1, 3).div(beyond) fails :out_of_range
 }
