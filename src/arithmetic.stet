@@ -148,8 +148,7 @@ pub fn Number.reciprocal(self) -> Number fails ArithmeticError {
 pub fn Number.div(self, divisor: Number) -> Number fails ArithmeticError {
   spec start = @start - divisor.start
   spec known_to = start + min(@digit_count(), divisor.digit_count())
-  spec in_range =
-    start >= -max_place and max(known_to, divisor.precision - 2 * divisor.start) <= max_place
+  spec in_range = start >= -max_place and known_to <= max_place
 
   claim fails == (@prime != divisor.prime or divisor.may_be_zero() or not in_range)
   claim if fails and @prime == divisor.prime {
