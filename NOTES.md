@@ -5,7 +5,6 @@
 - **How many digits are "enough" to recover a fraction?** Here it's the usual test, p^n > 2 × the numerator's bound × the denominator's bound, which a caller can plan for. n is the precision, or if p is in the denominator, the count of digits plus its power there. With fewer, recovery is refused even if just one fraction happens to match.
 - **How large may the prime be?** Here it's any prime that fits an Int. For those, an exact test of primality is quick. Numerators, denominators and coefficients may be of any size.
 - **Which polynomials and roots?** Here the coefficients are exact integers, and the caller gives the root's first digits. A repeated root is refused.
-- **May a division be refused at the very end of the range of places?** Here it's refused as out of range if the divisor's reciprocal would pass place 10^16, even where the quotient wouldn't. That's the one exception to rule 3 for a quotient that's in range.
 
 ## Rules that must always hold
 1. Every digit that I'm given is a digit of the exact answer.

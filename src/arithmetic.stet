@@ -104,7 +104,7 @@ pub fn Number.mul(self, other: Number) -> Number fails ArithmeticError {
   claim every a: Ratio, b: Ratio {
     if succeeds and @matches(a) and other.matches(b) { result.matches(a.times(b)) }
   } by {
-    product_matches(a, self, b, other, result)
+    product_matches(a, self, b, other.unit.value(), other.start, other.precision, result)
   }
 
   if @prime != other.prime { fail :different_primes }
@@ -138,7 +138,8 @@ pub fn Number.reciprocal(self) -> Number fails ArithmeticError {
   prove every a: Ratio {
     if @matches(a) { reciprocal.matches(a.inverted()) }
   } by {
-    reciprocal_matches(a, self, unit.value(), reciprocal)
+    inverse_agrees(a, self, unit.value())
+    matches_through(reciprocal, a.inverted(), scaled(unit.value(), @prime.value, -@start))
   }
 
   reciprocal
@@ -163,10 +164,27 @@ pub fn Number.div(self, divisor: Number) -> Number fails ArithmeticError {
   // Whatever the divisor's unknown digits are, nothing is ever divided by zero.
   claim every b: Ratio {
     if succeeds and divisor.matches(b) { b.top != 0 }
+  } by {
+    start_is_exact(b, divisor)
   }
 
   if @prime != divisor.prime { fail :different_primes }
-  @mul(divisor.reciprocal())
+  if divisor.may_be_zero() { fail :divisor_may_be_zero }
+  lowest = Place.of(@start - divisor.start) else fail :out_of_range
+  precision = Place.of(lowest + min(@digit_count(), divisor.digit_count())) else fail :out_of_range
+
+  // Only the unit is inverted, since the whole reciprocal may be out of range.
+  per_unit = inverse(divisor.unit, @prime, divisor.digit_count())
+  quotient = Number.from_scaled(@unit.mul(per_unit), lowest, @prime, precision)
+  prove every a: Ratio, b: Ratio {
+    if @matches(a) and divisor.matches(b) { quotient.matches(a.times(b.inverted())) }
+  } by {
+    inverse_agrees(b, divisor, per_unit.value())
+    end = divisor.precision - 2 * divisor.start
+    product_matches(a, self, b.inverted(), per_unit.value(), -divisor.start, end, quotient)
+  }
+
+  quotient
 }
 
 // Returns this number to a power, which may be negative, with as many digits as this number has.

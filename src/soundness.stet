@@ -59,48 +59,58 @@ proof fn sum_matches(
   ratio.sum_of_scaled(aligned_x, aligned_y, p, start, sum.precision)
 }
 
-proof fn product_matches(a: Ratio, x: Number, b: Ratio, y: Number, product: Number) {
+// The second factor is unit * p^start + O(p^precision), whose places needn't be in range.
+proof fn product_matches(
+  a: Ratio,
+  x: Number,
+  b: Ratio,
+  unit: Int,
+  start: Int,
+  precision: Int,
+  product: Number,
+) {
   spec p = product.prime.value
-  spec of_units = scaled(x.unit.value() * y.unit.value(), p, x.start + y.start)
+  spec known = scaled(unit, p, start)
+  spec of_units = scaled(x.unit.value() * unit, p, x.start + start)
 
-  require x.prime == product.prime, y.prime == product.prime, x.matches(a), y.matches(b)
-  require product.precision == min(x.precision + y.start, y.precision + x.start)
+  require x.prime == product.prime, x.matches(a), agree(b, known, p, precision), start <= precision
+  require product.precision == min(x.precision + start, precision + x.start)
   require product.matches(of_units)
 
   claim product.matches(a.times(b))
   ratio.start_of_scaled(x.unit.value(), p, x.start)
-  ratio.start_of_scaled(y.unit.value(), p, y.start)
-  ratio.agreement_keeps_zeros(b, y.known(), p, y.precision, y.start)
-  ratio.product_of_scaled(x.unit.value(), x.start, y.unit.value(), y.start, p, product.precision)
-  matches_through(product, x.known().times(y.known()), of_units)
+  ratio.start_of_scaled(unit, p, start)
+  ratio.agreement_keeps_zeros(b, known, p, precision, start)
+  ratio.product_of_scaled(x.unit.value(), x.start, unit, start, p, product.precision)
+  matches_through(product, x.known().times(known), of_units)
 
   // Replace the known factors with the exact ones, one at a time.
   half_exact = b.times(x.known())
-  ratio.products_agree(b, y.known(), x.known(), p, y.precision, x.start)
+  ratio.products_agree(b, known, x.known(), p, precision, x.start)
   ratio.agreement_weakens(
     half_exact,
-    x.known().times(y.known()),
+    x.known().times(known),
     p,
-    y.precision + x.start,
+    precision + x.start,
     product.precision,
   )
-  ratio.products_agree(a, x.known(), b, p, x.precision, y.start)
-  ratio.agreement_weakens(a.times(b), half_exact, p, x.precision + y.start, product.precision)
+  ratio.products_agree(a, x.known(), b, p, x.precision, start)
+  ratio.agreement_weakens(a.times(b), half_exact, p, x.precision + start, product.precision)
 }
 
-proof fn reciprocal_matches(a: Ratio, x: Number, inverted_unit: Int, reciprocal: Number) {
+proof fn inverse_agrees(a: Ratio, x: Number, inverted_unit: Int) {
   spec p = x.prime.value
+  spec inverted = scaled(inverted_unit, p, -x.start)
+  spec precision = x.precision - 2 * x.start
 
   require x.matches(a), x.start < x.precision
-  require reciprocal.prime == x.prime, reciprocal.precision == x.precision - 2 * x.start
   require divides(power(p, x.precision - x.start), x.unit.value() * inverted_unit - 1)
-  require reciprocal.matches(scaled(inverted_unit, p, -x.start))
 
-  claim reciprocal.matches(a.inverted())
+  claim agree(a.inverted(), inverted, p, precision)
   ratio.start_of_scaled(x.unit.value(), p, x.start)
   ratio.inverses_agree(a, x.known(), p, x.precision, x.start)
   ratio.inverse_of_scaled(x.unit.value(), inverted_unit, p, x.start, x.precision - x.start)
-  matches_through(reciprocal, x.known().inverted(), scaled(inverted_unit, p, -x.start))
+  ratio.agreement_chains(a.inverted(), x.known().inverted(), inverted, p, precision)
 }
 
 proof fn start_is_exact(exact: Ratio, number: Number) {
