@@ -30,6 +30,7 @@ pub fn Number.neg(self) -> Number {
 // Returns the sum, which has the lower of the two precisions.
 pub fn Number.add(self, other: Number) -> Number fails ArithmeticError {
   claim fails == (@prime != other.prime)
+  claim if fails { fails :different_primes }
   claim if succeeds {
     result.prime == @prime and result.precision == min(@precision, other.precision)
   }
@@ -78,6 +79,7 @@ fn Number.aligned(self, start: Place, precision: Place) -> Integer {
 // has fewer digits than the operands.
 pub fn Number.sub(self, other: Number) -> Number fails ArithmeticError {
   claim fails == (@prime != other.prime)
+  claim if fails { fails :different_primes }
   claim if succeeds {
     result.prime == @prime and result.precision == min(@precision, other.precision)
   }
@@ -152,6 +154,7 @@ pub fn Number.div(self, divisor: Number) -> Number fails ArithmeticError {
   spec in_range = start >= -max_place and known_to <= max_place
 
   claim fails == (@prime != divisor.prime or divisor.may_be_zero() or not in_range)
+  claim if @prime != divisor.prime { fails :different_primes }
   claim if fails and @prime == divisor.prime {
     if divisor.may_be_zero() { fails :divisor_may_be_zero } else { fails :out_of_range }
   }

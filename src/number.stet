@@ -207,7 +207,11 @@ pub fn Number.valuation(self) -> Int? {
 }
 
 // Returns how many significant digits are known, from `start` up to `precision`.
-pub fn Number.digit_count(self) -> Size { @precision - @start }
+pub fn Number.digit_count(self) -> Size {
+  claim result == @digits().size
+
+  @precision - @start
+}
 
 // Returns the known digits, lowest first, from `start` up to `precision`.
 pub fn Number.digits(self) -> List<Int> {
