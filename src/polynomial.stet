@@ -13,8 +13,9 @@ import ./shifting { Window }
 import ./valuation { is_prime, order }
 import ./fermat
 
-// The coefficient at index n multiplies x^n. The last one isn't zero.
+// The coefficient at index n multiplies x^n.
 pub type Polynomial { pub readonly coefficients: List<Integer> }
+  claim @coefficients.size == 0 or @coefficients[@coefficients.size - 1].value() != 0
 
 pub Polynomial is Equal
 
@@ -100,7 +101,6 @@ pub fn Polynomial.from_integers(take coefficients: List<Integer>) -> Polynomial 
   spec given = old coefficients
 
   claim result.coefficients.size <= given.size
-  claim result.degree() < 0 or result.coefficient(result.degree()) != 0
   claim every at in 0..given.size { result.coefficient(at) == given[at].value() }
 
   while coefficients.last() is some(last) and last.is_zero() { _ = coefficients.pop() }
