@@ -1,4 +1,5 @@
 import ./fraction { Fraction }
+import ./number { max_place }
 import ./samples {
   PrimeChoice, Sample, SmallPlace, chosen_prime, exact_product, exact_sum, exact_term,
   exact_valuation, five_adic, has_digits_of,
@@ -208,4 +209,15 @@ test "a seed that fits two irrational roots is refused, and so is one between th
       expect f.lift_root(seed, 9) fails :no_root
     }
   }
+}
+
+test "a seed at the furthest place is judged at once" {
+  expect lifted([-1, 1], 5, 0, -max_place, 6) == 1
+  expect lifted([-1, 1], 5, 0, max_place, 6) fails :no_root
+  expect lifted([0, -1, 1], 5, 0, max_place, max_place) == 0
+  expect lifted([0, 0, 1], 5, 0, max_place, 6) fails :not_isolated
+
+  far = five_adic(5, 1, 2).pow(-max_place)
+  expect Polynomial([-1, 1]).lift_root(far, 6) fails :no_root
+  expect Polynomial([]).lift_root(far, 6) fails :not_isolated
 }
