@@ -1,7 +1,7 @@
 import ./fraction { ZeroDenominator }
 import ./samples {
-  PrimeChoice, Sample, chosen_prime, exact_product, exact_sum, exact_valuation, five_adic,
-  has_digits_of,
+  FarDistance, PrimeChoice, Sample, chosen_prime, exact_product, exact_sum, exact_valuation,
+  five_adic, has_digits_of, moved,
 }
 
 fn exact_difference(a: Fraction, b: Fraction) -> Fraction {
@@ -126,6 +126,26 @@ test "digits far from the units cost no more than near ones" {
   expect five_adic(1, 3, 4).add(tiny) == five_adic(1, 3, 4)
   expect five_adic(1, 3, 4).add(tiny.reciprocal()) == tiny.reciprocal()
   expect tiny.div(tiny) == five_adic(1, 1, 3)
+}
+
+test "arithmetic gives the same digits however far they are from the units" (
+  choice: PrimeChoice,
+  a: Sample,
+  b: Sample,
+  distance: FarDistance,
+) {
+  prime = chosen_prime(choice)
+  (x, y) = (a.number(prime), b.number(prime))
+  for places in [-distance, distance] {
+    (far_x, far_y) = (moved(x, places), moved(y, places))
+    expect far_x.add(far_y) == moved(x.add(y), places)
+    expect far_x.sub(far_y) == moved(x.sub(y), places)
+    expect far_x.add(y) == if places < 0 { far_x } else { y }
+    expect far_x.mul(y) == moved(x.mul(y), places)
+    if not y.may_be_zero() { expect far_x.div(far_y) == x.div(y) }
+    expect far_x.truncate(far_y.precision) == moved(x.truncate(y.precision), places)
+    expect far_x.digits() == x.digits() and far_x.digit(far_y.start) == x.digit(y.start)
+  }
 }
 
 test "a quotient is given even if the divisor's reciprocal is out of range" {

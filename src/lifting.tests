@@ -1,8 +1,8 @@
 import ./fraction { Fraction }
 import ./number { max_place }
 import ./samples {
-  PrimeChoice, Sample, SmallPlace, chosen_prime, exact_product, exact_sum, exact_term,
-  exact_valuation, five_adic, has_digits_of,
+  FarDistance, PrimeChoice, Sample, SmallPlace, chosen_prime, exact_product, exact_sum, exact_term,
+  exact_valuation, five_adic, has_digits_of, moved,
 }
 
 fn lifted(coefficients: [Int], base: Int, seed: Int, known: Place, precision: Place) -> Int? {
@@ -56,8 +56,17 @@ fn with_roots(roots: [Fraction], scale: Int) -> Polynomial {
 }
 
 fn expect_the_only_matching_root(roots: [Fraction], scale: Int, seed: Number, precision: Place) {
-  polynomial = with_roots(roots, scale)
-  match roots.filter(root => has_digits_of(seed, root)) {
+  matching = roots.filter(root => has_digits_of(seed, root))
+  expect_lifted_if_alone(with_roots(roots, scale), matching, seed, precision)
+}
+
+fn expect_lifted_if_alone(
+  polynomial: Polynomial,
+  matching: [Fraction],
+  seed: Number,
+  precision: Place,
+) {
+  match matching {
     [] => expect polynomial.lift_root(seed, precision) fails :no_root
     [root] => expect polynomial.lift_root(seed, precision)
       == Number.from_fraction(root, seed.prime, precision)
@@ -220,4 +229,36 @@ test "a seed at the furthest place is judged at once" {
   far = five_adic(5, 1, 2).pow(-max_place)
   expect Polynomial([-1, 1]).lift_root(far, 6) fails :no_root
   expect Polynomial([]).lift_root(far, 6) fails :not_isolated
+}
+
+test "a seed is judged rightly however far it is from the units" (
+  choice: PrimeChoice,
+  samples: [Sample; 3],
+  distance: FarDistance,
+  precision: SmallPlace,
+) {
+  prime = chosen_prime(choice)
+  for degree in 0..=3 {
+    for zero_count in 0..=2 {
+      drawn = samples[..degree].map(sample => sample.exact(prime))
+      roots = drawn + List.filled(zero_count, Fraction(0, 1))
+      zeros = roots.filter(root => root.numerator.is_zero())
+      polynomial = with_roots(roots, 1)
+
+      // Every root has only zeros that far down, and no root but 0 has them that far up.
+      expect_lifted_if_alone(polynomial, roots, Number.from_int(0, prime, -distance), precision)
+      for wanted in [precision, distance, max_place] {
+        expect_lifted_if_alone(polynomial, zeros, Number.from_int(0, prime, distance), wanted)
+      }
+
+      for places in [-distance, distance] {
+        expect_lifted_if_alone(
+          polynomial,
+          [],
+          moved(Number.from_int(-1, prime, 3), places),
+          precision,
+        )
+      }
+    }
+  }
 }

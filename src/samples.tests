@@ -2,7 +2,7 @@
 
 import big { Integer }
 import ./fraction { Fraction }
-import ./number { Number }
+import ./number { Number, max_place }
 import ./prime { Prime }
 
 const primes = [2, 3, 5, 7, 101, 9_223_372_036_854_775_783]
@@ -34,6 +34,14 @@ pub fn Sample.with_unknown(self, prime: Prime, unknown: Int) -> Fraction {
 
 pub fn Sample.number(self, prime: Prime) -> Number {
   Number.from_fraction(@exact(prime), prime, @precision)
+}
+
+// No memory could hold this power of a prime, but a sample that's moved so far is still in range.
+pub type FarDistance = Int where max_place / 1000 <= it <= max_place - 100
+
+// Returns the same digits, this many places higher.
+pub fn moved(number: Number, places: Int) -> Number {
+  Number.from_scaled(number.unit, number.start + places, number.prime, number.precision + places)
 }
 
 pub fn exact_sum(a: Fraction, b: Fraction) -> Fraction {
