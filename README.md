@@ -101,4 +101,4 @@ bench/main.stet times each operation. With a million 7-adic digits, a product to
 
 Make a `Prime` once and keep it. Confirming a 63-bit one means factoring p - 1, which took about 0.06 ms, or about 1 ms if that has two large factors.
 
-Time and memory grow with the count of digits, and nothing limits that, so check a precision that comes from outside. For `residue` and `lift_root` they also grow with the digits' distance from the units. How long a call takes depends on its values, so don't use this for secrets.
+Time and memory grow with the count of digits, and nothing limits that, so check a precision that comes from outside. For `residue` they also grow with the digits' distance from the units, as its result does. How long a call takes depends on its values, so don't use this for secrets.

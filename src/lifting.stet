@@ -50,22 +50,25 @@ pub fn Polynomial.lift_root(self, seed: Number, precision: Place) -> Number fail
     }
   }
 
+  if @coefficients.is_empty() { fail :not_isolated }
+  near = @nearer_seed(seed) else fail :no_root
+
   // A root with digits at negative places is moved up until it's a p-adic integer.
   prime = seed.prime
-  shift = max(-seed.start, 0)
+  shift = max(-near.start, 0)
   shifted = @with_roots_shifted(prime, shift)
-  value = seed.unit.mul(prime_power(prime, seed.start + shift))
-  rough = Approximation { value, prime, known: seed.precision + shift }
+  value = near.unit.mul(prime_power(prime, near.start + shift))
+  rough = Approximation { value, prime, known: near.precision + shift }
 
-  spec problem = Problem { f: self, seed, shifted, shift, disk: rough.disk() }
+  spec problem = Problem { f: self, seed: near, shifted, shift, disk: rough.disk() }
   proof if shifted.avoids_zero(problem.disk) { no_root_begins(problem) }
-  prove every x: Ratio {
-    if seed.matches(x)
-        and divides(power(p, rough.known), shifted.taylor(problem.disk.center, 1, 0)) {
-      @slope_at(x, 0).is_zero_below(p, seed.precision - shift * (@degree() - 2))
+  proof if divides(power(p, rough.known), shifted.taylor(problem.disk.center, 1, 0)) {
+    prove every x: Ratio { @is_flat_at(x, near) } by {
+      if near.matches(x) { slope_is_flat(problem, x) }
     }
-  } by {
-    slope_is_flat(problem, x)
+
+    prove @is_flat_in(near)
+    prove @is_flat_in(seed)
   }
 
   count = max(precision + shift, rough.known)
@@ -77,6 +80,30 @@ pub fn Polynomial.lift_root(self, seed: Number, precision: Place) -> Number fail
   proof root_is_unique(problem, slope_zeros)
   proof lifted_digits_are_right(problem, slope_zeros, root.value(), count, lifted)
   lifted
+}
+
+// Returns a seed that the same roots begin with, and that's near enough to the units to be written
+// out as an integer. Returns none if no root starts as far from them as the seed does.
+fn Polynomial.nearer_seed(self, seed: Number) -> Number? {
+  proved require @degree() >= 0
+  claim if result is none { not @has_root_in(seed) }
+  claim if result is some(near) { @may_replace(seed, near) }
+
+  reach = @reach(seed.prime)
+  if seed.start.abs() <= reach { return seed }
+  if not seed.may_be_zero() {
+    proof no_root_starts_beyond(self, reach, seed)
+    return none
+  }
+
+  near = Number.from_int(0, seed.prime, if seed.start < 0 { -reach } else { reach + 1 })
+  proof if seed.start < 0 {
+    raising_keeps_roots(self, reach, seed, near)
+  } else {
+    lowering_keeps_roots(self, reach, seed, near)
+  }
+
+  near
 }
 
 // Returns the lowest `count` digits of the root, by Newton's method.
@@ -97,6 +124,10 @@ fn Polynomial.lift_integer_root(self, seed: Approximation, count: Size) -> Integ
 
   prime = seed.prime
   slope_zeros = @slope_valuation(seed)
+
+  // The root 0 has no digits to work out, however high the precision is.
+  if seed.value.is_zero() and @coefficients[0].is_zero() { return seed.value }
+
   proof valuation.power_divides_by_order(disk.p, @taylor(disk.center, 1, 0), slope_zeros)
   proof valuation.power_divides_by_order(disk.p, @taylor(disk.center, 1, 0), slope_zeros + 1)
   slope_power = prime_power(prime, slope_zeros)
@@ -142,6 +173,8 @@ fn Polynomial.lift_integer_root(self, seed: Approximation, count: Size) -> Integ
 // Such roots are the p-adic integers y for which f(seed + p^known * y) = 0. The degree of that
 // polynomial's dominant term counts them, along with repeats and those in extension fields.
 fn Polynomial.slope_valuation(self, seed: Approximation) -> Size fails LiftError {
+  require not @coefficients.is_empty()
+
   spec disk = seed.disk()
 
   claim if succeeds { @isolates(disk, result) }
@@ -149,8 +182,6 @@ fn Polynomial.slope_valuation(self, seed: Approximation) -> Size fails LiftError
   claim if fails :not_isolated {
     divides(power(disk.p, disk.known), @taylor(disk.center, 1, 0))
   }
-
-  if @coefficients.is_empty() { fail :not_isolated }
 
   var width = seed.known + 1
   loop {

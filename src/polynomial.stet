@@ -1,6 +1,6 @@
 // Polynomials with exact integer coefficients.
 
-part hensel, lifting, newton, roots, taylor
+part hensel, lifting, newton, reach, roots, taylor
 
 import big { Integer, power }
 import ./divisibility { Whole, congruent_divides, divides, divides_sum, factors_add, fewer_factors }
@@ -134,6 +134,27 @@ fn Polynomial.derivative(self) -> Polynomial {
   for degree in 1..@coefficients.size { coefficients.push(@coefficients[degree].mul_int(degree)) }
 
   Polynomial { coefficients }
+}
+
+// Returns the most factors of p in any coefficient. No root but 0 starts further from the units.
+fn Polynomial.reach(self, prime: Prime) -> Int {
+  claim @is_within(result, prime.value, @coefficients.size)
+
+  var most = 0
+  for at, coefficient in @coefficients {
+    invariant @is_within(most, prime.value, at)
+
+    factored = factor_out(coefficient, prime) else continue
+    proof valuation.order_of_split(
+      prime.value,
+      coefficient.value(),
+      factored.count,
+      factored.rest.value(),
+    )
+    most = max(most, factored.count)
+  }
+
+  most
 }
 
 // Returns a polynomial whose roots are p^shift times this one's.

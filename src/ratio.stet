@@ -78,6 +78,38 @@ internal proof fn zeros_agree(a: Ratio, b: Ratio, p: Int, precision: Int) {
   order_of_sum(p, cross(a, b), a.top, b.bottom, -b.top, a.bottom, count)
 }
 
+// Adding a number changes no digit below its first.
+internal proof fn zeros_of_sum(a: Ratio, b: Ratio, p: Int, place: Int) {
+  spec sum = a.plus(b)
+
+  require is_prime(p)
+
+  claim if a.is_zero_below(p, place) { sum.is_zero_below(p, place) == b.is_zero_below(p, place) }
+  claim if b.is_zero_below(p, place) { sum.is_zero_below(p, place) == a.is_zero_below(p, place) }
+
+  count = place + order(p, a.bottom) + order(p, b.bottom)
+  order_of_product(p, a.bottom, b.bottom)
+  order_of_product(p, a.top, -1)
+  order_of_product(p, b.top, -1)
+  if a.is_zero_below(p, place) and b.is_zero_below(p, place) {
+    order_of_sum(p, sum.top, a.top, b.bottom, b.top, a.bottom, count)
+  } else if sum.is_zero_below(p, place) and a.is_zero_below(p, place) {
+    order_of_sum(p, b.top * a.bottom, sum.top, 1, -a.top, b.bottom, count)
+    order_of_product(p, b.top, a.bottom)
+  } else if sum.is_zero_below(p, place) and b.is_zero_below(p, place) {
+    order_of_sum(p, a.top * b.bottom, sum.top, 1, -b.top, a.bottom, count)
+    order_of_product(p, a.top, b.bottom)
+  }
+}
+
+internal proof fn zeros_of_product(a: Ratio, m: Int, b: Ratio, n: Int, p: Int) {
+  require is_prime(p), a.is_zero_below(p, m), b.is_zero_below(p, n)
+  claim a.times(b).is_zero_below(p, m + n)
+
+  order_of_product(p, a.top, b.top)
+  order_of_product(p, a.bottom, b.bottom)
+}
+
 internal proof fn agreement_keeps_zeros(a: Ratio, b: Ratio, p: Int, precision: Int, place: Int) {
   require agree(a, b, p, precision), b.is_zero_below(p, place), place <= precision
   claim a.is_zero_below(p, place)
