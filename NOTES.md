@@ -5,6 +5,7 @@
 - **How many digits are "enough" to recover a fraction?** Here it's the usual test, p^n > 2 × the numerator's bound × the denominator's bound, which a caller can plan for. n is the precision, or if p is in the denominator, the count of digits plus its power there. With fewer, recovery is refused even if just one fraction happens to match.
 - **How large may the prime be?** Here it's any prime that fits an Int. For those, an exact test of primality is quick. Numerators, denominators and coefficients may be of any size.
 - **Which polynomials and roots?** Here the coefficients are exact integers, and the caller gives the root's first digits. A repeated root is refused.
+- **Should a seed be accepted whenever just one p-adic root begins with it?** Here it also has to rule out the roots in an extension of the p-adic numbers, or it gets `:not_isolated`, even if no p-adic root begins with it. The alternative is to search the seed's next digits, which means factoring the polynomial modulo p.
 
 ## Rules that must always hold
 1. Every digit that I'm given is a digit of the exact answer.

@@ -59,6 +59,8 @@ Arithmetic can fail with `:different_primes`, with `:divisor_may_be_zero`, or wi
 
 `f.lift_root(seed, precision)` returns the one root that begins with the seed's known digits. The derivative may be zero modulo p, as for a 2-adic square root, and the root may have p in its denominator. It fails with `:no_root` if no root begins that way. It fails with `:not_isolated` if the seed is too short to settle that or to choose among roots, or if the root is repeated.
 
+Roots in an extension of the p-adic numbers count among those that a seed has to rule out. So `O(5^1)` is too short for x^3 - 125x, though its only 5-adic root is 0, and `O(5^2)` is long enough.
+
 ## What's proved, and what's tested
 These are proved for every call that returns or fails. The proofs rely on the claims of Stet's `big` package.
 
@@ -93,7 +95,7 @@ A claim can't name an irrational number, so those about roots speak of the fract
 
 These are only tested, mostly against exact fractions and exhaustive searches:
 - that `add`, `sub`, `mul` and `div` keep every digit that can be known
-- that a seed which is too short for the proof above is still accepted if it singles out a root, and gets `:no_root` if it's clear of them all
+- that a seed which is too short for the proof above is still accepted if it singles out a root, and gets `:no_root` if it's clear of them all, where roots in an extension count too
 - the text of a `Fraction`
 
 ## Speed

@@ -220,6 +220,16 @@ test "a seed that fits two irrational roots is refused, and so is one between th
   }
 }
 
+test "roots in an extension count against a seed, until a longer one leaves them out" {
+  // 0 is the only 5-adic root of x^3 - 125x, but the square roots of 125 are multiples of 5 too.
+  expect lifted([0, -125, 0, 1], 5, 0, 1, 6) fails :not_isolated
+  expect lifted([0, -125, 0, 1], 5, 0, 2, 6) == 0
+
+  // 5 has no 2-adic square root.
+  expect lifted([-5, 0, 1], 2, 1, 1, 6) fails :not_isolated
+  expect lifted([-5, 0, 1], 2, each(1, 3), 2, 6) fails :no_root
+}
+
 test "a seed at the furthest place is judged at once" {
   expect lifted([-1, 1], 5, 0, -max_place, 6) == 1
   expect lifted([-1, 1], 5, 0, max_place, 6) fails :no_root
