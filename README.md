@@ -90,7 +90,6 @@ A claim can't name an irrational number, so those about roots speak of the fract
 
 **Where the proofs stop**
 - `Fraction.from_integers` uses the gcd of `big`, which is only tested. That it divides both parts, so that the value is kept, is checked on every call. That the result is in lowest terms is proved only on the supposition that this gcd is right.
-- The lowest digit of an inverse is checked on every call.
 - A check that fails panics. It isn't proved that no call panics, or that every call ends. That includes the search by which `Prime` confirms a large prime.
 
 These are only tested, mostly against exact fractions and exhaustive searches:

@@ -144,6 +144,16 @@ fn Polynomial.lift_integer_root(self, seed: Approximation, count: Size) -> Integ
     error = @value_mod(root, prime_power(prime, next + slope_zeros))
     slope = derivative.value_mod(root, prime_power(prime, next - known + slope_zeros))
     unit_slope = divide(slope, slope_power).quotient
+    proof derivative_is_linear_term(self, derivative, root.value(), 0)
+    proof slope_leaves_unit(
+      self,
+      disk,
+      slope_zeros,
+      root.value(),
+      next - known,
+      slope.value(),
+      unit_slope.value(),
+    )
     per_slope = inverse(unit_slope, prime, next - known)
     scaled_error = divide(error, slope_power).quotient
     better = low_digits(root.sub(scaled_error.mul(per_slope)), prime, next)
@@ -158,7 +168,6 @@ fn Polynomial.lift_integer_root(self, seed: Approximation, count: Size) -> Integ
       per_slope: per_slope.value(),
     }
 
-    proof derivative_is_linear_term(self, derivative, root.value(), 0)
     proof divisions_are_exact(self, disk, slope_zeros, step, error.value(), slope.value())
     proof step_gains_digits(self, disk, slope_zeros, step)
     root = better

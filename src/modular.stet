@@ -4,6 +4,7 @@ import big { Integer, Nat, power }
 import ./divisibility { divides }
 import ./integers { divide }
 import ./prime { Prime }
+import ./fermat
 
 // An integer that's written as factor^count * rest, where the factor doesn't divide `rest`.
 internal data Factored { count: Int, rest: Integer }
@@ -67,15 +68,17 @@ proof fn power_of_square(base: Int, n: Int) {
   if n > 0 { power_of_square(base, n - 1) }
 }
 
-// Returns the inverse of `unit` modulo p^count. The prime mustn't divide `unit`.
+// Returns the inverse of `unit` modulo p^count.
 internal fn inverse(unit: Integer, prime: Prime, count: Size) -> Integer {
   require count >= 1
+  proved require not divides(prime.value, unit.value())
 
   claim divides(power(prime.value, count), unit.value() * result.value() - 1)
 
   if count == 1 { return inverse_mod_prime(unit, prime) }
   modulus = prime_power(prime, count)
   reduced = divide(unit, modulus).remainder
+  proof divisibility.congruent_unit(prime.value, count, unit.value(), reduced.value())
 
   // A step of Newton's method doubles the number of correct digits.
   // allow(may-not-terminate): the count is halved each time.
@@ -99,8 +102,9 @@ internal fn inverse(unit: Integer, prime: Prime, count: Size) -> Integer {
   found
 }
 
-// Uses Fermat's little theorem. That isn't proved here, so the answer is checked.
+// Uses Fermat's little theorem.
 fn inverse_mod_prime(unit: Integer, prime: Prime) -> Integer {
+  proved require not divides(prime.value, unit.value())
   claim divides(prime.value, unit.value() * result.value() - 1)
 
   modulus = Integer.from_int(prime.value)
@@ -108,12 +112,17 @@ fn inverse_mod_prime(unit: Integer, prime: Prime) -> Integer {
   exponent = Nat.from_u64(u64(prime.value - 2))
   raised =
     big.pow_mod(digit.magnitude, exponent, modulus.magnitude) else panic("a prime isn't zero")
-  found = raised.to_integer()
-  if not divide(unit.mul(found).sub_int(1), modulus).remainder.is_zero() {
-    panic("every digit but zero has an inverse")
-  }
 
-  found
+  spec p = prime.value
+  proof fermat.fermats_little_theorem(digit.value(), p)
+  proof divisibility.congruent_inverse(
+    p,
+    digit.value(),
+    power(digit.value(), p - 2),
+    unit.value(),
+    raised.value(),
+  )
+  raised.to_integer()
 }
 
 // The integer that has these digits in base p, lowest first.

@@ -140,6 +140,31 @@ proof fn divisions_are_exact(
   congruent_divides(power(p, slope_zeros), value, error)
 }
 
+// The slope has no more factors of p once it's reduced, so what's left of it has an inverse.
+proof fn slope_leaves_unit(
+  f: Polynomial,
+  disk: Disk,
+  slope_zeros: Int,
+  from: Int,
+  count: Int,
+  slope: Int,
+  unit: Int,
+) {
+  spec p = disk.p
+  spec exact = f.taylor(from, 1, 0)
+
+  require f.isolates(disk, slope_zeros), disk.has(from), count >= 1
+  require divides(power(p, count + slope_zeros), exact - slope)
+
+  claim divides(power(p, slope_zeros), slope)
+  claim if slope == unit * power(p, slope_zeros) { not divides(p, unit) }
+
+  recenter(f, disk, slope_zeros, from)
+  fewer_factors(p, count + slope_zeros, slope_zeros + 1, slope - exact)
+  congruent_zeros(slope, exact, p, slope_zeros)
+  if divides(p, unit) { factors_add(p, slope_zeros, power(p, slope_zeros), 1, unit) }
+}
+
 // A step that gains one digit, with nothing reduced.
 spec fn Polynomial.slow_step(self, p: Int, slope_zeros: Int, from: Int, known: Int) -> NewtonStep {
   error = divisibility.cofactor(power(p, slope_zeros), @taylor(from, 0, 0))
