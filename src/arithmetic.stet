@@ -141,7 +141,6 @@ pub fn Number.reciprocal(self) -> Number fails ArithmeticError {
     if @matches(a) { reciprocal.matches(a.inverted()) }
   } by {
     inverse_agrees(a, self, unit.value())
-    matches_through(reciprocal, a.inverted(), scaled(unit.value(), @prime.value, -@start))
   }
 
   reciprocal

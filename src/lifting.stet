@@ -66,9 +66,6 @@ pub fn Polynomial.lift_root(self, seed: Number, precision: Place) -> Number fail
     prove every x: Ratio { @is_flat_at(x, near) } by {
       if near.matches(x) { slope_is_flat(problem, x) }
     }
-
-    prove @is_flat_in(near)
-    prove @is_flat_in(seed)
   }
 
   count = max(precision + shift, rough.known)

@@ -78,7 +78,6 @@ internal fn inverse(unit: Integer, prime: Prime, count: Size) -> Integer {
   if count == 1 { return inverse_mod_prime(unit, prime) }
   modulus = prime_power(prime, count)
   reduced = divide(unit, modulus).remainder
-  proof divisibility.congruent_unit(prime.value, count, unit.value(), reduced.value())
 
   // A step of Newton's method doubles the number of correct digits.
   // allow(may-not-terminate): the count is halved each time.
@@ -112,16 +111,7 @@ fn inverse_mod_prime(unit: Integer, prime: Prime) -> Integer {
   exponent = Nat.from_u64(u64(prime.value - 2))
   raised =
     big.pow_mod(digit.magnitude, exponent, modulus.magnitude) else panic("a prime isn't zero")
-
-  spec p = prime.value
-  proof fermat.fermats_little_theorem(digit.value(), p)
-  proof divisibility.congruent_inverse(
-    p,
-    digit.value(),
-    power(digit.value(), p - 2),
-    unit.value(),
-    raised.value(),
-  )
+  proof fermat.fermats_little_theorem(digit.value(), prime.value)
   raised.to_integer()
 }
 

@@ -138,12 +138,10 @@ fn Polynomial.derivative(self) -> Polynomial {
 
 // Returns the most factors of p in any coefficient. No root but 0 starts further from the units.
 fn Polynomial.reach(self, prime: Prime) -> Int {
-  claim @is_within(result, prime.value, @coefficients.size)
+  claim if @degree() >= 0 { @has_reach(result, prime.value) }
 
   var most = 0
-  for at, coefficient in @coefficients {
-    invariant @is_within(most, prime.value, at)
-
+  for coefficient in @coefficients {
     factored = factor_out(coefficient, prime) else continue
     proof valuation.order_of_split(
       prime.value,

@@ -3,13 +3,12 @@
 
 part of polynomial
 
-// Whether no coefficient below degree `end` has more than `reach` factors of p, unless it's zero.
-spec fn Polynomial.is_within(self, reach: Int, p: Int, end: Int) -> Bool {
-  reach >= 0 and every at in 0..end { @coefficient(at) == 0 or order(p, @coefficient(at)) <= reach }
-}
-
+// Whether no coefficient has more than `reach` factors of p, unless it's zero, and not all are
+// zero.
 spec fn Polynomial.has_reach(self, reach: Int, p: Int) -> Bool {
-  is_prime(p) and @degree() >= 0 and @is_within(reach, p, @coefficients.size)
+  is_prime(p) and @degree() >= 0 and reach >= 0 and every at in 0..@coefficients.size {
+    @coefficient(at) == 0 or order(p, @coefficient(at)) <= reach
+  }
 }
 
 // Whether the slope at x is as small as `lift_root` claims when it fails with `:not_isolated`.
@@ -60,7 +59,6 @@ proof fn value_has_floor(f: Polynomial, x: Ratio, p: Int, place: Int, from: Int)
   (value, slope) = (f.value_at(x, from + 1), f.slope_at(x, from + 1))
   ratio.zeros_of_product(x, place, value, floor - place, p)
   ratio.zeros_of_sum(Ratio { top: f.coefficient(from), bottom: 1 }, x.times(value), p, floor)
-  ratio.zeros_of_product(x, place, slope, floor - 2 * place, p)
   ratio.zeros_of_sum(value, x.times(slope), p, floor - place)
 }
 
@@ -80,7 +78,6 @@ proof fn low_terms_decide(f: Polynomial, x: Ratio, p: Int, place: Int) {
   ratio.zeros_of_sum(constant, x.times(f.value_at(x, 1)), p, place)
   ratio.zeros_of_product(x, place, f.value_at(x, 2), 0, p)
   ratio.zeros_of_sum(linear, x.times(f.value_at(x, 2)), p, place)
-  ratio.zeros_of_product(x, place, f.slope_at(x, 1), 0, p)
   ratio.zeros_of_sum(f.value_at(x, 1), x.times(f.slope_at(x, 1)), p, place)
 }
 
@@ -95,14 +92,12 @@ proof fn far_value_has_digit(f: Polynomial, reach: Int, x: Ratio, p: Int, start:
   claim not f.value_at(x, from).is_zero_below(p, depth)
 
   (constant, rest) = (Ratio { top: f.coefficient(from), bottom: 1 }, f.value_at(x, from + 1))
-  value_has_bottom(f, x, from + 1)
   if from < f.degree() { far_value_has_digit(f, reach, x, p, start, from + 1) }
   if start > 0 { value_has_floor(f, x, p, 0, from + 1) }
   valuation.order_of_product(p, x.top, rest.top)
   valuation.order_of_product(p, x.bottom, rest.bottom)
   ratio.zeros_of_sum(constant, x.times(rest), p, 0)
   ratio.zeros_of_sum(constant, x.times(rest), p, reach + 1)
-  ratio.zeros_of_sum(constant, x.times(rest), p, depth)
 }
 
 proof fn no_root_starts_beyond(f: Polynomial, reach: Int, seed: Number) {
@@ -135,15 +130,11 @@ proof fn raising_keeps_roots(f: Polynomial, reach: Int, seed: Number, near: Numb
 
   prove every x: Ratio {
     if near.matches(x) { seed.matches(x) }
-  } by {
-    zeros_match_exactly(seed, x)
-    zeros_match_exactly(near, x)
   }
 
   prove every x: Ratio {
     if seed.matches(x) and f.is_near_root(x, p, reach + 1) { near.matches(x) }
   } by {
-    zeros_match_exactly(seed, x)
     zeros_match_exactly(near, x)
     if not near.matches(x) {
       far_value_has_digit(f, reach, x, p, order(p, x.top) - order(p, x.bottom), 0)
@@ -151,7 +142,6 @@ proof fn raising_keeps_roots(f: Polynomial, reach: Int, seed: Number, near: Numb
   }
 
   prove every x: Ratio { f.is_flat_at(x, seed) } by {
-    zeros_match_exactly(seed, x)
     if seed.matches(x) { value_has_floor(f, x, p, seed.precision, 0) }
   }
 
@@ -174,17 +164,9 @@ proof fn raising_keeps_roots(f: Polynomial, reach: Int, seed: Number, near: Numb
         agree(a, b, p, depth.value - wider.value)
       }
     } by {
-      if depth.value > reach {
-        prove near.matches(a) and near.matches(b)
-        ratio.agreement_weakens(a, b, p, depth.value - loss.value, depth.value - wider.value)
-      } else {
-        zeros_match_exactly(seed, a)
-        zeros_match_exactly(seed, b)
-        ratio.zeros_agree(a, b, p, depth.value - wider.value)
-      }
+      // Deeper down, both are in `near`. Short of that, the seed's zeros are enough.
+      if depth.value <= reach { ratio.zeros_agree(a, b, p, depth.value - wider.value) }
     }
-
-    prove f.near_roots_agree_in(seed, wider.value)
   }
 
   prove every root: Number, depth: Whole {
@@ -209,31 +191,24 @@ proof fn lowering_keeps_roots(f: Polynomial, reach: Int, seed: Number, near: Num
     if seed.matches(x) { near.matches(x) }
   } by {
     zeros_match_exactly(seed, x)
-    zeros_match_exactly(near, x)
   }
 
   depth = Whole { value: reach + 1 }
   prove every x: Ratio {
     if near.matches(x) and f.is_near_root(x, p, depth.value) { f.coefficient(0) == 0 }
   } by {
-    zeros_match_exactly(near, x)
     low_terms_decide(f, x, p, depth.value)
   }
 
   if f.has_root_in(near) {
     prove f.nears_zero_in(near, depth.value)
     value_has_bottom(f, zero, 0)
-    prove every deep: Whole { f.nears_zero_in(seed, deep.value) } by {
-      prove seed.matches(zero) and f.is_near_root(zero, p, deep.value)
-    }
+    prove every deep: Whole { f.nears_zero_in(seed, deep.value) }
   }
 
   if f.is_flat_in(near) {
-    prove f.is_flat_at(zero, near)
     low_terms_decide(f, zero, p, near.precision)
-    prove f.coefficient(1) == 0
     prove every x: Ratio { f.is_flat_at(x, seed) } by {
-      zeros_match_exactly(seed, x)
       if seed.matches(x) { low_terms_decide(f, x, p, seed.precision) }
     }
   }
