@@ -6,6 +6,7 @@
 - **How large may the prime be?** Here it's any prime that fits an Int. For those, an exact test of primality is quick. Numerators, denominators and coefficients may be of any size.
 - **Which polynomials and roots?** Here the coefficients are exact integers, and the caller gives the root's first digits. A repeated root is refused.
 - **Should a seed be accepted whenever just one p-adic root begins with it?** Here it also has to rule out the roots in an extension of the p-adic numbers, or it gets `:not_isolated`, even if no p-adic root begins with it. The alternative is to search the seed's next digits, which means factoring the polynomial modulo p.
+- **How many digits should `x.pow(0)` have?** The answer is exactly 1, but a number needs a precision. Here it has as many digits as x, or one if x may be zero. So a sum of powers of `O(5^20)` that includes the power 0 is known only modulo 5. The alternative is to use x's precision where that's more.
 
 ## Rules that must always hold
 1. Every digit that I'm given is a digit of the exact answer.

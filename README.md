@@ -35,7 +35,7 @@ The digit at *place* n counts p^n, and places may be negative. A number's `preci
 | `Fraction(a, b)` | Makes a/b in lowest terms, or fails with `ZeroDenominator`. It has a `numerator` and a `denominator`. |
 | `Number.from_fraction(value, prime, precision)` | Converts a value, modulo p^precision. So do `from_int` and `from_integer`. |
 | `neg()`, `add(y)`, `sub(y)` | Keep the lower precision. Digits that cancel aren't replaced. |
-| `mul(y)`, `div(y)`, `reciprocal()`, `pow(n)` | Keep as many digits as the operand with fewer. Anything to the power 0 is 1. |
+| `mul(y)`, `div(y)`, `reciprocal()`, `pow(n)` | Keep as many digits as the operand with fewer. Anything to the power 0 is 1, with at least one digit. |
 | `digits()`, `digit_count()` | The digits from `start` up to `precision`, lowest first, and how many they are. |
 | `digit(place)` | One digit, or none if it's unknown. |
 | `may_be_zero()` | Whether every known digit is zero. |
@@ -43,7 +43,7 @@ The digit at *place* n counts p^n, and places may be negative. A number's `preci
 | `residue()` | The number as an integer modulo p^precision, or none if `start` is negative. |
 | `truncate(precision)` | Forgets digits. It never adds any. |
 
-Arithmetic can fail with `:different_primes`, with `:divisor_may_be_zero`, or with `:out_of_range` if a place would pass ±10^16.
+Arithmetic can fail with `:different_primes`, with `:divisor_may_be_zero`, or with `:out_of_range` if a place would pass ±10^16. A precision that you pass is a `Place`, so one beyond that range panics.
 
 `==` says that two numbers know the same digits, to the same precision. To ask whether they could be the same value, write `x.sub(y).may_be_zero()`.
 
@@ -101,5 +101,7 @@ These are only tested, mostly against exact fractions and exhaustive searches:
 bench/main.stet times each operation. With a million 7-adic digits, a product took 0.05 s, a quotient or a square root 0.2 s, and a recovery 0.5 s.
 
 Make a `Prime` once and keep it. Confirming a 63-bit one means factoring p - 1, which took about 0.06 ms, or about 1 ms if that has two large factors.
+
+Two costs are quadratic. `Fraction.from_integers` took 0.5 s for parts of a million bits, and 8 s for four million. `lift_root` can grow with the square of the degree, as when the seed has no digits, has p in its denominator, or fits many roots. At degree 16,000 that took up to 8 s.
 
 Time and memory grow with the count of digits, and nothing limits that, so check a precision that comes from outside. For `residue` they also grow with the digits' distance from the units, as its result does. How long a call takes depends on its values, so don't use this for secrets.
