@@ -19,11 +19,18 @@ internal fn prime_power(prime: Prime, exponent: Size) -> Integer {
   Integer.from_int(prime.value).pow(exponent)
 }
 
+// Returns true if `n` plainly has at most `count` digits, in any base. That's found without working
+// out p^count, which may be too large to hold.
+fn is_short(n: Integer, count: Size) -> Bool {
+  not n.negative and n.magnitude.bit_length() <= count
+}
+
 // Returns the number from 0 to p^count - 1 that has the same `count` lowest digits as `n`.
 internal fn low_digits(n: Integer, prime: Prime, count: Size) -> Integer {
   claim 0 <= result.value() < power(prime.value, count)
   claim divides(power(prime.value, count), n.value() - result.value())
 
+  if is_short(n, count) { return n }
   divide(n, prime_power(prime, count)).remainder
 }
 
@@ -156,6 +163,7 @@ internal fn digit_at(n: Integer, prime: Prime, place: Size) -> Int {
     result == n.value() / power(prime.value, place) % prime.value
   }
 
+  if is_short(n, place) { return 0 }
   high = divide(n, prime_power(prime, place)).quotient
   low_digits(high, prime, 1).to_int() else panic("a digit is less than the prime")
 }

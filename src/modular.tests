@@ -29,3 +29,14 @@ test "digits are those of repeated division" (choice: PrimeChoice, n: Integer, c
 
   expect to_digits(low_digits(n, prime, count), prime, count) == expected
 }
+
+test "an integer is cut only where it has digits" (choice: PrimeChoice, n: i16) {
+  prime = chosen_prime(choice)
+  whole = Integer.from_int(n)
+  for count in 0..=17 {
+    parts = divide(whole, prime_power(prime, count))
+    expect low_digits(whole, prime, count) == parts.remainder
+    digit = divide(parts.quotient, Integer.from_int(prime.value)).remainder
+    expect digit_at(whole, prime, count) == digit.to_int()
+  }
+}
