@@ -88,7 +88,14 @@ pub fn Number.sub(self, other: Number) -> Number fails ArithmeticError {
     if succeeds and @matches(a) and other.matches(b) { result.matches(a.plus(b.negated())) }
   }
 
-  @add(other.neg())
+  if @prime != other.prime { fail :different_primes }
+  start = min(@start, other.start)
+  precision = min(@precision, other.precision)
+
+  // Adding `other.neg()` would write out all of its digits, even those that the difference drops.
+  left = @aligned(start, precision)
+  right = other.aligned(start, precision)
+  Number.from_scaled(left.sub(right), start, @prime, precision)
 }
 
 // Returns the product, which has as many digits as the operand with fewer.

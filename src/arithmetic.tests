@@ -158,3 +158,11 @@ test "a quotient is given even if the divisor's reciprocal is out of range" {
   expect five_adic(1, 1, 2).div(beyond).precision == max_place
   expect five_adic(1, 1, 3).div(beyond) fails :out_of_range
 }
+
+test "a difference works out only the digits that it keeps" {
+  long = Number.from_int(2, Prime(5), max_place)
+  expect five_adic(1, 3, 4).sub(long) == five_adic(-5, 3, 4)
+  expect long.sub(five_adic(1, 3, 4)) == five_adic(5, 3, 4)
+  expect long.sub(long) == five_adic(0, 1, max_place)
+  expect Number.from_int(1, Prime(7), max_place).sub(long) fails :different_primes
+}
