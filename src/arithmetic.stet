@@ -180,10 +180,12 @@ pub fn Number.div(self, divisor: Number) -> Number fails ArithmeticError {
   if @prime != divisor.prime { fail :different_primes }
   if divisor.may_be_zero() { fail :divisor_may_be_zero }
   lowest = Place.of(@start - divisor.start) else fail :out_of_range
-  precision = Place.of(lowest + min(@digit_count(), divisor.digit_count())) else fail :out_of_range
+  count = min(@digit_count(), divisor.digit_count())
+  precision = Place.of(lowest + count) else fail :out_of_range
 
-  // Only the unit is inverted, since the whole reciprocal may be out of range.
-  per_unit = inverse(divisor.unit, @prime, divisor.digit_count())
+  // Only the unit is inverted, since the whole reciprocal may be out of range. The divisor may also
+  // have far more digits than the quotient needs.
+  per_unit = inverse(divisor.unit, @prime, max(count, 1))
   quotient = Number.from_scaled(@unit.mul(per_unit), lowest, @prime, precision)
   prove every a: Ratio, b: Ratio {
     if @matches(a) and divisor.matches(b) { quotient.matches(a.times(b.inverted())) }

@@ -166,3 +166,10 @@ test "a difference works out only the digits that it keeps" {
   expect long.sub(long) == five_adic(0, 1, max_place)
   expect Number.from_int(1, Prime(7), max_place).sub(long) fails :different_primes
 }
+
+test "a quotient works out only the digits that it keeps" {
+  long = Number.from_int(2, Prime(5), max_place)
+  expect five_adic(1, 3, 4).div(long) == five_adic(1, 6, 4)
+  expect long.div(five_adic(1, 3, 4)) == five_adic(6, 1, 4)
+  expect five_adic(0, 1, 4).div(long) == five_adic(0, 1, 4)
+}
