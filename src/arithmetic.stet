@@ -199,10 +199,16 @@ pub fn Number.div(self, divisor: Number) -> Number fails ArithmeticError {
 }
 
 // Returns this number to a power, which may be negative, with as many digits as this number has.
-// Anything to the power 0 is 1, with at least one digit.
+// Anything to the power 0 is 1, and its precision is the largest of this number's precision, its
+// count of digits, and 1.
 pub fn Number.pow(self, exponent: Int) -> Number fails ArithmeticError {
   spec start = exponent * @start
-  spec known_to = start + if exponent == 0 { max(@digit_count(), 1) } else { @digit_count() }
+  spec known_to = if exponent == 0 {
+    max(@precision, max(@digit_count(), 1))
+  } else {
+    start + @digit_count()
+  }
+
   spec divides_by_zero = exponent < 0 and @may_be_zero()
 
   claim fails == (divides_by_zero or start < -max_place or known_to > max_place)
@@ -220,9 +226,18 @@ pub fn Number.pow(self, exponent: Int) -> Number fails ArithmeticError {
     }
   }
 
+  // A power of 0 is 1, and throws away no place. A number that may be zero has one too.
+  claim if exponent == 0 and succeeds {
+    result.unit.value() == 1
+      and result.precision >= @precision
+      and result.digit_count() >= @digit_count()
+  }
+
+  claim if exponent == 0 and @may_be_zero() { succeeds }
+
   if exponent > 0 { return @positive_pow(exponent) }
   if exponent < 0 { return @reciprocal().positive_pow(-i128(exponent)) }
-  precision = Place.of(max(@digit_count(), 1)) else fail :out_of_range
+  precision = Place.of(max(@precision, max(@digit_count(), 1))) else fail :out_of_range
   Number.from_int(1, @prime, precision)
 }
 

@@ -107,10 +107,79 @@ test "a power's digits are right" (choice: PrimeChoice, sample: Sample, unknown:
   }
 }
 
-expect "{five_adic(10, 1, 4).pow(0)}" == "1 + O(5^3)"
-expect "{five_adic(0, 1, 4).pow(0)}" == "1 + O(5^1)"
 expect five_adic(-1, 1, 4).pow(Int.min_value()) == five_adic(1, 1, 4)
 expect five_adic(5, 1, 4).pow(Int.max_value()) fails :out_of_range
+
+expect "{five_adic(0, 1, 20).pow(0)}" == "1 + O(5^20)"
+expect "{five_adic(0, 1, 4).pow(0)}" == "1 + O(5^4)"
+expect "{five_adic(10, 1, 4).pow(0)}" == "1 + O(5^4)"
+expect "{five_adic(1, 25, 4).pow(0)}" == "1 + O(5^6)"
+expect "{five_adic(0, 1, 0).pow(0)}" == "1 + O(5^1)"
+expect "{five_adic(0, 1, -3).pow(0)}" == "1 + O(5^1)"
+
+test "a power of 0 is 1, and loses no place or digit" (choice: PrimeChoice, sample: Sample) {
+  number = sample.number(chosen_prime(choice))
+  one = number.pow(0)
+  expect has_digits_of(one, Fraction(1, 1))
+  expect one.precision == [sample.precision, number.digits().size, 1].max()
+}
+
+// Adds up 3*x^0 + 2*x^1 + 1*x^2, with coefficients of precision 20.
+fn sum_of_terms(x: Number) -> Number {
+  var sum = five_adic(0, 1, 20)
+  for k, coefficient in [3, 2, 1] { sum = sum.add(five_adic(coefficient, 1, 20).mul(x.pow(k))) }
+  sum
+}
+
+test "a power of 0 doesn't cut a sum short" {
+  at_zero = sum_of_terms(five_adic(1, 3, 20).sub(five_adic(1, 3, 20)))
+  expect "{at_zero}" == "3 + O(5^20)"
+  expect at_zero.recover(Bounds(100, 100)) == Fraction(3, 1)
+  expect "{sum_of_terms(five_adic(9_765_625, 1, 20))}" == "3 + 2*5^10 + O(5^20)"
+}
+
+test "a power of 0 comes at once, however far the number is from the units" {
+  third = five_adic(1, 3, 4)
+  one = five_adic(5, 1, 4).pow(1_000_000_000_000_000).pow(0)
+  expect one.valuation() == 0 and one.precision == 1_000_000_000_000_003
+  expect "{one.add(third)}" == "3 + 3*5 + 5^2 + 3*5^3 + O(5^4)"
+  expect one.mul(third) == third and third.div(one) == third
+  expect "{one.div(third)}" == "3 + O(5^4)"
+
+  furthest = five_adic(0, 1, max_place).pow(0)
+  expect furthest.valuation() == 0 and furthest.precision == max_place
+  expect furthest.pow(0) == furthest
+  expect five_adic(0, 1, -max_place).pow(0) == five_adic(1, 1, 1)
+  expect five_adic(5, 1, 4).pow(-max_place).pow(0) == five_adic(1, 1, 3)
+}
+
+test "a power of 0 is refused if its count of digits would pass the furthest place" {
+  expect moved(five_adic(0, 1, max_place).pow(0), -1).pow(0).precision == max_place
+  too_long = Number.from_scaled(Integer.from_int(1), -1, Prime(5), max_place)
+  expect too_long.pow(0) fails :out_of_range
+}
+
+test "a far number's power of 0 combines at once with a short number, either way round" (
+  choice: PrimeChoice,
+  far: Sample,
+  short: Sample,
+  distance: FarDistance,
+) {
+  prime = chosen_prime(choice)
+  one = moved(far.number(prime), distance).pow(0)
+  y = short.number(prime)
+
+  // This 1 also has more digits than any sample, so it gives the same answers.
+  near_one = Number.from_int(1, prime, 100)
+  expect one.add(y) == near_one.add(y) and y.add(one) == y.add(near_one)
+  expect one.sub(y) == near_one.sub(y) and y.sub(one) == y.sub(near_one)
+  expect one.mul(y) == y and y.mul(one) == y and y.div(one) == y
+  if y.may_be_zero() {
+    expect one.div(y) fails :divisor_may_be_zero
+  } else {
+    expect one.div(y) == y.reciprocal()
+  }
+}
 
 test "a power is refused just beyond the furthest place" {
   five = five_adic(5, 1, 4)
