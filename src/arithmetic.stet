@@ -48,7 +48,7 @@ pub fn Number.add(self, other: Number) -> Number fails ArithmeticError {
   prove every a: Ratio, b: Ratio {
     if @matches(a) and other.matches(b) { sum.matches(a.plus(b)) }
   } by {
-    sum_matches(a, self, left.value(), b, other, right.value(), start, sum)
+    sum_matches(a, left.value(), b, right.value(), start, sum)
   }
 
   sum
@@ -56,11 +56,13 @@ pub fn Number.add(self, other: Number) -> Number fails ArithmeticError {
 
 // Returns this number as a multiple of p^start, with the right digits below `precision`.
 fn Number.aligned(self, start: Place, precision: Place) -> Integer {
-  require start <= @start
+  require start <= @start, precision <= @precision
 
   spec p = @prime.value
 
-  claim agree(@known(), scaled(result.value(), p, start), p, precision) by {
+  claim every a: Ratio {
+    if @matches(a) { agree(a, scaled(result.value(), p, start), p, precision) }
+  } by {
     if @start >= precision {
       ratio.start_of_scaled(@unit.value(), p, @start)
       ratio.zeros_agree(@known(), scaled(0, p, start), p, precision)
@@ -68,6 +70,8 @@ fn Number.aligned(self, start: Place, precision: Place) -> Integer {
       ratio.rescaling_agrees(@unit.value(), p, start, @start, precision)
       ratio.agreement_weakens(scaled(result.value(), p, start), @known(), p, precision, precision)
     }
+
+    aligned_agrees(a, self, scaled(result.value(), p, start), precision)
   }
 
   // Such a term changes no known digit, and may be too far away to write out.
@@ -95,7 +99,15 @@ pub fn Number.sub(self, other: Number) -> Number fails ArithmeticError {
   // Adding `other.neg()` would write out all of its digits, even those that the difference drops.
   left = @aligned(start, precision)
   right = other.aligned(start, precision)
-  Number.from_scaled(left.sub(right), start, @prime, precision)
+  difference = Number.from_scaled(left.sub(right), start, @prime, precision)
+  prove every a: Ratio, b: Ratio {
+    if @matches(a) and other.matches(b) { difference.matches(a.plus(b.negated())) }
+  } by {
+    ratio.negations_agree(b, scaled(right.value(), @prime.value, start), @prime.value, precision)
+    sum_matches(a, left.value(), b.negated(), -right.value(), start, difference)
+  }
+
+  difference
 }
 
 // Returns the product, which has as many digits as the operand with fewer.
@@ -147,7 +159,7 @@ pub fn Number.reciprocal(self) -> Number fails ArithmeticError {
   prove every a: Ratio {
     if @matches(a) { reciprocal.matches(a.inverted()) }
   } by {
-    inverse_agrees(a, self, unit.value())
+    inverse_agrees(a, self, unit.value(), @precision - @start)
   }
 
   reciprocal
@@ -190,8 +202,8 @@ pub fn Number.div(self, divisor: Number) -> Number fails ArithmeticError {
   prove every a: Ratio, b: Ratio {
     if @matches(a) and divisor.matches(b) { quotient.matches(a.times(b.inverted())) }
   } by {
-    inverse_agrees(b, divisor, per_unit.value())
-    end = divisor.precision - 2 * divisor.start
+    inverse_agrees(b, divisor, per_unit.value(), max(count, 1))
+    end = max(count, 1) - divisor.start
     product_matches(a, self, b.inverted(), per_unit.value(), -divisor.start, end, quotient)
   }
 

@@ -22,7 +22,21 @@ internal fn prime_power(prime: Prime, exponent: Size) -> Integer {
 // Returns true if `n` plainly has at most `count` digits, in any base. That's found without working
 // out p^count, which may be too large to hold.
 fn is_short(n: Integer, count: Size) -> Bool {
+  claim every prime: Prime {
+    if result { 0 <= n.value() < power(prime.value, count) }
+  } by {
+    divisibility.powers_grow(2, big.bit_size(n.magnitude.value()), count)
+    two_has_least_powers(prime.value, count)
+  }
+
   not n.negative and n.magnitude.bit_length() <= count
+}
+
+proof fn two_has_least_powers(p: Int, count: Int) {
+  require p >= 2
+  claim power(2, count) <= power(p, count)
+
+  if count > 0 { two_has_least_powers(p, count - 1) }
 }
 
 // Returns the number from 0 to p^count - 1 that has the same `count` lowest digits as `n`.

@@ -30,33 +30,30 @@ proof fn matches_through(number: Number, exact: Ratio, middle: Ratio) {
   ratio.agreement_chains(exact, middle, number.known(), number.prime.value, number.precision)
 }
 
-proof fn sum_matches(
-  a: Ratio,
-  x: Number,
-  aligned_x: Int,
-  b: Ratio,
-  y: Number,
-  aligned_y: Int,
-  start: Int,
-  sum: Number,
-) {
+// To a lower precision, an exact operand agrees with its aligned digits.
+proof fn aligned_agrees(a: Ratio, x: Number, aligned: Ratio, precision: Int) {
+  spec p = x.prime.value
+
+  require x.matches(a), precision <= x.precision, agree(x.known(), aligned, p, precision)
+
+  claim agree(a, aligned, p, precision)
+  ratio.agreement_weakens(a, x.known(), p, x.precision, precision)
+  ratio.agreement_chains(a, x.known(), aligned, p, precision)
+}
+
+proof fn sum_matches(a: Ratio, left: Int, b: Ratio, right: Int, start: Int, sum: Number) {
   spec p = sum.prime.value
 
-  require x.prime == sum.prime, y.prime == sum.prime, sum.precision == min(x.precision, y.precision)
-  require x.matches(a), agree(x.known(), scaled(aligned_x, p, start), p, sum.precision)
-  require y.matches(b), agree(y.known(), scaled(aligned_y, p, start), p, sum.precision)
-  require sum.matches(scaled(aligned_x + aligned_y, p, start))
+  require agree(a, scaled(left, p, start), p, sum.precision)
+  require agree(b, scaled(right, p, start), p, sum.precision)
+  require sum.matches(scaled(left + right, p, start))
 
   claim sum.matches(a.plus(b))
-  left = scaled(aligned_x, p, start)
-  right = scaled(aligned_y, p, start)
-
-  // To the sum's precision, each exact operand agrees with its aligned digits.
-  ratio.agreement_weakens(a, x.known(), p, x.precision, sum.precision)
-  ratio.agreement_weakens(b, y.known(), p, y.precision, sum.precision)
-  ratio.agreement_chains(a, x.known(), left, p, sum.precision)
-  ratio.sums_agree(a, left, b, right, p, sum.precision)
-  ratio.sum_of_scaled(aligned_x, aligned_y, p, start, sum.precision)
+  ratio.sums_agree(a, scaled(left, p, start), b, scaled(right, p, start), p, sum.precision)
+  ratio.sum_of_scaled(left, right, p, start, sum.precision)
+  aligned_sum = scaled(left, p, start).plus(scaled(right, p, start))
+  matches_through(sum, aligned_sum, scaled(left + right, p, start))
+  matches_through(sum, a.plus(b), aligned_sum)
 }
 
 // The second factor is unit * p^start + O(p^precision), whose places needn't be in range.
@@ -98,18 +95,20 @@ proof fn product_matches(
   ratio.agreement_weakens(a.times(b), half_exact, p, x.precision + start, product.precision)
 }
 
-proof fn inverse_agrees(a: Ratio, x: Number, inverted_unit: Int) {
+// Only the lowest `count` digits need have been inverted.
+proof fn inverse_agrees(a: Ratio, x: Number, inverted_unit: Int, count: Int) {
   spec p = x.prime.value
   spec inverted = scaled(inverted_unit, p, -x.start)
-  spec precision = x.precision - 2 * x.start
+  spec precision = count - x.start
 
-  require x.matches(a), x.start < x.precision
-  require divides(power(p, x.precision - x.start), x.unit.value() * inverted_unit - 1)
+  require x.matches(a), 1 <= count <= x.precision - x.start
+  require divides(power(p, count), x.unit.value() * inverted_unit - 1)
 
   claim agree(a.inverted(), inverted, p, precision)
   ratio.start_of_scaled(x.unit.value(), p, x.start)
-  ratio.inverses_agree(a, x.known(), p, x.precision, x.start)
-  ratio.inverse_of_scaled(x.unit.value(), inverted_unit, p, x.start, x.precision - x.start)
+  ratio.agreement_weakens(a, x.known(), p, x.precision, x.start + count)
+  ratio.inverses_agree(a, x.known(), p, x.start + count, x.start)
+  ratio.inverse_of_scaled(x.unit.value(), inverted_unit, p, x.start, count)
   ratio.agreement_chains(a.inverted(), x.known().inverted(), inverted, p, precision)
 }
 
