@@ -37,7 +37,6 @@ proof fn aligned_agrees(a: Ratio, x: Number, aligned: Ratio, precision: Int) {
   require x.matches(a), precision <= x.precision, agree(x.known(), aligned, p, precision)
 
   claim agree(a, aligned, p, precision)
-  ratio.agreement_weakens(a, x.known(), p, x.precision, precision)
   ratio.agreement_chains(a, x.known(), aligned, p, precision)
 }
 
@@ -50,10 +49,8 @@ proof fn sum_matches(a: Ratio, left: Int, b: Ratio, right: Int, start: Int, sum:
 
   claim sum.matches(a.plus(b))
   ratio.sums_agree(a, scaled(left, p, start), b, scaled(right, p, start), p, sum.precision)
-  ratio.sum_of_scaled(left, right, p, start, sum.precision)
   aligned_sum = scaled(left, p, start).plus(scaled(right, p, start))
   matches_through(sum, aligned_sum, scaled(left + right, p, start))
-  matches_through(sum, a.plus(b), aligned_sum)
 }
 
 // The second factor is unit * p^start + O(p^precision), whose places needn't be in range.
@@ -106,7 +103,6 @@ proof fn inverse_agrees(a: Ratio, x: Number, inverted_unit: Int, count: Int) {
 
   claim agree(a.inverted(), inverted, p, precision)
   ratio.start_of_scaled(x.unit.value(), p, x.start)
-  ratio.agreement_weakens(a, x.known(), p, x.precision, x.start + count)
   ratio.inverses_agree(a, x.known(), p, x.start + count, x.start)
   ratio.inverse_of_scaled(x.unit.value(), inverted_unit, p, x.start, count)
   ratio.agreement_chains(a.inverted(), x.known().inverted(), inverted, p, precision)
