@@ -35,7 +35,8 @@ The digit at *place* n counts p^n, and places may be negative. A number's `preci
 | `Fraction(a, b)` | Makes a/b in lowest terms, or fails with `ZeroDenominator`. It has a `numerator` and a `denominator`. |
 | `Number.from_fraction(value, prime, precision)` | Converts a value, modulo p^precision. So do `from_int` and `from_integer`. |
 | `neg()`, `add(y)`, `sub(y)` | Keep the lower precision. Digits that cancel aren't replaced. |
-| `mul(y)`, `div(y)`, `reciprocal()`, `pow(n)` | Keep as many digits as the operand with fewer. Anything to the power 0 is 1, with at least one digit. |
+| `mul(y)`, `div(y)`, `reciprocal()`, `pow(n)` | Keep as many digits as the operand with fewer, unless n is 0. |
+| `pow(0)` | Is 1, even if the number may be zero. Its precision is the largest of the number's precision, its count of digits, and 1. |
 | `digits()`, `digit_count()` | The digits from `start` up to `precision`, lowest first, and how many they are. |
 | `digit(place)` | One digit, or none if it's unknown. |
 | `may_be_zero()` | Whether every known digit is zero. |
@@ -71,6 +72,7 @@ These are proved for every call that returns or fails. The proofs rely on the cl
 **Digits and arithmetic**
 - Converting a value gives its own digits, to the precision that you asked for.
 - Whatever exact fractions lie behind the operands, the result of `neg`, `add`, `sub`, `mul`, `div`, `reciprocal`, `pow` or `truncate` has the digits of the exact answer. So a digit that depends on an unknown one is never reported. Each has the precision that's given in the table above.
+- A power of 0 is 1, with no lower a precision and no fewer digits than the number that it came from. It's never refused for a number that may be zero.
 - `digits`, `digit`, `valuation` and `residue` report those digits rightly. `digit` is none exactly from the precision on, and `residue` exactly if `start` is negative.
 - A number's text has a term for each known digit that isn't zero, and then its precision.
 - A division or a negative power is refused if the divisor can't be told from zero. Otherwise arithmetic is refused only for different primes or a place out of range.
@@ -96,6 +98,7 @@ These are only tested, mostly against exact fractions and exhaustive searches:
 - that `add`, `sub`, `mul` and `div` keep every digit that can be known
 - that a seed which is too short for the proof above is still accepted if it singles out a root, and gets `:no_root` if it's clear of them all, where roots in an extension count too
 - the text of a `Fraction`
+- that a power of 0, and its arithmetic with a short number, come at once however far from the units it began
 
 ## Speed
 bench/main.stet times each operation. With a million 7-adic digits, a product took 0.05 s, a quotient or a square root 0.2 s, and a recovery 0.5 s.
@@ -103,5 +106,7 @@ bench/main.stet times each operation. With a million 7-adic digits, a product to
 Make a `Prime` once and keep it. Confirming a 63-bit one means factoring p - 1, which took about 0.06 ms, or about 1 ms if that has two large factors.
 
 Two costs are quadratic. `Fraction.from_integers` took 0.5 s for parts of a million bits, and 8 s for four million. `lift_root` can grow with the square of the degree, as when the seed has no digits, has p in its denominator, or fits many roots. At degree 16,000 that took up to 8 s.
+
+A power of 0 comes back at once, though it may have a great many digits: `O(5^1000000000000000)` gives 1 with 10^15 of them. Its sum, difference, product and quotient, either way round, with a number that has a few digits near the units come at once too. Work that needs all of its digits may cost what so many digits cost, and so may never finish. That includes printing it, `digits`, `neg`, `reciprocal`, a negative power, `recover`, and using it as a seed. Use `truncate` first, which is quick.
 
 Time and memory grow with the count of digits, and nothing limits that, so check a precision that comes from outside. For `residue` they also grow with the digits' distance from the units, as its result does. How long a call takes depends on its values, so don't use this for secrets.
