@@ -11,12 +11,20 @@ None.
 5. If the answer is within my bounds and I kept enough digits, I get it back.
 6. A lifted root is a true root, and the only one that begins with the digits that I gave.
 7. A power of 0 is never known to fewer places than the number it came from, nor to fewer than that number's count of digits, nor to fewer than one.
+8. Every entry in a list of roots is a true root, and every digit that I'm given is that root's.
+9. No p-adic root is missing from the list or listed twice, and each has its true multiplicity.
+10. A listed root comes with a fraction exactly if it is that fraction.
 
 ## Other rules
 - A precision n means known modulo p^n, as in the usual O(p^n). It doesn't count from the first digit that isn't zero.
 - There are enough digits to recover a fraction if p^n > 2 × the numerator's bound × the denominator's bound. n is the precision, or if p is in the denominator, the count of digits plus its power there. With fewer, recovery is refused even if just one fraction happens to match.
 - The prime is any that fits an Int. Numerators, denominators and coefficients may be of any size.
-- A polynomial's coefficients are exact integers, the caller gives a seed of the root's first digits, and a repeated root is refused.
+- A polynomial's coefficients are exact integers. To lift a root, the caller gives a seed of its first digits, and a repeated root is refused.
 - A seed has to rule out the roots in an extension of the p-adic numbers too. Otherwise it gets `:not_isolated`, even if no p-adic root begins with it.
+- Listing roots takes no seed and no bounds, and refuses only the zero polynomial. Roots that lie only in an extension are left out, however close they come.
+- Each listed root has exactly the precision that was asked for, which may be zero or negative. Roots that agree in all of those digits are still separate entries.
+- At the lowest place where two roots' digits differ, the one with the smaller digit is listed first, even if that's beyond the precision. So the precision changes nothing in the list but the count of digits.
+- A root that's lifted from a seed is in the list for the same prime and precision, with multiplicity 1.
+- With any prime, a listing takes a few seconds at most for degree 100 with coefficients of 200 decimal digits at precision 20, or for a cubic with two roots that share 1,000 digits. So do both 7-adic roots of x^2 - 2, to a million digits.
 - `x.pow(0)` is 1, and its precision is the largest of x's precision, x's count of digits, and 1. It's never refused for a number that may be zero.
 - A power of 0 comes back at once, however far x is from the units. So do its sum, difference, product and quotient, either way round, with a number that has a few digits near the units.
