@@ -161,7 +161,7 @@ fn is_strong_probable_prime(n: Int, witness: Size) -> Bool {
   pow_mod(witness, exponent, n) == 1
 }
 
-fn pow_mod(base: Int, exponent: Int, modulus: Int) -> Int {
+internal fn pow_mod(base: Int, exponent: Int, modulus: Int) -> Int {
   require base >= 0, exponent >= 0, modulus >= 2
 
   claim 0 <= result < modulus and divides(modulus, power(base, exponent) - result)
