@@ -1,0 +1,99 @@
+// Splits a polynomial into factors that have no repeated root.
+
+part of polynomial
+
+// The greatest common divisor of two polynomials, and what's left of the first without it.
+type CommonFactor { factor: Polynomial, rest: Polynomial }
+
+// Returns factors whose product is this polynomial, but for a constant. The first has each root
+// once, the second those that are repeated, the third those that are at least triple, and so on.
+fn Polynomial.layers(self) -> List<Polynomial> {
+  require not @coefficients.is_empty()
+
+  repeats = @common_factor(@derivative())
+  var layers: List<Polynomial> = [repeats.rest], rest = repeats.factor
+  while rest.coefficients.size > 1 {
+    shared = rest.common_factor(layers[layers.size - 1])
+    layers.push(shared.factor)
+    rest = shared.rest
+  }
+
+  layers
+}
+
+// Euclid's algorithm would swell the coefficients, so this is the method of Char, Geddes and
+// Gonnet. It takes the gcd of the two values at a large power of 2, and reads its digits as
+// coefficients. If that polynomial divides both, it's the greatest that does. Otherwise the values
+// shared a factor by chance, which a larger power leaves room for.
+fn Polynomial.common_factor(self, other: Polynomial) -> CommonFactor {
+  var bits = max(@coefficient_bits(), other.coefficient_bits()) + 2
+  loop {
+    value = packed(@coefficients, bits)
+    other_value = packed(other.coefficients, bits)
+    factor = unpacked(value.magnitude.gcd(other_value.magnitude).to_integer(), bits).primitive()
+    divisor = packed(factor.coefficients, bits)
+    rest = unpacked(divide(value, divisor).quotient, bits)
+    other_rest = unpacked(divide(other_value, divisor).quotient, bits)
+    if @equals_product(factor, rest) and other.equals_product(factor, other_rest) {
+      return CommonFactor { factor, rest }
+    }
+
+    bits *= 2
+  }
+}
+
+fn Polynomial.coefficient_bits(self) -> Int {
+  @coefficients.map(coefficient => coefficient.magnitude.bit_length()).max() else 0
+}
+
+// Divides the coefficients by their greatest common divisor.
+fn Polynomial.primitive(self) -> Polynomial {
+  var common = big.Nat.zero()
+  for coefficient in @coefficients { common = common.gcd(coefficient.magnitude) }
+
+  divisor = common.to_integer()
+  Polynomial.from_integers(@coefficients.map(coefficient => divide(coefficient, divisor).quotient))
+}
+
+// Returns the value at 2^bits.
+fn packed(coefficients: [Integer], bits: Size) -> Integer {
+  if coefficients.is_empty() { return Integer.from_int(0) }
+  if coefficients is [constant] { return constant }
+
+  // allow(may-not-terminate): the list is halved each time, as Horner's rule would be quadratic.
+  half = coefficients.size / 2
+  packed(coefficients[half..], bits).shl(half * bits).add(packed(coefficients[..half], bits))
+}
+
+// Returns the polynomial with the smallest coefficients, of either sign, whose value at 2^bits is
+// n.
+fn unpacked(n: Integer, bits: Size) -> Polynomial {
+  Polynomial.from_integers(signed_digits(n, bits, n.magnitude.bit_length() / bits + 2))
+}
+
+fn signed_digits(n: Integer, bits: Size, count: Size) -> List<Integer> {
+  if count == 1 { return [n] }
+
+  half = count / 2
+  high = n.shr(half * bits - 1).add_int(1).shr(1)  // This rounds to the nearest.
+  low = n.sub(high.shl(half * bits))
+
+  // allow(may-not-terminate): the count is halved each time.
+  signed_digits(low, bits, half) + signed_digits(high, bits, count - half)
+}
+
+fn Polynomial.equals_product(self, g: Polynomial, h: Polynomial) -> Bool {
+  size = max(@coefficients.size, g.coefficients.size + h.coefficients.size)
+  product = List.filled_by(size, degree => product_term(g, h, degree))
+  Polynomial.from_integers(product) == self
+}
+
+// Returns the coefficient of x^degree in the product.
+fn product_term(g: Polynomial, h: Polynomial, degree: Size) -> Integer {
+  var sum = Integer.from_int(0)
+  for at in max(degree + 1 - h.coefficients.size, 0)..min(degree + 1, g.coefficients.size) {
+    sum = sum.add(g.coefficients[at].mul(h.coefficients[degree - at]))
+  }
+
+  sum
+}
