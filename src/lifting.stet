@@ -189,17 +189,24 @@ fn Polynomial.slope_valuation(self, seed: Approximation) -> Size fails LiftError
     divides(power(disk.p, disk.known), @taylor(disk.center, 1, 0))
   }
 
+  term = @find_dominant_term(seed)
+  proof if term.degree == 0 { constant_term_dominates(self, disk, term) }
+  proof if term.degree == 1 { linear_term_dominates(self, disk, term) }
+  proof if term.degree > 1 { higher_term_dominates(self, disk, term) }
+  if term.degree == 0 { fail :no_root }
+  if term.degree > 1 { fail :not_isolated }
+  term.valuation - seed.known
+}
+
+// Tries ever more digits until the dominant term shows.
+fn Polynomial.find_dominant_term(self, seed: Approximation) -> DominantTerm {
+  require not @coefficients.is_empty()
+
+  claim @is_dominated_by(result, seed.disk(), @coefficients.size)
+
   var width = seed.known + 1
   loop {
-    if @dominant_term(seed, width) is some(term) {
-      proof if term.degree == 0 { constant_term_dominates(self, disk, term) }
-      proof if term.degree == 1 { linear_term_dominates(self, disk, term) }
-      proof if term.degree > 1 { higher_term_dominates(self, disk, term) }
-      if term.degree == 0 { fail :no_root }
-      if term.degree > 1 { fail :not_isolated }
-      return term.valuation - seed.known
-    }
-
+    if @dominant_term(seed, width) is some(term) { return term }
     width *= 2
   }
 }

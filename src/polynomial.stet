@@ -1,11 +1,12 @@
 // Polynomials with exact integer coefficients.
 
-part hensel, layers, lifting, newton, reach, roots, taylor
+part hensel, isolating, layers, lifting, newton, reach, roots, taylor
 
 import big { Integer, power }
 import ./divisibility { Whole, congruent_divides, divides, divides_sum, factors_add, fewer_factors }
+import ./field { roots_mod_prime }
 import ./integers { divide }
-import ./modular { factor_out, inverse, low_digits, prime_power }
+import ./modular { digit_at, factor_out, inverse, low_digits, prime_power }
 import ./number { Number, Place }
 import ./prime { Prime }
 import ./ratio { Ratio, agree, scaled }

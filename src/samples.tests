@@ -102,3 +102,8 @@ pub fn product_of(factors: [Polynomial]) -> Polynomial {
 
   Polynomial.from_integers(product)
 }
+
+// Returns b*x - a for the root a/b.
+pub fn line_through(root: Fraction) -> Polynomial {
+  Polynomial.from_integers([root.numerator.neg(), root.denominator])
+}

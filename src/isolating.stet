@@ -1,0 +1,92 @@
+// Finds a seed for each root of a polynomial that has no repeated one.
+
+part of polynomial
+
+// Returns a seed that `lift_root` accepts for each root, in the order of their digits.
+fn Polynomial.seeds(self, prime: Prime) -> List<Number> {
+  valuations = @coefficients.map(coefficient => factor_out(coefficient, prime)?.count)
+  deepest = valuations[valuations.size - 1] else panic("a leading coefficient isn't zero")
+
+  // A root that starts lower has a digit where the others have zero, and so comes later.
+  var seeds = @seeds_at(prime, 0)
+  for shift in 1..deepest + 1 {
+    if may_cancel(valuations, shift) { seeds += @seeds_at(prime, shift) }
+  }
+
+  seeds
+}
+
+// Whether two terms of f(x) tie for the lowest digit when x starts at place -shift, as they must
+// for a root. It's given the valuation of each coefficient that isn't zero.
+fn may_cancel(valuations: [Int?], shift: Size) -> Bool {
+  var lowest: Int? = none, is_tied = false
+  for degree, valuation in valuations {
+    start = (valuation else continue) - degree * shift
+    if lowest is some(place) and place < start { continue }
+    is_tied = lowest == start
+    lowest = start
+  }
+
+  is_tied
+}
+
+// Returns the seeds of the roots whose denominators have exactly `shift` factors of p.
+fn Polynomial.seeds_at(self, prime: Prime, shift: Size) -> List<Number> {
+  shifted = @with_roots_shifted(prime, shift)
+  unknown = Approximation { value: Integer.from_int(0), prime, known: 0 }
+  var digits = shifted.next_digits(unknown, shifted.find_dominant_term(unknown))
+  if shift > 0 { digits.retain(digit => digit != 0) }
+  shifted.isolate_each(unknown, digits)
+    .map(root => Number.from_scaled(root.value, -shift, prime, root.known - shift))
+}
+
+// Singles out each root that begins with `rough`, and goes on with one of these digits.
+fn Polynomial.isolate_each(self, rough: Approximation, digits: [Int]) -> List<Approximation> {
+  var found = List<Approximation>()
+  for digit in digits {
+    // allow(may-not-terminate): no root is repeated, so enough digits tell any two apart.
+    found += @isolate(rough.extended(Integer.from_int(digit), 1))
+  }
+
+  found
+}
+
+// Singles out each root that begins with `rough`. The dominant term's degree counts them, along
+// with those in extensions, which drop out at the first place where they have no digit.
+fn Polynomial.isolate(self, rough: Approximation) -> List<Approximation> {
+  term = @find_dominant_term(rough)
+  if term.degree == 0 { return [] }
+  if term.degree == 1 { return [rough] }
+  @isolate_each(rough, @next_digits(rough, term))
+}
+
+// Goes on with `count` more digits, which are the lowest of `digits`.
+fn Approximation.extended(self, digits: Integer, count: Size) -> Approximation {
+  value = @value.add(digits.mul(prime_power(@prime, @known)))
+  Approximation { value, prime: @prime, known: @known + count }
+}
+
+// Returns the digits that can come next in a root, lowest first. They're the roots modulo p of
+// f(rough + p^known * y), once that's divided by the dominant term's power of p.
+fn Polynomial.next_digits(self, rough: Approximation, term: DominantTerm) -> List<Int> {
+  taylor = @taylor_terms(rough, term.degree + 1, term.valuation + 1)
+  lowest_digits = List.filled_by(
+    taylor.size,
+    degree => digit_at(taylor[degree], rough.prime, term.valuation - degree * rough.known),
+  )
+  roots_mod_prime(lowest_digits, rough.prime)
+}
+
+// Returns the first `count` coefficients of the Taylor series around `rough`, modulo p^width.
+fn Polynomial.taylor_terms(self, rough: Approximation, count: Size, width: Size) -> List<Integer> {
+  require count <= @coefficients.size
+
+  modulus = prime_power(rough.prime, width)
+  var taylor = copy @coefficients, terms = List<Integer>()
+  for degree in 0..count {
+    @divide_again(edit taylor, rough.value, degree, modulus)
+    terms.push(divide(taylor[degree], modulus).remainder)
+  }
+
+  terms
+}
