@@ -1,7 +1,7 @@
 // P-adic numbers: numbers that are known modulo a power of a prime, and keep track of which power.
 //
 // Convert fractions to Numbers, calculate with them or lift a Polynomial's root, and then recover
-// the Fraction behind the result.
+// the Fraction behind the result. A Polynomial can also list all of its Roots.
 
 pub module
 
@@ -28,6 +28,8 @@ pub type RecoveryError = number.RecoveryError
 
 pub type Polynomial = polynomial.Polynomial
 pub type LiftError = polynomial.LiftError
+pub type Root = polynomial.Root
+pub type ZeroPolynomial = polynomial.ZeroPolynomial
 
 // An exact fraction, which only claims use.
 pub type Ratio = ratio.Ratio

@@ -1,6 +1,6 @@
 // Polynomials with exact integer coefficients.
 
-part hensel, isolating, layers, lifting, newton, reach, roots, taylor
+part hensel, isolating, layers, lifting, listing, newton, reach, roots, taylor
 
 import big { Integer, power }
 import ./divisibility { Whole, congruent_divides, divides, divides_sum, factors_add, fewer_factors }
