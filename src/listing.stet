@@ -7,6 +7,8 @@ pub data Root {
   value: Number,
   // This is 1 for a simple root.
   multiplicity: Int,
+  // The exact root, or none if it's irrational.
+  fraction: Fraction?,
 }
 
 pub data ZeroPolynomial {}
@@ -34,8 +36,53 @@ fn describe_root(layers: [Polynomial], seed: Number, precision: Place) -> Root {
 
   // Of the layers that have the root, this has the lowest degree.
   layer = layers[multiplicity - 1]
-  value = layer.lift_isolated(seed, precision) else panic("this layer has the root")
-  Root { value, multiplicity }
+  fraction = layer.fraction_in(seed)
+  value = if fraction is some(exact) {
+    Number.from_fraction(exact, seed.prime, precision)
+  } else {
+    layer.lift_isolated(seed, precision) else panic("this layer has the root")
+  }
+
+  Root { value, multiplicity, fraction }
+}
+
+// Returns the root that the seed singles out, if it's a fraction.
+fn Polynomial.fraction_in(self, seed: Number) -> Fraction? {
+  bounds = @fraction_bounds()
+
+  // With fewer digits than the seed has, this could recover a neighboring root.
+  root = try @lift_isolated(seed, max(bounds.digits_needed(seed.prime), seed.precision))
+  candidate = root.recover(bounds) catch problem {
+    match problem {
+      :no_fraction => return none
+      :too_few_digits(_) => panic("the root has as many digits as the bounds need")
+    }
+  }
+
+  // An irrational root may match a fraction by chance.
+  if @is_zero_at(candidate) { candidate } else { none }
+}
+
+// If a root other than 0 is a fraction, then its numerator divides the lowest coefficient that
+// isn't zero, and its denominator divides the highest.
+fn Polynomial.fraction_bounds(self) -> Bounds {
+  var lowest = 0
+  while @coefficients[lowest].is_zero() { lowest += 1 }
+
+  highest = @coefficients.size - 1
+  Bounds.from_integers(@coefficients[lowest].abs(), @coefficients[highest].abs()) catch _ {
+    panic("neither coefficient is zero")
+  }
+}
+
+fn Polynomial.is_zero_at(self, x: Fraction) -> Bool {
+  var top = Integer.from_int(0), bottom = Integer.from_int(1)
+  for coefficient in reverse @coefficients {
+    top = top.mul(x.numerator).add(coefficient.mul(bottom))
+    bottom = bottom.mul(x.denominator)
+  }
+
+  top.is_zero()
 }
 
 // Lifts a seed that fits one simple root at most. Returns none if it fits none.

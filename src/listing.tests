@@ -1,11 +1,14 @@
 import ./fraction { Fraction }
+import ./number { max_place }
 import ./samples {
   PrimeChoice, Sample, SmallPlace, chosen_prime, exact_product, exact_sum, exact_term,
   exact_valuation, has_digits_of, line_through, product_of,
 }
 
 fn Root.summary(self) -> Text {
-  if @multiplicity == 1 { "{@value}" } else { "{@value}, {@multiplicity} times" }
+  exact = if @fraction is some(fraction) { " = {fraction}" } else { "" }
+  repeats = if @multiplicity == 1 { "" } else { ", {@multiplicity} times" }
+  "{@value}{exact}{repeats}"
 }
 
 fn listed(f: Polynomial, base: Int, precision: Place) -> List<Text> {
@@ -36,6 +39,7 @@ test "17 has 2-adic square roots, and 5 has none" {
 test "roots in an extension are left out, however close they come" {
   expect listed(Polynomial([-147, 0, 1]), 7, 4) == []
   expect listed(quadratic_around(Fraction(1, 1), exact_term(3, Prime(7), 40)), 7, 4) == []
+  expect listed(Polynomial([0, -125, 0, 1]), 5, 4) == ["O(5^4) = 0"]
 }
 
 test "a constant has no roots, unless it's zero" {
@@ -50,6 +54,66 @@ test "roots are found in a base of 61 bits" {
   expect listed(Polynomial([-2, 0, 1]), p, 1)
     == ["2147483648 + O({p}^1)", "2305843007066210303 + O({p}^1)"]
   expect listed(Polynomial([1, 0, 1]), p, 1) == []
+}
+
+test "zero, a repeated root and one with p in its denominator are listed at any precision" {
+  f = Polynomial([0, -2, 17, -21, -1, 7])
+  expect listed(f, 7, 3) == [
+    "O(7^3) = 0",
+    "1 + O(7^3) = 1, 2 times",
+    "5 + 6*7 + 6*7^2 + O(7^3) = -2",
+    "7^-1 + O(7^3) = 1/7",
+  ]
+  for low in [-2, -max_place] {
+    expect listed(f, 7, low) == ["0", "1, 2 times", "-2", "1/7"].map(rest => "O(7^{low}) = {rest}")
+  }
+}
+
+expect listed(Polynomial([0, 0, 3]), 7, max_place) == ["O(7^{max_place}) = 0, 2 times"]
+
+test "roots that share a thousand digits are two entries" {
+  far = exact_sum(Fraction(1, 1), exact_term(1, Prime(5), 1000))
+  f = product_of([Polynomial([1, -2, 1]), line_through(far)])
+  expect listed(f, 5, 3) == ["1 + O(5^3) = 1, 2 times", "1 + O(5^3) = {far}"]
+  expect listed(f, 5, 1001) == ["1 + O(5^1001) = 1, 2 times", "1 + 5^1000 + O(5^1001) = {far}"]
+}
+
+test "an irrational root gets no fraction, however many digits it shares with one" {
+  f = Polynomial.from_integers([
+    Integer.from_int(7).pow(40).add_int(1).neg(),
+    Integer.from_int(0),
+    Integer.from_int(1),
+  ])
+  expect listed(f, 7, 3) == ["1 + O(7^3)", "6 + 6*7 + 6*7^2 + O(7^3)"]
+
+  // That holds even if the fraction is another root.
+  expect listed(product_of([f, Polynomial([-1, 1])]), 7, 3)
+    == ["1 + O(7^3) = 1", "1 + O(7^3)", "6 + 6*7 + 6*7^2 + O(7^3)"]
+
+  // x^30 + x - 7 has a root that shares 30 digits with 7, far more than the coefficients have.
+  sparse = Polynomial([-7, 1] + List.filled(28, 0) + [1])
+  expect listed(product_of([sparse, Polynomial([-7, 1])]), 7, 3)[..2]
+    == ["7 + O(7^3) = 7", "7 + O(7^3)"]
+}
+
+test "a square root has a fraction exactly if it's of a square" {
+  for square in 1..3000 {
+    for root in Polynomial([-square, 0, 1]).roots(Prime(7), 8) {
+      expect (root.fraction is not none) == (square.isqrt().pow(2) == square)
+    }
+  }
+}
+
+test "the roots 1 to 100 come in the order of their digits" {
+  counted = List.filled_by(100, at => Fraction(at + 1, 1))
+  f = product_of(counted.map(line_through))
+  roots = f.roots(Prime(Int.max_value() - 24), 20)
+  expect roots.size == 100 and roots.filter_map(root => root.fraction) == counted
+
+  binary = f.roots(Prime(2), 20)
+  fractions = binary.filter_map(root => root.fraction)
+  expect binary.size == 100 and counted.all(fraction => fractions.has(fraction))
+  expect "{fractions[..5]}" == "[64, 32, 96, 16, 80]" and "{fractions[99]}" == "63"
 }
 
 // Whether a has the smaller digit, at the lowest place where the two differ.
@@ -87,7 +151,7 @@ test "the fractions that a polynomial was made from are listed in order" (
   for exact in distinct {
     root = roots[distinct.count(other => comes_before(other, exact, prime))]
     expect root.value.precision == precision and has_digits_of(root.value, exact)
-    expect root.multiplicity == planted.count(other => other == exact)
+    expect root.multiplicity == planted.count(other => other == exact) and root.fraction == exact
   }
 }
 
@@ -119,4 +183,18 @@ test "the simple roots are those that lifting finds by trying each digit" (
     expect simple.map(root => root.value)
       == lifted_by_search(f, Number.from_int(0, Prime(base), -10), 60, precision)
   }
+}
+
+test "the precision changes only the count of digits, and a square doubles each multiplicity" (
+  choice: PrimeChoice,
+  coefficients: [i16; 6],
+  precision: SmallPlace,
+) {
+  (f, prime) = (Polynomial(coefficients.map(n => Int(n))), chosen_prime(choice))
+  if f.coefficients.is_empty() { return }
+  roots = f.roots(prime, precision)
+  expect roots
+    == f.roots(prime, 40).map(root => Root { ..root, value: root.value.truncate(precision) })
+  expect product_of([f, f]).roots(prime, precision)
+    == roots.map(root => Root { ..root, multiplicity: 2 * root.multiplicity })
 }

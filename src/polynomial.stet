@@ -3,8 +3,10 @@
 part hensel, isolating, layers, lifting, listing, newton, reach, roots, taylor
 
 import big { Integer, power }
+import ./bounds { Bounds }
 import ./divisibility { Whole, congruent_divides, divides, divides_sum, factors_add, fewer_factors }
 import ./field { roots_mod_prime }
+import ./fraction { Fraction }
 import ./integers { divide }
 import ./modular { digit_at, factor_out, inverse, low_digits, prime_power }
 import ./number { Number, Place }
