@@ -57,10 +57,48 @@ fn Polynomial.isolate(self, rough: Approximation) -> List<Approximation> {
   term = @find_dominant_term(rough)
   if term.degree == 0 { return [] }
   if term.degree == 1 { return [rough] }
-  @isolate_each(rough, @next_digits(rough, term))
+
+  digits = @next_digits(rough, term)
+  if digits.size == 1 and rough.known > 1 {
+    // The roots may share a long run of digits, which would be slow to find one at a time.
+    guess = @guess_mean(rough, term)
+    shared = @shared_digits(rough, term, guess)
+    if shared > 1 {
+      return @isolate(rough.extended(low_digits(guess, rough.prime, shared), shared))
+    }
+  }
+
+  @isolate_each(rough, digits)
 }
 
-// Goes on with `count` more digits, which are the lowest of `digits`.
+// Guesses as many digits again as `rough` has, of the mean of the roots that begin with it. If
+// there are n of them, then the (n - 1)th derivative has a simple root near that mean, and this
+// takes a step of Newton's method toward it.
+fn Polynomial.guess_mean(self, rough: Approximation, term: DominantTerm) -> Integer {
+  prime = rough.prime
+  taylor = @taylor_terms(rough, term.degree + 1, term.valuation + rough.known)
+  slope = factor_out(taylor[term.degree].mul_int(term.degree), prime)
+    else panic("a dominant term isn't zero")
+  error = divide(taylor[term.degree - 1], prime_power(prime, slope.count + rough.known)).quotient
+  low_digits(error.neg().mul(inverse(slope.rest, prime, rough.known)), prime, rough.known)
+}
+
+// Returns how many of the guessed digits come next in every root that begins with `rough`. That's
+// as many as leave its term dominant. With each, a lower term gains on it by their gap in degree.
+fn Polynomial.shared_digits(self, rough: Approximation, term: DominantTerm, guess: Integer) -> Int {
+  longer = rough.extended(guess, rough.known)
+  var shared = rough.known
+  taylor = @taylor_terms(longer, term.degree, term.valuation + term.degree * shared)
+  for degree, coefficient in taylor {
+    factored = factor_out(coefficient, rough.prime) else continue
+    lead = factored.count + degree * rough.known - term.valuation
+    shared = min(shared, lead.floor_div(term.degree - degree))
+  }
+
+  shared
+}
+
+// Goes on with the `count` digits of `digits`.
 fn Approximation.extended(self, digits: Integer, count: Size) -> Approximation {
   value = @value.add(digits.mul(prime_power(@prime, @known)))
   Approximation { value, prime: @prime, known: @known + count }

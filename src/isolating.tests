@@ -1,5 +1,7 @@
 import ./fraction { Fraction }
-import ./samples { PrimeChoice, Sample, chosen_prime, has_digits_of, line_through, product_of }
+import ./samples {
+  PrimeChoice, Sample, chosen_prime, exact_sum, exact_term, has_digits_of, line_through, product_of,
+}
 
 fn seed_texts(coefficients: [Int], base: Int) -> List<Text> {
   Polynomial(coefficients).seeds(Prime(base)).map(seed => "{seed}")
@@ -17,10 +19,9 @@ test "roots in an extension get no seed, and no seed fits them" {
   expect seed_texts([0, -125, 0, 1], 5) == ["O(5^2)"]
 }
 
-test "each root has one seed, which lifts to it" (choice: PrimeChoice, samples: [Sample; 5]) {
-  prime = chosen_prime(choice)
+fn expect_one_seed_each(drawn: [Fraction], prime: Prime) {
   var roots = List<Fraction>()
-  for sample in samples { roots.push_unique(sample.exact(prime)) }
+  for root in drawn { roots.push_unique(root) }
 
   f = product_of(roots.map(line_through))
   seeds = f.seeds(prime)
@@ -28,5 +29,22 @@ test "each root has one seed, which lifts to it" (choice: PrimeChoice, samples: 
   for root in roots {
     matching = seeds.filter(seed => has_digits_of(seed, root))
     expect matching.size == 1 and has_digits_of(f.lift_root(matching[0], 40), root)
+  }
+}
+
+test "each root has one seed, which lifts to it" (choice: PrimeChoice, samples: [Sample; 5]) {
+  prime = chosen_prime(choice)
+  expect_one_seed_each(samples.map(sample => sample.exact(prime)), prime)
+}
+
+test "skipping a run of shared digits loses no root, wherever each one leaves it" (
+  sample: Sample,
+  exits: [(i8, u8); 4],
+) {
+  // A mean is less like its roots if the prime divides their count, as 2 and 3 can.
+  for base in [2, 3, 7] {
+    prime = Prime(base)
+    gaps = exits.map(((multiple, place)) => exact_term(multiple, prime, place))
+    expect_one_seed_each(gaps.map(gap => exact_sum(sample.exact(prime), gap)), prime)
   }
 }
