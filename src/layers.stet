@@ -60,8 +60,10 @@ fn packed(coefficients: [Integer], bits: Size) -> Integer {
   if coefficients.is_empty() { return Integer.from_int(0) }
   if coefficients is [constant] { return constant }
 
-  // allow(may-not-terminate): the list is halved each time, as Horner's rule would be quadratic.
+  // Horner's rule would be quadratic.
   half = coefficients.size / 2
+
+  // allow(may-not-terminate): the list is halved each time.
   packed(coefficients[half..], bits).shl(half * bits).add(packed(coefficients[..half], bits))
 }
 
