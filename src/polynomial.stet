@@ -1,11 +1,11 @@
 // Polynomials with exact integer coefficients.
 
-part hensel, isolating, layers, lifting, listing, newton, reach, roots, taylor
+part branching, hensel, isolating, layers, lifting, listing, newton, reach, roots, taylor
 
 import big { Integer, power }
 import ./bounds { Bounds }
 import ./divisibility { Whole, congruent_divides, divides, divides_sum, factors_add, fewer_factors }
-import ./field { roots_mod_prime }
+import ./field { are_rising_digits, roots_mod_prime }
 import ./fraction { Fraction }
 import ./integers { divide }
 import ./modular { digit_at, factor_out, inverse, low_digits, prime_power }

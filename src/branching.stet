@@ -1,0 +1,143 @@
+// Why a root's next digit is a root of the dominant terms modulo p. Nothing here runs.
+
+part of polynomial
+
+// The digit of n that follows the disk's.
+spec fn Disk.next_digit(self, n: Int) -> Int {
+  if @p < 2 {
+    0
+  } else {
+    divisibility.cofactor(power(@p, @known), n - @center).floor_mod(@p)
+  }
+}
+
+// The part of the disk that goes on with this digit.
+spec fn Disk.branch(self, digit: Int) -> Disk {
+  Disk { center: @center + digit * power(@p, @known), p: @p, known: @known + 1 }
+}
+
+proof fn is_in_a_branch(disk: Disk, n: Int) {
+  require disk.has(n)
+  claim 0 <= disk.next_digit(n) < disk.p and disk.branch(disk.next_digit(n)).has(n)
+
+  rest = divisibility.cofactor(power(disk.p, disk.known), n - disk.center)
+  divisibility.divides_multiple(
+    power(disk.p, disk.known + 1),
+    n - disk.branch(disk.next_digit(n)).center,
+    rest.floor_div(disk.p),
+  )
+}
+
+// Whether n has only zeros below `place`, and this digit there, modulo p.
+spec fn leads_with(n: Int, digit: Int, p: Int, place: Int) -> Bool {
+  place >= 0 and divides(power(p, place + 1), n - digit * power(p, place))
+}
+
+// Whether these are the terms' digits at the dominant term's level.
+spec fn Polynomial.has_leading_digits(self, disk: Disk, level: Int, digits: [Int]) -> Bool {
+  every degree in 0..digits.size {
+    leads_with(@taylor(disk.center, degree, 0), digits[degree], disk.p, level - degree * disk.known)
+  }
+}
+
+proof fn term_has_leading_digit(
+  f: Polynomial,
+  disk: Disk,
+  term: DominantTerm,
+  degree: Int,
+  reduced: Int,
+  digit: Int,
+) {
+  spec p = disk.p
+  spec place = term.valuation - degree * disk.known
+  spec exact = f.taylor(disk.center, degree, 0)
+
+  require is_prime(p), disk.known >= 0, f.is_dominated_by(term, disk, f.coefficients.size)
+  require 0 <= degree <= term.degree,
+    reduced >= 0,
+    divides(power(p, term.valuation + 1), exact - reduced)
+  require digit == reduced / power(p, place) % p
+
+  claim leads_with(exact, digit, p, place) and 0 <= digit < p
+  claim degree < term.degree or digit != 0
+
+  prove f.term_reaches(disk, degree, term.valuation)
+  prove term.valuation - term.degree * disk.known >= 0
+  prove 0 <= place <= term.valuation
+  fewer_factors(p, term.valuation + 1, place + 1, exact - reduced)
+  fewer_factors(p, term.valuation + 1, place, exact - reduced)
+  congruent_divides(power(p, place), exact, reduced)
+  high = reduced / power(p, place)
+  prove reduced == high * power(p, place)
+  divisibility.divides_multiple(power(p, place + 1), reduced - digit * power(p, place), high / p)
+  divides_sum(power(p, place + 1), exact - reduced, reduced - digit * power(p, place))
+}
+
+proof fn leading_digits_multiply(p: Int, a: Int, of_a: Int, m: Int, b: Int, of_b: Int, n: Int) {
+  require p >= 2, leads_with(a, of_a, p, m), leads_with(b, of_b, p, n)
+  claim leads_with(a * b, of_a * of_b, p, m + n)
+
+  big.exponents_add(p, m, n)
+  x = divisibility.cofactor(power(p, m + 1), a - of_a * power(p, m))
+  y = divisibility.cofactor(power(p, n + 1), b - of_b * power(p, n))
+  prove a == power(p, m) * (of_a + p * x) and b == power(p, n) * (of_b + p * y)
+  divisibility.divides_multiple(
+    power(p, m + n + 1),
+    a * b - of_a * of_b * power(p, m + n),
+    x * of_b + y * of_a + p * x * y,
+  )
+}
+
+// Horner's rule on the Taylor series does to the leading digits what it does to the terms.
+proof fn difference_leads(f: Polynomial, disk: Disk, level: Int, digits: [Int], n: Int, from: Int) {
+  spec p = disk.p
+  spec place = level - from * disk.known
+
+  require disk.has(n), f.has_leading_digits(disk, level, digits), 0 <= from < digits.size
+  require f.terms_reach(disk, digits.size, f.coefficients.size, level + 1)
+  decreases digits.size - from
+
+  claim leads_with(
+    f.difference(disk.center, from, n, 1, 0),
+    field.value(digits, disk.next_digit(n), from),
+    p,
+    place,
+  )
+
+  (x, digit) = (disk.center, disk.next_digit(n))
+  higher = f.difference(x, from + 1, n, 1, 0)
+  rest = field.value(digits, digit, from + 1)
+  difference_step(f, x, from, n, 0, 0)
+  prove leads_with(f.taylor(x, from, 0), digits[from], p, place)
+  prove leads_with((n - x) * higher, digit * rest, p, place) by {
+    if from + 1 == digits.size {
+      difference_is_steady(f, disk, level + 1, from, n, 0)
+    } else {
+      difference_leads(f, disk, level, digits, n, from + 1)
+      is_in_a_branch(disk, n)
+      leading_digits_multiply(p, n - x, digit, disk.known, higher, rest, place - disk.known)
+    }
+  }
+
+  divides_sum(
+    power(p, place + 1),
+    f.taylor(x, from, 0) - digits[from] * power(p, place),
+    (n - x) * higher - digit * rest * power(p, place),
+  )
+}
+
+proof fn next_digit_is_root(f: Polynomial, disk: Disk, level: Int, digits: [Int], n: Int) {
+  spec p = disk.p
+
+  require disk.has(n), f.has_leading_digits(disk, level, digits), digits.size > 0
+  require f.terms_reach(disk, digits.size, f.coefficients.size, level + 1),
+    f.vanishes(n, p, level + 1)
+
+  claim 0 <= disk.next_digit(n) < p and field.is_root(digits, disk.next_digit(n), p)
+
+  value = field.value(digits, disk.next_digit(n), 0)
+  difference_leads(f, disk, level, digits, n, 0)
+  difference_is_taylor(f, disk.center, n, 1, 0)
+  congruent_divides(power(p, level + 1), f.taylor(n, 0, 0), value * power(p, level))
+  divisibility.cancel_factors(p, 1, value, level)
+}
