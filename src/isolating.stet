@@ -86,13 +86,48 @@ fn Polynomial.guess_mean(self, rough: Approximation, term: DominantTerm) -> Inte
 // Returns how many of the guessed digits come next in every root that begins with `rough`. That's
 // as many as leave its term dominant. With each, a lower term gains on it by their gap in degree.
 fn Polynomial.shared_digits(self, rough: Approximation, term: DominantTerm, guess: Integer) -> Int {
+  spec disk = rough.disk()
+  spec guessed = disk.center + guess.value() * power(disk.p, disk.known)
+
+  proved require @is_dominated_by(term, disk, @coefficients.size) and term.degree >= 1
+  claim every n: Whole {
+    if result >= 0
+        and disk.has(n.value)
+        and @vanishes(n.value, disk.p, term.valuation + term.degree * result) {
+      divides(power(disk.p, disk.known + result), n.value - guessed)
+    }
+  } by {
+    near_root_keeps_to_run(self, disk, term, guessed, result, n.value)
+  }
+
   longer = rough.extended(guess, rough.known)
   var shared = rough.known
   taylor = @taylor_terms(longer, term.degree, term.valuation + term.degree * shared)
   for degree, coefficient in taylor {
+    invariant shared <= disk.known and every at in 0..degree {
+      taylor[at].value() == 0
+        or shared
+          <= (order(disk.p, taylor[at].value()) + at * disk.known - term.valuation).floor_div(
+            term.degree - at
+          )
+    }
+
     factored = factor_out(coefficient, rough.prime) else continue
+    proof valuation.order_of_split(
+      disk.p,
+      coefficient.value(),
+      factored.count,
+      factored.rest.value(),
+    )
     lead = factored.count + degree * rough.known - term.valuation
     shared = min(shared, lead.floor_div(term.degree - degree))
+  }
+
+  spec moved = Disk { ..disk, center: guessed }
+  prove every degree in 0..term.degree {
+    if shared >= 0 { @stays_behind(moved, term, degree, shared) }
+  } by {
+    lead_lasts(self, moved, term, degree, taylor[degree].value(), shared)
   }
 
   shared

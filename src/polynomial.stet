@@ -1,6 +1,6 @@
 // Polynomials with exact integer coefficients.
 
-part branching, hensel, isolating, layers, lifting, listing, newton, reach, roots, taylor
+part branching, hensel, isolating, layers, lifting, listing, newton, reach, roots, skipping, taylor
 
 import big { Integer, power }
 import ./bounds { Bounds }
