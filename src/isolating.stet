@@ -42,10 +42,26 @@ fn Polynomial.seeds_at(self, prime: Prime, shift: Size) -> List<Number> {
 
 // Singles out each root that begins with `rough`, and goes on with one of these digits.
 fn Polynomial.isolate_each(self, rough: Approximation, digits: [Int]) -> List<Approximation> {
+  spec disk = rough.disk()
+
+  proved require disk.is_bare() and are_rising_digits(digits, disk.p)
+  claim @are_branches_caught(disk, digits, result)
+  claim are_in_order(result) and every root in result { root.disk().is_within(disk) }
+
   var found = List<Approximation>()
-  for digit in digits {
+  proof branches_caught_at(self, disk, digits[..0], found, Whole { value: 0 })
+  for at, digit in digits {
+    invariant @are_branches_caught(disk, digits[..at], found) and are_in_order(found)
+    invariant every root in found { root.disk().is_within(disk) }
+    invariant every root in found {
+      any earlier in 0..at { root.disk().is_within(disk.branch(digits[earlier])) }
+    }
+
     // allow(may-not-terminate): no root is repeated, so enough digits tell any two apart.
-    found += @isolate(rough.extended(Integer.from_int(digit), 1))
+    more = @isolate(rough.extended(Integer.from_int(digit), 1))
+    proof branch_is_added(self, disk, digits[..at], found, digit, more)
+    proof branch_keeps_order(disk, digits, at, found, more)
+    found += more
   }
 
   found
@@ -54,21 +70,71 @@ fn Polynomial.isolate_each(self, rough: Approximation, digits: [Int]) -> List<Ap
 // Singles out each root that begins with `rough`. The dominant term's degree counts them, along
 // with those in extensions, which drop out at the first place where they have no digit.
 fn Polynomial.isolate(self, rough: Approximation) -> List<Approximation> {
+  spec disk = rough.disk()
+
+  proved require disk.is_bare()
+  claim @is_caught(disk, result)
+  claim are_in_order(result) and every root in result { root.disk().is_within(disk) }
+
   term = @find_dominant_term(rough)
+  proof if term.degree == 0 { nothing_to_catch(self, disk, term) }
+  proof caught_at(self, disk, [rough], Whole { value: 0 })
   if term.degree == 0 { return [] }
   if term.degree == 1 { return [rough] }
 
   digits = @next_digits(rough, term)
-  if digits.size == 1 and rough.known > 1 {
-    // The roots may share a long run of digits, which would be slow to find one at a time.
-    guess = @guess_mean(rough, term)
-    shared = @shared_digits(rough, term, guess)
-    if shared > 1 {
-      return @isolate(rough.extended(low_digits(guess, rough.prime, shared), shared))
+  if digits.size == 1 and @skip_shared_digits(rough, term) is some(longer) {
+    found = @isolate(longer)
+    proof caught_within(self, disk, longer.disk(), term.valuation + term.degree * disk.known, found)
+    prove every root in found { root.disk().is_within(disk) } by {
+      within_chains(root.disk(), longer.disk(), disk)
+    }
+
+    return found
+  }
+
+  found = @isolate_each(rough, digits)
+  proof caught_in_branches(self, disk, digits, term.valuation + 1, found)
+  found
+}
+
+// The roots that begin with `rough` may share a long run of digits, which would be slow to find one
+// at a time. This goes on with up to as many again, or returns none if it finds fewer than two.
+fn Polynomial.skip_shared_digits(self, rough: Approximation, term: DominantTerm) -> Approximation? {
+  spec disk = rough.disk()
+  spec depth = term.valuation + term.degree * disk.known
+
+  proved require @is_dominated_by(term, disk, @coefficients.size)
+    and term.degree >= 1
+    and disk.is_bare()
+  claim if result is some(longer) { longer.disk().is_within(disk) and longer.disk().is_bare() }
+  claim every n: Whole {
+    if result is some(longer) and disk.has(n.value) and @vanishes(n.value, disk.p, depth) {
+      longer.disk().has(n.value)
     }
   }
 
-  @isolate_each(rough, digits)
+  if rough.known < 2 { return none }
+  guess = @guess_mean(rough, term)
+  shared = @shared_digits(rough, term, guess)
+  if shared < 2 { return none }
+
+  run = low_digits(guess, rough.prime, shared)
+  longer = rough.extended(run, shared)
+  prove every n: Whole {
+    if disk.has(n.value) and @vanishes(n.value, disk.p, depth) { longer.disk().has(n.value) }
+  } by {
+    weight = power(disk.p, disk.known)
+    fewer_factors(disk.p, depth, term.valuation + term.degree * shared, @taylor(n.value, 0, 0))
+    factors_add(disk.p, shared, guess.value() - run.value(), disk.known, weight)
+    divides_sum(
+      power(disk.p, disk.known + shared),
+      n.value - disk.center - guess.value() * weight,
+      (guess.value() - run.value()) * weight,
+    )
+  }
+
+  longer
 }
 
 // Guesses as many digits again as `rough` has, of the mean of the roots that begin with it. If
@@ -90,6 +156,7 @@ fn Polynomial.shared_digits(self, rough: Approximation, term: DominantTerm, gues
   spec guessed = disk.center + guess.value() * power(disk.p, disk.known)
 
   proved require @is_dominated_by(term, disk, @coefficients.size) and term.degree >= 1
+  claim result <= disk.known
   claim every n: Whole {
     if result >= 0
         and disk.has(n.value)
@@ -135,6 +202,19 @@ fn Polynomial.shared_digits(self, rough: Approximation, term: DominantTerm, gues
 
 // Goes on with the `count` digits of `digits`.
 fn Approximation.extended(self, digits: Integer, count: Size) -> Approximation {
+  claim result.disk() == Disk {
+    ..@disk(),
+    center: @value.value() + digits.value() * power(@prime.value, @known),
+    known: @known + count,
+  }
+
+  claim result.disk().is_within(@disk())
+  claim if @disk().is_bare() and 0 <= digits.value() < power(@prime.value, count) {
+    result.disk().is_bare()
+  } by {
+    big.exponents_add(@prime.value, @known, count)
+  }
+
   value = @value.add(digits.mul(prime_power(@prime, @known)))
   Approximation { value, prime: @prime, known: @known + count }
 }

@@ -17,6 +17,16 @@ pub ZeroPolynomial is Shown {
   fn text(self) -> Text { "every number is a root of the zero polynomial" }
 }
 
+// Two runs of digits, each as one integer, that differ only in their last.
+pub spec data Fork { low: Int, high: Int, shared: Int }
+
+// Whether both have the same `shared` digits and then one more, which is smaller in `low`.
+pub spec fn Fork.rises(self, p: Int) -> Bool {
+  @shared >= 0
+    and 0 <= @low < @high < power(p, @shared + 1)
+    and divides(power(p, @shared), @high - @low)
+}
+
 // Returns each distinct p-adic root, modulo p^precision. Where two roots' digits first differ, the
 // one with the smaller digit comes first, even if that's beyond the precision.
 pub fn Polynomial.roots(self, prime: Prime, precision: Place) -> List<Root> fails ZeroPolynomial {

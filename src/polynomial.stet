@@ -1,6 +1,17 @@
 // Polynomials with exact integer coefficients.
 
-part branching, hensel, isolating, layers, lifting, listing, newton, reach, roots, skipping, taylor
+part branching
+part catching
+part hensel
+part isolating
+part layers
+part lifting
+part listing
+part newton
+part reach
+part roots
+part skipping
+part taylor
 
 import big { Integer, power }
 import ./bounds { Bounds }

@@ -1,0 +1,265 @@
+// Why the search catches every root that's a p-adic integer, in order. Nothing here runs.
+
+part of polynomial
+
+spec fn Disk.is_within(self, outer: Disk) -> Bool {
+  @p == outer.p and @known >= outer.known and outer.has(@center)
+}
+
+// Whether the center has no digits but the known ones.
+spec fn Disk.is_bare(self) -> Bool { 0 <= @center < power(@p, @known) }
+
+proof fn within_chains(inner: Disk, middle: Disk, outer: Disk) {
+  require inner.is_within(middle), middle.is_within(outer)
+  claim inner.is_within(outer)
+
+  fewer_factors(outer.p, middle.known, outer.known, inner.center - middle.center)
+  divides_sum(
+    power(outer.p, outer.known),
+    inner.center - middle.center,
+    middle.center - outer.center,
+  )
+}
+
+spec fn is_in_any(found: [Approximation], n: Int) -> Bool {
+  any root in found { root.disk().has(n) }
+}
+
+spec fn Polynomial.is_caught_at(self, disk: Disk, found: [Approximation], depth: Int) -> Bool {
+  opaque
+
+  every n: Whole {
+    if disk.has(n.value) and @vanishes(n.value, disk.p, depth) { is_in_any(found, n.value) }
+  }
+}
+
+// Whether each root in the disk begins with one of those that were found.
+spec fn Polynomial.is_caught(self, disk: Disk, found: [Approximation]) -> Bool {
+  opaque
+
+  any depth: Whole { @is_caught_at(disk, found, depth.value) }
+}
+
+proof fn caught_at(f: Polynomial, disk: Disk, found: [Approximation], depth: Whole) {
+  require f.is_caught_at(disk, found, depth.value)
+  claim f.is_caught(disk, found)
+}
+
+proof fn nothing_to_catch(f: Polynomial, disk: Disk, term: DominantTerm) {
+  require is_prime(disk.p), f.is_dominated_by(term, disk, f.coefficients.size), term.degree == 0
+  claim f.is_caught(disk, [])
+
+  constant_term_dominates(f, disk, term)
+  caught_at(f, disk, [], Whole { value: order(disk.p, f.taylor(disk.center, 0, 0)) + 1 })
+}
+
+proof fn caught_within(f: Polynomial, disk: Disk, inner: Disk, level: Int, found: [Approximation]) {
+  require inner.p == disk.p, f.is_caught(inner, found)
+  require every n: Whole {
+    if disk.has(n.value) and f.vanishes(n.value, disk.p, level) { inner.has(n.value) }
+  }
+
+  claim f.is_caught(disk, found)
+
+  prove every depth: Whole {
+    if f.is_caught_at(inner, found, depth.value) { f.is_caught(disk, found) }
+  } by {
+    deeper = Whole { value: max(depth.value, level) }
+    prove every n: Whole {
+      if disk.has(n.value) and f.vanishes(n.value, disk.p, deeper.value) {
+        is_in_any(found, n.value)
+      }
+    } by {
+      vanishes_at_both(f, n.value, disk.p, depth.value, level)
+    }
+
+    caught_at(f, disk, found, deeper)
+  }
+}
+
+proof fn vanishes_at_both(f: Polynomial, n: Int, p: Int, a: Int, b: Int) {
+  require p >= 2, f.vanishes(n, p, max(a, b))
+  claim f.vanishes(n, p, a) and f.vanishes(n, p, b)
+
+  fewer_factors(p, max(a, b), min(a, b), f.taylor(n, 0, 0))
+}
+
+spec fn Polynomial.are_branches_caught_at(
+  self,
+  disk: Disk,
+  digits: [Int],
+  found: [Approximation],
+  depth: Int,
+) -> Bool {
+  opaque
+
+  every n: Whole {
+    if disk.has(n.value)
+        and digits.has(disk.next_digit(n.value))
+        and @vanishes(n.value, disk.p, depth) {
+      is_in_any(found, n.value)
+    }
+  }
+}
+
+// The same as `is_caught`, for the roots that go on with one of these digits.
+spec fn Polynomial.are_branches_caught(
+  self,
+  disk: Disk,
+  digits: [Int],
+  found: [Approximation],
+) -> Bool {
+  opaque
+
+  any depth: Whole { @are_branches_caught_at(disk, digits, found, depth.value) }
+}
+
+proof fn branches_caught_at(
+  f: Polynomial,
+  disk: Disk,
+  digits: [Int],
+  found: [Approximation],
+  depth: Whole,
+) {
+  require f.are_branches_caught_at(disk, digits, found, depth.value)
+  claim f.are_branches_caught(disk, digits, found)
+}
+
+proof fn branch_is_added(
+  f: Polynomial,
+  disk: Disk,
+  digits: [Int],
+  found: [Approximation],
+  digit: Int,
+  more: [Approximation],
+) {
+  require f.are_branches_caught(disk, digits, found), f.is_caught(disk.branch(digit), more)
+  claim f.are_branches_caught(disk, digits + [digit], found + more)
+
+  prove every a: Whole, b: Whole {
+    if f.are_branches_caught_at(disk, digits, found, a.value)
+        and f.is_caught_at(disk.branch(digit), more, b.value) {
+      f.are_branches_caught(disk, digits + [digit], found + more)
+    }
+  } by {
+    deeper = Whole { value: max(a.value, b.value) }
+    prove every n: Whole {
+      if disk.has(n.value)
+          and (digits + [digit]).has(disk.next_digit(n.value))
+          and f.vanishes(n.value, disk.p, deeper.value) {
+        is_in_any(found + more, n.value)
+      }
+    } by {
+      vanishes_at_both(f, n.value, disk.p, a.value, b.value)
+      is_in_a_branch(disk, n.value)
+      prove is_in_any(found, n.value) or is_in_any(more, n.value)
+    }
+
+    branches_caught_at(f, disk, digits + [digit], found + more, deeper)
+  }
+}
+
+proof fn caught_in_branches(
+  f: Polynomial,
+  disk: Disk,
+  digits: [Int],
+  level: Int,
+  found: [Approximation],
+) {
+  require f.are_branches_caught(disk, digits, found)
+  require every n: Whole {
+    if disk.has(n.value) and f.vanishes(n.value, disk.p, level) {
+      digits.has(disk.next_digit(n.value))
+    }
+  }
+
+  claim f.is_caught(disk, found)
+
+  prove every depth: Whole {
+    if f.are_branches_caught_at(disk, digits, found, depth.value) { f.is_caught(disk, found) }
+  } by {
+    deeper = Whole { value: max(depth.value, level) }
+    prove every n: Whole {
+      if disk.has(n.value) and f.vanishes(n.value, disk.p, deeper.value) {
+        is_in_any(found, n.value)
+      }
+    } by {
+      vanishes_at_both(f, n.value, disk.p, depth.value, level)
+    }
+
+    caught_at(f, disk, found, deeper)
+  }
+}
+
+spec fn Fork.parts(self, a: Disk, b: Disk) -> Bool {
+  opaque
+
+  @rises(a.p)
+    and a.is_within(Disk { center: @low, p: a.p, known: @shared + 1 })
+    and b.is_within(Disk { center: @high, p: a.p, known: @shared + 1 })
+}
+
+spec fn Disk.comes_before(self, other: Disk) -> Bool {
+  opaque
+
+  any fork: Fork { fork.parts(self, other) }
+}
+
+spec fn are_in_order(found: [Approximation]) -> Bool {
+  every later in 0..found.size {
+    every at in 0..later { found[at].disk().comes_before(found[later].disk()) }
+  }
+}
+
+proof fn branches_are_in_order(disk: Disk, a: Disk, low: Int, b: Disk, high: Int) {
+  require disk.is_bare(), disk.known >= 0, 0 <= low < high < disk.p
+  require a.is_within(disk.branch(low)), b.is_within(disk.branch(high))
+  claim a.comes_before(b)
+
+  fork = Fork { low: disk.branch(low).center, high: disk.branch(high).center, shared: disk.known }
+  prove fork.rises(disk.p)
+  prove fork.parts(a, b)
+}
+
+proof fn joining_keeps_order(found: [Approximation], more: [Approximation]) {
+  require are_in_order(found), are_in_order(more)
+  require every a in found {
+    every b in more { a.disk().comes_before(b.disk()) }
+  }
+
+  claim are_in_order(found + more)
+}
+
+// What's found in the branch at this index comes after what was found in the earlier ones.
+proof fn branch_keeps_order(
+  disk: Disk,
+  digits: [Int],
+  at: Int,
+  found: [Approximation],
+  more: [Approximation],
+) {
+  require disk.is_bare(), disk.known >= 0, are_rising_digits(digits, disk.p), 0 <= at < digits.size
+  require are_in_order(found), are_in_order(more)
+  require every root in found {
+    any earlier in 0..at { root.disk().is_within(disk.branch(digits[earlier])) }
+  }
+
+  require every root in more { root.disk().is_within(disk.branch(digits[at])) }
+
+  claim are_in_order(found + more)
+  claim every root in more { root.disk().is_within(disk) } by {
+    within_chains(root.disk(), disk.branch(digits[at]), disk)
+  }
+
+  prove every a in found {
+    every b in more { a.disk().comes_before(b.disk()) }
+  } by {
+    prove every earlier in 0..at {
+      if a.disk().is_within(disk.branch(digits[earlier])) { a.disk().comes_before(b.disk()) }
+    } by {
+      branches_are_in_order(disk, a.disk(), digits[earlier], b.disk(), digits[at])
+    }
+  }
+
+  joining_keeps_order(found, more)
+}
