@@ -4,27 +4,71 @@ part of polynomial
 
 // Returns a seed that `lift_root` accepts for each root, in the order of their digits.
 fn Polynomial.seeds(self, prime: Prime) -> List<Number> {
-  valuations = @coefficients.map(coefficient => factor_out(coefficient, prime)?.count)
+  spec p = prime.value
+
+  require not @coefficients.is_empty()
+
+  claim @has_all_roots_in(result, p)
+
+  valuations = @coefficients.map(coefficient => valuation_of(coefficient, prime))
   deepest = valuations[valuations.size - 1] else panic("a leading coefficient isn't zero")
 
   // A root that starts lower has a digit where the others have zero, and so comes later.
   var seeds = @seeds_at(prime, 0)
   for shift in 1..deepest + 1 {
-    if may_cancel(valuations, shift) { seeds += @seeds_at(prime, shift) }
+    invariant @is_seeded(seeds, p, 0, shift)
+
+    more = if may_cancel(valuations, shift) {
+      @seeds_at(prime, shift)
+    } else {
+      proof lone_term_leaves_no_root(self, valuations, p, shift)
+      List<Number>()
+    }
+
+    proof seeds_join(self, seeds, more, p, shift)
+    seeds += more
   }
 
+  proof no_root_is_deeper(self, p, seeds)
   seeds
+}
+
+fn valuation_of(n: Integer, prime: Prime) -> Int? {
+  claim if result is some(zeros) {
+    n.value() != 0 and zeros == order(prime.value, n.value())
+  } else {
+    n.value() == 0
+  }
+
+  factored = try factor_out(n, prime)
+  proof valuation.order_of_split(prime.value, n.value(), factored.count, factored.rest.value())
+  factored.count
 }
 
 // Whether two terms of f(x) tie for the lowest digit when x starts at place -shift, as they must
 // for a root. It's given the valuation of each coefficient that isn't zero.
 fn may_cancel(valuations: [Int?], shift: Size) -> Bool {
+  claim result or has_lone_term(valuations, shift) or every zeros in valuations { zeros is none }
+
   var lowest: Int? = none, is_tied = false
-  for degree, valuation in valuations {
-    start = (valuation else continue) - degree * shift
+  spec var lone = 0
+  for degree, zeros in valuations {
+    invariant if lowest is some(place) {
+      (is_tied or starts_alone(valuations, shift, lone, place, degree))
+        and every at in 0..degree { starts_from(valuations, shift, at, place) }
+    } else {
+      every at in 0..degree { valuations[at] is none }
+    }
+
+    start = (zeros else continue) - degree * shift
     if lowest is some(place) and place < start { continue }
     is_tied = lowest == start
     lowest = start
+    spec lone = degree
+  }
+
+  proof if not is_tied and lowest is some(place) {
+    lone_term_is(valuations, shift, Whole { value: lone }, Whole { value: place })
   }
 
   is_tied
@@ -32,12 +76,23 @@ fn may_cancel(valuations: [Int?], shift: Size) -> Bool {
 
 // Returns the seeds of the roots whose denominators have exactly `shift` factors of p.
 fn Polynomial.seeds_at(self, prime: Prime, shift: Size) -> List<Number> {
+  require not @coefficients.is_empty()
+
+  claim @is_seeded(result, prime.value, shift, shift + 1)
+
   shifted = @with_roots_shifted(prime, shift)
   unknown = Approximation { value: Integer.from_int(0), prime, known: 0 }
-  var digits = shifted.next_digits(unknown, shifted.find_dominant_term(unknown))
-  if shift > 0 { digits.retain(digit => digit != 0) }
-  shifted.isolate_each(unknown, digits)
-    .map(root => Number.from_scaled(root.value, -shift, prime, root.known - shift))
+  term = shifted.find_dominant_term(unknown)
+  possible = shifted.next_digits(unknown, term)
+
+  // A root that begins with 0 has fewer factors of p in its denominator.
+  digits = if shift > 0 and possible.first() == 0 { possible[1..] } else { possible[..] }
+  found = shifted.isolate_each(unknown, digits)
+  seeds = found.map(root => Number.from_scaled(root.value, -shift, prime, root.known - shift))
+
+  spec search = Search { f: self, shifted, p: prime.value, shift, digits }
+  proof search_is_seeded(search, term.valuation + 1, found, seeds)
+  seeds
 }
 
 // Singles out each root that begins with `rough`, and goes on with one of these digits.
@@ -179,14 +234,8 @@ fn Polynomial.shared_digits(self, rough: Approximation, term: DominantTerm, gues
           )
     }
 
-    factored = factor_out(coefficient, rough.prime) else continue
-    proof valuation.order_of_split(
-      disk.p,
-      coefficient.value(),
-      factored.count,
-      factored.rest.value(),
-    )
-    lead = factored.count + degree * rough.known - term.valuation
+    zeros = valuation_of(coefficient, rough.prime) else continue
+    lead = zeros + degree * rough.known - term.valuation
     shared = min(shared, lead.floor_div(term.degree - degree))
   }
 

@@ -10,7 +10,7 @@ part listing
 part newton
 part reach
 part roots
-part skipping
+part seeding, skipping
 part taylor
 
 import big { Integer, power }
@@ -100,6 +100,21 @@ pub spec fn Polynomial.near_roots_match(self, seed: Number, number: Number, dept
 // Whether each root that has the seed's digits has those of `number` too.
 pub spec fn Polynomial.roots_in_match(self, seed: Number, number: Number) -> Bool {
   any depth: Whole { @near_roots_match(seed, number, depth.value) }
+}
+
+pub spec fn matches_any(seeds: [Number], x: Ratio) -> Bool {
+  any seed in seeds { seed.matches(x) }
+}
+
+pub spec fn Polynomial.near_roots_are_in(self, seeds: [Number], p: Int, depth: Int) -> Bool {
+  every x: Ratio {
+    if @is_near_root(x, p, depth) { matches_any(seeds, x) }
+  }
+}
+
+// Whether every p-adic root begins with one of the seeds.
+pub spec fn Polynomial.has_all_roots_in(self, seeds: [Number], p: Int) -> Bool {
+  any depth: Whole { @near_roots_are_in(seeds, p, depth.value) }
 }
 
 // Takes the coefficients with the constant first, so x^2 - 2 is [-2, 0, 1].
