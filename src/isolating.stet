@@ -9,14 +9,17 @@ fn Polynomial.seeds(self, prime: Prime) -> List<Number> {
   require not @coefficients.is_empty()
 
   claim @has_all_roots_in(result, p)
+  claim are_in_digit_order(result) and every seed in result { seed.prime == prime }
 
   valuations = @coefficients.map(coefficient => valuation_of(coefficient, prime))
   deepest = valuations[valuations.size - 1] else panic("a leading coefficient isn't zero")
 
   // A root that starts lower has a digit where the others have zero, and so comes later.
   var seeds = @seeds_at(prime, 0)
+  proof deeper_seeds_follow([], seeds, p, 0)
   for shift in 1..deepest + 1 {
     invariant @is_seeded(seeds, p, 0, shift)
+    invariant are_in_digit_order(seeds) and every seed in seeds { is_above(seed, p, shift) }
 
     more = if may_cancel(valuations, shift) {
       @seeds_at(prime, shift)
@@ -26,6 +29,7 @@ fn Polynomial.seeds(self, prime: Prime) -> List<Number> {
     }
 
     proof seeds_join(self, seeds, more, p, shift)
+    proof deeper_seeds_follow(seeds, more, p, shift)
     seeds += more
   }
 
@@ -79,6 +83,7 @@ fn Polynomial.seeds_at(self, prime: Prime, shift: Size) -> List<Number> {
   require not @coefficients.is_empty()
 
   claim @is_seeded(result, prime.value, shift, shift + 1)
+  claim are_in_digit_order(result) and every seed in result { has_shift(seed, prime.value, shift) }
 
   shifted = @with_roots_shifted(prime, shift)
   unknown = Approximation { value: Integer.from_int(0), prime, known: 0 }
@@ -92,6 +97,8 @@ fn Polynomial.seeds_at(self, prime: Prime, shift: Size) -> List<Number> {
 
   spec search = Search { f: self, shifted, p: prime.value, shift, digits }
   proof search_is_seeded(search, term.valuation + 1, found, seeds)
+  proof search_keeps_shift(search, found, seeds)
+  proof moving_keeps_order(found, seeds, prime.value, shift)
   seeds
 }
 
@@ -101,6 +108,10 @@ fn Polynomial.isolate_each(self, rough: Approximation, digits: [Int]) -> List<Ap
 
   proved require disk.is_bare() and are_rising_digits(digits, disk.p)
   claim @are_branches_caught(disk, digits, result)
+  claim every root in result {
+    any at in 0..digits.size { root.disk().is_within(disk.branch(digits[at])) }
+  }
+
   claim are_in_order(result) and every root in result { root.disk().is_within(disk) }
 
   var found = List<Approximation>()

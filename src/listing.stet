@@ -27,6 +27,30 @@ pub spec fn Fork.rises(self, p: Int) -> Bool {
     and divides(power(p, @shared), @high - @low)
 }
 
+// Whether the seed is known to have zeros below place `start`, and then the lowest `count` digits
+// of n.
+pub spec fn begins_with(seed: Number, n: Int, start: Int, count: Int) -> Bool {
+  p = seed.prime.value
+  seed.precision >= start + count and agree(seed.known(), scaled(n, p, start), p, start + count)
+}
+
+// Whether their known digits differ, and a's is the smaller at the lowest place where they do.
+pub spec fn has_smaller_digit(a: Number, b: Number) -> Bool {
+  opaque
+
+  a.prime == b.prime and any fork: Fork, start: Whole {
+    fork.rises(a.prime.value)
+      and begins_with(a, fork.low, start.value, fork.shared + 1)
+      and begins_with(b, fork.high, start.value, fork.shared + 1)
+  }
+}
+
+pub spec fn are_in_digit_order(seeds: [Number]) -> Bool {
+  every later in 0..seeds.size {
+    every at in 0..later { has_smaller_digit(seeds[at], seeds[later]) }
+  }
+}
+
 // Returns each distinct p-adic root, modulo p^precision. Where two roots' digits first differ, the
 // one with the smaller digit comes first, even if that's beyond the precision.
 pub fn Polynomial.roots(self, prime: Prime, precision: Place) -> List<Root> fails ZeroPolynomial {

@@ -8,6 +8,7 @@ part layers
 part lifting
 part listing
 part newton
+part ordering
 part reach
 part roots
 part seeding, skipping

@@ -1,5 +1,4 @@
-// Why every root has a seed, whatever its denominator, and why those are in order. Nothing here
-// runs.
+// Why every root has a seed, whatever its denominator. Nothing here runs.
 
 part of polynomial
 
