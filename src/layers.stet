@@ -5,20 +5,29 @@ part of polynomial
 // The greatest common divisor of two polynomials, and what's left of the first without it.
 type CommonFactor { factor: Polynomial, rest: Polynomial }
 
-// Returns factors whose product is this polynomial, but for a constant. The first has each root
-// once, the second those that are repeated, the third those that are at least triple, and so on.
+// Returns factors whose product is this polynomial. The first has each root once, the second those
+// that are repeated, the third those that are at least triple, and so on. The last is a constant.
 fn Polynomial.layers(self) -> List<Polynomial> {
   require not @coefficients.is_empty()
 
+  claim @has_layers(result)
+
   repeats = @common_factor(@derivative())
+  proof product_of_one(self)
+  proof last_factor_splits(self, [], self, repeats.rest, repeats.factor)
   var layers: List<Polynomial> = [repeats.rest], rest = repeats.factor
   while rest.coefficients.size > 1 {
+    invariant layers.size >= 1 and @has_factor(layers[0]) and are_nested(layers, layers.size)
+    invariant layers[layers.size - 1].degree() >= 0
+    invariant rest.degree() >= 0 and @is_product_of(layers + [rest])
+
     shared = rest.common_factor(layers[layers.size - 1])
+    proof last_factor_splits(self, layers, rest, shared.factor, shared.rest)
     layers.push(shared.factor)
     rest = shared.rest
   }
 
-  layers
+  layers + [rest]
 }
 
 // Euclid's algorithm would swell the coefficients, so this is the method of Char, Geddes and
@@ -26,6 +35,12 @@ fn Polynomial.layers(self) -> List<Polynomial> {
 // coefficients. If that polynomial divides both, it's the greatest that does. Otherwise the values
 // shared a factor by chance, which a larger power leaves room for.
 fn Polynomial.common_factor(self, other: Polynomial) -> CommonFactor {
+  claim if @degree() >= 0 {
+    @splits_into(result.factor, result.rest) and @splits_into(result.rest, result.factor)
+  }
+
+  claim if other.degree() >= 0 { other.has_factor(result.factor) }
+
   var bits = max(@coefficient_bits(), other.coefficient_bits()) + 2
   loop {
     value = packed(@coefficients, bits)
@@ -85,15 +100,26 @@ fn signed_digits(n: Integer, bits: Size, count: Size) -> List<Integer> {
 }
 
 fn Polynomial.equals_product(self, g: Polynomial, h: Polynomial) -> Bool {
-  size = max(@coefficients.size, g.coefficients.size + h.coefficients.size)
-  product = List.filled_by(size, degree => product_term(g, h, degree))
-  Polynomial.from_integers(product) == self
+  claim if result and @degree() >= 0 { @splits_into(g, h) } by { convolution_splits(self, g, h) }
+
+  if g.coefficients.is_empty() or h.coefficients.is_empty() { return @coefficients.is_empty() }
+  size = g.coefficients.size + h.coefficients.size - 1
+  @coefficients == List.filled_by(size, degree => product_term(g, h, degree))
 }
 
 // Returns the coefficient of x^degree in the product.
 fn product_term(g: Polynomial, h: Polynomial, degree: Size) -> Integer {
+  claim result.value() == convolution(g.terms(), h.terms(), degree, 0)
+
+  first = max(degree + 1 - h.coefficients.size, 0)
+  end = min(degree + 1, g.coefficients.size)
+  proof products.low_terms_add_nothing(g.terms(), h.terms(), degree, first)
+  proof products.high_terms_add_nothing(g.terms(), h.terms(), degree, max(first, end))
+
   var sum = Integer.from_int(0)
-  for at in max(degree + 1 - h.coefficients.size, 0)..min(degree + 1, g.coefficients.size) {
+  for at in reverse first..end {
+    invariant sum.value() == convolution(g.terms(), h.terms(), degree, at)
+
     sum = sum.add(g.coefficients[at].mul(h.coefficients[degree - at]))
   }
 

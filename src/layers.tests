@@ -25,7 +25,8 @@ test "each layer has the factors that come that often" (
   for at, factor in factors { repeated += List.filled(exponents[at], factor) }
 
   layers = product_of(repeated).layers()
-  expect layers.size == max(exponents.max() else 0, 1)
+  expect layers.size == max(exponents.max() else 0, 1) + 1
+  expect product_of(layers) == product_of(repeated)
   for depth, layer in layers {
     deep = [0, 1, 2, 3].filter(at => exponents[at] > depth).map(at => factors[at])
     expect is_same_but_for_scale(layer, product_of(deep))

@@ -63,10 +63,7 @@ pub fn Polynomial.roots(self, prime: Prime, precision: Place) -> List<Root> fail
 // The seed singles out a root of the first layer.
 fn describe_root(layers: [Polynomial], seed: Number, precision: Place) -> Root {
   var multiplicity = 1
-  while multiplicity < layers.size {
-    if layers[multiplicity].lift_isolated(seed, seed.precision) is none { break }
-    multiplicity += 1
-  }
+  while layers[multiplicity].lift_isolated(seed, seed.precision) is not none { multiplicity += 1 }
 
   // Of the layers that have the root, this has the lowest degree.
   layer = layers[multiplicity - 1]

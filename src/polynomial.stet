@@ -2,6 +2,7 @@
 
 part branching
 part catching
+part factoring
 part hensel
 part isolating
 part layers
@@ -23,7 +24,8 @@ import ./integers { divide }
 import ./modular { digit_at, factor_out, inverse, low_digits, prime_power }
 import ./number { Number, Place }
 import ./prime { Prime }
-import ./ratio { Ratio, agree, scaled }
+import ./products { cleared, convolution }
+import ./ratio { Ratio, agree, cross, scaled }
 import ./shifting { Window }
 import ./valuation { is_prime, order }
 import ./fermat
@@ -116,6 +118,19 @@ pub spec fn Polynomial.near_roots_are_in(self, seeds: [Number], p: Int, depth: I
 // Whether every p-adic root begins with one of the seeds.
 pub spec fn Polynomial.has_all_roots_in(self, seeds: [Number], p: Int) -> Bool {
   any depth: Whole { @near_roots_are_in(seeds, p, depth.value) }
+}
+
+pub spec fn product_at(factors: [Polynomial], x: Ratio) -> Ratio {
+  last = factors.last() else return Ratio { top: 1, bottom: 1 }
+  product_at(factors[..factors.size - 1], x).times(last.value_at(x, 0))
+}
+
+pub spec fn Polynomial.is_product_of(self, factors: [Polynomial]) -> Bool {
+  opaque
+
+  every x: Ratio {
+    if x.bottom != 0 { cross(@value_at(x, 0), product_at(factors, x)) == 0 }
+  }
 }
 
 // Takes the coefficients with the constant first, so x^2 - 2 is [-2, 0, 1].
