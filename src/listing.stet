@@ -51,6 +51,15 @@ pub spec fn are_in_digit_order(seeds: [Number]) -> Bool {
   }
 }
 
+// Whether this is a root that begins with the seed, in lowest terms, or is none and no fraction is.
+pub spec fn Polynomial.has_fraction(self, fraction: Fraction?, seed: Number) -> Bool {
+  if fraction is some(exact) {
+    seed.matches(exact.value()) and @has_exact_root(exact.value()) and is_reduced(exact.value())
+  } else {
+    every x: Ratio { not (seed.matches(x) and @has_exact_root(x)) }
+  }
+}
+
 // Returns each distinct p-adic root, modulo p^precision. Where two roots' digits first differ, the
 // one with the smaller digit comes first, even if that's beyond the precision.
 pub fn Polynomial.roots(self, prime: Prime, precision: Place) -> List<Root> fails ZeroPolynomial {
@@ -79,15 +88,35 @@ fn describe_root(layers: [Polynomial], seed: Number, precision: Place) -> Root {
 
 // Returns the root that the seed singles out, if it's a fraction.
 fn Polynomial.fraction_in(self, seed: Number) -> Fraction? {
+  claim @has_simple_root_in(seed) and @has_fraction(result, seed)
+
   bounds = @fraction_bounds()
 
   // With fewer digits than the seed has, this could recover a neighboring root.
-  root = try @lift_isolated(seed, max(bounds.digits_needed(seed.prime), seed.precision))
+  enough = max(bounds.digits_needed(seed.prime), seed.precision)
+  root = @lift_isolated(seed, enough) else panic("the seed has a root")
+  prove every x: Ratio {
+    if seed.matches(x) and @has_exact_root(x) {
+      root.matches(lowest_terms(x)) and bounds.allow(lowest_terms(x))
+    }
+  } by {
+    lowest_terms_match(root, x)
+  }
+
   candidate = root.recover(bounds) catch problem {
     match problem {
       :no_fraction => return none
       :too_few_digits(_) => panic("the root has as many digits as the bounds need")
     }
+  }
+
+  proof lifted_root_keeps_seed(self, seed, root, candidate.value())
+  prove every x: Ratio {
+    if seed.matches(x) and @has_exact_root(x) { @has_exact_root(candidate.value()) }
+  } by {
+    lowest_terms_are_reduced(x)
+    lowest_terms_are_root(self, x)
+    coprime.reduced_form_is_unique(lowest_terms(x), candidate.value())
   }
 
   // An irrational root may match a fraction by chance.
@@ -97,18 +126,35 @@ fn Polynomial.fraction_in(self, seed: Number) -> Fraction? {
 // If a root other than 0 is a fraction, then its numerator divides the lowest coefficient that
 // isn't zero, and its denominator divides the highest.
 fn Polynomial.fraction_bounds(self) -> Bounds {
-  var lowest = 0
-  while @coefficients[lowest].is_zero() { lowest += 1 }
+  claim every x: Ratio {
+    if @has_exact_root(x) { result.allow(lowest_terms(x)) }
+  }
 
+  lowest = @coefficients.find_where(coefficient => not coefficient.is_zero())
+    else panic("the polynomial isn't zero")
   highest = @coefficients.size - 1
-  Bounds.from_integers(@coefficients[lowest].abs(), @coefficients[highest].abs()) catch _ {
+  bounds = Bounds.from_integers(@coefficients[lowest].abs(), @coefficients[highest].abs()) catch _ {
     panic("neither coefficient is zero")
   }
+
+  prove every x: Ratio {
+    if @has_exact_root(x) { bounds.allow(lowest_terms(x)) }
+  } by {
+    root_is_within_bounds(self, lowest, bounds, x)
+  }
+
+  bounds
 }
 
 fn Polynomial.is_zero_at(self, x: Fraction) -> Bool {
+  claim result == @has_exact_root(x.value()) by { value_is_cleared(self, x.value(), 0) }
+
   var top = Integer.from_int(0), bottom = Integer.from_int(1)
-  for coefficient in reverse @coefficients {
+  for at, coefficient in reverse @coefficients {
+    invariant top.value() == @cleared_at(x.value(), at)
+    invariant bottom.value() == power(x.denominator.value(), @coefficients.size - at)
+
+    proof cleared_step(self, x.value(), at)
     top = top.mul(x.numerator).add(coefficient.mul(bottom))
     bottom = bottom.mul(x.denominator)
   }
@@ -118,6 +164,19 @@ fn Polynomial.is_zero_at(self, x: Fraction) -> Bool {
 
 // Lifts a seed that fits one simple root at most. Returns none if it fits none.
 fn Polynomial.lift_isolated(self, seed: Number, precision: Place) -> Number? {
+  claim if result is some(root) {
+    @has_simple_root_in(seed)
+      and @roots_in_match(seed, root)
+      and root.prime == seed.prime
+      and root.precision == precision
+  } else {
+    not @has_root_in(seed)
+  }
+
+  claim every x: Ratio {
+    if result is some(root) and seed.matches(x) and @has_exact_root(x) { root.matches(x) }
+  }
+
   @lift_root(seed, precision) catch problem {
     match problem {
       :no_root => return none

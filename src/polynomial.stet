@@ -10,6 +10,7 @@ part lifting
 part listing
 part newton
 part ordering
+part rational
 part reach
 part roots
 part seeding, skipping
@@ -17,6 +18,7 @@ part taylor
 
 import big { Integer, power }
 import ./bounds { Bounds }
+import ./coprime { Weights, gcd, is_reduced }
 import ./divisibility { Whole, congruent_divides, divides, divides_sum, factors_add, fewer_factors }
 import ./field { are_rising_digits, roots_mod_prime }
 import ./fraction { Fraction }
@@ -58,6 +60,10 @@ pub spec fn Polynomial.slope_at(self, x: Ratio, from: Int) -> Ratio {
   @value_at(x, from + 1).plus(x.times(@slope_at(x, from + 1)))
 }
 
+pub spec fn Polynomial.has_exact_root(self, x: Ratio) -> Bool {
+  x.bottom != 0 and @value_at(x, 0).top == 0
+}
+
 // Whether p^depth divides f(x). A root is seldom a fraction, so claims speak of the fractions that
 // come near one.
 pub spec fn Polynomial.is_near_root(self, x: Ratio, p: Int, depth: Int) -> Bool {
@@ -92,6 +98,10 @@ pub spec fn Polynomial.near_roots_agree_in(self, seed: Number, loss: Int) -> Boo
 // fractions come to a root, the more digits they share, digit for digit.
 pub spec fn Polynomial.has_one_root_at_most(self, seed: Number) -> Bool {
   any loss: Whole { @near_roots_agree_in(seed, loss.value) }
+}
+
+pub spec fn Polynomial.has_simple_root_in(self, seed: Number) -> Bool {
+  @has_root_in(seed) and @has_one_root_at_most(seed)
 }
 
 pub spec fn Polynomial.near_roots_match(self, seed: Number, number: Number, depth: Int) -> Bool {
