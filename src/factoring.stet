@@ -26,7 +26,7 @@ proof fn value_is_cleared(f: Polynomial, x: Ratio, from: Int) {
 spec fn Polynomial.splits_into(self, g: Polynomial, h: Polynomial) -> Bool {
   opaque
 
-  g.degree() >= 0 and h.degree() >= 0 and every x: Ratio {
+  g.degree() >= 0 and h.degree() >= 0 and @degree() == g.degree() + h.degree() and every x: Ratio {
     cross(@value_at(x, 0), g.value_at(x, 0).times(h.value_at(x, 0))) == 0
   }
 }

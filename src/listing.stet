@@ -51,39 +51,113 @@ pub spec fn are_in_digit_order(seeds: [Number]) -> Bool {
   }
 }
 
-// Whether this is a root that begins with the seed, in lowest terms, or is none and no fraction is.
+// Whether this is the fraction, in lowest terms, that's a root and begins with the seed. It may be
+// none only if there's no such fraction.
 pub spec fn Polynomial.has_fraction(self, fraction: Fraction?, seed: Number) -> Bool {
   if fraction is some(exact) {
-    seed.matches(exact.value()) and @has_exact_root(exact.value()) and is_reduced(exact.value())
+    seed.matches(exact.value())
+      and @has_exact_root(exact.value())
+      and is_reduced(exact.value())
+      and every x: Ratio {
+        if seed.matches(x) and @has_exact_root(x) { cross(x, exact.value()) == 0 }
+      }
   } else {
     every x: Ratio { not (seed.matches(x) and @has_exact_root(x)) }
   }
 }
 
+// Whether exactly one distinct root begins with the seed, and the entry is right about it.
+pub spec fn Polynomial.is_described_by(self, root: Root, seed: Number) -> Bool {
+  opaque
+
+  @has_multiplicity(seed, root.multiplicity)
+    and @roots_in_match(seed, root.value)
+    and @has_fraction(root.fraction, seed)
+}
+
+// Whether the entries describe all of the roots, once each and in order. Each has a seed here,
+// which has enough digits to tell its root from the others, whatever the entry's precision is.
+pub spec fn Polynomial.is_listed_by(self, roots: [Root], seeds: [Number], prime: Prime) -> Bool {
+  roots.size == seeds.size
+    and @has_all_roots_in(seeds, prime.value)
+    and are_in_digit_order(seeds)
+    and every at, seed in seeds { seed.prime == prime and @is_described_by(roots[at], seed) }
+}
+
+pub spec fn Root.is_exactly(self, x: Ratio) -> Bool {
+  @fraction is some(exact) and cross(x, exact.value()) == 0 and @value.matches(x)
+}
+
 // Returns each distinct p-adic root, modulo p^precision. Where two roots' digits first differ, the
 // one with the smaller digit comes first, even if that's beyond the precision.
 pub fn Polynomial.roots(self, prime: Prime, precision: Place) -> List<Root> fails ZeroPolynomial {
+  claim fails == (@degree() < 0)
+  claim if succeeds {
+    any seeds: List<Number> { @is_listed_by(result, seeds, prime) }
+  }
+
+  claim if succeeds {
+    every root in result {
+      root.value.prime == prime and root.value.precision == precision and @has_root_in(root.value)
+    }
+  }
+
+  // A fraction that's an exact root is never left out, nor passed off as irrational.
+  claim every x: Ratio {
+    if succeeds and @has_exact_root(x) {
+      any root in result { root.is_exactly(x) }
+    }
+  }
+
   if @coefficients.is_empty() { fail ZeroPolynomial {} }
 
   layers = @layers()
-  layers[0].seeds(prime).map(seed => describe_root(layers, seed, precision))
+  seeds = layers[0].seeds(prime)
+  roots = seeds.map(seed => @describe_root(layers, seed, precision))
+  proof first_layer_has_every_root(self, layers, prime.value)
+  proof seeds_carry_over(self, layers[0], seeds, prime.value)
+  prove @is_listed_by(roots, seeds, prime)
+  prove every x: Ratio {
+    if @has_exact_root(x) {
+      any root in roots { root.is_exactly(x) }
+    }
+  } by {
+    exact_root_is_listed(self, roots, seeds, prime, x)
+  }
+
+  roots
 }
 
 // The seed singles out a root of the first layer.
-fn describe_root(layers: [Polynomial], seed: Number, precision: Place) -> Root {
-  var multiplicity = 1
-  while layers[multiplicity].lift_isolated(seed, seed.precision) is not none { multiplicity += 1 }
+fn Polynomial.describe_root(
+  self,
+  layers: List<Polynomial>,
+  seed: Number,
+  precision: Place,
+) -> Root {
+  proved require @has_layers(layers)
+  claim @is_described_by(result, seed) and @has_root_in(result.value)
+  claim result.value.prime == seed.prime and result.value.precision == precision
 
-  // Of the layers that have the root, this has the lowest degree.
-  layer = layers[multiplicity - 1]
-  fraction = layer.fraction_in(seed)
+  fraction = layers[0].fraction_in(seed)
   value = if fraction is some(exact) {
     Number.from_fraction(exact, seed.prime, precision)
   } else {
-    layer.lift_isolated(seed, precision) else panic("this layer has the root")
+    layers[0].lift_isolated(seed, precision) else panic("the seed has a root")
   }
 
-  Root { value, multiplicity, fraction }
+  var multiplicity = 1
+  while layers[multiplicity].lift_isolated(seed, seed.precision) is not none {
+    invariant 1 <= multiplicity <= layers.size
+    invariant every at in 0..multiplicity { layers[at].has_simple_root_in(seed) }
+
+    multiplicity += 1
+  }
+
+  root = Root { value, multiplicity, fraction }
+  proof layers_give_multiplicity(self, layers, seed, multiplicity)
+  proof description_carries_over(self, layers, seed, root)
+  root
 }
 
 // Returns the root that the seed singles out, if it's a fraction.
@@ -112,7 +186,9 @@ fn Polynomial.fraction_in(self, seed: Number) -> Fraction? {
 
   proof lifted_root_keeps_seed(self, seed, root, candidate.value())
   prove every x: Ratio {
-    if seed.matches(x) and @has_exact_root(x) { @has_exact_root(candidate.value()) }
+    if seed.matches(x) and @has_exact_root(x) {
+      @has_exact_root(candidate.value()) and cross(x, candidate.value()) == 0
+    }
   } by {
     lowest_terms_are_reduced(x)
     lowest_terms_are_root(self, x)

@@ -1,20 +1,10 @@
 // Polynomials with exact integer coefficients.
 
-part branching
-part catching
-part factoring
-part hensel
-part isolating
-part layers
-part lifting
-part listing
-part newton
-part ordering
-part rational
-part reach
-part roots
-part seeding, skipping
-part taylor
+part isolating, layers, lifting, listing
+
+// These hold the proofs about lifting a root, and then those about listing them all.
+part hensel, newton, reach, roots, taylor
+part branching, catching, factoring, ordering, rational, seeding, sharing, skipping
 
 import big { Integer, power }
 import ./bounds { Bounds }
@@ -141,6 +131,45 @@ pub spec fn Polynomial.is_product_of(self, factors: [Polynomial]) -> Bool {
   every x: Ratio {
     if x.bottom != 0 { cross(@value_at(x, 0), product_at(factors, x)) == 0 }
   }
+}
+
+pub spec fn Polynomial.leads_near_from(
+  self,
+  deeper: Int,
+  g: Polynomial,
+  p: Int,
+  depth: Int,
+) -> Bool {
+  every x: Ratio {
+    if @is_near_root(x, p, deeper) { g.is_near_root(x, p, depth) }
+  }
+}
+
+pub spec fn Polynomial.leads_near(self, g: Polynomial, p: Int, depth: Int) -> Bool {
+  any deeper: Whole { @leads_near_from(deeper.value, g, p, depth) }
+}
+
+// Whether every p-adic root is one of g's too.
+pub spec fn Polynomial.has_roots_among(self, g: Polynomial, p: Int) -> Bool {
+  opaque
+
+  every depth: Whole { @leads_near(g, p, depth.value) }
+}
+
+pub spec fn Polynomial.repeats_root(self, factors: [Polynomial], seed: Number, count: Int) -> Bool {
+  1 <= count <= factors.size
+    and @is_product_of(factors)
+    and @has_roots_among(factors[0], seed.prime.value)
+    and (every at in 0..count { factors[at].has_simple_root_in(seed) })
+    and (every at in count..factors.size { not factors[at].has_root_in(seed) })
+}
+
+// Whether exactly one distinct root begins with the seed, and has this multiplicity: the polynomial
+// is a product of that many factors which have it as a simple root, and others which don't have it.
+pub spec fn Polynomial.has_multiplicity(self, seed: Number, count: Int) -> Bool {
+  opaque
+
+  any factors: List<Polynomial> { @repeats_root(factors, seed, count) }
 }
 
 // Takes the coefficients with the constant first, so x^2 - 2 is [-2, 0, 1].
