@@ -1,5 +1,5 @@
 # padic
-P-adic numbers for Stet. A `Number` keeps the low digits of a value in a prime base, and knows where they run out. Convert fractions in, calculate without the numbers swelling, lift a polynomial's root to more digits, and recover the small fraction behind the result.
+P-adic numbers for Stet. A `Number` keeps the low digits of a value in a prime base, and knows where they run out. Convert fractions in, calculate without the numbers swelling, list a polynomial's roots or lift one to more digits, and recover the small fraction behind the result.
 
 Add it to a project with `stet add DIR local/padic`, where DIR is this folder.
 
@@ -21,6 +21,15 @@ test "convert, calculate and recover" {
 test "lift a root" {
   seed = Number.from_int(3, Prime(7), 1)  // 3 is the first digit of a root of x^2 - 2.
   expect Polynomial([-2, 0, 1]).lift_root(seed, 6).digits() == [3, 1, 2, 6, 1, 2]
+}
+
+test "list every root" {
+  f = Polynomial([-2, 28, -97, -14, 49])  // This is (x^2 - 2)(7x - 1)^2.
+  roots = f.roots(Prime(7), 2)
+  values = roots.map(root => "{root.value}")
+  expect values == ["3 + 7 + O(7^2)", "4 + 5*7 + O(7^2)", "7^-1 + O(7^2)"]
+  expect roots[0].multiplicity == 1 and roots[0].fraction is none
+  expect roots[2].multiplicity == 2 and roots[2].fraction == Fraction(1, 7)
 }
 ```
 
@@ -62,6 +71,17 @@ Arithmetic can fail with `:different_primes`, with `:divisor_may_be_zero`, or wi
 
 Roots in an extension of the p-adic numbers count among those that a seed has to rule out. So `O(5^1)` is too short for x^3 - 125x, though its only 5-adic root is 0, and `O(5^2)` is long enough.
 
+## Listing every root
+`f.roots(prime, precision)` needs no seed. It returns each distinct p-adic root once, including 0, repeated roots and those with p in the denominator. Roots that lie only in an extension are left out, so the list may be empty. It fails only with `ZeroPolynomial`, of which every number is a root.
+
+| A `Root` has | Which is |
+|-|-|
+| `value` | A `Number` with exactly the precision that you asked for, which may be zero or negative. |
+| `multiplicity` | 1 for a simple root, 2 for a double one, and so on. |
+| `fraction` | The exact root in lowest terms, of any size, or none if it's irrational. It's never a chance match. |
+
+At the lowest place where two roots' digits differ, the one with the smaller digit comes first, even if that place is beyond the precision. So two entries may have the same `value`, and the precision changes nothing but how many digits you get.
+
 ## What's proved, and what's tested
 These are proved for every call that returns or fails. The proofs rely on the claims of Stet's `big` package.
 
@@ -88,24 +108,38 @@ These are proved for every call that returns or fails. The proofs rely on the cl
 - `:no_root` is given only if no root begins with the seed.
 - `:not_isolated` is given only if the derivative is small for every value that begins with the seed. If the seed's `start` isn't negative, that means zero modulo p^n, where n is the seed's precision. So a long enough seed of a simple root is always accepted.
 
-A claim can't name an irrational number, so those about roots speak of the fractions that come ever nearer to one. src/polynomial.stet defines their terms.
+**Lists of roots**
+- `roots` fails exactly if the polynomial is zero.
+- Each entry stands for one true root, and has its digits, to the precision that you asked for, and its multiplicity.
+- Every p-adic root has exactly one entry, and the entries are in the order of their roots' digits.
+- An entry has a fraction exactly if its root is that fraction, and it's in lowest terms.
+
+A claim can't name an irrational number, so those about roots speak of the fractions that come ever nearer to one. src/polynomial.stet and src/listing.stet define their terms.
 
 **Where the proofs stop**
 - `Fraction.from_integers` uses the gcd of `big`, which is only tested. That it divides both parts, so that the value is kept, is checked on every call. That the result is in lowest terms is proved only on the supposition that this gcd is right.
-- A check that fails panics. It isn't proved that no call panics, or that every call ends. That includes the search by which `Prime` confirms a large prime.
+- `roots` uses that gcd too, to propose the polynomial's repeated factors, which it checks by multiplying them. That each of the seeds that it then finds has exactly one root is checked on every call.
+- A check that fails panics. It isn't proved that no call panics, or that every call ends. That includes the search by which `Prime` confirms a large prime, and the search for roots.
 
 These are only tested, mostly against exact fractions and exhaustive searches:
 - that `add`, `sub`, `mul` and `div` keep every digit that can be known
 - that a seed which is too short for the proof above is still accepted if it singles out a root, and gets `:no_root` if it's clear of them all, where roots in an extension count too
+- that a root which `lift_root` gives is `==` to the value of an entry in the list, with multiplicity 1
 - the text of a `Fraction`
 - that a power of 0, and its arithmetic with a short number, come at once however far from the units it began
 
 ## Speed
 bench/main.stet times each operation. With a million 7-adic digits, a product took 0.05 s, a quotient or a square root 0.2 s, and a recovery 0.5 s.
 
+bench/roots.stet times `roots`. At precision 20, degree 100 with coefficients of 200 decimal digits took under 0.01 s if they were random, and at most 0.7 s for hundreds of polynomials that were made to be hard, with primes of up to 63 bits. A cubic with two roots that share 1,000 digits took under 0.1 s, and both square roots of 2 took 0.4 s to a million 7-adic digits. These make it slow, and a lower precision only helps with the last:
+- **A long polynomial.** Finding repeated roots is quadratic in the degree times the length of the longest coefficient. Degree 1,000 with 200 decimal digits took 1 s, and degree 100 with 20,000 took about 40 s.
+- **A high degree,** with a large prime or many roots. Degree 4,000 took 9 s with a 63-bit prime, and the 400 roots of (x - 1)…(x - 400) took up to 5 s.
+- **Very close roots,** even in an extension. Each is worked out until it parts from the others, which can take about the degree times a coefficient's length. Two roots of a cubic that share 100,000 digits took 1.5 s in base 7.
+- **Many digits of many roots.** Each irrational root costs what `lift_root` does.
+
 Make a `Prime` once and keep it. Confirming a 63-bit one means factoring p - 1, which took about 0.06 ms, or about 1 ms if that has two large factors.
 
-Two costs are quadratic. `Fraction.from_integers` took 0.5 s for parts of a million bits, and 8 s for four million. `lift_root` can grow with the square of the degree, as when the seed has no digits, has p in its denominator, or fits many roots. At degree 16,000 that took up to 8 s.
+Two other costs are quadratic. `Fraction.from_integers` took 0.5 s for parts of a million bits, and 8 s for four million. `lift_root` can grow with the square of the degree, as when the seed has no digits, has p in its denominator, or fits many roots. At degree 16,000 that took up to 8 s.
 
 A power of 0 comes back at once, though it may have a great many digits: `O(5^1000000000000000)` gives 1 with 10^15 of them. Its sum, difference, product and quotient, either way round, with a number that has a few digits near the units come at once too. Work that needs all of its digits may cost what so many digits cost, and so may never finish. That includes printing it, `digits`, `neg`, `reciprocal`, a negative power, `recover`, and using it as a seed. Use `truncate` first, which is quick.
 

@@ -16,3 +16,12 @@ test "lift a root" {
   seed = Number.from_int(3, Prime(7), 1)  // 3 is the first digit of a root of x^2 - 2.
   expect Polynomial([-2, 0, 1]).lift_root(seed, 6).digits() == [3, 1, 2, 6, 1, 2]
 }
+
+test "list every root" {
+  f = Polynomial([-2, 28, -97, -14, 49])  // This is (x^2 - 2)(7x - 1)^2.
+  roots = f.roots(Prime(7), 2)
+  values = roots.map(root => "{root.value}")
+  expect values == ["3 + 7 + O(7^2)", "4 + 5*7 + O(7^2)", "7^-1 + O(7^2)"]
+  expect roots[0].multiplicity == 1 and roots[0].fraction is none
+  expect roots[2].multiplicity == 2 and roots[2].fraction == Fraction(1, 7)
+}
