@@ -19,13 +19,6 @@ spec fn Disk.branch(self, digit: Int) -> Disk {
 proof fn is_in_a_branch(disk: Disk, n: Int) {
   require disk.has(n)
   claim 0 <= disk.next_digit(n) < disk.p and disk.branch(disk.next_digit(n)).has(n)
-
-  rest = divisibility.cofactor(power(disk.p, disk.known), n - disk.center)
-  divisibility.divides_multiple(
-    power(disk.p, disk.known + 1),
-    n - disk.branch(disk.next_digit(n)).center,
-    rest.floor_div(disk.p),
-  )
 }
 
 // Whether n has only zeros below `place`, and this digit there, modulo p.
@@ -63,14 +56,8 @@ proof fn term_has_leading_digit(
 
   prove f.term_reaches(disk, degree, term.valuation)
   prove term.valuation - term.degree * disk.known >= 0
-  prove 0 <= place <= term.valuation
   fewer_factors(p, term.valuation + 1, place + 1, exact - reduced)
-  fewer_factors(p, term.valuation + 1, place, exact - reduced)
   congruent_divides(power(p, place), exact, reduced)
-  high = reduced / power(p, place)
-  prove reduced == high * power(p, place)
-  divisibility.divides_multiple(power(p, place + 1), reduced - digit * power(p, place), high / p)
-  divides_sum(power(p, place + 1), exact - reduced, reduced - digit * power(p, place))
 }
 
 proof fn leading_digits_multiply(p: Int, a: Int, of_a: Int, m: Int, b: Int, of_b: Int, n: Int) {
@@ -78,14 +65,6 @@ proof fn leading_digits_multiply(p: Int, a: Int, of_a: Int, m: Int, b: Int, of_b
   claim leads_with(a * b, of_a * of_b, p, m + n)
 
   big.exponents_add(p, m, n)
-  x = divisibility.cofactor(power(p, m + 1), a - of_a * power(p, m))
-  y = divisibility.cofactor(power(p, n + 1), b - of_b * power(p, n))
-  prove a == power(p, m) * (of_a + p * x) and b == power(p, n) * (of_b + p * y)
-  divisibility.divides_multiple(
-    power(p, m + n + 1),
-    a * b - of_a * of_b * power(p, m + n),
-    x * of_b + y * of_a + p * x * y,
-  )
 }
 
 // Horner's rule on the Taylor series does to the leading digits what it does to the terms.
@@ -108,13 +87,11 @@ proof fn difference_leads(f: Polynomial, disk: Disk, level: Int, digits: [Int], 
   higher = f.difference(x, from + 1, n, 1, 0)
   rest = field.value(digits, digit, from + 1)
   difference_step(f, x, from, n, 0, 0)
-  prove leads_with(f.taylor(x, from, 0), digits[from], p, place)
   prove leads_with((n - x) * higher, digit * rest, p, place) by {
     if from + 1 == digits.size {
       difference_is_steady(f, disk, level + 1, from, n, 0)
     } else {
       difference_leads(f, disk, level, digits, n, from + 1)
-      is_in_a_branch(disk, n)
       leading_digits_multiply(p, n - x, digit, disk.known, higher, rest, place - disk.known)
     }
   }

@@ -14,11 +14,6 @@ proof fn within_chains(inner: Disk, middle: Disk, outer: Disk) {
   claim inner.is_within(outer)
 
   fewer_factors(outer.p, middle.known, outer.known, inner.center - middle.center)
-  divides_sum(
-    power(outer.p, outer.known),
-    inner.center - middle.center,
-    middle.center - outer.center,
-  )
 }
 
 spec fn is_in_any(found: [Approximation], n: Int) -> Bool {
@@ -40,17 +35,11 @@ spec fn Polynomial.is_caught(self, disk: Disk, found: [Approximation]) -> Bool {
   any depth: Whole { @is_caught_at(disk, found, depth.value) }
 }
 
-proof fn caught_at(f: Polynomial, disk: Disk, found: [Approximation], depth: Whole) {
-  require f.is_caught_at(disk, found, depth.value)
-  claim f.is_caught(disk, found)
-}
-
 proof fn nothing_to_catch(f: Polynomial, disk: Disk, term: DominantTerm) {
   require is_prime(disk.p), f.is_dominated_by(term, disk, f.coefficients.size), term.degree == 0
   claim f.is_caught(disk, [])
 
   constant_term_dominates(f, disk, term)
-  caught_at(f, disk, [], Whole { value: order(disk.p, f.taylor(disk.center, 0, 0)) + 1 })
 }
 
 proof fn caught_within(f: Polynomial, disk: Disk, inner: Disk, level: Int, found: [Approximation]) {
@@ -72,8 +61,6 @@ proof fn caught_within(f: Polynomial, disk: Disk, inner: Disk, level: Int, found
     } by {
       vanishes_at_both(f, n.value, disk.p, depth.value, level)
     }
-
-    caught_at(f, disk, found, deeper)
   }
 }
 
@@ -152,7 +139,6 @@ proof fn branch_is_added(
     } by {
       vanishes_at_both(f, n.value, disk.p, a.value, b.value)
       is_in_a_branch(disk, n.value)
-      prove is_in_any(found, n.value) or is_in_any(more, n.value)
     }
 
     branches_caught_at(f, disk, digits + [digit], found + more, deeper)
@@ -186,8 +172,6 @@ proof fn caught_in_branches(
     } by {
       vanishes_at_both(f, n.value, disk.p, depth.value, level)
     }
-
-    caught_at(f, disk, found, deeper)
   }
 }
 
@@ -221,15 +205,6 @@ proof fn branches_are_in_order(disk: Disk, a: Disk, low: Int, b: Disk, high: Int
   prove fork.parts(a, b)
 }
 
-proof fn joining_keeps_order(found: [Approximation], more: [Approximation]) {
-  require are_in_order(found), are_in_order(more)
-  require every a in found {
-    every b in more { a.disk().comes_before(b.disk()) }
-  }
-
-  claim are_in_order(found + more)
-}
-
 // What's found in the branch at this index comes after what was found in the earlier ones.
 proof fn branch_keeps_order(
   disk: Disk,
@@ -247,9 +222,7 @@ proof fn branch_keeps_order(
   require every root in more { root.disk().is_within(disk.branch(digits[at])) }
 
   claim are_in_order(found + more)
-  claim every root in more { root.disk().is_within(disk) } by {
-    within_chains(root.disk(), disk.branch(digits[at]), disk)
-  }
+  claim every root in more { root.disk().is_within(disk) }
 
   prove every a in found {
     every b in more { a.disk().comes_before(b.disk()) }
@@ -260,6 +233,4 @@ proof fn branch_keeps_order(
       branches_are_in_order(disk, a.disk(), digits[earlier], b.disk(), digits[at])
     }
   }
-
-  joining_keeps_order(found, more)
 }

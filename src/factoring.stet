@@ -54,7 +54,6 @@ proof fn convolution_splits(f: Polynomial, g: Polynomial, h: Polynomial) {
     value_is_cleared(g, x, 0)
     value_is_cleared(h, x, 0)
     big.exponents_add(x.bottom, g.coefficients.size, h.coefficients.size)
-    prove f.cleared_at(x, 0) == g.cleared_at(x, 0) * h.cleared_at(x, 0)
     both = g.value_at(x, 0).times(h.value_at(x, 0))
     prove both.top == x.bottom * f.value_at(x, 0).top
     prove both.bottom == x.bottom * f.value_at(x, 0).bottom
@@ -74,14 +73,6 @@ spec fn Polynomial.has_layers(self, layers: [Polynomial]) -> Bool {
     and layers[layers.size - 1].degree() == 0
 }
 
-proof fn product_of_one(f: Polynomial) {
-  claim f.is_product_of([f])
-
-  prove every x: Ratio { cross(f.value_at(x, 0), product_at([f], x)) == 0 } by {
-    unfold product_at([f], x) 2
-  }
-}
-
 proof fn last_factor_splits(
   f: Polynomial,
   factors: [Polynomial],
@@ -99,8 +90,6 @@ proof fn last_factor_splits(
   } by {
     (others, both) = (product_at(factors, x), g.value_at(x, 0).times(h.value_at(x, 0)))
     product_grows(factors, last, x)
-    product_grows(factors, g, x)
-    product_grows(factors + [g], h, x)
     value_has_bottom(last, x, 0)
     equal_factor_stands_in(f.value_at(x, 0), others, last.value_at(x, 0), both)
   }
@@ -113,6 +102,4 @@ proof fn product_grows(factors: [Polynomial], last: Polynomial, x: Ratio) {
 proof fn equal_factor_stands_in(whole: Ratio, others: Ratio, a: Ratio, b: Ratio) {
   require cross(whole, others.times(a)) == 0, cross(a, b) == 0, a.bottom != 0
   claim cross(whole, others.times(b)) == 0
-
-  prove cross(whole, others.times(b)) * a.bottom == 0
 }

@@ -126,7 +126,6 @@ fn raised(base: [Int], exponent: Int, f: [Int], p: Int) -> List<Int> {
     if is_root(f, x, p) { has_value(whole, x, power(value(base, x, 0), exponent), p) }
   } by {
     factor = value(base, x, 0)
-    prove has_value(whole, x, value(square, x, 0) * factor, p)
     divisibility.congruent_step(
       p,
       factor,
@@ -151,7 +150,6 @@ fn common_factor(f: [Int], g: [Int], p: Int) -> List<Int> {
 
   var high = copy f, low = copy g
   while not low.is_empty() {
-    invariant high.size > 0 and is_trimmed(high, p) and is_trimmed(low, p)
     invariant every x in 0..p {
       if is_root(f, x, p) and is_root(g, x, p) { is_root(high, x, p) and is_root(low, x, p) }
     }

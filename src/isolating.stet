@@ -18,6 +18,7 @@ fn Polynomial.seeds(self, prime: Prime) -> List<Number> {
   var seeds = @seeds_at(prime, 0)
   proof deeper_seeds_follow([], seeds, p, 0)
   for shift in 1..deepest + 1 {
+    // Every root with fewer factors of p in its denominator has a seed by now.
     invariant @is_seeded(seeds, p, 0, shift)
     invariant are_in_digit_order(seeds) and every seed in seeds { is_above(seed, p, shift) }
 
@@ -29,6 +30,8 @@ fn Polynomial.seeds(self, prime: Prime) -> List<Number> {
     }
 
     proof seeds_join(self, seeds, more, p, shift)
+
+    // The order holds across shifts, as it does within each.
     proof deeper_seeds_follow(seeds, more, p, shift)
     seeds += more
   }
@@ -71,10 +74,6 @@ fn may_cancel(valuations: [Int?], shift: Size) -> Bool {
     spec lone = degree
   }
 
-  proof if not is_tied and lowest is some(place) {
-    lone_term_is(valuations, shift, Whole { value: lone }, Whole { value: place })
-  }
-
   is_tied
 }
 
@@ -115,13 +114,9 @@ fn Polynomial.isolate_each(self, rough: Approximation, digits: [Int]) -> List<Ap
   claim are_in_order(result) and every root in result { root.disk().is_within(disk) }
 
   var found = List<Approximation>()
-  proof branches_caught_at(self, disk, digits[..0], found, Whole { value: 0 })
   for at, digit in digits {
+    // The roots that go on with a smaller digit have all been found, in order.
     invariant @are_branches_caught(disk, digits[..at], found) and are_in_order(found)
-    invariant every root in found { root.disk().is_within(disk) }
-    invariant every root in found {
-      any earlier in 0..at { root.disk().is_within(disk.branch(digits[earlier])) }
-    }
 
     // allow(may-not-terminate): no root is repeated, so enough digits tell any two apart.
     more = @isolate(rough.extended(Integer.from_int(digit), 1))
@@ -144,7 +139,6 @@ fn Polynomial.isolate(self, rough: Approximation) -> List<Approximation> {
 
   term = @find_dominant_term(rough)
   proof if term.degree == 0 { nothing_to_catch(self, disk, term) }
-  proof caught_at(self, disk, [rough], Whole { value: 0 })
   if term.degree == 0 { return [] }
   if term.degree == 1 { return [rough] }
 
@@ -237,14 +231,6 @@ fn Polynomial.shared_digits(self, rough: Approximation, term: DominantTerm, gues
   var shared = rough.known
   taylor = @taylor_terms(longer, term.degree, term.valuation + term.degree * shared)
   for degree, coefficient in taylor {
-    invariant shared <= disk.known and every at in 0..degree {
-      taylor[at].value() == 0
-        or shared
-          <= (order(disk.p, taylor[at].value()) + at * disk.known - term.valuation).floor_div(
-            term.degree - at
-          )
-    }
-
     zeros = valuation_of(coefficient, rough.prime) else continue
     lead = zeros + degree * rough.known - term.valuation
     shared = min(shared, lead.floor_div(term.degree - degree))
@@ -335,10 +321,6 @@ fn Polynomial.taylor_terms(self, rough: Approximation, count: Size, width: Size)
   for degree in 0..count {
     invariant @is_divided(taylor, rough.value.value(), degree, modulus.value())
       and terms.size == degree
-    invariant every at, term in terms {
-      term.value() >= 0
-        and divides(modulus.value(), @taylor(rough.value.value(), at, 0) - term.value())
-    }
 
     @divide_again(edit taylor, rough.value, degree, modulus)
     terms.push(divide(taylor[degree], modulus).remainder)

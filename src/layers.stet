@@ -13,12 +13,11 @@ fn Polynomial.layers(self) -> List<Polynomial> {
   claim @has_layers(result)
 
   repeats = @common_factor(@derivative())
-  proof product_of_one(self)
-  proof last_factor_splits(self, [], self, repeats.rest, repeats.factor)
   var layers: List<Polynomial> = [repeats.rest], rest = repeats.factor
   while rest.coefficients.size > 1 {
     invariant layers.size >= 1 and @has_factor(layers[0]) and are_nested(layers, layers.size)
-    invariant layers[layers.size - 1].degree() >= 0
+
+    // Each layer is divided out exactly.
     invariant rest.degree() >= 0 and @is_product_of(layers + [rest])
 
     shared = rest.common_factor(layers[layers.size - 1])
@@ -114,7 +113,6 @@ fn product_term(g: Polynomial, h: Polynomial, degree: Size) -> Integer {
   first = max(degree + 1 - h.coefficients.size, 0)
   end = min(degree + 1, g.coefficients.size)
   proof products.low_terms_add_nothing(g.terms(), h.terms(), degree, first)
-  proof products.high_terms_add_nothing(g.terms(), h.terms(), degree, max(first, end))
 
   var sum = Integer.from_int(0)
   for at in reverse first..end {

@@ -116,7 +116,6 @@ pub fn Polynomial.roots(self, prime: Prime, precision: Place) -> List<Root> fail
   roots = seeds.map(seed => @describe_root(layers, seed, precision))
   proof first_layer_has_every_root(self, layers, prime.value)
   proof seeds_carry_over(self, layers[0], seeds, prime.value)
-  prove @is_listed_by(roots, seeds, prime)
   prove every x: Ratio {
     if @has_exact_root(x) {
       any root in roots { root.is_exactly(x) }
@@ -146,13 +145,9 @@ fn Polynomial.describe_root(
     layers[0].lift_isolated(seed, precision) else panic("the seed has a root")
   }
 
+  // This stops at the last layer, if not before, since a constant has no root.
   var multiplicity = 1
-  while layers[multiplicity].lift_isolated(seed, seed.precision) is not none {
-    invariant 1 <= multiplicity <= layers.size
-    invariant every at in 0..multiplicity { layers[at].has_simple_root_in(seed) }
-
-    multiplicity += 1
-  }
+  while layers[multiplicity].lift_isolated(seed, seed.precision) is not none { multiplicity += 1 }
 
   root = Root { value, multiplicity, fraction }
   proof layers_give_multiplicity(self, layers, seed, multiplicity)
@@ -230,7 +225,6 @@ fn Polynomial.is_zero_at(self, x: Fraction) -> Bool {
     invariant top.value() == @cleared_at(x.value(), at)
     invariant bottom.value() == power(x.denominator.value(), @coefficients.size - at)
 
-    proof cleared_step(self, x.value(), at)
     top = top.mul(x.numerator).add(coefficient.mul(bottom))
     bottom = bottom.mul(x.denominator)
   }

@@ -21,18 +21,10 @@ proof fn moving_keeps_order(found: [Approximation], seeds: [Number], p: Int, shi
     every at in 0..later { has_smaller_digit(seeds[at], seeds[later]) }
   } by {
     (a, b) = (found[at].disk(), found[later].disk())
-    prove a.comes_before(b)
     prove every fork: Fork {
       if fork.parts(a, b) { has_smaller_digit(seeds[at], seeds[later]) }
     } by {
       moved_seed_begins(a, Disk { center: fork.low, p, known: fork.shared + 1 }, seeds[at], shift)
-      moved_seed_begins(
-        b,
-        Disk { center: fork.high, p, known: fork.shared + 1 },
-        seeds[later],
-        shift,
-      )
-      fork_gives_order(seeds[at], seeds[later], fork, Whole { value: -shift })
     }
   }
 }
@@ -73,7 +65,6 @@ proof fn search_keeps_shift(search: Search, found: [Approximation], seeds: [Numb
       if disk.is_within(search.disk().branch(digit)) { has_shift(seed, search.p, search.shift) }
     } by {
       moved_seed_begins(disk, search.disk().branch(digit), seed, search.shift)
-      prove begins_with(seed, digit, -search.shift, 1)
     }
   }
 }

@@ -94,8 +94,6 @@ internal proof fn values_multiply(f: [Int], g: [Int], x: Ratio, from: Int) {
   term_adds_multiple(f, g, x, from, from)
   padding_scales(g, x, 0, end - from)
   high_terms_add_nothing(f, g, from, from + 1)
-  rest = multiplied(f, g, from + 1)
-  prove cleared(rest, x, from, end) == x.top * cleared(rest, x, from + 1, end)
 }
 
 proof fn zeros_clear_to_zero(f: [Int], x: Ratio, from: Int, end: Int) {

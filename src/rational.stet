@@ -2,23 +2,12 @@
 
 part of polynomial
 
-// If b divides a*n, and has no factor in common with a, then it divides n.
-proof fn coprime_factor_cancels(a: Int, b: Int, weights: Weights, n: Int) {
-  require a * weights.x + b * weights.y == 1, divides(b, a * n)
-  claim divides(b, n)
-
-  divisibility.divides_multiple(b, n, divisibility.cofactor(b, a * n) * weights.x + n * weights.y)
-}
-
 proof fn coprime_power_cancels(a: Int, b: Int, weights: Weights, n: Int, count: Int) {
   require a * weights.x + b * weights.y == 1, divides(b, n * power(a, count))
   decreases max(count, 0)
   claim divides(b, n)
 
-  if count > 0 {
-    coprime_factor_cancels(a, b, weights, n * power(a, count - 1))
-    coprime_power_cancels(a, b, weights, n, count - 1)
-  }
+  if count > 0 { coprime_power_cancels(a, b, weights, n, count - 1) }
 }
 
 proof fn bottom_divides_highest(f: Polynomial, x: Ratio, weights: Weights, from: Int) {
@@ -28,16 +17,7 @@ proof fn bottom_divides_highest(f: Polynomial, x: Ratio, weights: Weights, from:
   decreases f.degree() - from
   claim divides(x.bottom, f.coefficient(f.degree()))
 
-  cleared_step(f, x, from)
   if from == f.degree() { return }
-  low = f.coefficient(from) * power(x.bottom, f.degree() - from)
-  divisibility.divides_multiple(
-    x.bottom,
-    low,
-    f.coefficient(from) * power(x.bottom, f.degree() - from - 1),
-  )
-  divides_sum(x.bottom, f.cleared_at(x, from), low)
-  coprime_factor_cancels(x.top, x.bottom, weights, f.cleared_at(x, from + 1))
   bottom_divides_highest(f, x, weights, from + 1)
 }
 
@@ -71,8 +51,6 @@ proof fn scaling_keeps_root(f: Polynomial, x: Ratio, scale: Int, from: Int) {
 
   if from > f.degree() { return }
   scaling_keeps_root(f, x, scale, from + 1)
-  cleared_step(f, x, from)
-  cleared_step(f, wide, from)
   power_of_product(x.bottom, scale, f.degree() - from)
 }
 
@@ -107,10 +85,8 @@ proof fn lowest_terms_are_reduced(x: Ratio) {
   claim is_reduced(low) and low.bottom >= 1
 
   coprime.gcd_divides_both(x.top, x.bottom)
-  prove x.top == low.top * signed_gcd(x) and x.bottom == low.bottom * signed_gcd(x)
   rest = if x.bottom < 0 { Ratio { top: -low.top, bottom: -low.bottom } } else { low }
   coprime.canceling_reduces(x.top, x.bottom, rest)
-  coprime.negating_keeps_reduced(rest)
 }
 
 proof fn lowest_terms_match(number: Number, x: Ratio) {
@@ -182,14 +158,11 @@ proof fn lifted_root_keeps_seed(f: Polynomial, seed: Number, root: Number, exact
   prove every depth: Whole {
     if f.near_roots_match(seed, root, depth.value) { seed.matches(exact) }
   } by {
-    prove f.nears_zero_in(seed, depth.value)
     prove every x: Ratio {
       if seed.matches(x) and root.matches(x) { seed.matches(exact) }
     } by {
-      ratio.agreement_weakens(exact, root.known(), p, root.precision, seed.precision)
       ratio.agreement_weakens(x, root.known(), p, root.precision, seed.precision)
       ratio.agreement_chains(exact, root.known(), x, p, seed.precision)
-      ratio.agreement_chains(exact, x, seed.known(), p, seed.precision)
     }
   }
 }

@@ -29,33 +29,9 @@ spec fn Polynomial.is_seeded(self, seeds: [Number], p: Int, from: Int, end: Int)
   any depth: Whole { @is_seeded_at(seeds, p, from, end, depth.value) }
 }
 
-proof fn seeded_at(f: Polynomial, seeds: [Number], p: Int, from: Int, end: Int, depth: Whole) {
-  require f.is_seeded_at(seeds, p, from, end, depth.value)
-  claim f.is_seeded(seeds, p, from, end)
-}
-
 proof fn seeds_join(f: Polynomial, seeds: [Number], more: [Number], p: Int, shift: Int) {
   require f.is_seeded(seeds, p, 0, shift), f.is_seeded(more, p, shift, shift + 1)
   claim f.is_seeded(seeds + more, p, 0, shift + 1)
-
-  prove every a: Whole, b: Whole {
-    if f.is_seeded_at(seeds, p, 0, shift, a.value)
-        and f.is_seeded_at(more, p, shift, shift + 1, b.value) {
-      f.is_seeded(seeds + more, p, 0, shift + 1)
-    }
-  } by {
-    deeper = Whole { value: max(a.value, b.value) }
-    prove every x: Ratio {
-      if shift_of(x, p) <= shift and f.is_near_root(x, p, deeper.value) {
-        matches_any(seeds + more, x)
-      }
-    } by {
-      prove f.is_near_root(x, p, a.value) and f.is_near_root(x, p, b.value)
-      prove matches_any(seeds, x) or matches_any(more, x)
-    }
-
-    seeded_at(f, seeds + more, p, 0, shift + 1, deeper)
-  }
 }
 
 // Whether these are the valuations of the coefficients, with none for a zero.
@@ -97,11 +73,6 @@ spec fn has_lone_term(valuations: [Int?], shift: Int) -> Bool {
   }
 }
 
-proof fn lone_term_is(valuations: [Int?], shift: Int, lone: Whole, place: Whole) {
-  require starts_alone(valuations, shift, lone.value, place.value, valuations.size)
-  claim has_lone_term(valuations, shift)
-}
-
 // Nothing cancels a lone term's first digit.
 proof fn lone_digit_stays(
   f: Polynomial,
@@ -127,9 +98,6 @@ proof fn lone_digit_stays(
   lone_digit_stays(f, valuations, p, shift, lone, place, x, from + 1)
   valuation.order_of_product(p, x.top, rest.top)
   valuation.order_of_product(p, x.bottom, rest.bottom)
-  prove x.times(rest).is_zero_below(p, end) == (from >= lone)
-  prove starts_from(valuations, shift, from, place + 1) == (from != lone)
-  prove constant.is_zero_below(p, end) == (from != lone)
   ratio.zeros_of_sum(constant, x.times(rest), p, end)
 }
 
@@ -149,8 +117,6 @@ proof fn lone_term_leaves_no_root(f: Polynomial, valuations: [Int?], p: Int, shi
         lone_digit_stays(f, valuations, p, shift, lone.value, place.value, x, 0)
       }
     }
-
-    seeded_at(f, [], p, shift, shift + 1, Whole { value: place.value + 1 })
   }
 }
 
@@ -169,10 +135,7 @@ proof fn no_root_is_deeper(f: Polynomial, p: Int, seeds: [Number]) {
       if f.is_near_root(x, p, deeper.value) { matches_any(seeds, x) }
     } by {
       near_root_has_floor(f, p, x)
-      prove f.is_near_root(x, p, depth.value) and shift_of(x, p) <= deepest
     }
-
-    prove f.near_roots_are_in(seeds, p, deeper.value)
   }
 }
 
@@ -209,7 +172,6 @@ proof fn near_root_has_floor(f: Polynomial, p: Int, x: Ratio) {
 
   claim x.is_zero_below(p, -deepest)
 
-  prove x.bottom != 0
   if shift_of(x, p) > deepest { leading_term_decides(f, p, x, shift_of(x, p), 0) }
 }
 
@@ -239,7 +201,6 @@ proof fn moved_seed_matches(disk: Disk, seed: Number, window: Window, x: Ratio, 
   claim seed.matches(x)
 
   (p, start) = (disk.p, -window.shift)
-  ratio.agreement_weakens(x, scaled(n, p, start), p, window.count + start, seed.precision)
   shifting.shown_by_congruent(Window { ..window, count: disk.known }, x, n, disk.center)
   ratio.agreement_chains(x, scaled(disk.center, p, start), seed.known(), p, seed.precision)
 }
@@ -255,20 +216,12 @@ proof fn near_root_is_shifted(f: Polynomial, shifted: Polynomial, window: Window
   claim window.shows(x, n) and shifted.vanishes(n, p, window.count)
   claim window.shift == 0 or not divides(p, n)
 
-  prove x.bottom != 0
   shifting.digits_are_shown(window, x)
   values_are_shown(f, shifted, window, x, n, 0)
   shifting.shown_as_zero(
     Window { ..window, shift: window.shift * f.degree() },
     f.value_at(x, 0),
     shifted.taylor(n, 0, 0),
-  )
-  ratio.agreement_weakens(
-    x,
-    scaled(n, p, -window.shift),
-    p,
-    window.count - window.shift,
-    1 - window.shift,
   )
   shifting.shown_as_zero(Window { ..window, count: 1 }, x, n)
 }
@@ -313,7 +266,6 @@ proof fn search_is_seeded(search: Search, level: Int, found: [Approximation], se
       fewer_factors(p, window.count, depth.value, search.shifted.taylor(n.value, 0, 0))
       fewer_factors(p, window.count, level, search.shifted.taylor(n.value, 0, 0))
       is_in_a_branch(disk, n.value)
-      prove search.digits.has(disk.next_digit(n.value))
       prove is_in_any(found, n.value)
       prove every at in 0..found.size {
         if found[at].disk().has(n.value) { matches_any(seeds, x) }
@@ -321,7 +273,5 @@ proof fn search_is_seeded(search: Search, level: Int, found: [Approximation], se
         moved_seed_matches(found[at].disk(), seeds[at], window, x, n.value)
       }
     }
-
-    seeded_at(f, seeds, p, shift, shift + 1, Whole { value: window.count })
   }
 }

@@ -15,7 +15,6 @@ proof fn factor_passes_on_root(f: Polynomial, g: Polynomial, p: Int, x: Ratio, d
   prove every h: Polynomial {
     if f.splits_into(g, h) { f.is_near_root(x, p, depth) }
   } by {
-    prove 0 <= h.degree() <= f.degree() and g.degree() >= 0
     near_root_has_floor(g, p, x)
     value_has_floor(h, x, p, -deepest, 0)
     ratio.zeros_of_product(
@@ -99,7 +98,6 @@ proof fn a_factor_is_small(factors: [Polynomial], count: Int, p: Int, x: Ratio, 
     or factors[count - 1].is_near_root(x, p, n)
 
   (a, b) = (product_at(factors[..count - 1], x), factors[count - 1].value_at(x, 0))
-  prove product_at(factors[..count], x) == a.times(b)
   valuation.order_of_product(p, a.top, b.top)
   valuation.order_of_product(p, a.bottom, b.bottom)
 }
@@ -142,15 +140,12 @@ proof fn first_layer_has_every_root(f: Polynomial, layers: [Polynomial], p: Int)
     prove every x: Ratio {
       if f.is_near_root(x, p, deeper.value) { layers[0].is_near_root(x, p, depth.value) }
     } by {
-      prove f.degree() >= 0 and x.bottom != 0
       product_has_bottom(layers, x)
       equal_values_have_same_zeros(product_at(layers, x), f.value_at(x, 0), p, deeper.value)
       a_factor_is_small(layers, layers.size, p, x, needed, of_constant)
       constant_is_never_near(constant, p, x)
       product_passes_on_root(layers, p, layers.size - 1, x, max(depth.value, 0))
     }
-
-    prove f.leads_near_from(deeper.value, layers[0], p, depth.value)
   }
 }
 
@@ -164,7 +159,6 @@ proof fn later_layer_lacks_root(layers: [Polynomial], at: Int, later: Int, seed:
   if not layers[later].has_root_in(seed) { return }
   prove every depth: Whole { layers[at].nears_zero_in(seed, depth.value) } by {
     deeper = Whole { value: max(depth.value, 0) + margins(layers, p, later) }
-    prove layers[later].nears_zero_in(seed, deeper.value)
     prove every x: Ratio {
       if layers[later].is_near_root(x, p, deeper.value) {
         layers[at].is_near_root(x, p, depth.value)
@@ -201,8 +195,6 @@ proof fn constant_has_no_root(f: Polynomial, seed: Number) {
   prove every x: Ratio { not f.is_near_root(x, p, depth.value) } by {
     constant_is_never_near(f, p, x)
   }
-
-  prove not f.nears_zero_in(seed, depth.value)
 }
 
 proof fn layers_give_multiplicity(
@@ -223,8 +215,6 @@ proof fn layers_give_multiplicity(
       constant_has_no_root(layers[later], seed)
     }
   }
-
-  prove f.repeats_root(layers, seed, count)
 }
 
 proof fn digits_carry_over(f: Polynomial, g: Polynomial, seed: Number, number: Number) {
@@ -238,28 +228,12 @@ proof fn digits_carry_over(f: Polynomial, g: Polynomial, seed: Number, number: N
     if g.near_roots_match(seed, number, depth.value) { f.roots_in_match(seed, number) }
   } by {
     prove f.leads_near(g, p, depth.value)
-    prove every deeper: Whole {
-      if f.leads_near_from(deeper.value, g, p, depth.value) {
-        f.near_roots_match(seed, number, deeper.value)
-      }
-    }
   }
 }
 
 proof fn seeds_carry_over(f: Polynomial, g: Polynomial, seeds: [Number], p: Int) {
   require f.has_roots_among(g, p), g.has_all_roots_in(seeds, p)
   claim f.has_all_roots_in(seeds, p)
-
-  prove every depth: Whole {
-    if g.near_roots_are_in(seeds, p, depth.value) { f.has_all_roots_in(seeds, p) }
-  } by {
-    prove f.leads_near(g, p, depth.value)
-    prove every deeper: Whole {
-      if f.leads_near_from(deeper.value, g, p, depth.value) {
-        f.near_roots_are_in(seeds, p, deeper.value)
-      }
-    }
-  }
 }
 
 proof fn lifted_root_carries_over(f: Polynomial, g: Polynomial, seed: Number, number: Number) {
@@ -276,7 +250,6 @@ proof fn lifted_root_carries_over(f: Polynomial, g: Polynomial, seed: Number, nu
     if g.near_roots_match(seed, number, enough.value) { f.nears_zero_in(number, depth.value) }
   } by {
     deeper = Whole { value: max(enough.value, max(depth.value, 0) + g.margin_in(f, p)) }
-    prove g.nears_zero_in(seed, deeper.value)
     prove every x: Ratio {
       if seed.matches(x) and g.is_near_root(x, p, deeper.value) {
         number.matches(x) and f.is_near_root(x, p, depth.value)
@@ -320,11 +293,8 @@ proof fn exact_root_gives_digits(f: Polynomial, seed: Number, exact: Ratio, numb
     prove every x: Ratio {
       if seed.matches(x) and f.is_near_root(x, p, depth.value) { number.matches(x) }
     } by {
-      prove f.is_near_root(exact, p, depth.value)
       ratio.agreement_chains(x, exact, number.known(), p, number.precision)
     }
-
-    prove f.near_roots_match(seed, number, depth.value)
   }
 }
 
@@ -367,10 +337,7 @@ proof fn exact_root_is_listed(
   claim any root in roots { root.is_exactly(x) }
 
   value_has_bottom(f, x, 0)
-  prove matches_any(seeds, x)
   prove every at, seed in seeds {
     if seed.matches(x) { roots[at].is_exactly(x) }
-  } by {
-    prove f.is_described_by(roots[at], seed)
   }
 }

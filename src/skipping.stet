@@ -81,7 +81,6 @@ proof fn dominance_moves(f: Polynomial, disk: Disk, term: DominantTerm, y: Int) 
   claim f.is_dominated_by(term, moved, size)
 
   dominant_difference_has_zeros(f, disk, term, y, term.degree + 1)
-  difference_is_taylor(f, disk.center, y, term.degree + 1, 0)
   prove every degree in 0..size { f.term_reaches(moved, degree, term.valuation) } by {
     difference_reaches(f, disk, 0, term.valuation, 0, y, degree + 1)
     difference_is_taylor(f, disk.center, y, degree + 1, 0)
@@ -140,7 +139,6 @@ proof fn zeros_are_order(p: Int, n: Int, count: Int) {
   claim has_zeros(n, p, count) == (n != 0 and order(p, n) == count)
 
   valuation.power_divides_by_order(p, n, count)
-  valuation.power_divides_by_order(p, n, count + 1)
 }
 
 proof fn zeros_add(p: Int, a: Int, m: Int, b: Int, n: Int) {
@@ -148,8 +146,6 @@ proof fn zeros_add(p: Int, a: Int, m: Int, b: Int, n: Int) {
   claim has_zeros(a * b, p, m + n)
 
   zeros_are_order(p, a, m)
-  zeros_are_order(p, b, n)
-  zeros_are_order(p, a * b, m + n)
   valuation.order_of_product(p, a, b)
 }
 
@@ -172,13 +168,10 @@ proof fn near_root_keeps_to_run(
 
   claim divides(power(p, disk.known + count), n - guess)
 
-  divides_sum(power(p, disk.known), n - disk.center, guess - disk.center)
   valuation.power_divides_by_order(p, n - guess, disk.known)
-  valuation.power_divides_by_order(p, n - guess, disk.known + count)
   kept = order(p, n - guess) - disk.known
   if n != guess and kept < count {
     dominance_moves(f, disk, term, guess)
-    zeros_are_order(p, n - guess, disk.known + kept)
     leaving_keeps_zeros(f, moved, term, count, n, kept, 0)
     difference_is_taylor(f, guess, n, 1, 0)
     fewer_factors(p, depth, term.valuation + term.degree * kept + 1, f.taylor(n, 0, 0))

@@ -22,11 +22,6 @@ proof fn power_of_one(count: Int) {
 proof fn constant_subtracts(f: [Int], exact: Int, constant: Int, rest: [Int], p: Int, x: Int) {
   require has_value(f, x, exact, p), has_value(rest, x, value(f, x, 0) - value([constant], x, 0), p)
   claim is_root(rest, x, p) == divides(p, exact - constant)
-
-  prove value([constant], x, 0) == constant by { unfold value([constant], x, 0) 2 }
-
-  divides_sum(p, exact - value(f, x, 0), value(f, x, 0) - constant - value(rest, x, 0))
-  divisibility.congruent_divides(p, exact - constant, value(rest, x, 0))
 }
 
 proof fn values_subtract(f: [Int], g: [Int], rest: [Int], p: Int, x: Int, from: Int) {
@@ -41,7 +36,6 @@ proof fn values_subtract(f: [Int], g: [Int], rest: [Int], p: Int, x: Int, from: 
   if from >= end { return }
   values_subtract(f, g, rest, p, x, from + 1)
   higher = value(f, x, from + 1) - value(g, x, from + 1) - value(rest, x, from + 1)
-  divides_product(p, higher, x)
   divides_sum(p, term(f, from) - term(g, from) - term(rest, from), higher * x)
 }
 
@@ -53,8 +47,6 @@ proof fn product_has_value(f: [Int], g: [Int], reduced: [Int], p: Int, x: Int) {
   exact = products.multiplied(f, g, 0)
   products.values_multiply(f, g, Ratio { top: x, bottom: 1 }, 0)
   value_is_cleared(f, x, 0)
-  value_is_cleared(g, x, 0)
-  value_is_cleared(exact, x, 0)
   values_subtract(exact, [], reduced, p, x, 0)
 }
 
@@ -65,10 +57,7 @@ proof fn half_power_is_sign(n: Int, p: Int) {
 
   if divides(p, n) { return }
   fermat.fermats_little_theorem(n, p)
-  if p > 2 {
-    prove p % 2 == 1
-    fermat.square_root_of_one(n, p / 2, p)
-  }
+  if p > 2 { fermat.square_root_of_one(n, p / 2, p) }
 }
 
 proof fn line_has_one_root(f: [Int], p: Int, per_slope: Int, root: Int, x: Int) {
@@ -78,9 +67,6 @@ proof fn line_has_one_root(f: [Int], p: Int, per_slope: Int, root: Int, x: Int) 
 
   if not is_root(f, x, p) { return }
   prove value(f, x, 0) == f[0] + x * f[1] by { unfold value(f, x, 0) 3 }
-  divisibility.small_multiple_is_zero(p, f[1])
   fermat.fermats_little_theorem(f[1], p)
-  prove divides(p, f[1] * per_slope - 1)
   prove divides(p, x - root)
-  divisibility.small_multiple_is_zero(p, x - root)
 }
