@@ -1,7 +1,7 @@
 # Notes
 
 ## Open questions about the spec
-None.
+- **Is one digit fewer all right for a square root in base 2?** It was asked to keep as many digits as the number has, but in base 2 the last of those depends on a digit that's unknown. 1 and 9 are both `1 + O(2^3)`, and their first roots, 1 and -3, differ in the third digit. Giving that digit would break rules 1 and 2, so it's left out, in base 2 alone.
 
 ## Rules that must always hold
 1. Every digit that I'm given is a digit of the exact answer.
@@ -14,6 +14,8 @@ None.
 8. Every entry in a list of roots is a true root, and every digit that I'm given is that root's.
 9. No p-adic root is missing from the list or listed twice, and each has its true multiplicity.
 10. A listed root comes with a fraction exactly if it is that fraction.
+11. A square root, multiplied by itself, can't be told from my number.
+12. I'm told that there's no square root only if no p-adic number with the known digits has one.
 
 ## Other rules
 - A precision n means known modulo p^n, as in the usual O(p^n). It doesn't count from the first digit that isn't zero.
@@ -28,3 +30,7 @@ None.
 - With any prime, a listing takes a few seconds at most for degree 100 with coefficients of 200 decimal digits at precision 20, or for a cubic with two roots that share 1,000 digits. So do both 7-adic roots of x^2 - 2, to a million digits.
 - `x.pow(0)` is 1, and its precision is the largest of x's precision, x's count of digits, and 1. It's never refused for a number that may be zero.
 - A power of 0 comes back at once, however far x is from the units. So do its sum, difference, product and quotient, either way round, with a number that has a few digits near the units.
+- A square root starts at half the place where its number starts. It has as many digits as the number, or one fewer in base 2.
+- Of the two square roots, I get the one that a list of roots would put first. That's the one with the smaller first digit, or in base 2 the one whose second digit is 0.
+- A square root is given only if every p-adic number with the known digits has one. If some have and some haven't, there are too few digits to tell. That's so for a number that may be zero, and in base 2 for one that starts at an even place and whose digits are just 1, or 1 and then 0.
+- A million 7-adic digits of a square root take a few seconds at most. That of a number with a few digits comes back at once, however far it is from the units.
