@@ -1,6 +1,6 @@
 // Polynomials with exact integer coefficients.
 
-part isolating, layers, lifting, listing
+part isolating, layers, lifting, listing, squares
 
 // These hold the proofs about lifting a root, and then those about listing them all.
 part hensel, newton, reach, roots, taylor
