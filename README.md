@@ -18,6 +18,14 @@ test "convert, calculate and recover" {
   expect sum.div(third.sub(third)) fails :divisor_may_be_zero
 }
 
+test "take a square root" {
+  seven = Prime(7)
+  root = Number.from_fraction(Fraction(2, 49), seven, 1).sqrt()
+  expect "{root}" == "3*7^-1 + 1 + 2*7 + O(7^2)"
+  expect Number.from_int(3, seven, 4).sqrt() fails :no_square_root
+  expect Number.from_int(49, seven, 2).sqrt() fails :too_few_digits
+}
+
 test "lift a root" {
   seed = Number.from_int(3, Prime(7), 1)  // 3 is the first digit of a root of x^2 - 2.
   expect Polynomial([-2, 0, 1]).lift_root(seed, 6).digits() == [3, 1, 2, 6, 1, 2]
@@ -46,6 +54,7 @@ The digit at *place* n counts p^n, and places may be negative. A number's `preci
 | `neg()`, `add(y)`, `sub(y)` | Keep the lower precision. Digits that cancel aren't replaced. |
 | `mul(y)`, `div(y)`, `reciprocal()`, `pow(n)` | Keep as many digits as the operand with fewer, unless n is 0. |
 | `pow(0)` | Is 1, even if the number may be zero. Its precision is the largest of the number's precision, its count of digits, and 1. |
+| `sqrt()` | The square root that `roots` would list first, so negate it for the other. It starts at half the number's `start`, and keeps as many digits, or **one fewer in base 2**. |
 | `digits()`, `digit_count()` | The digits from `start` up to `precision`, lowest first, and how many they are. |
 | `digit(place)` | One digit, or none if it's unknown. |
 | `may_be_zero()` | Whether every known digit is zero. |
@@ -54,6 +63,8 @@ The digit at *place* n counts p^n, and places may be negative. A number's `preci
 | `truncate(precision)` | Forgets digits. It never adds any. |
 
 Arithmetic can fail with `:different_primes`, with `:divisor_may_be_zero`, or with `:out_of_range` if a place would pass ±10^16. A precision that you pass is a `Place`, so one beyond that range panics.
+
+`sqrt` fails only with a `SquareRootError`. That's `:no_square_root` if no p-adic number with the known digits has one, and `:too_few_digits` if some have and some haven't, so try again with more. A number that may be zero always gets `:too_few_digits`. In base 2 it takes three digits to be sure of a root, and the root has one fewer because its next digit depends on an unknown one: 1 and 9 are both `1 + O(2^3)`, but their roots 1 and -3 share only `1 + O(2^2)`.
 
 `==` says that two numbers know the same digits, to the same precision. To ask whether they could be the same value, write `x.sub(y).may_be_zero()`.
 

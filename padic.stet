@@ -21,6 +21,7 @@ pub type ZeroDenominator = fraction.ZeroDenominator
 pub type Number = number.Number
 pub type Place = number.Place
 pub type ArithmeticError = number.ArithmeticError
+pub type SquareRootError = number.SquareRootError
 
 pub type Bounds = bounds.Bounds
 pub type InvalidBounds = bounds.InvalidBounds

@@ -12,6 +12,14 @@ test "convert, calculate and recover" {
   expect sum.div(third.sub(third)) fails :divisor_may_be_zero
 }
 
+test "take a square root" {
+  seven = Prime(7)
+  root = Number.from_fraction(Fraction(2, 49), seven, 1).sqrt()
+  expect "{root}" == "3*7^-1 + 1 + 2*7 + O(7^2)"
+  expect Number.from_int(3, seven, 4).sqrt() fails :no_square_root
+  expect Number.from_int(49, seven, 2).sqrt() fails :too_few_digits
+}
+
 test "lift a root" {
   seed = Number.from_int(3, Prime(7), 1)  // 3 is the first digit of a root of x^2 - 2.
   expect Polynomial([-2, 0, 1]).lift_root(seed, 6).digits() == [3, 1, 2, 6, 1, 2]

@@ -1,6 +1,6 @@
 // A p-adic number, how to make one, and how to read its digits.
 
-part arithmetic, completeness, recovery, soundness
+part arithmetic, completeness, recovery, soundness, square_root
 
 import big { Integer, power }
 import ./bounds { Bounds }
@@ -10,6 +10,7 @@ import ./euclid { Multiple, first_small_multiple, is_small_fraction_of }
 import ./fraction { Fraction }
 import ./integers { divide }
 import ./modular { digit_at, factor_out, inverse, low_digits, prime_power, to_digits }
+import ./polynomial { unit_square_root }
 import ./prime { Prime }
 import ./ratio { Ratio, agree, cross, scaled }
 import ./valuation { is_prime, order, splits_by_order, unit_part }
