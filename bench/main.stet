@@ -27,6 +27,12 @@ fn run(count: Int) {
   verify("sum", timed("add", () => number.add(root)).sub(root) == number)
   verify("quotient", timed("div", () => number.div(root)).mul(root) == number)
 
+  two = Number.from_int(2, seven, count)
+  verify("root of 2", timed("sqrt of 2", () => two.sqrt()) == root)
+  square = number.mul(number)
+  long_root = timed("sqrt", () => square.sqrt())
+  verify("square root", long_root == number or long_root == number.neg())
+
   digits = timed("digits", () => root.digits())
   verify("digits", digits.size == count and digits.last() == root.digit(count - 1))
 
