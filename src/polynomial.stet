@@ -17,6 +17,9 @@ import ./modular { digit_at, factor_out, inverse, low_digits, prime_power }
 import ./number { Number, Place }
 import ./prime { Prime }
 import ./products { cleared, convolution }
+import ./quadratic {
+  deciding_digits, has_no_square_root, lost_digits, precedes_negation, squares_to,
+}
 import ./ratio { Ratio, agree, cross, scaled }
 import ./shifting { Window }
 import ./valuation { is_prime, order }

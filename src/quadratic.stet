@@ -1,0 +1,79 @@
+// Squares modulo the powers of a prime, for claims and proofs. Nothing here runs.
+
+import big { power }
+import ./divisibility { Whole, divides, divides_product, divides_sum }
+import ./valuation { is_prime }
+
+// How many more digits a square has than it settles of its root. That's the power of p in 2.
+pub spec fn lost_digits(p: Int) -> Int {
+  if p == 2 { 1 } else { 0 }
+}
+
+// How many of a unit's digits settle whether it's a square.
+internal spec fn deciding_digits(p: Int) -> Int {
+  if p == 2 { 3 } else { 1 }
+}
+
+// Whether n^2 has the unit's lowest `count` digits.
+internal spec fn squares_to(n: Int, unit: Int, p: Int, count: Int) -> Bool {
+  divides(power(p, count), n * n - unit)
+}
+
+internal spec fn has_no_square_root(unit: Int, p: Int, count: Int) -> Bool {
+  every n: Whole { not squares_to(n.value, unit, p, count) }
+}
+
+// Whether the unit n has a smaller digit than -n, at the lowest place where they differ.
+pub spec fn precedes_negation(n: Int, p: Int) -> Bool {
+  if p == 2 { n.floor_mod(4) == 1 } else { 2 * n.floor_mod(p) < p }
+}
+
+internal proof fn congruent_keeps_order(m: Int, n: Int, p: Int, count: Int) {
+  require p >= 2, count > lost_digits(p), divides(power(p, count), m - n), precedes_negation(n, p)
+  claim precedes_negation(m, p)
+
+  divisibility.fewer_factors(p, count, 1 + lost_digits(p), m - n)
+  same_remainder(m, n, if p == 2 { 4 } else { p })
+}
+
+internal proof fn same_remainder(m: Int, n: Int, modulus: Int) {
+  require divides(modulus, m - n)
+  claim m.floor_mod(modulus) == n.floor_mod(modulus)
+}
+
+internal proof fn odd_square_is_one(unit: Int, n: Int) {
+  require not divides(2, unit), squares_to(n, unit, 2, 3)
+  claim divides(8, unit - 1)
+
+  prove power(2, 3) == 8
+
+  half = n.floor_div(2)
+  prove n == 2 * half + 1
+  quarter = half.floor_div(2)
+  prove divides(8, n * n - 1) by { cases half == 2 * quarter }
+}
+
+internal proof fn root_is_unit(n: Int, unit: Int, p: Int, count: Int) {
+  require p >= 2, count >= 1, squares_to(n, unit, p, count), not divides(p, unit)
+  claim not divides(p, n)
+
+  divisibility.fewer_factors(p, count, 1, n * n - unit)
+  if divides(p, n) {
+    divides_product(p, n, n)
+    divides_sum(p, n * n, n * n - unit)
+  }
+}
+
+// The derivative of x^2 at a unit has just the factors of p that 2 has.
+internal proof fn zeros_of_double(n: Int, p: Int) {
+  require is_prime(p), not divides(p, n)
+  claim valuation.order(p, 2 * n) == lost_digits(p)
+
+  if p == 2 {
+    valuation.order_of_split(p, 2 * n, 1, n)
+  } else {
+    divisibility.small_multiple_is_zero(p, 2)
+    valuation.product_of_units(p, 2, n)
+    valuation.order_of_split(p, 2 * n, 0, 2 * n)
+  }
+}
