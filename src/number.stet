@@ -1,18 +1,22 @@
 // A p-adic number, how to make one, and how to read its digits.
 
-part arithmetic, completeness, recovery, soundness, square_root
+part arithmetic, completeness, recovery, soundness, square_root, squaring
 
 import big { Integer, power }
 import ./bounds { Bounds }
 import ./coprime { gcd, is_reduced }
-import ./divisibility { divides }
+import ./divisibility { Whole, divides }
 import ./euclid { Multiple, first_small_multiple, is_small_fraction_of }
 import ./fraction { Fraction }
 import ./integers { divide }
 import ./modular { digit_at, factor_out, inverse, low_digits, prime_power, to_digits }
 import ./polynomial { unit_square_root }
 import ./prime { Prime }
+import ./quadratic {
+  deciding_digits, has_no_square_root, lost_digits, precedes_negation, squares_to,
+}
 import ./ratio { Ratio, agree, cross, scaled }
+import ./shifting { Window }
 import ./valuation { is_prime, order, splits_by_order, unit_part }
 
 // This is far more digits than memory holds, and leaves room to add a few places in a Size.

@@ -77,3 +77,65 @@ internal proof fn zeros_of_double(n: Int, p: Int) {
     valuation.order_of_split(p, 2 * n, 0, 2 * n)
   }
 }
+
+internal proof fn short_square_is_one(unit: Int, count: Int) {
+  require 1 <= count <= 2, 0 <= unit < power(2, count), not divides(2, unit)
+  claim unit == 1 or has_no_square_root(unit, 2, count)
+
+  prove power(2, 1) == 2 and power(2, 2) == 4
+
+  if unit == 1 { return }
+  prove unit == 3 and count == 2
+  prove every n: Whole { not squares_to(n.value, unit, 2, count) } by {
+    half = n.value.floor_div(2)
+    prove not divides(4, n.value * n.value - 3) by { cases n.value == 2 * half }
+  }
+}
+
+internal proof fn more_digits_give_no_root(unit: Int, p: Int, count: Int) {
+  require p >= 2, count >= deciding_digits(p)
+  claim if has_no_square_root(unit, p, deciding_digits(p)) { has_no_square_root(unit, p, count) }
+
+  prove every n: Whole {
+    if squares_to(n.value, unit, p, count) { squares_to(n.value, unit, p, deciding_digits(p)) }
+  } by {
+    divisibility.fewer_factors(p, count, deciding_digits(p), n.value * n.value - unit)
+  }
+}
+
+internal proof fn congruent_keeps_square(m: Int, n: Int, unit: Int, p: Int, count: Int) {
+  require p >= 2, count >= deciding_digits(p), squares_to(n, unit, p, count)
+  require divides(power(p, count - lost_digits(p)), m - n)
+  claim squares_to(m, unit, p, count)
+
+  if p == 2 {
+    divisibility.fewer_factors(p, count - 1, 1, m - n)
+    divides_sum(2, m - n, 2 * n)
+  }
+
+  divisibility.factors_add(p, count - lost_digits(p), m - n, lost_digits(p), m + n)
+  divides_sum(power(p, count), (m - n) * (m + n), n * n - unit)
+}
+
+// The difference of the squares is (m - n)(m + n), and those two share only the factors of p in 2n.
+internal proof fn roots_differ_by_sign(m: Int, n: Int, unit: Int, p: Int, count: Int) {
+  spec settled = count - lost_digits(p)
+
+  require is_prime(p), not divides(p, unit), count >= 1
+  require squares_to(m, unit, p, count), squares_to(n, unit, p, count)
+
+  claim divides(power(p, settled), m - n) or divides(power(p, settled), -m - n)
+
+  root_is_unit(n, unit, p, count)
+  zeros_of_double(n, p)
+  (below, above) = (m - n, -m - n)
+  divides_sum(power(p, count), n * n - unit, m * m - unit)
+  valuation.power_divides_by_order(p, below * above, count)
+  valuation.order_of_product(p, below, above)
+  valuation.power_divides_by_order(p, below, settled)
+  valuation.power_divides_by_order(p, above, settled)
+  if below != 0 and above != 0 {
+    shared = min(valuation.order(p, below), valuation.order(p, above))
+    valuation.order_of_sum(p, 2 * n, below, -1, above, -1, shared)
+  }
+}
