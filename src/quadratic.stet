@@ -3,6 +3,7 @@
 import big { power }
 import ./divisibility { Whole, divides, divides_product, divides_sum }
 import ./valuation { is_prime }
+import ./shifting
 
 // How many more digits a square has than it settles of its root. That's the power of p in 2.
 pub spec fn lost_digits(p: Int) -> Int {
@@ -138,4 +139,67 @@ internal proof fn roots_differ_by_sign(m: Int, n: Int, unit: Int, p: Int, count:
     shared = min(valuation.order(p, below), valuation.order(p, above))
     valuation.order_of_sum(p, 2 * n, below, -1, above, -1, shared)
   }
+}
+
+// A step of Newton's method, from a square with `known` of the unit's digits to one with one more.
+spec fn next_root(n: Int, unit: Int, p: Int, known: Int) -> Int {
+  error = divisibility.cofactor(power(p, known), n * n - unit)
+  per_slope = shifting.inverse_of(if p == 2 { n } else { 2 * n }, p, 1)
+  n - error * per_slope * power(p, known - lost_digits(p))
+}
+
+proof fn next_root_squares(n: Int, unit: Int, p: Int, known: Int) {
+  spec next = next_root(n, unit, p, known)
+  spec settled = known - lost_digits(p)
+
+  require is_prime(p), not divides(p, n), known >= deciding_digits(p), squares_to(n, unit, p, known)
+
+  claim squares_to(next, unit, p, known + 1) and divides(power(p, settled), next - n)
+
+  slope = if p == 2 { n } else { 2 * n }
+  divisibility.small_multiple_is_zero(p, if p == 2 { 1 } else { 2 })
+  valuation.product_of_units(p, 2, n)
+  shifting.inverse_inverts(slope, p, 1)
+  per_slope = shifting.inverse_of(slope, p, 1)
+  error = divisibility.cofactor(power(p, known), n * n - unit)
+  step = n - next
+  divisibility.divides_multiple(power(p, settled), next - n, -error * per_slope)
+
+  // The tangent takes away the error's lowest digit, and the step's square is beyond that digit.
+  prove 2 * n * step == (n * n - unit) * slope * per_slope by { cases p == 2 }
+  divisibility.factors_add(p, known, n * n - unit, 1, slope * per_slope - 1)
+  divisibility.factors_add(p, settled, next - n, settled, next - n)
+  divisibility.fewer_factors(p, 2 * settled, known + 1, step * step)
+  divides_sum(power(p, known + 1), step * step, (n * n - unit) * (slope * per_slope - 1))
+}
+
+// Goes on until the square has `count` of the unit's digits.
+internal spec fn longer_root(n: Int, unit: Int, p: Int, known: Int, count: Int) -> Int {
+  opaque
+
+  decreases max(count - known, 0)
+
+  if count <= known { return n }
+  next_root(longer_root(n, unit, p, known, count - 1), unit, p, count - 1)
+}
+
+// Hensel's lemma for a square root, where the unit may be any integer that a proof can name.
+internal proof fn longer_root_squares(n: Int, unit: Int, p: Int, known: Int, count: Int) {
+  spec root = longer_root(n, unit, p, known, count)
+  spec settled = known - lost_digits(p)
+
+  require is_prime(p), not divides(p, n), squares_to(n, unit, p, known)
+  require deciding_digits(p) <= known <= count
+  decreases count - known
+
+  claim squares_to(root, unit, p, count) and divides(power(p, settled), root - n)
+
+  if count == known { return }
+  longer_root_squares(n, unit, p, known, count - 1)
+  shorter = longer_root(n, unit, p, known, count - 1)
+  divisibility.fewer_factors(p, settled, 1, shorter - n)
+  divisibility.congruent_divides(p, shorter, n)
+  next_root_squares(shorter, unit, p, count - 1)
+  divisibility.fewer_factors(p, count - 1 - lost_digits(p), settled, root - shorter)
+  divides_sum(power(p, settled), root - shorter, shorter - n)
 }

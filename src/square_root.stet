@@ -17,6 +17,16 @@ pub SquareRootError is Shown {
   }
 }
 
+pub spec fn Number.nears_square_root_of(self, a: Ratio, depth: Int) -> Bool {
+  any r: Ratio { @matches(r) and agree(r.times(r), a, @prime.value, depth) }
+}
+
+// Whether a p-adic square root of `a` has the known digits. That's so exactly if the fractions that
+// have them give squares as near to `a` as you like.
+pub spec fn Number.begins_square_root_of(self, a: Ratio) -> Bool {
+  every depth: Whole { @nears_square_root_of(a, depth.value) }
+}
+
 // Returns the square root that a list of roots would put first. Negate it for the other. It starts
 // at half this number's start, and has as many digits, or one fewer in base 2.
 pub fn Number.sqrt(self) -> Number fails SquareRootError {
@@ -29,9 +39,13 @@ pub fn Number.sqrt(self) -> Number fails SquareRootError {
   claim if succeeds { precedes_negation(result.unit.value(), p) }
   claim if succeeds { @matches(result.known().times(result.known())) }
 
-  // A root is seldom a fraction, but the fractions near one have squares with the same known
-  // digits. So these two cover every p-adic root. None is denied, and none lacks a digit that's
-  // given.
+  // Whatever the unknown digits are, there's a true square root that has the result's digits.
+  claim every a: Ratio {
+    if succeeds and @matches(a) { result.begins_square_root_of(a) }
+  }
+
+  // A root is seldom a fraction, but those near one have squares with the same known digits. So
+  // these two cover every p-adic root. None is denied, and each has the digits of ±result.
   claim every r: Ratio {
     if fails :no_square_root { not @matches(r.times(r)) }
   }
@@ -64,6 +78,14 @@ pub fn Number.sqrt(self) -> Number fails SquareRootError {
     if @matches(r.times(r)) { root.matches(r) or root.matches(r.negated()) }
   } by {
     root_has_known_digits(self, root, r)
+  }
+
+  prove every a: Ratio {
+    if @matches(a) { root.begins_square_root_of(a) }
+  } by {
+    prove every depth: Whole { root.nears_square_root_of(a, depth.value) } by {
+      root_goes_on(self, root, a, depth.value)
+    }
   }
 
   root

@@ -95,6 +95,37 @@ proof fn root_has_known_digits(x: Number, root: Number, r: Ratio) {
   shifting.shown_by_congruent(root.window(), r.negated(), -n, unit)
 }
 
+proof fn root_goes_on(x: Number, root: Number, a: Ratio, depth: Int) {
+  require x.has_root_unit(root), x.matches(a)
+  claim root.nears_square_root_of(a, depth)
+
+  // The unit has the digits of `a` as far as the depth, and begins with the known ones.
+  (p, known) = (x.prime.value, x.precision - x.start)
+  count = max(depth - x.start, known)
+  deep = Window { ..x.window(), count }
+  unit = deep.digits_of(a)
+  start_is_exact(a, x)
+  shifting.digits_are_shown(deep, a)
+  ratio.agreement_weakens(a, scaled(unit, p, x.start), p, x.start + count, x.precision)
+  shifting.shown_by_congruent(x.window(), a, x.unit.value(), unit)
+  rough = root.unit.value()
+  divisibility.divides_sum(power(p, known), rough * rough - x.unit.value(), x.unit.value() - unit)
+
+  n = quadratic.longer_root(rough, unit, p, known, count)
+  quadratic.longer_root_squares(rough, unit, p, known, count)
+  r = scaled(n, p, root.start)
+  ratio.congruent_scaled_agree(n, rough, p, root.start, root.precision)
+
+  end = x.start + count
+  ratio.product_of_scaled(n, root.start, n, root.start, p, end)
+  divisibility.divides_product(power(p, count), n * n - unit, -1)
+  shifting.shown_by_congruent(deep, a, unit, n * n)
+  ratio.agreement_weakens(a, scaled(n * n, p, x.start), p, end, end)
+  ratio.agreement_chains(r.times(r), scaled(n * n, p, x.start), a, p, end)
+  ratio.agreement_weakens(r.times(r), a, p, end, depth)
+  prove root.matches(r) and agree(r.times(r), a, p, depth)
+}
+
 pub proof fn zero_is_matched(number: Number, zero: Ratio) {
   require number.matches(zero), zero.top == 0
   claim number.matches(Ratio { top: 0, bottom: 1 })
