@@ -108,6 +108,13 @@ These are proved for every call that returns or fails. The proofs rely on the cl
 - A number's text has a term for each known digit that isn't zero, and then its precision.
 - A division or a negative power is refused if the divisor can't be told from zero. Otherwise arithmetic is refused only for different primes or a place out of range.
 
+**Square roots**
+- Whatever exact fraction lies behind the number, it has a true square root with the result's digits. Any square root of any number with the known digits has the digits of the result or of its negation.
+- The result has the prime, the start and the count of digits that the table gives. Of the two roots, it has the smaller digit at the lowest place where they differ.
+- The result, multiplied by itself, can't be told from the number (proved.stet).
+- `:no_square_root` is given only if no p-adic number with the known digits has a square root.
+- `:too_few_digits` is given exactly if the number may be zero, or is in base 2, starts at an even place and has just the digits 1, or 1 and 0.
+
 **Recovery**
 - A recovered fraction is within the bounds and has every known digit, and no other fraction within the bounds does.
 - `:too_few_digits` is given exactly if the digits fall short of the rule in NOTES.md, and holds by how many. `:no_fraction` is given only if no fraction within the bounds matches. So with enough digits, a matching one is always found.
@@ -125,22 +132,24 @@ These are proved for every call that returns or fails. The proofs rely on the cl
 - Every p-adic root has exactly one entry, and the entries are in the order of their roots' digits.
 - An entry has a fraction exactly if its root is that fraction, and it's in lowest terms.
 
-A claim can't name an irrational number, so those about roots speak of the fractions that come ever nearer to one. src/polynomial.stet and src/listing.stet define their terms.
+A claim can't name an irrational number, so those about roots speak of the fractions that come ever nearer to one. src/polynomial.stet, src/listing.stet and src/square_root.stet define their terms.
 
 **Where the proofs stop**
 - `Fraction.from_integers` uses the gcd of `big`, which is only tested. That it divides both parts, so that the value is kept, is checked on every call. That the result is in lowest terms is proved only on the supposition that this gcd is right.
 - `roots` uses that gcd too, to propose the polynomial's repeated factors, which it checks by multiplying them. That each of the seeds that it then finds has exactly one root is checked on every call.
+- `sqrt` finds a root's first digits and then lifts them. That they single out a root is checked on every call.
 - A check that fails panics. It isn't proved that no call panics, or that every call ends. That includes the search by which `Prime` confirms a large prime, and the search for roots.
 
 These are only tested, mostly against exact fractions and exhaustive searches:
 - that `add`, `sub`, `mul` and `div` keep every digit that can be known
 - that a seed which is too short for the proof above is still accepted if it singles out a root, and gets `:no_root` if it's clear of them all, where roots in an extension count too
 - that a root which `lift_root` gives is `==` to the value of an entry in the list, with multiplicity 1
+- that `sqrt` gives the first entry in a list of roots, keeps every digit that can be known, and gives `:too_few_digits` only if the unknown digits could change the answer
 - the text of a `Fraction`
-- that a power of 0, and its arithmetic with a short number, come at once however far from the units it began
+- that a power of 0, and its arithmetic with a short number, come at once however far from the units it began, and that a short number's square root does too
 
 ## Speed
-bench/main.stet times each operation. With a million 7-adic digits, a product took 0.05 s, a quotient or a square root 0.2 s, and a recovery 0.5 s.
+bench/main.stet times each operation. With a million 7-adic digits, a product took 0.05 s, a quotient 0.2 s, a square root 0.2 to 0.4 s, and a recovery 0.5 s.
 
 bench/roots.stet times `roots`. At precision 20, degree 100 with coefficients of 200 decimal digits took under 0.01 s if they were random, and at most 0.7 s for hundreds of polynomials that were made to be hard, with primes of up to 63 bits. A cubic with two roots that share 1,000 digits took under 0.1 s, and both square roots of 2 took 0.4 s to a million 7-adic digits. These make it slow, and a lower precision only helps with the last:
 - **A long polynomial.** Finding repeated roots is quadratic in the degree times the length of the longest coefficient. Degree 1,000 with 200 decimal digits took 1 s, and degree 100 with 20,000 took about 40 s.
@@ -152,6 +161,6 @@ Make a `Prime` once and keep it. Confirming a 63-bit one means factoring p - 1, 
 
 Two other costs are quadratic. `Fraction.from_integers` took 0.5 s for parts of a million bits, and 8 s for four million. `lift_root` can grow with the square of the degree, as when the seed has no digits, has p in its denominator, or fits many roots. At degree 16,000 that took up to 8 s.
 
-A power of 0 comes back at once, though it may have a great many digits: `O(5^1000000000000000)` gives 1 with 10^15 of them. Its sum, difference, product and quotient, either way round, with a number that has a few digits near the units come at once too. Work that needs all of its digits may cost what so many digits cost, and so may never finish. That includes printing it, `digits`, `neg`, `reciprocal`, a negative power, `recover`, and using it as a seed. Use `truncate` first, which is quick.
+A power of 0 comes back at once, though it may have a great many digits: `O(5^1000000000000000)` gives 1 with 10^15 of them. Its sum, difference, product and quotient, either way round, with a number that has a few digits near the units come at once too. Work that needs all of its digits may cost what so many digits cost, and so may never finish. That includes printing it, `digits`, `neg`, `reciprocal`, a negative power, `sqrt`, `recover`, and using it as a seed. Use `truncate` first, which is quick.
 
 Time and memory grow with the count of digits, and nothing limits that, so check a precision that comes from outside. For `residue` they also grow with the digits' distance from the units, as its result does. How long a call takes depends on its values, so don't use this for secrets.
