@@ -32,7 +32,6 @@ pub fn square_root_squares_back(x: Number) -> Bool {
 
   spec exact = root.known().times(root.known())
   prove root.matches(root.known())
-  prove difference.matches(exact.plus(exact.negated()))
   proof zero_is_matched(difference, exact.plus(exact.negated()))
   difference.may_be_zero()
 }

@@ -1,7 +1,7 @@
 // Squares modulo the powers of a prime, for claims and proofs. Nothing here runs.
 
 import big { power }
-import ./divisibility { Whole, divides, divides_product, divides_sum }
+import ./divisibility { Whole, divides, divides_sum }
 import ./valuation { is_prime }
 import ./shifting
 
@@ -33,7 +33,6 @@ internal proof fn congruent_keeps_order(m: Int, n: Int, p: Int, count: Int) {
   require p >= 2, count > lost_digits(p), divides(power(p, count), m - n), precedes_negation(n, p)
   claim precedes_negation(m, p)
 
-  divisibility.fewer_factors(p, count, 1 + lost_digits(p), m - n)
   same_remainder(m, n, if p == 2 { 4 } else { p })
 }
 
@@ -46,23 +45,15 @@ internal proof fn odd_square_is_one(unit: Int, n: Int) {
   require not divides(2, unit), squares_to(n, unit, 2, 3)
   claim divides(8, unit - 1)
 
-  prove power(2, 3) == 8
-
-  half = n.floor_div(2)
-  prove n == 2 * half + 1
-  quarter = half.floor_div(2)
-  prove divides(8, n * n - 1) by { cases half == 2 * quarter }
+  // The root is odd too, and (2k + 1)^2 is 4k(k + 1) + 1.
+  prove divides(8, n * n - 1)
 }
 
 internal proof fn root_is_unit(n: Int, unit: Int, p: Int, count: Int) {
   require p >= 2, count >= 1, squares_to(n, unit, p, count), not divides(p, unit)
   claim not divides(p, n)
 
-  divisibility.fewer_factors(p, count, 1, n * n - unit)
-  if divides(p, n) {
-    divides_product(p, n, n)
-    divides_sum(p, n * n, n * n - unit)
-  }
+  if divides(p, n) { divides_sum(p, n * n, n * n - unit) }
 }
 
 // The derivative of x^2 at a unit has just the factors of p that 2 has.
@@ -70,38 +61,17 @@ internal proof fn zeros_of_double(n: Int, p: Int) {
   require is_prime(p), not divides(p, n)
   claim valuation.order(p, 2 * n) == lost_digits(p)
 
-  if p == 2 {
-    valuation.order_of_split(p, 2 * n, 1, n)
-  } else {
-    divisibility.small_multiple_is_zero(p, 2)
-    valuation.product_of_units(p, 2, n)
-    valuation.order_of_split(p, 2 * n, 0, 2 * n)
-  }
+  if p != 2 { valuation.product_of_units(p, 2, n) }
 }
 
 internal proof fn short_square_is_one(unit: Int, count: Int) {
   require 1 <= count <= 2, 0 <= unit < power(2, count), not divides(2, unit)
   claim unit == 1 or has_no_square_root(unit, 2, count)
-
-  prove power(2, 1) == 2 and power(2, 2) == 4
-
-  if unit == 1 { return }
-  prove unit == 3 and count == 2
-  prove every n: Whole { not squares_to(n.value, unit, 2, count) } by {
-    half = n.value.floor_div(2)
-    prove not divides(4, n.value * n.value - 3) by { cases n.value == 2 * half }
-  }
 }
 
 internal proof fn more_digits_give_no_root(unit: Int, p: Int, count: Int) {
   require p >= 2, count >= deciding_digits(p)
   claim if has_no_square_root(unit, p, deciding_digits(p)) { has_no_square_root(unit, p, count) }
-
-  prove every n: Whole {
-    if squares_to(n.value, unit, p, count) { squares_to(n.value, unit, p, deciding_digits(p)) }
-  } by {
-    divisibility.fewer_factors(p, count, deciding_digits(p), n.value * n.value - unit)
-  }
 }
 
 internal proof fn congruent_keeps_square(m: Int, n: Int, unit: Int, p: Int, count: Int) {
@@ -109,13 +79,9 @@ internal proof fn congruent_keeps_square(m: Int, n: Int, unit: Int, p: Int, coun
   require divides(power(p, count - lost_digits(p)), m - n)
   claim squares_to(m, unit, p, count)
 
-  if p == 2 {
-    divisibility.fewer_factors(p, count - 1, 1, m - n)
-    divides_sum(2, m - n, 2 * n)
-  }
+  if p == 2 { divisibility.fewer_factors(p, count - 1, 1, m - n) }
 
   divisibility.factors_add(p, count - lost_digits(p), m - n, lost_digits(p), m + n)
-  divides_sum(power(p, count), (m - n) * (m + n), n * n - unit)
 }
 
 // The difference of the squares is (m - n)(m + n), and those two share only the factors of p in 2n.
@@ -131,9 +97,7 @@ internal proof fn roots_differ_by_sign(m: Int, n: Int, unit: Int, p: Int, count:
   zeros_of_double(n, p)
   (below, above) = (m - n, -m - n)
   divides_sum(power(p, count), n * n - unit, m * m - unit)
-  valuation.power_divides_by_order(p, below * above, count)
   valuation.order_of_product(p, below, above)
-  valuation.power_divides_by_order(p, below, settled)
   valuation.power_divides_by_order(p, above, settled)
   if below != 0 and above != 0 {
     shared = min(valuation.order(p, below), valuation.order(p, above))
@@ -157,16 +121,13 @@ proof fn next_root_squares(n: Int, unit: Int, p: Int, known: Int) {
   claim squares_to(next, unit, p, known + 1) and divides(power(p, settled), next - n)
 
   slope = if p == 2 { n } else { 2 * n }
-  divisibility.small_multiple_is_zero(p, if p == 2 { 1 } else { 2 })
   valuation.product_of_units(p, 2, n)
   shifting.inverse_inverts(slope, p, 1)
   per_slope = shifting.inverse_of(slope, p, 1)
-  error = divisibility.cofactor(power(p, known), n * n - unit)
   step = n - next
-  divisibility.divides_multiple(power(p, settled), next - n, -error * per_slope)
 
   // The tangent takes away the error's lowest digit, and the step's square is beyond that digit.
-  prove 2 * n * step == (n * n - unit) * slope * per_slope by { cases p == 2 }
+  prove 2 * n * step == (n * n - unit) * slope * per_slope
   divisibility.factors_add(p, known, n * n - unit, 1, slope * per_slope - 1)
   divisibility.factors_add(p, settled, next - n, settled, next - n)
   divisibility.fewer_factors(p, 2 * settled, known + 1, step * step)
@@ -197,9 +158,6 @@ internal proof fn longer_root_squares(n: Int, unit: Int, p: Int, known: Int, cou
   if count == known { return }
   longer_root_squares(n, unit, p, known, count - 1)
   shorter = longer_root(n, unit, p, known, count - 1)
-  divisibility.fewer_factors(p, settled, 1, shorter - n)
-  divisibility.congruent_divides(p, shorter, n)
   next_root_squares(shorter, unit, p, count - 1)
   divisibility.fewer_factors(p, count - 1 - lost_digits(p), settled, root - shorter)
-  divides_sum(power(p, settled), root - shorter, shorter - n)
 }

@@ -73,13 +73,9 @@ proof fn digit_is_root(unit: Int, constant: Int, p: Int, n: Int) {
   claim field.is_root([constant, 0, 1], n.floor_mod(p), p)
 
   digit = n.floor_mod(p)
-  prove field.value([constant, 0, 1], digit, 0) == constant + digit * digit by {
-    unfold field.value([constant, 0, 1], digit, 0) 4
-  }
+  prove field.value([constant, 0, 1], digit, 0) == constant + digit * digit
 
-  divisibility.congruent_products(p, n, digit, n, digit)
   divides_sum(p, n * n - unit, n * n - digit * digit)
-  divides_sum(p, digit * digit - unit, -unit - constant)
 }
 
 // The first digit of the other root is in the list too.
@@ -111,6 +107,4 @@ proof fn lifted_root_squares(f: Polynomial, unit: Int, disk: Disk, root: Int, co
   prove f.taylor(center, 0, 0) == center * center - unit by { unfold f.taylor(center, 0, 0) 4 }
   prove f.taylor(center, 1, 0) == 2 * center by { unfold f.taylor(center, 1, 0) 4 }
   fewer_factors(p, disk.known + zeros, 1, center * center - unit)
-  quadratic.root_is_unit(center, unit, p, 1)
-  quadratic.zeros_of_double(center, p)
 }

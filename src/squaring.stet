@@ -48,8 +48,6 @@ proof fn squares_have_integer_roots(x: Number) {
     }
   } by {
     square_has_integer_root(x, r)
-    n = Whole { value: x.root_window().digits_of(r) }
-    prove x.is_square_of_integer(n.value)
   }
 }
 
@@ -90,7 +88,6 @@ proof fn root_has_known_digits(x: Number, root: Number, r: Ratio) {
   quadratic.roots_differ_by_sign(n, unit, x.unit.value(), p, x.precision - x.start)
   shown = scaled(n, p, root.start)
   ratio.agreement_weakens(r, shown, p, root.start + x.precision - x.start, root.precision)
-  ratio.negations_agree(r, shown, p, root.precision)
   shifting.shown_by_congruent(root.window(), r, n, unit)
   shifting.shown_by_congruent(root.window(), r.negated(), -n, unit)
 }
@@ -106,7 +103,6 @@ proof fn root_goes_on(x: Number, root: Number, a: Ratio, depth: Int) {
   unit = deep.digits_of(a)
   start_is_exact(a, x)
   shifting.digits_are_shown(deep, a)
-  ratio.agreement_weakens(a, scaled(unit, p, x.start), p, x.start + count, x.precision)
   shifting.shown_by_congruent(x.window(), a, x.unit.value(), unit)
   rough = root.unit.value()
   divisibility.divides_sum(power(p, known), rough * rough - x.unit.value(), x.unit.value() - unit)
@@ -122,8 +118,6 @@ proof fn root_goes_on(x: Number, root: Number, a: Ratio, depth: Int) {
   shifting.shown_by_congruent(deep, a, unit, n * n)
   ratio.agreement_weakens(a, scaled(n * n, p, x.start), p, end, end)
   ratio.agreement_chains(r.times(r), scaled(n * n, p, x.start), a, p, end)
-  ratio.agreement_weakens(r.times(r), a, p, end, depth)
-  prove root.matches(r) and agree(r.times(r), a, p, depth)
 }
 
 pub proof fn zero_is_matched(number: Number, zero: Ratio) {
