@@ -106,25 +106,26 @@ These are proved for every call that returns or fails. The proofs rely on the cl
 - A power of 0 is 1, with no lower a precision and no fewer digits than the number that it came from. It's never refused for a number that may be zero.
 - `digits`, `digit`, `valuation` and `residue` report those digits rightly. `digit` is none exactly from the precision on, and `residue` exactly if `start` is negative.
 - A number's text has a term for each known digit that isn't zero, and then its precision.
-- A division or a negative power is refused if the divisor can't be told from zero. Otherwise arithmetic is refused only for different primes or a place out of range.
+- A division or a negative power is refused if the divisor can't be told from zero. Otherwise a sum, difference, product, quotient or power is refused only for different primes or a place out of range.
 
 **Square roots**
-- Whatever exact fraction lies behind the number, it has a true square root with the result's digits. Any square root of any number with the known digits has the digits of the result or of its negation.
+- If `sqrt` succeeds, then whatever exact fraction lies behind the number, one of its true square roots has the result's digits. Every square root has the digits of the result or of its negation.
 - The result has the prime, the start and the count of digits that the table gives. Of the two roots, it has the smaller digit at the lowest place where they differ.
 - The result, multiplied by itself, can't be told from the number (proved.stet).
 - `:no_square_root` is given only if no p-adic number with the known digits has a square root.
-- `:too_few_digits` is given exactly if the number may be zero, or is in base 2, starts at an even place and has just the digits 1, or 1 and 0.
+- `:too_few_digits` is given in exactly two cases: the number may be zero, or it's in base 2 with an even `start` and its `digits()` are `[1]` or `[1, 0]`.
 
 **Recovery**
 - A recovered fraction is within the bounds and has every known digit, and no other fraction within the bounds does.
-- `:too_few_digits` is given exactly if the digits fall short of the rule in NOTES.md, and holds by how many. `:no_fraction` is given only if no fraction within the bounds matches. So with enough digits, a matching one is always found.
+- `:too_few_digits(missing)` is given exactly if the precision is below `digits_needed`, and `missing` is the shortfall. Each factor of p in the number's denominator counts as two more places of precision.
+- `:no_fraction` is given only if no fraction within the bounds matches. So with enough digits, a matching one is always found.
 - `Fraction(a, b)` comes back unchanged from conversion and recovery, if it's within the bounds and the precision is at least `digits_needed` (proved.stet).
 
 **Roots**
 - A `Polynomial` keeps the coefficients that you gave.
 - If `lift_root` succeeds, exactly one root begins with the seed. The result has that root's digits, to the precision that you asked for. This covers irrational roots, and those with p in the denominator.
 - `:no_root` is given only if no root begins with the seed.
-- `:not_isolated` is given only if the derivative is small for every value that begins with the seed. If the seed's `start` isn't negative, that means zero modulo p^n, where n is the seed's precision. So a long enough seed of a simple root is always accepted.
+- A long enough seed of a simple root is always accepted. If the seed's `start` isn't negative, a precision n is long enough once p^n doesn't divide the derivative at the root.
 
 **Lists of roots**
 - `roots` fails exactly if the polynomial is zero.
@@ -136,15 +137,16 @@ A claim can't name an irrational number, so those about roots speak of the fract
 
 **Where the proofs stop**
 - `Fraction.from_integers` uses the gcd of `big`, which is only tested. That it divides both parts, so that the value is kept, is checked on every call. That the result is in lowest terms is proved only on the supposition that this gcd is right.
-- `roots` uses that gcd too, to propose the polynomial's repeated factors, which it checks by multiplying them. That each of the seeds that it then finds has exactly one root is checked on every call.
-- `sqrt` finds a root's first digits and then lifts them. That they single out a root is checked on every call.
-- A check that fails panics. It isn't proved that no call panics, or that every call ends. That includes the search by which `Prime` confirms a large prime, and the search for roots.
+- `roots` uses that gcd too, to guess the polynomial's repeated factors. It multiplies them back, and guesses again until they're right.
+- `roots` and `sqrt` find a root's first digits and then lift them. That exactly one root begins with those digits is checked on every call.
+- The proofs don't rule out a panic, which is what happens if something that's checked on every call is false. Nor do they rule out a call that never ends, such as a search for roots or factors, or the one by which `Prime` confirms a large prime.
 
 These are only tested, mostly against exact fractions and exhaustive searches:
 - that `add`, `sub`, `mul` and `div` keep every digit that can be known
-- that a seed which is too short for the proof above is still accepted if it singles out a root, and gets `:no_root` if it's clear of them all, where roots in an extension count too
+- that a seed of any length is accepted if it singles out a simple root, and gets `:no_root` if it fits none, counting the roots in an extension both times
 - that a root which `lift_root` gives is `==` to the value of an entry in the list, with multiplicity 1
-- that `sqrt` gives the first entry in a list of roots, keeps every digit that can be known, and gives `:too_few_digits` only if the unknown digits could change the answer
+- that the result of `sqrt` is `==` to the first value that `roots` lists
+- that `sqrt` keeps every digit that can be known, and gives `:too_few_digits` only if the unknown digits could change the answer
 - the text of a `Fraction`
 - that a power of 0, and its arithmetic with a short number, come at once however far from the units it began, and that a short number's square root does too
 
