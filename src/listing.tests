@@ -71,6 +71,9 @@ test "zero, a repeated root and one with p in its denominator are listed at any 
 
 expect listed(Polynomial([0, 0, 3]), 7, max_place) == ["O(7^{max_place}) = 0, 2 times"]
 
+expect listed(Polynomial([3, -3001, 1000]), 5, 3)
+  == ["3 + O(5^3) = 3", "2*5^-3 + 4*5^-2 + 5^-1 + 4 + 5 + 4*5^2 + O(5^3) = 1/1000"]
+
 test "roots that share a thousand digits are two entries" {
   far = exact_sum(Fraction(1, 1), exact_term(1, Prime(5), 1000))
   f = product_of([Polynomial([1, -2, 1]), line_through(far)])
