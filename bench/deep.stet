@@ -4,13 +4,16 @@
 
 import big { Integer }
 import padic { Polynomial, Prime, Root }
+import random
 import tasks
 
+const bases = [2, 7, 101, 9_223_372_036_854_775_783]
 const max_memory = 200_000_000
 
 // A time can be off by this much on a busy machine.
 const noise = 20ms
 
+data Line { constant: Integer, slope: Integer }
 data Listing { roots: List<Root>, time: Duration }
 
 fn whole(n: Int) -> Integer { Integer.from_int(n) }
@@ -55,11 +58,51 @@ fn are_decimal_roots_of_degree_1000(roots: [Root]) -> Bool {
     and roots[3].value.digits()[..3] == [4, 4, 4]
 }
 
+// Returns a polynomial with the roots of this one, and those of the given lines.
+fn with_lines(take terms: List<Integer>, lines: [Line]) -> Polynomial {
+  for line in lines {
+    var next = [whole(0)] + terms.map(term => term.mul(line.slope))
+    for at, term in terms { next[at] = next[at].add(term.mul(line.constant)) }
+    terms = next
+  }
+
+  Polynomial.from_integers(terms)
+}
+
+// Plants deep roots in long, short and sparse coefficients.
+fn race_planted(degree: Int, prime: Prime) {
+  var rng = random.new(prime.value)
+  base = whole(prime.value)
+  depth = 600 / prime.value.bit_width()
+  deep = Line { constant: whole(1), slope: base.pow(depth) }
+  close = Line { ..deep, constant: base.pow(depth / 2).add_int(1) }
+  stairs = List.filled_by(6, at => Line { ..deep, slope: base.pow((at + 1) * depth.ceil_div(20)) })
+  plantings: List<(Str, List<Line>)> = [
+    ("one", [deep]),
+    ("double", [deep, deep]),
+    ("close", [deep, close]),
+    ("six depths", stairs),
+  ]
+
+  long = List.filled_by(degree, _ => whole(rng.below(1 << 60)).pow(5).add_int(rng.below(1000)))
+  short = List.filled_by(degree, _ => whole(rng.below(19) - 9))
+  sparse = [whole(1 + rng.below(9)).mul(base)] + List.filled(degree - 2, whole(0)) + [whole(1)]
+  for (name, terms) in [("long", long), ("short", short), ("sparse", sparse)] {
+    for (kind, lines) in plantings { _ = race("{name}, {kind}", with_lines(terms, lines), prime) }
+    _ = race("{name}, irrational", Polynomial.from_integers(terms + [base.pow(depth)]), prime)
+  }
+}
+
 fn run(degree: Int) {
   Console.print("Base 5")
   roots = race("decimals", decimals(degree), Prime(5))
   if degree == 1000 and not are_decimal_roots_of_degree_1000(roots) {
     panic("wrong roots for: decimals")
+  }
+
+  for base in bases {
+    Console.print("Base {base}, at a quarter of the degree")
+    race_planted(degree / 4, Prime(base))
   }
 }
 
