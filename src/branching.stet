@@ -27,14 +27,14 @@ spec fn leads_with(n: Int, digit: Int, p: Int, place: Int) -> Bool {
 }
 
 // Whether these are the terms' digits at the dominant term's level.
-spec fn Polynomial.has_leading_digits(self, disk: Disk, level: Int, digits: [Int]) -> Bool {
+spec fn Shifted.has_leading_digits(self, disk: Disk, level: Int, digits: [Int]) -> Bool {
   every degree in 0..digits.size {
     leads_with(@taylor(disk.center, degree, 0), digits[degree], disk.p, level - degree * disk.known)
   }
 }
 
 proof fn term_has_leading_digit(
-  f: Polynomial,
+  f: Shifted,
   disk: Disk,
   term: DominantTerm,
   degree: Int,
@@ -45,7 +45,7 @@ proof fn term_has_leading_digit(
   spec place = term.valuation - degree * disk.known
   spec exact = f.taylor(disk.center, degree, 0)
 
-  require is_prime(p), disk.known >= 0, f.is_dominated_by(term, disk, f.coefficients.size)
+  require is_prime(p), disk.known >= 0, f.is_dominated_by(term, disk, f.size())
   require 0 <= degree <= term.degree,
     reduced >= 0,
     divides(power(p, term.valuation + 1), exact - reduced)
@@ -68,12 +68,12 @@ proof fn leading_digits_multiply(p: Int, a: Int, of_a: Int, m: Int, b: Int, of_b
 }
 
 // Horner's rule on the Taylor series does to the leading digits what it does to the terms.
-proof fn difference_leads(f: Polynomial, disk: Disk, level: Int, digits: [Int], n: Int, from: Int) {
+proof fn difference_leads(f: Shifted, disk: Disk, level: Int, digits: [Int], n: Int, from: Int) {
   spec p = disk.p
   spec place = level - from * disk.known
 
   require disk.has(n), f.has_leading_digits(disk, level, digits), 0 <= from < digits.size
-  require f.terms_reach(disk, digits.size, f.coefficients.size, level + 1)
+  require f.terms_reach(disk, digits.size, f.size(), level + 1)
   decreases digits.size - from
 
   claim leads_with(
@@ -103,12 +103,11 @@ proof fn difference_leads(f: Polynomial, disk: Disk, level: Int, digits: [Int], 
   )
 }
 
-proof fn next_digit_is_root(f: Polynomial, disk: Disk, level: Int, digits: [Int], n: Int) {
+proof fn next_digit_is_root(f: Shifted, disk: Disk, level: Int, digits: [Int], n: Int) {
   spec p = disk.p
 
   require disk.has(n), f.has_leading_digits(disk, level, digits), digits.size > 0
-  require f.terms_reach(disk, digits.size, f.coefficients.size, level + 1),
-    f.vanishes(n, p, level + 1)
+  require f.terms_reach(disk, digits.size, f.size(), level + 1), f.vanishes(n, p, level + 1)
 
   claim 0 <= disk.next_digit(n) < p and field.is_root(digits, disk.next_digit(n), p)
 

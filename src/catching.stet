@@ -20,7 +20,7 @@ spec fn is_in_any(found: [Approximation], n: Int) -> Bool {
   any root in found { root.disk().has(n) }
 }
 
-spec fn Polynomial.is_caught_at(self, disk: Disk, found: [Approximation], depth: Int) -> Bool {
+spec fn Shifted.is_caught_at(self, disk: Disk, found: [Approximation], depth: Int) -> Bool {
   opaque
 
   every n: Whole {
@@ -29,20 +29,20 @@ spec fn Polynomial.is_caught_at(self, disk: Disk, found: [Approximation], depth:
 }
 
 // Whether each root in the disk begins with one of those that were found.
-spec fn Polynomial.is_caught(self, disk: Disk, found: [Approximation]) -> Bool {
+spec fn Shifted.is_caught(self, disk: Disk, found: [Approximation]) -> Bool {
   opaque
 
   any depth: Whole { @is_caught_at(disk, found, depth.value) }
 }
 
-proof fn nothing_to_catch(f: Polynomial, disk: Disk, term: DominantTerm) {
-  require is_prime(disk.p), f.is_dominated_by(term, disk, f.coefficients.size), term.degree == 0
+proof fn nothing_to_catch(f: Shifted, disk: Disk, term: DominantTerm) {
+  require is_prime(disk.p), f.is_dominated_by(term, disk, f.size()), term.degree == 0
   claim f.is_caught(disk, [])
 
   constant_term_dominates(f, disk, term)
 }
 
-proof fn caught_within(f: Polynomial, disk: Disk, inner: Disk, level: Int, found: [Approximation]) {
+proof fn caught_within(f: Shifted, disk: Disk, inner: Disk, level: Int, found: [Approximation]) {
   require inner.p == disk.p, f.is_caught(inner, found)
   require every n: Whole {
     if disk.has(n.value) and f.vanishes(n.value, disk.p, level) { inner.has(n.value) }
@@ -64,14 +64,14 @@ proof fn caught_within(f: Polynomial, disk: Disk, inner: Disk, level: Int, found
   }
 }
 
-proof fn vanishes_at_both(f: Polynomial, n: Int, p: Int, a: Int, b: Int) {
+proof fn vanishes_at_both(f: Shifted, n: Int, p: Int, a: Int, b: Int) {
   require p >= 2, f.vanishes(n, p, max(a, b))
   claim f.vanishes(n, p, a) and f.vanishes(n, p, b)
 
   fewer_factors(p, max(a, b), min(a, b), f.taylor(n, 0, 0))
 }
 
-spec fn Polynomial.are_branches_caught_at(
+spec fn Shifted.are_branches_caught_at(
   self,
   disk: Disk,
   digits: [Int],
@@ -90,7 +90,7 @@ spec fn Polynomial.are_branches_caught_at(
 }
 
 // The same as `is_caught`, for the roots that go on with one of these digits.
-spec fn Polynomial.are_branches_caught(
+spec fn Shifted.are_branches_caught(
   self,
   disk: Disk,
   digits: [Int],
@@ -102,7 +102,7 @@ spec fn Polynomial.are_branches_caught(
 }
 
 proof fn branches_caught_at(
-  f: Polynomial,
+  f: Shifted,
   disk: Disk,
   digits: [Int],
   found: [Approximation],
@@ -113,7 +113,7 @@ proof fn branches_caught_at(
 }
 
 proof fn branch_is_added(
-  f: Polynomial,
+  f: Shifted,
   disk: Disk,
   digits: [Int],
   found: [Approximation],
@@ -146,7 +146,7 @@ proof fn branch_is_added(
 }
 
 proof fn caught_in_branches(
-  f: Polynomial,
+  f: Shifted,
   disk: Disk,
   digits: [Int],
   level: Int,

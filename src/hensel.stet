@@ -4,45 +4,45 @@ part of polynomial
 
 // The divided difference of f at i copies of x and j copies of y. It leads from the Taylor series
 // around x, where j is 0, to the one around y, where i is 0.
-spec fn Polynomial.difference(self, x: Int, i: Int, y: Int, j: Int, from: Int) -> Int {
-  decreases max(@coefficients.size - from, 0)
+spec fn Shifted.difference(self, x: Int, i: Int, y: Int, j: Int, from: Int) -> Int {
+  decreases max(@size() - from, 0)
 
   if j <= 0 { return @taylor(x, i - 1, from) }
-  if from >= @coefficients.size { return 0 }
+  if from >= @size() { return 0 }
   lower = if i + j == 1 { @coefficient(from) } else { @difference(x, i, y, j - 1, from + 1) }
   lower + y * @difference(x, i, y, j, from + 1)
 }
 
-proof fn difference_is_taylor(f: Polynomial, x: Int, y: Int, j: Int, from: Int) {
-  decreases max(f.coefficients.size - from, 0)
+proof fn difference_is_taylor(f: Shifted, x: Int, y: Int, j: Int, from: Int) {
+  decreases max(f.size() - from, 0)
   claim f.difference(x, 0, y, j, from) == f.taylor(y, j - 1, from)
 
-  if from < f.coefficients.size {
+  if from < f.size() {
     difference_is_taylor(f, x, y, j - 1, from + 1)
     difference_is_taylor(f, x, y, j, from + 1)
   }
 }
 
-proof fn difference_step(f: Polynomial, x: Int, i: Int, y: Int, j: Int, from: Int) {
+proof fn difference_step(f: Shifted, x: Int, i: Int, y: Int, j: Int, from: Int) {
   require i >= 0, j >= 0
-  decreases max(f.coefficients.size - from, 0)
+  decreases max(f.size() - from, 0)
   claim f.difference(x, i, y, j + 1, from)
     == f.difference(x, i + 1, y, j, from) + (y - x) * f.difference(x, i + 1, y, j + 1, from)
 
-  if from < f.coefficients.size {
+  if from < f.size() {
     difference_step(f, x, i, y, j, from + 1)
     if j > 0 { difference_step(f, x, i, y, j - 1, from + 1) }
   }
 }
 
-proof fn high_differences_vanish(f: Polynomial, x: Int, i: Int, y: Int, j: Int, from: Int) {
-  require i >= 0, j >= 0, i + j + from > f.coefficients.size
-  decreases max(f.coefficients.size - from, 0)
+proof fn high_differences_vanish(f: Shifted, x: Int, i: Int, y: Int, j: Int, from: Int) {
+  require i >= 0, j >= 0, i + j + from > f.size()
+  decreases max(f.size() - from, 0)
   claim f.difference(x, i, y, j, from) == 0
 
   if j == 0 {
     high_terms_vanish(f, x, i - 1, from)
-  } else if from < f.coefficients.size {
+  } else if from < f.size() {
     high_differences_vanish(f, x, i, y, j - 1, from + 1)
     high_differences_vanish(f, x, i, y, j, from + 1)
   }
@@ -54,7 +54,7 @@ spec fn Disk.has(self, n: Int) -> Bool {
 
 // What the Taylor terms from degree `first` on are divisible by carries over to the differences.
 proof fn difference_reaches(
-  f: Polynomial,
+  f: Shifted,
   disk: Disk,
   first: Int,
   level: Int,
@@ -62,7 +62,7 @@ proof fn difference_reaches(
   y: Int,
   j: Int,
 ) {
-  spec size = f.coefficients.size
+  spec size = f.size()
   spec count = level - (i + j - 1) * disk.known
 
   require disk.has(y), f.terms_reach(disk, first, size, level), i >= 0, j >= 0, i + j - 1 >= first
@@ -85,10 +85,10 @@ proof fn difference_reaches(
 }
 
 // If the higher terms are beyond a level, then a difference doesn't depend on y up to that level.
-proof fn difference_is_steady(f: Polynomial, disk: Disk, level: Int, i: Int, y: Int, j: Int) {
+proof fn difference_is_steady(f: Shifted, disk: Disk, level: Int, i: Int, y: Int, j: Int) {
   spec x = disk.center
 
-  require disk.has(y), f.terms_reach(disk, i + j + 1, f.coefficients.size, level), i >= 0, j >= 0
+  require disk.has(y), f.terms_reach(disk, i + j + 1, f.size(), level), i >= 0, j >= 0
 
   claim divides(
     power(disk.p, level - (i + j) * disk.known),
@@ -107,20 +107,20 @@ proof fn difference_is_steady(f: Polynomial, disk: Disk, level: Int, i: Int, y: 
 }
 
 // Whether p^depth divides f(n).
-spec fn Polynomial.vanishes(self, n: Int, p: Int, depth: Int) -> Bool {
+spec fn Shifted.vanishes(self, n: Int, p: Int, depth: Int) -> Bool {
   divides(power(p, depth), @taylor(n, 0, 0))
 }
 
 // Whether f stays clear of zero on the whole disk.
-spec fn Polynomial.avoids_zero(self, disk: Disk) -> Bool {
+spec fn Shifted.avoids_zero(self, disk: Disk) -> Bool {
   depth = order(disk.p, @taylor(disk.center, 0, 0)) + 1
   every n: Whole {
     not (disk.has(n.value) and @vanishes(n.value, disk.p, depth))
   }
 }
 
-proof fn constant_term_dominates(f: Polynomial, disk: Disk, term: DominantTerm) {
-  require is_prime(disk.p), f.is_dominated_by(term, disk, f.coefficients.size), term.degree == 0
+proof fn constant_term_dominates(f: Shifted, disk: Disk, term: DominantTerm) {
+  require is_prime(disk.p), f.is_dominated_by(term, disk, f.size()), term.degree == 0
   claim f.avoids_zero(disk)
 
   constant = f.taylor(disk.center, 0, 0)
@@ -139,11 +139,8 @@ proof fn constant_term_dominates(f: Polynomial, disk: Disk, term: DominantTerm) 
   }
 }
 
-proof fn higher_term_dominates(f: Polynomial, disk: Disk, term: DominantTerm) {
-  require disk.p >= 2,
-    disk.known >= 0,
-    f.is_dominated_by(term, disk, f.coefficients.size),
-    term.degree >= 2
+proof fn higher_term_dominates(f: Shifted, disk: Disk, term: DominantTerm) {
+  require disk.p >= 2, disk.known >= 0, f.is_dominated_by(term, disk, f.size()), term.degree >= 2
   claim divides(power(disk.p, disk.known), f.taylor(disk.center, 1, 0))
 
   prove f.term_reaches(disk, 1, term.valuation)
@@ -156,18 +153,18 @@ spec fn has_zeros(n: Int, p: Int, count: Int) -> Bool {
 }
 
 // Whether the linear term dominates, with this many factors of p in the slope.
-spec fn Polynomial.isolates(self, disk: Disk, slope_zeros: Int) -> Bool {
+spec fn Shifted.isolates(self, disk: Disk, slope_zeros: Int) -> Bool {
   is_prime(disk.p)
     and disk.known >= 0
     and @vanishes(disk.center, disk.p, disk.known + slope_zeros)
     and has_zeros(@taylor(disk.center, 1, 0), disk.p, slope_zeros)
-    and @terms_reach(disk, 2, @coefficients.size, disk.known + slope_zeros + 1)
+    and @terms_reach(disk, 2, @size(), disk.known + slope_zeros + 1)
 }
 
-proof fn linear_term_dominates(f: Polynomial, disk: Disk, term: DominantTerm) {
+proof fn linear_term_dominates(f: Shifted, disk: Disk, term: DominantTerm) {
   require is_prime(disk.p),
     disk.known >= 0,
-    f.is_dominated_by(term, disk, f.coefficients.size),
+    f.is_dominated_by(term, disk, f.size()),
     term.degree == 1
   claim f.isolates(disk, term.valuation - disk.known)
 
@@ -175,7 +172,7 @@ proof fn linear_term_dominates(f: Polynomial, disk: Disk, term: DominantTerm) {
 }
 
 // Between the center and any other point, f changes as a line with the center's slope would.
-proof fn secant_has_slope(f: Polynomial, disk: Disk, slope_zeros: Int, y: Int) {
+proof fn secant_has_slope(f: Shifted, disk: Disk, slope_zeros: Int, y: Int) {
   spec secant = f.difference(disk.center, 1, y, 1, 0)
 
   require f.isolates(disk, slope_zeros), disk.has(y)
@@ -195,7 +192,7 @@ proof fn congruent_zeros(a: Int, b: Int, p: Int, count: Int) {
 }
 
 // Any point of a disk can serve as its center.
-proof fn recenter(f: Polynomial, disk: Disk, slope_zeros: Int, y: Int) {
+proof fn recenter(f: Shifted, disk: Disk, slope_zeros: Int, y: Int) {
   spec moved = Disk { ..disk, center: y }
 
   require f.isolates(disk, slope_zeros), disk.has(y)
@@ -212,14 +209,14 @@ proof fn recenter(f: Polynomial, disk: Disk, slope_zeros: Int, y: Int) {
   difference_is_taylor(f, x, y, 2, 0)
   congruent_zeros(f.taylor(y, 1, 0), secant, p, slope_zeros)
 
-  prove every degree in 2..f.coefficients.size { f.term_reaches(moved, degree, level + 1) } by {
+  prove every degree in 2..f.size() { f.term_reaches(moved, degree, level + 1) } by {
     difference_reaches(f, disk, 2, level + 1, 0, y, degree + 1)
     difference_is_taylor(f, x, y, degree + 1, 0)
   }
 }
 
 // Two points where f is as near to zero have the same digits, so a disk has one root at most.
-proof fn near_roots_agree(f: Polynomial, disk: Disk, slope_zeros: Int, a: Int, b: Int, count: Int) {
+proof fn near_roots_agree(f: Shifted, disk: Disk, slope_zeros: Int, a: Int, b: Int, count: Int) {
   spec p = disk.p
 
   require f.isolates(disk, slope_zeros), disk.has(a), disk.has(b)

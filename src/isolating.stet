@@ -84,7 +84,7 @@ fn Polynomial.seeds_at(self, prime: Prime, shift: Size) -> List<Number> {
   claim @is_seeded(result, prime.value, shift, shift + 1)
   claim are_in_digit_order(result) and every seed in result { has_shift(seed, prime.value, shift) }
 
-  shifted = @with_roots_shifted(prime, shift)
+  shifted = Shifted { original: self, prime, shift }
   unknown = Approximation { value: Integer.from_int(0), prime, known: 0 }
   term = shifted.find_dominant_term(unknown)
   possible = shifted.next_digits(unknown, term)
@@ -102,7 +102,7 @@ fn Polynomial.seeds_at(self, prime: Prime, shift: Size) -> List<Number> {
 }
 
 // Singles out each root that begins with `rough`, and goes on with one of these digits.
-fn Polynomial.isolate_each(self, rough: Approximation, digits: [Int]) -> List<Approximation> {
+fn Shifted.isolate_each(self, rough: Approximation, digits: [Int]) -> List<Approximation> {
   spec disk = rough.disk()
 
   proved require disk.is_bare() and are_rising_digits(digits, disk.p)
@@ -130,7 +130,7 @@ fn Polynomial.isolate_each(self, rough: Approximation, digits: [Int]) -> List<Ap
 
 // Singles out each root that begins with `rough`. The dominant term's degree counts them, along
 // with those in extensions, which drop out at the first place where they have no digit.
-fn Polynomial.isolate(self, rough: Approximation) -> List<Approximation> {
+fn Shifted.isolate(self, rough: Approximation) -> List<Approximation> {
   spec disk = rough.disk()
 
   proved require disk.is_bare()
@@ -160,13 +160,11 @@ fn Polynomial.isolate(self, rough: Approximation) -> List<Approximation> {
 
 // The roots that begin with `rough` may share a long run of digits, which would be slow to find one
 // at a time. This goes on with up to as many again, or returns none if it finds fewer than two.
-fn Polynomial.skip_shared_digits(self, rough: Approximation, term: DominantTerm) -> Approximation? {
+fn Shifted.skip_shared_digits(self, rough: Approximation, term: DominantTerm) -> Approximation? {
   spec disk = rough.disk()
   spec depth = term.valuation + term.degree * disk.known
 
-  proved require @is_dominated_by(term, disk, @coefficients.size)
-    and term.degree >= 1
-    and disk.is_bare()
+  proved require @is_dominated_by(term, disk, @size()) and term.degree >= 1 and disk.is_bare()
   claim if result is some(longer) { longer.disk().is_within(disk) and longer.disk().is_bare() }
   claim every n: Whole {
     if result is some(longer) and disk.has(n.value) and @vanishes(n.value, disk.p, depth) {
@@ -200,7 +198,7 @@ fn Polynomial.skip_shared_digits(self, rough: Approximation, term: DominantTerm)
 // Guesses as many digits again as `rough` has, of the mean of the roots that begin with it. If
 // there are n of them, then the (n - 1)th derivative has a simple root near that mean, and this
 // takes a step of Newton's method toward it.
-fn Polynomial.guess_mean(self, rough: Approximation, term: DominantTerm) -> Integer {
+fn Shifted.guess_mean(self, rough: Approximation, term: DominantTerm) -> Integer {
   prime = rough.prime
   taylor = @taylor_terms(rough, term.degree + 1, term.valuation + rough.known)
   slope = factor_out(taylor[term.degree].mul_int(term.degree), prime)
@@ -211,11 +209,11 @@ fn Polynomial.guess_mean(self, rough: Approximation, term: DominantTerm) -> Inte
 
 // Returns how many of the guessed digits come next in every root that begins with `rough`. That's
 // as many as leave its term dominant. With each, a lower term gains on it by their gap in degree.
-fn Polynomial.shared_digits(self, rough: Approximation, term: DominantTerm, guess: Integer) -> Int {
+fn Shifted.shared_digits(self, rough: Approximation, term: DominantTerm, guess: Integer) -> Int {
   spec disk = rough.disk()
   spec guessed = disk.center + guess.value() * power(disk.p, disk.known)
 
-  proved require @is_dominated_by(term, disk, @coefficients.size) and term.degree >= 1
+  proved require @is_dominated_by(term, disk, @size()) and term.degree >= 1
   claim result <= disk.known
   claim every n: Whole {
     if result >= 0
@@ -267,10 +265,10 @@ fn Approximation.extended(self, digits: Integer, count: Size) -> Approximation {
 
 // Returns the digits that can come next in a root, lowest first. They're the roots modulo p of
 // f(rough + p^known * y), once that's divided by the dominant term's power of p.
-fn Polynomial.next_digits(self, rough: Approximation, term: DominantTerm) -> List<Int> {
+fn Shifted.next_digits(self, rough: Approximation, term: DominantTerm) -> List<Int> {
   spec disk = rough.disk()
 
-  proved require @is_dominated_by(term, disk, @coefficients.size)
+  proved require @is_dominated_by(term, disk, @size())
   claim every n: Whole {
     if disk.has(n.value) and @vanishes(n.value, disk.p, term.valuation + 1) {
       result.has(disk.next_digit(n.value))
@@ -304,8 +302,8 @@ fn Polynomial.next_digits(self, rough: Approximation, term: DominantTerm) -> Lis
 }
 
 // Returns the first `count` coefficients of the Taylor series around `rough`, modulo p^width.
-fn Polynomial.taylor_terms(self, rough: Approximation, count: Size, width: Size) -> List<Integer> {
-  require count <= @coefficients.size
+fn Shifted.taylor_terms(self, rough: Approximation, count: Size, width: Size) -> List<Integer> {
+  require count <= @size(), rough.prime == @prime
 
   claim result.size == count
   claim every degree, term in result {
@@ -317,7 +315,7 @@ fn Polynomial.taylor_terms(self, rough: Approximation, count: Size, width: Size)
   }
 
   modulus = prime_power(rough.prime, width)
-  var taylor = copy @coefficients, terms = List<Integer>()
+  var taylor = @coefficients_mod(width), terms = List<Integer>()
   for degree in 0..count {
     invariant @is_divided(taylor, rough.value.value(), degree, modulus.value())
       and terms.size == degree

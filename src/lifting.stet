@@ -56,7 +56,7 @@ pub fn Polynomial.lift_root(self, seed: Number, precision: Place) -> Number fail
   // A root with digits at negative places is moved up until it's a p-adic integer.
   prime = seed.prime
   shift = max(-near.start, 0)
-  shifted = @with_roots_shifted(prime, shift)
+  shifted = Shifted { original: self, prime, shift }
   value = near.unit.mul(prime_power(prime, near.start + shift))
   rough = Approximation { value, prime, known: near.precision + shift }
 
@@ -104,11 +104,11 @@ fn Polynomial.nearer_seed(self, seed: Number) -> Number? {
 }
 
 // Returns the lowest `count` digits of the root, by Newton's method.
-fn Polynomial.lift_integer_root(self, seed: Approximation, count: Size) -> Integer fails LiftError {
+fn Shifted.lift_integer_root(self, seed: Approximation, count: Size) -> Integer fails LiftError {
   spec disk = seed.disk()
   spec zeros = order(disk.p, @taylor(disk.center, 1, 0))
 
-  proved require count >= seed.known
+  proved require count >= seed.known and seed.prime == @prime
   claim if succeeds { @isolates(disk, zeros) }
   claim if succeeds {
     disk.has(result.value()) and @vanishes(result.value(), disk.p, count + zeros)
@@ -123,7 +123,7 @@ fn Polynomial.lift_integer_root(self, seed: Approximation, count: Size) -> Integ
   slope_zeros = @slope_valuation(seed)
 
   // The root 0 has no digits to work out, however high the precision is.
-  if seed.value.is_zero() and @coefficients[0].is_zero() { return seed.value }
+  if seed.value.is_zero() and @original.coefficients[0].is_zero() { return seed.value }
 
   proof valuation.power_divides_by_order(disk.p, @taylor(disk.center, 1, 0), slope_zeros)
   proof valuation.power_divides_by_order(disk.p, @taylor(disk.center, 1, 0), slope_zeros + 1)
@@ -138,8 +138,8 @@ fn Polynomial.lift_integer_root(self, seed: Approximation, count: Size) -> Integ
     // A step doubles the digits, less the slope's zeros. Since the root is isolated, it also
     // doubles those beyond the seed's and adds one, which is better if the slope has many zeros.
     next = min(2 * known - min(slope_zeros, seed.known - 1), count)
-    error = @value_mod(root, prime_power(prime, next + slope_zeros))
-    slope = derivative.value_mod(root, prime_power(prime, next - known + slope_zeros))
+    error = @value_mod(root, next + slope_zeros)
+    slope = derivative.value_mod(root, next - known + slope_zeros)
     unit_slope = divide(slope, slope_power).quotient
     proof derivative_is_linear_term(self, derivative, root.value(), 0)
     proof slope_leaves_unit(
@@ -178,8 +178,8 @@ fn Polynomial.lift_integer_root(self, seed: Approximation, count: Size) -> Integ
 //
 // Such roots are the p-adic integers y for which f(seed + p^known * y) = 0. The degree of that
 // polynomial's dominant term counts them, along with repeats and those in extension fields.
-fn Polynomial.slope_valuation(self, seed: Approximation) -> Size fails LiftError {
-  require not @coefficients.is_empty()
+fn Shifted.slope_valuation(self, seed: Approximation) -> Size fails LiftError {
+  require @size() > 0
 
   spec disk = seed.disk()
 
@@ -199,10 +199,10 @@ fn Polynomial.slope_valuation(self, seed: Approximation) -> Size fails LiftError
 }
 
 // Tries ever more digits until the dominant term shows.
-fn Polynomial.find_dominant_term(self, seed: Approximation) -> DominantTerm {
-  require not @coefficients.is_empty()
+fn Shifted.find_dominant_term(self, seed: Approximation) -> DominantTerm {
+  require @size() > 0
 
-  claim @is_dominated_by(result, seed.disk(), @coefficients.size)
+  claim @is_dominated_by(result, seed.disk(), @size())
 
   var width = seed.known + 1
   loop {
@@ -213,14 +213,16 @@ fn Polynomial.find_dominant_term(self, seed: Approximation) -> DominantTerm {
 
 // Returns the dominant term of f(seed + p^known * y), or the highest if there's a tie. The exact
 // coefficients could be huge, so this works modulo p^width, and returns none if they all vanish.
-fn Polynomial.dominant_term(self, seed: Approximation, width: Size) -> DominantTerm? {
+fn Shifted.dominant_term(self, seed: Approximation, width: Size) -> DominantTerm? {
   spec disk = seed.disk()
 
-  claim if result is some(term) { @is_dominated_by(term, disk, @coefficients.size) }
+  require seed.prime == @prime
+
+  claim if result is some(term) { @is_dominated_by(term, disk, @size()) }
 
   modulus = prime_power(seed.prime, width)
-  var taylor = copy @coefficients, dominant: DominantTerm? = none
-  for degree in 0..@coefficients.size {
+  var taylor = @coefficients_mod(width), dominant: DominantTerm? = none
+  for degree in 0..@size() {
     // The list has been divided by x - seed once for each term so far.
     invariant @is_divided(taylor, disk.center, degree, modulus.value())
     invariant if dominant is some(term) {
@@ -254,7 +256,7 @@ fn Polynomial.dominant_term(self, seed: Approximation, width: Size) -> DominantT
 }
 
 // Each division by x - seed leaves one more coefficient of the Taylor series, at index `degree`.
-fn Polynomial.divide_again(
+fn Shifted.divide_again(
   self,
   edit taylor: List<Integer>,
   seed: Integer,

@@ -3,14 +3,7 @@
 part of polynomial
 
 // f(b) is what the tangent at a predicts, but for a multiple of (b - a)^2.
-proof fn tangent_is_close(
-  f: Polynomial,
-  disk: Disk,
-  slope_zeros: Int,
-  b: Int,
-  known: Int,
-  next: Int,
-) {
+proof fn tangent_is_close(f: Shifted, disk: Disk, slope_zeros: Int, b: Int, known: Int, next: Int) {
   spec a = disk.center
   spec p = disk.p
 
@@ -43,7 +36,7 @@ spec data NewtonStep {
   per_slope: Int,
 }
 
-spec fn NewtonStep.is_taken_on(self, f: Polynomial, p: Int, slope_zeros: Int) -> Bool {
+spec fn NewtonStep.is_taken_on(self, f: Shifted, p: Int, slope_zeros: Int) -> Bool {
   scale = power(p, slope_zeros)
   divides(power(p, @next + slope_zeros), f.taylor(@from, 0, 0) - @error * scale)
     and divides(power(p, @next - @known + slope_zeros), f.taylor(@from, 1, 0) - @slope * scale)
@@ -51,7 +44,7 @@ spec fn NewtonStep.is_taken_on(self, f: Polynomial, p: Int, slope_zeros: Int) ->
     and divides(power(p, @next), @from - @error * @per_slope - @to)
 }
 
-proof fn step_meets_tangent(f: Polynomial, p: Int, slope_zeros: Int, step: NewtonStep) {
+proof fn step_meets_tangent(f: Shifted, p: Int, slope_zeros: Int, step: NewtonStep) {
   spec value = f.taylor(step.from, 0, 0)
   spec slope = f.taylor(step.from, 1, 0)
   spec scale = power(p, slope_zeros)
@@ -91,7 +84,7 @@ proof fn step_meets_tangent(f: Polynomial, p: Int, slope_zeros: Int, step: Newto
   divides_sum(modulus, of_error + of_slope, of_inverse + of_rounding)
 }
 
-proof fn step_gains_digits(f: Polynomial, disk: Disk, slope_zeros: Int, step: NewtonStep) {
+proof fn step_gains_digits(f: Shifted, disk: Disk, slope_zeros: Int, step: NewtonStep) {
   spec p = disk.p
 
   require f.isolates(disk, slope_zeros), disk.has(step.from), step.is_taken_on(f, p, slope_zeros)
@@ -117,7 +110,7 @@ proof fn step_gains_digits(f: Polynomial, disk: Disk, slope_zeros: Int, step: Ne
 // The slope's factors of p can be divided out of the error and the slope, even once they're
 // reduced.
 proof fn divisions_are_exact(
-  f: Polynomial,
+  f: Shifted,
   disk: Disk,
   slope_zeros: Int,
   step: NewtonStep,
@@ -142,7 +135,7 @@ proof fn divisions_are_exact(
 
 // The slope has no more factors of p once it's reduced, so what's left of it has an inverse.
 proof fn slope_leaves_unit(
-  f: Polynomial,
+  f: Shifted,
   disk: Disk,
   slope_zeros: Int,
   from: Int,
@@ -166,7 +159,7 @@ proof fn slope_leaves_unit(
 }
 
 // A step that gains one digit, with nothing reduced.
-spec fn Polynomial.slow_step(self, p: Int, slope_zeros: Int, from: Int, known: Int) -> NewtonStep {
+spec fn Shifted.slow_step(self, p: Int, slope_zeros: Int, from: Int, known: Int) -> NewtonStep {
   error = divisibility.cofactor(power(p, slope_zeros), @taylor(from, 0, 0))
   slope = divisibility.cofactor(power(p, slope_zeros), @taylor(from, 1, 0))
   per_slope = shifting.inverse_of(slope, p, 1)
@@ -174,7 +167,7 @@ spec fn Polynomial.slow_step(self, p: Int, slope_zeros: Int, from: Int, known: I
 }
 
 // The root's lowest `count` digits, for a count that may be far more than code could work out.
-spec fn Polynomial.root_digits(self, disk: Disk, slope_zeros: Int, count: Int) -> Int {
+spec fn Shifted.root_digits(self, disk: Disk, slope_zeros: Int, count: Int) -> Int {
   opaque
 
   decreases max(count - disk.known, 0)
@@ -183,7 +176,7 @@ spec fn Polynomial.root_digits(self, disk: Disk, slope_zeros: Int, count: Int) -
   @slow_step(disk.p, slope_zeros, @root_digits(disk, slope_zeros, count - 1), count - 1).to
 }
 
-proof fn hensels_lemma(f: Polynomial, disk: Disk, slope_zeros: Int, count: Int) {
+proof fn hensels_lemma(f: Shifted, disk: Disk, slope_zeros: Int, count: Int) {
   spec p = disk.p
   spec root = f.root_digits(disk, slope_zeros, count)
 
@@ -205,10 +198,10 @@ proof fn hensels_lemma(f: Polynomial, disk: Disk, slope_zeros: Int, count: Int) 
   step_gains_digits(f, disk, slope_zeros, step)
 }
 
-proof fn derivative_is_linear_term(f: Polynomial, derivative: Polynomial, x: Int, from: Int) {
+proof fn derivative_is_linear_term(f: Shifted, derivative: Shifted, x: Int, from: Int) {
   require derivative.is_derivative_of(f), from >= 0
-  decreases max(f.coefficients.size - from, 0)
+  decreases max(f.size() - from, 0)
   claim derivative.taylor(x, 0, from) == f.taylor(x, 1, from) + from * f.taylor(x, 0, from + 1)
 
-  if from < f.coefficients.size { derivative_is_linear_term(f, derivative, x, from + 1) }
+  if from < f.size() { derivative_is_linear_term(f, derivative, x, from + 1) }
 }

@@ -1,6 +1,6 @@
 // Polynomials with exact integer coefficients.
 
-part isolating, layers, lifting, listing, squares
+part isolating, layers, lifting, listing, shifted, squares
 
 // These hold the proofs about lifting a root, and then those about listing them all.
 part hensel, newton, reach, roots, taylor
@@ -195,20 +195,6 @@ pub fn Polynomial.from_integers(take coefficients: List<Integer>) -> Polynomial 
   Polynomial { coefficients }
 }
 
-fn Polynomial.value_mod(self, x: Integer, modulus: Integer) -> Integer {
-  proved require modulus.value() >= 1
-  claim divides(modulus.value(), @taylor(x.value(), 0, 0) - result.value())
-
-  var value = Integer.from_int(0)
-  for at, coefficient in reverse @coefficients {
-    invariant divides(modulus.value(), @taylor(x.value(), 0, at) - value.value())
-
-    value = divide(value.mul(x).add(coefficient), modulus).remainder
-  }
-
-  value
-}
-
 spec fn Polynomial.is_derivative_of(self, f: Polynomial) -> Bool {
   @coefficients.size == max(f.coefficients.size - 1, 0)
     and every at in 0..@coefficients.size { @coefficient(at) == (at + 1) * f.coefficient(at + 1) }
@@ -240,20 +226,4 @@ fn Polynomial.reach(self, prime: Prime) -> Int {
   }
 
   most
-}
-
-// Returns a polynomial whose roots are p^shift times this one's.
-fn Polynomial.with_roots_shifted(self, prime: Prime, shift: Size) -> Polynomial {
-  claim result.is_shifted(self, prime.value, shift)
-
-  factor = prime_power(prime, shift)
-  degree = @coefficients.size - 1
-  coefficients = List.filled_by(degree + 1, at => @coefficients[at].mul(factor.pow(degree - at)))
-  prove every at in 0..degree + 1 {
-    coefficients[at].value() == @coefficient(at) * power(prime.value, shift * (degree - at))
-  } by {
-    fermat.power_of_power(prime.value, shift, degree - at)
-  }
-
-  Polynomial { coefficients }
 }

@@ -3,15 +3,15 @@
 part of polynomial
 
 // The polynomial's roots are p^shift times those of f.
-spec fn Polynomial.is_shifted(self, f: Polynomial, p: Int, shift: Int) -> Bool {
-  shift >= 0 and @coefficients.size == f.coefficients.size and every at in 0..@coefficients.size {
+spec fn Shifted.is_shifted(self, f: Polynomial, p: Int, shift: Int) -> Bool {
+  shift >= 0 and @size() == f.coefficients.size and every at in 0..@size() {
     @coefficient(at) == f.coefficient(at) * power(p, shift * (f.degree() - at))
   }
 }
 
 proof fn values_are_shown(
   f: Polynomial,
-  shifted: Polynomial,
+  shifted: Shifted,
   window: Window,
   x: Ratio,
   n: Int,
@@ -43,7 +43,7 @@ proof fn values_are_shown(
 }
 
 // A call of `lift_root`, and the problem about integers that it becomes.
-spec data Problem { f: Polynomial, seed: Number, shifted: Polynomial, shift: Int, disk: Disk }
+spec data Problem { f: Polynomial, seed: Number, shifted: Shifted, shift: Int, disk: Disk }
 
 spec fn Problem.is_posed(self) -> Bool {
   @shift == max(-@seed.start, 0)

@@ -206,7 +206,7 @@ proof fn moved_seed_matches(disk: Disk, seed: Number, window: Window, x: Ratio, 
 }
 
 // A fraction that's near a root is shown by an integer that's near one of the shifted polynomial.
-proof fn near_root_is_shifted(f: Polynomial, shifted: Polynomial, window: Window, x: Ratio) {
+proof fn near_root_is_shifted(f: Polynomial, shifted: Shifted, window: Window, x: Ratio) {
   spec p = window.p
   spec n = window.digits_of(x)
 
@@ -227,7 +227,7 @@ proof fn near_root_is_shifted(f: Polynomial, shifted: Polynomial, window: Window
 }
 
 // A search for the roots with one shift, from these first digits.
-spec data Search { f: Polynomial, shifted: Polynomial, p: Int, shift: Int, digits: List<Int> }
+spec data Search { f: Polynomial, shifted: Shifted, p: Int, shift: Int, digits: List<Int> }
 
 spec fn Search.disk(self) -> Disk { Disk { center: 0, p: @p, known: 0 } }
 

@@ -3,7 +3,7 @@
 part of polynomial
 
 // Whether this term is still no larger than the dominant one, after `count` more digits.
-spec fn Polynomial.stays_behind(
+spec fn Shifted.stays_behind(
   self,
   disk: Disk,
   term: DominantTerm,
@@ -14,7 +14,7 @@ spec fn Polynomial.stays_behind(
 }
 
 proof fn lead_lasts(
-  f: Polynomial,
+  f: Shifted,
   disk: Disk,
   term: DominantTerm,
   degree: Int,
@@ -41,17 +41,11 @@ proof fn lead_lasts(
 }
 
 // A difference of the dominant term's degree has as many zeros, wherever in the disk it's taken.
-proof fn dominant_difference_has_zeros(
-  f: Polynomial,
-  disk: Disk,
-  term: DominantTerm,
-  y: Int,
-  j: Int,
-) {
+proof fn dominant_difference_has_zeros(f: Shifted, disk: Disk, term: DominantTerm, y: Int, j: Int) {
   spec zeros = term.valuation - term.degree * disk.known
   spec i = term.degree + 1 - j
 
-  require disk.has(y), f.is_dominated_by(term, disk, f.coefficients.size), 0 <= j <= term.degree + 1
+  require disk.has(y), f.is_dominated_by(term, disk, f.size()), 0 <= j <= term.degree + 1
   decreases j
 
   claim has_zeros(f.difference(disk.center, i, y, j, 0), disk.p, zeros)
@@ -72,9 +66,9 @@ proof fn dominant_difference_has_zeros(
 }
 
 // The same term dominates around any point of the disk.
-proof fn dominance_moves(f: Polynomial, disk: Disk, term: DominantTerm, y: Int) {
+proof fn dominance_moves(f: Shifted, disk: Disk, term: DominantTerm, y: Int) {
   spec moved = Disk { ..disk, center: y }
-  spec size = f.coefficients.size
+  spec size = f.size()
 
   require disk.has(y), f.is_dominated_by(term, disk, size)
 
@@ -96,7 +90,7 @@ proof fn dominance_moves(f: Polynomial, disk: Disk, term: DominantTerm, y: Int) 
 
 // If n leaves the run after `kept` digits, then no lower term can cancel the dominant one.
 proof fn leaving_keeps_zeros(
-  f: Polynomial,
+  f: Shifted,
   disk: Disk,
   term: DominantTerm,
   count: Int,
@@ -107,7 +101,7 @@ proof fn leaving_keeps_zeros(
   spec p = disk.p
   spec zeros = term.valuation - from * disk.known + (term.degree - from) * kept
 
-  require disk.has(n), f.is_dominated_by(term, disk, f.coefficients.size), 0 <= from <= term.degree
+  require disk.has(n), f.is_dominated_by(term, disk, f.size()), 0 <= from <= term.degree
   require every degree in 0..term.degree { f.stays_behind(disk, term, degree, count) }
   require 0 <= kept < count, has_zeros(n - disk.center, p, disk.known + kept)
   decreases term.degree - from
@@ -151,7 +145,7 @@ proof fn zeros_add(p: Int, a: Int, m: Int, b: Int, n: Int) {
 
 // The run is the `count` digits of `guess` that follow the disk's.
 proof fn near_root_keeps_to_run(
-  f: Polynomial,
+  f: Shifted,
   disk: Disk,
   term: DominantTerm,
   guess: Int,
@@ -162,7 +156,7 @@ proof fn near_root_keeps_to_run(
   spec moved = Disk { ..disk, center: guess }
   spec depth = term.valuation + term.degree * count
 
-  require disk.has(guess), f.is_dominated_by(term, disk, f.coefficients.size), term.degree >= 1
+  require disk.has(guess), f.is_dominated_by(term, disk, f.size()), term.degree >= 1
   require every degree in 0..term.degree { f.stays_behind(moved, term, degree, count) }
   require disk.has(n), f.vanishes(n, p, depth), count >= 0
 

@@ -20,7 +20,8 @@ internal fn unit_square_root(unit: Integer, prime: Prime, count: Size) -> Intege
   seed = try square_root_seed(unit, prime)
 
   // `roots` would also look for repeated roots and for fractions, which is slow for a long unit.
-  f = Polynomial { coefficients: [unit.neg(), Integer.from_int(0), Integer.from_int(1)] }
+  original = Polynomial { coefficients: [unit.neg(), Integer.from_int(0), Integer.from_int(1)] }
+  f = Shifted { original, prime, shift: 0 }
   root = f.lift_integer_root(seed, count) catch _ { panic("the seed singles out a square root") }
   proof lifted_root_squares(f, unit.value(), seed.disk(), root.value(), count)
   proof quadratic.congruent_keeps_order(root.value(), seed.value.value(), p, seed.known)
@@ -92,11 +93,11 @@ proof fn least_digit_is_first(unit: Int, constant: Int, p: Int, digits: [Int]) {
   prove p % 2 != 0
 }
 
-proof fn lifted_root_squares(f: Polynomial, unit: Int, disk: Disk, root: Int, count: Int) {
+proof fn lifted_root_squares(f: Shifted, unit: Int, disk: Disk, root: Int, count: Int) {
   spec p = disk.p
   spec zeros = order(p, f.taylor(disk.center, 1, 0))
 
-  require f.coefficients.size == 3, f.coefficient(0) == -unit
+  require f.size() == 3, f.coefficient(0) == -unit
   require f.coefficient(1) == 0, f.coefficient(2) == 1, not divides(p, unit)
   require f.isolates(disk, zeros), disk.known >= 1, f.vanishes(root, p, count + zeros)
 

@@ -4,49 +4,43 @@ part of polynomial
 
 // The coefficient of h^degree in f(x + h). So degree 0 is f(x), and degree 1 is its derivative.
 // Here f leaves out the coefficients below `from`, as in a step of Horner's rule.
-spec fn Polynomial.taylor(self, x: Int, degree: Int, from: Int) -> Int {
-  decreases max(@coefficients.size - from, 0)
+spec fn Shifted.taylor(self, x: Int, degree: Int, from: Int) -> Int {
+  decreases max(@size() - from, 0)
 
-  if from >= @coefficients.size or degree < 0 { return 0 }
+  if from >= @size() or degree < 0 { return 0 }
   lower = if degree == 0 { @coefficient(from) } else { @taylor(x, degree - 1, from + 1) }
   lower + x * @taylor(x, degree, from + 1)
 }
 
-proof fn high_terms_vanish(f: Polynomial, x: Int, degree: Int, from: Int) {
-  require degree + from >= f.coefficients.size
-  decreases max(f.coefficients.size - from, 0)
+proof fn high_terms_vanish(f: Shifted, x: Int, degree: Int, from: Int) {
+  require degree + from >= f.size()
+  decreases max(f.size() - from, 0)
   claim f.taylor(x, degree, from) == 0
 
-  if from < f.coefficients.size {
+  if from < f.size() {
     high_terms_vanish(f, x, degree - 1, from + 1)
     high_terms_vanish(f, x, degree, from + 1)
   }
 }
 
 // What a list of the coefficients holds at `at`, after this many divisions by x - seed.
-spec fn Polynomial.divided(self, seed: Int, divisions: Int, at: Int) -> Int {
+spec fn Shifted.divided(self, seed: Int, divisions: Int, at: Int) -> Int {
   if divisions == 0 { @coefficient(at) } else { @taylor(seed, divisions - 1, at - divisions + 1) }
 }
 
-spec fn Polynomial.is_divided(
-  self,
-  list: [Integer],
-  seed: Int,
-  divisions: Int,
-  modulus: Int,
-) -> Bool {
-  list.size == @coefficients.size and every at in max(divisions, 0)..list.size {
+spec fn Shifted.is_divided(self, list: [Integer], seed: Int, divisions: Int, modulus: Int) -> Bool {
+  list.size == @size() and every at in max(divisions, 0)..list.size {
     divides(modulus, @divided(seed, divisions, at) - list[at].value())
   }
 }
 
-proof fn division_step(f: Polynomial, seed: Int, degree: Int, at: Int) {
-  require 0 <= degree <= at < f.coefficients.size
+proof fn division_step(f: Shifted, seed: Int, degree: Int, at: Int) {
+  require 0 <= degree <= at < f.size()
   claim f.divided(seed, degree + 1, at)
     == f.divided(seed, degree, at) + seed * f.divided(seed, degree + 1, at + 1)
-  claim f.divided(seed, degree + 1, f.coefficients.size) == 0
+  claim f.divided(seed, degree + 1, f.size()) == 0
 
-  high_terms_vanish(f, seed, degree, f.coefficients.size - degree)
+  high_terms_vanish(f, seed, degree, f.size() - degree)
 }
 
 // The integers that have the same `known` lowest digits as `center`.
@@ -57,25 +51,25 @@ spec fn Approximation.disk(self) -> Disk {
 }
 
 // Whether p^level divides the term of this degree in f(center + p^known * y).
-spec fn Polynomial.term_reaches(self, disk: Disk, degree: Int, level: Int) -> Bool {
+spec fn Shifted.term_reaches(self, disk: Disk, degree: Int, level: Int) -> Bool {
   opaque
   divides(power(disk.p, level - degree * disk.known), @taylor(disk.center, degree, 0))
 }
 
-spec fn Polynomial.terms_reach(self, disk: Disk, from: Int, to: Int, level: Int) -> Bool {
+spec fn Shifted.terms_reach(self, disk: Disk, from: Int, to: Int, level: Int) -> Bool {
   every degree in from..to { @term_reaches(disk, degree, level) }
 }
 
 // Whether no term below degree `end` has fewer factors of p than this one, and no higher one as
 // few.
-spec fn Polynomial.is_dominated_by(self, term: DominantTerm, disk: Disk, end: Int) -> Bool {
+spec fn Shifted.is_dominated_by(self, term: DominantTerm, disk: Disk, end: Int) -> Bool {
   0 <= term.degree < end
     and @terms_reach(disk, 0, end, term.valuation)
     and @terms_reach(disk, term.degree + 1, end, term.valuation + 1)
     and not @term_reaches(disk, term.degree, term.valuation + 1)
 }
 
-proof fn terms_reach_lower(f: Polynomial, disk: Disk, end: Int, high: Int, low: Int) {
+proof fn terms_reach_lower(f: Shifted, disk: Disk, end: Int, high: Int, low: Int) {
   require disk.p >= 2, f.terms_reach(disk, 0, end, high), low <= high
   claim f.terms_reach(disk, 0, end, low)
 
@@ -90,15 +84,15 @@ proof fn terms_reach_lower(f: Polynomial, disk: Disk, end: Int, high: Int, low: 
 }
 
 // The power of p^known alone takes the later terms past the level.
-proof fn later_terms_reach(f: Polynomial, disk: Disk, from: Int, level: Int) {
+proof fn later_terms_reach(f: Shifted, disk: Disk, from: Int, level: Int) {
   require disk.known >= 0, from * disk.known > level
-  claim f.terms_reach(disk, from, f.coefficients.size, level)
-  claim f.terms_reach(disk, from, f.coefficients.size, level + 1)
+  claim f.terms_reach(disk, from, f.size(), level)
+  claim f.terms_reach(disk, from, f.size(), level + 1)
 }
 
 // A coefficient modulo p^width shows its factors of p, up to that many.
 proof fn reduced_term_reaches(
-  f: Polynomial,
+  f: Shifted,
   disk: Disk,
   degree: Int,
   reduced: Int,
