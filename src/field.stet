@@ -74,6 +74,19 @@ fn split(f: [Int], offset: Int, p: Int) -> List<Int> {
     return [root]
   }
 
+  // A power of x only adds the root 0, and may be most of the degree.
+  lowest = f.find_where(digit => digit != 0) else panic("the leading digit isn't zero")
+  if lowest > 0 {
+    prove every x in 1..p {
+      if is_root(f, x, p) { is_root(f[lowest..], x, p) }
+    } by {
+      low_zeros_add_no_root(f, p, x, lowest)
+    }
+
+    // allow(may-not-terminate): at worst, each root is parted from the rest when it's -offset.
+    return [0] + split(f[lowest..], offset, p)
+  }
+
   line = [offset, 1]
   sign = raised(line, p / 2, f, p)
   (below, above) = (difference(sign, [1], p), difference(sign, [-1], p))
@@ -92,8 +105,6 @@ fn split(f: [Int], offset: Int, p: Int) -> List<Int> {
   }
 
   next = (offset + 1) % p
-
-  // allow(may-not-terminate): at worst, each root is parted from the rest when it's -offset.
   split(zeros, next, p) + split(ones, next, p) + split(minus_ones, next, p)
 }
 

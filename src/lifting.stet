@@ -271,6 +271,19 @@ fn Shifted.divide_again(
   claim @is_divided(taylor, x, degree + 1, modulus.value())
   claim divides(modulus.value(), @taylor(x, degree, 0) - taylor[degree].value())
 
+  // The series around 0 is the polynomial itself, and every search for roots begins there.
+  if seed.is_zero() {
+    proof division_step(self, x, degree, degree)
+    prove every at in degree..taylor.size {
+      @divided(x, degree + 1, at) == @divided(x, degree, at)
+    } by {
+      division_step(self, x, degree, at)
+    }
+
+    taylor[degree] = divide(taylor[degree], modulus).remainder
+    return
+  }
+
   proof division_step(self, x, degree, taylor.size - 1)
   for at in reverse degree..taylor.size - 1 {
     invariant every i in degree..taylor.size {

@@ -70,3 +70,24 @@ proof fn line_has_one_root(f: [Int], p: Int, per_slope: Int, root: Int, x: Int) 
   fermat.fermats_little_theorem(f[1], p)
   prove divides(p, x - root)
 }
+
+proof fn value_of_rest(f: [Int], x: Int, count: Int, from: Int) {
+  require 0 <= count <= f.size, from >= 0
+  decreases max(f.size - count - from, 0)
+  claim value(f[count..], x, from) == value(f, x, count + from)
+
+  if count + from < f.size { value_of_rest(f, x, count, from + 1) }
+}
+
+proof fn low_zeros_add_no_root(f: [Int], p: Int, x: Int, count: Int) {
+  require is_prime(p), 0 < x < p, is_root(f, x, p)
+  require 0 <= count <= f.size, every at in 0..count { f[at] == 0 }
+  decreases count
+  claim divides(p, value(f, x, count)) and is_root(f[count..], x, p)
+
+  value_of_rest(f, x, count, 0)
+  if count > 0 {
+    low_zeros_add_no_root(f, p, x, count - 1)
+    valuation.euclids_lemma(p, x, value(f, x, count))
+  }
+}
