@@ -56,7 +56,7 @@ pub fn Polynomial.lift_root(self, seed: Number, precision: Place) -> Number fail
   // A root with digits at negative places is moved up until it's a p-adic integer.
   prime = seed.prime
   shift = max(-near.start, 0)
-  shifted = Shifted { original: self, prime, shift }
+  shifted = @with_roots_shifted(prime, shift)
   value = near.unit.mul(prime_power(prime, near.start + shift))
   rough = Approximation { value, prime, known: near.precision + shift }
 
@@ -206,7 +206,7 @@ fn Shifted.find_dominant_term(self, seed: Approximation) -> DominantTerm {
 
   var width = seed.known + 1
   loop {
-    if @dominant_term(seed, width) is some(term) { return term }
+    if @dominant_term(seed, @floor + width) is some(term) { return term }
     width *= 2
   }
 }
@@ -232,7 +232,7 @@ fn Shifted.dominant_term(self, seed: Approximation, width: Size) -> DominantTerm
     }
 
     to_match = dominant?.valuation else (width - 1)
-    if degree * seed.known > to_match {
+    if @floor + degree * seed.known > to_match {
       proof later_terms_reach(self, disk, degree, to_match)
       break
     }

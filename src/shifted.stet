@@ -5,7 +5,47 @@ part of polynomial
 
 // The polynomial whose roots are p^shift times those of `original`. Its lowest coefficient has
 // shift * degree more digits, so each is only written out where those digits count.
-type Shifted { original: Polynomial, prime: Prime, shift: Size }
+type Shifted {
+  original: Polynomial,
+  prime: Prime,
+  shift: Size,
+  // Every coefficient has at least this many factors of p.
+  floor: Size,
+}
+  claim @original.has_floor(@floor, @prime.value, @shift, 0)
+
+// Whether the coefficients from degree `from` on have `floor` factors of p, once they're shifted.
+spec fn Polynomial.has_floor(self, floor: Int, p: Int, shift: Int, from: Int) -> Bool {
+  floor == 0 or every at in from..@coefficients.size {
+    @coefficient(at) == 0 or order(p, @coefficient(at)) + shift * (@degree() - at) >= floor
+  }
+}
+
+fn Polynomial.with_roots_shifted(self, prime: Prime, shift: Size) -> Shifted {
+  require not @coefficients.is_empty()
+
+  claim result.prime == prime and result.is_shifted(self, prime.value, shift)
+
+  floor = if shift == 0 { 0 } else { @shifted_floor(prime, shift) }
+  Shifted { original: self, prime, shift, floor }
+}
+
+fn Polynomial.shifted_floor(self, prime: Prime, shift: Size) -> Size {
+  claim @has_floor(result, prime.value, shift, 0)
+
+  degree = @coefficients.size - 1
+  var floor = Int.max_value()
+  for at, coefficient in reverse @coefficients {
+    invariant floor >= 0 and @has_floor(floor, prime.value, shift, at)
+
+    gained = shift * (degree - at)
+    if gained < floor and valuation_of(coefficient, prime) is some(zeros) {
+      floor = min(floor, zeros + gained)
+    }
+  }
+
+  floor
+}
 
 spec fn Shifted.coefficient(self, at: Int) -> Int {
   opaque
@@ -45,14 +85,30 @@ fn Shifted.value_mod(self, x: Integer, width: Size) -> Integer {
   claim divides(power(@prime.value, width), @taylor(x.value(), 0, 0) - result.value())
 
   modulus = prime_power(@prime, width)
+  lowest = if @shift == 0 { 0 } else { max(@size() - width.ceil_div(@shift), 0) }
   var value = Integer.from_int(0)
-  for at in reverse 0..@size() {
+  for at in reverse lowest..@size() {
     invariant divides(modulus.value(), @taylor(x.value(), 0, at) - value.value())
 
     value = divide(value.mul(x).add(@coefficient_mod(at, width)), modulus).remainder
   }
 
-  value
+  if lowest == 0 { return value }
+
+  // The lower coefficients have no digits within the width, so their steps only multiply by x.
+  weight = power_mod(x, lowest, modulus)
+  found = divide(value.mul(weight), modulus).remainder
+  spec exact = @taylor(x.value(), 0, lowest) * power(x.value(), lowest)
+  proof low_coefficients_vanish(self, x.value(), width, lowest)
+  proof divisibility.congruent_products(
+    modulus.value(),
+    @taylor(x.value(), 0, lowest),
+    value.value(),
+    power(x.value(), lowest),
+    weight.value(),
+  )
+  prove divides(modulus.value(), exact - found.value())
+  found
 }
 
 spec fn Shifted.is_derivative_of(self, f: Shifted) -> Bool {
@@ -63,5 +119,5 @@ spec fn Shifted.is_derivative_of(self, f: Shifted) -> Bool {
 fn Shifted.derivative(self) -> Shifted {
   claim result.prime == @prime and result.is_derivative_of(self)
 
-  Shifted { original: @original.derivative(), prime: @prime, shift: @shift }
+  Shifted { original: @original.derivative(), prime: @prime, shift: @shift, floor: 0 }
 }

@@ -21,7 +21,7 @@ internal fn unit_square_root(unit: Integer, prime: Prime, count: Size) -> Intege
 
   // `roots` would also look for repeated roots and for fractions, which is slow for a long unit.
   original = Polynomial { coefficients: [unit.neg(), Integer.from_int(0), Integer.from_int(1)] }
-  f = Shifted { original, prime, shift: 0 }
+  f = Shifted { original, prime, shift: 0, floor: 0 }
   root = f.lift_integer_root(seed, count) catch _ { panic("the seed singles out a square root") }
   proof lifted_root_squares(f, unit.value(), seed.disk(), root.value(), count)
   proof quadratic.congruent_keeps_order(root.value(), seed.value.value(), p, seed.known)

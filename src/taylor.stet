@@ -83,11 +83,53 @@ proof fn terms_reach_lower(f: Shifted, disk: Disk, end: Int, high: Int, low: Int
   }
 }
 
-// The power of p^known alone takes the later terms past the level.
+proof fn terms_have_floor(f: Shifted, x: Int, degree: Int, from: Int) {
+  spec p = f.prime.value
+
+  decreases max(f.size() - from, 0)
+
+  claim divides(power(p, f.floor), f.taylor(x, degree, from))
+
+  if from >= f.size() or degree < 0 { return }
+  terms_have_floor(f, x, degree - 1, from + 1)
+  terms_have_floor(f, x, degree, from + 1)
+  (given, gained) = (f.original.coefficient(from), f.shift * (f.original.degree() - from))
+  if given != 0 and f.floor > 0 {
+    valuation.power_divides_by_order(p, given, order(p, given))
+    factors_add(p, order(p, given), given, gained, power(p, gained))
+    fewer_factors(p, order(p, given) + gained, f.floor, f.coefficient(from))
+  }
+}
+
+// Modulo p^width, the shift alone makes the lowest `count` coefficients zero.
+proof fn low_coefficients_vanish(f: Shifted, x: Int, width: Int, count: Int) {
+  spec p = f.prime.value
+
+  require 0 <= count <= f.size(), f.shift * (f.size() - count) >= width
+  decreases count
+
+  claim divides(power(p, width), f.taylor(x, 0, 0) - f.taylor(x, 0, count) * power(x, count))
+
+  if count == 0 { return }
+  low_coefficients_vanish(f, x, width, count - 1)
+  fewer_factors(p, f.shift * (f.original.degree() - (count - 1)), width, f.coefficient(count - 1))
+  divisibility.divides_product(power(p, width), f.coefficient(count - 1), power(x, count - 1))
+}
+
+// The floor and the power of p^known alone take the later terms past the level.
 proof fn later_terms_reach(f: Shifted, disk: Disk, from: Int, level: Int) {
-  require disk.known >= 0, from * disk.known > level
+  require disk.p == f.prime.value, disk.known >= 0, f.floor + from * disk.known > level
   claim f.terms_reach(disk, from, f.size(), level)
   claim f.terms_reach(disk, from, f.size(), level + 1)
+
+  prove every degree in from..f.size() {
+    f.term_reaches(disk, degree, level) and f.term_reaches(disk, degree, level + 1)
+  } by {
+    term = f.taylor(disk.center, degree, 0)
+    terms_have_floor(f, disk.center, degree, 0)
+    fewer_factors(disk.p, f.floor, level - degree * disk.known, term)
+    fewer_factors(disk.p, f.floor, level + 1 - degree * disk.known, term)
+  }
 }
 
 // A coefficient modulo p^width shows its factors of p, up to that many.
