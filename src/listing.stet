@@ -217,19 +217,30 @@ fn Polynomial.fraction_bounds(self) -> Bounds {
   bounds
 }
 
+// Divides by the line whose root is x. Working out the value would swell with each power of x's
+// denominator.
 fn Polynomial.is_zero_at(self, x: Fraction) -> Bool {
+  proved require is_reduced(x.value())
   claim result == @has_exact_root(x.value()) by { value_is_cleared(self, x.value(), 0) }
 
-  var top = Integer.from_int(0), bottom = Integer.from_int(1)
+  var carried = Integer.from_int(0)
   for at, coefficient in reverse @coefficients {
-    invariant top.value() == @cleared_at(x.value(), at)
-    invariant bottom.value() == power(x.denominator.value(), @coefficients.size - at)
+    invariant carried.value() * power(x.denominator.value(), @coefficients.size - at)
+      == @cleared_at(x.value(), at)
 
-    top = top.mul(x.numerator).add(coefficient.mul(bottom))
-    bottom = bottom.mul(x.denominator)
+    sum = carried.mul(x.numerator).add(coefficient)
+    step = divide(sum, x.denominator)
+    proof cleared_step(self, x.value(), at)
+    proof if @cleared_at(x.value(), 0) == 0 and x.denominator.value() > 1 {
+      line_divides_exactly(self, x.value(), at)
+      divisibility.cancel_factors(x.denominator.value(), 1, sum.value(), @degree() - at)
+    }
+
+    if not step.remainder.is_zero() { return false }
+    carried = step.quotient
   }
 
-  top.is_zero()
+  carried.is_zero()
 }
 
 // Lifts a seed that fits one simple root at most. Returns none if it fits none.

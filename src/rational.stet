@@ -27,6 +27,33 @@ proof fn cleared_step(f: Polynomial, x: Ratio, from: Int) {
     == f.coefficient(from) * power(x.bottom, f.degree() - from) + x.top * f.cleared_at(x, from + 1)
 }
 
+proof fn coprime_factor_cancels(a: Int, b: Int, weights: Weights, n: Int, count: Int) {
+  require a * weights.x + b * weights.y == 1, b >= 1, divides(power(b, count), a * n)
+  decreases max(count, 0)
+  claim divides(power(b, count), n)
+
+  if count <= 0 { return }
+  times = divisibility.cofactor(power(b, count), a * n)
+  divisibility.divides_multiple(power(b, count - 1), a * n, b * times)
+  coprime_factor_cancels(a, b, weights, n, count - 1)
+  rest = divisibility.cofactor(power(b, count - 1), n)
+  divisibility.divides_multiple(power(b, count), n, times * weights.x + rest * weights.y)
+}
+
+// Gauss's lemma, for the line through a root: the quotient's coefficients are integers.
+proof fn line_divides_exactly(f: Polynomial, x: Ratio, from: Int) {
+  require is_reduced(x), x.bottom >= 1, f.cleared_at(x, 0) == 0, 0 <= from <= f.degree()
+  decreases from
+  claim divides(power(x.bottom, f.degree() + 1 - from), f.cleared_at(x, from))
+
+  if from == 0 { return }
+  line_divides_exactly(f, x, from - 1)
+  cleared_step(f, x, from - 1)
+  coprime.reduced_has_bezout(x)
+  weights = coprime.bezout(x.top, x.bottom)
+  coprime_factor_cancels(x.top, x.bottom, weights, f.cleared_at(x, from), f.degree() + 1 - from)
+}
+
 proof fn low_zeros_keep_root(f: Polynomial, x: Ratio, from: Int) {
   require x.top != 0,
     f.cleared_at(x, 0) == 0,
