@@ -161,8 +161,11 @@ fn Polynomial.fraction_in(self, seed: Number) -> Fraction? {
 
   bounds = @fraction_bounds()
 
+  // In recovery, each factor of p in the denominator counts as two more places.
+  needed = bounds.digits_needed(seed.prime) + 2 * min(seed.start, 0)
+
   // With fewer digits than the seed has, this could recover a neighboring root.
-  enough = max(bounds.digits_needed(seed.prime), seed.precision)
+  enough = max(needed, seed.precision)
   root = @lift_isolated(seed, enough) else panic("the seed has a root")
   prove every x: Ratio {
     if seed.matches(x) and @has_exact_root(x) {
