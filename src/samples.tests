@@ -40,6 +40,11 @@ pub fn Sample.number(self, prime: Prime) -> Number {
 // No memory could hold this power of a prime, but a sample that's moved so far is still in range.
 pub type FarDistance = Int where max_place / 1000 <= it <= max_place - 100
 
+pub const far_place = 1_000_000_000_000_000
+
+// A far number's power of 0, which is 1 with more digits than any memory could hold.
+pub fn far_one() -> Number { Number.from_int(7, Prime(7), 3).pow(far_place).pow(0) }
+
 // Returns the same digits, this many places higher.
 pub fn moved(number: Number, places: Int) -> Number {
   Number.from_scaled(number.unit, number.start + places, number.prime, number.precision + places)
