@@ -5,7 +5,9 @@ import ./fraction { Fraction }
 import ./number { Number }
 import ./polynomial { Polynomial }
 import ./prime { Prime }
-import ./samples { far_one, far_place }
+import ./samples {
+  PrimeChoice, SmallPlace, chosen_prime, exact_term, far_one, far_place, line_through, product_of,
+}
 
 test "a whole fraction is converted and recovered at any precision" {
   number = Number.from_fraction(Fraction(98, 1), Prime(7), far_place)
@@ -30,4 +32,109 @@ test "the seed 1 is judged at any precision" {
   expect "{Polynomial([-1, 0, 1]).lift_root(far_one(), 5)}" == "1 + O(7^5)"
   expect Polynomial([-8, 0, 1]).lift_root(far_one(), 5) fails :no_root
   expect Polynomial([1, -2, 1]).lift_root(far_one(), 5) fails :not_isolated
+}
+
+// The number whole * p^exponent.
+data Short { whole: u16, exponent: SmallPlace } where whole > 0
+
+fn Short.exact(self, prime: Prime) -> Fraction { exact_term(@whole, prime, @exponent) }
+
+fn Short.number(self, prime: Prime, precision: Int) -> Number {
+  Number.from_fraction(@exact(prime), prime, precision)
+}
+
+// Working out the digits to any of these would take longer than a test may.
+const high_precisions = [1_000_000_000, 10_000_000_000, 20_000_000_000, far_place]
+
+test "a short number is recovered exactly if it's within the bounds" (
+  choice: PrimeChoice,
+  short: Short,
+  top: u32,
+  bottom: u32,
+) {
+  prime = chosen_prime(choice)
+  exact = short.exact(prime)
+  bounds = Bounds(Int(top) + 1, Int(bottom) + 1)
+  for precision in high_precisions {
+    number = short.number(prime, precision)
+    expect number.precision == precision and number.truncate(60) == short.number(prime, 60)
+    expect number.recover(Bounds.from_integers(exact.numerator, exact.denominator)) == exact
+    if bounds.has(exact) {
+      expect number.recover(bounds) == exact
+    } else {
+      expect number.recover(bounds) fails :no_fraction
+    }
+  }
+}
+
+test "a short quotient, power or square root keeps every digit" (
+  choice: PrimeChoice,
+  a: Short,
+  b: Short,
+) {
+  prime = chosen_prime(choice)
+  for precision in high_precisions {
+    (x, y) = (a.number(prime, precision), b.number(prime, precision + 100))
+    expect x.mul(y).div(y) == x and x.pow(3).div(x.pow(2)) == x
+
+    weight = Short { ..a, whole: 1 }.number(prime, precision)
+    expect weight.pow(-2).mul(weight) == weight.reciprocal()
+
+    // The other square root is negative, and so isn't short.
+    near = x.truncate(60)
+    if near.digits() < near.neg().digits() {
+      expect x.pow(2).sqrt() == x.truncate(if prime.value == 2 { precision - 1 } else { precision })
+    }
+  }
+}
+
+test "a short seed is lifted exactly if it's a simple root" (
+  choice: PrimeChoice,
+  shorts: [Short; 3],
+  wanted: SmallPlace,
+) {
+  prime = chosen_prime(choice)
+  roots = [0, 1, 1].map(at => shorts[at].exact(prime))
+  f = product_of(roots.map(line_through) + [Polynomial([-2, 0, 1])])
+  for short in shorts {
+    for precision in high_precisions {
+      seed = short.number(prime, precision)
+      match roots.count(root => root == short.exact(prime)) {
+        0 => expect f.lift_root(seed, wanted) fails :no_root
+        1 => {
+          expect f.lift_root(seed, wanted) == short.number(prime, wanted)
+          expect f.lift_root(seed, 2 * precision) == short.number(prime, 2 * precision)
+          expect f.lift_root(seed.truncate(60), precision) == seed
+        }
+        else => expect f.lift_root(seed, wanted) fails :not_isolated
+      }
+    }
+  }
+}
+
+test "a seed is judged by its last digit, wherever that is" {
+  // The roots are 1 and 1 + p^20, or just the second.
+  prime = Prime(each(2, 7))
+  neighbor = Polynomial([-1 - prime.value.pow(20), 1])
+  both = product_of([Polynomial([-1, 1]), neighbor])
+  for known in 1..100 {
+    seed = Number.from_int(1, prime, known)
+    if known <= 20 {
+      expect neighbor.lift_root(seed, far_place)
+        == Number.from_int(1 + prime.value.pow(20), prime, far_place)
+      expect both.lift_root(seed, 5) fails :not_isolated
+    } else {
+      expect neighbor.lift_root(seed, 5) fails :no_root
+      expect both.lift_root(seed, 5) == Number.from_int(1, prime, 5)
+    }
+  }
+}
+
+test "short roots are listed at any precision" (choice: PrimeChoice, shorts: [Short; 3]) {
+  prime = chosen_prime(choice)
+  f = product_of(shorts.map(short => line_through(short.exact(prime))))
+  for precision in high_precisions {
+    values = f.roots(prime, precision).map(root => root.value)
+    expect shorts.all(short => values.has(short.number(prime, precision)))
+  }
 }
