@@ -197,14 +197,22 @@ pub fn Number.div(self, divisor: Number) -> Number fails ArithmeticError {
 
   // Only the unit is inverted, since the whole reciprocal may be out of range. The divisor may also
   // have far more digits than the quotient needs.
-  per_unit = inverse(divisor.unit, @prime, max(count, 1))
-  quotient = Number.from_scaled(@unit.mul(per_unit), lowest, @prime, precision)
+  unit = divide_by_unit(@unit, divisor.unit, @prime, max(count, 1))
+  quotient = Number.from_scaled(unit, lowest, @prime, precision)
+
+  spec p = @prime.value
+  spec per_unit = shifting.inverse_of(divisor.unit.value(), p, max(count, 1))
+  spec product = @unit.value() * per_unit
+  proof shifting.inverse_inverts(divisor.unit.value(), p, max(count, 1))
+  proof divisibility.fewer_factors(p, max(count, 1), count, product - unit.value())
+  proof ratio.congruent_scaled_agree(product, unit.value(), p, lowest, precision)
+  proof matches_through(quotient, scaled(product, p, lowest), scaled(unit.value(), p, lowest))
   prove every a: Ratio, b: Ratio {
     if @matches(a) and divisor.matches(b) { quotient.matches(a.times(b.inverted())) }
   } by {
-    inverse_agrees(b, divisor, per_unit.value(), max(count, 1))
+    inverse_agrees(b, divisor, per_unit, max(count, 1))
     end = max(count, 1) - divisor.start
-    product_matches(a, self, b.inverted(), per_unit.value(), -divisor.start, end, quotient)
+    product_matches(a, self, b.inverted(), per_unit, -divisor.start, end, quotient)
   }
 
   quotient

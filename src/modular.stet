@@ -119,6 +119,7 @@ internal fn inverse(unit: Integer, prime: Prime, count: Size) -> Integer {
 
   claim divides(power(prime.value, count), unit.value() * result.value() - 1)
 
+  if unit.to_int() == 1 { return copy unit }
   if count == 1 { return inverse_mod_prime(unit, prime) }
   modulus = prime_power(prime, count)
   reduced = divide(unit, modulus).remainder
@@ -143,6 +144,23 @@ internal fn inverse(unit: Integer, prime: Prime, count: Size) -> Integer {
     found.value(),
   )
   found
+}
+
+// Returns an integer that has the lowest `count` digits of n / unit.
+internal fn divide_by_unit(n: Integer, unit: Integer, prime: Prime, count: Size) -> Integer {
+  require count >= 1
+  proved require not divides(prime.value, unit.value())
+
+  claim divides(power(prime.value, count), n.value() - unit.value() * result.value())
+
+  // A whole quotient is short, though the inverse isn't. Looking for one costs next to nothing if n
+  // is far shorter than the inverse.
+  if is_short(n, count / 64) {
+    whole = divide(n, unit)
+    if whole.remainder.is_zero() { return whole.quotient }
+  }
+
+  n.mul(inverse(unit, prime, count))
 }
 
 // Uses Fermat's little theorem.

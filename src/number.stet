@@ -9,7 +9,9 @@ import ./divisibility { Whole, divides }
 import ./euclid { Multiple, first_small_multiple, is_small_fraction_of }
 import ./fraction { Fraction }
 import ./integers { divide }
-import ./modular { digit_at, factor_out, inverse, low_digits, prime_power, to_digits }
+import ./modular {
+  digit_at, divide_by_unit, factor_out, inverse, low_digits, prime_power, to_digits,
+}
 import ./polynomial { unit_square_root }
 import ./prime { Prime }
 import ./quadratic {
