@@ -93,6 +93,25 @@ proof fn unit_fraction_is_small(exact: Ratio, number: Number, bounds: Bounds, li
     <= bounds.numerator.value() * bounds.denominator.value()
 }
 
+// The bounds keep a short unit's multiples too small to wrap around.
+proof fn short_unit_is_exact(small: Ratio, number: Number, bounds: Bounds, needed: Int) {
+  spec p = number.prime.value
+  spec count = number.precision - number.start
+  spec unit = number.unit.value()
+
+  require small.bottom >= 1, fits_scaled(small.top, small.bottom, number, bounds)
+  require divides(power(p, count), small.top - small.bottom * unit)
+  require bounds.are_told_apart(p, needed), 1 <= unit < power(p, max(count - needed, 0))
+
+  claim small.top == small.bottom * unit
+
+  (top, bottom) = (bounds.numerator.value(), bounds.denominator.value())
+  big.exponents_add(p, needed, count - needed)
+  prove -top <= small.top <= top and small.bottom <= bottom
+  prove top + small.bottom * unit <= 2 * top * bottom * unit < power(p, count)
+  divisibility.small_multiple_is_zero(power(p, count), small.top - small.bottom * unit)
+}
+
 proof fn reduced_fraction_is_bounded(
   found: Multiple,
   small: Ratio,

@@ -21,7 +21,7 @@ internal fn prime_power(prime: Prime, exponent: Size) -> Integer {
 
 // Returns true if `n` plainly has at most `count` digits, in any base. That's found without working
 // out p^count, which may be too large to hold.
-fn is_short(n: Integer, count: Size) -> Bool {
+internal fn is_short(n: Integer, count: Size) -> Bool {
   claim every prime: Prime {
     if result { 0 <= n.value() < power(prime.value, count) }
   } by {

@@ -10,7 +10,7 @@ import ./euclid { Multiple, first_small_multiple, is_small_fraction_of }
 import ./fraction { Fraction }
 import ./integers { divide }
 import ./modular {
-  digit_at, divide_by_unit, factor_out, inverse, low_digits, prime_power, to_digits,
+  digit_at, divide_by_unit, factor_out, inverse, is_short, low_digits, prime_power, to_digits,
 }
 import ./polynomial { unit_square_root }
 import ./prime { Prime }

@@ -58,7 +58,7 @@ pub fn Number.recover(self, bounds: Bounds) -> Fraction fails RecoveryError {
 
   // The power of the prime alone would break a bound, and may be too large to work out.
   if @start.abs() >= needed { fail :no_fraction }
-  @find_fraction(bounds) else fail :no_fraction
+  @find_fraction(bounds, needed) else fail :no_fraction
 }
 
 // If a/b and c/d both match this number, then p^n divides a*d - b*c, where n counts the significant
@@ -68,8 +68,9 @@ fn Number.digits_short_of(self, needed: Int) -> Int {
 }
 
 // Finds the fraction behind the unit, and then puts the power of the prime back.
-fn Number.find_fraction(self, bounds: Bounds) -> Fraction? {
+fn Number.find_fraction(self, bounds: Bounds, needed: Int) -> Fraction? {
   proved require @start < @precision and bounds.are_told_apart(@prime.value, @telling_digits())
+  proved require bounds.are_told_apart(@prime.value, needed)
   claim every exact: Ratio {
     if @matches(exact) and bounds.allow(exact) { result is not none }
   }
@@ -83,12 +84,23 @@ fn Number.find_fraction(self, bounds: Bounds) -> Fraction? {
   top_power = prime_power(@prime, max(@start, 0))
   bottom_power = prime_power(@prime, max(-@start, 0))
   limit = divide(bounds.numerator, top_power).quotient
-  found = first_small_multiple(@unit, prime_power(@prime, @digit_count()), limit)
+
+  // If the digits end in as many zeros as the bounds need, only the unit itself can match them.
+  found = if is_short(@unit, max(@digit_count() - needed, 0)) {
+    Multiple { wraps: Integer.from_int(0), factor: Integer.from_int(1), remainder: @unit }
+  } else {
+    first_small_multiple(@unit, prime_power(@prime, @digit_count()), limit)
+  }
+
   prove every exact: Ratio {
     if @matches(exact) and bounds.allow(exact) { is_bounded_match(found, self, bounds) }
   } by {
     small = unit_fraction(exact, @prime.value)
     unit_fraction_is_small(exact, self, bounds, limit.value())
+    if @unit.value() < power(@prime.value, max(@digit_count() - needed, 0)) {
+      short_unit_is_exact(small, self, bounds, needed)
+    }
+
     reduced_fraction_is_bounded(found, small, self, bounds)
   }
 
