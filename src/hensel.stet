@@ -139,6 +139,30 @@ proof fn constant_term_dominates(f: Shifted, disk: Disk, term: DominantTerm) {
   }
 }
 
+// The disk's known digits settle as many of the value's.
+proof fn known_digit_stays(f: Shifted, disk: Disk, width: Int) {
+  spec constant = f.taylor(disk.center, 0, 0)
+
+  require disk.p == f.prime.value, 0 <= width <= disk.known
+  require not divides(power(disk.p, width), constant)
+
+  claim f.avoids_zero(disk)
+
+  depth = order(disk.p, constant) + 1
+  valuation.power_divides_by_order(disk.p, constant, width)
+  valuation.power_divides_by_order(disk.p, constant, depth)
+  later_terms_reach(f, disk, 1, depth - 1)
+  prove every n: Whole {
+    not (disk.has(n.value) and f.vanishes(n.value, disk.p, depth))
+  } by {
+    if disk.has(n.value) {
+      difference_is_steady(f, disk, depth, 0, n.value, 0)
+      difference_is_taylor(f, disk.center, n.value, 1, 0)
+      congruent_divides(power(disk.p, depth), f.taylor(n.value, 0, 0), constant)
+    }
+  }
+}
+
 proof fn higher_term_dominates(f: Shifted, disk: Disk, term: DominantTerm) {
   require disk.p >= 2, disk.known >= 0, f.is_dominated_by(term, disk, f.size()), term.degree >= 2
   claim divides(power(disk.p, disk.known), f.taylor(disk.center, 1, 0))
@@ -169,6 +193,24 @@ proof fn linear_term_dominates(f: Shifted, disk: Disk, term: DominantTerm) {
   claim f.isolates(disk, term.valuation - disk.known)
 
   prove f.term_reaches(disk, 0, term.valuation) and f.term_reaches(disk, 1, term.valuation)
+}
+
+proof fn exact_root_is_isolated(f: Shifted, disk: Disk, width: Int, slope: Int) {
+  spec p = disk.p
+
+  require p == f.prime.value, width <= disk.known, f.taylor(disk.center, 0, 0) == 0
+  require 0 < slope < power(p, width), divides(power(p, width), f.taylor(disk.center, 1, 0) - slope)
+
+  claim f.isolates(disk, order(p, slope))
+
+  zeros = order(p, slope)
+  divisibility.small_multiple_is_zero(power(p, width), slope)
+  valuation.power_divides_by_order(p, slope, width)
+  valuation.power_divides_by_order(p, slope, zeros)
+  valuation.power_divides_by_order(p, slope, zeros + 1)
+  fewer_factors(p, width, zeros + 1, f.taylor(disk.center, 1, 0) - slope)
+  congruent_zeros(f.taylor(disk.center, 1, 0), slope, p, zeros)
+  later_terms_reach(f, disk, 2, disk.known + zeros)
 }
 
 // Between the center and any other point, f changes as a line with the center's slope would.

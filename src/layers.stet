@@ -57,7 +57,13 @@ fn Polynomial.common_factor(self, other: Polynomial) -> CommonFactor {
 }
 
 fn Polynomial.coefficient_bits(self) -> Int {
-  @coefficients.map(coefficient => coefficient.magnitude.bit_length()).max() else 0
+  claim result >= 0
+  claim every coefficient in @coefficients { big.bit_size(coefficient.magnitude.value()) <= result }
+
+  var most = 0
+  for coefficient in @coefficients { most = max(most, coefficient.magnitude.bit_length()) }
+
+  most
 }
 
 // Divides the coefficients by their greatest common divisor.

@@ -135,6 +135,15 @@ fn Shifted.lift_integer_root(self, seed: Approximation, count: Size) -> Integer 
     invariant seed.known <= known <= count and disk.has(root.value())
     invariant @vanishes(root.value(), disk.p, known + slope_zeros)
 
+    // A value that's too short for so many factors of p is zero, so the root has only zeros left.
+    width = @exact_width(root)
+    if width <= known {
+      spec value = @taylor(root.value(), 0, 0)
+      proof fewer_factors(disk.p, known + slope_zeros, width, value)
+      proof divisibility.small_multiple_is_zero(power(disk.p, width), value)
+      return root
+    }
+
     // A step doubles the digits, less the slope's zeros. Since the root is isolated, it also
     // doubles those beyond the seed's and adds one, which is better if the slope has many zeros.
     next = min(2 * known - min(slope_zeros, seed.known - 1), count)
@@ -180,6 +189,7 @@ fn Shifted.lift_integer_root(self, seed: Approximation, count: Size) -> Integer 
 // polynomial's dominant term counts them, along with repeats and those in extension fields.
 fn Shifted.slope_valuation(self, seed: Approximation) -> Size fails LiftError {
   require @size() > 0
+  proved require seed.prime == @prime
 
   spec disk = seed.disk()
 
@@ -189,6 +199,9 @@ fn Shifted.slope_valuation(self, seed: Approximation) -> Size fails LiftError {
     divides(power(disk.p, disk.known), @taylor(disk.center, 1, 0))
   }
 
+  width = @exact_width(seed.value)
+  if width <= seed.known { return @exact_slope_valuation(seed, width) }
+
   term = @find_dominant_term(seed)
   proof if term.degree == 0 { constant_term_dominates(self, disk, term) }
   proof if term.degree == 1 { linear_term_dominates(self, disk, term) }
@@ -196,6 +209,32 @@ fn Shifted.slope_valuation(self, seed: Approximation) -> Size fails LiftError {
   if term.degree == 0 { fail :no_root }
   if term.degree > 1 { fail :not_isolated }
   term.valuation - seed.known
+}
+
+// The same, for a seed that ends in so many zeros that no root but its own value can begin with it.
+fn Shifted.exact_slope_valuation(self, seed: Approximation, width: Size) -> Size fails LiftError {
+  spec disk = seed.disk()
+
+  proved require seed.prime == @prime
+    and @is_exact_within(disk.center, width)
+    and width <= seed.known
+  claim if succeeds { @isolates(disk, result) }
+  claim if fails :no_root { @avoids_zero(disk) }
+  claim if fails :not_isolated { @taylor(disk.center, 1, 0) == 0 }
+
+  value = @value_mod(seed.value, width)
+  spec modulus = power(disk.p, width)
+  proof divisibility.small_multiple_is_zero(modulus, value.value())
+  proof divisibility.small_multiple_is_zero(modulus, @taylor(disk.center, 0, 0))
+  proof if value.value() != 0 { known_digit_stays(self, disk, width) }
+  if not value.is_zero() { fail :no_root }
+
+  derivative = @derivative()
+  slope = derivative.value_mod(seed.value, width)
+  proof derivative_is_linear_term(self, derivative, disk.center, 0)
+  proof divisibility.small_multiple_is_zero(modulus, @taylor(disk.center, 1, 0))
+  proof if slope.value() != 0 { exact_root_is_isolated(self, disk, width, slope.value()) }
+  valuation_of(slope, @prime) else fail :not_isolated
 }
 
 // Tries ever more digits until the dominant term shows.

@@ -32,7 +32,7 @@ internal fn is_short(n: Integer, count: Size) -> Bool {
   not n.negative and n.magnitude.bit_length() <= count
 }
 
-proof fn two_has_least_powers(p: Int, count: Int) {
+internal proof fn two_has_least_powers(p: Int, count: Int) {
   require p >= 2
   claim power(2, count) <= power(p, count)
 

@@ -80,8 +80,30 @@ fn Shifted.coefficients_mod(self, width: Size) -> List<Integer> {
   List.filled_by(@size(), at => @coefficient_mod(at, width))
 }
 
+spec fn Shifted.is_exact_within(self, x: Int, width: Int) -> Bool {
+  fits(@taylor(x, 0, 0), @prime.value, width) and fits(@taylor(x, 1, 0), @prime.value, width)
+}
+
+// Returns a count of digits that's enough for the exact value at x, and for the exact slope.
+fn Shifted.exact_width(self, x: Integer) -> Size {
+  claim @is_exact_within(x.value(), result)
+
+  (of_coefficient, of_x) = (@original.coefficient_bits(), x.magnitude.bit_length())
+  proof bits_are_enough(x, @prime.value, of_x)
+  prove every at in 0..@size() {
+    fits(@original.coefficient(at), @prime.value, of_coefficient)
+  } by {
+    bits_are_enough(@original.coefficients[at], @prime.value, of_coefficient)
+  }
+
+  proof terms_fit(self, of_coefficient, x.value(), of_x, 0, 0)
+  proof terms_fit(self, of_coefficient, x.value(), of_x, 1, 0)
+  of_coefficient + @size() * (@shift + of_x)
+}
+
 // Returns the value at x, modulo p^width.
 fn Shifted.value_mod(self, x: Integer, width: Size) -> Integer {
+  claim 0 <= result.value() < power(@prime.value, width)
   claim divides(power(@prime.value, width), @taylor(x.value(), 0, 0) - result.value())
 
   modulus = prime_power(@prime, width)

@@ -23,6 +23,53 @@ proof fn high_terms_vanish(f: Shifted, x: Int, degree: Int, from: Int) {
   }
 }
 
+// Whether n has at most `count` digits, ignoring its sign.
+spec fn fits(n: Int, p: Int, count: Int) -> Bool {
+  count >= 0 and -power(p, count) < n < power(p, count)
+}
+
+proof fn bits_are_enough(n: Integer, p: Int, count: Int) {
+  require p >= 2, big.bit_size(n.magnitude.value()) <= count
+  claim fits(n.value(), p, count)
+
+  big.bit_size_upper_bound(n.magnitude.value())
+  divisibility.powers_grow(2, big.bit_size(n.magnitude.value()), count)
+  modular.two_has_least_powers(p, count)
+}
+
+// Each step of Horner's rule adds no more digits than x and the shift have.
+proof fn terms_fit(f: Shifted, of_coefficient: Int, x: Int, of_x: Int, degree: Int, from: Int) {
+  spec p = f.prime.value
+
+  require fits(x, p, of_x), of_coefficient >= 0, 0 <= from <= f.size()
+  require every at in 0..f.size() { fits(f.original.coefficient(at), p, of_coefficient) }
+  decreases f.size() - from
+
+  claim fits(f.taylor(x, degree, from), p, of_coefficient + (f.size() - from) * (f.shift + of_x))
+
+  if from == f.size() or degree < 0 { return }
+  terms_fit(f, of_coefficient, x, of_x, degree - 1, from + 1)
+  terms_fit(f, of_coefficient, x, of_x, degree, from + 1)
+  before = of_coefficient + (f.size() - (from + 1)) * (f.shift + of_x)
+  gained = f.shift * (f.original.degree() - from)
+  prove fits(f.coefficient(from), p, before) by {
+    prove fits(f.original.coefficient(from), p, of_coefficient)
+    big.exponents_add(p, of_coefficient, gained)
+    divisibility.powers_grow(p, of_coefficient + gained, before)
+  }
+
+  lower = if degree == 0 { f.coefficient(from) } else { f.taylor(x, degree - 1, from + 1) }
+  step_fits(lower, f.taylor(x, degree, from + 1), before, x, of_x, p)
+  divisibility.powers_grow(p, before + of_x, of_coefficient + (f.size() - from) * (f.shift + of_x))
+}
+
+proof fn step_fits(low: Int, high: Int, count: Int, x: Int, of_x: Int, p: Int) {
+  require p >= 2, fits(low, p, count), fits(high, p, count), fits(x, p, of_x)
+  claim fits(low + x * high, p, count + of_x)
+
+  big.exponents_add(p, count, of_x)
+}
+
 // What a list of the coefficients holds at `at`, after this many divisions by x - seed.
 spec fn Shifted.divided(self, seed: Int, divisions: Int, at: Int) -> Int {
   if divisions == 0 { @coefficient(at) } else { @taylor(seed, divisions - 1, at - divisions + 1) }
