@@ -7,10 +7,14 @@ pub module
 
 import ./src/bounds
 import ./src/fraction
+import ./src/limit
 import ./src/number
 import ./src/polynomial
 import ./src/prime
 import ./src/ratio
+
+// A call panics at once if it would have to work out more digits of one number than this.
+pub const max_digits = limit.max_digits
 
 pub type Prime = prime.Prime
 pub type NotPrime = prime.NotPrime

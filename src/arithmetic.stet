@@ -76,6 +76,7 @@ fn Number.aligned(self, start: Place, precision: Place) -> Integer {
 
   // Such a term changes no known digit, and may be too far away to write out.
   if @start >= precision { return Integer.from_int(0) }
+  check_integer(@prime, precision - start, () => logarithm(@unit, @prime) + F64(@start - start))
   @unit.mul(prime_power(@prime, @start - start))
 }
 
@@ -95,6 +96,11 @@ pub fn Number.sub(self, other: Number) -> Number fails ArithmeticError {
   if @prime != other.prime { fail :different_primes }
   start = min(@start, other.start)
   precision = min(@precision, other.precision)
+
+  // A negative difference has digits all the way up to its precision.
+  if other.start < precision and is_short(@unit, max(other.start - @start, 0)) {
+    check_digits(precision - start)
+  }
 
   // Adding `other.neg()` would write out all of its digits, even those that the difference drops.
   left = @aligned(start, precision)
@@ -131,6 +137,11 @@ pub fn Number.mul(self, other: Number) -> Number fails ArithmeticError {
   if @prime != other.prime { fail :different_primes }
   start = Place.of(@start + other.start) else fail :out_of_range
   precision = Place.of(start + min(@digit_count(), other.digit_count())) else fail :out_of_range
+  check_integer(
+    @prime,
+    precision - start,
+    () => logarithm(@unit, @prime) + logarithm(other.unit, @prime),
+  )
   proof valuation.product_of_units(@prime.value, @unit.value(), other.unit.value())
   Number.from_scaled(@unit.mul(other.unit), start, @prime, precision)
 }
@@ -255,10 +266,19 @@ pub fn Number.pow(self, exponent: Int) -> Number fails ArithmeticError {
 
   claim if exponent == 0 and @may_be_zero() { succeeds }
 
-  if exponent > 0 { return @positive_pow(exponent) }
+  if exponent == 0 {
+    precision = Place.of(max(@precision, max(@digit_count(), 1))) else fail :out_of_range
+    return Number.from_int(1, @prime, precision)
+  }
+
+  // A refusal needs no digits, so it comes before the limit on them.
+  if exponent < 0 and @may_be_zero() { fail :divisor_may_be_zero }
+  lowest = i128(exponent) * @start
+  if lowest < -max_place or lowest + @digit_count() > max_place { fail :out_of_range }
+
   if exponent < 0 { return @reciprocal().positive_pow(-i128(exponent)) }
-  precision = Place.of(max(@precision, max(@digit_count(), 1))) else fail :out_of_range
-  Number.from_int(1, @prime, precision)
+  check_integer(@prime, @digit_count(), () => logarithm(@unit, @prime) * F64(exponent))
+  @positive_pow(exponent)
 }
 
 fn Number.positive_pow(self, exponent: i128) -> Number fails ArithmeticError {

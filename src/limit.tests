@@ -1,11 +1,9 @@
-import big { Integer }
 import runtime
 import sim
 import tasks
 import ./fraction { Fraction }
 import ./number { Number, max_place }
 import ./polynomial { Polynomial }
-import ./prime { Prime }
 import ./samples {
   PrimeChoice, SmallPlace, chosen_prime, exact_term, far_one, far_place, line_through, moved,
   product_of,
@@ -26,6 +24,8 @@ fn outcome<T, E: Copy>(call: concurrent fn() -> T fails E) -> Outcome {
 
   :answered
 }
+
+expect max_digits == 10_000_000_000
 
 test "an answer that no machine could hold stops the call at once" {
   (one, seven) = (far_one(), Prime(7))

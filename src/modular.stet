@@ -3,6 +3,7 @@
 import big { Integer, Nat, power }
 import ./divisibility { divides }
 import ./integers { divide }
+import ./limit { check_digits }
 import ./prime { Prime }
 import ./fermat
 
@@ -13,9 +14,11 @@ internal spec fn Factored.splits(self, n: Int, factor: Int) -> Bool {
   @count >= 0 and n == power(factor, @count) * @rest.value() and not divides(factor, @rest.value())
 }
 
+// Nearly all work on digits needs such a power, so this keeps any of it from passing the limit.
 internal fn prime_power(prime: Prime, exponent: Size) -> Integer {
   claim result.value() == power(prime.value, exponent)
 
+  check_digits(exponent)
   Integer.from_int(prime.value).pow(exponent)
 }
 

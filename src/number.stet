@@ -9,6 +9,7 @@ import ./divisibility { Whole, divides }
 import ./euclid { Multiple, first_small_multiple, is_small_fraction_of }
 import ./fraction { Fraction }
 import ./integers { divide }
+import ./limit { check_digits, check_integer, logarithm }
 import ./modular {
   digit_at, divide_by_unit, factor_out, inverse, is_short, low_digits, prime_power, to_digits,
 }
@@ -215,7 +216,7 @@ pub fn Number.valuation(self) -> Int? {
 
 // Returns how many significant digits are known, from `start` up to `precision`.
 pub fn Number.digit_count(self) -> Size {
-  claim result == @digits().size
+  claim result == @precision - @start
 
   @precision - @start
 }
@@ -226,6 +227,7 @@ pub fn Number.digits(self) -> List<Int> {
   claim every digit in result { 0 <= digit < @prime.value }
   claim modular.digits_value(result, @prime.value) == @unit.value()
 
+  check_digits(@digit_count())
   to_digits(@unit, @prime, @digit_count())
 }
 
@@ -257,6 +259,7 @@ pub fn Number.residue(self) -> Integer? {
 
   if @start < 0 { return none }
   if @may_be_zero() { return @unit }
+  check_integer(@prime, @precision, () => logarithm(@unit, @prime) + F64(@start))
   proof big.exponents_add(p, @precision - @start, @start)
   @unit.mul(prime_power(@prime, @start))
 }
