@@ -144,6 +144,10 @@ fn Shifted.lift_integer_root(self, seed: Approximation, count: Size) -> Integer 
       return root
     }
 
+    if count > max_digits and not @may_end(root) and valuation_of(root, prime) is some(start) {
+      check_digits(count - start)
+    }
+
     // A step doubles the digits, less the slope's zeros. Since the root is isolated, it also
     // doubles those beyond the seed's and adds one, which is better if the slope has many zeros.
     next = min(2 * known - min(slope_zeros, seed.known - 1), count)
@@ -162,7 +166,7 @@ fn Shifted.lift_integer_root(self, seed: Approximation, count: Size) -> Integer 
     )
     per_slope = inverse(unit_slope, prime, next - known)
     scaled_error = divide(error, slope_power).quotient
-    better = low_digits(root.sub(scaled_error.mul(per_slope)), prime, next)
+    better = divide(root.sub(scaled_error.mul(per_slope)), @modulus(next)).remainder
 
     spec step = NewtonStep {
       from: root.value(),
@@ -181,6 +185,13 @@ fn Shifted.lift_integer_root(self, seed: Approximation, count: Size) -> Integer 
   }
 
   root
+}
+
+// Whether a root that begins with these digits may yet show, within the limit, that it ends in
+// zeros. Its numerator would then divide a coefficient.
+fn Shifted.may_end(self, digits: Integer) -> Bool {
+  most_bits = @original.coefficient_bits() + @shift * @prime.value.bit_width()
+  digits.magnitude.bit_length() <= most_bits and @exact_width(digits) <= max_digits
 }
 
 // Checks that exactly one root begins with the seed, and returns the derivative's valuation there.
@@ -222,6 +233,7 @@ fn Shifted.exact_slope_valuation(self, seed: Approximation, width: Size) -> Size
   claim if fails :no_root { @avoids_zero(disk) }
   claim if fails :not_isolated { @taylor(disk.center, 1, 0) == 0 }
 
+  check_digits(width)
   value = @value_mod(seed.value, width)
   spec modulus = power(disk.p, width)
   proof divisibility.small_multiple_is_zero(modulus, value.value())
@@ -243,10 +255,10 @@ fn Shifted.find_dominant_term(self, seed: Approximation) -> DominantTerm {
 
   claim @is_dominated_by(result, seed.disk(), @size())
 
-  var width = seed.known + 1
+  var width = @floor + seed.known + 1
   loop {
-    if @dominant_term(seed, @floor + width) is some(term) { return term }
-    width *= 2
+    if @dominant_term(seed, width) is some(term) { return term }
+    width = widened(width, width - @floor)
   }
 }
 

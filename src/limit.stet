@@ -30,3 +30,8 @@ internal fn logarithm(n: Integer, prime: Prime) -> F64 {
   leading = n.shr(dropped).to_float() else panic("64 bits fit a float")
   (leading.log2() + F64(dropped)) / F64(prime.value).log2()
 }
+
+// Raises the count of digits that a search tries by `more`, but tries the limit before passing it.
+internal fn widened(count: Int, more: Int) -> Int {
+  if count < max_digits { min(count + more, max_digits) } else { count + more }
+}

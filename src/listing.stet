@@ -111,9 +111,13 @@ pub fn Polynomial.roots(self, prime: Prime, precision: Place) -> List<Root> fail
 
   if @coefficients.is_empty() { fail ZeroPolynomial {} }
 
+  // Finding the layers packs all of the coefficients into one integer.
+  check_digits(@coefficients.size * @coefficient_bits() / (prime.value - 1).bit_width())
   layers = @layers()
   seeds = layers[0].seeds(prime)
-  roots = seeds.map(seed => @describe_root(layers, seed, precision))
+
+  // The last root starts lowest, so if any has too many digits, it's met before the long work.
+  roots = seeds.reversed().map(seed => @describe_root(layers, seed, precision)).reversed()
   proof first_layer_has_every_root(self, layers, prime.value)
   proof seeds_carry_over(self, layers[0], seeds, prime.value)
   prove every x: Ratio {

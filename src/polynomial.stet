@@ -13,6 +13,7 @@ import ./divisibility { Whole, congruent_divides, divides, divides_sum, factors_
 import ./field { are_rising_digits, roots_mod_prime }
 import ./fraction { Fraction }
 import ./integers { divide }
+import ./limit { check_digits, max_digits, widened }
 import ./modular { digit_at, factor_out, inverse, low_digits, power_mod, prime_power }
 import ./number { Number, Place }
 import ./prime { Prime }

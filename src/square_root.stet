@@ -69,7 +69,7 @@ pub fn Number.sqrt(self) -> Number fails SquareRootError {
   proof quadratic.more_digits_give_no_root(@unit.value(), p, @digit_count())
   unit = unit_square_root(@unit, @prime, count) else fail :no_square_root
 
-  // The precision could be out of range only for over 10^16 digits, which no memory holds.
+  // With over 10^16 digits, the precision may be out of range, and then this panics.
   root = Number.from_scaled(unit, @start / 2, @prime, @start / 2 + count)
   proof quadratic.root_is_unit(unit.value(), @unit.value(), p, @digit_count())
   proof reduced_root_is_root(self, unit.value(), root)
