@@ -91,6 +91,12 @@ fn race_planted(degree: Int, prime: Prime) {
     for (kind, lines) in plantings { _ = race("{name}, {kind}", with_lines(terms, lines), prime) }
     _ = race("{name}, irrational", Polynomial.from_integers(terms + [base.pow(depth)]), prime)
   }
+
+  _ = race(
+    "few terms, very deep",
+    Polynomial.from_integers(short[..25] + [base.pow(50 * depth)]),
+    prime,
+  )
 }
 
 fn run(degree: Int) {

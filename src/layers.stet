@@ -12,7 +12,7 @@ fn Polynomial.layers(self) -> List<Polynomial> {
 
   claim @has_layers(result)
 
-  repeats = @common_factor(@derivative())
+  repeats = @repeated_factor()
   var layers: List<Polynomial> = [repeats.rest], rest = repeats.factor
   while rest.coefficients.size > 1 {
     invariant layers.size >= 1 and @has_factor(layers[0]) and are_nested(layers, layers.size)
@@ -27,6 +27,36 @@ fn Polynomial.layers(self) -> List<Polynomial> {
   }
 
   layers + [rest]
+}
+
+// Returns what this polynomial shares with its derivative.
+fn Polynomial.repeated_factor(self) -> CommonFactor {
+  claim if @degree() >= 0 {
+    @splits_into(result.factor, result.rest) and @splits_into(result.rest, result.factor)
+  }
+
+  derivative = @derivative()
+  if not @is_plainly_coprime_to(derivative) { return @common_factor(derivative) }
+
+  one = Polynomial([1])
+  proof one_splits(self, one)
+  CommonFactor { factor: one, rest: self }
+}
+
+// A long leading coefficient, as a deep root brings, makes `common_factor` slow. But a shared
+// factor also divides degree * f - x * f', which lacks that coefficient. So far beyond the others,
+// such a factor's value would be long.
+fn Polynomial.is_plainly_coprime_to(self, derivative: Polynomial) -> Bool {
+  degree = @coefficients.size - 1
+  lower =
+    Polynomial.from_integers(List.filled_by(degree, at => @coefficients[at].mul_int(degree - at)))
+
+  // The spare bits leave room for a factor that the values share by chance.
+  bits = lower.coefficient_bits() + 64
+  if @coefficient_bits() < 8 * bits { return false }
+  shared =
+    packed(lower.coefficients, bits).magnitude.gcd(packed(derivative.coefficients, bits).magnitude)
+  shared.bit_length() < bits
 }
 
 // Euclid's algorithm would swell the coefficients, so this is the method of Char, Geddes and

@@ -39,6 +39,17 @@ test "a factor that the values share by chance isn't taken for a common one" {
   expect shared.factor == Polynomial([1]) and shared.rest == Polynomial([-3, 1])
 }
 
+test "a long leading coefficient hides no repeated root" (
+  zeros: Exponent,
+  repeats: Exponent,
+  constant: i8,
+) {
+  if constant == 0 { return }
+  deep = Polynomial.from_integers([Integer.from_int(constant), Integer.from_int(7).pow(1000)])
+  f = product_of(List.filled(zeros, Polynomial([0, 1])) + List.filled(repeats, deep))
+  expect f.layers().size == max(max(zeros, repeats), 1) + 1 and product_of(f.layers()) == f
+}
+
 test "packing is undone" (coefficients: List<Int>) {
   f = Polynomial(coefficients)
   bits = f.coefficient_bits() + 1
