@@ -56,7 +56,7 @@ The digit at *place* n counts p^n, and places may be negative. A number's `preci
 | `pow(0)` | Is 1, even if the number may be zero. Its precision is the largest of the number's precision, its count of digits, and 1. |
 | `sqrt()` | The square root that `roots` would list first, so negate it for the other. It starts at half the number's `start`, and keeps as many digits, or **one fewer in base 2**. |
 | `digits()`, `digit_count()` | The digits from `start` up to `precision`, lowest first, and how many they are. |
-| `digit(place)` | One digit, or none if it's unknown. |
+| `digit(place)` | One digit, or none if it's unknown. **It's slow for a long number,** since each call divides all of it. To read many, call `digits()` once. |
 | `may_be_zero()` | Whether every known digit is zero. |
 | `valuation()` | The power of p in the number, or none if it may be zero. |
 | `residue()` | The number as an integer modulo p^precision, or none if `start` is negative. |
