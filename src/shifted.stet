@@ -116,7 +116,14 @@ fn Shifted.value_mod(self, x: Integer, width: Size) -> Integer {
   for at in reverse lowest..@size() {
     invariant divides(modulus.value(), @taylor(x.value(), 0, at) - value.value())
 
-    value = divide(value.mul(x).add(@coefficient_mod(at, width)), modulus).remainder
+    // With no shift, this saves copying the coefficient.
+    sum = if @shift == 0 {
+      value.mul(x).add(@original.coefficients[at])
+    } else {
+      value.mul(x).add(@coefficient_mod(at, width))
+    }
+
+    value = divide(sum, modulus).remainder
   }
 
   if lowest == 0 { return value }
