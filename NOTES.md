@@ -1,7 +1,9 @@
 # Notes
 
 ## Open questions about the spec
-- **Is one digit fewer all right for a square root in base 2?** It was asked to keep as many digits as the number has, but in base 2 the last of those depends on a digit that's unknown. 1 and 9 are both `1 + O(2^3)`, and their first roots, 1 and -3, differ in the third digit. Giving that digit would break rules 1 and 2, so it's left out, in base 2 alone.
+- **Should a short number with more digits than the limit have a text?** The limit was asked to cover a number's text, so it panics, as `digits` does, though `1 + O(7^1000000000000002)` is short.
+- **Should a square root whose precision would pass 10^16 be a failure?** That of 1/49 in base 7 at precision 10^16 would. No call was to gain a failure or lose a digit, so it panics, as any such precision does.
+- **May a search reach the limit before it stops?** A seed of n digits that fits m roots takes up to m × n digits to judge, and m isn't known beforehand. Stopping at once, as rule 13 asks, would also stop seeds that are within the limit. So the search stops when it gets there, and so does the one that parts close roots.
 
 ## Rules that must always hold
 1. Every digit that I'm given is a digit of the exact answer.
@@ -16,6 +18,8 @@
 10. A listed root comes with a fraction exactly if it is that fraction.
 11. A square root, multiplied by itself, can't be told from my number.
 12. I'm told that there's no square root only if no p-adic number with the known digits has one.
+13. No call sets out to work out more digits than the limit. It gives the right answer without them, or stops at once.
+14. I'm never given fewer digits than the rules promise in order to stay within the limit.
 
 ## Other rules
 - A precision n means known modulo p^n, as in the usual O(p^n). It doesn't count from the first digit that isn't zero.
@@ -34,3 +38,6 @@
 - Of the two square roots, I get the one that a list of roots would put first. That's the one with the smaller first digit, or in base 2 the one whose second digit is 0.
 - A square root is given only if every p-adic number with the known digits has one. If some have and some haven't, there are too few digits to tell. That's so for a number that may be zero, and in base 2 for one that starts at an even place and whose digits are just 1, or 1 and then 0.
 - A million 7-adic digits of a square root take a few seconds at most. That of a number with a few digits comes back at once, however far it is from the units.
+- The limit counts an answer's digits from its start. An answer with exactly that many is worked out, even if a step on the way is longer, as a product is before it's cut.
+- A refusal that needs no digits comes before the limit. So a power that's out of range fails, and doesn't panic.
+- At degree 4,000, listing the roots of bench/deep.stet's polynomial with the leading coefficient 10^200 takes under 200 MB.

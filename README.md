@@ -4,7 +4,7 @@ P-adic numbers for Stet. A `Number` keeps the low digits of a value in a prime b
 Add it to a project with `stet add DIR local/padic`, where DIR is this folder.
 
 ```stet
-import local/padic { Bounds, Fraction, Number, Polynomial, Prime }
+import local/padic { Bounds, Fraction, Number, Polynomial, Prime, max_digits }
 
 test "convert, calculate and recover" {
   five = Prime(5)
@@ -38,6 +38,12 @@ test "list every root" {
   expect values == ["3 + 7 + O(7^2)", "4 + 5*7 + O(7^2)", "7^-1 + O(7^2)"]
   expect roots[0].multiplicity == 1 and roots[0].fraction is none
   expect roots[2].multiplicity == 2 and roots[2].fraction == Fraction(1, 7)
+}
+
+test "check a precision" {
+  precision = 1_000_000_000_000_000
+  expect precision > max_digits  // So converting -1 would panic.
+  expect Number.from_int(98, Prime(7), precision).recover(Bounds(100, 100)) == Fraction(98, 1)
 }
 ```
 
@@ -92,6 +98,20 @@ Roots in an extension of the p-adic numbers count among those that a seed has to
 | `fraction` | The exact root in lowest terms, of any size, or none if it's irrational. It's never a chance match. |
 
 At the lowest place where two roots' digits differ, the one with the smaller digit comes first, even if that place is beyond the precision. So two entries may have the same `value`, and the precision changes nothing but how many digits you get.
+
+## The limit on digits
+**A call that would have to work out more than 10^10 digits of one number panics at once,** with a message that gives the limit. It never gives fewer digits instead. The limit is `max_digits`, for every prime, so you can check a precision first. Digits count from a number's `start`, so leave room for any factors of p in its denominator. A call near the limit still takes gigabytes and a very long time, so hold a precision that comes from outside to a lower limit of your own.
+
+A high precision alone stops nothing. A *short* number has a few digits and then only zeros, as 1, 98 and 1/7 have in base 7, and those zeros cost nothing. A far number's power of 0 is one: `O(5^1000000000000000)` gives 1 with 10^15 digits.
+
+| With more digits than the limit | |
+|-|-|
+| Conversion, arithmetic, `sqrt`, `lift_root`, `roots` | A short answer comes at once, and so does a refusal. A negative one has no end of digits, and nor has 1/3 or an irrational root, so those panic. |
+| `recover`, `digit`, `truncate`, or use as a seed | These come at once for a short number. |
+| `residue` | It panics only if the integer would be too long, counting from the units. |
+| `digits`, or the number's text | These go through every digit, so they panic. Use `truncate` first. |
+
+The limit also covers what your other arguments bring: the digits that `Bounds` need, a polynomial's value at a seed, and for `roots` the degree times the length of the longest coefficient. One case can't be told at once. If a seed is very long and fits very many roots, or roots are that close, the search widens until it reaches the limit, and only then panics.
 
 ## What's proved, and what's tested
 These are proved for every call that returns or fails. The proofs rely on the claims of Stet's `big` package.
@@ -148,7 +168,10 @@ These are only tested, mostly against exact fractions and exhaustive searches:
 - that the result of `sqrt` is `==` to the first value that `roots` lists
 - that `sqrt` keeps every digit that can be known, and gives `:too_few_digits` only if the unknown digits could change the answer
 - the text of a `Fraction`
-- that a power of 0, and its arithmetic with a short number, come at once however far from the units it began, and that a short number's square root does too
+- that a power of 0, and its arithmetic with a number that has a few digits, come at once however far from the units it began, and that such a number's square root does too
+- that a short answer comes at once at any precision
+- that a call panics at once beyond the limit on digits, and doesn't within it
+- that a root with many factors of p in its denominator is listed about as fast as its reciprocal
 
 ## Speed
 bench/main.stet times each operation. With a million 7-adic digits, a product took 0.05 s, a quotient 0.2 s, a square root 0.2 to 0.4 s, and a recovery 0.5 s.
@@ -159,10 +182,10 @@ bench/roots.stet times `roots`. At precision 20, degree 100 with coefficients of
 - **Very close roots,** even in an extension. Each is worked out until it parts from the others, which can take about the degree times a coefficient's length. Two roots of a cubic that share 100,000 digits took 1.5 s in base 7.
 - **Many digits of many roots.** Each irrational root costs what `lift_root` does.
 
+bench/deep.stet times roots with many factors of p in their denominators. Listing them takes at most about three times as long as with the coefficients reversed, and usually about as long. With a leading coefficient of 10^200 in base 5, degree 1,000 took 0.5 s either way, and degree 4,000 took 7 s and 14 MB.
+
 Make a `Prime` once and keep it. Confirming a 63-bit one means factoring p - 1, which took about 0.06 ms, or about 1 ms if that has two large factors.
 
-Two other costs are quadratic. `Fraction.from_integers` took 0.5 s for parts of a million bits, and 8 s for four million. `lift_root` can grow with the square of the degree, as when the seed has no digits, has p in its denominator, or fits many roots. At degree 16,000 that took up to 8 s.
+Two other costs are quadratic. `Fraction.from_integers` took 0.5 s for parts of a million bits, and 8 s for four million. `lift_root` can grow with the square of the degree, as when the seed fits many roots.
 
-A power of 0 comes back at once, though it may have a great many digits: `O(5^1000000000000000)` gives 1 with 10^15 of them. Its sum, difference, product and quotient, either way round, with a number that has a few digits near the units come at once too. Work that needs all of its digits may cost what so many digits cost, and so may never finish. That includes printing it, `digits`, `neg`, `reciprocal`, a negative power, `sqrt`, `recover`, and using it as a seed. Use `truncate` first, which is quick.
-
-Time and memory grow with the count of digits, and nothing limits that, so check a precision that comes from outside. For `residue` they also grow with the digits' distance from the units, as its result does. How long a call takes depends on its values, so don't use this for secrets.
+Time and memory grow with the count of digits that a call works out. For `residue` they also grow with the digits' distance from the units, as its result does. How long a call takes depends on its values, so don't use this for secrets.

@@ -33,3 +33,9 @@ test "list every root" {
   expect roots[0].multiplicity == 1 and roots[0].fraction is none
   expect roots[2].multiplicity == 2 and roots[2].fraction == Fraction(1, 7)
 }
+
+test "check a precision" {
+  precision = 1_000_000_000_000_000
+  expect precision > max_digits  // So converting -1 would panic.
+  expect Number.from_int(98, Prime(7), precision).recover(Bounds(100, 100)) == Fraction(98, 1)
+}
