@@ -116,6 +116,8 @@ fn Shifted.value_mod(self, x: Integer, width: Size) -> Integer {
   for at in reverse lowest..@size() {
     invariant divides(modulus.value(), @taylor(x.value(), 0, at) - value.value())
 
+    prove if @shift == 0 { @coefficient(at) == @original.coefficient(at) }
+
     // With no shift, this saves copying the coefficient.
     sum = if @shift == 0 {
       value.mul(x).add(@original.coefficients[at])
