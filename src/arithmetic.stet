@@ -217,7 +217,6 @@ pub fn Number.div(self, divisor: Number) -> Number fails ArithmeticError {
   proof shifting.inverse_inverts(divisor.unit.value(), p, max(count, 1))
   proof divisibility.fewer_factors(p, max(count, 1), count, product - unit.value())
   proof ratio.congruent_scaled_agree(product, unit.value(), p, lowest, precision)
-  proof matches_through(quotient, scaled(product, p, lowest), scaled(unit.value(), p, lowest))
   prove every a: Ratio, b: Ratio {
     if @matches(a) and divisor.matches(b) { quotient.matches(a.times(b.inverted())) }
   } by {

@@ -107,7 +107,6 @@ proof fn short_unit_is_exact(small: Ratio, number: Number, bounds: Bounds, neede
 
   (top, bottom) = (bounds.numerator.value(), bounds.denominator.value())
   big.exponents_add(p, needed, count - needed)
-  prove -top <= small.top <= top and small.bottom <= bottom
   prove top + small.bottom * unit <= 2 * top * bottom * unit < power(p, count)
   divisibility.small_multiple_is_zero(power(p, count), small.top - small.bottom * unit)
 }

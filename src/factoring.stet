@@ -63,12 +63,6 @@ proof fn convolution_splits(f: Polynomial, g: Polynomial, h: Polynomial) {
 proof fn one_splits(f: Polynomial, one: Polynomial) {
   require f.degree() >= 0, one.degree() == 0, one.coefficient(0) == 1
   claim f.splits_into(one, f) and f.splits_into(f, one)
-
-  prove every x: Ratio {
-    one.value_at(x, 0) == Ratio { top: x.bottom, bottom: x.bottom }
-  } by {
-    unfold one.value_at(x, 0) 2
-  }
 }
 
 // Whether each of the first `count` factors divides the one before.

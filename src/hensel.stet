@@ -158,7 +158,6 @@ proof fn known_digit_stays(f: Shifted, disk: Disk, width: Int) {
     if disk.has(n.value) {
       difference_is_steady(f, disk, depth, 0, n.value, 0)
       difference_is_taylor(f, disk.center, n.value, 1, 0)
-      congruent_divides(power(disk.p, depth), f.taylor(n.value, 0, 0), constant)
     }
   }
 }
@@ -204,11 +203,7 @@ proof fn exact_root_is_isolated(f: Shifted, disk: Disk, width: Int, slope: Int) 
   claim f.isolates(disk, order(p, slope))
 
   zeros = order(p, slope)
-  divisibility.small_multiple_is_zero(power(p, width), slope)
   valuation.power_divides_by_order(p, slope, width)
-  valuation.power_divides_by_order(p, slope, zeros)
-  valuation.power_divides_by_order(p, slope, zeros + 1)
-  fewer_factors(p, width, zeros + 1, f.taylor(disk.center, 1, 0) - slope)
   congruent_zeros(f.taylor(disk.center, 1, 0), slope, p, zeros)
   later_terms_reach(f, disk, 2, disk.known + zeros)
 }

@@ -236,7 +236,6 @@ fn Shifted.exact_slope_valuation(self, seed: Approximation, width: Size) -> Size
   check_digits(width)
   value = @value_mod(seed.value, width)
   spec modulus = power(disk.p, width)
-  proof divisibility.small_multiple_is_zero(modulus, value.value())
   proof divisibility.small_multiple_is_zero(modulus, @taylor(disk.center, 0, 0))
   proof if value.value() != 0 { known_digit_stays(self, disk, width) }
   if not value.is_zero() { fail :no_root }
@@ -244,7 +243,6 @@ fn Shifted.exact_slope_valuation(self, seed: Approximation, width: Size) -> Size
   derivative = @derivative()
   slope = derivative.value_mod(seed.value, width)
   proof derivative_is_linear_term(self, derivative, disk.center, 0)
-  proof divisibility.small_multiple_is_zero(modulus, @taylor(disk.center, 1, 0))
   proof if slope.value() != 0 { exact_root_is_isolated(self, disk, width, slope.value()) }
   valuation_of(slope, @prime) else fail :not_isolated
 }
@@ -325,17 +323,12 @@ fn Shifted.divide_again(
   // The series around 0 is the polynomial itself, and every search for roots begins there.
   if seed.is_zero() {
     proof division_step(self, x, degree, degree)
-    prove every at in degree..taylor.size {
-      @divided(x, degree + 1, at) == @divided(x, degree, at)
-    } by {
-      division_step(self, x, degree, at)
-    }
+    prove every at in degree..taylor.size { @divided(x, degree + 1, at) == @divided(x, degree, at) }
 
     taylor[degree] = divide(taylor[degree], modulus).remainder
     return
   }
 
-  proof division_step(self, x, degree, taylor.size - 1)
   for at in reverse degree..taylor.size - 1 {
     invariant every i in degree..taylor.size {
       divides(

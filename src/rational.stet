@@ -33,9 +33,10 @@ proof fn coprime_factor_cancels(a: Int, b: Int, weights: Weights, n: Int, count:
   claim divides(power(b, count), n)
 
   if count <= 0 { return }
-  times = divisibility.cofactor(power(b, count), a * n)
-  divisibility.divides_multiple(power(b, count - 1), a * n, b * times)
   coprime_factor_cancels(a, b, weights, n, count - 1)
+
+  // The weights write n as a multiple of a * n plus one of b * n, and the power divides both.
+  times = divisibility.cofactor(power(b, count), a * n)
   rest = divisibility.cofactor(power(b, count - 1), n)
   divisibility.divides_multiple(power(b, count), n, times * weights.x + rest * weights.y)
 }
@@ -48,7 +49,6 @@ proof fn line_divides_exactly(f: Polynomial, x: Ratio, from: Int) {
 
   if from == 0 { return }
   line_divides_exactly(f, x, from - 1)
-  cleared_step(f, x, from - 1)
   coprime.reduced_has_bezout(x)
   weights = coprime.bezout(x.top, x.bottom)
   coprime_factor_cancels(x.top, x.bottom, weights, f.cleared_at(x, from), f.degree() + 1 - from)

@@ -36,8 +36,6 @@ fn Polynomial.shifted_floor(self, prime: Prime, shift: Size) -> Size {
   degree = @coefficients.size - 1
   var floor = Int.max_value()
   for at, coefficient in reverse @coefficients {
-    invariant floor >= 0 and @has_floor(floor, prime.value, shift, at)
-
     gained = shift * (degree - at)
     if gained < floor and valuation_of(coefficient, prime) is some(zeros) {
       floor = min(floor, zeros + gained)
@@ -89,7 +87,6 @@ fn Shifted.exact_width(self, x: Integer) -> Size {
   claim @is_exact_within(x.value(), result)
 
   (of_coefficient, of_x) = (@original.coefficient_bits(), x.magnitude.bit_length())
-  proof bits_are_enough(x, @prime.value, of_x)
   prove every at in 0..@size() {
     fits(@original.coefficient(at), @prime.value, of_coefficient)
   } by {
@@ -133,7 +130,6 @@ fn Shifted.value_mod(self, x: Integer, width: Size) -> Integer {
   // The lower coefficients have no digits within the width, so their steps only multiply by x.
   weight = power_mod(x, lowest, modulus)
   found = divide(value.mul(weight), modulus).remainder
-  spec exact = @taylor(x.value(), 0, lowest) * power(x.value(), lowest)
   proof low_coefficients_vanish(self, x.value(), width, lowest)
   proof divisibility.congruent_products(
     modulus.value(),
@@ -142,7 +138,6 @@ fn Shifted.value_mod(self, x: Integer, width: Size) -> Integer {
     power(x.value(), lowest),
     weight.value(),
   )
-  prove divides(modulus.value(), exact - found.value())
   found
 }
 

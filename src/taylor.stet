@@ -33,7 +33,6 @@ proof fn bits_are_enough(n: Integer, p: Int, count: Int) {
   claim fits(n.value(), p, count)
 
   big.bit_size_upper_bound(n.magnitude.value())
-  divisibility.powers_grow(2, big.bit_size(n.magnitude.value()), count)
   modular.two_has_least_powers(p, count)
 }
 
@@ -174,7 +173,6 @@ proof fn later_terms_reach(f: Shifted, disk: Disk, from: Int, level: Int) {
   } by {
     term = f.taylor(disk.center, degree, 0)
     terms_have_floor(f, disk.center, degree, 0)
-    fewer_factors(disk.p, f.floor, level - degree * disk.known, term)
     fewer_factors(disk.p, f.floor, level + 1 - degree * disk.known, term)
   }
 }
