@@ -68,7 +68,7 @@ The digit at *place* n counts p^n, and places may be negative. A number's `preci
 | `residue()` | The number as an integer modulo p^precision, or none if `start` is negative. |
 | `truncate(precision)` | Forgets digits. It never adds any. |
 
-Arithmetic can fail with `:different_primes`, with `:divisor_may_be_zero`, or with `:out_of_range` if a place would pass ±10^16. A precision that you pass is a `Place`, so one beyond that range panics.
+Arithmetic can fail with `:different_primes`, with `:divisor_may_be_zero`, or with `:out_of_range` if a place would pass ±10^16. A precision that you pass is a `Place`, so one beyond that range panics. So does a square root whose precision would pass 10^16.
 
 `sqrt` fails only with a `SquareRootError`. That's `:no_square_root` if no p-adic number with the known digits has one, and `:too_few_digits` if some have and some haven't, so try again with more. A number that may be zero always gets `:too_few_digits`. In base 2 it takes three digits to be sure of a root, and the root has one fewer because its next digit depends on an unknown one: 1 and 9 are both `1 + O(2^3)`, but their roots 1 and -3 share only `1 + O(2^2)`.
 
