@@ -3,6 +3,11 @@ import ./samples { PrimeChoice, chosen_prime }
 expect Bounds(0, 1) fails InvalidBounds {}
 expect Bounds(1, -1) fails InvalidBounds {}
 
+test "a refusal says what the bounds must be" {
+  expect Bounds(0, 1) fails problem
+    and "{problem}" == "the bounds on a numerator and a denominator must be at least 1"
+}
+
 // 4 and -4 have the same three lowest bits.
 expect Bounds(4, 1).digits_needed(Prime(2)) == 4
 

@@ -3,6 +3,7 @@ expect "{Fraction(-6, -3)}" == "2"
 expect Fraction(0, -7) == Fraction(0, 1)
 expect "{Fraction(Int.min_value(), -1)}" == "9223372036854775808"
 expect Fraction(0, 0) fails ZeroDenominator {}
+expect Fraction(1, 0) fails problem and "{problem}" == "a fraction's denominator can't be zero"
 
 test "a fraction keeps its value, in lowest terms" (numerator: Int, denominator: Int) {
   if denominator == 0 {

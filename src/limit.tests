@@ -5,11 +5,13 @@ import ./fraction { Fraction }
 import ./number { Number, max_place }
 import ./polynomial { Polynomial }
 import ./samples {
-  PrimeChoice, SmallPlace, chosen_prime, exact_term, far_one, far_place, line_through, moved,
-  product_of,
+  PrimeChoice, SmallPlace, chosen_prime, exact_term, far_one, far_place, in_base, line_through,
+  moved, product_of,
 }
 
-type Outcome = answered | stopped | still_working
+const limit_message = "this would take more than the limit of 10,000,000,000 digits"
+
+type Outcome = answered | stopped | panicked(Text) | still_working
 
 // Gives a call a moment to run. It has stopped only if it panicked with the limit in its message.
 fn outcome<T, E: Copy>(call: concurrent fn() -> T fails E) -> Outcome {
@@ -18,8 +20,7 @@ fn outcome<T, E: Copy>(call: concurrent fn() -> T fails E) -> Outcome {
   tasks.isolated(limits, () => { _ = call() }) catch tasks.StopReport(report) {
     if report.reason is not :panic { return :still_working }
     message = runtime.last_stop()?.message else ""
-    expect message == "this would take more than the limit of 10,000,000,000 digits"
-    return :stopped
+    return if message == limit_message { :stopped } else { :panicked(message) }
   }
 
   :answered
@@ -43,6 +44,39 @@ test "an irrational root stops at a precision that the root 0 is listed at" {
 
   [root] = Polynomial([0, 0, 1]).roots(seven, max_place) else panic("x^2 has one root")
   expect root.value == Number.from_int(0, seven, max_place) and root.multiplicity == 2
+}
+
+fn far_whole(n: Int) -> Number { Number.from_int(n, Prime(7), far_place) }
+
+test "a difference stops only if it's negative" {
+  (smaller, larger) = (far_whole(48), far_whole(49))
+  expect larger.sub(far_whole(1)) == smaller
+  expect outcome(() => smaller.sub(larger)) == :stopped
+}
+
+test "a whole square root stops only if the first root is the negative one" {
+  expect far_whole(9).sqrt() == far_whole(3)
+
+  // -4 begins with the digit 3, and so comes before 4.
+  sixteen = far_whole(16)
+  expect outcome(() => sixteen.sqrt()) == :stopped
+}
+
+test "a root that only looks short stops at once" {
+  f = Polynomial([-7, 1] + List.filled(28, 0) + [1])  // This is x^30 + x - 7.
+  seed = Number.from_int(0, Prime(7), 1)
+  expect "{f.lift_root(seed, 31)}" == "7 + 6*7^30 + O(7^31)"
+  expect outcome(() => f.lift_root(seed, far_place)) == :stopped
+}
+
+test "a square root panics only if its precision would pass the furthest place" {
+  expect max_place == 10.pow(16)
+  expect in_base(7, 1, 49, max_place - 1).sqrt() == in_base(7, 1, 7, max_place)
+  expect in_base(2, 1, 4, max_place).sqrt() == in_base(2, 1, 2, max_place)
+
+  // The guard on a Place panics with no message.
+  too_long = in_base(7, 1, 49, max_place)
+  expect outcome(() => too_long.sqrt()) == :panicked("")
 }
 
 type Call =

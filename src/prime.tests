@@ -30,6 +30,10 @@ test "composites that fool the first few witnesses are refused" {
 expect Prime(Int.max_value()) fails NotPrime { .. }
 expect Prime(Int.min_value()) fails NotPrime { .. }
 
+test "a refusal names the number" {
+  expect Prime(91) fails problem and "{problem}" == "91 isn't prime"
+}
+
 test "a prime is accepted however hard the number before it is to factor" {
   // These are one more than twice a product of two 31-bit primes, a smooth number, and multiples of
   // a prime's square and cube.

@@ -7,6 +7,17 @@ expect five_adic(-22, 7, 9).recover(Bounds(22, 6)) fails :no_fraction
 expect five_adic(0, 1, 4).recover(Bounds(22, 7)) == Fraction(0, 1)
 expect five_adic(0, 1, -9).recover(Bounds(22, 7)) fails :too_few_digits(13)
 
+test "a refusal says how many digits are missing" {
+  expect five_adic(-22, 7, 3).recover(Bounds(22, 7)) fails problem
+    and "{problem}" == "these bounds need 1 more digit"
+}
+
+test "a value beyond the bounds may match a fraction by chance, until it has another digit" {
+  expect Number.from_int(1201, Prime(7), 4).recover(Bounds(10, 10)) == Fraction(1, 2)
+  expect Number.from_int(1201, Prime(7), 5).recover(Bounds(10, 10)) fails problem
+    and "{problem}" == "no fraction within the bounds has these digits"
+}
+
 test "a power of the prime that's too large to write out matches nothing" {
   number = five_adic(5, 1, 4).pow(each(1, -1) * 1_000_000_000_000_000)
   expect number.recover(Bounds(1000, 1000)) fails :no_fraction

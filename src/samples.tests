@@ -12,8 +12,12 @@ pub type PrimeChoice = Int where 0 <= it < 6
 
 pub fn chosen_prime(choice: PrimeChoice) -> Prime { Prime(primes[choice]) }
 
+pub fn in_base(base: Int, numerator: Int, denominator: Int, precision: Int) -> Number {
+  Number.from_fraction(Fraction(numerator, denominator), Prime(base), precision)
+}
+
 pub fn five_adic(numerator: Int, denominator: Int, precision: Int) -> Number {
-  Number.from_fraction(Fraction(numerator, denominator), Prime(5), precision)
+  in_base(5, numerator, denominator, precision)
 }
 
 pub type SmallPlace = Int where -6 <= it <= 14

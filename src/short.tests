@@ -16,6 +16,12 @@ test "a whole fraction is converted and recovered at any precision" {
   expect number.recover(Bounds(10, 10)) fails :no_fraction
 }
 
+test "0 is negated, read and recovered at any precision" {
+  zero = Number.from_int(0, Prime(7), far_place)
+  expect zero.neg() == zero and zero.digits() == []
+  expect zero.recover(Bounds(1, 1)) == Fraction(0, 1)
+}
+
 test "1 is its own reciprocal at any precision" {
   one = far_one()
   expect one.precision == far_place + 2

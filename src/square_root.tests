@@ -1,10 +1,6 @@
 import ./polynomial { Polynomial }
 import ./samples {
-  FarDistance, PrimeChoice, Sample, chosen_prime, exact_product, has_digits_of, moved,
-}
-
-fn in_base(base: Int, numerator: Int, denominator: Int, precision: Place) -> Number {
-  Number.from_fraction(Fraction(numerator, denominator), Prime(base), precision)
+  FarDistance, PrimeChoice, Sample, chosen_prime, exact_product, has_digits_of, in_base, moved,
 }
 
 test "a square root may have none itself, while its negation has" {
