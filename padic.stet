@@ -11,7 +11,7 @@ import ./src/limit
 import ./src/number
 import ./src/polynomial
 import ./src/prime
-import ./src/ratio
+import ./src/lemmas/ratio
 
 // A call panics at once if it would have to work out more digits of one number than this.
 pub const max_digits = limit.max_digits

@@ -212,9 +212,9 @@ pub fn Number.div(self, divisor: Number) -> Number fails ArithmeticError {
   quotient = Number.from_scaled(unit, lowest, @prime, precision)
 
   spec p = @prime.value
-  spec per_unit = shifting.inverse_of(divisor.unit.value(), p, max(count, 1))
+  spec per_unit = digit_windows.inverse_of(divisor.unit.value(), p, max(count, 1))
   spec product = @unit.value() * per_unit
-  proof shifting.inverse_inverts(divisor.unit.value(), p, max(count, 1))
+  proof digit_windows.inverse_inverts(divisor.unit.value(), p, max(count, 1))
   proof divisibility.fewer_factors(p, max(count, 1), count, product - unit.value())
   proof ratio.congruent_scaled_agree(product, unit.value(), p, lowest, precision)
   prove every a: Ratio, b: Ratio {

@@ -5,7 +5,7 @@ import ./fraction { Fraction }
 import ./limit { check_integer, logarithm, widened }
 import ./modular { prime_power }
 import ./prime { Prime }
-import ./ratio { Ratio }
+import ./lemmas/ratio { Ratio }
 
 // The fractions a/b with -numerator <= a <= numerator and 1 <= b <= denominator.
 pub type Bounds { pub readonly numerator: Integer, pub readonly denominator: Integer }

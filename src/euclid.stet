@@ -3,10 +3,10 @@
 part steps
 
 import big { Integer, power }
-import ./coprime { gcd }
-import ./divisibility { divides }
 import ./integers { divide }
-import ./ratio { Ratio }
+import ./lemmas/coprime { gcd }
+import ./lemmas/divisibility { divides }
+import ./lemmas/ratio { Ratio }
 
 // Below this many bits, plain steps cost less than working on the leading bits.
 const min_leading_bits = 64

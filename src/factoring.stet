@@ -45,11 +45,11 @@ proof fn convolution_splits(f: Polynomial, g: Polynomial, h: Polynomial) {
 
   claim f.splits_into(g, h)
 
-  prove f.terms() == products.multiplied(g.terms(), h.terms(), 0)
+  prove f.terms() == polynomial_products.multiplied(g.terms(), h.terms(), 0)
   prove every x: Ratio {
     cross(f.value_at(x, 0), g.value_at(x, 0).times(h.value_at(x, 0))) == 0
   } by {
-    products.values_multiply(g.terms(), h.terms(), x, 0)
+    polynomial_products.values_multiply(g.terms(), h.terms(), x, 0)
     value_is_cleared(f, x, 0)
     value_is_cleared(g, x, 0)
     value_is_cleared(h, x, 0)

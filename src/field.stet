@@ -3,12 +3,12 @@
 part splitting
 
 import big { power }
-import ./divisibility { divides, divides_product, divides_sum }
 import ./prime { Prime, pow_mod }
-import ./products { cleared, convolution, term }
-import ./ratio { Ratio }
-import ./valuation { is_prime }
-import ./fermat
+import ./lemmas/divisibility { divides, divides_product, divides_sum }
+import ./lemmas/fermat
+import ./lemmas/polynomial_products { cleared, convolution, term }
+import ./lemmas/ratio { Ratio }
+import ./lemmas/valuation { is_prime }
 
 // Here a polynomial is a list of digits, with the constant first and no zero at the end.
 internal spec fn is_trimmed(f: [Int], p: Int) -> Bool {
@@ -227,8 +227,8 @@ fn product_term(f: [Int], g: [Int], degree: Int, p: Int) -> Int {
 
   first = max(degree + 1 - g.size, 0)
   end = min(degree + 1, f.size)
-  proof products.low_terms_add_nothing(f, g, degree, first)
-  proof products.high_terms_add_nothing(f, g, degree, max(first, end))
+  proof polynomial_products.low_terms_add_nothing(f, g, degree, first)
+  proof polynomial_products.high_terms_add_nothing(f, g, degree, max(first, end))
 
   // Keeping the sum below p^2 leaves room for the next term, and saves dividing each time.
   square = i128(p) * p

@@ -1,9 +1,9 @@
 // The ordinary fractions that go into a calculation, and are recovered from its result.
 
 import big { Integer, Nat }
-import ./coprime { gcd, is_reduced }
 import ./integers { divide }
-import ./ratio { Ratio, cross }
+import ./lemmas/coprime { gcd, is_reduced }
+import ./lemmas/ratio { Ratio, cross }
 
 // A fraction in lowest terms, whose denominator is positive. So `==` compares values.
 pub type Fraction { pub readonly numerator: Integer, pub readonly denominator: Integer }

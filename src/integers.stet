@@ -1,7 +1,7 @@
 // Helpers for big integers.
 
 import big { Division, Integer }
-import ./divisibility { divides }
+import ./lemmas/divisibility { divides }
 
 // Divides by a number that is known not to be zero, and rounds down.
 internal fn divide(n: Integer, divisor: Integer) -> Division {

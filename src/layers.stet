@@ -148,7 +148,7 @@ fn product_term(g: Polynomial, h: Polynomial, degree: Size) -> Integer {
 
   first = max(degree + 1 - h.coefficients.size, 0)
   end = min(degree + 1, g.coefficients.size)
-  proof products.low_terms_add_nothing(g.terms(), h.terms(), degree, first)
+  proof polynomial_products.low_terms_add_nothing(g.terms(), h.terms(), degree, first)
 
   var sum = Integer.from_int(0)
   for at in reverse first..end {

@@ -1,9 +1,9 @@
 // Why Lucas's test shows that a number is prime, for claims and proofs. Nothing here runs.
 
 import big { power }
-import ./divisibility { divides, divides_product, divides_sum }
-import ./valuation { is_prime }
-import ./fermat
+import ./lemmas/divisibility { divides, divides_product, divides_sum }
+import ./lemmas/fermat
+import ./lemmas/valuation { is_prime }
 
 internal spec fn is_one_mod(base: Int, exponent: Int, n: Int) -> Bool {
   divides(n, power(base, exponent) - 1)

@@ -1,11 +1,11 @@
 // Arithmetic on integers, modulo the powers of a prime.
 
 import big { Integer, Nat, power }
-import ./divisibility { divides }
 import ./integers { divide }
 import ./limit { check_digits }
 import ./prime { Prime }
-import ./fermat
+import ./lemmas/divisibility { divides }
+import ./lemmas/fermat
 
 // An integer that's written as factor^count * rest, where the factor doesn't divide `rest`.
 internal data Factored { count: Int, rest: Integer }

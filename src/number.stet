@@ -4,8 +4,6 @@ part arithmetic, completeness, recovery, soundness, square_root, squaring
 
 import big { Integer, power }
 import ./bounds { Bounds }
-import ./coprime { gcd, is_reduced }
-import ./divisibility { Whole, divides }
 import ./euclid { Multiple, first_small_multiple, is_small_fraction_of }
 import ./fraction { Fraction }
 import ./integers { divide }
@@ -15,12 +13,14 @@ import ./modular {
 }
 import ./polynomial { unit_square_root }
 import ./prime { Prime }
-import ./quadratic {
+import ./lemmas/coprime { gcd, is_reduced }
+import ./lemmas/digit_windows { Window }
+import ./lemmas/divisibility { Whole, divides }
+import ./lemmas/modular_squares {
   deciding_digits, has_no_square_root, lost_digits, precedes_negation, squares_to,
 }
-import ./ratio { Ratio, agree, cross, scaled }
-import ./shifting { Window }
-import ./valuation { is_prime, order, splits_by_order, unit_part }
+import ./lemmas/ratio { Ratio, agree, cross, scaled }
+import ./lemmas/valuation { is_prime, order, splits_by_order, unit_part }
 
 // This is far more digits than memory holds, and leaves room to add a few places in a Size.
 pub const max_place = 10_000_000_000_000_000

@@ -81,7 +81,7 @@ proof fn shift_leaves_zeros(seed: Number, p: Int, shift: Int) {
   prove every digit in 0..p {
     if begins_with(seed, digit, -shift, 1) { is_above(seed, p, shift + 1) }
   } by {
-    shifting.nothing_below(Window { p, shift, count: 1 }, seed.known(), digit)
+    digit_windows.nothing_below(Window { p, shift, count: 1 }, seed.known(), digit)
   }
 }
 

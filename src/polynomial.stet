@@ -8,8 +8,6 @@ part branching, catching, factoring, ordering, rational, seeding, sharing, skipp
 
 import big { Integer, power }
 import ./bounds { Bounds }
-import ./coprime { Weights, gcd, is_reduced }
-import ./divisibility { Whole, congruent_divides, divides, divides_sum, factors_add, fewer_factors }
 import ./field { are_rising_digits, roots_mod_prime }
 import ./fraction { Fraction }
 import ./integers { divide }
@@ -17,14 +15,18 @@ import ./limit { check_digits, max_digits, widened }
 import ./modular { digit_at, factor_out, inverse, low_digits, power_mod, prime_power }
 import ./number { Number, Place }
 import ./prime { Prime }
-import ./products { cleared, convolution }
-import ./quadratic {
+import ./lemmas/coprime { Weights, gcd, is_reduced }
+import ./lemmas/digit_windows { Window }
+import ./lemmas/divisibility {
+  Whole, congruent_divides, divides, divides_sum, factors_add, fewer_factors,
+}
+import ./lemmas/fermat
+import ./lemmas/modular_squares {
   deciding_digits, has_no_square_root, lost_digits, precedes_negation, squares_to,
 }
-import ./ratio { Ratio, agree, cross, scaled }
-import ./shifting { Window }
-import ./valuation { is_prime, order }
-import ./fermat
+import ./lemmas/polynomial_products { cleared, convolution }
+import ./lemmas/ratio { Ratio, agree, cross, scaled }
+import ./lemmas/valuation { is_prime, order }
 
 // The coefficient at index n multiplies x^n.
 pub type Polynomial { pub readonly coefficients: List<Integer> }

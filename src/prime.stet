@@ -1,10 +1,10 @@
 // The base of a p-adic number.
 
 import big { power }
-import ./divisibility { divides }
 import ./lucas { has_prime_factors, is_one_mod, passes_lucas }
-import ./valuation { is_prime }
-import ./fermat
+import ./lemmas/divisibility { divides }
+import ./lemmas/fermat
+import ./lemmas/valuation { is_prime }
 
 // No composite below 2^64 passes the Miller-Rabin test for all of these bases. That's known from
 // searches and can't be proved here, so a number that passes is then given Lucas's test.

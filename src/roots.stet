@@ -31,15 +31,15 @@ proof fn values_are_shown(
   values_are_shown(f, shifted, window, x, n, from + 1)
   (value, shown_value) = (f.value_at(x, from + 1), shifted.taylor(n, 0, from + 1))
   (slope, shown_slope) = (f.slope_at(x, from + 1), shifted.taylor(n, 1, from + 1))
-  shifting.shows_product(window, x, n, lower, value, shown_value)
-  shifting.shows_sum(
+  digit_windows.shows_product(window, x, n, lower, value, shown_value)
+  digit_windows.shows_sum(
     of_value,
     Ratio { top: f.coefficient(from), bottom: 1 },
     shifted.coefficient(from),
     x.times(value),
     n * shown_value,
   )
-  shifting.shows_product(window, x, n, lower - window.shift, slope, shown_slope)
+  digit_windows.shows_product(window, x, n, lower - window.shift, slope, shown_slope)
 }
 
 // A call of `lift_root`, and the problem about integers that it becomes.
@@ -82,10 +82,10 @@ proof fn problems_correspond(problem: Problem, x: Ratio, n: Int, count: Int, dep
     == problem.shifted.vanishes(n, p, depth)
 
   seed_is_shown(problem, x)
-  shifting.shown_by_congruent(problem.window(problem.disk.known), x, n, problem.disk.center)
+  digit_windows.shown_by_congruent(problem.window(problem.disk.known), x, n, problem.disk.center)
 
   values_are_shown(problem.f, problem.shifted, problem.window(depth), x, n, 0)
-  shifting.shown_as_zero(
+  digit_windows.shown_as_zero(
     Window { p, shift: problem.gain(), count: depth },
     problem.f.value_at(x, 0),
     problem.shifted.taylor(n, 0, 0),
@@ -107,8 +107,8 @@ proof fn near_root_has_integer(problem: Problem, x: Ratio, depth: Int) {
   claim problem.window(count).shows(x, n)
   claim problem.disk.has(n) and problem.shifted.vanishes(n, problem.disk.p, depth)
 
-  shifting.nothing_below(problem.window(problem.disk.known), x, problem.disk.center)
-  shifting.digits_are_shown(problem.window(count), x)
+  digit_windows.nothing_below(problem.window(problem.disk.known), x, problem.disk.center)
+  digit_windows.digits_are_shown(problem.window(count), x)
   problems_correspond(problem, x, n, count, max(depth, 0))
 }
 
@@ -146,7 +146,7 @@ proof fn slope_is_flat(problem: Problem, x: Ratio) {
     count: disk.known,
   }
 
-  shifting.shown_as_zero(window, problem.f.slope_at(x, 0), slope)
+  digit_windows.shown_as_zero(window, problem.f.slope_at(x, 0), slope)
 }
 
 proof fn root_begins(problem: Problem, slope_zeros: Int) {
@@ -179,7 +179,7 @@ proof fn near_root_is_shown(problem: Problem, slope_zeros: Int, x: Ratio, root: 
   n = problem.integer_for(x, count + slope_zeros)
   near_root_has_integer(problem, x, count + slope_zeros)
   near_roots_agree(problem.shifted, problem.disk, slope_zeros, root, n, count)
-  shifting.shown_by_congruent(problem.window(count), x, n, root)
+  digit_windows.shown_by_congruent(problem.window(count), x, n, root)
 }
 
 proof fn root_is_unique(problem: Problem, slope_zeros: Int) {

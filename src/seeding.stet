@@ -201,7 +201,7 @@ proof fn moved_seed_matches(disk: Disk, seed: Number, window: Window, x: Ratio, 
   claim seed.matches(x)
 
   (p, start) = (disk.p, -window.shift)
-  shifting.shown_by_congruent(Window { ..window, count: disk.known }, x, n, disk.center)
+  digit_windows.shown_by_congruent(Window { ..window, count: disk.known }, x, n, disk.center)
   ratio.agreement_chains(x, scaled(disk.center, p, start), seed.known(), p, seed.precision)
 }
 
@@ -216,14 +216,14 @@ proof fn near_root_is_shifted(f: Polynomial, shifted: Shifted, window: Window, x
   claim window.shows(x, n) and shifted.vanishes(n, p, window.count)
   claim window.shift == 0 or not divides(p, n)
 
-  shifting.digits_are_shown(window, x)
+  digit_windows.digits_are_shown(window, x)
   values_are_shown(f, shifted, window, x, n, 0)
-  shifting.shown_as_zero(
+  digit_windows.shown_as_zero(
     Window { ..window, shift: window.shift * f.degree() },
     f.value_at(x, 0),
     shifted.taylor(n, 0, 0),
   )
-  shifting.shown_as_zero(Window { ..window, count: 1 }, x, n)
+  digit_windows.shown_as_zero(Window { ..window, count: 1 }, x, n)
 }
 
 // A search for the roots with one shift, from these first digits.

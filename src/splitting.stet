@@ -44,8 +44,8 @@ proof fn product_has_value(f: [Int], g: [Int], reduced: [Int], p: Int, x: Int) {
   require every at in 0..reduced.size { divides(p, convolution(f, g, at, 0) - reduced[at]) }
   claim has_value(reduced, x, value(f, x, 0) * value(g, x, 0), p)
 
-  exact = products.multiplied(f, g, 0)
-  products.values_multiply(f, g, Ratio { top: x, bottom: 1 }, 0)
+  exact = polynomial_products.multiplied(f, g, 0)
+  polynomial_products.values_multiply(f, g, Ratio { top: x, bottom: 1 }, 0)
   value_is_cleared(f, x, 0)
   values_subtract(exact, [], reduced, p, x, 0)
 }

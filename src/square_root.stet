@@ -60,18 +60,18 @@ pub fn Number.sqrt(self) -> Number fails SquareRootError {
 
   // In base 2, a square's digits begin with 1, 0, 0.
   if @prime.value == 2 and @digit_count() < 3 {
-    proof quadratic.short_square_is_one(@unit.value(), @digit_count())
+    proof modular_squares.short_square_is_one(@unit.value(), @digit_count())
     fail if @unit.to_int() == 1 { :too_few_digits } else { :no_square_root }
   }
 
   // (r + 2^n)^2 has the same n + 1 lowest digits as r^2, so those settle only n digits of r.
   count = if @prime.value == 2 { @digit_count() - 1 } else { @digit_count() }
-  proof quadratic.more_digits_give_no_root(@unit.value(), p, @digit_count())
+  proof modular_squares.more_digits_give_no_root(@unit.value(), p, @digit_count())
   unit = unit_square_root(@unit, @prime, count) else fail :no_square_root
 
   // With over 10^16 digits, the precision may be out of range, and then this panics.
   root = Number.from_scaled(unit, @start / 2, @prime, @start / 2 + count)
-  proof quadratic.root_is_unit(unit.value(), @unit.value(), p, @digit_count())
+  proof modular_squares.root_is_unit(unit.value(), @unit.value(), p, @digit_count())
   proof reduced_root_is_root(self, unit.value(), root)
   proof root_squares_back(self, root)
   prove every r: Ratio {

@@ -24,7 +24,7 @@ internal fn unit_square_root(unit: Integer, prime: Prime, count: Size) -> Intege
   f = Shifted { original, prime, shift: 0, floor: 0 }
   root = f.lift_integer_root(seed, count) catch _ { panic("the seed singles out a square root") }
   proof lifted_root_squares(f, unit.value(), seed.disk(), root.value(), count)
-  proof quadratic.congruent_keeps_order(root.value(), seed.value.value(), p, seed.known)
+  proof modular_squares.congruent_keeps_order(root.value(), seed.value.value(), p, seed.known)
   root
 }
 
@@ -46,7 +46,7 @@ fn square_root_seed(unit: Integer, prime: Prime) -> Approximation? {
     prove every n: Whole {
       if squares_to(n.value, unit.value(), 2, 3) { lowest.value() == 1 }
     } by {
-      quadratic.odd_square_is_one(unit.value(), n.value)
+      modular_squares.odd_square_is_one(unit.value(), n.value)
     }
 
     if lowest.to_int() != 1 { return none }

@@ -34,9 +34,9 @@ proof fn square_has_integer_root(x: Number, r: Ratio) {
   start_is_exact(r.times(r), x)
   valuation.order_of_product(p, r.top, r.top)
   valuation.order_of_product(p, r.bottom, r.bottom)
-  shifting.digits_are_shown(x.root_window(), r)
-  shifting.shows_product(x.root_window(), r, n, -(x.start / 2), r, n)
-  shifting.shown_by_congruent(x.window(), r.times(r), n * n, x.unit.value())
+  digit_windows.digits_are_shown(x.root_window(), r)
+  digit_windows.shows_product(x.root_window(), r, n, -(x.start / 2), r, n)
+  digit_windows.shown_by_congruent(x.window(), r.times(r), n * n, x.unit.value())
 }
 
 proof fn squares_have_integer_roots(x: Number) {
@@ -63,9 +63,9 @@ proof fn reduced_root_is_root(x: Number, n: Int, root: Number) {
   claim x.has_root_unit(root) and precedes_negation(root.unit.value(), p)
 
   exact = scaled(n, p, root.start)
-  shifting.shown_by_congruent(root.window(), exact, root.unit.value(), n)
-  quadratic.congruent_keeps_order(root.unit.value(), n, p, count - lost_digits(p))
-  quadratic.congruent_keeps_square(root.unit.value(), n, x.unit.value(), p, count)
+  digit_windows.shown_by_congruent(root.window(), exact, root.unit.value(), n)
+  modular_squares.congruent_keeps_order(root.unit.value(), n, p, count - lost_digits(p))
+  modular_squares.congruent_keeps_square(root.unit.value(), n, x.unit.value(), p, count)
 }
 
 proof fn root_squares_back(x: Number, root: Number) {
@@ -85,11 +85,11 @@ proof fn root_has_known_digits(x: Number, root: Number, r: Ratio) {
   (p, unit) = (x.prime.value, root.unit.value())
   n = x.root_window().digits_of(r)
   square_has_integer_root(x, r)
-  quadratic.roots_differ_by_sign(n, unit, x.unit.value(), p, x.precision - x.start)
+  modular_squares.roots_differ_by_sign(n, unit, x.unit.value(), p, x.precision - x.start)
   shown = scaled(n, p, root.start)
   ratio.agreement_weakens(r, shown, p, root.start + x.precision - x.start, root.precision)
-  shifting.shown_by_congruent(root.window(), r, n, unit)
-  shifting.shown_by_congruent(root.window(), r.negated(), -n, unit)
+  digit_windows.shown_by_congruent(root.window(), r, n, unit)
+  digit_windows.shown_by_congruent(root.window(), r.negated(), -n, unit)
 }
 
 proof fn root_goes_on(x: Number, root: Number, a: Ratio, depth: Int) {
@@ -102,20 +102,20 @@ proof fn root_goes_on(x: Number, root: Number, a: Ratio, depth: Int) {
   deep = Window { ..x.window(), count }
   unit = deep.digits_of(a)
   start_is_exact(a, x)
-  shifting.digits_are_shown(deep, a)
-  shifting.shown_by_congruent(x.window(), a, x.unit.value(), unit)
+  digit_windows.digits_are_shown(deep, a)
+  digit_windows.shown_by_congruent(x.window(), a, x.unit.value(), unit)
   rough = root.unit.value()
   divisibility.divides_sum(power(p, known), rough * rough - x.unit.value(), x.unit.value() - unit)
 
-  n = quadratic.longer_root(rough, unit, p, known, count)
-  quadratic.longer_root_squares(rough, unit, p, known, count)
+  n = modular_squares.longer_root(rough, unit, p, known, count)
+  modular_squares.longer_root_squares(rough, unit, p, known, count)
   r = scaled(n, p, root.start)
   ratio.congruent_scaled_agree(n, rough, p, root.start, root.precision)
 
   end = x.start + count
   ratio.product_of_scaled(n, root.start, n, root.start, p, end)
   divisibility.divides_product(power(p, count), n * n - unit, -1)
-  shifting.shown_by_congruent(deep, a, unit, n * n)
+  digit_windows.shown_by_congruent(deep, a, unit, n * n)
   ratio.agreement_weakens(a, scaled(n * n, p, x.start), p, end, end)
   ratio.agreement_chains(r.times(r), scaled(n * n, p, x.start), a, p, end)
 }

@@ -14,7 +14,7 @@ pub spec fn is_reduced(exact: Ratio) -> Bool {
   }
 }
 
-internal proof fn reduced_by_bezout(exact: Ratio, x: Int, y: Int) {
+pub proof fn reduced_by_bezout(exact: Ratio, x: Int, y: Int) {
   require exact.bottom != 0, exact.top * x + exact.bottom * y == 1
   claim is_reduced(exact)
 
@@ -29,10 +29,10 @@ internal proof fn reduced_by_bezout(exact: Ratio, x: Int, y: Int) {
 }
 
 // Two integers, with which a claim says that a combination of two others exists.
-internal spec data Weights { x: Int, y: Int }
+pub spec data Weights { x: Int, y: Int }
 
 // Euclid's algorithm, which gives the weights that make the greatest common divisor.
-internal spec fn bezout(a: Int, b: Int) -> Weights {
+pub spec fn bezout(a: Int, b: Int) -> Weights {
   opaque
 
   decreases max(b, -b)
@@ -45,13 +45,13 @@ internal spec fn bezout(a: Int, b: Int) -> Weights {
   Weights { x: next.y, y: next.x - a / b * next.y }
 }
 
-internal spec fn gcd(a: Int, b: Int) -> Int { a * bezout(a, b).x + b * bezout(a, b).y }
+pub spec fn gcd(a: Int, b: Int) -> Int { a * bezout(a, b).x + b * bezout(a, b).y }
 
-internal proof fn gcd_step(a: Int, b: Int) {
+pub proof fn gcd_step(a: Int, b: Int) {
   claim gcd(a, b) == if b == 0 { max(a, -a) } else { gcd(b, a % b) }
 }
 
-internal proof fn gcd_divides_both(a: Int, b: Int) {
+pub proof fn gcd_divides_both(a: Int, b: Int) {
   require a != 0 or b != 0
   decreases max(b, -b)
   claim divides(gcd(a, b), a) and divides(gcd(a, b), b)
@@ -61,20 +61,20 @@ internal proof fn gcd_divides_both(a: Int, b: Int) {
   gcd_divides_both(b, a % b)
 }
 
-internal proof fn reduced_has_bezout(exact: Ratio) {
+pub proof fn reduced_has_bezout(exact: Ratio) {
   require is_reduced(exact)
   claim exact.bottom != 0 and gcd(exact.top, exact.bottom) == 1
 
   gcd_divides_both(exact.top, exact.bottom)
 }
 
-internal proof fn negating_keeps_reduced(exact: Ratio) {
+pub proof fn negating_keeps_reduced(exact: Ratio) {
   require is_reduced(exact)
   claim is_reduced(Ratio { top: -exact.top, bottom: -exact.bottom })
 }
 
 // Dividing by the greatest common divisor leaves no common factor.
-internal proof fn canceling_reduces(a: Int, b: Int, rest: Ratio) {
+pub proof fn canceling_reduces(a: Int, b: Int, rest: Ratio) {
   require b != 0, a == rest.top * gcd(a, b), b == rest.bottom * gcd(a, b)
   claim is_reduced(rest)
 
@@ -91,7 +91,7 @@ proof fn reduced_bottom_is_least(a: Ratio, b: Ratio) {
   prove b.bottom == a.bottom * (b.top * weights.x + b.bottom * weights.y)
 }
 
-internal proof fn reduced_form_is_unique(a: Ratio, b: Ratio) {
+pub proof fn reduced_form_is_unique(a: Ratio, b: Ratio) {
   require is_reduced(a), is_reduced(b), a.bottom >= 1, b.bottom >= 1, cross(a, b) == 0
   claim a == b
 
@@ -114,7 +114,7 @@ proof fn divisor_of_power(divisor: Int, p: Int, count: Int) {
 }
 
 // If the parts combine to a power of p, then only p could divide both.
-internal proof fn reduced_by_power(exact: Ratio, x: Int, y: Int, p: Int, count: Int) {
+pub proof fn reduced_by_power(exact: Ratio, x: Int, y: Int, p: Int, count: Int) {
   require is_prime(p), exact.bottom != 0, exact.top * x + exact.bottom * y == power(p, count)
   require not (divides(p, exact.top) and divides(p, exact.bottom))
   claim is_reduced(exact)

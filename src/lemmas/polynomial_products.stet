@@ -3,13 +3,13 @@
 import big { power }
 import ./ratio { Ratio }
 
-internal spec fn term(f: [Int], at: Int) -> Int {
+pub spec fn term(f: [Int], at: Int) -> Int {
   if 0 <= at < f.size { f[at] } else { 0 }
 }
 
 // The value at x of the coefficients in `from..end`, by Horner's rule, with the denominator
 // cleared.
-internal spec fn cleared(f: [Int], x: Ratio, from: Int, end: Int) -> Int {
+pub spec fn cleared(f: [Int], x: Ratio, from: Int, end: Int) -> Int {
   decreases max(end - from, 0)
 
   if from >= end { return 0 }
@@ -17,14 +17,14 @@ internal spec fn cleared(f: [Int], x: Ratio, from: Int, end: Int) -> Int {
 }
 
 // The coefficient of x^degree in the product, without the terms of f below `from`.
-internal spec fn convolution(f: [Int], g: [Int], degree: Int, from: Int) -> Int {
+pub spec fn convolution(f: [Int], g: [Int], degree: Int, from: Int) -> Int {
   decreases max(f.size - from, 0)
 
   if from >= f.size { return 0 }
   term(f, from) * term(g, degree - from) + convolution(f, g, degree, from + 1)
 }
 
-internal proof fn high_terms_add_nothing(f: [Int], g: [Int], degree: Int, from: Int) {
+pub proof fn high_terms_add_nothing(f: [Int], g: [Int], degree: Int, from: Int) {
   require from > degree or from >= f.size or g.size == 0
   decreases max(f.size - from, 0)
   claim convolution(f, g, degree, from) == 0
@@ -32,7 +32,7 @@ internal proof fn high_terms_add_nothing(f: [Int], g: [Int], degree: Int, from: 
   if from < f.size { high_terms_add_nothing(f, g, degree, from + 1) }
 }
 
-internal proof fn low_terms_add_nothing(f: [Int], g: [Int], degree: Int, from: Int) {
+pub proof fn low_terms_add_nothing(f: [Int], g: [Int], degree: Int, from: Int) {
   require 0 <= from <= max(degree + 1 - g.size, 0)
   decreases from
   claim convolution(f, g, degree, from) == convolution(f, g, degree, 0)
@@ -41,7 +41,7 @@ internal proof fn low_terms_add_nothing(f: [Int], g: [Int], degree: Int, from: I
 }
 
 // The coefficients of the product, without the terms of f below `from`.
-internal spec fn multiplied(f: [Int], g: [Int], from: Int) -> [Int] {
+pub spec fn multiplied(f: [Int], g: [Int], from: Int) -> [Int] {
   opaque
 
   claim result.size == max(f.size + g.size - 1, 0)
@@ -50,7 +50,7 @@ internal spec fn multiplied(f: [Int], g: [Int], from: Int) -> [Int] {
   range_list(0, max(f.size + g.size - 1, 0)).map(degree => convolution(f, g, degree, from))
 }
 
-internal proof fn padding_scales(f: [Int], x: Ratio, from: Int, end: Int) {
+pub proof fn padding_scales(f: [Int], x: Ratio, from: Int, end: Int) {
   require end >= f.size
   decreases max(end - from, 0)
   claim cleared(f, x, from, end) == power(x.bottom, end - f.size) * cleared(f, x, from, f.size)
@@ -76,7 +76,7 @@ proof fn term_adds_multiple(f: [Int], g: [Int], x: Ratio, at: Int, from: Int) {
   }
 }
 
-internal proof fn values_multiply(f: [Int], g: [Int], x: Ratio, from: Int) {
+pub proof fn values_multiply(f: [Int], g: [Int], x: Ratio, from: Int) {
   spec end = f.size + g.size - 1
 
   require from >= 0

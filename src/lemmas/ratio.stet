@@ -52,7 +52,7 @@ pub spec fn Ratio.starts_at(self, p: Int, place: Int) -> Bool {
   @bottom != 0 and @top != 0 and order(p, @top) - order(p, @bottom) == place
 }
 
-internal proof fn agreement_weakens(a: Ratio, b: Ratio, p: Int, high: Int, low: Int) {
+pub proof fn agreement_weakens(a: Ratio, b: Ratio, p: Int, high: Int, low: Int) {
   require agree(a, b, p, high), low <= high
   claim agree(a, b, p, low) and agree(b, a, p, low)
   claim is_prime(p) and a.bottom != 0 and b.bottom != 0
@@ -60,7 +60,7 @@ internal proof fn agreement_weakens(a: Ratio, b: Ratio, p: Int, high: Int, low: 
   order_of_sum(p, cross(b, a), cross(a, b), -1, 0, 0, order(p, cross(a, b)))
 }
 
-internal proof fn agreement_chains(a: Ratio, b: Ratio, c: Ratio, p: Int, precision: Int) {
+pub proof fn agreement_chains(a: Ratio, b: Ratio, c: Ratio, p: Int, precision: Int) {
   require agree(a, b, p, precision), agree(b, c, p, precision)
   claim agree(a, c, p, precision)
 
@@ -69,7 +69,7 @@ internal proof fn agreement_chains(a: Ratio, b: Ratio, c: Ratio, p: Int, precisi
   order_of_product(p, cross(a, c), b.bottom)
 }
 
-internal proof fn zeros_agree(a: Ratio, b: Ratio, p: Int, precision: Int) {
+pub proof fn zeros_agree(a: Ratio, b: Ratio, p: Int, precision: Int) {
   require is_prime(p), a.is_zero_below(p, precision), b.is_zero_below(p, precision)
   claim agree(a, b, p, precision)
 
@@ -79,7 +79,7 @@ internal proof fn zeros_agree(a: Ratio, b: Ratio, p: Int, precision: Int) {
 }
 
 // Adding a number changes no digit below its first.
-internal proof fn zeros_of_sum(a: Ratio, b: Ratio, p: Int, place: Int) {
+pub proof fn zeros_of_sum(a: Ratio, b: Ratio, p: Int, place: Int) {
   spec sum = a.plus(b)
 
   require is_prime(p)
@@ -102,7 +102,7 @@ internal proof fn zeros_of_sum(a: Ratio, b: Ratio, p: Int, place: Int) {
   }
 }
 
-internal proof fn zeros_of_product(a: Ratio, m: Int, b: Ratio, n: Int, p: Int) {
+pub proof fn zeros_of_product(a: Ratio, m: Int, b: Ratio, n: Int, p: Int) {
   require is_prime(p), a.is_zero_below(p, m), b.is_zero_below(p, n)
   claim a.times(b).is_zero_below(p, m + n)
 
@@ -110,7 +110,7 @@ internal proof fn zeros_of_product(a: Ratio, m: Int, b: Ratio, n: Int, p: Int) {
   order_of_product(p, a.bottom, b.bottom)
 }
 
-internal proof fn agreement_keeps_zeros(a: Ratio, b: Ratio, p: Int, precision: Int, place: Int) {
+pub proof fn agreement_keeps_zeros(a: Ratio, b: Ratio, p: Int, precision: Int, place: Int) {
   require agree(a, b, p, precision), b.is_zero_below(p, place), place <= precision
   claim a.is_zero_below(p, place)
 
@@ -119,7 +119,7 @@ internal proof fn agreement_keeps_zeros(a: Ratio, b: Ratio, p: Int, precision: I
   order_of_product(p, a.top, b.bottom)
 }
 
-internal proof fn agreement_keeps_start(a: Ratio, b: Ratio, p: Int, precision: Int, start: Int) {
+pub proof fn agreement_keeps_start(a: Ratio, b: Ratio, p: Int, precision: Int, start: Int) {
   require agree(a, b, p, precision), b.starts_at(p, start), start < precision
   claim a.starts_at(p, start)
 
@@ -128,14 +128,14 @@ internal proof fn agreement_keeps_start(a: Ratio, b: Ratio, p: Int, precision: I
   if a.is_zero_below(p, start + 1) { agreement_keeps_zeros(b, a, p, precision, start + 1) }
 }
 
-internal proof fn negations_agree(a: Ratio, x: Ratio, p: Int, precision: Int) {
+pub proof fn negations_agree(a: Ratio, x: Ratio, p: Int, precision: Int) {
   require agree(a, x, p, precision)
   claim agree(a.negated(), x.negated(), p, precision)
 
   order_of_sum(p, cross(a.negated(), x.negated()), cross(a, x), -1, 0, 0, order(p, cross(a, x)))
 }
 
-internal proof fn sums_agree(a: Ratio, x: Ratio, b: Ratio, y: Ratio, p: Int, precision: Int) {
+pub proof fn sums_agree(a: Ratio, x: Ratio, b: Ratio, y: Ratio, p: Int, precision: Int) {
   require agree(a, x, p, precision), agree(b, y, p, precision)
   claim agree(a.plus(b), x.plus(y), p, precision)
 
@@ -149,14 +149,7 @@ internal proof fn sums_agree(a: Ratio, x: Ratio, b: Ratio, y: Ratio, p: Int, pre
 }
 
 // Multiplying by a number that's zero below `place` moves an agreement up by that many places.
-internal proof fn products_agree(
-  a: Ratio,
-  x: Ratio,
-  factor: Ratio,
-  p: Int,
-  precision: Int,
-  place: Int,
-) {
+pub proof fn products_agree(a: Ratio, x: Ratio, factor: Ratio, p: Int, precision: Int, place: Int) {
   require agree(a, x, p, precision), factor.is_zero_below(p, place)
   claim agree(a.times(factor), x.times(factor), p, precision + place)
 
@@ -169,7 +162,7 @@ internal proof fn products_agree(
   order_of_sum(p, gap, cross(a, x), factor.top * factor.bottom, 0, 0, count)
 }
 
-internal proof fn inverses_agree(a: Ratio, x: Ratio, p: Int, precision: Int, start: Int) {
+pub proof fn inverses_agree(a: Ratio, x: Ratio, p: Int, precision: Int, start: Int) {
   require agree(a, x, p, precision), x.starts_at(p, start), start < precision
   claim agree(a.inverted(), x.inverted(), p, precision - 2 * start)
 
@@ -177,12 +170,12 @@ internal proof fn inverses_agree(a: Ratio, x: Ratio, p: Int, precision: Int, sta
   order_of_sum(p, cross(a.inverted(), x.inverted()), cross(a, x), -1, 0, 0, order(p, cross(a, x)))
 }
 
-internal proof fn raised_exponents_add(a: Ratio, m: Int, n: Int) {
+pub proof fn raised_exponents_add(a: Ratio, m: Int, n: Int) {
   require m >= 0, n >= 0
   claim a.raised(m).times(a.raised(n)) == a.raised(m + n)
 }
 
-internal proof fn start_of_scaled(n: Int, p: Int, exponent: Int) {
+pub proof fn start_of_scaled(n: Int, p: Int, exponent: Int) {
   require is_prime(p)
   claim scaled(n, p, exponent).is_zero_below(p, exponent + order(p, n))
   claim divides(p, n) or scaled(n, p, exponent).starts_at(p, exponent)
@@ -204,14 +197,14 @@ proof fn three_exponents_add(p: Int, a: Int, b: Int, c: Int) {
   claim power(p, a) * power(p, b) * power(p, c) == power(p, max(a, 0) + max(b, 0) + max(c, 0))
 }
 
-internal proof fn product_of_scaled(a: Int, m: Int, b: Int, n: Int, p: Int, precision: Int) {
+pub proof fn product_of_scaled(a: Int, m: Int, b: Int, n: Int, p: Int, precision: Int) {
   require is_prime(p)
   claim agree(scaled(a, p, m).times(scaled(b, p, n)), scaled(a * b, p, m + n), p, precision)
 
   signed_exponents_add(p, m, n)
 }
 
-internal proof fn sum_of_scaled(a: Int, b: Int, p: Int, exponent: Int, precision: Int) {
+pub proof fn sum_of_scaled(a: Int, b: Int, p: Int, exponent: Int, precision: Int) {
   require is_prime(p)
   claim agree(
     scaled(a, p, exponent).plus(scaled(b, p, exponent)),
@@ -222,14 +215,14 @@ internal proof fn sum_of_scaled(a: Int, b: Int, p: Int, exponent: Int, precision
 }
 
 // Factors of p can be moved between an integer and its exponent.
-internal proof fn rescaling_agrees(n: Int, p: Int, low: Int, high: Int, precision: Int) {
+pub proof fn rescaling_agrees(n: Int, p: Int, low: Int, high: Int, precision: Int) {
   require is_prime(p), low <= high
   claim agree(scaled(n * power(p, high - low), p, low), scaled(n, p, high), p, precision)
 
   signed_exponents_add(p, high - low, low)
 }
 
-internal proof fn congruent_scaled_agree(a: Int, b: Int, p: Int, exponent: Int, precision: Int) {
+pub proof fn congruent_scaled_agree(a: Int, b: Int, p: Int, exponent: Int, precision: Int) {
   require is_prime(p), divides(power(p, precision - exponent), a - b)
   claim agree(scaled(a, p, exponent), scaled(b, p, exponent), p, precision)
 
@@ -240,7 +233,7 @@ internal proof fn congruent_scaled_agree(a: Int, b: Int, p: Int, exponent: Int, 
   order_of_sum(p, gap, a - b, power(p, exponent) * power(p, -exponent), 0, 0, count)
 }
 
-internal proof fn inverse_of_scaled(unit: Int, inverse: Int, p: Int, exponent: Int, count: Int) {
+pub proof fn inverse_of_scaled(unit: Int, inverse: Int, p: Int, exponent: Int, count: Int) {
   require is_prime(p), not divides(p, unit), divides(power(p, count), unit * inverse - 1)
   claim agree(
     scaled(unit, p, exponent).inverted(),
@@ -258,7 +251,7 @@ internal proof fn inverse_of_scaled(unit: Int, inverse: Int, p: Int, exponent: I
 }
 
 // `exact` is p^start * top/bottom, and top/bottom is congruent to `unit`.
-internal proof fn fraction_agrees(
+pub proof fn fraction_agrees(
   exact: Ratio,
   p: Int,
   top: Int,

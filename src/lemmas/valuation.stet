@@ -22,7 +22,7 @@ pub spec fn order(p: Int, n: Int) -> Int {
 }
 
 // What's left of n without its factors of p.
-internal spec fn unit_part(p: Int, n: Int) -> Int {
+pub spec fn unit_part(p: Int, n: Int) -> Int {
   opaque
 
   decreases max(n, -n)
@@ -30,7 +30,7 @@ internal spec fn unit_part(p: Int, n: Int) -> Int {
   if p < 2 or n == 0 or n % p != 0 { n } else { unit_part(p, n / p) }
 }
 
-internal proof fn splits_by_order(p: Int, n: Int) {
+pub proof fn splits_by_order(p: Int, n: Int) {
   require p >= 2, n != 0
   decreases max(n, -n)
   claim n == power(p, order(p, n)) * unit_part(p, n) and not divides(p, unit_part(p, n))
@@ -38,7 +38,7 @@ internal proof fn splits_by_order(p: Int, n: Int) {
   if n % p == 0 { splits_by_order(p, n / p) }
 }
 
-internal proof fn order_of_split(p: Int, n: Int, count: Int, rest: Int) {
+pub proof fn order_of_split(p: Int, n: Int, count: Int, rest: Int) {
   require p >= 2, count >= 0, n == power(p, count) * rest, not divides(p, rest)
   decreases count
   claim n != 0 and order(p, n) == count
@@ -49,7 +49,7 @@ internal proof fn order_of_split(p: Int, n: Int, count: Int, rest: Int) {
   }
 }
 
-internal proof fn order_of_power(p: Int, count: Int) {
+pub proof fn order_of_power(p: Int, count: Int) {
   require p >= 2
   claim order(p, power(p, count)) == max(count, 0)
 }
@@ -63,7 +63,7 @@ proof fn euclids_lemma_for_digit(p: Int, digit: Int, n: Int) {
   if digit > 1 { euclids_lemma_for_digit(p, p % digit, n) }
 }
 
-internal proof fn euclids_lemma(p: Int, a: Int, b: Int) {
+pub proof fn euclids_lemma(p: Int, a: Int, b: Int) {
   require is_prime(p), divides(p, a * b), not divides(p, a)
   claim divides(p, b)
 
@@ -74,14 +74,14 @@ internal proof fn euclids_lemma(p: Int, a: Int, b: Int) {
   }
 }
 
-internal proof fn product_of_units(p: Int, a: Int, b: Int) {
+pub proof fn product_of_units(p: Int, a: Int, b: Int) {
   require is_prime(p)
   claim divides(p, a) or divides(p, b) or not divides(p, a * b)
 
   if divides(p, a * b) and not divides(p, a) { euclids_lemma(p, a, b) }
 }
 
-internal proof fn order_of_product(p: Int, a: Int, b: Int) {
+pub proof fn order_of_product(p: Int, a: Int, b: Int) {
   require is_prime(p)
   claim (a * b == 0) == (a == 0 or b == 0)
   claim a * b == 0 or order(p, a * b) == order(p, a) + order(p, b)
@@ -97,7 +97,7 @@ internal proof fn order_of_product(p: Int, a: Int, b: Int) {
   }
 }
 
-internal proof fn power_divides_by_order(p: Int, n: Int, count: Int) {
+pub proof fn power_divides_by_order(p: Int, n: Int, count: Int) {
   require is_prime(p)
   claim divides(power(p, count), n) == (n == 0 or order(p, n) >= count)
 
@@ -111,7 +111,7 @@ internal proof fn power_divides_by_order(p: Int, n: Int, count: Int) {
 }
 
 // A sum of two products has at least as many factors of p as the one with fewer.
-internal proof fn order_of_sum(p: Int, sum: Int, a: Int, b: Int, c: Int, d: Int, count: Int) {
+pub proof fn order_of_sum(p: Int, sum: Int, a: Int, b: Int, c: Int, d: Int, count: Int) {
   require is_prime(p), sum == a * b + c * d
   require a == 0 or b == 0 or order(p, a) + order(p, b) >= count
   require c == 0 or d == 0 or order(p, c) + order(p, d) >= count

@@ -3,19 +3,19 @@
 
 import big { power }
 import ./divisibility { divides }
+import ./fermat
 import ./ratio { Ratio, agree, agreement_chains, agreement_weakens, scaled }
 import ./valuation { is_prime, order, unit_part }
-import ./fermat
 
 // The `count` digits of a fraction from place -shift on, with none below them.
-internal spec data Window { p: Int, shift: Int, count: Int }
+pub spec data Window { p: Int, shift: Int, count: Int }
 
 // Whether the fraction's digits in the window are the lowest digits of n.
-internal spec fn Window.shows(self, exact: Ratio, n: Int) -> Bool {
+pub spec fn Window.shows(self, exact: Ratio, n: Int) -> Bool {
   @count >= 0 and agree(exact, scaled(n, @p, -@shift), @p, @count - @shift)
 }
 
-internal proof fn nothing_below(window: Window, exact: Ratio, n: Int) {
+pub proof fn nothing_below(window: Window, exact: Ratio, n: Int) {
   spec p = window.p
 
   require window.shows(exact, n)
@@ -28,7 +28,7 @@ internal proof fn nothing_below(window: Window, exact: Ratio, n: Int) {
   ratio.agreement_keeps_zeros(exact, scaled(n, p, -window.shift), p, -window.shift, -window.shift)
 }
 
-internal proof fn shows_sum(window: Window, a: Ratio, m: Int, b: Ratio, n: Int) {
+pub proof fn shows_sum(window: Window, a: Ratio, m: Int, b: Ratio, n: Int) {
   require window.shows(a, m), window.shows(b, n)
   claim window.shows(a.plus(b), m + n)
 
@@ -43,7 +43,7 @@ internal proof fn shows_sum(window: Window, a: Ratio, m: Int, b: Ratio, n: Int) 
   )
 }
 
-internal proof fn shows_product(window: Window, a: Ratio, m: Int, shift: Int, b: Ratio, n: Int) {
+pub proof fn shows_product(window: Window, a: Ratio, m: Int, shift: Int, b: Ratio, n: Int) {
   require window.shows(a, m), Window { ..window, shift }.shows(b, n)
   claim Window { ..window, shift: window.shift + shift }.shows(a.times(b), m * n)
 
@@ -70,7 +70,7 @@ proof fn scaled_agree_if_congruent(window: Window, m: Int, n: Int) {
 }
 
 // The integers that show a fraction's digits are those with the same `count` lowest digits.
-internal proof fn shown_by_congruent(window: Window, exact: Ratio, m: Int, n: Int) {
+pub proof fn shown_by_congruent(window: Window, exact: Ratio, m: Int, n: Int) {
   require window.shows(exact, m)
   claim window.shows(exact, n) == divides(power(window.p, window.count), m - n)
 
@@ -81,7 +81,7 @@ internal proof fn shown_by_congruent(window: Window, exact: Ratio, m: Int, n: In
   if agree(exact, y, p, end) { agreement_chains(x, exact, y, p, end) }
 }
 
-internal proof fn shown_as_zero(window: Window, exact: Ratio, n: Int) {
+pub proof fn shown_as_zero(window: Window, exact: Ratio, n: Int) {
   require window.shows(exact, n)
   claim exact.is_zero_below(window.p, window.count - window.shift)
     == divides(power(window.p, window.count), n)
@@ -94,7 +94,7 @@ internal proof fn shown_as_zero(window: Window, exact: Ratio, n: Int) {
 }
 
 // The inverse of a unit modulo p^count, by Fermat's little theorem and then Newton's method.
-internal spec fn inverse_of(unit: Int, p: Int, count: Int) -> Int {
+pub spec fn inverse_of(unit: Int, p: Int, count: Int) -> Int {
   opaque
 
   decreases max(count, 0)
@@ -104,7 +104,7 @@ internal spec fn inverse_of(unit: Int, p: Int, count: Int) -> Int {
   rough * (2 - unit * rough)
 }
 
-internal proof fn inverse_inverts(unit: Int, p: Int, count: Int) {
+pub proof fn inverse_inverts(unit: Int, p: Int, count: Int) {
   require is_prime(p), not divides(p, unit)
   decreases max(count, 0)
   claim divides(power(p, count), unit * inverse_of(unit, p, count) - 1)
@@ -117,7 +117,7 @@ internal proof fn inverse_inverts(unit: Int, p: Int, count: Int) {
 }
 
 // An integer that shows the fraction's digits.
-internal spec fn Window.digits_of(self, exact: Ratio) -> Int {
+pub spec fn Window.digits_of(self, exact: Ratio) -> Int {
   opaque
 
   if exact.top == 0 { return 0 }
@@ -126,7 +126,7 @@ internal spec fn Window.digits_of(self, exact: Ratio) -> Int {
     * power(@p, zeros)
 }
 
-internal proof fn digits_are_shown(window: Window, exact: Ratio) {
+pub proof fn digits_are_shown(window: Window, exact: Ratio) {
   spec p = window.p
 
   require is_prime(p), window.count >= 0, exact.is_zero_below(p, -window.shift)

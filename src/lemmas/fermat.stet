@@ -4,7 +4,7 @@ import big { power }
 import ./divisibility { divides, divides_product, divides_sum }
 import ./valuation { euclids_lemma, is_prime }
 
-internal proof fn power_of_power(base: Int, m: Int, n: Int) {
+pub proof fn power_of_power(base: Int, m: Int, n: Int) {
   require m >= 0, n >= 0
   decreases n
   claim power(power(base, m), n) == power(base, m * n)
@@ -15,7 +15,7 @@ internal proof fn power_of_power(base: Int, m: Int, n: Int) {
   }
 }
 
-internal proof fn congruent_powers(modulus: Int, a: Int, b: Int, n: Int) {
+pub proof fn congruent_powers(modulus: Int, a: Int, b: Int, n: Int) {
   require divides(modulus, a - b)
   decreases max(n, 0)
   claim divides(modulus, power(a, n) - power(b, n))
@@ -24,7 +24,7 @@ internal proof fn congruent_powers(modulus: Int, a: Int, b: Int, n: Int) {
 }
 
 // One step of raising to a power, from the exponent's lowest bit up.
-internal proof fn square_and_multiply(product: Int, square: Int, rest: Int, modulus: Int) {
+pub proof fn square_and_multiply(product: Int, square: Int, rest: Int, modulus: Int) {
   spec next_product = if rest % 2 == 1 { product * square % modulus } else { product }
   spec next_square = square * square % modulus
 
@@ -143,7 +143,7 @@ proof fn prime_power_keeps_digit(a: Int, p: Int) {
   middle_terms_vanish(b, p, p - 1)
 }
 
-internal proof fn fermats_little_theorem(a: Int, p: Int) {
+pub proof fn fermats_little_theorem(a: Int, p: Int) {
   require is_prime(p), not divides(p, a)
   claim divides(p, power(a, p - 1) - 1)
 
@@ -152,7 +152,7 @@ internal proof fn fermats_little_theorem(a: Int, p: Int) {
 }
 
 // Modulo a prime, 1 has no square roots but 1 and -1.
-internal proof fn square_root_of_one(a: Int, half: Int, p: Int) {
+pub proof fn square_root_of_one(a: Int, half: Int, p: Int) {
   require is_prime(p), half >= 0, divides(p, power(a, 2 * half) - 1)
   claim divides(p, power(a, half) - 1) or divides(p, power(a, half) + 1)
 

@@ -1,9 +1,9 @@
 // Squares modulo the powers of a prime, for claims and proofs. Nothing here runs.
 
 import big { power }
+import ./digit_windows
 import ./divisibility { Whole, divides, divides_sum }
 import ./valuation { is_prime }
-import ./shifting
 
 // How many more digits a square has than it settles of its root. That's the power of p in 2.
 pub spec fn lost_digits(p: Int) -> Int {
@@ -11,16 +11,16 @@ pub spec fn lost_digits(p: Int) -> Int {
 }
 
 // How many of a unit's digits settle whether it's a square.
-internal spec fn deciding_digits(p: Int) -> Int {
+pub spec fn deciding_digits(p: Int) -> Int {
   if p == 2 { 3 } else { 1 }
 }
 
 // Whether n^2 has the unit's lowest `count` digits.
-internal spec fn squares_to(n: Int, unit: Int, p: Int, count: Int) -> Bool {
+pub spec fn squares_to(n: Int, unit: Int, p: Int, count: Int) -> Bool {
   divides(power(p, count), n * n - unit)
 }
 
-internal spec fn has_no_square_root(unit: Int, p: Int, count: Int) -> Bool {
+pub spec fn has_no_square_root(unit: Int, p: Int, count: Int) -> Bool {
   every n: Whole { not squares_to(n.value, unit, p, count) }
 }
 
@@ -29,19 +29,19 @@ pub spec fn precedes_negation(n: Int, p: Int) -> Bool {
   if p == 2 { n.floor_mod(4) == 1 } else { 2 * n.floor_mod(p) < p }
 }
 
-internal proof fn congruent_keeps_order(m: Int, n: Int, p: Int, count: Int) {
+pub proof fn congruent_keeps_order(m: Int, n: Int, p: Int, count: Int) {
   require p >= 2, count > lost_digits(p), divides(power(p, count), m - n), precedes_negation(n, p)
   claim precedes_negation(m, p)
 
   same_remainder(m, n, if p == 2 { 4 } else { p })
 }
 
-internal proof fn same_remainder(m: Int, n: Int, modulus: Int) {
+pub proof fn same_remainder(m: Int, n: Int, modulus: Int) {
   require divides(modulus, m - n)
   claim m.floor_mod(modulus) == n.floor_mod(modulus)
 }
 
-internal proof fn odd_square_is_one(unit: Int, n: Int) {
+pub proof fn odd_square_is_one(unit: Int, n: Int) {
   require not divides(2, unit), squares_to(n, unit, 2, 3)
   claim divides(8, unit - 1)
 
@@ -49,7 +49,7 @@ internal proof fn odd_square_is_one(unit: Int, n: Int) {
   prove divides(8, n * n - 1)
 }
 
-internal proof fn root_is_unit(n: Int, unit: Int, p: Int, count: Int) {
+pub proof fn root_is_unit(n: Int, unit: Int, p: Int, count: Int) {
   require p >= 2, count >= 1, squares_to(n, unit, p, count), not divides(p, unit)
   claim not divides(p, n)
 
@@ -57,24 +57,24 @@ internal proof fn root_is_unit(n: Int, unit: Int, p: Int, count: Int) {
 }
 
 // The derivative of x^2 at a unit has just the factors of p that 2 has.
-internal proof fn zeros_of_double(n: Int, p: Int) {
+pub proof fn zeros_of_double(n: Int, p: Int) {
   require is_prime(p), not divides(p, n)
   claim valuation.order(p, 2 * n) == lost_digits(p)
 
   if p != 2 { valuation.product_of_units(p, 2, n) }
 }
 
-internal proof fn short_square_is_one(unit: Int, count: Int) {
+pub proof fn short_square_is_one(unit: Int, count: Int) {
   require 1 <= count <= 2, 0 <= unit < power(2, count), not divides(2, unit)
   claim unit == 1 or has_no_square_root(unit, 2, count)
 }
 
-internal proof fn more_digits_give_no_root(unit: Int, p: Int, count: Int) {
+pub proof fn more_digits_give_no_root(unit: Int, p: Int, count: Int) {
   require p >= 2, count >= deciding_digits(p)
   claim if has_no_square_root(unit, p, deciding_digits(p)) { has_no_square_root(unit, p, count) }
 }
 
-internal proof fn congruent_keeps_square(m: Int, n: Int, unit: Int, p: Int, count: Int) {
+pub proof fn congruent_keeps_square(m: Int, n: Int, unit: Int, p: Int, count: Int) {
   require p >= 2, count >= deciding_digits(p), squares_to(n, unit, p, count)
   require divides(power(p, count - lost_digits(p)), m - n)
   claim squares_to(m, unit, p, count)
@@ -85,7 +85,7 @@ internal proof fn congruent_keeps_square(m: Int, n: Int, unit: Int, p: Int, coun
 }
 
 // The difference of the squares is (m - n)(m + n), and those two share only the factors of p in 2n.
-internal proof fn roots_differ_by_sign(m: Int, n: Int, unit: Int, p: Int, count: Int) {
+pub proof fn roots_differ_by_sign(m: Int, n: Int, unit: Int, p: Int, count: Int) {
   spec settled = count - lost_digits(p)
 
   require is_prime(p), not divides(p, unit), count >= 1
@@ -108,7 +108,7 @@ internal proof fn roots_differ_by_sign(m: Int, n: Int, unit: Int, p: Int, count:
 // A step of Newton's method, from a square with `known` of the unit's digits to one with one more.
 spec fn next_root(n: Int, unit: Int, p: Int, known: Int) -> Int {
   error = divisibility.cofactor(power(p, known), n * n - unit)
-  per_slope = shifting.inverse_of(if p == 2 { n } else { 2 * n }, p, 1)
+  per_slope = digit_windows.inverse_of(if p == 2 { n } else { 2 * n }, p, 1)
   n - error * per_slope * power(p, known - lost_digits(p))
 }
 
@@ -122,8 +122,8 @@ proof fn next_root_squares(n: Int, unit: Int, p: Int, known: Int) {
 
   slope = if p == 2 { n } else { 2 * n }
   valuation.product_of_units(p, 2, n)
-  shifting.inverse_inverts(slope, p, 1)
-  per_slope = shifting.inverse_of(slope, p, 1)
+  digit_windows.inverse_inverts(slope, p, 1)
+  per_slope = digit_windows.inverse_of(slope, p, 1)
   step = n - next
 
   // The tangent takes away the error's lowest digit, and the step's square is beyond that digit.
@@ -135,7 +135,7 @@ proof fn next_root_squares(n: Int, unit: Int, p: Int, known: Int) {
 }
 
 // Goes on until the square has `count` of the unit's digits.
-internal spec fn longer_root(n: Int, unit: Int, p: Int, known: Int, count: Int) -> Int {
+pub spec fn longer_root(n: Int, unit: Int, p: Int, known: Int, count: Int) -> Int {
   opaque
 
   decreases max(count - known, 0)
@@ -145,7 +145,7 @@ internal spec fn longer_root(n: Int, unit: Int, p: Int, known: Int, count: Int) 
 }
 
 // Hensel's lemma for a square root, where the unit may be any integer that a proof can name.
-internal proof fn longer_root_squares(n: Int, unit: Int, p: Int, known: Int, count: Int) {
+pub proof fn longer_root_squares(n: Int, unit: Int, p: Int, known: Int, count: Int) {
   spec root = longer_root(n, unit, p, known, count)
   spec settled = known - lost_digits(p)
 

@@ -10,7 +10,7 @@ pub spec fn divides(divisor: Int, n: Int) -> Bool {
   divisor > 0 and n % divisor == 0
 }
 
-internal spec fn cofactor(divisor: Int, n: Int) -> Int {
+pub spec fn cofactor(divisor: Int, n: Int) -> Int {
   opaque
 
   claim if divides(divisor, n) { divisor > 0 and n == divisor * result }
@@ -18,50 +18,50 @@ internal spec fn cofactor(divisor: Int, n: Int) -> Int {
   if divisor > 0 { n / divisor } else { 0 }
 }
 
-internal proof fn divides_multiple(divisor: Int, n: Int, times: Int) {
+pub proof fn divides_multiple(divisor: Int, n: Int, times: Int) {
   require divisor > 0, n == divisor * times
   claim divides(divisor, n)
 }
 
-internal proof fn divides_sum(divisor: Int, a: Int, b: Int) {
+pub proof fn divides_sum(divisor: Int, a: Int, b: Int) {
   require divides(divisor, a), divides(divisor, b)
   claim divides(divisor, a + b) and divides(divisor, a - b)
 }
 
-internal proof fn divides_product(divisor: Int, n: Int, factor: Int) {
+pub proof fn divides_product(divisor: Int, n: Int, factor: Int) {
   require divides(divisor, n)
   claim divides(divisor, n * factor)
 }
 
-internal proof fn congruent_products(modulus: Int, a: Int, new_a: Int, b: Int, new_b: Int) {
+pub proof fn congruent_products(modulus: Int, a: Int, new_a: Int, b: Int, new_b: Int) {
   require divides(modulus, a - new_a), divides(modulus, b - new_b)
   claim divides(modulus, a * b - new_a * new_b)
 }
 
-internal proof fn small_multiple_is_zero(divisor: Int, n: Int) {
+pub proof fn small_multiple_is_zero(divisor: Int, n: Int) {
   require -divisor < n < divisor
   claim divides(divisor, n) == (n == 0)
 }
 
-internal proof fn powers_grow(p: Int, low: Int, high: Int) {
+pub proof fn powers_grow(p: Int, low: Int, high: Int) {
   require p >= 2
   claim low > high or power(p, low) <= power(p, high)
 }
 
-internal proof fn lower_power_divides(p: Int, low: Int, high: Int, n: Int) {
+pub proof fn lower_power_divides(p: Int, low: Int, high: Int, n: Int) {
   require p >= 2, 0 <= low <= high, divides(power(p, high), n)
   claim divides(power(p, low), n)
 }
 
 // The same, for exponents of any sign.
-internal proof fn fewer_factors(p: Int, high: Int, low: Int, n: Int) {
+pub proof fn fewer_factors(p: Int, high: Int, low: Int, n: Int) {
   require p >= 2, low <= high, divides(power(p, high), n)
   claim divides(power(p, low), n)
 
   if low > 0 { lower_power_divides(p, low, high, n) }
 }
 
-internal proof fn factors_add(p: Int, m: Int, a: Int, n: Int, b: Int) {
+pub proof fn factors_add(p: Int, m: Int, a: Int, n: Int, b: Int) {
   require p >= 2, divides(power(p, m), a), divides(power(p, n), b)
   claim divides(power(p, m + n), a * b)
 
@@ -74,7 +74,7 @@ internal proof fn factors_add(p: Int, m: Int, a: Int, n: Int, b: Int) {
   fewer_factors(p, max(m, 0) + max(n, 0), m + n, a * b)
 }
 
-internal proof fn cancel_factors(p: Int, count: Int, n: Int, canceled: Int) {
+pub proof fn cancel_factors(p: Int, count: Int, n: Int, canceled: Int) {
   require p >= 2,
     count >= 0,
     canceled >= 0,
@@ -85,13 +85,13 @@ internal proof fn cancel_factors(p: Int, count: Int, n: Int, canceled: Int) {
   divides_multiple(power(p, count), n, cofactor(power(p, count + canceled), n * power(p, canceled)))
 }
 
-internal proof fn congruent_divides(divisor: Int, a: Int, b: Int) {
+pub proof fn congruent_divides(divisor: Int, a: Int, b: Int) {
   require divides(divisor, a - b)
   claim divides(divisor, a) == divides(divisor, b)
 }
 
 // A step of Horner's rule keeps a congruence.
-internal proof fn congruent_step(
+pub proof fn congruent_step(
   modulus: Int,
   x: Int,
   high: Int,
@@ -106,14 +106,14 @@ internal proof fn congruent_step(
   claim divides(modulus, low + x * high - reduced)
 }
 
-internal proof fn congruent_unit(p: Int, count: Int, unit: Int, reduced: Int) {
+pub proof fn congruent_unit(p: Int, count: Int, unit: Int, reduced: Int) {
   require p >= 2, count >= 1, not divides(p, unit), divides(power(p, count), unit - reduced)
   claim not divides(p, reduced)
 
   if divides(p, reduced) { divides_sum(p, unit - reduced, reduced) }
 }
 
-internal proof fn inverse_is_unit(p: Int, count: Int, unit: Int, inverse: Int) {
+pub proof fn inverse_is_unit(p: Int, count: Int, unit: Int, inverse: Int) {
   require p >= 2, count >= 1, divides(power(p, count), unit * inverse - 1)
   claim not divides(p, inverse)
 
@@ -122,12 +122,12 @@ internal proof fn inverse_is_unit(p: Int, count: Int, unit: Int, inverse: Int) {
 }
 
 // An inverse is still one if either number is replaced by a congruent one.
-internal proof fn congruent_inverse(modulus: Int, a: Int, b: Int, new_a: Int, new_b: Int) {
+pub proof fn congruent_inverse(modulus: Int, a: Int, b: Int, new_a: Int, new_b: Int) {
   require divides(modulus, a * b - 1), divides(modulus, new_a - a), divides(modulus, b - new_b)
   claim divides(modulus, new_a * new_b - 1)
 }
 
-internal proof fn newton_doubles_inverse(p: Int, half: Int, count: Int, unit: Int, rough: Int) {
+pub proof fn newton_doubles_inverse(p: Int, half: Int, count: Int, unit: Int, rough: Int) {
   require p >= 2, 0 <= count <= 2 * half, divides(power(p, half), unit * rough - 1)
   claim divides(power(p, count), unit * (rough * (2 - unit * rough)) - 1)
 
