@@ -1,10 +1,12 @@
 // A p-adic number, how to make one, and how to read its digits.
 
-part arithmetic, completeness, recovery, soundness, square_root, squaring
+part number_proofs
+part arithmetic/arithmetic, arithmetic/arithmetic_proofs
+part recovery/recover, recovery/recover_proofs
+part square_root/sqrt, square_root/sqrt_proofs
 
 import big { Integer, power }
 import ./bounds { Bounds }
-import ./euclid { Multiple, first_small_multiple, is_small_fraction_of }
 import ./fraction { Fraction }
 import ./integers { divide }
 import ./limit { check_digits, check_integer, logarithm }
@@ -13,6 +15,7 @@ import ./modular {
 }
 import ./polynomial { unit_square_root }
 import ./prime { Prime }
+import ./recovery/euclid { Multiple, first_small_multiple, is_small_fraction_of }
 import ./lemmas/coprime { gcd, is_reduced }
 import ./lemmas/digit_windows { Window }
 import ./lemmas/divisibility { Whole, divides }

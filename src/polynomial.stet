@@ -1,6 +1,7 @@
 // Polynomials with exact integer coefficients.
 
-part isolating, layers, lifting, listing, shifted, squares
+part isolating, layers, lifting, listing, shifted
+part square_root/unit_square_root, square_root/unit_square_root_proofs
 
 // These hold the proofs about lifting a root, and then those about listing them all.
 part hensel, newton, reach, roots, taylor

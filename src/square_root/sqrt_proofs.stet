@@ -119,11 +119,3 @@ proof fn root_goes_on(x: Number, root: Number, a: Ratio, depth: Int) {
   ratio.agreement_weakens(a, scaled(n * n, p, x.start), p, end, end)
   ratio.agreement_chains(r.times(r), scaled(n * n, p, x.start), a, p, end)
 }
-
-pub proof fn zero_is_matched(number: Number, zero: Ratio) {
-  require number.matches(zero), zero.top == 0
-  claim number.matches(Ratio { top: 0, bottom: 1 })
-
-  p = number.prime.value
-  ratio.agreement_chains(Ratio { top: 0, bottom: 1 }, zero, number.known(), p, number.precision)
-}

@@ -1,6 +1,88 @@
-// Why recovery finds a fraction whenever there's one within the bounds. Nothing here runs.
+// Why a recovered fraction is the only match within the bounds, and why it's found whenever there's
+// one. Nothing here runs.
 
 part of number
+
+// Two fractions that match differ by a multiple of p^needed, which the bounds leave no room for.
+proof fn matching_fractions_are_equal(
+  a: Ratio,
+  b: Ratio,
+  number: Number,
+  bounds: Bounds,
+  needed: Int,
+) {
+  spec p = number.prime.value
+  spec product = bounds.numerator.value() * bounds.denominator.value()
+
+  require number.matches(a), number.matches(b), bounds.allow(a), bounds.allow(b)
+  require power(p, needed) > 2 * product
+  require needed <= number.precision
+    or (number.start < number.precision and needed <= number.precision - 2 * number.start)
+
+  claim cross(a, b) == 0
+  ratio.agreement_weakens(b, number.known(), p, number.precision, number.precision)
+  ratio.agreement_chains(a, number.known(), b, p, number.precision)
+  if number.start < number.precision {
+    start_is_exact(a, number)
+    start_is_exact(b, number)
+  }
+
+  valuation.power_divides_by_order(p, cross(a, b), needed)
+}
+
+proof fn multiple_matches(number: Number, found: Multiple, exact: Ratio) {
+  spec p = number.prime.value
+  spec modulus = power(p, number.precision - number.start)
+  spec top = found.remainder.value()
+  spec bottom = found.factor.value()
+  spec built = Ratio {
+    top: top * power(p, max(number.start, 0)),
+    bottom: bottom * power(p, max(-number.start, 0)),
+  }
+
+  require is_prime(p), found.is_of(number.unit.value(), modulus), not divides(p, bottom)
+  require exact.bottom != 0, cross(exact, built) == 0
+
+  claim number.matches(exact)
+  ratio.fraction_agrees(
+    built,
+    p,
+    top,
+    max(number.start, 0),
+    bottom,
+    max(-number.start, 0),
+    number.unit.value(),
+    number.precision,
+  )
+  matches_through(number, exact, built)
+}
+
+// A common factor of the multiple's parts divides a power of p, and p divides neither.
+proof fn multiple_is_reduced(number: Number, found: Multiple) {
+  spec p = number.prime.value
+  spec count = number.precision - number.start
+  spec top = found.remainder.value()
+  spec bottom = found.factor.value()
+  spec built = Ratio {
+    top: top * power(p, max(number.start, 0)),
+    bottom: bottom * power(p, max(-number.start, 0)),
+  }
+
+  require count >= 1, found.is_of(number.unit.value(), power(p, count)), not divides(p, bottom)
+  require divides(gcd(top, bottom), power(p, count))
+
+  claim is_reduced(built)
+  divisibility.congruent_unit(p, count, bottom * number.unit.value(), top)
+
+  times = divisibility.cofactor(gcd(top, bottom), power(p, count))
+  weights = coprime.bezout(top, bottom)
+  x = times * weights.x * power(p, max(-number.start, 0))
+  y = times * weights.y * power(p, max(number.start, 0))
+  zeros = max(number.start, -number.start)
+  big.exponents_add(p, count, zeros)
+  prove power(p, max(number.start, 0)) * power(p, max(-number.start, 0)) == power(p, zeros)
+  coprime.reduced_by_power(built, x, y, p, count + zeros)
+}
 
 // The fraction without the factors of p in either part.
 spec fn unit_fraction(exact: Ratio, p: Int) -> Ratio {

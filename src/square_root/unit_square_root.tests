@@ -1,4 +1,4 @@
-import ./samples { PrimeChoice, chosen_prime }
+import ../samples { PrimeChoice, chosen_prime }
 
 test "a unit's square root is the first root in the list" (choice: PrimeChoice, n: i32, extra: u8) {
   prime = chosen_prime(choice)

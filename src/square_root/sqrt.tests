@@ -1,5 +1,5 @@
-import ./polynomial { Polynomial }
-import ./samples {
+import ../polynomial { Polynomial }
+import ../samples {
   FarDistance, PrimeChoice, Sample, chosen_prime, exact_product, has_digits_of, in_base, moved,
 }
 

@@ -1,4 +1,4 @@
-import ./samples { PrimeChoice, Sample, chosen_prime, five_adic }
+import ../samples { PrimeChoice, Sample, chosen_prime, five_adic }
 
 expect five_adic(-22, 7, 4).recover(Bounds(22, 7)) == Fraction(-22, 7)
 expect five_adic(-22, 7, 3).recover(Bounds(22, 7)) fails :too_few_digits(1)

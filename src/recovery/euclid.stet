@@ -1,25 +1,25 @@
 // The part of Euclid's algorithm that turns a residue into a fraction.
 
-part steps
+part euclid_proofs
 
 import big { Integer, power }
-import ./integers { divide }
-import ./lemmas/coprime { gcd }
-import ./lemmas/divisibility { divides }
-import ./lemmas/ratio { Ratio }
+import ../integers { divide }
+import ../lemmas/coprime { gcd }
+import ../lemmas/divisibility { divides }
+import ../lemmas/ratio { Ratio }
 
 // Below this many bits, plain steps cost less than working on the leading bits.
 const min_leading_bits = 64
 
 // A multiple of a residue, and what is left of it modulo a modulus.
-internal data Multiple { wraps: Integer, factor: Integer, remainder: Integer }
+pub data Multiple { wraps: Integer, factor: Integer, remainder: Integer }
 
-internal spec fn Multiple.is_of(self, residue: Int, modulus: Int) -> Bool {
+pub spec fn Multiple.is_of(self, residue: Int, modulus: Int) -> Bool {
   @remainder.value() == @wraps.value() * modulus + @factor.value() * residue
 }
 
 // Whether `exact` is remainder/factor, with both parts multiplied by the same integer.
-internal spec fn Multiple.reduces(self, exact: Ratio) -> Bool {
+pub spec fn Multiple.reduces(self, exact: Ratio) -> Bool {
   factor = @factor.value()
   factor != 0
     and exact.bottom % factor == 0
@@ -27,12 +27,7 @@ internal spec fn Multiple.reduces(self, exact: Ratio) -> Bool {
 }
 
 // Whether Wang's theorem applies to this fraction.
-internal spec fn is_small_fraction_of(
-  exact: Ratio,
-  residue: Int,
-  modulus: Int,
-  limit: Int,
-) -> Bool {
+pub spec fn is_small_fraction_of(exact: Ratio, residue: Int, modulus: Int, limit: Int) -> Bool {
   -limit <= exact.top <= limit
     and exact.bottom >= 1
     and 2 * limit * exact.bottom < modulus
@@ -50,7 +45,7 @@ spec fn Pair.is_of(self, residue: Int, modulus: Int) -> Bool {
 //
 // By Wang's theorem, if the residue is congruent to a/b, where |a| <= limit and
 // 2 * limit * b < modulus, then a/b is the result's remainder divided by its factor.
-internal fn first_small_multiple(residue: Integer, modulus: Integer, limit: Integer) -> Multiple {
+pub fn first_small_multiple(residue: Integer, modulus: Integer, limit: Integer) -> Multiple {
   proved require 0 <= residue.value() < modulus.value() and limit.value() >= 0
   claim result.is_of(residue.value(), modulus.value())
   claim 0 <= result.remainder.value() <= limit.value()

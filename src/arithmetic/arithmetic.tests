@@ -1,5 +1,5 @@
-import ./fraction { ZeroDenominator }
-import ./samples {
+import ../fraction { ZeroDenominator }
+import ../samples {
   FarDistance, PrimeChoice, Sample, chosen_prime, exact_product, exact_sum, exact_valuation,
   five_adic, has_digits_of, moved,
 }
