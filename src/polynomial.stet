@@ -1,10 +1,14 @@
 // Polynomials with exact integer coefficients.
 
-part isolating, layers, lifting, listing, shifted
+part lifting/lift_root, lifting/lift_root_proofs
+part lifting/far_seeds, lifting/far_seeds_proofs
+part lifting/shifted_polynomial, lifting/shifted_polynomial_proofs
+part lifting/dominant_term, lifting/dominant_term_proofs
+part lifting/newton, lifting/newton_proofs
+part isolating, layers, listing
 part square_root/unit_square_root, square_root/unit_square_root_proofs
 
-// These hold the proofs about lifting a root, and then those about listing them all.
-part hensel, newton, reach, roots, taylor
+// These hold the proofs about listing roots.
 part branching, catching, factoring, ordering, rational, seeding, sharing, skipping
 
 import big { Integer, power }
@@ -211,23 +215,4 @@ fn Polynomial.derivative(self) -> Polynomial {
   for degree in 1..@coefficients.size { coefficients.push(@coefficients[degree].mul_int(degree)) }
 
   Polynomial { coefficients }
-}
-
-// Returns the most factors of p in any coefficient. No root but 0 starts further from the units.
-fn Polynomial.reach(self, prime: Prime) -> Int {
-  claim if @degree() >= 0 { @has_reach(result, prime.value) }
-
-  var most = 0
-  for coefficient in @coefficients {
-    factored = factor_out(coefficient, prime) else continue
-    proof valuation.order_of_split(
-      prime.value,
-      coefficient.value(),
-      factored.count,
-      factored.rest.value(),
-    )
-    most = max(most, factored.count)
-  }
-
-  most
 }

@@ -1,4 +1,4 @@
-// A polynomial's Taylor series around a seed, for claims and proofs. Nothing here runs.
+// A shifted polynomial's Taylor series around a seed, and what divides it. Nothing here runs.
 
 part of polynomial
 

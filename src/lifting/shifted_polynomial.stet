@@ -14,6 +14,9 @@ type Shifted {
 }
   claim @original.has_floor(@floor, @prime.value, @shift, 0)
 
+// The lowest `known` digits of a p-adic integer.
+type Approximation { value: Integer, prime: Prime, known: Size }
+
 // Whether the coefficients from degree `from` on have `floor` factors of p, once they're shifted.
 spec fn Polynomial.has_floor(self, floor: Int, p: Int, shift: Int, from: Int) -> Bool {
   floor == 0 or every at in from..@coefficients.size {

@@ -1,6 +1,6 @@
-import ./fraction { Fraction }
-import ./number { max_place }
-import ./samples {
+import ../fraction { Fraction }
+import ../number { max_place }
+import ../samples {
   FarDistance, PrimeChoice, Sample, SmallPlace, chosen_prime, exact_product, exact_sum, exact_term,
   exact_valuation, five_adic, has_digits_of, moved,
 }
