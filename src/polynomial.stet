@@ -5,11 +5,14 @@ part lifting/far_seeds, lifting/far_seeds_proofs
 part lifting/shifted_polynomial, lifting/shifted_polynomial_proofs
 part lifting/dominant_term, lifting/dominant_term_proofs
 part lifting/newton, lifting/newton_proofs
-part isolating, layers, listing
+part listing/roots, listing/roots_proofs
+part listing/layers, listing/layers_proofs
+part listing/seeds, listing/seeds_proofs, listing/seeds_order_proofs
+part listing/isolate, listing/isolate_proofs
+part listing/next_digits, listing/next_digits_proofs
+part listing/shared_digits, listing/shared_digits_proofs
+part listing/rational_roots, listing/rational_roots_proofs
 part square_root/unit_square_root, square_root/unit_square_root_proofs
-
-// These hold the proofs about listing roots.
-part branching, catching, factoring, ordering, rational, seeding, sharing, skipping
 
 import big { Integer, power }
 import ./bounds { Bounds }

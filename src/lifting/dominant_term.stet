@@ -114,50 +114,3 @@ fn Shifted.dominant_term(self, seed: Approximation, width: Size) -> DominantTerm
 
   dominant
 }
-
-// Each division by x - seed leaves one more coefficient of the Taylor series, at index `degree`.
-fn Shifted.divide_again(
-  self,
-  edit taylor: List<Integer>,
-  seed: Integer,
-  degree: Size,
-  modulus: Integer,
-) {
-  spec x = seed.value()
-
-  proved require modulus.value() >= 1
-    and degree < taylor.size
-    and @is_divided(taylor, x, degree, modulus.value())
-  claim @is_divided(taylor, x, degree + 1, modulus.value())
-  claim divides(modulus.value(), @taylor(x, degree, 0) - taylor[degree].value())
-
-  // The series around 0 is the polynomial itself, and every search for roots begins there.
-  if seed.is_zero() {
-    proof division_step(self, x, degree, degree)
-    prove every at in degree..taylor.size { @divided(x, degree + 1, at) == @divided(x, degree, at) }
-
-    taylor[degree] = divide(taylor[degree], modulus).remainder
-    return
-  }
-
-  for at in reverse degree..taylor.size - 1 {
-    invariant every i in degree..taylor.size {
-      divides(
-        modulus.value(),
-        @divided(x, if i < at { degree } else { degree + 1 }, i) - taylor[i].value(),
-      )
-    }
-
-    next = divide(taylor[at + 1].mul(seed).add(taylor[at]), modulus).remainder
-    proof divisibility.congruent_step(
-      modulus.value(),
-      x,
-      @divided(x, degree + 1, at + 1),
-      taylor[at + 1].value(),
-      @divided(x, degree, at),
-      taylor[at].value(),
-      next.value(),
-    )
-    taylor[at] = next
-  }
-}

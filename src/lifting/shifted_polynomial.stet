@@ -154,3 +154,76 @@ fn Shifted.derivative(self) -> Shifted {
 
   Shifted { original: @original.derivative(), prime: @prime, shift: @shift, floor: 0 }
 }
+
+// Returns the first `count` coefficients of the Taylor series around `rough`, modulo p^width.
+fn Shifted.taylor_terms(self, rough: Approximation, count: Size, width: Size) -> List<Integer> {
+  require count <= @size(), rough.prime == @prime
+
+  claim result.size == count
+  claim every degree, term in result {
+    term.value() >= 0
+      and divides(
+        power(rough.prime.value, width),
+        @taylor(rough.value.value(), degree, 0) - term.value(),
+      )
+  }
+
+  modulus = prime_power(rough.prime, width)
+  var taylor = @coefficients_mod(width), terms = List<Integer>()
+  for degree in 0..count {
+    invariant @is_divided(taylor, rough.value.value(), degree, modulus.value())
+      and terms.size == degree
+
+    @divide_again(edit taylor, rough.value, degree, modulus)
+    terms.push(divide(taylor[degree], modulus).remainder)
+  }
+
+  terms
+}
+
+// Each division by x - seed leaves one more coefficient of the Taylor series, at index `degree`.
+fn Shifted.divide_again(
+  self,
+  edit taylor: List<Integer>,
+  seed: Integer,
+  degree: Size,
+  modulus: Integer,
+) {
+  spec x = seed.value()
+
+  proved require modulus.value() >= 1
+    and degree < taylor.size
+    and @is_divided(taylor, x, degree, modulus.value())
+  claim @is_divided(taylor, x, degree + 1, modulus.value())
+  claim divides(modulus.value(), @taylor(x, degree, 0) - taylor[degree].value())
+
+  // The series around 0 is the polynomial itself, and every search for roots begins there.
+  if seed.is_zero() {
+    proof division_step(self, x, degree, degree)
+    prove every at in degree..taylor.size { @divided(x, degree + 1, at) == @divided(x, degree, at) }
+
+    taylor[degree] = divide(taylor[degree], modulus).remainder
+    return
+  }
+
+  for at in reverse degree..taylor.size - 1 {
+    invariant every i in degree..taylor.size {
+      divides(
+        modulus.value(),
+        @divided(x, if i < at { degree } else { degree + 1 }, i) - taylor[i].value(),
+      )
+    }
+
+    next = divide(taylor[at + 1].mul(seed).add(taylor[at]), modulus).remainder
+    proof divisibility.congruent_step(
+      modulus.value(),
+      x,
+      @divided(x, degree + 1, at + 1),
+      taylor[at + 1].value(),
+      @divided(x, degree, at),
+      taylor[at].value(),
+      next.value(),
+    )
+    taylor[at] = next
+  }
+}

@@ -1,5 +1,5 @@
-import ./fraction { Fraction }
-import ./samples {
+import ../fraction { Fraction }
+import ../samples {
   PrimeChoice, Sample, chosen_prime, exact_sum, exact_term, has_digits_of, line_through, product_of,
 }
 

@@ -1,6 +1,6 @@
-import ./fraction { Fraction }
-import ./number { max_place }
-import ./samples {
+import ../fraction { Fraction }
+import ../number { max_place }
+import ../samples {
   PrimeChoice, Sample, SmallPlace, chosen_prime, exact_product, exact_sum, exact_term,
   exact_valuation, has_digits_of, line_through, product_of,
 }
