@@ -153,7 +153,7 @@ These are proved for every call that returns or fails. The proofs rely on the cl
 - Every p-adic root has exactly one entry, and the entries are in the order of their roots' digits.
 - An entry has a fraction exactly if its root is that fraction, and it's in lowest terms.
 
-A claim can't name an irrational number, so those about roots speak of the fractions that come ever nearer to one. src/polynomial.stet, src/listing.stet and src/square_root.stet define their terms.
+A claim can't name an irrational number, so those about roots speak of the fractions that come ever nearer to one. src/polynomial_spec.stet, src/listing/roots_spec.stet and src/square_root/sqrt.stet define their terms.
 
 **Where the proofs stop**
 - `Fraction.from_integers` uses the gcd of `big`, which is only tested. That it divides both parts, so that the value is kept, is checked on every call. That the result is in lowest terms is proved only on the supposition that this gcd is right.
