@@ -17,13 +17,13 @@ part square_root/unit_square_root, square_root/unit_square_root_proofs
 
 import big { Integer, power }
 import ./bounds { Bounds }
-import ./field { are_rising_digits, roots_mod_prime }
 import ./fraction { Fraction }
 import ./integers { divide }
 import ./limit { check_digits, max_digits, widened }
 import ./modular { digit_at, factor_out, inverse, low_digits, power_mod, prime_power }
 import ./number { Number, Place }
 import ./prime { Prime }
+import ./roots_mod_prime { are_rising_digits, roots_mod_prime }
 import ./lemmas/coprime { Weights, gcd, is_reduced }
 import ./lemmas/digit_windows { Window }
 import ./lemmas/divisibility {

@@ -1,8 +1,9 @@
 // The base of a p-adic number.
 
+part prime_proofs
+
 import big { power }
-import ./lucas { has_prime_factors, is_one_mod, passes_lucas }
-import ./lemmas/divisibility { divides }
+import ./lemmas/divisibility { divides, divides_product, divides_sum }
 import ./lemmas/fermat
 import ./lemmas/valuation { is_prime }
 
@@ -69,7 +70,7 @@ fn has_primitive_root(n: Int) -> Bool {
     if not factors.all(q => pow_mod(base, (n - 1) / q, n) != 1) { continue }
     proof if is_prime(n) { fermat.fermats_little_theorem(base, n) }
     if pow_mod(base, n - 1, n) != 1 { return false }
-    proof lucas.lucas_theorem(base, n, factors)
+    proof lucas_theorem(base, n, factors)
     return true
   }
 
@@ -86,7 +87,7 @@ fn prime_factors(n: Int) -> List<Int> {
   divisor = proper_divisor(n)
   low = prime_factors(divisor)
   high = prime_factors(n / divisor)
-  proof lucas.factors_of_product(divisor, low, n / divisor, high)
+  proof factors_of_product(divisor, low, n / divisor, high)
   low + high
 }
 

@@ -31,7 +31,7 @@ fn Shifted.next_digits(self, rough: Approximation, term: DominantTerm) -> List<I
 
   prove every n: Whole {
     if disk.has(n.value) and @vanishes(n.value, disk.p, term.valuation + 1) {
-      field.is_root(lowest_digits, disk.next_digit(n.value), disk.p)
+      roots_mod_prime.is_root(lowest_digits, disk.next_digit(n.value), disk.p)
     }
   } by {
     next_digit_is_root(self, disk, term.valuation, lowest_digits, n.value)

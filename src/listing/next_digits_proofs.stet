@@ -78,14 +78,14 @@ proof fn difference_leads(f: Shifted, disk: Disk, level: Int, digits: [Int], n: 
 
   claim leads_with(
     f.difference(disk.center, from, n, 1, 0),
-    field.value(digits, disk.next_digit(n), from),
+    roots_mod_prime.value(digits, disk.next_digit(n), from),
     p,
     place,
   )
 
   (x, digit) = (disk.center, disk.next_digit(n))
   higher = f.difference(x, from + 1, n, 1, 0)
-  rest = field.value(digits, digit, from + 1)
+  rest = roots_mod_prime.value(digits, digit, from + 1)
   difference_step(f, x, from, n, 0, 0)
   prove leads_with((n - x) * higher, digit * rest, p, place) by {
     if from + 1 == digits.size {
@@ -109,9 +109,9 @@ proof fn next_digit_is_root(f: Shifted, disk: Disk, level: Int, digits: [Int], n
   require disk.has(n), f.has_leading_digits(disk, level, digits), digits.size > 0
   require f.terms_reach(disk, digits.size, f.size(), level + 1), f.vanishes(n, p, level + 1)
 
-  claim 0 <= disk.next_digit(n) < p and field.is_root(digits, disk.next_digit(n), p)
+  claim 0 <= disk.next_digit(n) < p and roots_mod_prime.is_root(digits, disk.next_digit(n), p)
 
-  value = field.value(digits, disk.next_digit(n), 0)
+  value = roots_mod_prime.value(digits, disk.next_digit(n), 0)
   difference_leads(f, disk, level, digits, n, 0)
   difference_is_taylor(f, disk.center, n, 1, 0)
   congruent_divides(power(p, level + 1), f.taylor(n, 0, 0), value * power(p, level))

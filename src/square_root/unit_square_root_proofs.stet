@@ -4,10 +4,10 @@ part of polynomial
 
 proof fn digit_is_root(unit: Int, constant: Int, p: Int, n: Int) {
   require p >= 2, divides(p, -unit - constant), squares_to(n, unit, p, 1)
-  claim field.is_root([constant, 0, 1], n.floor_mod(p), p)
+  claim roots_mod_prime.is_root([constant, 0, 1], n.floor_mod(p), p)
 
   digit = n.floor_mod(p)
-  prove field.value([constant, 0, 1], digit, 0) == constant + digit * digit
+  prove roots_mod_prime.value([constant, 0, 1], digit, 0) == constant + digit * digit
 
   divides_sum(p, n * n - unit, n * n - digit * digit)
 }
@@ -17,7 +17,7 @@ proof fn least_digit_is_first(unit: Int, constant: Int, p: Int, digits: [Int]) {
   require is_prime(p), p > 2, divides(p, -unit - constant)
   require digits.size > 0, are_rising_digits(digits, p), squares_to(digits[0], unit, p, 1)
   require every x in 0..p {
-    if field.is_root([constant, 0, 1], x, p) { digits.has(x) }
+    if roots_mod_prime.is_root([constant, 0, 1], x, p) { digits.has(x) }
   }
 
   claim precedes_negation(digits[0], p)

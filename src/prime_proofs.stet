@@ -1,27 +1,24 @@
-// Why Lucas's test shows that a number is prime, for claims and proofs. Nothing here runs.
+// Why Lucas's test shows that a number is prime. Nothing here runs.
 
-import big { power }
-import ./lemmas/divisibility { divides, divides_product, divides_sum }
-import ./lemmas/fermat
-import ./lemmas/valuation { is_prime }
+part of prime
 
-internal spec fn is_one_mod(base: Int, exponent: Int, n: Int) -> Bool {
+spec fn is_one_mod(base: Int, exponent: Int, n: Int) -> Bool {
   divides(n, power(base, exponent) - 1)
 }
 
 // Whether `factors` has every prime that divides n.
-internal spec fn has_prime_factors(factors: [Int], n: Int) -> Bool {
+spec fn has_prime_factors(factors: [Int], n: Int) -> Bool {
   every q in 2..=n {
     if is_prime(q) and divides(q, n) { factors.has(q) }
   }
 }
 
-internal spec fn passes_lucas(base: Int, n: Int, factors: [Int]) -> Bool {
+spec fn passes_lucas(base: Int, n: Int, factors: [Int]) -> Bool {
   is_one_mod(base, n - 1, n)
     and every q in factors { q >= 2 and not is_one_mod(base, (n - 1) / q, n) }
 }
 
-internal proof fn factors_of_product(a: Int, of_a: [Int], b: Int, of_b: [Int]) {
+proof fn factors_of_product(a: Int, of_a: [Int], b: Int, of_b: [Int]) {
   require a >= 1, b >= 1, has_prime_factors(of_a, a), has_prime_factors(of_b, b)
   claim has_prime_factors(of_a + of_b, a * b)
 
@@ -116,7 +113,7 @@ proof fn powers_are_coprime(base: Int, n: Int, exponent: Int, divisor: Int) {
 
 // The base has n - 1 different powers, so they take every value from 1 to n - 1. None of them has
 // a factor in common with n.
-internal proof fn lucas_theorem(base: Int, n: Int, factors: [Int]) {
+proof fn lucas_theorem(base: Int, n: Int, factors: [Int]) {
   require n >= 2, base >= 1, passes_lucas(base, n, factors), has_prime_factors(factors, n - 1)
   claim is_prime(n)
 

@@ -1,6 +1,6 @@
 // Finds the roots of a polynomial modulo a prime, without trying each digit.
 
-part splitting
+part roots_mod_prime_proofs
 
 import big { power }
 import ./prime { Prime, pow_mod }

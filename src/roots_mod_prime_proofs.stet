@@ -1,6 +1,6 @@
 // Why splitting a polynomial modulo a prime loses no root. Nothing here runs.
 
-part of field
+part of roots_mod_prime
 
 proof fn value_is_cleared(f: [Int], x: Int, from: Int) {
   decreases max(f.size - from, 0)
