@@ -6,6 +6,8 @@ import ./limit { check_digits }
 import ./prime { Prime }
 import ./lemmas/divisibility { divides }
 import ./lemmas/fermat
+import ./lemmas/inverses
+import ./lemmas/valuation { order }
 
 // An integer that's written as factor^count * rest, where the factor doesn't divide `rest`.
 internal data Factored { count: Int, rest: Integer }
@@ -29,17 +31,10 @@ internal fn is_short(n: Integer, count: Size) -> Bool {
     if result { 0 <= n.value() < power(prime.value, count) }
   } by {
     divisibility.powers_grow(2, big.bit_size(n.magnitude.value()), count)
-    two_has_least_powers(prime.value, count)
+    divisibility.two_has_least_powers(prime.value, count)
   }
 
   not n.negative and n.magnitude.bit_length() <= count
-}
-
-internal proof fn two_has_least_powers(p: Int, count: Int) {
-  require p >= 2
-  claim power(2, count) <= power(p, count)
-
-  if count > 0 { two_has_least_powers(p, count - 1) }
 }
 
 // Returns the number from 0 to p^count - 1 that has the same `count` lowest digits as `n`.
@@ -58,6 +53,19 @@ internal fn factor_out(n: Integer, prime: Prime) -> Factored? {
 
   if n.is_zero() { return none }
   factor_out_by_squaring(n, Integer.from_int(prime.value))
+}
+
+// Returns how many factors of the prime `n` has, or none for zero.
+internal fn valuation_of(n: Integer, prime: Prime) -> Int? {
+  claim if result is some(zeros) {
+    n.value() != 0 and zeros == order(prime.value, n.value())
+  } else {
+    n.value() == 0
+  }
+
+  factored = try factor_out(n, prime)
+  proof valuation.order_of_split(prime.value, n.value(), factored.count, factored.rest.value())
+  factored.count
 }
 
 // Squaring the factor clears a long run of zero digits in a few divisions.
@@ -132,14 +140,14 @@ internal fn inverse(unit: Integer, prime: Prime, count: Size) -> Integer {
   rough = inverse(reduced, prime, (count + 1) / 2)
   refined = rough.mul(reduced.mul(rough).neg().add_int(2))
   found = divide(refined, modulus).remainder
-  proof divisibility.newton_doubles_inverse(
+  proof inverses.newton_doubles_inverse(
     prime.value,
     (count + 1) / 2,
     count,
     reduced.value(),
     rough.value(),
   )
-  proof divisibility.congruent_inverse(
+  proof inverses.congruent_inverse(
     modulus.value(),
     reduced.value(),
     refined.value(),

@@ -19,6 +19,7 @@ import ./recovery/euclid { Multiple, first_small_multiple, is_small_fraction_of 
 import ./lemmas/coprime { gcd, is_reduced }
 import ./lemmas/digit_windows { Window }
 import ./lemmas/divisibility { Whole, divides }
+import ./lemmas/inverses
 import ./lemmas/modular_squares {
   deciding_digits, has_no_square_root, lost_digits, precedes_negation, squares_to,
 }

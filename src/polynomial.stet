@@ -20,7 +20,7 @@ import ./bounds { Bounds }
 import ./fraction { Fraction }
 import ./integers { divide }
 import ./limit { check_digits, max_digits, widened }
-import ./modular { digit_at, factor_out, inverse, low_digits, power_mod, prime_power }
+import ./modular { digit_at, factor_out, inverse, low_digits, power_mod, prime_power, valuation_of }
 import ./number { Number, Place }
 import ./prime { Prime }
 import ./roots_mod_prime { are_rising_digits, roots_mod_prime }
@@ -30,6 +30,7 @@ import ./lemmas/divisibility {
   Whole, congruent_divides, divides, divides_sum, factors_add, fewer_factors,
 }
 import ./lemmas/fermat
+import ./lemmas/inverses
 import ./lemmas/modular_squares {
   deciding_digits, has_no_square_root, lost_digits, precedes_negation, squares_to,
 }
@@ -70,4 +71,15 @@ fn Polynomial.derivative(self) -> Polynomial {
   for degree in 1..@coefficients.size { coefficients.push(@coefficients[degree].mul_int(degree)) }
 
   Polynomial { coefficients }
+}
+
+// Returns how many bits the longest coefficient has.
+fn Polynomial.coefficient_bits(self) -> Int {
+  claim result >= 0
+  claim every coefficient in @coefficients { big.bit_size(coefficient.magnitude.value()) <= result }
+
+  var most = 0
+  for coefficient in @coefficients { most = max(most, coefficient.magnitude.bit_length()) }
+
+  most
 }

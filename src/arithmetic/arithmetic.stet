@@ -165,7 +165,7 @@ pub fn Number.reciprocal(self) -> Number fails ArithmeticError {
   if @may_be_zero() { fail :divisor_may_be_zero }
   precision = Place.of(@digit_count() - @start) else fail :out_of_range
   unit = inverse(@unit, @prime, @digit_count())
-  proof divisibility.inverse_is_unit(@prime.value, @precision - @start, @unit.value(), unit.value())
+  proof inverses.inverse_is_unit(@prime.value, @precision - @start, @unit.value(), unit.value())
   reciprocal = Number.from_scaled(unit, -@start, @prime, precision)
   prove every a: Ratio {
     if @matches(a) { reciprocal.matches(a.inverted()) }
@@ -212,9 +212,9 @@ pub fn Number.div(self, divisor: Number) -> Number fails ArithmeticError {
   quotient = Number.from_scaled(unit, lowest, @prime, precision)
 
   spec p = @prime.value
-  spec per_unit = digit_windows.inverse_of(divisor.unit.value(), p, max(count, 1))
+  spec per_unit = inverses.inverse_of(divisor.unit.value(), p, max(count, 1))
   spec product = @unit.value() * per_unit
-  proof digit_windows.inverse_inverts(divisor.unit.value(), p, max(count, 1))
+  proof inverses.inverse_inverts(divisor.unit.value(), p, max(count, 1))
   proof divisibility.fewer_factors(p, max(count, 1), count, product - unit.value())
   proof ratio.congruent_scaled_agree(product, unit.value(), p, lowest, precision)
   prove every a: Ratio, b: Ratio {

@@ -3,7 +3,7 @@
 
 import big { power }
 import ./divisibility { divides }
-import ./fermat
+import ./inverses { inverse_inverts, inverse_of }
 import ./ratio { Ratio, agree, agreement_chains, agreement_weakens, scaled }
 import ./valuation { is_prime, order, unit_part }
 
@@ -91,29 +91,6 @@ pub proof fn shown_as_zero(window: Window, exact: Ratio, n: Int) {
   shown_by_congruent(window, exact, n, 0)
   if exact.is_zero_below(p, end) { ratio.zeros_agree(exact, zero, p, end) }
   if agree(exact, zero, p, end) { ratio.agreement_keeps_zeros(exact, zero, p, end, end) }
-}
-
-// The inverse of a unit modulo p^count, by Fermat's little theorem and then Newton's method.
-pub spec fn inverse_of(unit: Int, p: Int, count: Int) -> Int {
-  opaque
-
-  decreases max(count, 0)
-
-  if count <= 1 { return power(unit, p - 2) }
-  rough = inverse_of(unit, p, count - 1)
-  rough * (2 - unit * rough)
-}
-
-pub proof fn inverse_inverts(unit: Int, p: Int, count: Int) {
-  require is_prime(p), not divides(p, unit)
-  decreases max(count, 0)
-  claim divides(power(p, count), unit * inverse_of(unit, p, count) - 1)
-
-  if count <= 1 {
-    fermat.fermats_little_theorem(unit, p)
-  } else {
-    inverse_inverts(unit, p, count - 1)
-  }
 }
 
 // An integer that shows the fraction's digits.

@@ -48,6 +48,13 @@ pub proof fn powers_grow(p: Int, low: Int, high: Int) {
   claim low > high or power(p, low) <= power(p, high)
 }
 
+pub proof fn two_has_least_powers(p: Int, count: Int) {
+  require p >= 2
+  claim power(2, count) <= power(p, count)
+
+  if count > 0 { two_has_least_powers(p, count - 1) }
+}
+
 pub proof fn lower_power_divides(p: Int, low: Int, high: Int, n: Int) {
   require p >= 2, 0 <= low <= high, divides(power(p, high), n)
   claim divides(power(p, low), n)
@@ -111,27 +118,4 @@ pub proof fn congruent_unit(p: Int, count: Int, unit: Int, reduced: Int) {
   claim not divides(p, reduced)
 
   if divides(p, reduced) { divides_sum(p, unit - reduced, reduced) }
-}
-
-pub proof fn inverse_is_unit(p: Int, count: Int, unit: Int, inverse: Int) {
-  require p >= 2, count >= 1, divides(power(p, count), unit * inverse - 1)
-  claim not divides(p, inverse)
-
-  small_multiple_is_zero(p, 1)
-  if divides(p, inverse) { divides_sum(p, inverse * unit, unit * inverse - 1) }
-}
-
-// An inverse is still one if either number is replaced by a congruent one.
-pub proof fn congruent_inverse(modulus: Int, a: Int, b: Int, new_a: Int, new_b: Int) {
-  require divides(modulus, a * b - 1), divides(modulus, new_a - a), divides(modulus, b - new_b)
-  claim divides(modulus, new_a * new_b - 1)
-}
-
-pub proof fn newton_doubles_inverse(p: Int, half: Int, count: Int, unit: Int, rough: Int) {
-  require p >= 2, 0 <= count <= 2 * half, divides(power(p, half), unit * rough - 1)
-  claim divides(power(p, count), unit * (rough * (2 - unit * rough)) - 1)
-
-  // The new error is minus the square of the old one.
-  big.exponents_add(p, half, half)
-  lower_power_divides(p, count, 2 * half, unit * (rough * (2 - unit * rough)) - 1)
 }

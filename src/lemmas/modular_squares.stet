@@ -3,6 +3,7 @@
 import big { power }
 import ./digit_windows
 import ./divisibility { Whole, divides, divides_sum }
+import ./inverses
 import ./valuation { is_prime }
 
 // How many more digits a square has than it settles of its root. That's the power of p in 2.
@@ -108,7 +109,7 @@ pub proof fn roots_differ_by_sign(m: Int, n: Int, unit: Int, p: Int, count: Int)
 // A step of Newton's method, from a square with `known` of the unit's digits to one with one more.
 spec fn next_root(n: Int, unit: Int, p: Int, known: Int) -> Int {
   error = divisibility.cofactor(power(p, known), n * n - unit)
-  per_slope = digit_windows.inverse_of(if p == 2 { n } else { 2 * n }, p, 1)
+  per_slope = inverses.inverse_of(if p == 2 { n } else { 2 * n }, p, 1)
   n - error * per_slope * power(p, known - lost_digits(p))
 }
 
@@ -122,8 +123,8 @@ proof fn next_root_squares(n: Int, unit: Int, p: Int, known: Int) {
 
   slope = if p == 2 { n } else { 2 * n }
   valuation.product_of_units(p, 2, n)
-  digit_windows.inverse_inverts(slope, p, 1)
-  per_slope = digit_windows.inverse_of(slope, p, 1)
+  inverses.inverse_inverts(slope, p, 1)
+  per_slope = inverses.inverse_of(slope, p, 1)
   step = n - next
 
   // The tangent takes away the error's lowest digit, and the step's square is beyond that digit.

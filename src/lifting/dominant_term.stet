@@ -101,9 +101,8 @@ fn Shifted.dominant_term(self, seed: Approximation, width: Size) -> DominantTerm
     spec reduced = taylor[degree].value()
     proof reduced_term_reaches(self, disk, degree, reduced, width, to_match)
     proof reduced_term_reaches(self, disk, degree, reduced, width, to_match + 1)
-    factored = factor_out(taylor[degree], seed.prime) else continue
-    proof valuation.order_of_split(disk.p, reduced, factored.count, factored.rest.value())
-    level = factored.count + degree * seed.known
+    zeros = valuation_of(taylor[degree], seed.prime) else continue
+    level = zeros + degree * seed.known
     if level <= to_match {
       proof reduced_term_reaches(self, disk, degree, reduced, width, level)
       proof reduced_term_reaches(self, disk, degree, reduced, width, level + 1)

@@ -32,14 +32,7 @@ fn Polynomial.reach(self, prime: Prime) -> Int {
 
   var most = 0
   for coefficient in @coefficients {
-    factored = factor_out(coefficient, prime) else continue
-    proof valuation.order_of_split(
-      prime.value,
-      coefficient.value(),
-      factored.count,
-      factored.rest.value(),
-    )
-    most = max(most, factored.count)
+    if valuation_of(coefficient, prime) is some(zeros) { most = max(most, zeros) }
   }
 
   most

@@ -162,7 +162,7 @@ proof fn slope_leaves_unit(
 spec fn Shifted.slow_step(self, p: Int, slope_zeros: Int, from: Int, known: Int) -> NewtonStep {
   error = divisibility.cofactor(power(p, slope_zeros), @taylor(from, 0, 0))
   slope = divisibility.cofactor(power(p, slope_zeros), @taylor(from, 1, 0))
-  per_slope = digit_windows.inverse_of(slope, p, 1)
+  per_slope = inverses.inverse_of(slope, p, 1)
   NewtonStep { from, known, to: from - error * per_slope, next: known + 1, error, slope, per_slope }
 }
 
@@ -194,7 +194,7 @@ proof fn hensels_lemma(f: Shifted, disk: Disk, slope_zeros: Int, count: Int) {
     factors_add(p, slope_zeros, power(p, slope_zeros), 1, step.slope)
   }
 
-  digit_windows.inverse_inverts(step.slope, p, 1)
+  inverses.inverse_inverts(step.slope, p, 1)
   step_gains_digits(f, disk, slope_zeros, step)
 }
 

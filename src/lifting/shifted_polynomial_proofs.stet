@@ -33,7 +33,7 @@ proof fn bits_are_enough(n: Integer, p: Int, count: Int) {
   claim fits(n.value(), p, count)
 
   big.bit_size_upper_bound(n.magnitude.value())
-  modular.two_has_least_powers(p, count)
+  divisibility.two_has_least_powers(p, count)
 }
 
 // Each step of Horner's rule adds no more digits than x and the shift have.

@@ -86,16 +86,6 @@ fn Polynomial.common_factor(self, other: Polynomial) -> CommonFactor {
   }
 }
 
-fn Polynomial.coefficient_bits(self) -> Int {
-  claim result >= 0
-  claim every coefficient in @coefficients { big.bit_size(coefficient.magnitude.value()) <= result }
-
-  var most = 0
-  for coefficient in @coefficients { most = max(most, coefficient.magnitude.bit_length()) }
-
-  most
-}
-
 // Divides the coefficients by their greatest common divisor.
 fn Polynomial.primitive(self) -> Polynomial {
   var common = big.Nat.zero()

@@ -40,18 +40,6 @@ fn Polynomial.seeds(self, prime: Prime) -> List<Number> {
   seeds
 }
 
-fn valuation_of(n: Integer, prime: Prime) -> Int? {
-  claim if result is some(zeros) {
-    n.value() != 0 and zeros == order(prime.value, n.value())
-  } else {
-    n.value() == 0
-  }
-
-  factored = try factor_out(n, prime)
-  proof valuation.order_of_split(prime.value, n.value(), factored.count, factored.rest.value())
-  factored.count
-}
-
 // Whether two terms of f(x) tie for the lowest digit when x starts at place -shift, as they must
 // for a root. It's given the valuation of each coefficient that isn't zero.
 fn may_cancel(valuations: [Int?], shift: Size) -> Bool {
