@@ -100,29 +100,6 @@ proof fn power_of_square(base: Int, n: Int) {
   if n > 0 { power_of_square(base, n - 1) }
 }
 
-// Unlike `big.pow_mod`, this isn't quadratic in the modulus's length.
-internal fn power_mod(base: Integer, exponent: Size, modulus: Integer) -> Integer {
-  proved require exponent >= 1 and modulus.value() >= 1
-  claim divides(modulus.value(), power(base.value(), exponent) - result.value())
-
-  if exponent == 1 { return copy base }
-
-  split = if exponent % 2 == 1 { exponent - 1 } else { exponent / 2 }
-
-  // allow(may-not-terminate): the exponent is halved at least every other time.
-  part = power_mod(base, split, modulus)
-  rest = if exponent % 2 == 1 { base } else { part }
-  proof big.exponents_add(base.value(), split, exponent - split)
-  proof divisibility.congruent_products(
-    modulus.value(),
-    power(base.value(), split),
-    part.value(),
-    power(base.value(), exponent - split),
-    rest.value(),
-  )
-  divide(part.mul(rest), modulus).remainder
-}
-
 // Returns the inverse of `unit` modulo p^count.
 internal fn inverse(unit: Integer, prime: Prime, count: Size) -> Integer {
   require count >= 1

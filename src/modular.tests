@@ -18,11 +18,6 @@ test "a unit times its inverse is one" (choice: PrimeChoice, n: Integer, extra: 
   expect low_digits(product, prime, count).to_int() == 1
 }
 
-test "a power modulo a number is the exact power's" (base: Integer, exponent: u8, modulus: u32) {
-  (n, m) = (Int(exponent) + 1, Integer.from_int(Int(modulus) + 1))
-  expect divide(power_mod(base, n, m).sub(base.pow(n)), m).remainder.is_zero()
-}
-
 test "digits are those of repeated division" (choice: PrimeChoice, n: Integer, count: u8) {
   prime = chosen_prime(choice)
   var rest = copy n, expected = List<Int>()

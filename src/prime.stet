@@ -3,6 +3,7 @@
 part prime_proofs
 
 import big { power }
+import ./integers { int_power_mod }
 import ./lemmas/divisibility { divides, divides_product, divides_sum }
 import ./lemmas/fermat
 import ./lemmas/valuation { is_prime }
@@ -67,9 +68,9 @@ fn has_primitive_root(n: Int) -> Bool {
   // allow(may-not-terminate): the factors of n - 1 are smaller than n.
   factors = prime_factors(n - 1)
   for base in 2..n {
-    if not factors.all(q => pow_mod(base, (n - 1) / q, n) != 1) { continue }
+    if not factors.all(q => int_power_mod(base, (n - 1) / q, n) != 1) { continue }
     proof if is_prime(n) { fermat.fermats_little_theorem(base, n) }
-    if pow_mod(base, n - 1, n) != 1 { return false }
+    if int_power_mod(base, n - 1, n) != 1 { return false }
     proof lucas_theorem(base, n, factors)
     return true
   }
@@ -156,29 +157,8 @@ fn is_strong_probable_prime(n: Int, witness: Size) -> Bool {
 
     exponent /= 2
     proof if must_pass { fermat.square_root_of_one(witness, exponent, n) }
-    if pow_mod(witness, exponent, n) == n - 1 { return true }
+    if int_power_mod(witness, exponent, n) == n - 1 { return true }
   }
 
-  pow_mod(witness, exponent, n) == 1
-}
-
-internal fn pow_mod(base: Int, exponent: Int, modulus: Int) -> Int {
-  require base >= 0, exponent >= 0, modulus >= 2
-
-  claim 0 <= result < modulus and divides(modulus, power(base, exponent) - result)
-  claim (result == 1) == divides(modulus, power(base, exponent) - 1)
-  claim (result == modulus - 1) == divides(modulus, power(base, exponent) + 1)
-
-  var product = 1, square = base, rest = exponent
-  while rest > 0 {
-    invariant 0 <= product < modulus and square >= 0 and rest >= 0
-    invariant divides(modulus, power(base, exponent) - product * power(square, rest))
-
-    proof fermat.square_and_multiply(product, square, rest, modulus)
-    if rest % 2 == 1 { product = Int(i128(product) * square % modulus) }
-    square = Int(i128(square) * square % modulus)
-    rest /= 2
-  }
-
-  product
+  int_power_mod(witness, exponent, n) == 1
 }

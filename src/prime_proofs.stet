@@ -83,7 +83,7 @@ proof fn no_lower_power_is_one(base: Int, n: Int, factors: [Int], exponent: Int)
   multiple_gives_one(base, exponent, times / q, n)
 }
 
-spec fn power_mod(base: Int, exponent: Int, n: Int) -> Int {
+spec fn reduced_power(base: Int, exponent: Int, n: Int) -> Int {
   if n > 0 { power(base, exponent) % n } else { 0 }
 }
 
@@ -118,17 +118,17 @@ proof fn lucas_theorem(base: Int, n: Int, factors: [Int]) {
   claim is_prime(n)
 
   prove every high in 0..n - 1 {
-    every low in 0..high { power_mod(base, low, n) != power_mod(base, high, n) }
+    every low in 0..high { reduced_power(base, low, n) != reduced_power(base, high, n) }
   } by {
     powers_differ(base, n, factors, low, high)
   }
 
   divisor = least_divisor(n, 2)
   prove every exponent in 0..n - 1 {
-    1 <= power_mod(base, exponent, n) < n and power_mod(base, exponent, n) != divisor
+    1 <= reduced_power(base, exponent, n) < n and reduced_power(base, exponent, n) != divisor
   } by {
     powers_are_coprime(base, n, exponent, divisor)
   }
 
-  pigeonhole_in_range(range_list(0, n - 1), exponent => power_mod(base, exponent, n), 1, n)
+  pigeonhole_in_range(range_list(0, n - 1), exponent => reduced_power(base, exponent, n), 1, n)
 }

@@ -3,7 +3,8 @@
 part roots_mod_prime_proofs
 
 import big { power }
-import ./prime { Prime, pow_mod }
+import ./integers { int_power_mod }
+import ./prime { Prime }
 import ./lemmas/divisibility { divides, divides_product, divides_sum }
 import ./lemmas/fermat
 import ./lemmas/polynomial_products { cleared, convolution, term }
@@ -63,7 +64,7 @@ fn split(f: [Int], offset: Int, p: Int) -> List<Int> {
 
   if f.size == 1 { return [] }
   if f.size == 2 {
-    per_slope = pow_mod(f[1], p - 2, p)
+    per_slope = int_power_mod(f[1], p - 2, p)
     root = times(p - f[0], per_slope, p)
     prove every x in 0..p {
       if is_root(f, x, p) { x == root }
@@ -184,7 +185,7 @@ fn remainder(f: [Int], divisor: [Int], p: Int) -> List<Int> {
 
 fn quotient(f: [Int], divisor: [Int], p: Int) -> List<Int> {
   degree = divisor.size - 1
-  per_leading = pow_mod(divisor[degree], p - 2, p)
+  per_leading = int_power_mod(divisor[degree], p - 2, p)
   var found = List.filled(max(f.size - degree, 0), 0)
   for at in reverse 0..found.size {
     missing = f[at + degree] - product_term(found, divisor, at + degree, p)

@@ -131,7 +131,7 @@ fn Shifted.value_mod(self, x: Integer, width: Size) -> Integer {
   if lowest == 0 { return value }
 
   // The lower coefficients have no digits within the width, so their steps only multiply by x.
-  weight = power_mod(x, lowest, modulus)
+  weight = big_power_mod(x, lowest, modulus)
   found = divide(value.mul(weight), modulus).remainder
   proof low_coefficients_vanish(self, x.value(), width, lowest)
   proof divisibility.congruent_products(
