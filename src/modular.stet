@@ -16,17 +16,26 @@ internal spec fn Factored.splits(self, n: Int, factor: Int) -> Bool {
   @count >= 0 and n == power(factor, @count) * @rest.value() and not divides(factor, @rest.value())
 }
 
-// Nearly all work on digits needs such a power, so this keeps any of it from passing the limit.
+// Returns p^exponent, or panics if the exponent is beyond the limit on digits. Cutting an integer
+// to a count of digits takes such a power, so most calls need no other check.
 internal fn prime_power(prime: Prime, exponent: Size) -> Integer {
   claim result.value() == power(prime.value, exponent)
 
   check_digits(exponent)
+  unchecked_prime_power(prime, exponent)
+}
+
+// The same, for a caller that checks the limit by its answer, and has longer steps on the way.
+internal fn unchecked_prime_power(prime: Prime, exponent: Size) -> Integer {
+  claim result.value() == power(prime.value, exponent)
+
   Integer.from_int(prime.value).pow(exponent)
 }
 
-// Returns true if `n` plainly has at most `count` digits, in any base. That's found without working
-// out p^count, which may be too large to hold.
-internal fn is_short(n: Integer, count: Size) -> Bool {
+// Whether `n` has at most `count` digits in base 2, and so in every base. A negative integer has no
+// end of them. Unlike an exact test in base p, this needs no p^count, which may be too large to
+// hold.
+internal fn fits_in_any_base(n: Integer, count: Size) -> Bool {
   claim every prime: Prime {
     if result { 0 <= n.value() < power(prime.value, count) }
   } by {
@@ -42,7 +51,7 @@ internal fn low_digits(n: Integer, prime: Prime, count: Size) -> Integer {
   claim 0 <= result.value() < power(prime.value, count)
   claim divides(power(prime.value, count), n.value() - result.value())
 
-  if is_short(n, count) { return n }
+  if fits_in_any_base(n, count) { return n }
   divide(n, prime_power(prime, count)).remainder
 }
 
@@ -143,7 +152,7 @@ internal fn divide_by_unit(n: Integer, unit: Integer, prime: Prime, count: Size)
 
   // A whole quotient is short, though the inverse isn't. Looking for one costs next to nothing if n
   // is far shorter than the inverse.
-  if is_short(n, count / 64) {
+  if fits_in_any_base(n, count / 64) {
     whole = divide(n, unit)
     if whole.remainder.is_zero() { return whole.quotient }
   }
@@ -206,7 +215,7 @@ internal fn digit_at(n: Integer, prime: Prime, place: Size) -> Int {
     result == n.value() / power(prime.value, place) % prime.value
   }
 
-  if is_short(n, place) { return 0 }
+  if fits_in_any_base(n, place) { return 0 }
   high = divide(n, prime_power(prime, place)).quotient
   low_digits(high, prime, 1).to_int() else panic("a digit is less than the prime")
 }

@@ -11,7 +11,8 @@ import ./fraction { Fraction }
 import ./integers { divide }
 import ./limit { check_digits, check_integer, logarithm }
 import ./modular {
-  digit_at, divide_by_unit, factor_out, inverse, is_short, low_digits, prime_power, to_digits,
+  digit_at, divide_by_unit, factor_out, fits_in_any_base, inverse, low_digits, prime_power,
+  to_digits,
 }
 import ./polynomial { unit_square_root }
 import ./prime { Prime }

@@ -20,7 +20,9 @@ import ./bounds { Bounds }
 import ./fraction { Fraction }
 import ./integers { big_power_mod, divide }
 import ./limit { check_digits, max_digits, widened }
-import ./modular { digit_at, factor_out, inverse, low_digits, prime_power, valuation_of }
+import ./modular {
+  digit_at, factor_out, inverse, low_digits, prime_power, unchecked_prime_power, valuation_of,
+}
 import ./number { Number, Place }
 import ./prime { Prime }
 import ./roots_mod_prime { are_rising_digits, roots_mod_prime }

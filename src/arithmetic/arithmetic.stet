@@ -98,7 +98,7 @@ pub fn Number.sub(self, other: Number) -> Number fails ArithmeticError {
   precision = min(@precision, other.precision)
 
   // A negative difference has digits all the way up to its precision.
-  if other.start < precision and is_short(@unit, max(other.start - @start, 0)) {
+  if other.start < precision and fits_in_any_base(@unit, max(other.start - @start, 0)) {
     check_digits(precision - start)
   }
 

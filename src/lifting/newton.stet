@@ -65,7 +65,8 @@ fn Shifted.lift_integer_root(self, seed: Approximation, count: Size) -> Integer 
     )
     per_slope = inverse(unit_slope, prime, next - known)
     scaled_error = divide(error, slope_power).quotient
-    better = divide(root.sub(scaled_error.mul(per_slope)), @modulus(next)).remainder
+    better =
+      divide(root.sub(scaled_error.mul(per_slope)), unchecked_prime_power(@prime, next)).remainder
 
     spec step = NewtonStep {
       from: root.value(),

@@ -101,16 +101,13 @@ fn Shifted.exact_width(self, x: Integer) -> Size {
   of_coefficient + @size() * (@shift + of_x)
 }
 
-// Returns p^width. Lifting checks the limit by the root's own digits, so this may pass it by the
-// zeros that the root and the slope begin with.
-fn Shifted.modulus(self, width: Size) -> Integer { Integer.from_int(@prime.value).pow(width) }
-
-// Returns the value at x, modulo p^width.
+// Returns the value at x, modulo p^width. The caller checks the limit, by the root's own digits,
+// since the width also counts the zeros that the root and the slope begin with.
 fn Shifted.value_mod(self, x: Integer, width: Size) -> Integer {
   claim 0 <= result.value() < power(@prime.value, width)
   claim divides(power(@prime.value, width), @taylor(x.value(), 0, 0) - result.value())
 
-  modulus = @modulus(width)
+  modulus = unchecked_prime_power(@prime, width)
   lowest = if @shift == 0 { 0 } else { max(@size() - width.ceil_div(@shift), 0) }
   var value = Integer.from_int(0)
   for at in reverse lowest..@size() {

@@ -86,7 +86,7 @@ fn Number.find_fraction(self, bounds: Bounds, needed: Int) -> Fraction? {
   limit = divide(bounds.numerator, top_power).quotient
 
   // If the digits end in as many zeros as the bounds need, only the unit itself can match them.
-  found = if is_short(@unit, max(@digit_count() - needed, 0)) {
+  found = if fits_in_any_base(@unit, max(@digit_count() - needed, 0)) {
     Multiple { wraps: Integer.from_int(0), factor: Integer.from_int(1), remainder: @unit }
   } else {
     first_small_multiple(@unit, prime_power(@prime, @digit_count()), limit)
