@@ -2,7 +2,7 @@
 
 import big { Integer, power }
 import ./fraction { Fraction }
-import ./limit { check_integer, logarithm, widened }
+import ./limit { check_product, widened }
 import ./modular { prime_power }
 import ./prime { Prime }
 import ./lemmas/ratio { Ratio }
@@ -66,13 +66,12 @@ pub fn Bounds.digits_needed(self, prime: Prime) -> Int {
 
   claim power(p, result - 1) <= 2 * @numerator.value() * @denominator.value() < power(p, result)
 
-  bits = @numerator.magnitude.bit_length() + @denominator.magnitude.bit_length() + 2
-  check_integer(
-    prime,
-    bits,
-    () => logarithm(@numerator, prime) + logarithm(@denominator.mul_int(2), prime),
-  )
-  spread = @numerator.mul(@denominator).mul_int(2)
+  // The product is kept whole, so it's checked with a count that would cut nothing in any base.
+  doubled = @denominator.mul_int(2)
+  room = @numerator.magnitude.bit_length() + doubled.magnitude.bit_length() + 1
+  check_product(@numerator, doubled, prime, room)
+  spread = @numerator.mul(doubled)
+
   var too_few = 0, enough = 1
   while prime_power(prime, enough).compare(spread) <= 0 {
     invariant 0 <= too_few < enough and power(p, too_few) <= spread.value()

@@ -13,19 +13,36 @@ internal fn check_digits(count: Int) {
   }
 }
 
-// The same, for a positive integer that's to be worked out and then cut to `count` digits. It may
-// have far fewer of its own, which its `logarithm` tells.
-internal fn check_integer(prime: Prime, count: Int, size: pure fn() -> F64) {
-  if count <= max_digits { return }
+// The next three are for a positive integer that's about to be worked out, and then cut to `count`
+// digits. A count beyond the limit is fine if the integer has far fewer digits of its own.
 
-  // With more bits than `count`, cutting it would take p^count.
-  if size() >= F64(max_digits) or size() * F64(prime.value).log2() >= F64(count) {
-    check_digits(count)
-  }
+// Checks a * b.
+internal fn check_product(a: Integer, b: Integer, prime: Prime, count: Int) {
+  check_by_logarithm(prime, count, () => logarithm(a, prime) + logarithm(b, prime))
+}
+
+// Checks n^exponent.
+internal fn check_power(n: Integer, exponent: Int, prime: Prime, count: Int) {
+  check_by_logarithm(prime, count, () => logarithm(n, prime) * F64(exponent))
+}
+
+// Checks n * p^zeros.
+internal fn check_scaled(n: Integer, zeros: Int, prime: Prime, count: Int) {
+  check_by_logarithm(prime, count, () => logarithm(n, prime) + F64(zeros))
+}
+
+// The integer's logarithm in base p is only asked for beyond the limit, to keep small calls fast.
+fn check_by_logarithm(prime: Prime, count: Int, find_logarithm: pure fn() -> F64) {
+  if count <= max_digits { return }
+  digits = find_logarithm()
+  bits = digits * F64(prime.value).log2()
+
+  // With more bits than `count`, cutting the integer would take p^count.
+  if digits >= F64(max_digits) or bits >= F64(count) { check_digits(count) }
 }
 
 // Returns the logarithm in base p of a positive integer.
-internal fn logarithm(n: Integer, prime: Prime) -> F64 {
+fn logarithm(n: Integer, prime: Prime) -> F64 {
   dropped = max(n.magnitude.bit_length() - 64, 0)
   leading = n.shr(dropped).to_float() else panic("64 bits fit a float")
   (leading.log2() + F64(dropped)) / F64(prime.value).log2()

@@ -9,7 +9,7 @@ import big { Integer, power }
 import ./bounds { Bounds }
 import ./fraction { Fraction }
 import ./integers { divide }
-import ./limit { check_digits, check_integer, logarithm }
+import ./limit { check_digits, check_power, check_product, check_scaled }
 import ./modular {
   digit_at, divide_by_unit, factor_out, fits_in_any_base, inverse, low_digits, prime_power,
   to_digits,
@@ -264,7 +264,7 @@ pub fn Number.residue(self) -> Integer? {
 
   if @start < 0 { return none }
   if @may_be_zero() { return @unit }
-  check_integer(@prime, @precision, () => logarithm(@unit, @prime) + F64(@start))
+  check_scaled(@unit, @start, @prime, @precision)
   proof big.exponents_add(p, @precision - @start, @start)
   @unit.mul(prime_power(@prime, @start))
 }

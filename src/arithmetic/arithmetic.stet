@@ -76,7 +76,7 @@ fn Number.aligned(self, start: Place, precision: Place) -> Integer {
 
   // Such a term changes no known digit, and may be too far away to write out.
   if @start >= precision { return Integer.from_int(0) }
-  check_integer(@prime, precision - start, () => logarithm(@unit, @prime) + F64(@start - start))
+  check_scaled(@unit, @start - start, @prime, precision - start)
   @unit.mul(prime_power(@prime, @start - start))
 }
 
@@ -137,11 +137,7 @@ pub fn Number.mul(self, other: Number) -> Number fails ArithmeticError {
   if @prime != other.prime { fail :different_primes }
   start = Place.of(@start + other.start) else fail :out_of_range
   precision = Place.of(start + min(@digit_count(), other.digit_count())) else fail :out_of_range
-  check_integer(
-    @prime,
-    precision - start,
-    () => logarithm(@unit, @prime) + logarithm(other.unit, @prime),
-  )
+  check_product(@unit, other.unit, @prime, precision - start)
   proof valuation.product_of_units(@prime.value, @unit.value(), other.unit.value())
   Number.from_scaled(@unit.mul(other.unit), start, @prime, precision)
 }
@@ -276,7 +272,7 @@ pub fn Number.pow(self, exponent: Int) -> Number fails ArithmeticError {
   if lowest < -max_place or lowest + @digit_count() > max_place { fail :out_of_range }
 
   if exponent < 0 { return @reciprocal().positive_pow(-i128(exponent)) }
-  check_integer(@prime, @digit_count(), () => logarithm(@unit, @prime) * F64(exponent))
+  check_power(@unit, exponent, @prime, @digit_count())
   @positive_pow(exponent)
 }
 
