@@ -39,19 +39,68 @@ pub fn Number.add(self, other: Number) -> Number fails ArithmeticError {
     if succeeds and @matches(a) and other.matches(b) { result.matches(a.plus(b)) }
   }
 
+  @signed_sum(:plus, other)
+}
+
+// Returns the difference, which has the lower of the two precisions. If the low digits cancel, it
+// has fewer digits than the operands.
+pub fn Number.sub(self, other: Number) -> Number fails ArithmeticError {
+  claim fails == (@prime != other.prime)
+  claim if fails { fails :different_primes }
+  claim if succeeds {
+    result.prime == @prime and result.precision == min(@precision, other.precision)
+  }
+
+  claim every a: Ratio, b: Ratio {
+    if succeeds and @matches(a) and other.matches(b) { result.matches(a.plus(b.negated())) }
+  }
+
+  // Adding `other.neg()` would write out all of its digits, even those that the difference drops.
+  @signed_sum(:minus, other)
+}
+
+type Sign = plus | minus
+
+fn Number.signed_sum(self, sign: Sign, other: Number) -> Number fails ArithmeticError {
+  claim fails == (@prime != other.prime)
+  claim if fails { fails :different_primes }
+  claim if succeeds {
+    result.prime == @prime and result.precision == min(@precision, other.precision)
+  }
+
+  claim every a: Ratio, b: Ratio {
+    if succeeds and @matches(a) and other.matches(b) { result.matches(a.plus(sign.applied_to(b))) }
+  }
+
   if @prime != other.prime { fail :different_primes }
   start = min(@start, other.start)
   precision = min(@precision, other.precision)
+
+  // Only a difference can be negative, and then it has digits all the way up to its precision.
+  // `from_scaled` would stop at the limit too, but only after the long work of aligning a far term.
+  if sign == :minus and other.start < precision and @plainly_ends_below(other.start) {
+    // `other` has a digit above all of this number's, so it's the larger.
+    check_digits(precision - start)
+  }
+
   left = @aligned(start, precision)
   right = other.aligned(start, precision)
-  sum = Number.from_scaled(left.add(right), start, @prime, precision)
+  total = if sign == :minus { left.sub(right) } else { left.add(right) }
+  sum = Number.from_scaled(total, start, @prime, precision)
   prove every a: Ratio, b: Ratio {
-    if @matches(a) and other.matches(b) { sum.matches(a.plus(b)) }
+    if @matches(a) and other.matches(b) { sum.matches(a.plus(sign.applied_to(b))) }
   } by {
-    sum_matches(a, left.value(), b, right.value(), start, sum)
+    ratio.negations_agree(b, scaled(right.value(), @prime.value, start), @prime.value, precision)
+    sum_matches(a, left.value(), sign.applied_to(b), total.value() - left.value(), start, sum)
   }
 
   sum
+}
+
+// Returns true only if every known digit from `place` on is zero. It's a quick test, which may
+// miss.
+fn Number.plainly_ends_below(self, place: Int) -> Bool {
+  fits_in_any_base(@unit, max(place - @start, 0))
 }
 
 // Returns this number as a multiple of p^start, with the right digits below `precision`.
@@ -78,42 +127,6 @@ fn Number.aligned(self, start: Place, precision: Place) -> Integer {
   if @start >= precision { return Integer.from_int(0) }
   check_scaled(@unit, @start - start, @prime, precision - start)
   @unit.mul(prime_power(@prime, @start - start))
-}
-
-// Returns the difference, which has the lower of the two precisions. If the low digits cancel, it
-// has fewer digits than the operands.
-pub fn Number.sub(self, other: Number) -> Number fails ArithmeticError {
-  claim fails == (@prime != other.prime)
-  claim if fails { fails :different_primes }
-  claim if succeeds {
-    result.prime == @prime and result.precision == min(@precision, other.precision)
-  }
-
-  claim every a: Ratio, b: Ratio {
-    if succeeds and @matches(a) and other.matches(b) { result.matches(a.plus(b.negated())) }
-  }
-
-  if @prime != other.prime { fail :different_primes }
-  start = min(@start, other.start)
-  precision = min(@precision, other.precision)
-
-  // A negative difference has digits all the way up to its precision.
-  if other.start < precision and fits_in_any_base(@unit, max(other.start - @start, 0)) {
-    check_digits(precision - start)
-  }
-
-  // Adding `other.neg()` would write out all of its digits, even those that the difference drops.
-  left = @aligned(start, precision)
-  right = other.aligned(start, precision)
-  difference = Number.from_scaled(left.sub(right), start, @prime, precision)
-  prove every a: Ratio, b: Ratio {
-    if @matches(a) and other.matches(b) { difference.matches(a.plus(b.negated())) }
-  } by {
-    ratio.negations_agree(b, scaled(right.value(), @prime.value, start), @prime.value, precision)
-    sum_matches(a, left.value(), b.negated(), -right.value(), start, difference)
-  }
-
-  difference
 }
 
 // Returns the product, which has as many digits as the operand with fewer.

@@ -2,6 +2,10 @@
 
 part of number
 
+spec fn Sign.applied_to(self, exact: Ratio) -> Ratio {
+  if self == :minus { exact.negated() } else { exact }
+}
+
 // To a lower precision, an exact operand agrees with its aligned digits.
 proof fn aligned_agrees(a: Ratio, x: Number, aligned: Ratio, precision: Int) {
   spec p = x.prime.value
