@@ -11,8 +11,14 @@ import ../lemmas/ratio { Ratio }
 // Below this many bits, plain steps cost less than working on the leading bits.
 const min_leading_bits = 64
 
-// A multiple of a residue, and what is left of it modulo a modulus.
+// A multiple of a residue, and what is left of it modulo a modulus. It stands for the fraction
+// remainder/factor.
 pub data Multiple { wraps: Integer, factor: Integer, remainder: Integer }
+
+// Stands for residue/1.
+pub fn Multiple.over_one(residue: Integer) -> Multiple {
+  Multiple { wraps: Integer.from_int(0), factor: Integer.from_int(1), remainder: residue }
+}
 
 pub spec fn Multiple.is_of(self, residue: Int, modulus: Int) -> Bool {
   @remainder.value() == @wraps.value() * modulus + @factor.value() * residue

@@ -83,26 +83,7 @@ fn Number.find_fraction(self, bounds: Bounds, needed: Int) -> Fraction? {
 
   top_power = prime_power(@prime, max(@start, 0))
   bottom_power = prime_power(@prime, max(-@start, 0))
-  limit = divide(bounds.numerator, top_power).quotient
-
-  // If the digits end in as many zeros as the bounds need, only the unit itself can match them.
-  found = if fits_in_any_base(@unit, max(@digit_count() - needed, 0)) {
-    Multiple { wraps: Integer.from_int(0), factor: Integer.from_int(1), remainder: @unit }
-  } else {
-    first_small_multiple(@unit, prime_power(@prime, @digit_count()), limit)
-  }
-
-  prove every exact: Ratio {
-    if @matches(exact) and bounds.allow(exact) { is_bounded_match(found, self, bounds) }
-  } by {
-    small = unit_fraction(exact, @prime.value)
-    unit_fraction_is_small(exact, self, bounds, limit.value())
-    if @unit.value() < power(@prime.value, max(@digit_count() - needed, 0)) {
-      short_unit_is_exact(small, self, bounds, needed)
-    }
-
-    reduced_fraction_is_bounded(found, small, self, bounds)
-  }
+  found = @find_unit_fraction(bounds, needed, top_power)
 
   // Only the prime can divide both parts. If it does, canceling it leaves too few matching digits.
   if divide(found.factor, Integer.from_int(@prime.value)).remainder.is_zero() { return none }
@@ -110,4 +91,35 @@ fn Number.find_fraction(self, bounds: Bounds, needed: Int) -> Fraction? {
   fraction = Fraction.from_coprime(found.remainder.mul(top_power), found.factor.mul(bottom_power))
   proof multiple_matches(self, found, fraction.value())
   if bounds.has(fraction) { fraction } else { none }
+}
+
+// Returns the one candidate for the fraction behind the unit, which is the result's remainder over
+// its factor. `top_power` is the power of the prime that the numerator has yet to be given.
+fn Number.find_unit_fraction(self, bounds: Bounds, needed: Int, top_power: Integer) -> Multiple {
+  spec modulus = power(@prime.value, @precision - @start)
+
+  proved require @start < @precision and bounds.are_told_apart(@prime.value, @telling_digits())
+  proved require bounds.are_told_apart(@prime.value, needed)
+  proved require top_power.value() == power(@prime.value, max(@start, 0))
+  claim result.is_of(@unit.value(), modulus)
+  claim divides(gcd(result.remainder.value(), result.factor.value()), modulus)
+  claim every exact: Ratio {
+    if @matches(exact) and bounds.allow(exact) { is_bounded_match(result, self, bounds) }
+  } by {
+    small = unit_fraction(exact, @prime.value)
+    unit_fraction_is_small(exact, self, bounds, bounds.numerator.value() / top_power.value())
+    if @unit.value() < power(@prime.value, max(@digit_count() - needed, 0)) {
+      short_unit_is_exact(small, self, bounds, needed)
+    }
+
+    reduced_fraction_is_bounded(result, small, self, bounds)
+  }
+
+  // If a/b matches, the modulus divides a - b * unit. When the last `needed` digits are zeros,
+  // that's smaller than the modulus, so a/b is the unit over 1. The modulus may then be too large
+  // to hold.
+  if @plainly_ends_below(@precision - needed) { return Multiple.over_one(@unit) }
+
+  limit = divide(bounds.numerator, top_power).quotient
+  first_small_multiple(@unit, prime_power(@prime, @digit_count()), limit)
 }
