@@ -43,9 +43,14 @@ fn Polynomial.repeated_factor(self) -> CommonFactor {
   CommonFactor { factor: one, rest: self }
 }
 
-// A long leading coefficient, as a deep root brings, makes `common_factor` slow. But a shared
-// factor also divides degree * f - x * f', which lacks that coefficient. So far beyond the others,
-// such a factor's value would be long.
+// Returns true only if no root is repeated. It's a shortcut for a long leading coefficient, as a
+// root with many factors of p in its denominator brings, which would make `common_factor` slow.
+//
+// A repeated root means that f and f' share a factor g. That divides degree * f - x * f' too, which
+// lacks the leading coefficient. By Cauchy's bound, g's complex roots are then no larger than about
+// the coefficients that are left, so they're tiny beside 2^bits. Each gives g(2^bits) a factor of
+// about 2^bits, so that has at least `bits` bits. It divides both polynomials' values at 2^bits, so
+// if their gcd is shorter, there's no such g.
 fn Polynomial.is_plainly_coprime_to(self, derivative: Polynomial) -> Bool {
   degree = @coefficients.size - 1
   lower =
@@ -53,6 +58,9 @@ fn Polynomial.is_plainly_coprime_to(self, derivative: Polynomial) -> Bool {
 
   // The spare bits leave room for a factor that the values share by chance.
   bits = lower.coefficient_bits() + 64
+
+  // The 8 changes no answer. This gcd is wasted if it turns out long, so it's only tried on values
+  // about an eighth as long as `common_factor`'s, or less. Being quadratic, it then costs 1/64.
   if @coefficient_bits() < 8 * bits { return false }
   shared =
     packed(lower.coefficients, bits).magnitude.gcd(packed(derivative.coefficients, bits).magnitude)
