@@ -226,6 +226,11 @@ pub fn Number.digit_count(self) -> Size {
   @precision - @start
 }
 
+// Returns true only if every known digit from `place` on is zero. It's a quick test, and may miss.
+fn Number.plainly_ends_below(self, place: Int) -> Bool {
+  fits_in_any_base(@unit, max(place - @start, 0))
+}
+
 // Returns the known digits, lowest first, from `start` up to `precision`.
 pub fn Number.digits(self) -> List<Int> {
   claim result.size == @precision - @start

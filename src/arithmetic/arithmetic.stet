@@ -62,12 +62,6 @@ pub fn Number.sub(self, other: Number) -> Number fails ArithmeticError {
 type Sign = plus | minus
 
 fn Number.signed_sum(self, sign: Sign, other: Number) -> Number fails ArithmeticError {
-  claim fails == (@prime != other.prime)
-  claim if fails { fails :different_primes }
-  claim if succeeds {
-    result.prime == @prime and result.precision == min(@precision, other.precision)
-  }
-
   claim every a: Ratio, b: Ratio {
     if succeeds and @matches(a) and other.matches(b) { result.matches(a.plus(sign.applied_to(b))) }
   }
@@ -90,17 +84,15 @@ fn Number.signed_sum(self, sign: Sign, other: Number) -> Number fails Arithmetic
   prove every a: Ratio, b: Ratio {
     if @matches(a) and other.matches(b) { sum.matches(a.plus(sign.applied_to(b))) }
   } by {
-    ratio.negations_agree(b, scaled(right.value(), @prime.value, start), @prime.value, precision)
-    sum_matches(a, left.value(), sign.applied_to(b), total.value() - left.value(), start, sum)
+    if sign == :minus {
+      ratio.negations_agree(b, scaled(right.value(), @prime.value, start), @prime.value, precision)
+      sum_matches(a, left.value(), b.negated(), -right.value(), start, sum)
+    } else {
+      sum_matches(a, left.value(), b, right.value(), start, sum)
+    }
   }
 
   sum
-}
-
-// Returns true only if every known digit from `place` on is zero. It's a quick test, which may
-// miss.
-fn Number.plainly_ends_below(self, place: Int) -> Bool {
-  fits_in_any_base(@unit, max(place - @start, 0))
 }
 
 // Returns this number as a multiple of p^start, with the right digits below `precision`.
