@@ -11,9 +11,8 @@ type DominantTerm { degree: Int, valuation: Int }
 // polynomial's dominant term counts them, along with repeats and those in extension fields.
 fn Shifted.slope_valuation(self, seed: Approximation) -> Size fails LiftError {
   require @size() > 0
-  proved require seed.prime == @prime
 
-  spec disk = seed.disk()
+  spec disk = seed.disk(@prime.value)
 
   claim if succeeds { @isolates(disk, result) }
   claim if fails :no_root { @avoids_zero(disk) }
@@ -35,11 +34,9 @@ fn Shifted.slope_valuation(self, seed: Approximation) -> Size fails LiftError {
 
 // The same, for a seed that ends in so many zeros that no root but its own value can begin with it.
 fn Shifted.exact_slope_valuation(self, seed: Approximation, width: Size) -> Size fails LiftError {
-  spec disk = seed.disk()
+  spec disk = seed.disk(@prime.value)
 
-  proved require seed.prime == @prime
-    and @is_exact_within(disk.center, width)
-    and width <= seed.known
+  proved require @is_exact_within(disk.center, width) and width <= seed.known
   claim if succeeds { @isolates(disk, result) }
   claim if fails :no_root { @avoids_zero(disk) }
   claim if fails :not_isolated { @taylor(disk.center, 1, 0) == 0 }
@@ -62,7 +59,7 @@ fn Shifted.exact_slope_valuation(self, seed: Approximation, width: Size) -> Size
 fn Shifted.find_dominant_term(self, seed: Approximation) -> DominantTerm {
   require @size() > 0
 
-  claim @is_dominated_by(result, seed.disk(), @size())
+  claim @is_dominated_by(result, seed.disk(@prime.value), @size())
 
   var width = @floor + seed.known + 1
   loop {
@@ -74,13 +71,11 @@ fn Shifted.find_dominant_term(self, seed: Approximation) -> DominantTerm {
 // Returns the dominant term of f(seed + p^known * y), or the highest if there's a tie. The exact
 // coefficients could be huge, so this works modulo p^width, and returns none if they all vanish.
 fn Shifted.dominant_term(self, seed: Approximation, width: Size) -> DominantTerm? {
-  spec disk = seed.disk()
-
-  require seed.prime == @prime
+  spec disk = seed.disk(@prime.value)
 
   claim if result is some(term) { @is_dominated_by(term, disk, @size()) }
 
-  modulus = prime_power(seed.prime, width)
+  modulus = prime_power(@prime, width)
   var taylor = @coefficients_mod(width), dominant: DominantTerm? = none
   for degree in 0..@size() {
     // The list has been divided by x - seed once for each term so far.
@@ -101,7 +96,7 @@ fn Shifted.dominant_term(self, seed: Approximation, width: Size) -> DominantTerm
     spec reduced = taylor[degree].value()
     proof reduced_term_reaches(self, disk, degree, reduced, width, to_match)
     proof reduced_term_reaches(self, disk, degree, reduced, width, to_match + 1)
-    zeros = valuation_of(taylor[degree], seed.prime) else continue
+    zeros = valuation_of(taylor[degree], @prime) else continue
     level = zeros + degree * seed.known
     if level <= to_match {
       proof reduced_term_reaches(self, disk, degree, reduced, width, level)

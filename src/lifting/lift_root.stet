@@ -52,9 +52,9 @@ pub fn Polynomial.lift_root(self, seed: Number, precision: Place) -> Number fail
   shift = max(-near.start, 0)
   shifted = @with_roots_shifted(prime, shift)
   value = near.unit.mul(prime_power(prime, near.start + shift))
-  rough = Approximation { value, prime, known: near.precision + shift }
+  rough = Approximation { value, known: near.precision + shift }
 
-  spec problem = Problem { f: self, seed: near, shifted, shift, disk: rough.disk() }
+  spec problem = Problem { f: self, seed: near, shifted, shift, disk: rough.disk(p) }
   proof if shifted.avoids_zero(problem.disk) { no_root_begins(problem) }
   proof if divides(power(p, rough.known), shifted.taylor(problem.disk.center, 1, 0)) {
     prove every x: Ratio { @is_flat_at(x, near) } by {

@@ -4,10 +4,10 @@ part of polynomial
 
 // Returns the lowest `count` digits of the root, by Newton's method.
 fn Shifted.lift_integer_root(self, seed: Approximation, count: Size) -> Integer fails LiftError {
-  spec disk = seed.disk()
+  spec disk = seed.disk(@prime.value)
   spec zeros = order(disk.p, @taylor(disk.center, 1, 0))
 
-  proved require count >= seed.known and seed.prime == @prime
+  proved require count >= seed.known
   claim if succeeds { @isolates(disk, zeros) }
   claim if succeeds {
     disk.has(result.value()) and @vanishes(result.value(), disk.p, count + zeros)
@@ -18,7 +18,6 @@ fn Shifted.lift_integer_root(self, seed: Approximation, count: Size) -> Integer 
     divides(power(disk.p, disk.known), @taylor(disk.center, 1, 0))
   }
 
-  prime = seed.prime
   slope_zeros = @slope_valuation(seed)
 
   // The root 0 has no digits to work out, however high the precision is.
@@ -26,7 +25,7 @@ fn Shifted.lift_integer_root(self, seed: Approximation, count: Size) -> Integer 
 
   proof valuation.power_divides_by_order(disk.p, @taylor(disk.center, 1, 0), slope_zeros)
   proof valuation.power_divides_by_order(disk.p, @taylor(disk.center, 1, 0), slope_zeros + 1)
-  slope_power = prime_power(prime, slope_zeros)
+  slope_power = prime_power(@prime, slope_zeros)
   derivative = @derivative()
   var root = copy seed.value, known = seed.known
   while known < count {
@@ -43,7 +42,7 @@ fn Shifted.lift_integer_root(self, seed: Approximation, count: Size) -> Integer 
       return root
     }
 
-    if count > max_digits and not @may_end(root) and valuation_of(root, prime) is some(start) {
+    if count > max_digits and not @may_end(root) and valuation_of(root, @prime) is some(start) {
       check_digits(count - start)
     }
 
@@ -63,7 +62,7 @@ fn Shifted.lift_integer_root(self, seed: Approximation, count: Size) -> Integer 
       slope.value(),
       unit_slope.value(),
     )
-    per_slope = inverse(unit_slope, prime, next - known)
+    per_slope = inverse(unit_slope, @prime, next - known)
     scaled_error = divide(error, slope_power).quotient
     better =
       divide(root.sub(scaled_error.mul(per_slope)), unchecked_prime_power(@prime, next)).remainder

@@ -14,8 +14,26 @@ type Shifted {
 }
   claim @original.has_floor(@floor, @prime.value, @shift, 0)
 
-// The lowest `known` digits of a p-adic integer.
-type Approximation { value: Integer, prime: Prime, known: Size }
+// The lowest `known` digits of a root of a Shifted, in the base of its prime.
+type Approximation { value: Integer, known: Size }
+
+// Goes on with the `count` digits of `digits`.
+fn Approximation.extended(self, digits: Integer, prime: Prime, count: Size) -> Approximation {
+  spec p = prime.value
+
+  claim result.disk(p)
+    == Disk { center: @value.value() + digits.value() * power(p, @known), p, known: @known + count }
+
+  claim result.disk(p).is_within(@disk(p))
+  claim if @disk(p).is_bare() and 0 <= digits.value() < power(p, count) {
+    result.disk(p).is_bare()
+  } by {
+    big.exponents_add(p, @known, count)
+  }
+
+  value = @value.add(digits.mul(prime_power(prime, @known)))
+  Approximation { value, known: @known + count }
+}
 
 // Whether the coefficients from degree `from` on have `floor` factors of p, once they're shifted.
 spec fn Polynomial.has_floor(self, floor: Int, p: Int, shift: Int, from: Int) -> Bool {
@@ -154,18 +172,18 @@ fn Shifted.derivative(self) -> Shifted {
 
 // Returns the first `count` coefficients of the Taylor series around `rough`, modulo p^width.
 fn Shifted.taylor_terms(self, rough: Approximation, count: Size, width: Size) -> List<Integer> {
-  require count <= @size(), rough.prime == @prime
+  require count <= @size()
 
   claim result.size == count
   claim every degree, term in result {
     term.value() >= 0
       and divides(
-        power(rough.prime.value, width),
+        power(@prime.value, width),
         @taylor(rough.value.value(), degree, 0) - term.value(),
       )
   }
 
-  modulus = prime_power(rough.prime, width)
+  modulus = prime_power(@prime, width)
   var taylor = @coefficients_mod(width), terms = List<Integer>()
   for degree in 0..count {
     invariant @is_divided(taylor, rough.value.value(), degree, modulus.value())

@@ -92,8 +92,8 @@ proof fn division_step(f: Shifted, seed: Int, degree: Int, at: Int) {
 // The integers that have the same `known` lowest digits as `center`.
 spec data Disk { center: Int, p: Int, known: Int }
 
-spec fn Approximation.disk(self) -> Disk {
-  Disk { center: @value.value(), p: @prime.value, known: @known }
+spec fn Approximation.disk(self, p: Int) -> Disk {
+  Disk { center: @value.value(), p, known: @known }
 }
 
 // Whether p^level divides the term of this degree in f(center + p^known * y).

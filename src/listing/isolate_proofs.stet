@@ -16,15 +16,15 @@ proof fn within_chains(inner: Disk, middle: Disk, outer: Disk) {
   fewer_factors(outer.p, middle.known, outer.known, inner.center - middle.center)
 }
 
-spec fn is_in_any(found: [Approximation], n: Int) -> Bool {
-  any root in found { root.disk().has(n) }
+spec fn is_in_any(found: [Approximation], p: Int, n: Int) -> Bool {
+  any root in found { root.disk(p).has(n) }
 }
 
 spec fn Shifted.is_caught_at(self, disk: Disk, found: [Approximation], depth: Int) -> Bool {
   opaque
 
   every n: Whole {
-    if disk.has(n.value) and @vanishes(n.value, disk.p, depth) { is_in_any(found, n.value) }
+    if disk.has(n.value) and @vanishes(n.value, disk.p, depth) { is_in_any(found, disk.p, n.value) }
   }
 }
 
@@ -56,7 +56,7 @@ proof fn caught_within(f: Shifted, disk: Disk, inner: Disk, level: Int, found: [
     deeper = Whole { value: max(depth.value, level) }
     prove every n: Whole {
       if disk.has(n.value) and f.vanishes(n.value, disk.p, deeper.value) {
-        is_in_any(found, n.value)
+        is_in_any(found, disk.p, n.value)
       }
     } by {
       vanishes_at_both(f, n.value, disk.p, depth.value, level)
@@ -84,7 +84,7 @@ spec fn Shifted.are_branches_caught_at(
     if disk.has(n.value)
         and digits.has(disk.next_digit(n.value))
         and @vanishes(n.value, disk.p, depth) {
-      is_in_any(found, n.value)
+      is_in_any(found, disk.p, n.value)
     }
   }
 }
@@ -134,7 +134,7 @@ proof fn branch_is_added(
       if disk.has(n.value)
           and (digits + [digit]).has(disk.next_digit(n.value))
           and f.vanishes(n.value, disk.p, deeper.value) {
-        is_in_any(found + more, n.value)
+        is_in_any(found + more, disk.p, n.value)
       }
     } by {
       vanishes_at_both(f, n.value, disk.p, a.value, b.value)
@@ -167,7 +167,7 @@ proof fn caught_in_branches(
     deeper = Whole { value: max(depth.value, level) }
     prove every n: Whole {
       if disk.has(n.value) and f.vanishes(n.value, disk.p, deeper.value) {
-        is_in_any(found, n.value)
+        is_in_any(found, disk.p, n.value)
       }
     } by {
       vanishes_at_both(f, n.value, disk.p, depth.value, level)
@@ -189,9 +189,9 @@ spec fn Disk.comes_before(self, other: Disk) -> Bool {
   any fork: Fork { fork.parts(self, other) }
 }
 
-spec fn are_in_order(found: [Approximation]) -> Bool {
+spec fn are_in_order(found: [Approximation], p: Int) -> Bool {
   every later in 0..found.size {
-    every at in 0..later { found[at].disk().comes_before(found[later].disk()) }
+    every at in 0..later { found[at].disk(p).comes_before(found[later].disk(p)) }
   }
 }
 
@@ -214,23 +214,25 @@ proof fn branch_keeps_order(
   more: [Approximation],
 ) {
   require disk.is_bare(), disk.known >= 0, are_rising_digits(digits, disk.p), 0 <= at < digits.size
-  require are_in_order(found), are_in_order(more)
+  require are_in_order(found, disk.p), are_in_order(more, disk.p)
   require every root in found {
-    any earlier in 0..at { root.disk().is_within(disk.branch(digits[earlier])) }
+    any earlier in 0..at { root.disk(disk.p).is_within(disk.branch(digits[earlier])) }
   }
 
-  require every root in more { root.disk().is_within(disk.branch(digits[at])) }
+  require every root in more { root.disk(disk.p).is_within(disk.branch(digits[at])) }
 
-  claim are_in_order(found + more)
-  claim every root in more { root.disk().is_within(disk) }
+  claim are_in_order(found + more, disk.p)
+  claim every root in more { root.disk(disk.p).is_within(disk) }
 
   prove every a in found {
-    every b in more { a.disk().comes_before(b.disk()) }
+    every b in more { a.disk(disk.p).comes_before(b.disk(disk.p)) }
   } by {
     prove every earlier in 0..at {
-      if a.disk().is_within(disk.branch(digits[earlier])) { a.disk().comes_before(b.disk()) }
+      if a.disk(disk.p).is_within(disk.branch(digits[earlier])) {
+        a.disk(disk.p).comes_before(b.disk(disk.p))
+      }
     } by {
-      branches_are_in_order(disk, a.disk(), digits[earlier], b.disk(), digits[at])
+      branches_are_in_order(disk, a.disk(disk.p), digits[earlier], b.disk(disk.p), digits[at])
     }
   }
 }

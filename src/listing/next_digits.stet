@@ -5,7 +5,7 @@ part of polynomial
 // Returns the digits that can come next in a root, lowest first. They're the roots modulo p of
 // f(rough + p^known * y), once that's divided by the dominant term's power of p.
 fn Shifted.next_digits(self, rough: Approximation, term: DominantTerm) -> List<Int> {
-  spec disk = rough.disk()
+  spec disk = rough.disk(@prime.value)
 
   proved require @is_dominated_by(term, disk, @size())
   claim every n: Whole {
@@ -19,7 +19,7 @@ fn Shifted.next_digits(self, rough: Approximation, term: DominantTerm) -> List<I
   taylor = @taylor_terms(rough, term.degree + 1, term.valuation + 1)
   lowest_digits = List.filled_by(
     taylor.size,
-    degree => digit_at(taylor[degree], rough.prime, term.valuation - degree * rough.known),
+    degree => digit_at(taylor[degree], @prime, term.valuation - degree * rough.known),
   )
   prove every degree, digit in lowest_digits {
     leads_with(@taylor(disk.center, degree, 0), digit, disk.p, term.valuation - degree * disk.known)
@@ -37,5 +37,5 @@ fn Shifted.next_digits(self, rough: Approximation, term: DominantTerm) -> List<I
     next_digit_is_root(self, disk, term.valuation, lowest_digits, n.value)
   }
 
-  roots_mod_prime(lowest_digits, rough.prime)
+  roots_mod_prime(lowest_digits, @prime)
 }

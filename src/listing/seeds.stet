@@ -73,7 +73,7 @@ fn Polynomial.seeds_at(self, prime: Prime, shift: Size) -> List<Number> {
   claim are_in_digit_order(result) and every seed in result { has_shift(seed, prime.value, shift) }
 
   shifted = @with_roots_shifted(prime, shift)
-  unknown = Approximation { value: Integer.from_int(0), prime, known: 0 }
+  unknown = Approximation { value: Integer.from_int(0), known: 0 }
   term = shifted.find_dominant_term(unknown)
   possible = shifted.next_digits(unknown, term)
 

@@ -14,13 +14,13 @@ proof fn moved_seed_begins(disk: Disk, outer: Disk, seed: Number, shift: Int) {
 }
 
 proof fn moving_keeps_order(found: [Approximation], seeds: [Number], p: Int, shift: Int) {
-  require are_moved_to(found, seeds, p, shift), are_in_order(found)
+  require are_moved_to(found, seeds, p, shift), are_in_order(found, p)
   claim are_in_digit_order(seeds)
 
   prove every later in 0..seeds.size {
     every at in 0..later { has_smaller_digit(seeds[at], seeds[later]) }
   } by {
-    (a, b) = (found[at].disk(), found[later].disk())
+    (a, b) = (found[at].disk(p), found[later].disk(p))
     prove every fork: Fork {
       if fork.parts(a, b) { has_smaller_digit(seeds[at], seeds[later]) }
     } by {
@@ -53,14 +53,14 @@ proof fn search_keeps_shift(search: Search, found: [Approximation], seeds: [Numb
 
   require every root in found {
     any at in 0..search.digits.size {
-      root.disk().is_within(search.disk().branch(search.digits[at]))
+      root.disk(search.p).is_within(search.disk().branch(search.digits[at]))
     }
   }
 
   claim every seed in seeds { has_shift(seed, search.p, search.shift) }
 
   prove every at, seed in seeds { has_shift(seed, search.p, search.shift) } by {
-    disk = found[at].disk()
+    disk = found[at].disk(search.p)
     prove every digit in search.digits {
       if disk.is_within(search.disk().branch(digit)) { has_shift(seed, search.p, search.shift) }
     } by {

@@ -183,9 +183,8 @@ spec fn Disk.is_moved_to(self, seed: Number, shift: Int) -> Bool {
 }
 
 spec fn are_moved_to(found: [Approximation], seeds: [Number], p: Int, shift: Int) -> Bool {
-  found.size == seeds.size and every at in 0..found.size {
-    found[at].prime.value == p and found[at].disk().is_moved_to(seeds[at], shift)
-  }
+  found.size == seeds.size
+    and every at in 0..found.size { found[at].disk(p).is_moved_to(seeds[at], shift) }
 }
 
 spec fn most_known(found: [Approximation]) -> Int {
@@ -266,11 +265,11 @@ proof fn search_is_seeded(search: Search, level: Int, found: [Approximation], se
       fewer_factors(p, window.count, depth.value, search.shifted.taylor(n.value, 0, 0))
       fewer_factors(p, window.count, level, search.shifted.taylor(n.value, 0, 0))
       is_in_a_branch(disk, n.value)
-      prove is_in_any(found, n.value)
+      prove is_in_any(found, p, n.value)
       prove every at in 0..found.size {
-        if found[at].disk().has(n.value) { matches_any(seeds, x) }
+        if found[at].disk(p).has(n.value) { matches_any(seeds, x) }
       } by {
-        moved_seed_matches(found[at].disk(), seeds[at], window, x, n.value)
+        moved_seed_matches(found[at].disk(p), seeds[at], window, x, n.value)
       }
     }
   }

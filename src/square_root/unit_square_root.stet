@@ -23,7 +23,7 @@ internal fn unit_square_root(unit: Integer, prime: Prime, count: Size) -> Intege
   original = Polynomial { coefficients: [unit.neg(), Integer.from_int(0), Integer.from_int(1)] }
   f = Shifted { original, prime, shift: 0, floor: 0 }
   root = f.lift_integer_root(seed, count) catch _ { panic("the seed singles out a square root") }
-  proof lifted_root_squares(f, unit.value(), seed.disk(), root.value(), count)
+  proof lifted_root_squares(f, unit.value(), seed.disk(p), root.value(), count)
   proof modular_squares.congruent_keeps_order(root.value(), seed.value.value(), p, seed.known)
   root
 }
@@ -35,7 +35,7 @@ fn square_root_seed(unit: Integer, prime: Prime) -> Approximation? {
   proved require not divides(p, unit.value())
 
   claim if result is none { has_no_square_root(unit.value(), p, deciding_digits(p)) }
-  claim if result is some(seed) { seed.prime == prime and seed.known == 1 + lost_digits(p) }
+  claim if result is some(seed) { seed.known == 1 + lost_digits(p) }
   claim if result is some(seed) and squares_to(seed.value.value(), unit.value(), p, 1) {
     precedes_negation(seed.value.value(), p)
   }
@@ -50,7 +50,7 @@ fn square_root_seed(unit: Integer, prime: Prime) -> Approximation? {
     }
 
     if lowest.to_int() != 1 { return none }
-    return Approximation { value: Integer.from_int(1), prime, known: 2 }
+    return Approximation { value: Integer.from_int(1), known: 2 }
   }
 
   constant = low_digits(unit.neg(), prime, 1).to_int() else panic("a digit is less than the prime")
@@ -66,5 +66,5 @@ fn square_root_seed(unit: Integer, prime: Prime) -> Approximation? {
     least_digit_is_first(unit.value(), constant, p, digits)
   }
 
-  Approximation { value: Integer.from_int(digit), prime, known: 1 }
+  Approximation { value: Integer.from_int(digit), known: 1 }
 }
