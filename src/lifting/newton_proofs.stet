@@ -2,6 +2,11 @@
 
 part of polynomial
 
+// What the tangent at a predicts for f(b).
+spec fn Shifted.tangent(self, a: Int, b: Int) -> Int {
+  @taylor(a, 0, 0) + (b - a) * @taylor(a, 1, 0)
+}
+
 // f(b) is what the tangent at a predicts, but for a multiple of (b - a)^2.
 proof fn tangent_is_close(f: Shifted, disk: Disk, slope_zeros: Int, b: Int, known: Int, next: Int) {
   spec a = disk.center
@@ -10,10 +15,7 @@ proof fn tangent_is_close(f: Shifted, disk: Disk, slope_zeros: Int, b: Int, know
   require f.isolates(disk, slope_zeros), known >= disk.known, divides(power(p, known), b - a)
   require next <= 2 * known - min(slope_zeros, disk.known - 1)
 
-  claim divides(
-    power(p, next + slope_zeros),
-    f.taylor(b, 0, 0) - (f.taylor(a, 0, 0) + (b - a) * f.taylor(a, 1, 0)),
-  )
+  claim divides(power(p, next + slope_zeros), f.taylor(b, 0, 0) - f.tangent(a, b))
 
   secant_has_slope(f, disk, slope_zeros, b)
   difference_step(f, a, 1, b, 0, 0)
@@ -84,75 +86,56 @@ proof fn step_meets_tangent(f: Shifted, p: Int, slope_zeros: Int, step: NewtonSt
   divides_sum(modulus, of_error + of_slope, of_inverse + of_rounding)
 }
 
-proof fn step_gains_digits(f: Shifted, disk: Disk, slope_zeros: Int, step: NewtonStep) {
+// Where the tangent at one approximation meets zero, there's a better one.
+proof fn step_gains_digits(f: Shifted, disk: Disk, slope_zeros: Int, from: Disk, to: Disk) {
   spec p = disk.p
 
-  require f.isolates(disk, slope_zeros), disk.has(step.from), step.is_taken_on(f, p, slope_zeros)
-  require disk.known <= step.known <= step.next <= 2 * step.known - min(slope_zeros, disk.known - 1)
-  require f.vanishes(step.from, p, step.known + slope_zeros)
+  require f.isolates(disk, slope_zeros), disk.has(from.center)
+  require disk.known <= from.known <= to.known <= 2 * from.known - min(slope_zeros, disk.known - 1)
+  require divides(power(p, from.known), to.center - from.center)
+  require divides(power(p, to.known + slope_zeros), f.tangent(from.center, to.center))
 
-  claim disk.has(step.to) and f.vanishes(step.to, p, step.next + slope_zeros)
+  claim disk.has(to.center) and f.vanishes(to.center, p, to.known + slope_zeros)
 
-  recenter(f, disk, slope_zeros, step.from)
-  step_meets_tangent(f, p, slope_zeros, step)
-  tangent_is_close(
-    f,
-    Disk { ..disk, center: step.from },
-    slope_zeros,
-    step.to,
-    step.known,
-    step.next,
-  )
-  fewer_factors(p, step.known, disk.known, step.to - step.from)
-  divides_sum(power(p, disk.known), step.to - step.from, step.from - disk.center)
+  recenter(f, disk, slope_zeros, from.center)
+  moved = Disk { ..disk, center: from.center }
+  tangent_is_close(f, moved, slope_zeros, to.center, from.known, to.known)
+  fewer_factors(p, from.known, disk.known, to.center - from.center)
+  divides_sum(power(p, disk.known), to.center - from.center, from.center - disk.center)
 }
 
-// The slope's factors of p can be divided out of the error and the slope, even once they're
-// reduced.
-proof fn divisions_are_exact(
-  f: Shifted,
-  disk: Disk,
-  slope_zeros: Int,
-  step: NewtonStep,
-  error: Int,
-  slope: Int,
-) {
-  spec p = disk.p
+// The slope's factors of p can be divided out of the error, even once it's reduced.
+proof fn error_divides_exactly(f: Shifted, p: Int, slope_zeros: Int, step: NewtonStep, error: Int) {
+  spec value = f.taylor(step.from, 0, 0)
 
-  require f.isolates(disk, slope_zeros), disk.has(step.from), 0 <= step.known <= step.next
-  require divides(power(p, step.next + slope_zeros), f.taylor(step.from, 0, 0) - error)
-  require divides(power(p, step.next - step.known + slope_zeros), f.taylor(step.from, 1, 0) - slope)
+  require p >= 2, 0 <= step.known <= step.next, f.vanishes(step.from, p, step.known + slope_zeros)
+  require divides(power(p, step.next + slope_zeros), value - error)
 
-  claim divides(power(p, slope_zeros), error) and divides(power(p, slope_zeros), slope)
+  claim divides(power(p, slope_zeros), error)
 
-  (value, derivative) = (f.taylor(step.from, 0, 0), f.taylor(step.from, 1, 0))
-  recenter(f, disk, slope_zeros, step.from)
-  fewer_factors(p, disk.known + slope_zeros, slope_zeros, value)
+  fewer_factors(p, step.known + slope_zeros, slope_zeros, value)
   fewer_factors(p, step.next + slope_zeros, slope_zeros, value - error)
-  fewer_factors(p, step.next - step.known + slope_zeros, slope_zeros, derivative - slope)
   congruent_divides(power(p, slope_zeros), value, error)
 }
 
 // The slope has no more factors of p once it's reduced, so what's left of it has an inverse.
 proof fn slope_leaves_unit(
   f: Shifted,
-  disk: Disk,
+  p: Int,
   slope_zeros: Int,
   from: Int,
   count: Int,
   slope: Int,
   unit: Int,
 ) {
-  spec p = disk.p
   spec exact = f.taylor(from, 1, 0)
 
-  require f.isolates(disk, slope_zeros), disk.has(from), count >= 1
+  require p >= 2, has_zeros(exact, p, slope_zeros), count >= 1
   require divides(power(p, count + slope_zeros), exact - slope)
 
   claim divides(power(p, slope_zeros), slope)
   claim if slope == unit * power(p, slope_zeros) { not divides(p, unit) }
 
-  recenter(f, disk, slope_zeros, from)
   fewer_factors(p, count + slope_zeros, slope_zeros + 1, slope - exact)
   congruent_zeros(slope, exact, p, slope_zeros)
   if divides(p, unit) { factors_add(p, slope_zeros, power(p, slope_zeros), 1, unit) }
@@ -195,7 +178,9 @@ proof fn hensels_lemma(f: Shifted, disk: Disk, slope_zeros: Int, count: Int) {
   }
 
   inverses.inverse_inverts(step.slope, p, 1)
-  step_gains_digits(f, disk, slope_zeros, step)
+  step_meets_tangent(f, p, slope_zeros, step)
+  from = Disk { center: step.from, p, known: step.known }
+  step_gains_digits(f, disk, slope_zeros, from, Disk { center: step.to, p, known: count })
 }
 
 proof fn derivative_is_linear_term(f: Shifted, derivative: Shifted, x: Int, from: Int) {

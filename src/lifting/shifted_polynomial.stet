@@ -160,12 +160,13 @@ fn Shifted.value_mod(self, x: Integer, width: Size) -> Integer {
 }
 
 spec fn Shifted.is_derivative_of(self, f: Shifted) -> Bool {
-  @size() == max(f.size() - 1, 0)
+  @prime == f.prime
+    and @size() == max(f.size() - 1, 0)
     and every at in 0..@size() { @coefficient(at) == (at + 1) * f.coefficient(at + 1) }
 }
 
 fn Shifted.derivative(self) -> Shifted {
-  claim result.prime == @prime and result.is_derivative_of(self)
+  claim result.is_derivative_of(self)
 
   Shifted { original: @original.derivative(), prime: @prime, shift: @shift, floor: 0 }
 }
