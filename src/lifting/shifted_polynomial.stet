@@ -75,12 +75,15 @@ spec fn Shifted.coefficient(self, at: Int) -> Int {
 // Returns how many coefficients there are.
 fn Shifted.size(self) -> Size { @original.coefficients.size }
 
+// Returns how many factors of p the shift gives to a coefficient.
+fn Shifted.gained_zeros(self, at: Size) -> Int { @shift * (@size() - 1 - at) }
+
 // Returns an integer that has the lowest `width` digits of a coefficient.
 fn Shifted.coefficient_mod(self, at: Size, width: Size) -> Integer {
   claim divides(power(@prime.value, width), @coefficient(at) - result.value())
 
   coefficient = @original.coefficients[at]
-  zeros = @shift * (@size() - 1 - at)
+  zeros = @gained_zeros(at)
   if zeros == 0 or coefficient.is_zero() { return coefficient }
   if zeros >= width {
     proof fewer_factors(@prime.value, zeros, width, @coefficient(at))
@@ -88,6 +91,14 @@ fn Shifted.coefficient_mod(self, at: Size, width: Size) -> Integer {
   }
 
   coefficient.mul(prime_power(@prime, zeros))
+}
+
+// Adds that to n, without copying a coefficient that the shift leaves alone.
+fn Shifted.add_coefficient(self, n: Integer, at: Size, width: Size) -> Integer {
+  claim divides(power(@prime.value, width), n.value() + @coefficient(at) - result.value())
+
+  if @gained_zeros(at) == 0 { return n.add(@original.coefficients[at]) }
+  n.add(@coefficient_mod(at, width))
 }
 
 fn Shifted.coefficients_mod(self, width: Size) -> List<Integer> {
@@ -126,21 +137,14 @@ fn Shifted.value_mod(self, x: Integer, width: Size) -> Integer {
   claim divides(power(@prime.value, width), @taylor(x.value(), 0, 0) - result.value())
 
   modulus = unchecked_prime_power(@prime, width)
-  lowest = if @shift == 0 { 0 } else { max(@size() - width.ceil_div(@shift), 0) }
-  var value = Integer.from_int(0)
-  for at in reverse lowest..@size() {
-    invariant divides(modulus.value(), @taylor(x.value(), 0, at) - value.value())
+  var value = Integer.from_int(0), lowest = @size()
+  while lowest > 0 and @gained_zeros(lowest - 1) < width {
+    invariant 0 <= lowest <= @size() and 0 <= value.value() < modulus.value()
+    invariant divides(modulus.value(), @taylor(x.value(), 0, lowest) - value.value())
+    decreases lowest
 
-    prove if @shift == 0 { @coefficient(at) == @original.coefficient(at) }
-
-    // With no shift, this saves copying the coefficient.
-    sum = if @shift == 0 {
-      value.mul(x).add(@original.coefficients[at])
-    } else {
-      value.mul(x).add(@coefficient_mod(at, width))
-    }
-
-    value = divide(sum, modulus).remainder
+    lowest -= 1
+    value = divide(@add_coefficient(value.mul(x), lowest, width), modulus).remainder
   }
 
   if lowest == 0 { return value }
