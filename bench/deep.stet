@@ -2,10 +2,11 @@
 // degree. Each has to keep up with that of the reversed polynomial, whose roots are the
 // reciprocals.
 
-import big { Integer }
+import big
 import padic { Polynomial, Prime, Root }
 import random
 import tasks
+import /test/polynomials { line, product_of, reversed, whole }
 
 const bases = [2, 7, 101, 9_223_372_036_854_775_783]
 const max_memory = 200_000_000
@@ -13,10 +14,7 @@ const max_memory = 200_000_000
 // A time can be off by this much on a busy machine.
 const noise = 20ms
 
-data Line { constant: Integer, slope: Integer }
 data Listing { roots: List<Root>, time: Duration }
-
-fn whole(n: Int) -> Integer { Integer.from_int(n) }
 
 fn list(f: Polynomial, prime: Prime) -> Listing {
   began = Clock.monotonic()
@@ -27,7 +25,7 @@ fn list(f: Polynomial, prime: Prime) -> Listing {
 // Returns the roots, once they've come in at most three times as long as those of the reverse.
 fn race(name: Str, f: Polynomial, prime: Prime) -> List<Root> {
   for _ in 0..3 {
-    backward = list(Polynomial.from_integers(f.coefficients.reversed()), prime)
+    backward = list(reversed(f), prime)
     forward = list(f, prime)
     Console.print("  {name.pad_end(22)}{forward.time}, and {backward.time} in reverse")
     if forward.roots.size != backward.roots.size { panic("wrong roots for: {name}") }
@@ -58,26 +56,15 @@ fn are_decimal_roots_of_degree_1000(roots: [Root]) -> Bool {
     and roots[3].value.digits()[..3] == [4, 4, 4]
 }
 
-// Returns a polynomial with the roots of this one, and those of the given lines.
-fn with_lines(take terms: List<Integer>, lines: [Line]) -> Polynomial {
-  for line in lines {
-    var next = [whole(0)] + terms.map(term => term.mul(line.slope))
-    for at, term in terms { next[at] = next[at].add(term.mul(line.constant)) }
-    terms = next
-  }
-
-  Polynomial.from_integers(terms)
-}
-
 // Plants deep roots in long, short and sparse coefficients.
 fn race_planted(degree: Int, prime: Prime) {
   var rng = random.new(prime.value)
   base = whole(prime.value)
   depth = 600 / prime.value.bit_width()
-  deep = Line { constant: whole(1), slope: base.pow(depth) }
-  close = Line { ..deep, constant: base.pow(depth / 2).add_int(1) }
-  stairs = List.filled_by(6, at => Line { ..deep, slope: base.pow((at + 1) * depth.ceil_div(20)) })
-  plantings: List<(Str, List<Line>)> = [
+  deep = line(whole(1), base.pow(depth))
+  close = line(base.pow(depth / 2).add_int(1), base.pow(depth))
+  stairs = List.filled_by(6, at => line(whole(1), base.pow((at + 1) * depth.ceil_div(20))))
+  plantings: List<(Str, List<Polynomial>)> = [
     ("one", [deep]),
     ("double", [deep, deep]),
     ("close", [deep, close]),
@@ -88,7 +75,8 @@ fn race_planted(degree: Int, prime: Prime) {
   short = List.filled_by(degree, _ => whole(rng.below(19) - 9))
   sparse = [whole(1 + rng.below(9)).mul(base)] + List.filled(degree - 2, whole(0)) + [whole(1)]
   for (name, terms) in [("long", long), ("short", short), ("sparse", sparse)] {
-    for (kind, lines) in plantings { _ = race("{name}, {kind}", with_lines(terms, lines), prime) }
+    f = Polynomial.from_integers(terms)
+    for (kind, lines) in plantings { _ = race("{name}, {kind}", product_of([f] + lines), prime) }
     _ = race("{name}, irrational", Polynomial.from_integers(terms + [base.pow(depth)]), prime)
   }
 

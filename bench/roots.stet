@@ -3,28 +3,9 @@
 import big { Integer }
 import padic { Number, Polynomial, Prime, Root }
 import random
+import /test/polynomials { line, product_of, reversed, whole }
 
 const bases = [2, 3, 7, 101, 2_147_483_647, 9_223_372_036_854_775_783]
-
-fn whole(n: Int) -> Integer { Integer.from_int(n) }
-
-fn line(constant: Integer, slope: Integer) -> Polynomial {
-  Polynomial.from_integers([constant, slope])
-}
-
-fn product(factors: [Polynomial]) -> Polynomial {
-  var terms: List<Integer> = [whole(1)]
-  for factor in factors {
-    var next = List.filled(terms.size + factor.coefficients.size - 1, whole(0))
-    for i, a in terms {
-      for j, b in factor.coefficients { next[i + j] = next[i + j].add(a.mul(b)) }
-    }
-
-    terms = next
-  }
-
-  Polynomial.from_integers(terms)
-}
 
 // Draws coefficients with about this many decimal digits.
 fn drawn(edit rng: random.Rng, degree: Int, digits: Int) -> Polynomial {
@@ -47,15 +28,12 @@ fn power_within(prime: Prime, digits: Int) -> Integer {
 // Returns (x - center)^100 - (x - center - gap)^count, after Mignotte. It has `count` roots that
 // share 100/count times as many digits as the gap has zeros.
 fn clustered(center: Int, gap: Integer, count: Int) -> Polynomial {
-  var terms = copy product(List.filled(100, Polynomial([-center, 1]))).coefficients
-  close = product(List.filled(count, line(gap.add_int(center).neg(), whole(1))))
+  var terms = copy product_of(List.filled(100, Polynomial([-center, 1]))).coefficients
+  close = product_of(List.filled(count, line(gap.add_int(center).neg(), whole(1))))
   for at, term in close.coefficients { terms[at] = terms[at].sub(term) }
 
   Polynomial.from_integers(terms)
 }
-
-// Returns the polynomial whose roots are the reciprocals of f's.
-fn reversed(f: Polynomial) -> Polynomial { Polynomial.from_integers(f.coefficients.reversed()) }
 
 fn time(name: Str, f: Polynomial, prime: Prime, precision: Int, is_right: fn([Root]) -> Bool) {
   began = Clock.monotonic()
@@ -70,19 +48,25 @@ fn time_degree_100(prime: Prime) {
   var rng = random.new(1)
   time("drawn", drawn(edit rng, 100, 200), prime, 20, roots => fraction_count(roots) == 0)
 
-  half = product([drawn(edit rng, 49, 50), drawn(edit rng, 1, 49)])
-  time("squared", product([half, half]), prime, 20, roots => {
+  half = product_of([drawn(edit rng, 49, 50), drawn(edit rng, 1, 49)])
+  time("squared", product_of([half, half]), prime, 20, roots => {
     fraction_count(roots) == 1 and roots.all(root => root.multiplicity == 2)
   })
 
   counted = List.filled_by(100, at => Polynomial([-at - 1, 1]))
-  time("1 to 100", product(counted), prime, 20, roots => fraction_count(roots) == 100)
-  time("1 to 1/100", reversed(product(counted)), prime, 20, roots => fraction_count(roots) == 100)
-  time("one root 100 times", product(List.filled(100, counted[98])), prime, 20, roots => {
+  time("1 to 100", product_of(counted), prime, 20, roots => fraction_count(roots) == 100)
+  time(
+    "1 to 1/100",
+    reversed(product_of(counted)),
+    prime,
+    20,
+    roots => fraction_count(roots) == 100,
+  )
+  time("one root 100 times", product_of(List.filled(100, counted[98])), prime, 20, roots => {
     roots is [root] and root.multiplicity == 100
   })
 
-  deep = product([line(whole(1), power_within(prime, 190)), drawn(edit rng, 99, 9)])
+  deep = product_of([line(whole(1), power_within(prime, 190)), drawn(edit rng, 99, 9)])
   time("a deep denominator", deep, prime, 20, roots => fraction_count(roots) == 1)
 
   for count in [2, 10] {
@@ -105,7 +89,7 @@ fn main() {
     time_degree_100(prime)
 
     neighbor = line(whole(base).pow(1000).add_int(1), whole(5))
-    cubic = product([Polynomial([1, 5]), neighbor, Polynomial([-2, 1])])
+    cubic = product_of([Polynomial([1, 5]), neighbor, Polynomial([-2, 1])])
     time("1,000 shared digits", cubic, prime, 20, roots => fraction_count(roots) == 3)
   }
 

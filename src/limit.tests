@@ -5,9 +5,9 @@ import ./fraction { Fraction }
 import ./number { Number, max_place }
 import ./polynomial { Polynomial }
 import ./samples {
-  PrimeChoice, SmallPlace, chosen_prime, exact_term, far_one, far_place, in_base, line_through,
-  moved, product_of,
+  PrimeChoice, SmallPlace, chosen_prime, exact_term, far_one, far_place, in_base, moved,
 }
+import /test/polynomials { line_through, product_of }
 
 const limit_message = "this would take more than the limit of 10,000,000,000 digits"
 

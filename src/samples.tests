@@ -3,7 +3,6 @@
 import big { Integer }
 import ./fraction { Fraction }
 import ./number { Number, max_place }
-import ./polynomial { Polynomial }
 import ./prime { Prime }
 
 const primes = [2, 3, 5, 7, 101, 9_223_372_036_854_775_783]
@@ -96,23 +95,4 @@ pub fn has_digits_of(number: Number, exact: Fraction) -> Bool {
 
   valuation = exact_valuation(rest, number.prime) else return true
   valuation >= number.precision
-}
-
-pub fn product_of(factors: [Polynomial]) -> Polynomial {
-  var product: List<Integer> = [Integer.from_int(1)]
-  for factor in factors {
-    var next = List.filled(product.size + factor.coefficients.size - 1, Integer.from_int(0))
-    for i, a in product {
-      for j, b in factor.coefficients { next[i + j] = next[i + j].add(a.mul(b)) }
-    }
-
-    product = next
-  }
-
-  Polynomial.from_integers(product)
-}
-
-// Returns b*x - a for the root a/b.
-pub fn line_through(root: Fraction) -> Polynomial {
-  Polynomial.from_integers([root.numerator.neg(), root.denominator])
 }

@@ -5,9 +5,8 @@ import ./fraction { Fraction }
 import ./number { Number }
 import ./polynomial { Polynomial }
 import ./prime { Prime }
-import ./samples {
-  PrimeChoice, SmallPlace, chosen_prime, exact_term, far_one, far_place, line_through, product_of,
-}
+import ./samples { PrimeChoice, SmallPlace, chosen_prime, exact_term, far_one, far_place }
+import /test/polynomials { line_through, product_of }
 
 test "a whole fraction is converted and recovered at any precision" {
   number = Number.from_fraction(Fraction(98, 1), Prime(7), far_place)

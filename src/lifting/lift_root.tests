@@ -4,6 +4,7 @@ import ../samples {
   FarDistance, PrimeChoice, Sample, SmallPlace, chosen_prime, exact_product, exact_sum, exact_term,
   exact_valuation, five_adic, has_digits_of, moved,
 }
+import /test/polynomials { line_through, product_of }
 
 fn lifted(coefficients: [Int], base: Int, seed: Int, known: Place, precision: Place) -> Int? {
   root = Polynomial(coefficients).lift_root(Number.from_int(seed, Prime(base), known), precision)
@@ -43,21 +44,10 @@ test "constants have no root to lift" {
   expect lifted([625, 0], 5, 1, 1, 2) fails :no_root
 }
 
-// Multiplies `scale` by b*x - a for each root a/b.
-fn with_roots(roots: [Fraction], scale: Int) -> Polynomial {
-  var product: List<Integer> = [Integer.from_int(scale)]
-  for root in roots {
-    var next = [Integer.from_int(0)] + product.map(c => c.mul(root.denominator))
-    for at, c in product { next[at] = next[at].sub(c.mul(root.numerator)) }
-    product = next
-  }
-
-  Polynomial.from_integers(product)
-}
-
 fn expect_the_only_matching_root(roots: [Fraction], scale: Int, seed: Number, precision: Place) {
   matching = roots.filter(root => has_digits_of(seed, root))
-  expect_lifted_if_alone(with_roots(roots, scale), matching, seed, precision)
+  polynomial = product_of([Polynomial([scale])] + roots.map(line_through))
+  expect_lifted_if_alone(polynomial, matching, seed, precision)
 }
 
 fn expect_lifted_if_alone(
@@ -253,7 +243,7 @@ test "a seed is judged rightly however far it is from the units" (
       drawn = samples[..degree].map(sample => sample.exact(prime))
       roots = drawn + List.filled(zero_count, Fraction(0, 1))
       zeros = roots.filter(root => root.numerator.is_zero())
-      polynomial = with_roots(roots, 1)
+      polynomial = product_of(roots.map(line_through))
 
       // Every root has only zeros that far down, and no root but 0 has them that far up.
       expect_lifted_if_alone(polynomial, roots, Number.from_int(0, prime, -distance), precision)

@@ -1,4 +1,4 @@
-import ../samples { product_of }
+import /test/polynomials { product_of }
 
 type Exponent = Int where 0 <= it <= 4
 

@@ -2,8 +2,9 @@ import ../fraction { Fraction }
 import ../number { max_place }
 import ../samples {
   PrimeChoice, Sample, SmallPlace, chosen_prime, exact_product, exact_sum, exact_term,
-  exact_valuation, has_digits_of, line_through, product_of,
+  exact_valuation, has_digits_of,
 }
+import /test/polynomials { line_through, product_of }
 
 fn Root.summary(self) -> Text {
   exact = if @fraction is some(fraction) { " = {fraction}" } else { "" }

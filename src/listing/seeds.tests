@@ -1,7 +1,6 @@
 import ../fraction { Fraction }
-import ../samples {
-  PrimeChoice, Sample, chosen_prime, exact_sum, exact_term, has_digits_of, line_through, product_of,
-}
+import ../samples { PrimeChoice, Sample, chosen_prime, exact_sum, exact_term, has_digits_of }
+import /test/polynomials { line_through, product_of }
 
 fn seed_texts(coefficients: [Int], base: Int) -> List<Text> {
   Polynomial(coefficients).seeds(Prime(base)).map(seed => "{seed}")

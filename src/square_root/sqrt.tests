@@ -1,7 +1,5 @@
 import ../polynomial { Polynomial }
-import ../samples {
-  FarDistance, PrimeChoice, Sample, chosen_prime, exact_product, has_digits_of, in_base, moved,
-}
+import ../samples { FarDistance, PrimeChoice, Sample, chosen_prime, has_digits_of, in_base, moved }
 
 test "a square root may have none itself, while its negation has" {
   root = in_base(7, 2, 1, 4).sqrt()
