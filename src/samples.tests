@@ -58,6 +58,10 @@ pub fn exact_sum(a: Fraction, b: Fraction) -> Fraction {
   Fraction.from_integers(top, a.denominator.mul(b.denominator))
 }
 
+pub fn exact_difference(a: Fraction, b: Fraction) -> Fraction {
+  exact_sum(a, exact_product(Fraction(-1, 1), b))
+}
+
 pub fn exact_product(a: Fraction, b: Fraction) -> Fraction {
   Fraction.from_integers(a.numerator.mul(b.numerator), a.denominator.mul(b.denominator))
 }

@@ -1,11 +1,7 @@
 import ../fraction { ZeroDenominator }
 import ../samples {
-  FarDistance, PrimeChoice, Sample, chosen_prime, exact_product, exact_sum, exact_valuation,
-  five_adic, has_digits_of, moved,
-}
-
-fn exact_difference(a: Fraction, b: Fraction) -> Fraction {
-  exact_sum(a, exact_product(Fraction(-1, 1), b))
+  FarDistance, PrimeChoice, Sample, chosen_prime, exact_difference, exact_product, exact_sum,
+  exact_valuation, far_place, five_adic, has_digits_of, moved,
 }
 
 // Tries other values for the operands' unknown digits. None may change a digit of the answer, and
@@ -140,7 +136,7 @@ test "a power of 0 doesn't cut a sum short" {
 
 test "a power of 0 comes at once, however far the number is from the units" {
   third = five_adic(1, 3, 4)
-  one = five_adic(5, 1, 4).pow(1_000_000_000_000_000).pow(0)
+  one = five_adic(5, 1, 4).pow(far_place).pow(0)
   expect one.valuation() == 0 and one.precision == 1_000_000_000_000_003
   expect "{one.add(third)}" == "3 + 3*5 + 5^2 + 3*5^3 + O(5^4)"
   expect one.mul(third) == third and third.div(one) == third
@@ -190,7 +186,7 @@ test "a power is refused just beyond the furthest place" {
 }
 
 test "digits far from the units cost no more than near ones" {
-  tiny = five_adic(5, 1, 4).pow(1_000_000_000_000_000)
+  tiny = five_adic(5, 1, 4).pow(far_place)
   expect "{tiny}" == "5^1000000000000000 + O(5^1000000000000003)"
   expect five_adic(1, 3, 4).add(tiny) == five_adic(1, 3, 4)
   expect five_adic(1, 3, 4).add(tiny.reciprocal()) == tiny.reciprocal()

@@ -1,8 +1,8 @@
 import ../fraction { Fraction }
 import ../number { max_place }
 import ../samples {
-  FarDistance, PrimeChoice, Sample, SmallPlace, chosen_prime, exact_product, exact_sum, exact_term,
-  exact_valuation, five_adic, has_digits_of, moved,
+  FarDistance, PrimeChoice, Sample, SmallPlace, chosen_prime, exact_difference, exact_product,
+  exact_sum, exact_term, exact_valuation, five_adic, has_digits_of, moved,
 }
 import /test/polynomials { line_through, product_of }
 
@@ -185,10 +185,7 @@ test "an irrational square root is lifted in any base" (
 
   // An error in a digit of the root would show this far up in its square.
   shown_below = root.precision + start + if prime.value == 2 { 1 } else { 0 }
-  error = exact_sum(
-    exact_product(known_value(root), known_value(root)),
-    exact_product(Fraction(-1, 1), square),
-  )
+  error = exact_difference(exact_product(known_value(root), known_value(root)), square)
   expect (exact_valuation(error, prime) else shown_below) >= shown_below
 }
 

@@ -1,7 +1,7 @@
 import ../fraction { Fraction }
 import ../number { max_place }
 import ../samples {
-  PrimeChoice, Sample, SmallPlace, chosen_prime, exact_product, exact_sum, exact_term,
+  PrimeChoice, Sample, SmallPlace, chosen_prime, exact_difference, exact_sum, exact_term,
   exact_valuation, has_digits_of,
 }
 import /test/polynomials { line_through, product_of }
@@ -122,7 +122,7 @@ test "the roots 1 to 100 come in the order of their digits" {
 
 // Whether a has the smaller digit, at the lowest place where the two differ.
 fn comes_before(a: Fraction, b: Fraction, prime: Prime) -> Bool {
-  place = exact_valuation(exact_sum(a, exact_product(b, Fraction(-1, 1))), prime) else return false
+  place = exact_valuation(exact_difference(a, b), prime) else return false
   digits = [a, b].filter_map(root => Number.from_fraction(root, prime, place + 1).digit(place))
   digits[0] < digits[1]
 }

@@ -1,4 +1,4 @@
-import ../samples { PrimeChoice, Sample, chosen_prime, five_adic }
+import ../samples { PrimeChoice, Sample, chosen_prime, far_place, five_adic }
 
 expect five_adic(-22, 7, 4).recover(Bounds(22, 7)) == Fraction(-22, 7)
 expect five_adic(-22, 7, 3).recover(Bounds(22, 7)) fails :too_few_digits(1)
@@ -19,7 +19,7 @@ test "a value beyond the bounds may match a fraction by chance, until it has ano
 }
 
 test "a power of the prime that's too large to write out matches nothing" {
-  number = five_adic(5, 1, 4).pow(each(1, -1) * 1_000_000_000_000_000)
+  number = five_adic(5, 1, 4).pow(each(1, -1) * far_place)
   expect number.recover(Bounds(1000, 1000)) fails :no_fraction
 }
 

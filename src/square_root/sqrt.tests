@@ -1,5 +1,7 @@
 import ../polynomial { Polynomial }
-import ../samples { FarDistance, PrimeChoice, Sample, chosen_prime, has_digits_of, in_base, moved }
+import ../samples {
+  FarDistance, PrimeChoice, Sample, chosen_prime, far_place, has_digits_of, in_base, moved,
+}
 
 test "a square root may have none itself, while its negation has" {
   root = in_base(7, 2, 1, 4).sqrt()
@@ -103,7 +105,7 @@ test "a square has a root, which gives it back" (choice: PrimeChoice, sample: Sa
 
 test "a square root comes at once, however far the number is from the units" {
   seven = in_base(7, 7, 1, 3)
-  expect "{seven.pow(1_000_000_000_000_000).sqrt()}" == "7^500000000000000 + O(7^500000000000002)"
+  expect "{seven.pow(far_place).sqrt()}" == "7^500000000000000 + O(7^500000000000002)"
   expect seven.pow(-max_place).sqrt() == seven.pow(-max_place / 2)
   expect seven.pow(max_place - 2).sqrt() == seven.pow(max_place / 2 - 1)
   expect seven.pow(1 - max_place).sqrt() fails :no_square_root
