@@ -102,10 +102,3 @@ expect "{Number.from_int(-3, Prime(2), 4)}" == "1 + 2^2 + 2^3 + O(2^4)"
 
 expect "{Number.from_fraction(Fraction(-1, 101), Prime(101), 2)}"
   == "100*101^-1 + 100 + 100*101 + O(101^2)"
-
-test "the zeros above a short number's digits cost nothing" {
-  seven = Number.from_int(7, Prime(5), max_place)
-  expect seven.precision == max_place and seven.residue() == Integer.from_int(7)
-  expect seven.digit(1) == 1 and seven.digit(max_place - 1) == 0
-  expect "{seven.truncate(4)}" == "2 + 5 + O(5^4)"
-}

@@ -1,12 +1,23 @@
 // A short number has a few digits and then only zeros. Those cost nothing, however many they are.
 
+import big { Integer }
 import ./bounds { Bounds }
 import ./fraction { Fraction }
-import ./number { Number }
+import ./number { Number, max_place }
 import ./polynomial { Polynomial }
 import ./prime { Prime }
-import ./samples { PrimeChoice, SmallPlace, chosen_prime, exact_term, far_one, far_place }
+import ./samples {
+  FarDistance, PrimeChoice, Sample, SmallPlace, chosen_prime, exact_term, far_one, far_place,
+  five_adic, moved,
+}
 import /test/polynomials { line_through, product_of }
+
+test "the zeros above a short number's digits cost nothing" {
+  seven = Number.from_int(7, Prime(5), max_place)
+  expect seven.precision == max_place and seven.residue() == Integer.from_int(7)
+  expect seven.digit(1) == 1 and seven.digit(max_place - 1) == 0
+  expect "{seven.truncate(4)}" == "2 + 5 + O(5^4)"
+}
 
 test "a whole fraction is converted and recovered at any precision" {
   number = Number.from_fraction(Fraction(98, 1), Prime(7), far_place)
@@ -21,6 +32,58 @@ test "0 is negated, read and recovered at any precision" {
   expect zero.recover(Bounds(1, 1)) == Fraction(0, 1)
 }
 
+test "a difference works out only the digits that it keeps" {
+  long = Number.from_int(2, Prime(5), max_place)
+  expect five_adic(1, 3, 4).sub(long) == five_adic(-5, 3, 4)
+  expect long.sub(five_adic(1, 3, 4)) == five_adic(5, 3, 4)
+  expect long.sub(long) == five_adic(0, 1, max_place)
+  expect Number.from_int(1, Prime(7), max_place).sub(long) fails :different_primes
+}
+
+test "a quotient works out only the digits that it keeps" {
+  long = Number.from_int(2, Prime(5), max_place)
+  expect five_adic(1, 3, 4).div(long) == five_adic(1, 6, 4)
+  expect long.div(five_adic(1, 3, 4)) == five_adic(6, 1, 4)
+  expect five_adic(0, 1, 4).div(long) == five_adic(0, 1, 4)
+}
+
+test "a power of 0 comes at once, however far the number is from the units" {
+  third = five_adic(1, 3, 4)
+  one = five_adic(5, 1, 4).pow(far_place).pow(0)
+  expect one.valuation() == 0 and one.precision == 1_000_000_000_000_003
+  expect "{one.add(third)}" == "3 + 3*5 + 5^2 + 3*5^3 + O(5^4)"
+  expect one.mul(third) == third and third.div(one) == third
+  expect "{one.div(third)}" == "3 + O(5^4)"
+
+  furthest = five_adic(0, 1, max_place).pow(0)
+  expect furthest.valuation() == 0 and furthest.precision == max_place
+  expect furthest.pow(0) == furthest
+  expect five_adic(0, 1, -max_place).pow(0) == five_adic(1, 1, 1)
+  expect five_adic(5, 1, 4).pow(-max_place).pow(0) == five_adic(1, 1, 3)
+}
+
+test "a far number's power of 0 combines at once with a few digits, either way round" (
+  choice: PrimeChoice,
+  far: Sample,
+  near: Sample,
+  distance: FarDistance,
+) {
+  prime = chosen_prime(choice)
+  one = moved(far.number(prime), distance).pow(0)
+  y = near.number(prime)
+
+  // This 1 also has more digits than any sample, so it gives the same answers.
+  near_one = Number.from_int(1, prime, 100)
+  expect one.add(y) == near_one.add(y) and y.add(one) == y.add(near_one)
+  expect one.sub(y) == near_one.sub(y) and y.sub(one) == y.sub(near_one)
+  expect one.mul(y) == y and y.mul(one) == y and y.div(one) == y
+  if y.may_be_zero() {
+    expect one.div(y) fails :divisor_may_be_zero
+  } else {
+    expect one.div(y) == y.reciprocal()
+  }
+}
+
 test "1 is its own reciprocal at any precision" {
   one = far_one()
   expect one.precision == far_place + 2
@@ -31,6 +94,10 @@ test "1 is its own square root at any precision" {
   expect far_one().sqrt() == far_one()
   expect Number.from_int(1, Prime(2), far_place).sqrt()
     == Number.from_int(1, Prime(2), far_place - 1)
+}
+
+test "a square root is refused by the first digits alone" {
+  expect Number.from_int(3, Prime(each(2, 7)), max_place).sqrt() fails :no_square_root
 }
 
 test "the seed 1 is judged at any precision" {

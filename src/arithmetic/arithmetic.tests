@@ -134,47 +134,10 @@ test "a power of 0 doesn't cut a sum short" {
   expect "{sum_of_terms(five_adic(9_765_625, 1, 20))}" == "3 + 2*5^10 + O(5^20)"
 }
 
-test "a power of 0 comes at once, however far the number is from the units" {
-  third = five_adic(1, 3, 4)
-  one = five_adic(5, 1, 4).pow(far_place).pow(0)
-  expect one.valuation() == 0 and one.precision == 1_000_000_000_000_003
-  expect "{one.add(third)}" == "3 + 3*5 + 5^2 + 3*5^3 + O(5^4)"
-  expect one.mul(third) == third and third.div(one) == third
-  expect "{one.div(third)}" == "3 + O(5^4)"
-
-  furthest = five_adic(0, 1, max_place).pow(0)
-  expect furthest.valuation() == 0 and furthest.precision == max_place
-  expect furthest.pow(0) == furthest
-  expect five_adic(0, 1, -max_place).pow(0) == five_adic(1, 1, 1)
-  expect five_adic(5, 1, 4).pow(-max_place).pow(0) == five_adic(1, 1, 3)
-}
-
 test "a power of 0 is refused if its count of digits would pass the furthest place" {
   expect moved(five_adic(0, 1, max_place).pow(0), -1).pow(0).precision == max_place
   too_long = Number.from_scaled(Integer.from_int(1), -1, Prime(5), max_place)
   expect too_long.pow(0) fails :out_of_range
-}
-
-test "a far number's power of 0 combines at once with a short number, either way round" (
-  choice: PrimeChoice,
-  far: Sample,
-  short: Sample,
-  distance: FarDistance,
-) {
-  prime = chosen_prime(choice)
-  one = moved(far.number(prime), distance).pow(0)
-  y = short.number(prime)
-
-  // This 1 also has more digits than any sample, so it gives the same answers.
-  near_one = Number.from_int(1, prime, 100)
-  expect one.add(y) == near_one.add(y) and y.add(one) == y.add(near_one)
-  expect one.sub(y) == near_one.sub(y) and y.sub(one) == y.sub(near_one)
-  expect one.mul(y) == y and y.mul(one) == y and y.div(one) == y
-  if y.may_be_zero() {
-    expect one.div(y) fails :divisor_may_be_zero
-  } else {
-    expect one.div(y) == y.reciprocal()
-  }
 }
 
 test "a power is refused just beyond the furthest place" {
@@ -222,19 +185,4 @@ test "a quotient is given even if the divisor's reciprocal is out of range" {
   expect beyond.div(beyond) == five_adic(1, 1, 3)
   expect five_adic(1, 1, 2).div(beyond).precision == max_place
   expect five_adic(1, 1, 3).div(beyond) fails :out_of_range
-}
-
-test "a difference works out only the digits that it keeps" {
-  long = Number.from_int(2, Prime(5), max_place)
-  expect five_adic(1, 3, 4).sub(long) == five_adic(-5, 3, 4)
-  expect long.sub(five_adic(1, 3, 4)) == five_adic(5, 3, 4)
-  expect long.sub(long) == five_adic(0, 1, max_place)
-  expect Number.from_int(1, Prime(7), max_place).sub(long) fails :different_primes
-}
-
-test "a quotient works out only the digits that it keeps" {
-  long = Number.from_int(2, Prime(5), max_place)
-  expect five_adic(1, 3, 4).div(long) == five_adic(1, 6, 4)
-  expect long.div(five_adic(1, 3, 4)) == five_adic(6, 1, 4)
-  expect five_adic(0, 1, 4).div(long) == five_adic(0, 1, 4)
 }

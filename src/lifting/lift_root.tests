@@ -78,7 +78,7 @@ test "a seed is lifted exactly when one root begins with it" (
   }
 }
 
-test "every short seed is judged rightly among roots that are close together" {
+test "every seed with few digits is judged rightly among roots that are close together" {
   (base, most) = each((2, 6), (3, 4))
   scale = each(1, -base.pow(5))
   roots = [

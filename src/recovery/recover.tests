@@ -62,7 +62,7 @@ fn fractions_by_series(
   groups
 }
 
-test "every short number recovers what a search of all fractions finds" {
+test "every number with few digits recovers what a search of all fractions finds" {
   (base, most) = each((2, 9), (3, 5), (5, 3))
   (top, bottom) = each((1, 1), (4, 1), (1, 9), (3, 4), (6, 10), (13, 9), (30, 2))
   prime = Prime(base)

@@ -67,7 +67,7 @@ fn first_roots(unit: Int, start: Int, count: Int, prime: Prime) -> List<Number?>
   })
 }
 
-test "a short number gets just what holds for every value of its unknown digits" {
+test "a number with few digits gets just what holds for every value of its unknown digits" {
   (base, longest) = each((2, 7), (3, 3), (5, 1))
   (prime, start) = (Prime(base), each(-2..=2))
   for count in 0..=longest {
@@ -122,10 +122,6 @@ test "a square root has the same digits however far they are from the units" (
     expect moved(square, 2 * half).sqrt() == moved(square.sqrt(), half)
     expect moved(square, 2 * half + 1).sqrt() fails :no_square_root
   }
-}
-
-test "a refusal reads only the first digits" {
-  expect Number.from_int(3, Prime(each(2, 7)), max_place).sqrt() fails :no_square_root
 }
 
 test "the two refusals are worded differently" {
