@@ -1,4 +1,4 @@
-// The examples in README.md.
+// An example of each job, as a caller would write it. README.md shows the first.
 
 test "convert, calculate and recover" {
   five = Prime(5)
