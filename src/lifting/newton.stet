@@ -22,7 +22,6 @@ fn Shifted.lift_integer_root(self, seed: Approximation, count: Size) -> Integer 
   }
 
   slope_zeros = @slope_valuation(seed)
-  proof valuation.power_divides_by_order(disk.p, @taylor(disk.center, 1, 0), slope_zeros)
   proof valuation.power_divides_by_order(disk.p, @taylor(disk.center, 1, 0), slope_zeros + 1)
 
   // The root 0 has no digits to work out, however high the precision is.
@@ -50,8 +49,10 @@ fn Shifted.repeat_newton_steps(
 
   var root = copy seed
   while root.known < count {
-    // The value still begins with the seed, and has `known` digits of the root.
+    // The value still begins with the seed.
     invariant seed.known <= root.known <= count and disk.has(root.value.value())
+
+    // It has `known` digits of the root.
     invariant @vanishes(root.value.value(), disk.p, root.known + slope_zeros)
 
     proof fewer_factors(
@@ -133,9 +134,6 @@ fn Shifted.is_plainly_exact(self, root: Approximation) -> Bool {
 
   width = @exact_width(root.value)
   proof divisibility.powers_grow(@prime.value, width, root.known)
-  proof if width <= root.known and @vanishes(root.value.value(), @prime.value, root.known) {
-    divisibility.small_multiple_is_zero(power(@prime.value, root.known), value)
-  }
 
   width <= root.known
 }

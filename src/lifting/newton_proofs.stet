@@ -101,7 +101,6 @@ proof fn step_gains_digits(f: Shifted, disk: Disk, slope_zeros: Int, from: Disk,
   moved = Disk { ..disk, center: from.center }
   tangent_is_close(f, moved, slope_zeros, to.center, from.known, to.known)
   fewer_factors(p, from.known, disk.known, to.center - from.center)
-  divides_sum(power(p, disk.known), to.center - from.center, from.center - disk.center)
 }
 
 // The slope's factors of p can be divided out of the error, even once it's reduced.
@@ -115,7 +114,6 @@ proof fn error_divides_exactly(f: Shifted, p: Int, slope_zeros: Int, step: Newto
 
   fewer_factors(p, step.known + slope_zeros, slope_zeros, value)
   fewer_factors(p, step.next + slope_zeros, slope_zeros, value - error)
-  congruent_divides(power(p, slope_zeros), value, error)
 }
 
 // The slope has no more factors of p once it's reduced, so what's left of it has an inverse.
@@ -138,7 +136,6 @@ proof fn slope_leaves_unit(
 
   fewer_factors(p, count + slope_zeros, slope_zeros + 1, slope - exact)
   congruent_zeros(slope, exact, p, slope_zeros)
-  if divides(p, unit) { factors_add(p, slope_zeros, power(p, slope_zeros), 1, unit) }
 }
 
 // A step that gains one digit, with nothing reduced.

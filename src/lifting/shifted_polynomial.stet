@@ -139,7 +139,6 @@ fn Shifted.value_mod(self, x: Integer, width: Size) -> Integer {
   modulus = unchecked_prime_power(@prime, width)
   var value = Integer.from_int(0), lowest = @size()
   while lowest > 0 and @gained_zeros(lowest - 1) < width {
-    invariant 0 <= lowest <= @size() and 0 <= value.value() < modulus.value()
     invariant divides(modulus.value(), @taylor(x.value(), 0, lowest) - value.value())
     decreases lowest
 
@@ -153,13 +152,6 @@ fn Shifted.value_mod(self, x: Integer, width: Size) -> Integer {
   weight = big_power_mod(x, lowest, modulus)
   found = divide(value.mul(weight), modulus).remainder
   proof low_coefficients_vanish(self, x.value(), width, lowest)
-  proof divisibility.congruent_products(
-    modulus.value(),
-    @taylor(x.value(), 0, lowest),
-    value.value(),
-    power(x.value(), lowest),
-    weight.value(),
-  )
   found
 }
 
