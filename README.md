@@ -89,7 +89,7 @@ These are proved for every call that returns or fails, relying on the claims of 
 - **Digits.** A conversion gives the value's own digits. `digits`, `digit`, `valuation`, `residue` and a number's text report them rightly.
 - **Arithmetic.** Whatever exact fractions lie behind the operands, a result has the digits of the exact answer, to the precision in the table. It's refused only for the three reasons above, and always if a divisor may be zero.
 - **Recovery.** A recovered fraction is in lowest terms, and is the only match within the bounds. With enough digits, a match is always found, and otherwise `missing` is the shortfall. So a `Fraction(a, b)` within the bounds comes back unchanged at any precision from `digits_needed` on.
-- **Square roots.** Whatever fraction lies behind the number, its square roots have the digits of the result and of its negation. The choice of root, its start, its count of digits and the two cases of `:too_few_digits` are as above, and `:no_square_root` is never wrong.
+- **Square roots.** Whatever fraction lies behind the number, its square roots have the digits of the result and of its negation, and the result's square can't be told from the number. The choice of root, its start, its count of digits and the two cases of `:too_few_digits` are as above, and `:no_square_root` is never wrong.
 - **Lifting.** The result has the digits of the only root that begins with the seed, to your precision, and `:no_root` is never wrong. A long enough seed of a simple root is accepted. If its `start` isn't negative, a precision n is long enough once p^n doesn't divide the derivative at the root.
 - **Listing.** Only the zero polynomial is refused. Each p-adic root has one entry, in order, with its true digits, multiplicity and fraction, and there are no other entries.
 
@@ -99,11 +99,11 @@ These are only tested, mostly against exact fractions and exhaustive searches:
 - The gcd of `big` is right, so that `Fraction.from_integers` gives lowest terms.
 - A `Fraction`'s text is right.
 - `add`, `sub`, `mul`, `div` and `sqrt` keep every digit that can be known, and `sqrt` asks for more only if they could change its answer.
-- A seed of any length is accepted if it singles out a simple root, and gets `:no_root` if it fits none, even in an extension.
+- A seed of any length is accepted if it singles out a simple root, and gets `:no_root` if it fits none. Roots in an extension count both times.
 - What `lift_root` gives is `==` to a listed root with multiplicity 1, and what `sqrt` gives is `==` to the first listed one.
 - A call panics at once beyond the limits, and doesn't within them. Everything about speed is only tested or measured.
 
 ## Finding your way in the code
 The top of src/ has the public types and the helpers that they share. Arithmetic, recovery, square roots, lifting and listing each have a folder there, and src/lemmas has the general number theory.
 
-The tests of x.stet are in x.tests, and its lemmas are in x_proofs.stet. If its claims need many terms, x_spec.stet defines them. A claim can't name an irrational root, so it speaks of the fractions that come ever nearer to one. proved.stet has the claims about several calls in a row. The scripts in test/ run the demo and the benchmarks in bench/.
+Claims stand on the functions that they're about. Beside a file x.stet, x.tests has its tests, x_proofs.stet its longer proofs, and x_spec.stet the terms that its claims use. A claim can't name an irrational root, so it speaks of the fractions that come ever nearer to one. proved.stet has the claims about several calls in a row. The scripts in test/ run the demo and the benchmarks in bench/.
