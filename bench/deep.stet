@@ -76,7 +76,10 @@ fn race_planted(degree: Int, prime: Prime) {
   sparse = [whole(1 + rng.below(9)).mul(base)] + List.filled(degree - 2, whole(0)) + [whole(1)]
   for (name, terms) in [("long", long), ("short", short), ("sparse", sparse)] {
     f = Polynomial.from_integers(terms)
-    for (kind, lines) in plantings { _ = race("{name}, {kind}", product_of([f] + lines), prime) }
+    for (kind, lines) in plantings {
+      _ = race("{name}, {kind}", product_of([copy f] + lines), prime)
+    }
+
     _ = race("{name}, irrational", Polynomial.from_integers(terms + [base.pow(depth)]), prime)
   }
 
