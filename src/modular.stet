@@ -65,7 +65,7 @@ internal fn factor_out(n: Integer, prime: Prime) -> Factored? {
 }
 
 // Returns how many factors of the prime `n` has, or none for zero.
-internal fn valuation_of(n: Integer, prime: Prime) -> Int? {
+internal inline fn valuation_of(n: Integer, prime: Prime) -> Int? {
   claim if result is some(zeros) {
     n.value() != 0 and zeros == order(prime.value, n.value())
   } else {

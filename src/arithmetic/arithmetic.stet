@@ -61,7 +61,7 @@ pub fn Number.sub(self, other: Number) -> Number fails ArithmeticError {
 
 type Sign = plus | minus
 
-fn Number.signed_sum(self, sign: Sign, other: Number) -> Number fails ArithmeticError {
+inline fn Number.signed_sum(self, sign: Sign, other: Number) -> Number fails ArithmeticError {
   claim every a: Ratio, b: Ratio {
     if succeeds and @matches(a) and other.matches(b) { result.matches(a.plus(sign.applied_to(b))) }
   }
